@@ -1,0 +1,81 @@
+// The state that all connections share. Each client that's signed in has an outbox here, and only
+// its own task writes to its socket, so a slow client delays nobody else.
+import shared_state { Queue, SharedState, Table, Tx, Visitor }
+import tasks
+import ./protocol { Command, Farewell }
+
+const output_added = tasks.Notify.new()
+
+pub shared port Shared = SharedState<Hub>
+
+// One connection of a client. The number tells it from the client's earlier and later ones.
+pub data Session { client: Text, number: Int }
+
+// What a session has to send next. If there's a farewell, the connection ends after that.
+pub data Output { text: Text = "", farewell: Farewell? = none }
+
+type Outbox { session_number: Int, texts: Queue<Text> = Queue() }
+
+pub type Hub { outboxes: Table<Text, Outbox> = Table(), session_count: Int = 0 }
+
+fn Outbox.visit_tables(edit self, edit visitor: Visitor) { @texts.visit(edit visitor) }
+
+fn Hub.visit_tables(edit self, edit visitor: Visitor) {
+  @outboxes.visit_with_rows(edit visitor, Outbox.visit_tables)
+}
+
+pub fn new() -> SharedState<Hub> { shared_state.new(Hub {}, Hub.visit_tables) }
+
+// Wakes a client's sessions when `has_output` may have become true.
+pub fn output_signal(client: Str) -> tasks.Notify { output_added.derive_from_text(client) }
+
+// ## Sessions
+
+// Replaces the client's earlier session, if any. A device that lost its network can't close its old
+// connection, and mustn't be locked out by it.
+pub fn Hub.join(edit self, edit tx: Tx, client: Str) -> Session {
+  @session_count += 1
+  @outboxes.put(client, Outbox { session_number: @session_count })
+  @tell(edit tx, client, "OK {client}\n")
+  Session { client, number: @session_count }
+}
+
+pub fn Hub.leave(edit self, session: Session) {
+  if @is_current(session) { @outboxes.remove(session.client) }
+}
+
+fn Hub.is_current(self, session: Session) -> Bool {
+  @outboxes.get(session.client)?.session_number == session.number
+}
+
+// ## Outboxes
+
+fn Hub.tell(edit self, edit tx: Tx, client: Str, take text: Text) {
+  edit outbox = @outboxes.get_to_edit(client) else return
+  outbox.texts.push_back(text)
+  tx.wake_all(output_signal(client))
+}
+
+pub fn Hub.has_output(self, session: Session) -> Bool {
+  not @is_current(session) or not @outboxes.at(session.client).texts.is_empty()
+}
+
+pub fn Hub.take_output(edit self, session: Session) -> Output {
+  if not @is_current(session) { return Output { farewell: :replaced } }
+
+  edit outbox = @outboxes.at_to_edit(session.client)
+  var output = Output {}
+  while outbox.texts.pop_front() is some(text) { output.text.add(text) }
+
+  output
+}
+
+// ## Commands
+
+// The reply goes through the outbox too, which keeps it in order with everything else.
+pub fn Hub.run(edit self, edit tx: Tx, session: Session, command: Command) {
+  if not @is_current(session) { return }
+  match command {
+    :ping => @tell(edit tx, session.client, "OK\n")
+  }
+}

@@ -1,0 +1,78 @@
+// Handles one connection: it signs the client in, and then runs its commands and sends its outbox.
+import net
+import shared_state
+import tasks
+import server/auth_throttle
+import server/config
+import server/listener
+import ./hub { Session, Shared }
+import ./protocol { Farewell }
+
+const max_line_size = 4_096
+
+pub const options: listener.Options = listener.Options {
+  idle_timeout: 10s,  // This only applies until the client has signed in.
+  read_timeout: 60s,
+  shutdown_timeout: 4s,
+  files_per_connection: 0,
+  limits: tasks.Limits { cpu: :per_slice(10s), memory: 64 << 20 },
+}
+
+// However the connection ends, even in a panic, its Member is dropped, and that ends the session.
+unique type Member { session: Session } cleanup leave(session)
+
+fn leave(session: Session) {
+  shared_state.change(Shared, (state, _) => state.leave(session))
+}
+
+pub fn handle_connection(edit connection: listener.Connection, tokens: config.Tokens) {
+  farewell = converse(edit connection, tokens)
+  connection.send(farewell.line())
+}
+
+fn converse(edit connection: listener.Connection, tokens: config.Tokens) -> Farewell {
+  connection.mark_idle()
+  hello = connection.read_line(max_line_size)
+  token = protocol.parse_hello(hello) else return :denied
+  match auth_throttle.verify_token_text(connection.socket, token, tokens) {
+    :valid(client) => serve_client(edit connection, client)
+    :invalid => :denied
+    :try_later => :busy
+  }
+}
+
+fn serve_client(edit connection: listener.Connection, client: Str) -> Farewell {
+  member = Member {
+    session: shared_state.change(Shared, (state, tx) => state.join(edit tx, client)),
+  }
+
+  connection.idle_timeout = forever  // A device may only listen. TCP keepalive drops a dead one.
+  loop {
+    output = shared_state.change(Shared, (state, _) => state.take_output(member.session))
+    connection.send(output.text)
+    if output.farewell is some(farewell) { return farewell }
+
+    connection.mark_idle()
+    line = connection.read_line_or(
+      max_line_size,
+      hub.output_signal(client),
+      () => shared_state.read(Shared, state => state.has_output(member.session)),
+    ) else continue
+
+    // A bad line closes the connection, since the client may be speaking some other protocol.
+    command = protocol.parse_command(line) else return :malformed
+    shared_state.change(Shared, (state, tx) => state.run(edit tx, member.session, command))
+  }
+}
+
+// The listener calls this whenever a connection ends, unless handle_connection returned normally.
+pub fn send_goodbye(socket: net.Conn, reason: listener.EndReason) {
+  farewell: Farewell = match reason {
+    :full => :busy
+    :too_long => :too_long
+    :draining => :stopping
+    :idle | :stopped(_) | :closed | :aborted => return
+  }
+
+  _ = Net.write(socket, farewell.line())
+}
