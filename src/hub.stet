@@ -2,8 +2,11 @@
 // its own task writes to its socket, so a slow client delays nobody else.
 import shared_state { Queue, SharedState, Table, Tx, Visitor }
 import tasks
-import ./protocol { Command, Farewell }
+import ./broker { Broker, Message }
+import ./protocol { Command, Farewell, Refusal }
+import ./subscriptions { Link }
 
+const max_outbox_size = 4 << 20  // A client that falls further behind than this is disconnected.
 const output_added = tasks.Notify.new()
 
 pub shared port Shared = SharedState<Hub>
@@ -14,9 +17,15 @@ pub data Session { client: Text, number: Int }
 // What a session has to send next. If there's a farewell, the connection ends after that.
 pub data Output { text: Text = "", farewell: Farewell? = none }
 
-type Outbox { session_number: Int, texts: Queue<Text> = Queue() }
+type Outbox {
+  session_number: Int,
+  texts: Queue<Text> = Queue(),
+  size: Int = 0,  // in bytes
+}
 
-pub type Hub { outboxes: Table<Text, Outbox> = Table(), session_count: Int = 0 }
+fn Outbox.has_overflowed(self) -> Bool { @size > max_outbox_size }
+
+pub type Hub { broker: Broker, outboxes: Table<Text, Outbox> = Table(), session_count: Int = 0 }
 
 fn Outbox.visit_tables(edit self, edit visitor: Visitor) { @texts.visit(edit visitor) }
 
@@ -24,7 +33,7 @@ fn Hub.visit_tables(edit self, edit visitor: Visitor) {
   @outboxes.visit_with_rows(edit visitor, Outbox.visit_tables)
 }
 
-pub fn new() -> SharedState<Hub> { shared_state.new(Hub {}, Hub.visit_tables) }
+pub fn new() -> SharedState<Hub> { shared_state.new(Hub { broker: Broker() }, Hub.visit_tables) }
 
 // Wakes a client's sessions when `has_output` may have become true.
 pub fn output_signal(client: Str) -> tasks.Notify { output_added.derive_from_text(client) }
@@ -34,6 +43,7 @@ pub fn output_signal(client: Str) -> tasks.Notify { output_added.derive_from_tex
 // Replaces the client's earlier session, if any. A device that lost its network can't close its old
 // connection, and mustn't be locked out by it.
 pub fn Hub.join(edit self, edit tx: Tx, client: Str) -> Session {
+  @broker.subscriptions.remove_client(client)
   @session_count += 1
   @outboxes.put(client, Outbox { session_number: @session_count })
   @tell(edit tx, client, "OK {client}\n")
@@ -41,7 +51,9 @@ pub fn Hub.join(edit self, edit tx: Tx, client: Str) -> Session {
 }
 
 pub fn Hub.leave(edit self, session: Session) {
-  if @is_current(session) { @outboxes.remove(session.client) }
+  if not @is_current(session) { return }
+  @broker.subscriptions.remove_client(session.client)
+  @outboxes.remove(session.client)
 }
 
 fn Hub.is_current(self, session: Session) -> Bool {
@@ -52,8 +64,12 @@ fn Hub.is_current(self, session: Session) -> Bool {
 
 fn Hub.tell(edit self, edit tx: Tx, client: Str, take text: Text) {
   edit outbox = @outboxes.get_to_edit(client) else return
+  if outbox.has_overflowed() { return }
+
+  outbox.size += text.size
   outbox.texts.push_back(text)
   tx.wake_all(output_signal(client))
+  if outbox.has_overflowed() { @broker.subscriptions.remove_client(client) }
 }
 
 pub fn Hub.has_output(self, session: Session) -> Bool {
@@ -64,18 +80,46 @@ pub fn Hub.take_output(edit self, session: Session) -> Output {
   if not @is_current(session) { return Output { farewell: :replaced } }
 
   edit outbox = @outboxes.at_to_edit(session.client)
-  var output = Output {}
+  var output = Output { farewell: if outbox.has_overflowed() { :slow } else { none } }
   while outbox.texts.pop_front() is some(text) { output.text.add(text) }
 
+  if not outbox.has_overflowed() { outbox.size = 0 }
   output
 }
 
 // ## Commands
 
-// The reply goes through the outbox too, which keeps it in order with everything else.
-pub fn Hub.run(edit self, edit tx: Tx, session: Session, command: Command) {
+// If this fails, discard its edits.
+pub fn Hub.run(edit self, edit tx: Tx, session: Session, command: Command) fails Refusal {
   if not @is_current(session) { return }
+
+  client = session.client
   match command {
-    :ping => @tell(edit tx, session.client, "OK\n")
+    :ping => @reply(edit tx, session, "OK\n")
+    :subscribe(filter, importance) => {
+      if not @broker.subscriptions.add(Link { client, filter }, importance) {
+        fail Refusal.too_many
+      }
+
+      @reply(edit tx, session, "OK\n")
+    }
+    :unsubscribe(filter) => {
+      @broker.subscriptions.remove(Link { client, filter })
+      @reply(edit tx, session, "OK\n")
+    }
+    :publish(topic, payload) => @publish(edit tx, Message { sender: client, topic, payload })
+  }
+}
+
+// A reply goes through the outbox too, which keeps it in order with everything else.
+pub fn Hub.reply(edit self, edit tx: Tx, session: Session, take text: Text) {
+  if @is_current(session) { @tell(edit tx, session.client, text) }
+}
+
+fn Hub.publish(edit self, edit tx: Tx, message: Message) {
+  deliveries = @broker.publish(message)
+  @tell(edit tx, message.sender, "OK {deliveries.size}\n")
+  for delivery in deliveries {
+    @tell(edit tx, delivery.link.client, protocol.message_line(delivery, message))
   }
 }

@@ -1,5 +1,6 @@
 // These tests run the real main on a simulated network and clock.
-import server/scenarios { checkpoint, send_sigterm, wait, write_bytes }
+import tasks
+import server/scenarios { checkpoint, close, send_sigterm, wait, write_bytes }
 
 with scenarios
 
@@ -22,6 +23,11 @@ fn receive(connection: Str) -> Text { write_bytes(connection, "", 1s).bytes().ut
 // Signs a client in, on a connection that has its name.
 fn sign_in(client: Str) {
   expect send(client, "HELLO {token(client)}") == "OK {client}\n"
+}
+
+fn subscribe(client: Str, arguments: Str) {
+  sign_in(client)
+  expect send(client, "SUB {arguments}") == "OK\n"
 }
 
 // ## Connections
@@ -72,5 +78,97 @@ test "a shutdown doesn't wait for an idle client" {
     expect since.exit_codes() == [0]
     expect checkpoint().at - since.at < 1000
     expect receive("valve") == "BYE stopping\n"
+  })
+}
+
+// ## Publishing
+
+test "each matching subscription gets its own copy of a message" {
+  with_broker(() => {
+    subscribe("valve", "garden/sprinklers essential")
+    subscribe("logger", "# low")
+    expect send("logger", "SUB garden/+ low") == "OK\n"
+    sign_in("soil")
+
+    expect send("soil", "PUB garden/sprinklers on  for 5 min ") == "OK 3\n"
+    expect receive("valve") == "MSG 1 garden/sprinklers garden/sprinklers on  for 5 min \n"
+    expect receive("logger")
+      == "MSG 2 # garden/sprinklers on  for 5 min \nMSG 3 garden/+ garden/sprinklers on  for 5 min \n"
+    expect send("logger", "PUB doorbell") == "OK 1\nMSG 4 # doorbell\n"
+    expect receive("valve") == ""
+  })
+}
+
+test "a subscription ends with UNSUB, or with its connection" {
+  with_broker(() => {
+    subscribe("logger", "# low")
+    match each(0, 1, 2) {
+      0 => expect send("logger", "UNSUB #") == "OK\n"
+      1 => close("logger")
+      else => expect send("logger again", "HELLO {token("logger")}") == "OK logger\n"
+    }
+
+    sign_in("soil")
+    expect send("soil", "PUB garden/soil dry") == "OK 0\n"
+  })
+}
+
+test "a mistaken command is refused, and the connection stays open" {
+  with_broker(() => {
+    sign_in("soil")
+    expect send("soil", "SUB garden") == "ERR arguments\n"
+    expect send("soil", "SUB #/garden low") == "ERR filter\n"
+    expect send("soil", "SUB garden vital") == "ERR importance\n"
+    expect send("soil", "PUB garden/+ on") == "ERR topic\n"
+    expect send("soil", "PUB garden on\rMSG 1 # door open") == "ERR payload\n"
+    expect send("soil", "PUB garden 21 °C") == "OK 0\n"
+  })
+}
+
+test "a client may have 100 subscriptions" {
+  with_broker(() => {
+    sign_in("soil")
+    expect send("soil", List.filled_by(101, i => "SUB bed/{i} low").join("\n"))
+      == "OK\n".repeat(100) + "ERR too_many\n"
+    expect send("soil", "SUB bed/0 high") == "OK\n"
+    subscribe("valve", "bed/0 essential")
+  })
+}
+
+test "a client that stops reading is dropped, and holds nobody up" {
+  with_broker(() => {
+    subscribe("logger", "# low")
+    subscribe("valve", "garden/sprinklers essential")
+    sign_in("sensor")
+    replies =
+      send("sensor", List.filled(1_200, "PUB camera {"x".repeat(4_000)}").join("\n")).lines()
+    expect replies.size == 1_200 and replies[1_000] == "OK 1" and replies.last() == "OK 0"
+
+    expect send("sensor", "PUB garden/sprinklers off") == "OK 1\n"
+    expect receive("valve").ends_with(" garden/sprinklers off\n")
+
+    lines = receive("logger").lines()
+    expect lines.last() == "BYE slow" and lines.size - 1 == replies.count(reply => reply == "OK 1")
+  })
+}
+
+test "when clients publish at once, each message arrives once and in its sender's order" {
+  with_broker(() => {
+    subscribe("logger", "# low")
+    senders: List<Text> = ["sensor", "saver", "soil"]
+    for sender in senders { sign_in(sender) }
+
+    replies = simulate(only: [], () => {
+      tasks.map(senders, sender => send(sender, "PUB {sender} first\nPUB {sender} second"))
+    })
+
+    expect replies.all(reply => reply == "OK 1\nOK 1\n")
+
+    lines = receive("logger").lines()
+    expect lines.size == 6
+    for sender in senders {
+      own = lines.filter(line => line.contains(sender))
+      expect own is [first, second] and first.ends_with("first") and second.ends_with("second")
+    }
   })
 }

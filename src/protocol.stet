@@ -1,6 +1,22 @@
-// Parses the lines that clients send. README.md lists them.
+// Parses the lines that clients send, and words the ones that they get. README.md lists both.
+import ./broker { Delivery, Message }
+import ./subscriptions { Importance }
+import ./topics { Filter, Topic }
 
-pub type Command = | ping
+pub type Command =
+  | ping
+  | subscribe(filter: Filter, importance: Importance)
+  | unsubscribe(filter: Filter)
+  | publish(topic: Topic, payload: Text)
+
+// Why a command did nothing. The client gets "ERR" and the case's name.
+pub type Refusal =
+  | arguments   // There are too many arguments, or too few.
+  | topic       // The topic isn't well formed.
+  | filter      // The filter isn't well formed.
+  | importance  // There's no such importance.
+  | payload     // The payload has a control character.
+  | too_many    // The client has too many subscriptions.
 
 // Why the broker ends a connection. The client gets "BYE" and the case's name.
 pub type Farewell =
@@ -8,17 +24,54 @@ pub type Farewell =
   | malformed  // A line wasn't a command.
   | too_long   // A line was over the size limit.
   | replaced   // The same client signed in on another connection.
+  | slow       // The client fell too far behind in reading.
   | busy       // The broker can't take the connection now.
   | stopping   // The broker is shutting down.
 
-pub fn Farewell.line(self) -> Text { "BYE {@name}\n" }
+// ## From clients
 
 // Returns the token in a connection's first line.
 pub fn parse_hello(line: [u8]) -> Str? { (try line.utf8()).strip_prefix("HELLO ") }
 
-pub fn parse_command(line: [u8]) -> Command? {
-  match (try line.utf8()).split(' ').list() {
+// Returns none if the line isn't a command at all.
+pub fn parse_command(line: [u8]) -> Command? fails Refusal {
+  words = (try line.utf8()).split(' ').list()
+  match words {
     ["PING"] => :ping
+    ["SUB", filter, importance] => :subscribe(parse_filter(filter), parse_importance(importance))
+    ["UNSUB", filter] => :unsubscribe(parse_filter(filter))
+    ["PUB", topic, ..] => :publish(parse_topic(topic), parse_payload(words[2..]))
+    ["PING" | "SUB" | "UNSUB" | "PUB", ..] => fail Refusal.arguments
     else => none
   }
+}
+
+fn parse_topic(word: Str) -> Topic { Topic.of(word) else fail Refusal.topic }
+fn parse_filter(word: Str) -> Filter { Filter.of(word) else fail Refusal.filter }
+
+fn parse_importance(word: Str) -> Importance {
+  Importance.from_name(word) else fail Refusal.importance
+}
+
+// With a control character, such as CR, a payload could pass for a line from the broker.
+fn parse_payload(words: [Str]) -> Text {
+  payload = words.join(" ")
+  if payload.chars.any(char => is_control(char)) { fail Refusal.payload }
+  payload
+}
+
+// Some clients also split lines at Unicode's line and paragraph separators.
+fn is_control(char: Char) -> Bool { Int(char) is 0..=0x1f | 0x7f..=0x9f | 0x2028 | 0x2029 }
+
+// ## To clients
+
+pub fn Refusal.line(self) -> Text { "ERR {@name}\n" }
+pub fn Farewell.line(self) -> Text { "BYE {@name}\n" }
+
+pub fn message_line(delivery: Delivery, message: Message) -> Text {
+  with_payload("MSG {delivery.id} {delivery.link.filter} {message.topic}", message.payload)
+}
+
+fn with_payload(head: Str, payload: Str) -> Text {
+  if payload.is_empty() { "{head}\n" } else { "{head} {payload}\n" }
 }

@@ -59,10 +59,24 @@ fn serve_client(edit connection: listener.Connection, client: Str) -> Farewell {
       () => shared_state.read(Shared, state => state.has_output(member.session)),
     ) else continue
 
-    // A bad line closes the connection, since the client may be speaking some other protocol.
-    command = protocol.parse_command(line) else return :malformed
-    shared_state.change(Shared, (state, tx) => state.run(edit tx, member.session, command))
+    // Any other line closes the connection, since the client may be speaking some other protocol.
+    was_command = run_line(member.session, line) catch refusal {
+      shared_state.change(
+        Shared,
+        (state, tx) => state.reply(edit tx, member.session, refusal.line()),
+      )
+      true
+    }
+
+    if not was_command { return :malformed }
   }
+}
+
+// Returns false if the line isn't a command.
+fn run_line(session: Session, line: [u8]) -> Bool {
+  command = protocol.parse_command(line) else return false
+  shared_state.change(Shared, (state, tx) => state.run(edit tx, session, command))
+  true
 }
 
 // The listener calls this whenever a connection ends, unless handle_connection returned normally.
