@@ -2,7 +2,8 @@
 // its own task writes to its socket, so a slow client delays nobody else.
 import shared_state { Queue, SharedState, Table, Tx, Visitor }
 import tasks
-import ./broker { Broker, Message }
+import ./broker { Broker, Limits }
+import ./chains { Message }
 import ./protocol { Command, Farewell, Refusal }
 import ./subscriptions { Link }
 
@@ -30,10 +31,13 @@ pub type Hub { broker: Broker, outboxes: Table<Text, Outbox> = Table(), session_
 fn Outbox.visit_tables(edit self, edit visitor: Visitor) { @texts.visit(edit visitor) }
 
 fn Hub.visit_tables(edit self, edit visitor: Visitor) {
+  @broker.visit_tables(edit visitor)
   @outboxes.visit_with_rows(edit visitor, Outbox.visit_tables)
 }
 
-pub fn new() -> SharedState<Hub> { shared_state.new(Hub { broker: Broker() }, Hub.visit_tables) }
+pub fn new() -> SharedState<Hub> {
+  shared_state.new(Hub { broker: Broker(Limits {}) }, Hub.visit_tables)
+}
 
 // Wakes a client's sessions when `has_output` may have become true.
 pub fn output_signal(client: Str) -> tasks.Notify { output_added.derive_from_text(client) }
@@ -107,7 +111,8 @@ pub fn Hub.run(edit self, edit tx: Tx, session: Session, command: Command) fails
       @broker.subscriptions.remove(Link { client, filter })
       @reply(edit tx, session, "OK\n")
     }
-    :publish(topic, payload) => @publish(edit tx, Message { sender: client, topic, payload })
+    :publish(topic, payload, cause) =>
+      @publish(edit tx, Message { sender: client, topic, payload, cause })
   }
 }
 
@@ -117,9 +122,9 @@ pub fn Hub.reply(edit self, edit tx: Tx, session: Session, take text: Text) {
 }
 
 fn Hub.publish(edit self, edit tx: Tx, message: Message) {
-  deliveries = @broker.publish(message)
-  @tell(edit tx, message.sender, "OK {deliveries.size}\n")
-  for delivery in deliveries {
-    @tell(edit tx, delivery.link.client, protocol.message_line(delivery, message))
+  outcome = @broker.publish(message)
+  @tell(edit tx, message.sender, protocol.published_line(outcome))
+  for delivery in outcome.deliveries {
+    @tell(edit tx, delivery.link.client, protocol.message_line(delivery.value, message.payload))
   }
 }

@@ -99,6 +99,18 @@ test "each matching subscription gets its own copy of a message" {
   })
 }
 
+test "a reaction is delivered even if its cause isn't known, and its sender is told" {
+  with_broker(() => {
+    subscribe("soil", "garden/soil normal")
+    subscribe("valve", "garden/sprinklers essential")
+    expect send("soil", "PUB garden/soil dry") == "OK 1\nMSG 1 garden/soil garden/soil dry\n"
+    expect send("soil", "REACT 1 garden/sprinklers on") == "OK 1\n"
+    expect send("soil", "REACT 2 garden/sprinklers off") == "OK 1 untraced\n"
+    expect send("soil", "REACT {each("one", "-1", "9".repeat(20))} garden on") == "ERR number\n"
+    expect receive("valve").lines().size == 2
+  })
+}
+
 test "a subscription ends with UNSUB, or with its connection" {
   with_broker(() => {
     subscribe("logger", "# low")

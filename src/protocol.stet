@@ -1,5 +1,6 @@
 // Parses the lines that clients send, and words the ones that they get. README.md lists both.
-import ./broker { Delivery, Message }
+import ./broker { Outcome }
+import ./chains { Delivery }
 import ./subscriptions { Importance }
 import ./topics { Filter, Topic }
 
@@ -7,7 +8,7 @@ pub type Command =
   | ping
   | subscribe(filter: Filter, importance: Importance)
   | unsubscribe(filter: Filter)
-  | publish(topic: Topic, payload: Text)
+  | publish(topic: Topic, payload: Text, cause: Int?)
 
 // Why a command did nothing. The client gets "ERR" and the case's name.
 pub type Refusal =
@@ -15,6 +16,7 @@ pub type Refusal =
   | topic       // The topic isn't well formed.
   | filter      // The filter isn't well formed.
   | importance  // There's no such importance.
+  | number      // The id isn't a number.
   | payload     // The payload has a control character.
   | too_many    // The client has too many subscriptions.
 
@@ -40,12 +42,15 @@ pub fn parse_command(line: [u8]) -> Command? fails Refusal {
     ["PING"] => :ping
     ["SUB", filter, importance] => :subscribe(parse_filter(filter), parse_importance(importance))
     ["UNSUB", filter] => :unsubscribe(parse_filter(filter))
-    ["PUB", topic, ..] => :publish(parse_topic(topic), parse_payload(words[2..]))
-    ["PING" | "SUB" | "UNSUB" | "PUB", ..] => fail Refusal.arguments
+    ["PUB", topic, ..] => :publish(parse_topic(topic), parse_payload(words[2..]), none)
+    ["REACT", cause, topic, ..] =>
+      :publish(parse_topic(topic), parse_payload(words[3..]), parse_number(cause))
+    ["PING" | "SUB" | "UNSUB" | "PUB" | "REACT", ..] => fail Refusal.arguments
     else => none
   }
 }
 
+fn parse_number(word: Str) -> Int { word.parse_digits(10) else fail Refusal.number }
 fn parse_topic(word: Str) -> Topic { Topic.of(word) else fail Refusal.topic }
 fn parse_filter(word: Str) -> Filter { Filter.of(word) else fail Refusal.filter }
 
@@ -68,8 +73,12 @@ fn is_control(char: Char) -> Bool { Int(char) is 0..=0x1f | 0x7f..=0x9f | 0x2028
 pub fn Refusal.line(self) -> Text { "ERR {@name}\n" }
 pub fn Farewell.line(self) -> Text { "BYE {@name}\n" }
 
-pub fn message_line(delivery: Delivery, message: Message) -> Text {
-  with_payload("MSG {delivery.id} {delivery.link.filter} {message.topic}", message.payload)
+pub fn published_line(outcome: Outcome) -> Text {
+  "OK {outcome.deliveries.size}{if outcome.is_untraced { " untraced" } else { "" }}\n"
+}
+
+pub fn message_line(delivery: Delivery, payload: Str) -> Text {
+  with_payload("MSG {delivery.id} {delivery.link.filter} {delivery.message.topic}", payload)
 }
 
 fn with_payload(head: Str, payload: Str) -> Text {

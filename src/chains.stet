@@ -1,0 +1,60 @@
+// Chains of cause and effect, in which each delivered message prompted the next.
+import ./subscriptions { Link }
+import ./topics { Topic }
+
+// A chain keeps only this many deliveries, since an essential loop may go on forever. So this is
+// also the longest loop that can be found.
+const max_chain_size = 256
+const max_excerpt_size = 80
+
+pub data Message {
+  sender: Text,
+  topic: Topic,
+  payload: Text,
+  cause: Int? = none,  // the id of the delivery that the sender says prompted it
+}
+
+// One subscription's copy of a message.
+pub data Delivery {
+  id: Int,
+  link: Link,
+  message: Frozen<Message>,  // with only the start of its payload
+  repeats: Int,              // how many times its chain had already passed through this link
+}
+
+// The deliveries that led to a message, oldest first. It's empty if nothing prompted the message.
+pub type Chain { pub readonly deliveries: List<Frozen<Delivery>> = [] }
+
+// A message and the chain that led to it, which all of its deliveries share.
+pub type Traced { pub readonly chain: Chain, pub readonly message: Frozen<Message> }
+
+// A delivery and what led to it, kept in case its client reacts.
+pub type Receipt { traced: Frozen<Traced>, pub readonly delivery: Frozen<Delivery> }
+
+// Joins a message to the chain of its cause, whose receipt this is. It starts a new chain if
+// there's no such receipt, or if that was for another client, since nobody can react to what they
+// didn't get.
+pub fn trace_back(message: Message, receipt: read Receipt?) -> Traced {
+  excerpt = Frozen.of(Message { ..message, payload: message.payload.first_bytes(max_excerpt_size) })
+  if receipt is some(cause) and prompted(cause.delivery.value, message) {
+    earlier = cause.traced.chain.deliveries.last_items(max_chain_size - 1)
+    return Traced { chain: Chain { deliveries: earlier + [cause.delivery] }, message: excerpt }
+  }
+
+  Traced { chain: Chain {}, message: excerpt }
+}
+
+fn prompted(delivery: Delivery, message: Message) -> Bool {
+  message.cause == delivery.id and message.sender == delivery.link.client
+}
+
+// Returns how many times the chain has passed through a link.
+pub fn Chain.passes_through(self, link: Link) -> Int {
+  latest = @deliveries.last_where(delivery => delivery.link == link) else return 0
+  latest.repeats + 1
+}
+
+pub fn deliver(traced: Frozen<Traced>, link: Link, id: Int) -> Receipt {
+  repeats = traced.chain.passes_through(link)
+  Receipt { traced, delivery: Frozen.of(Delivery { id, link, message: traced.message, repeats }) }
+}
