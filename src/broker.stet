@@ -1,27 +1,35 @@
-// Decides who gets each message, and remembers what led to it. Nothing here knows about
-// connections.
+// Decides who gets each message, remembers what led to it, and cuts the loops that run away.
+// Nothing here knows about connections.
 import shared_state { Visitor }
-import ./chains { Delivery, Message, Receipt }
+import ./chains { Chain, Delivery, Message, Receipt }
+import ./links { Importance, Link }
+import ./loops { Kind, Loop }
 import ./recent { Recent }
 import ./subscriptions { Subscriptions }
 
 pub data Limits {
+  repeats: Size,              // how many times in a row a chain may come back to one subscription
   remembered: Size = 10_000,  // how many of a client's latest messages it can name as a cause
 }
 
 // What publishing a message did.
 pub data Outcome {
   deliveries: List<Frozen<Delivery>>,
+  loops: List<Frozen<Loop>>,
   is_untraced: Bool,  // It named a cause that isn't known, and so began a new chain.
 }
 
 pub type Broker {
+  limits: Limits,
   pub subscriptions: Subscriptions = Subscriptions(),
   receipts: Recent<Int, Receipt>,
   last_delivery_id: Int = 0,
+  last_loop_number: Int = 0,
 }
 
-pub fn Broker.new(limits: Limits) -> Broker { Broker { receipts: Recent(limits.remembered) } }
+pub fn Broker.new(limits: Limits) -> Broker {
+  Broker { limits, receipts: Recent(limits.remembered) }
+}
 
 pub fn Broker.visit_tables(edit self, edit visitor: Visitor) {
   @receipts.visit_tables(edit visitor)
@@ -30,16 +38,46 @@ pub fn Broker.visit_tables(edit self, edit visitor: Visitor) {
 // A message with an unknown cause is still delivered, since it may be the one that closes a valve.
 pub fn Broker.publish(edit self, message: Message) -> Outcome {
   traced = Frozen.of(chains.trace_back(message, @cause_of(message)))
+  receivers = @subscriptions.receivers(message.topic)
+
+  // Loops are cut first, since a cut may suspend any of the receivers.
+  var found = List<Frozen<Loop>>()
+  for link in receivers {
+    if @check_for_loop(traced.chain, link) is some(runaway) { found.push(runaway) }
+  }
+
   var deliveries = List<Frozen<Delivery>>()
-  for link in @subscriptions.receivers(message.topic) {
+  for link in receivers {
+    if @subscriptions.is_suspended(link) { continue }
+    importance = @subscriptions.importance(link) else panic("a receiver is subscribed")
     @last_delivery_id += 1
-    receipt = chains.deliver(traced, link, @last_delivery_id)
+    receipt = chains.deliver(traced, link, importance, @last_delivery_id)
     deliveries.push(receipt.delivery)
     @receipts.put(link.client, @last_delivery_id, receipt)
   }
 
   is_untraced = message.cause is not none and traced.chain.deliveries.is_empty()
-  Outcome { deliveries, is_untraced }
+  Outcome { deliveries, loops: found, is_untraced }
 }
 
 fn Broker.cause_of(self, message: Message) -> read Receipt? { @receipts.get(try message.cause) }
+
+// Called when a chain is about to reach a link. If that makes it a runaway, this cuts the loop.
+fn Broker.check_for_loop(edit self, chain: Chain, link: Link) -> Frozen<Loop>? {
+  if chain.passes_through(link) <= @limits.repeats { return none }
+
+  // Messages may still be on their way round a loop that has been cut, and one cut is enough.
+  lap = chain.lap(link)
+  if lap.any(delivery => @subscriptions.is_suspended(delivery.link)) { return none }
+
+  at = try loops.weakest(lap.map(delivery => @importance_of(delivery.value)))
+  @last_loop_number += 1
+  runaway = Frozen.of(Loop { number: @last_loop_number, kind: :repeating, lap, cut: lap[at].link })
+  @subscriptions.suspend(lap[at].link, runaway)
+  runaway
+}
+
+// A link that's gone still counts, since some scripts unsubscribe for as long as they're reacting.
+fn Broker.importance_of(self, delivery: Delivery) -> Importance {
+  @subscriptions.importance(delivery.link) else delivery.importance
+}

@@ -1,4 +1,4 @@
-import ./subscriptions { Importance, Link }
+import ./links { Importance, Link }
 import ./topics { Filter, Topic }
 
 fn Broker.subscribe(edit self, client: Str, filter: Filter, importance: Importance) {
@@ -9,10 +9,61 @@ fn Broker.send(edit self, sender: Str, topic: Topic, cause: Int? = none) -> Outc
   @publish(Message { sender, topic, payload: "", cause })
 }
 
+// A script that answers each message on one topic with some messages on another.
+data Script { client: Text, hears: Topic, says: Topic, importance: Importance, copies: Int = 1 }
+
+fn script(client: Str, hears: Topic, says: Topic, importance: Importance) -> Script {
+  Script { client, hears, says, importance }
+}
+
+fn Broker.install(edit self, scripts: [Script]) {
+  for script in scripts {
+    @subscribe(script.client, Filter(script.hears), script.importance)
+  }
+}
+
+// Everything that happened in a run.
+data Run { deliveries: List<Frozen<Delivery>> = [], loops: List<Frozen<Loop>> = [] }
+
+fn Run.record(edit self, outcome: Outcome) {
+  @deliveries.extend(outcome.deliveries)
+  @loops.extend(outcome.loops)
+}
+
+fn Run.count_for(self, client: Str) -> Int { @deliveries.count(it => it.link.client == client) }
+
+fn Run.cuts(self) -> List<Text> { @loops.map(it => it.cut?.client else "nobody") }
+
+// Publishes to each topic in `starts`, and lets the scripts answer the first `answered` deliveries.
+fn Broker.play(edit self, scripts: [Script], starts: [Topic], answered: Int = 5_000) -> Run {
+  var run = Run {}
+  for topic in starts { run.record(@send("sensor", topic)) }
+
+  for at in 0..answered {
+    delivery = run.deliveries.get(at) else break
+    for script in scripts {
+      if script.client != delivery.link.client or script.hears != delivery.link.filter { continue }
+      for _ in 0..script.copies { run.record(@send(script.client, script.says, delivery.id)) }
+    }
+  }
+
+  run
+}
+
+fn play(limits: Limits, scripts: [Script], starts: [Topic], answered: Int = 5_000) -> Run {
+  var broker = Broker(limits)
+  broker.install(scripts)
+  broker.play(scripts, starts, answered)
+}
+
+fn rally(first: Importance, second: Importance) -> List<Script> {
+  [script("a", "ping", "pong", first), script("b", "pong", "ping", second)]
+}
+
 // ## Tracing
 
 test "repeats are counted along a chain, and not across chains" {
-  var broker = Broker(Limits {})
+  var broker = Broker(Limits { repeats: 8 })
   broker.subscribe("a", "ping", :normal)
   broker.subscribe("b", "pong", :normal)
   outcomes = [
@@ -29,7 +80,7 @@ test "repeats are counted along a chain, and not across chains" {
 }
 
 test "a cause has to be one of the sender's own recent messages" {
-  var broker = Broker(Limits { remembered: 2 })
+  var broker = Broker(Limits { repeats: 8, remembered: 2 })
   broker.subscribe("a", "ping", :normal)
   broker.subscribe("b", "pong", :normal)
   _ = broker.send("sensor", "pong")
@@ -39,4 +90,60 @@ test "a cause has to be one of the sender's own recent messages" {
   outcome = broker.send("a", "ping", each(1, 2, 99))
   expect outcome.is_untraced and outcome.deliveries.map(delivery => delivery.repeats) == [0]
   expect not broker.send("b", "ping", 1).is_untraced
+}
+
+// ## Repeating
+
+test "a chain may use all of its repeats, and is cut at the next" {
+  repeats = each(0, 1, 8, 300)
+  allowed = 2 * (repeats + 1)
+  settled = play(Limits { repeats }, rally(:low, :low), ["ping"], answered: allowed - 1)
+  expect settled.deliveries.size == allowed and settled.loops.is_empty()
+
+  runaway = play(Limits { repeats }, rally(:low, :low), ["ping"])
+  expect runaway.deliveries.size == allowed and runaway.cuts() == ["a"]
+  expect runaway.loops[0].lap.map(delivery => delivery.id) == [allowed - 1, allowed]
+}
+
+test "only the loop's least important link is cut, however many messages are going round" {
+  scripts = [
+    script("leads-in", "start", "one", :low),
+    script("a", "one", "two", :essential),
+    script("b", "two", "three", :high),
+    script("c", "three", "four", :normal),
+    script("d", "four", "one", :high),
+    script("watches", "two", "log", :low),
+  ]
+  run = play(Limits { repeats: 2 }, scripts, ["start", each("start", "two", "three", "four")])
+  expect run.cuts() == ["c"] and run.deliveries.size < 50
+  expect run.count_for("watches") == run.count_for("b")
+}
+
+test "two loops through an essential link get a cut each" {
+  scripts = rally(:essential, :low) + [script("c", "pong", "ping", :high)]
+  expect play(Limits { repeats: 2 }, scripts, ["ping"]).cuts() == ["b", "c"]
+}
+
+test "a ring of 256 subscriptions is cut" {
+  ring = List.filled_by(256, i => script("s{i}", Topic("t{i}"), Topic("t{(i + 1) % 256}"), :normal))
+  expect play(Limits { repeats: 1 }, ring, ["t0"]).loops.map(it => it.lap.size) == [256]
+}
+
+test "scripts that unsubscribe while they react are cut too" {
+  var broker = Broker(Limits { repeats: 0 })
+  broker.install(rally(:high, :low))
+  _ = broker.send("sensor", "ping")
+  _ = broker.send("a", "pong", 1)
+  broker.subscriptions.remove_client("b")
+  expect broker.send("b", "ping", 2).loops.map(it => it.cut?.client else "") == ["b"]
+}
+
+test "a link that has become essential since the lap began isn't cut" {
+  var broker = Broker(Limits { repeats: 0 })
+  broker.install(rally(:low, :high))
+  _ = broker.send("sensor", "ping")
+  _ = broker.send("a", "pong", 1)
+  broker.subscribe("a", "ping", :essential)
+  outcome = broker.send("b", "ping", 2)
+  expect outcome.deliveries.size == 1 and outcome.loops.map(it => it.cut?.client else "") == ["b"]
 }

@@ -1,5 +1,5 @@
 // Chains of cause and effect, in which each delivered message prompted the next.
-import ./subscriptions { Link }
+import ./links { Importance, Link }
 import ./topics { Topic }
 
 // A chain keeps only this many deliveries, since an essential loop may go on forever. So this is
@@ -18,6 +18,7 @@ pub data Message {
 pub data Delivery {
   id: Int,
   link: Link,
+  importance: Importance,    // the link's, at the time
   message: Frozen<Message>,  // with only the start of its payload
   repeats: Int,              // how many times its chain had already passed through this link
 }
@@ -54,7 +55,14 @@ pub fn Chain.passes_through(self, link: Link) -> Int {
   latest.repeats + 1
 }
 
-pub fn deliver(traced: Frozen<Traced>, link: Link, id: Int) -> Receipt {
+// Returns the deliveries from the chain's last pass through a link to its end.
+pub fn Chain.lap(self, link: Link) -> [Frozen<Delivery>] {
+  start = @deliveries.find_last_where(delivery => delivery.link == link) else @deliveries.size
+  @deliveries[start..]
+}
+
+pub fn deliver(traced: Frozen<Traced>, link: Link, importance: Importance, id: Int) -> Receipt {
   repeats = traced.chain.passes_through(link)
-  Receipt { traced, delivery: Frozen.of(Delivery { id, link, message: traced.message, repeats }) }
+  delivery = Delivery { id, link, importance, message: traced.message, repeats }
+  Receipt { traced, delivery: Frozen.of(delivery) }
 }

@@ -4,8 +4,8 @@ import shared_state { Queue, SharedState, Table, Tx, Visitor }
 import tasks
 import ./broker { Broker, Limits }
 import ./chains { Message }
+import ./links { Link }
 import ./protocol { Command, Farewell, Refusal }
-import ./subscriptions { Link }
 
 const max_outbox_size = 4 << 20  // A client that falls further behind than this is disconnected.
 const output_added = tasks.Notify.new()
@@ -35,8 +35,8 @@ fn Hub.visit_tables(edit self, edit visitor: Visitor) {
   @outboxes.visit_with_rows(edit visitor, Outbox.visit_tables)
 }
 
-pub fn new() -> SharedState<Hub> {
-  shared_state.new(Hub { broker: Broker(Limits {}) }, Hub.visit_tables)
+pub fn new(limits: Limits) -> SharedState<Hub> {
+  shared_state.new(Hub { broker: Broker(limits) }, Hub.visit_tables)
 }
 
 // Wakes a client's sessions when `has_output` may have become true.
@@ -101,11 +101,10 @@ pub fn Hub.run(edit self, edit tx: Tx, session: Session, command: Command) fails
   match command {
     :ping => @reply(edit tx, session, "OK\n")
     :subscribe(filter, importance) => {
-      if not @broker.subscriptions.add(Link { client, filter }, importance) {
-        fail Refusal.too_many
-      }
-
-      @reply(edit tx, session, "OK\n")
+      link = Link { client, filter }
+      if not @broker.subscriptions.add(link, importance) { fail Refusal.too_many }
+      is_suspended = @broker.subscriptions.is_suspended(link)
+      @reply(edit tx, session, if is_suspended { "OK suspended\n" } else { "OK\n" })
     }
     :unsubscribe(filter) => {
       @broker.subscriptions.remove(Link { client, filter })
@@ -126,5 +125,9 @@ fn Hub.publish(edit self, edit tx: Tx, message: Message) {
   @tell(edit tx, message.sender, protocol.published_line(outcome))
   for delivery in outcome.deliveries {
     @tell(edit tx, delivery.link.client, protocol.message_line(delivery.value, message.payload))
+  }
+
+  for runaway in outcome.loops {
+    if runaway.cut is some(link) { @tell(edit tx, link.client, "SUSPENDED {link.filter}\n") }
   }
 }

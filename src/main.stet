@@ -4,18 +4,20 @@ import net
 import tasks
 import server/config
 import server/listener
+import ./broker { Limits }
 import ./hub { Shared }
 import ./talk
 
 data Options is cli.Cli {
   listen: net.Address,  // where clients connect, as HOST:PORT
+  repeats: Size = 8,    // how many times in a row a chain may come back to one subscription
 }
 
 // The exit code is 2 for a bad setting, and 1 for any other failure.
 fn main() {
-  Options { listen: address } = cli.read<Options>("loop-breaker")
+  Options { listen: address, repeats } = cli.read<Options>("loop-breaker")
   tokens = config.tokens_from_env("TOKENS")
-  with Shared = hub.new() {
+  with Shared = hub.new(Limits { repeats }) {
     has_listened = listener.serve(
       address.host,
       address.port,

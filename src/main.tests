@@ -10,7 +10,8 @@ fn token(client: Str) -> Text { "{client}-0123456789abcdef" }
 
 fn with_broker(scenario: fn()) {
   tokens = clients.map(client => "{client}:{token(client)}").join(",")
-  scenarios.run(main, settings: ["--listen", "127.0.0.1:8090", "TOKENS={tokens}"], scenario)
+  settings: List<Text> = ["--listen", "127.0.0.1:8090", "--repeats", "1", "TOKENS={tokens}"]
+  scenarios.run(main, settings: settings.map(setting => setting[..]), scenario)
 }
 
 // Sends a line on the named connection, which stays open, and returns what arrives within a second.
@@ -182,5 +183,46 @@ test "when clients publish at once, each message arrives once and in its sender'
       own = lines.filter(line => line.contains(sender))
       expect own is [first, second] and first.ends_with("first") and second.ends_with("second")
     }
+  })
+}
+
+// ## Loops
+
+// Two scripts fight over the sprinklers, until the broker suspends the one that waters dry soil.
+fn fight_over_sprinklers() {
+  subscribe("soil", "sprinklers/off low")
+  subscribe("saver", "sprinklers/on high")
+  expect send("soil", "PUB sprinklers/on dry") == "OK 1\n"
+  expect send("saver", "REACT 1 sprinklers/off drought").ends_with("OK 1\n")
+  expect send("soil", "REACT 2 sprinklers/on dry").ends_with("OK 1\n")
+  expect send("saver", "REACT 3 sprinklers/off drought").ends_with("OK 1\n")
+  expect send("soil", "REACT 4 sprinklers/on dry").ends_with("OK 1\nSUSPENDED sprinklers/off\n")
+  expect receive("saver") == "MSG 5 sprinklers/on sprinklers/on dry\n"
+  expect send("saver", "REACT 5 sprinklers/off drought") == "OK 0\n"
+}
+
+test "after a cut, everything but the suspended subscription keeps flowing" {
+  with_broker(() => {
+    fight_over_sprinklers()
+    subscribe("valve", "sprinklers/+ essential")
+    expect send("soil", "SUB rain low") == "OK\n"
+    expect send("saver", "PUB sprinklers/off\nPUB rain") == "OK 1\nOK 1\n"
+    expect send("soil", "PUB sprinklers/on") == "MSG 7 rain rain\nOK 2\n"
+    expect receive("valve")
+      == "MSG 6 sprinklers/+ sprinklers/off\nMSG 9 sprinklers/+ sprinklers/on\n"
+  })
+}
+
+test "a suspension outlasts UNSUB and the connection, but ends if the link becomes essential" {
+  with_broker(() => {
+    fight_over_sprinklers()
+    expect send("soil", "UNSUB sprinklers/off\nSUB sprinklers/off high") == "OK\nOK suspended\n"
+    close("soil")
+    sign_in("soil")
+    expect send("soil", "SUB sprinklers/off low") == "OK suspended\n"
+    expect send("saver", "PUB sprinklers/off") == "OK 0\n"
+
+    expect send("soil", "SUB sprinklers/off essential") == "OK\n"
+    expect send("saver", "PUB sprinklers/off") == "OK 1\n"
   })
 }

@@ -1,7 +1,7 @@
 // Parses the lines that clients send, and words the ones that they get. README.md lists both.
 import ./broker { Outcome }
 import ./chains { Delivery }
-import ./subscriptions { Importance }
+import ./links { Importance }
 import ./topics { Filter, Topic }
 
 pub type Command =

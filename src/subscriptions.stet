@@ -1,28 +1,37 @@
-// Who is subscribed to what.
-import ./topics { Filter, Topic }
+// Who is subscribed to what, and which subscriptions are suspended.
+import ./links { Importance, Link }
+import ./loops { Loop }
+import ./topics { Topic }
 
 const max_per_client = 100
 
-// In order, from the least important.
-pub type Importance = low | normal | high | essential
+// Every message reads these and few commands change them, so they're Frozen.
+pub type Subscriptions {
+  importances: Frozen<Map<Link, Importance>> = Frozen.of(Map()),
 
-// Names a subscription. It's the same link when its client reconnects and subscribes again.
-pub data Link { client: Text, filter: Filter }
-
-// Every message reads all of the subscriptions and few commands change them, so they're Frozen.
-pub type Subscriptions { importances: Frozen<Map<Link, Importance>> = Frozen.of(Map()) }
+  // A suspension outlasts its subscription, or a script could restart its loop by reconnecting.
+  suspensions: Frozen<Map<Link, Frozen<Loop>>> = Frozen.of(Map()),
+}
 
 pub fn Subscriptions.new() -> Subscriptions { Subscriptions {} }
 
+pub fn Subscriptions.importance(self, link: Link) -> Importance? { @importances.get(link) }
+
+pub fn Subscriptions.is_suspended(self, link: Link) -> Bool { @suspensions.has(link) }
+
 // Adds a subscription, or changes its importance. Returns false if the client has too many.
 pub fn Subscriptions.add(edit self, link: Link, importance: Importance) -> Bool {
-  if not @importances.has(link) and @count_for(link.client) >= max_per_client { return false }
+  is_new = not @importances.has(link) and not @is_suspended(link)
+  if is_new and @count_for(link.client) >= max_per_client { return false }
+
+  if importance is :essential { @resume(link) }
   @importances.edit_value(importances => { importances[link] = importance })
   true
 }
 
 fn Subscriptions.count_for(self, client: Str) -> Int {
   @importances.count((link, _) => link.client == client)
+    + @suspensions.count((link, _) => link.client == client and not @importances.has(link))
 }
 
 pub fn Subscriptions.remove(edit self, link: Link) {
@@ -37,8 +46,16 @@ pub fn Subscriptions.remove_client(edit self, client: Str) {
 pub fn Subscriptions.receivers(self, topic: Topic) -> List<Link> {
   var found = List<Link>()
   for link, _ in @importances.value {
-    if topics.matches(link.filter, topic) { found.push(link) }
+    if topics.matches(link.filter, topic) and not @is_suspended(link) { found.push(link) }
   }
 
   found
+}
+
+pub fn Subscriptions.suspend(edit self, link: Link, take reason: Frozen<Loop>) {
+  @suspensions.edit_value(suspensions => { suspensions[link] = reason })
+}
+
+pub fn Subscriptions.resume(edit self, link: Link) {
+  @suspensions.edit_value(suspensions => suspensions.retain((other, _) => other != link))
 }
