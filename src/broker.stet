@@ -35,6 +35,9 @@ pub fn Broker.visit_tables(edit self, edit visitor: Visitor) {
   @receipts.visit_tables(edit visitor)
 }
 
+// Returns the loops that the owner can still look at, oldest first.
+pub fn Broker.open_loops(self) -> List<Frozen<Loop>> { @subscriptions.cut_loops() }
+
 // A message with an unknown cause is still delivered, since it may be the one that closes a valve.
 pub fn Broker.publish(edit self, message: Message) -> Outcome {
   traced = Frozen.of(chains.trace_back(message, @cause_of(message)))

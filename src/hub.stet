@@ -5,7 +5,10 @@ import tasks
 import ./broker { Broker, Limits }
 import ./chains { Message }
 import ./links { Link }
-import ./protocol { Command, Farewell, Refusal }
+import ./loops { Loop }
+import ./protocol { Command, Farewell, OwnerCommand, Refusal }
+
+pub const owner = "owner"  // The client that has this name is shown the loops.
 
 const max_outbox_size = 4 << 20  // A client that falls further behind than this is disconnected.
 const output_added = tasks.Notify.new()
@@ -112,6 +115,10 @@ pub fn Hub.run(edit self, edit tx: Tx, session: Session, command: Command) fails
     }
     :publish(topic, payload, cause) =>
       @publish(edit tx, Message { sender: client, topic, payload, cause })
+    :manage(owner_command) => {
+      if client != owner { fail Refusal.owner_only }
+      @manage(edit tx, owner_command)
+    }
   }
 }
 
@@ -127,7 +134,38 @@ fn Hub.publish(edit self, edit tx: Tx, message: Message) {
     @tell(edit tx, delivery.link.client, protocol.message_line(delivery.value, message.payload))
   }
 
-  for runaway in outcome.loops {
-    if runaway.cut is some(link) { @tell(edit tx, link.client, "SUSPENDED {link.filter}\n") }
+  for runaway in outcome.loops { @announce(edit tx, runaway.value) }
+}
+
+// ## Loops
+
+fn Hub.announce(edit self, edit tx: Tx, runaway: Loop) {
+  if runaway.cut is some(link) { @tell(edit tx, link.client, "SUSPENDED {link.filter}\n") }
+  @tell(edit tx, owner, protocol.loop_report(runaway).join(""))
+
+  // The owner may not be connected. Payloads can be private, so they stay out of the log.
+  tx.log_after_commit("found a runaway loop: {protocol.loop_line(runaway).trim_end()}")
+}
+
+fn Hub.manage(edit self, edit tx: Tx, command: OwnerCommand) fails Refusal {
+  match command {
+    :list_loops => {
+      lines = @broker.open_loops().map(runaway => protocol.loop_line(runaway.value))
+      @tell(edit tx, owner, protocol.listing(lines))
+    }
+    :show(number) => {
+      lines = protocol.loop_report(@open_loop(number).value)
+      @tell(edit tx, owner, protocol.listing(lines))
+    }
+    :resume(number) => {
+      link = @open_loop(number).cut else panic("every loop is cut")
+      @broker.subscriptions.resume(link)
+      @tell(edit tx, owner, "OK\n")
+      @tell(edit tx, link.client, "RESUMED {link.filter}\n")
+    }
   }
+}
+
+fn Hub.open_loop(self, number: Int) -> Frozen<Loop> fails Refusal {
+  @broker.open_loops().first_where(it => it.number == number) else fail Refusal.no_such_loop
 }

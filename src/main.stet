@@ -7,6 +7,7 @@ import server/listener
 import ./broker { Limits }
 import ./hub { Shared }
 import ./talk
+import ./topics
 
 data Options is cli.Cli {
   listen: net.Address,  // where clients connect, as HOST:PORT
@@ -17,6 +18,13 @@ data Options is cli.Cli {
 fn main() {
   Options { listen: address, repeats } = cli.read<Options>("loop-breaker")
   tokens = config.tokens_from_env("TOKENS")
+  if not tokens.has(hub.owner) { fail config.exit_error(2, "TOKENS has no token for `owner`") }
+
+  // A name is one word of the lines that the owner gets.
+  if not tokens.names().all(name => topics.is_name(name)) {
+    fail config.exit_error(2, "a name in TOKENS may only have letters, digits, `-`, `_` and `.`")
+  }
+
   with Shared = hub.new(Limits { repeats }) {
     has_listened = listener.serve(
       address.host,

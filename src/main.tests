@@ -1,6 +1,6 @@
 // These tests run the real main on a simulated network and clock.
 import tasks
-import server/scenarios { checkpoint, close, send_sigterm, wait, write_bytes }
+import server/scenarios { checkpoint, close, send_sigterm, start, wait, write_bytes }
 
 with scenarios
 
@@ -224,5 +224,70 @@ test "a suspension outlasts UNSUB and the connection, but ends if the link becom
 
     expect send("soil", "SUB sprinklers/off essential") == "OK\n"
     expect send("saver", "PUB sprinklers/off") == "OK 1\n"
+  })
+}
+
+// ## The owner
+
+const fight_line = "LOOP 1 repeating suspended soil sprinklers/off\n"
+
+const fight_report = fight_line
+  + "STEP 1/2 saver sprinklers/on high 3 sprinklers/on dry\n"
+  + "STEP 2/2 soil sprinklers/off low 4 sprinklers/off drought\n"
+
+test "the owner is shown the cycle at once, and nobody else is" {
+  with_broker(() => {
+    sign_in("owner")
+    sign_in("logger")
+    fight_over_sprinklers()
+    expect receive("owner") == fight_report
+    expect send("logger", each("LOOPS", "SHOW 1", "RESUME 1")) == "ERR owner_only\n"
+    expect send("saver", "PUB sprinklers/off") == "OK 0\n"
+  })
+}
+
+test "an owner who was away can look at a loop, and resume its subscription" {
+  with_broker(() => {
+    fight_over_sprinklers()
+    sign_in("owner")
+    expect send("owner", "LOOPS") == "OK 1\n{fight_line}"
+    expect send("owner", "SHOW 1") == "OK 3\n{fight_report}"
+    expect send("owner", "RESUME 1") == "OK\n"
+    expect send("owner", "LOOPS\nSHOW 1\nRESUME 1") == "OK 0\nERR no_such_loop\nERR no_such_loop\n"
+
+    expect send("saver", "PUB sprinklers/off") == "OK 1\n"
+    expect receive("soil") == "RESUMED sprinklers/off\nMSG 6 sprinklers/off sprinklers/off\n"
+  })
+}
+
+test "when two scripts close the same loop at once, it's cut once" {
+  with_broker(() => {
+    sign_in("owner")
+    subscribe("soil", "to/soil normal")
+    subscribe("saver", "to/saver normal")
+    _ = send("owner", "PUB to/soil\nPUB to/saver")
+
+    // Two chains go round together, one starting at each script, and use up their repeats.
+    for round in 0..3 {
+      (to_soil, to_saver) = if round == 0 { (1, 2) } else { (2 * round + 2, 2 * round + 1) }
+      expect send("soil", "REACT {to_soil} to/saver").ends_with("OK 1\n")
+      expect send("saver", "REACT {to_saver} to/soil").ends_with("OK 1\n")
+    }
+
+    expect send("owner", "LOOPS") == "OK 0\n"
+    simulate(only: [], () => {
+      _ = tasks.all(() => send("soil", "REACT 8 to/saver"), () => send("saver", "REACT 7 to/soil"))
+    })
+
+    expect receive("owner").count("LOOP ") == 1
+  })
+}
+
+test "the broker doesn't start without an owner, or with a name that isn't a word" {
+  scenarios.run(main, autostart: false, () => {
+    since = checkpoint()
+    tokens = each("soil:{token("soil")}", "owner:{token("owner")},dry soil:{token("soil")}")
+    start(["--listen", "127.0.0.1:8090", "TOKENS={tokens}"])
+    expect since.exit_codes() == [2]
   })
 }

@@ -2,6 +2,7 @@
 import ./broker { Outcome }
 import ./chains { Delivery }
 import ./links { Importance }
+import ./loops { Loop }
 import ./topics { Filter, Topic }
 
 pub type Command =
@@ -9,16 +10,21 @@ pub type Command =
   | subscribe(filter: Filter, importance: Importance)
   | unsubscribe(filter: Filter)
   | publish(topic: Topic, payload: Text, cause: Int?)
+  | manage(OwnerCommand)
+
+pub type OwnerCommand = list_loops | show(number: Int) | resume(number: Int)
 
 // Why a command did nothing. The client gets "ERR" and the case's name.
 pub type Refusal =
-  | arguments   // There are too many arguments, or too few.
-  | topic       // The topic isn't well formed.
-  | filter      // The filter isn't well formed.
-  | importance  // There's no such importance.
-  | number      // The id isn't a number.
-  | payload     // The payload has a control character.
-  | too_many    // The client has too many subscriptions.
+  | arguments     // There are too many arguments, or too few.
+  | topic         // The topic isn't well formed.
+  | filter        // The filter isn't well formed.
+  | importance    // There's no such importance.
+  | number        // An id or a loop's number isn't a number.
+  | payload       // The payload has a control character.
+  | too_many      // The client has too many subscriptions.
+  | owner_only    // Only the owner may do that.
+  | no_such_loop  // No open loop has that number.
 
 // Why the broker ends a connection. The client gets "BYE" and the case's name.
 pub type Farewell =
@@ -45,7 +51,11 @@ pub fn parse_command(line: [u8]) -> Command? fails Refusal {
     ["PUB", topic, ..] => :publish(parse_topic(topic), parse_payload(words[2..]), none)
     ["REACT", cause, topic, ..] =>
       :publish(parse_topic(topic), parse_payload(words[3..]), parse_number(cause))
-    ["PING" | "SUB" | "UNSUB" | "PUB" | "REACT", ..] => fail Refusal.arguments
+    ["LOOPS"] => :manage(:list_loops)
+    ["SHOW", number] => :manage(:show(parse_number(number)))
+    ["RESUME", number] => :manage(:resume(parse_number(number)))
+    ["PING" | "SUB" | "UNSUB" | "PUB" | "REACT" | "LOOPS" | "SHOW" | "RESUME", ..] =>
+      fail Refusal.arguments
     else => none
   }
 }
@@ -80,6 +90,25 @@ pub fn published_line(outcome: Outcome) -> Text {
 pub fn message_line(delivery: Delivery, payload: Str) -> Text {
   with_payload("MSG {delivery.id} {delivery.link.filter} {delivery.message.topic}", payload)
 }
+
+pub fn loop_line(runaway: Loop) -> Text {
+  action = if runaway.cut is some(link) { "suspended {link.client} {link.filter}" } else { "uncut" }
+  "LOOP {runaway.number} {runaway.kind.name} {action}\n"
+}
+
+// Returns the loop's line, and then a line for each delivery in its cycle.
+pub fn loop_report(runaway: Loop) -> List<Text> {
+  var lines: List<Text> = [loop_line(runaway)]
+  for at, delivery in runaway.lap {
+    subscription = "{delivery.link.client} {delivery.link.filter} {delivery.importance.name}"
+    head = "STEP {at + 1}/{runaway.lap.size} {subscription} {delivery.id} {delivery.message.topic}"
+    lines.push(with_payload(head, delivery.message.payload))
+  }
+
+  lines
+}
+
+pub fn listing(lines: [Text]) -> Text { "OK {lines.size}\n{lines.join("")}" }
 
 fn with_payload(head: Str, payload: Str) -> Text {
   if payload.is_empty() { "{head}\n" } else { "{head} {payload}\n" }

@@ -52,6 +52,9 @@ pub fn Subscriptions.receivers(self, topic: Topic) -> List<Link> {
   found
 }
 
+// Returns the loop behind each suspension, oldest first.
+pub fn Subscriptions.cut_loops(self) -> List<Frozen<Loop>> { @suspensions.values() }
+
 pub fn Subscriptions.suspend(edit self, link: Link, take reason: Frozen<Loop>) {
   @suspensions.edit_value(suspensions => { suspensions[link] = reason })
 }

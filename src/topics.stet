@@ -6,7 +6,7 @@ const max_size = 128
 pub type Topic = Text where is_topic(it)
 pub type Filter = Text where is_filter(it)
 
-fn is_name(level: Str) -> Bool {
+pub fn is_name(level: Str) -> Bool {
   not level.is_empty()
     and level.bytes.all(byte => byte is 'a'..='z' | 'A'..='Z' | '0'..='9' | '-' | '_' | '.')
 }
