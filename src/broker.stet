@@ -3,14 +3,12 @@
 import shared_state { Visitor }
 import ./chains { Chain, Delivery, Message, Receipt }
 import ./links { Importance, Link }
-import ./loops { Kind, Loop }
+import ./loops { Allowance, Loop }
 import ./recent { Recent }
 import ./subscriptions { Subscriptions }
 
-pub data Limits {
-  repeats: Size,              // how many times in a row a chain may come back to one subscription
-  remembered: Size = 10_000,  // how many of a client's latest messages it can name as a cause
-}
+// How many of a client's latest messages it can name as a cause.
+const default_memory = 10_000
 
 // What publishing a message did.
 pub data Outcome {
@@ -20,19 +18,21 @@ pub data Outcome {
 }
 
 pub type Broker {
-  limits: Limits,
+  allowance: Allowance,
   pub subscriptions: Subscriptions = Subscriptions(),
   receipts: Recent<Int, Receipt>,
+  spreads: Recent<Int, Int>,  // by the id of the first pass that they grew from
   last_delivery_id: Int = 0,
   last_loop_number: Int = 0,
 }
 
-pub fn Broker.new(limits: Limits) -> Broker {
-  Broker { limits, receipts: Recent(limits.remembered) }
+pub fn Broker.new(allowance: Allowance, memory: Size = default_memory) -> Broker {
+  Broker { allowance, receipts: Recent(memory), spreads: Recent(memory) }
 }
 
 pub fn Broker.visit_tables(edit self, edit visitor: Visitor) {
   @receipts.visit_tables(edit visitor)
+  @spreads.visit_tables(edit visitor)
 }
 
 // Returns the loops that the owner can still look at, oldest first.
@@ -67,15 +67,23 @@ fn Broker.cause_of(self, message: Message) -> read Receipt? { @receipts.get(try 
 
 // Called when a chain is about to reach a link. If that makes it a runaway, this cuts the loop.
 fn Broker.check_for_loop(edit self, chain: Chain, link: Link) -> Frozen<Loop>? {
-  if chain.passes_through(link) <= @limits.repeats { return none }
+  lap = chain.lap(link)
+  previous = try lap.first()
+  repeats = previous.repeats + 1
+  var spread = @spreads.get(previous.first_pass) else 0
+  if loops.adds_to_spread(repeats) {
+    spread += 1
+    @spreads.put(link.client, previous.first_pass, spread)
+  }
+
+  kind = try @allowance.judge(repeats, spread)
 
   // Messages may still be on their way round a loop that has been cut, and one cut is enough.
-  lap = chain.lap(link)
   if lap.any(delivery => @subscriptions.is_suspended(delivery.link)) { return none }
 
   at = try loops.weakest(lap.map(delivery => @importance_of(delivery.value)))
   @last_loop_number += 1
-  runaway = Frozen.of(Loop { number: @last_loop_number, kind: :repeating, lap, cut: lap[at].link })
+  runaway = Frozen.of(Loop { number: @last_loop_number, kind, lap, cut: lap[at].link })
   @subscriptions.suspend(lap[at].link, runaway)
   runaway
 }

@@ -1,6 +1,8 @@
 import ./links { Importance, Link }
 import ./topics { Filter, Topic }
 
+fn allow(repeats: Size, spread: Size = 1_000) -> Allowance { Allowance { repeats, spread } }
+
 fn Broker.subscribe(edit self, client: Str, filter: Filter, importance: Importance) {
   expect @subscriptions.add(Link { client, filter }, importance)
 }
@@ -50,8 +52,8 @@ fn Broker.play(edit self, scripts: [Script], starts: [Topic], answered: Int = 5_
   run
 }
 
-fn play(limits: Limits, scripts: [Script], starts: [Topic], answered: Int = 5_000) -> Run {
-  var broker = Broker(limits)
+fn play(allowance: Allowance, scripts: [Script], starts: [Topic], answered: Int = 5_000) -> Run {
+  var broker = Broker(allowance)
   broker.install(scripts)
   broker.play(scripts, starts, answered)
 }
@@ -63,7 +65,7 @@ fn rally(first: Importance, second: Importance) -> List<Script> {
 // ## Tracing
 
 test "repeats are counted along a chain, and not across chains" {
-  var broker = Broker(Limits { repeats: 8 })
+  var broker = Broker(allow(8))
   broker.subscribe("a", "ping", :normal)
   broker.subscribe("b", "pong", :normal)
   outcomes = [
@@ -80,7 +82,7 @@ test "repeats are counted along a chain, and not across chains" {
 }
 
 test "a cause has to be one of the sender's own recent messages" {
-  var broker = Broker(Limits { repeats: 8, remembered: 2 })
+  var broker = Broker(allow(8), memory: 2)
   broker.subscribe("a", "ping", :normal)
   broker.subscribe("b", "pong", :normal)
   _ = broker.send("sensor", "pong")
@@ -97,10 +99,10 @@ test "a cause has to be one of the sender's own recent messages" {
 test "a chain may use all of its repeats, and is cut at the next" {
   repeats = each(0, 1, 8, 300)
   allowed = 2 * (repeats + 1)
-  settled = play(Limits { repeats }, rally(:low, :low), ["ping"], answered: allowed - 1)
+  settled = play(allow(repeats), rally(:low, :low), ["ping"], answered: allowed - 1)
   expect settled.deliveries.size == allowed and settled.loops.is_empty()
 
-  runaway = play(Limits { repeats }, rally(:low, :low), ["ping"])
+  runaway = play(allow(repeats), rally(:low, :low), ["ping"])
   expect runaway.deliveries.size == allowed and runaway.cuts() == ["a"]
   expect runaway.loops[0].lap.map(delivery => delivery.id) == [allowed - 1, allowed]
 }
@@ -114,23 +116,23 @@ test "only the loop's least important link is cut, however many messages are goi
     script("d", "four", "one", :high),
     script("watches", "two", "log", :low),
   ]
-  run = play(Limits { repeats: 2 }, scripts, ["start", each("start", "two", "three", "four")])
+  run = play(allow(2), scripts, ["start", each("start", "two", "three", "four")])
   expect run.cuts() == ["c"] and run.deliveries.size < 50
   expect run.count_for("watches") == run.count_for("b")
 }
 
 test "two loops through an essential link get a cut each" {
   scripts = rally(:essential, :low) + [script("c", "pong", "ping", :high)]
-  expect play(Limits { repeats: 2 }, scripts, ["ping"]).cuts() == ["b", "c"]
+  expect play(allow(2), scripts, ["ping"]).cuts() == ["b", "c"]
 }
 
 test "a ring of 256 subscriptions is cut" {
   ring = List.filled_by(256, i => script("s{i}", Topic("t{i}"), Topic("t{(i + 1) % 256}"), :normal))
-  expect play(Limits { repeats: 1 }, ring, ["t0"]).loops.map(it => it.lap.size) == [256]
+  expect play(allow(1), ring, ["t0"]).loops.map(it => it.lap.size) == [256]
 }
 
 test "scripts that unsubscribe while they react are cut too" {
-  var broker = Broker(Limits { repeats: 0 })
+  var broker = Broker(allow(0))
   broker.install(rally(:high, :low))
   _ = broker.send("sensor", "ping")
   _ = broker.send("a", "pong", 1)
@@ -139,11 +141,55 @@ test "scripts that unsubscribe while they react are cut too" {
 }
 
 test "a link that has become essential since the lap began isn't cut" {
-  var broker = Broker(Limits { repeats: 0 })
+  var broker = Broker(allow(0))
   broker.install(rally(:low, :high))
   _ = broker.send("sensor", "ping")
   _ = broker.send("a", "pong", 1)
   broker.subscribe("a", "ping", :essential)
   outcome = broker.send("b", "ping", 2)
   expect outcome.deliveries.size == 1 and outcome.loops.map(it => it.cut?.client else "") == ["b"]
+}
+
+// ## Multiplying
+
+test "a loop that multiplies is cut once, long before it has used its repeats" {
+  scripts = [
+    Script { ..script("a", "ping", "pong", :high), copies: each(2, 3, 10) },
+    script("b", "pong", "ping", :low),
+  ]
+  run = play(allow(50, spread: 200), scripts, ["ping"])
+  expect run.cuts() == ["b"] and run.loops[0].kind == :multiplying
+  expect run.deliveries.size < 5_000 and run.deliveries.all(delivery => delivery.repeats < 10)
+}
+
+test "a chain may use all of its spread, and is cut at the next repeat" {
+  var broker = Broker(allow(8, spread: 3))
+  broker.subscribe("a", "ping", :normal)
+  _ = broker.send("sensor", "ping")
+  _ = broker.send("a", "ping", 1)
+  for _ in 0..3 { expect broker.send("a", "ping", 2).deliveries.size == 1 }
+
+  // A first repeat is still free.
+  expect broker.send("a", "ping", 1).deliveries.size == 1
+
+  outcome = broker.send("a", "ping", 2)
+  expect outcome.deliveries.is_empty() and outcome.loops.map(it => it.kind) == [:multiplying]
+}
+
+test "a scene that gets an answer from each of a thousand lamps settles untouched" {
+  scripts = [
+    Script { ..script("scene", "home", "lamps", :low), copies: 1_000 },
+    script("lamps", "lamps", "home", :low),
+  ]
+  run = play(allow(8, spread: 0), scripts, ["home"], answered: 1_001)
+  expect run.loops.is_empty() and run.count_for("scene") == 1_001
+}
+
+test "chains that each stay within the spread don't add up" {
+  var broker = Broker(allow(8, spread: 1))
+  broker.install(rally(:low, :low))
+  for _ in 0..10 {
+    run = broker.play(rally(:low, :low), ["ping"], answered: 5)
+    expect run.deliveries.size == 6 and run.loops.is_empty()
+  }
 }

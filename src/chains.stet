@@ -21,6 +21,7 @@ pub data Delivery {
   importance: Importance,    // the link's, at the time
   message: Frozen<Message>,  // with only the start of its payload
   repeats: Int,              // how many times its chain had already passed through this link
+  first_pass: Int,           // the id of the first of those passes, or else its own
 }
 
 // The deliveries that led to a message, oldest first. It's empty if nothing prompted the message.
@@ -49,20 +50,19 @@ fn prompted(delivery: Delivery, message: Message) -> Bool {
   message.cause == delivery.id and message.sender == delivery.link.client
 }
 
-// Returns how many times the chain has passed through a link.
-pub fn Chain.passes_through(self, link: Link) -> Int {
-  latest = @deliveries.last_where(delivery => delivery.link == link) else return 0
-  latest.repeats + 1
-}
-
-// Returns the deliveries from the chain's last pass through a link to its end.
+// Returns the deliveries from the chain's last pass through a link to its end. There are none if
+// it hasn't passed through.
 pub fn Chain.lap(self, link: Link) -> [Frozen<Delivery>] {
   start = @deliveries.find_last_where(delivery => delivery.link == link) else @deliveries.size
   @deliveries[start..]
 }
 
 pub fn deliver(traced: Frozen<Traced>, link: Link, importance: Importance, id: Int) -> Receipt {
-  repeats = traced.chain.passes_through(link)
-  delivery = Delivery { id, link, importance, message: traced.message, repeats }
+  (repeats, first_pass) = match traced.chain.lap(link).first() {
+    some(previous) => (previous.repeats + 1, previous.first_pass)
+    none => (0, id)
+  }
+
+  delivery = Delivery { id, link, importance, message: traced.message, repeats, first_pass }
   Receipt { traced, delivery: Frozen.of(delivery) }
 }

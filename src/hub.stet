@@ -2,10 +2,10 @@
 // its own task writes to its socket, so a slow client delays nobody else.
 import shared_state { Queue, SharedState, Table, Tx, Visitor }
 import tasks
-import ./broker { Broker, Limits }
+import ./broker { Broker }
 import ./chains { Message }
 import ./links { Link }
-import ./loops { Loop }
+import ./loops { Allowance, Loop }
 import ./protocol { Command, Farewell, OwnerCommand, Refusal }
 
 pub const owner = "owner"  // The client that has this name is shown the loops.
@@ -38,8 +38,8 @@ fn Hub.visit_tables(edit self, edit visitor: Visitor) {
   @outboxes.visit_with_rows(edit visitor, Outbox.visit_tables)
 }
 
-pub fn new(limits: Limits) -> SharedState<Hub> {
-  shared_state.new(Hub { broker: Broker(limits) }, Hub.visit_tables)
+pub fn new(allowance: Allowance) -> SharedState<Hub> {
+  shared_state.new(Hub { broker: Broker(allowance) }, Hub.visit_tables)
 }
 
 // Wakes a client's sessions when `has_output` may have become true.

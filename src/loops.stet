@@ -2,7 +2,13 @@
 import ./chains { Delivery }
 import ./links { Importance, Link }
 
-pub type Kind = | repeating
+// How often a chain may come back to one subscription.
+pub data Allowance {
+  repeats: Size,  // in a row, along one branch
+  spread: Size,   // over all the branches that grow from one delivery, as `adds_to_spread` counts
+}
+
+pub type Kind = repeating | multiplying
 
 pub data Loop {
   number: Int,
@@ -10,6 +16,16 @@ pub data Loop {
   // Each prompted the next, and the last led back to the first's link.
   lap: List<Frozen<Delivery>>,
   cut: Link?,  // the subscription that was suspended
+}
+
+// A branch's first repeat is free, so that a scene can get an answer from any number of lamps.
+pub fn adds_to_spread(repeats: Int) -> Bool { repeats >= 2 }
+
+// Returns none while a chain is within its allowance, and so may still settle.
+pub fn Allowance.judge(self, repeats: Int, spread: Int) -> Kind? {
+  if repeats > @repeats { return :repeating }
+  if adds_to_spread(repeats) and spread > @spread { return :multiplying }
+  none
 }
 
 // Returns the position of the least important link that may be cut. Of equals it's the first, which

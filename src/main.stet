@@ -4,19 +4,20 @@ import net
 import tasks
 import server/config
 import server/listener
-import ./broker { Limits }
 import ./hub { Shared }
+import ./loops { Allowance }
 import ./talk
 import ./topics
 
 data Options is cli.Cli {
   listen: net.Address,  // where clients connect, as HOST:PORT
   repeats: Size = 8,    // how many times in a row a chain may come back to one subscription
+  spread: Size = 200,   // how many times it may over all its branches, after the first on each
 }
 
 // The exit code is 2 for a bad setting, and 1 for any other failure.
 fn main() {
-  Options { listen: address, repeats } = cli.read<Options>("loop-breaker")
+  Options { listen: address, repeats, spread } = cli.read<Options>("loop-breaker")
   tokens = config.tokens_from_env("TOKENS")
   if not tokens.has(hub.owner) { fail config.exit_error(2, "TOKENS has no token for `owner`") }
 
@@ -25,7 +26,7 @@ fn main() {
     fail config.exit_error(2, "a name in TOKENS may only have letters, digits, `-`, `_` and `.`")
   }
 
-  with Shared = hub.new(Limits { repeats }) {
+  with Shared = hub.new(Allowance { repeats, spread }) {
     has_listened = listener.serve(
       address.host,
       address.port,
