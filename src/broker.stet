@@ -1,6 +1,6 @@
 // Decides who gets each message, remembers what led to it, and cuts the loops that run away.
 // Nothing here knows about connections.
-import shared_state { Visitor }
+import shared_state { Queue, Visitor }
 import ./chains { Chain, Delivery, Message, Receipt }
 import ./links { Importance, Link }
 import ./loops { Allowance, Loop }
@@ -9,6 +9,7 @@ import ./subscriptions { Subscriptions }
 
 // How many of a client's latest messages it can name as a cause.
 const default_memory = 10_000
+const max_uncut_loops = 100
 
 // What publishing a message did.
 pub data Outcome {
@@ -21,22 +22,31 @@ pub type Broker {
   allowance: Allowance,
   pub subscriptions: Subscriptions = Subscriptions(),
   receipts: Recent<Int, Receipt>,
-  spreads: Recent<Int, Int>,  // by the id of the first pass that they grew from
+  spreads: Recent<Int, Int>,    // by the id of the first pass that they grew from
+  reported: Recent<Int, Bool>,  // the first passes whose uncut loops the owner has been shown
+  uncut_loops: Queue<Frozen<Loop>> = Queue(),
   last_delivery_id: Int = 0,
   last_loop_number: Int = 0,
 }
 
 pub fn Broker.new(allowance: Allowance, memory: Size = default_memory) -> Broker {
-  Broker { allowance, receipts: Recent(memory), spreads: Recent(memory) }
+  Broker { allowance, receipts: Recent(memory), spreads: Recent(memory), reported: Recent(memory) }
 }
 
 pub fn Broker.visit_tables(edit self, edit visitor: Visitor) {
   @receipts.visit_tables(edit visitor)
   @spreads.visit_tables(edit visitor)
+  @reported.visit_tables(edit visitor)
+  @uncut_loops.visit(edit visitor)
 }
 
 // Returns the loops that the owner can still look at, oldest first.
-pub fn Broker.open_loops(self) -> List<Frozen<Loop>> { @subscriptions.cut_loops() }
+pub fn Broker.open_loops(self) -> List<Frozen<Loop>> {
+  var open = @subscriptions.cut_loops()
+  @uncut_loops.each(runaway => open.push(runaway))
+  open.sort_by(runaway => runaway.number)
+  open
+}
 
 // A message with an unknown cause is still delivered, since it may be the one that closes a valve.
 pub fn Broker.publish(edit self, message: Message) -> Outcome {
@@ -81,11 +91,27 @@ fn Broker.check_for_loop(edit self, chain: Chain, link: Link) -> Frozen<Loop>? {
   // Messages may still be on their way round a loop that has been cut, and one cut is enough.
   if lap.any(delivery => @subscriptions.is_suspended(delivery.link)) { return none }
 
-  at = try loops.weakest(lap.map(delivery => @importance_of(delivery.value)))
+  cut = loops.weakest(lap.map(delivery => @importance_of(delivery.value))).map(at => lap[at].link)
+  if cut is none and @was_reported(lap) { return none }
+
   @last_loop_number += 1
-  runaway = Frozen.of(Loop { number: @last_loop_number, kind, lap, cut: lap[at].link })
-  @subscriptions.suspend(lap[at].link, runaway)
+  runaway = Frozen.of(Loop { number: @last_loop_number, kind, lap, cut })
+  if cut is some(weakest) { @subscriptions.suspend(weakest, runaway) } else { @keep_uncut(runaway) }
   runaway
+}
+
+// A loop of essential links keeps going, and the owner is only told the first time round.
+fn Broker.was_reported(self, lap: [Frozen<Delivery>]) -> Bool {
+  lap.all(delivery => @reported.get(delivery.first_pass) is not none)
+}
+
+fn Broker.keep_uncut(edit self, runaway: Frozen<Loop>) {
+  for delivery in runaway.lap {
+    @reported.put(delivery.link.client, delivery.first_pass, true)
+  }
+
+  @uncut_loops.push_back(runaway)
+  if @uncut_loops.size() > max_uncut_loops { @uncut_loops.pop_front() }
 }
 
 // A link that's gone still counts, since some scripts unsubscribe for as long as they're reacting.

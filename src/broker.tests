@@ -193,3 +193,32 @@ test "chains that each stay within the spread don't add up" {
     expect run.deliveries.size == 6 and run.loops.is_empty()
   }
 }
+
+// ## Essential loops
+
+test "a loop of essential links keeps going, and is reported once" {
+  scripts = rally(:essential, :essential) + [script("logger", "pong", "log", :low)]
+  run = play(allow(2), scripts, ["ping"], answered: 1_500)
+  expect run.cuts() == ["nobody"] and run.count_for("a") == 501 and run.count_for("logger") == 500
+}
+
+test "a script that hears its own echo of an essential loop isn't blamed for that loop" {
+  var broker = Broker(allow(2, spread: 5))
+  broker.subscribe("a", "ping", :essential)
+  broker.subscribe("logger", "#", :low)
+  var deliveries = broker.send("sensor", "ping").deliveries
+  for _ in 0..50 {
+    expect broker.send("logger", "log", deliveries[1].id).deliveries.size == 1
+    deliveries = broker.send("a", "ping", deliveries[0].id).deliveries
+  }
+}
+
+test "uncut loops don't push a suspension off the owner's list" {
+  scripts = rally(:low, :low) + [script("c", "echo", "echo", :essential)]
+  var broker = Broker(allow(0))
+  broker.install(scripts)
+  _ = broker.play(scripts, ["ping"])
+  for _ in 0..150 { _ = broker.play(scripts, ["echo"], answered: 3) }
+
+  expect broker.open_loops().map(it => it.number) == [1] + List.filled_by(100, i => 52 + i)
+}

@@ -158,7 +158,7 @@ fn Hub.manage(edit self, edit tx: Tx, command: OwnerCommand) fails Refusal {
       @tell(edit tx, owner, protocol.listing(lines))
     }
     :resume(number) => {
-      link = @open_loop(number).cut else panic("every loop is cut")
+      link = @open_loop(number).cut else fail Refusal.not_cut
       @broker.subscriptions.resume(link)
       @tell(edit tx, owner, "OK\n")
       @tell(edit tx, link.client, "RESUMED {link.filter}\n")

@@ -15,7 +15,7 @@ pub data Loop {
   kind: Kind,
   // Each prompted the next, and the last led back to the first's link.
   lap: List<Frozen<Delivery>>,
-  cut: Link?,  // the subscription that was suspended
+  cut: Link?,  // the subscription that was suspended, unless all were essential
 }
 
 // A branch's first repeat is free, so that a scene can get an answer from any number of lamps.

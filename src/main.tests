@@ -260,6 +260,22 @@ test "an owner who was away can look at a loop, and resume its subscription" {
   })
 }
 
+test "the owner is told of a loop that's too essential to cut" {
+  with_broker(() => {
+    sign_in("owner")
+    subscribe("valve", "valve essential")
+    _ = send("valve", "PUB valve {"é".repeat(50)}")
+    for id in 1..5 {
+      expect send("valve", "REACT {id} valve x{"é".repeat(50)}").starts_with("OK 1\nMSG {id + 1} ")
+    }
+
+    // The report has the payload's first 80 bytes, less any character that they'd split.
+    expect receive("owner")
+      == "LOOP 1 repeating uncut\nSTEP 1/1 valve valve essential 2 valve x{"é".repeat(39)}\n"
+    expect send("owner", "RESUME 1\nLOOPS") == "ERR not_cut\nOK 1\nLOOP 1 repeating uncut\n"
+  })
+}
+
 test "when two scripts close the same loop at once, it's cut once" {
   with_broker(() => {
     sign_in("owner")

@@ -25,6 +25,7 @@ pub type Refusal =
   | too_many      // The client has too many subscriptions.
   | owner_only    // Only the owner may do that.
   | no_such_loop  // No open loop has that number.
+  | not_cut       // The loop suspended nothing, so there's nothing to resume.
 
 // Why the broker ends a connection. The client gets "BYE" and the case's name.
 pub type Farewell =
