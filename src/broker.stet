@@ -11,6 +11,11 @@ import ./subscriptions { Subscriptions }
 const default_memory = 10_000
 const max_uncut_loops = 100
 
+// In a flood, scripts can fall so far behind that every cause they name has been forgotten, which
+// would hide their loop. So one chain in this many is remembered apart, and so for that much
+// longer. It's a prime, so that a regular pattern of ids is unlikely to miss it.
+const sample_interval = 61
+
 // What publishing a message did.
 pub data Outcome {
   deliveries: List<Frozen<Delivery>>,
@@ -22,6 +27,7 @@ pub type Broker {
   allowance: Allowance,
   pub subscriptions: Subscriptions = Subscriptions(),
   receipts: Recent<Int, Receipt>,
+  sampled_receipts: Recent<Int, Receipt>,
   spreads: Recent<Int, Int>,    // by the id of the first pass that they grew from
   reported: Recent<Int, Bool>,  // the first passes whose uncut loops the owner has been shown
   uncut_loops: Queue<Frozen<Loop>> = Queue(),
@@ -30,11 +36,18 @@ pub type Broker {
 }
 
 pub fn Broker.new(allowance: Allowance, memory: Size = default_memory) -> Broker {
-  Broker { allowance, receipts: Recent(memory), spreads: Recent(memory), reported: Recent(memory) }
+  Broker {
+    allowance,
+    receipts: Recent(memory),
+    sampled_receipts: Recent(memory),
+    spreads: Recent(memory),
+    reported: Recent(memory),
+  }
 }
 
 pub fn Broker.visit_tables(edit self, edit visitor: Visitor) {
   @receipts.visit_tables(edit visitor)
+  @sampled_receipts.visit_tables(edit visitor)
   @spreads.visit_tables(edit visitor)
   @reported.visit_tables(edit visitor)
   @uncut_loops.visit(edit visitor)
@@ -66,14 +79,23 @@ pub fn Broker.publish(edit self, message: Message) -> Outcome {
     @last_delivery_id += 1
     receipt = chains.deliver(traced, link, importance, @last_delivery_id)
     deliveries.push(receipt.delivery)
-    @receipts.put(link.client, @last_delivery_id, receipt)
+    @remember(receipt)
   }
 
   is_untraced = message.cause is not none and traced.chain.deliveries.is_empty()
   Outcome { deliveries, loops: found, is_untraced }
 }
 
-fn Broker.cause_of(self, message: Message) -> read Receipt? { @receipts.get(try message.cause) }
+fn Broker.remember(edit self, receipt: Receipt) {
+  (client, id) = (receipt.delivery.link.client, receipt.delivery.id)
+  @receipts.put(client, id, receipt)
+  if receipt.origin() % sample_interval == 0 { @sampled_receipts.put(client, id, receipt) }
+}
+
+fn Broker.cause_of(self, message: Message) -> read Receipt? {
+  id = try message.cause
+  @receipts.get(id) else @sampled_receipts.get(id)
+}
 
 // Called when a chain is about to reach a link. If that makes it a runaway, this cuts the loop.
 fn Broker.check_for_loop(edit self, chain: Chain, link: Link) -> Frozen<Loop>? {

@@ -222,3 +222,14 @@ test "uncut loops don't push a suspension off the owner's list" {
 
   expect broker.open_loops().map(it => it.number) == [1] + List.filled_by(100, i => 52 + i)
 }
+
+// ## Floods
+
+test "a loop is cut even if its scripts are further behind than the broker remembers" {
+  var broker = Broker(allow(2), memory: 10)
+  broker.install(rally(:high, :low))
+
+  // Starting at both ends keeps each script 150 messages behind at all times.
+  starts = List.filled_by(300, i => Topic(if i % 2 == 0 { "ping" } else { "pong" }))
+  expect broker.play(rally(:high, :low), starts).cuts() == ["b"]
+}

@@ -25,13 +25,19 @@ pub data Delivery {
 }
 
 // The deliveries that led to a message, oldest first. It's empty if nothing prompted the message.
-pub type Chain { pub readonly deliveries: List<Frozen<Delivery>> = [] }
+pub type Chain {
+  pub readonly deliveries: List<Frozen<Delivery>> = [],
+  origin: Int? = none,  // the id of its first delivery, even if that's no longer kept
+}
 
 // A message and the chain that led to it, which all of its deliveries share.
 pub type Traced { pub readonly chain: Chain, pub readonly message: Frozen<Message> }
 
 // A delivery and what led to it, kept in case its client reacts.
 pub type Receipt { traced: Frozen<Traced>, pub readonly delivery: Frozen<Delivery> }
+
+// Returns the id of the delivery that began this one's chain.
+pub fn Receipt.origin(self) -> Int { @traced.chain.origin else @delivery.id }
 
 // Joins a message to the chain of its cause, whose receipt this is. It starts a new chain if
 // there's no such receipt, or if that was for another client, since nobody can react to what they
@@ -40,7 +46,8 @@ pub fn trace_back(message: Message, receipt: read Receipt?) -> Traced {
   excerpt = Frozen.of(Message { ..message, payload: message.payload.first_bytes(max_excerpt_size) })
   if receipt is some(cause) and prompted(cause.delivery.value, message) {
     earlier = cause.traced.chain.deliveries.last_items(max_chain_size - 1)
-    return Traced { chain: Chain { deliveries: earlier + [cause.delivery] }, message: excerpt }
+    chain = Chain { deliveries: earlier + [cause.delivery], origin: cause.origin() }
+    return Traced { chain, message: excerpt }
   }
 
   Traced { chain: Chain {}, message: excerpt }
