@@ -1,0 +1,149 @@
+#!/usr/bin/env python3
+"""Runs the built broker on real sockets, with scripts that react as fast as they can."""
+import asyncio
+import contextlib
+import os
+import time
+
+PORT = int(os.environ["PORT"])
+NAMES = ["owner", "sensor", "valve", "logger"] + [f"script-{i}" for i in range(100)]
+
+
+def token(name):
+    return f"{name}-0123456789abcdef"
+
+
+class Client:
+    """Answers each message with `copies` reactions on the topic `says`, and keeps the other lines."""
+
+    def __init__(self, reader, writer, says, copies):
+        self.writer = writer
+        self.messages = {}  # each id's topic and payload
+        self.lines = asyncio.Queue()
+        self.task = asyncio.create_task(self.listen(reader, says, copies))
+
+    async def listen(self, reader, says, copies):
+        async for raw in reader:
+            line = raw.decode().rstrip("\n")
+            if not line.startswith("MSG "):
+                self.lines.put_nowait(line)
+                continue
+            _, message_id, _, message = line.split(" ", 3)
+            self.messages[message_id] = message
+            if says:
+                self.writer.write(f"REACT {message_id} {says} {message_id}\n".encode() * copies)
+
+    async def ask(self, *commands):
+        self.writer.write("".join(f"{command}\n" for command in commands).encode())
+        return [await self.lines.get() for _ in commands]
+
+    async def wait_for_messages(self, count):
+        while len(self.messages) < count:
+            await asyncio.sleep(0.01)
+
+
+async def connect(name, *subscriptions, says=None, copies=1):
+    client = Client(*await asyncio.open_connection("127.0.0.1", PORT), says, copies)
+    assert await client.ask(f"HELLO {token(name)}") == [f"OK {name}"]
+    replies = await client.ask(*(f"SUB {each}" for each in subscriptions))
+    assert replies == ["OK"] * len(subscriptions), replies
+    return client
+
+
+async def settle(*clients):
+    """Waits until the clients stop getting messages."""
+    before = None
+    while before != (now := [len(client.messages) for client in clients]):
+        before = now
+        await asyncio.sleep(0.5)
+
+
+async def read_report(owner, clients):
+    """Returns a loop's headline, after checking its steps against what the clients received."""
+    headline, previous, is_last = await owner.lines.get(), None, False
+    while not is_last:
+        _, position, name, _, _, message_id, message = (await owner.lines.get()).split(" ", 6)
+        assert clients[name].messages[message_id] == message
+        assert previous is None or message.endswith(f" {previous}")  # A payload is its cause's id.
+        previous, is_last = message_id, len(set(position.split("/"))) == 1
+    return headline
+
+
+async def fight(starts, copies, kind):
+    owner, sensor = await connect("owner"), await connect("sensor")
+    valve = await connect("valve", "sprinklers/+ essential")
+    saver = await connect("script-0", "sprinklers/on high", says="sprinklers/off", copies=copies)
+    soil = await connect("script-1", "sprinklers/off low", says="sprinklers/on")
+    assert await sensor.ask(*["PUB sprinklers/on dry"] * starts) == ["OK 2"] * starts
+
+    while owner.lines.empty():
+        await asyncio.sleep(0.01)
+    await settle(valve, saver, soil)
+    headline = await read_report(owner, {"script-0": saver, "script-1": soil})
+    assert headline == f"LOOP 1 {kind} suspended script-1 sprinklers/off", headline
+    assert await owner.ask("PING") == ["OK"]
+
+    # The valve missed nothing, and the more important script had the last word.
+    await valve.wait_for_messages(starts + len(saver.messages) * copies + len(soil.messages))
+    assert list(valve.messages.values())[-1].startswith("sprinklers/off ")
+
+
+async def a_fight_is_cut():
+    await fight(starts=1, copies=1, kind="repeating")
+
+
+async def a_multiplying_fight_is_cut():
+    await fight(starts=1, copies=5, kind="multiplying")
+
+
+async def a_fight_in_a_flood_is_cut():
+    await fight(starts=30_000, copies=1, kind="repeating")
+
+
+async def an_essential_loop_keeps_going():
+    owner = await connect("owner")
+    valve = await connect("valve", "valve essential", says="valve")
+    assert await owner.ask("PUB valve shut") == ["OK 1"]
+    await valve.wait_for_messages(25_000)
+    assert await read_report(owner, {"valve": valve}) == "LOOP 1 repeating uncut"
+    assert await owner.ask("PING") == ["OK"]
+
+
+async def the_largest_message_reaches_10_000_subscriptions():
+    filters = ["/".join(["+" if i >> bit & 1 else "a" for bit in range(7)] + ["#"]) for i in range(100)]
+    subscriptions = [f"{each} normal" for each in filters]
+    scripts = [await connect(f"script-{i}", *subscriptions) for i in range(100)]
+    sensor = await connect("sensor")
+    command = f"PUB {'a/' * 63}ab ".ljust(4_096, "x")
+    assert await sensor.ask(command) == ["OK 10000"]
+    for script in scripts:
+        await script.wait_for_messages(100)
+        assert set(script.messages.values()) == {command.removeprefix("PUB ")}
+
+
+async def run(scenario):
+    broker = await asyncio.create_subprocess_exec(
+        os.environ["PROGRAM"], "--listen", f"127.0.0.1:{PORT}",
+        env={**os.environ, "TOKENS": ",".join(f"{name}:{token(name)}" for name in NAMES)},
+        stdout=asyncio.subprocess.PIPE,
+    )
+    try:
+        assert (await broker.stdout.readline()).startswith(b"listening on ")
+        started = time.monotonic()
+        await asyncio.wait_for(scenario(), 120)
+        print(f"{scenario.__name__}: {time.monotonic() - started:.1f} s")
+        broker.terminate()
+        assert await broker.wait() == 0
+    finally:
+        with contextlib.suppress(ProcessLookupError):
+            broker.kill()
+
+
+for each in [
+    a_fight_is_cut,
+    a_multiplying_fight_is_cut,
+    a_fight_in_a_flood_is_cut,
+    an_essential_loop_keeps_going,
+    the_largest_message_reaches_10_000_subscriptions,
+]:
+    asyncio.run(run(each))
