@@ -1,7 +1,7 @@
 # Notes
 
 ## Open questions about the spec
-1. **What is "the allowed number of repeats" for a chain that branches?** A limit on each branch alone would let a loop that triples on each lap send thousands of messages first, and one limit on all branches together would cut a scene that gets an answer from every lamp. So there are two allowances, one for repeats in a row and one over all branches, which leaves out first repeats. A chain is untouched if it's within both. A wide chain that would have settled is cut if it's over the second.
+1. **What is "the allowed number of repeats" for a chain that branches?** A limit on each branch alone would let a loop that triples on each lap send thousands of messages first, and one limit on all branches together would cut a scene that gets an answer from every lamp. So there are two allowances, one for repeats in a row and one over all branches, which never stops a branch's first repeat. A chain is untouched if it's within both. A wide chain that would have settled is cut if it's over the second.
 2. **What if every subscription in a runaway loop is essential?** The spec says both that loops are cut and that an essential subscription is never suspended. The second wins: the loop keeps running, and the owner is told.
 3. **Who marks a subscription essential?** The client that subscribes, since the owner gave it its token.
 4. **When does a suspension end?** When the owner says so. One that ended by itself would start the fight again.

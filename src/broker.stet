@@ -11,9 +11,7 @@ import ./subscriptions { Subscriptions }
 const default_memory = 10_000
 const max_uncut_loops = 100
 
-// In a flood, scripts can fall so far behind that every cause they name has been forgotten, which
-// would hide their loop. So one chain in this many is remembered apart, and so for that much
-// longer. It's a prime, so that a regular pattern of ids is unlikely to miss it.
+// A prime, so that a regular pattern of messages is unlikely to miss every sample.
 const sample_interval = 61
 
 // What publishing a message did.
@@ -23,14 +21,18 @@ pub data Outcome {
   is_untraced: Bool,  // It named a cause that isn't known, and so began a new chain.
 }
 
+// One link of one chain, over all of its branches.
+data ChainLink { chain_id: Int, link: Link }
+
 pub type Broker {
   allowance: Allowance,
   pub subscriptions: Subscriptions = Subscriptions(),
   receipts: Recent<Int, Receipt>,
-  sampled_receipts: Recent<Int, Receipt>,
-  spreads: Recent<Int, Int>,    // by the id of the first pass that they grew from
-  reported: Recent<Int, Bool>,  // the first passes whose uncut loops the owner has been shown
+  lasting_receipts: Recent<Int, Receipt>,
+  spreads: Recent<ChainLink, Int>,    // how many times the chain has come back to the link
+  reported: Recent<ChainLink, Bool>,  // those that are in an uncut loop that the owner has seen
   uncut_loops: Queue<Frozen<Loop>> = Queue(),
+  message_count: Int = 0,
   last_delivery_id: Int = 0,
   last_loop_number: Int = 0,
 }
@@ -39,7 +41,7 @@ pub fn Broker.new(allowance: Allowance, memory: Size = default_memory) -> Broker
   Broker {
     allowance,
     receipts: Recent(memory),
-    sampled_receipts: Recent(memory),
+    lasting_receipts: Recent(memory),
     spreads: Recent(memory),
     reported: Recent(memory),
   }
@@ -47,7 +49,7 @@ pub fn Broker.new(allowance: Allowance, memory: Size = default_memory) -> Broker
 
 pub fn Broker.visit_tables(edit self, edit visitor: Visitor) {
   @receipts.visit_tables(edit visitor)
-  @sampled_receipts.visit_tables(edit visitor)
+  @lasting_receipts.visit_tables(edit visitor)
   @spreads.visit_tables(edit visitor)
   @reported.visit_tables(edit visitor)
   @uncut_loops.visit(edit visitor)
@@ -63,7 +65,8 @@ pub fn Broker.open_loops(self) -> List<Frozen<Loop>> {
 
 // A message with an unknown cause is still delivered, since it may be the one that closes a valve.
 pub fn Broker.publish(edit self, message: Message) -> Outcome {
-  traced = Frozen.of(chains.trace_back(message, @cause_of(message)))
+  @message_count += 1
+  traced = Frozen.of(chains.trace_back(message, @cause_of(message), new_id: @message_count))
   receivers = @subscriptions.receivers(message.topic)
 
   // Loops are cut first, since a cut may suspend any of the receivers.
@@ -89,47 +92,57 @@ pub fn Broker.publish(edit self, message: Message) -> Outcome {
 fn Broker.remember(edit self, receipt: Receipt) {
   (client, id) = (receipt.delivery.link.client, receipt.delivery.id)
   @receipts.put(client, id, receipt)
-  if receipt.origin() % sample_interval == 0 { @sampled_receipts.put(client, id, receipt) }
+  if is_lasting(receipt) { @lasting_receipts.put(client, id, receipt) }
+}
+
+// In a flood, scripts can fall so far behind that every cause they name has been forgotten, which
+// would hide their loop. So the repeats and a sample of all chains are remembered apart, where they
+// last much longer.
+fn is_lasting(receipt: Receipt) -> Bool {
+  receipt.delivery.repeats > 0 or receipt.chain_id() % sample_interval == 0
 }
 
 fn Broker.cause_of(self, message: Message) -> read Receipt? {
   id = try message.cause
-  @receipts.get(id) else @sampled_receipts.get(id)
+  @receipts.get(id) else @lasting_receipts.get(id)
 }
 
 // Called when a chain is about to reach a link. If that makes it a runaway, this cuts the loop.
 fn Broker.check_for_loop(edit self, chain: Chain, link: Link) -> Frozen<Loop>? {
-  lap = chain.lap(link)
-  previous = try lap.first()
-  repeats = previous.repeats + 1
-  var spread = @spreads.get(previous.first_pass) else 0
-  if loops.adds_to_spread(repeats) {
-    spread += 1
-    @spreads.put(link.client, previous.first_pass, spread)
-  }
+  repeats = chain.passes_through(link)
+  if repeats == 0 { return none }
 
+  key = ChainLink { chain_id: chain.id, link }
+  spread = (@spreads.get(key) else 0) + 1
+  @spreads.put(link.client, key, spread)
   kind = try @allowance.judge(repeats, spread)
 
   // Messages may still be on their way round a loop that has been cut, and one cut is enough.
+  lap = chain.lap(link)
   if lap.any(delivery => @subscriptions.is_suspended(delivery.link)) { return none }
 
   cut = loops.weakest(lap.map(delivery => @importance_of(delivery.value))).map(at => lap[at].link)
-  if cut is none and @was_reported(lap) { return none }
+  if cut is none and @was_reported(chain.id, lap) { return none }
 
   @last_loop_number += 1
   runaway = Frozen.of(Loop { number: @last_loop_number, kind, lap, cut })
-  if cut is some(weakest) { @subscriptions.suspend(weakest, runaway) } else { @keep_uncut(runaway) }
+  if cut is some(weakest) {
+    @subscriptions.suspend(weakest, runaway)
+  } else {
+    @keep_uncut(chain.id, runaway)
+  }
+
   runaway
 }
 
 // A loop of essential links keeps going, and the owner is only told the first time round.
-fn Broker.was_reported(self, lap: [Frozen<Delivery>]) -> Bool {
-  lap.all(delivery => @reported.get(delivery.first_pass) is not none)
+fn Broker.was_reported(self, chain_id: Int, lap: [Frozen<Delivery>]) -> Bool {
+  lap.all(delivery => @reported.get(ChainLink { chain_id, link: delivery.link }) is not none)
 }
 
-fn Broker.keep_uncut(edit self, runaway: Frozen<Loop>) {
+fn Broker.keep_uncut(edit self, chain_id: Int, runaway: Frozen<Loop>) {
   for delivery in runaway.lap {
-    @reported.put(delivery.link.client, delivery.first_pass, true)
+    @reported.put(delivery.link.client, ChainLink { chain_id, link: delivery.link }, true)
   }
 
   @uncut_loops.push_back(runaway)

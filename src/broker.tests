@@ -162,15 +162,22 @@ test "a loop that multiplies is cut once, long before it has used its repeats" {
   expect run.deliveries.size < 5_000 and run.deliveries.all(delivery => delivery.repeats < 10)
 }
 
+test "twenty scripts that all echo one topic are stopped within a few laps" {
+  scripts = List.filled_by(20, i => script("s{i}", "ping", "ping", :normal))
+  run = play(allow(8, spread: 500), scripts, ["ping"], answered: 10_000)
+
+  // Each one is a loop by itself.
+  expect run.cuts().sorted() == scripts.map(it => it.client).sorted()
+}
+
 test "a chain may use all of its spread, and is cut at the next repeat" {
   var broker = Broker(allow(8, spread: 3))
   broker.subscribe("a", "ping", :normal)
   _ = broker.send("sensor", "ping")
-  _ = broker.send("a", "ping", 1)
-  for _ in 0..3 { expect broker.send("a", "ping", 2).deliveries.size == 1 }
+  for cause in [1, 2, 2] { expect broker.send("a", "ping", cause).deliveries.size == 1 }
 
-  // A first repeat is still free.
-  expect broker.send("a", "ping", 1).deliveries.size == 1
+  // A branch's first repeat is let through even so.
+  if each(false, true) { expect broker.send("a", "ping", 1).deliveries.size == 1 }
 
   outcome = broker.send("a", "ping", 2)
   expect outcome.deliveries.is_empty() and outcome.loops.map(it => it.kind) == [:multiplying]
@@ -186,7 +193,7 @@ test "a scene that gets an answer from each of a thousand lamps settles untouche
 }
 
 test "chains that each stay within the spread don't add up" {
-  var broker = Broker(allow(8, spread: 1))
+  var broker = Broker(allow(8, spread: 2))
   broker.install(rally(:low, :low))
   for _ in 0..10 {
     run = broker.play(rally(:low, :low), ["ping"], answered: 5)
@@ -232,4 +239,14 @@ test "a loop is cut even if its scripts are further behind than the broker remem
   // Starting at both ends keeps each script 150 messages behind at all times.
   starts = List.filled_by(300, i => Topic(if i % 2 == 0 { "ping" } else { "pong" }))
   expect broker.play(rally(:high, :low), starts).cuts() == ["b"]
+}
+
+test "a repeat is remembered for longer than other messages" {
+  var broker = Broker(allow(1), memory: 2)
+  broker.subscribe("a", "ping", :normal)
+  _ = broker.send("sensor", "ping")
+  _ = broker.send("a", "ping", 1)
+  for _ in 0..10 { _ = broker.send("sensor", "ping") }
+
+  expect broker.send("a", "ping", 2).loops.size == 1
 }

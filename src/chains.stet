@@ -21,13 +21,12 @@ pub data Delivery {
   importance: Importance,    // the link's, at the time
   message: Frozen<Message>,  // with only the start of its payload
   repeats: Int,              // how many times its chain had already passed through this link
-  first_pass: Int,           // the id of the first of those passes, or else its own
 }
 
 // The deliveries that led to a message, oldest first. It's empty if nothing prompted the message.
 pub type Chain {
+  pub readonly id: Int,  // All the branches that grow from one unprompted message share this.
   pub readonly deliveries: List<Frozen<Delivery>> = [],
-  origin: Int? = none,  // the id of its first delivery, even if that's no longer kept
 }
 
 // A message and the chain that led to it, which all of its deliveries share.
@@ -36,21 +35,20 @@ pub type Traced { pub readonly chain: Chain, pub readonly message: Frozen<Messag
 // A delivery and what led to it, kept in case its client reacts.
 pub type Receipt { traced: Frozen<Traced>, pub readonly delivery: Frozen<Delivery> }
 
-// Returns the id of the delivery that began this one's chain.
-pub fn Receipt.origin(self) -> Int { @traced.chain.origin else @delivery.id }
+pub fn Receipt.chain_id(self) -> Int { @traced.chain.id }
 
 // Joins a message to the chain of its cause, whose receipt this is. It starts a new chain if
 // there's no such receipt, or if that was for another client, since nobody can react to what they
 // didn't get.
-pub fn trace_back(message: Message, receipt: read Receipt?) -> Traced {
+pub fn trace_back(message: Message, receipt: read Receipt?, new_id: Int) -> Traced {
   excerpt = Frozen.of(Message { ..message, payload: message.payload.first_bytes(max_excerpt_size) })
   if receipt is some(cause) and prompted(cause.delivery.value, message) {
     earlier = cause.traced.chain.deliveries.last_items(max_chain_size - 1)
-    chain = Chain { deliveries: earlier + [cause.delivery], origin: cause.origin() }
+    chain = Chain { id: cause.chain_id(), deliveries: earlier + [cause.delivery] }
     return Traced { chain, message: excerpt }
   }
 
-  Traced { chain: Chain {}, message: excerpt }
+  Traced { chain: Chain { id: new_id }, message: excerpt }
 }
 
 fn prompted(delivery: Delivery, message: Message) -> Bool {
@@ -64,12 +62,14 @@ pub fn Chain.lap(self, link: Link) -> [Frozen<Delivery>] {
   @deliveries[start..]
 }
 
-pub fn deliver(traced: Frozen<Traced>, link: Link, importance: Importance, id: Int) -> Receipt {
-  (repeats, first_pass) = match traced.chain.lap(link).first() {
-    some(previous) => (previous.repeats + 1, previous.first_pass)
-    none => (0, id)
-  }
+// Returns how many times the chain has passed through a link.
+pub fn Chain.passes_through(self, link: Link) -> Int {
+  latest = @lap(link).first() else return 0
+  latest.repeats + 1
+}
 
-  delivery = Delivery { id, link, importance, message: traced.message, repeats, first_pass }
+pub fn deliver(traced: Frozen<Traced>, link: Link, importance: Importance, id: Int) -> Receipt {
+  repeats = traced.chain.passes_through(link)
+  delivery = Delivery { id, link, importance, message: traced.message, repeats }
   Receipt { traced, delivery: Frozen.of(delivery) }
 }

@@ -5,7 +5,7 @@ import ./links { Importance, Link }
 // How often a chain may come back to one subscription.
 pub data Allowance {
   repeats: Size,  // in a row, along one branch
-  spread: Size,   // over all the branches that grow from one delivery, as `adds_to_spread` counts
+  spread: Size,   // in all, over every branch
 }
 
 pub type Kind = repeating | multiplying
@@ -18,13 +18,13 @@ pub data Loop {
   cut: Link?,  // the subscription that was suspended, unless all were essential
 }
 
-// A branch's first repeat is free, so that a scene can get an answer from any number of lamps.
-pub fn adds_to_spread(repeats: Int) -> Bool { repeats >= 2 }
-
-// Returns none while a chain is within its allowance, and so may still settle.
+// Judges a chain that has come back to a link `repeats` times on this branch and `spread` times in
+// all. Returns none while it may still settle.
 pub fn Allowance.judge(self, repeats: Int, spread: Int) -> Kind? {
   if repeats > @repeats { return :repeating }
-  if adds_to_spread(repeats) and spread > @spread { return :multiplying }
+
+  // Coming back once isn't multiplying, so a scene can get an answer from any number of lamps.
+  if repeats >= 2 and spread > @spread { return :multiplying }
   none
 }
 

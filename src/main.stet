@@ -12,7 +12,7 @@ import ./topics
 data Options is cli.Cli {
   listen: net.Address,  // where clients connect, as HOST:PORT
   repeats: Size = 8,    // how many times in a row a chain may come back to one subscription
-  spread: Size = 200,   // how many times it may over all its branches, after the first on each
+  spread: Size = 200,   // how many times it may in all, over every branch
 }
 
 // The exit code is 2 for a bad setting, and 1 for any other failure.

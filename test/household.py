@@ -100,6 +100,17 @@ async def a_fight_in_a_flood_is_cut():
     await fight(starts=30_000, copies=1, kind="repeating")
 
 
+async def a_storm_of_echoes_is_stopped():
+    owner, valve = await connect("owner"), await connect("valve", "news essential")
+    scripts = [await connect(f"script-{i}", "news normal", says="news") for i in range(20)]
+    assert await owner.ask("PUB news hello") == ["OK 21"]
+    for _ in scripts:
+        headline = await read_report(owner, {f"script-{i}": it for i, it in enumerate(scripts)})
+        assert " multiplying suspended " in headline, headline
+    await settle(valve, *scripts)
+    assert len(valve.messages) == 1 + sum(len(script.messages) for script in scripts)
+
+
 async def an_essential_loop_keeps_going():
     owner = await connect("owner")
     valve = await connect("valve", "valve essential", says="valve")
@@ -143,6 +154,7 @@ for each in [
     a_fight_is_cut,
     a_multiplying_fight_is_cut,
     a_fight_in_a_flood_is_cut,
+    a_storm_of_echoes_is_stopped,
     an_essential_loop_keeps_going,
     the_largest_message_reaches_10_000_subscriptions,
 ]:
