@@ -1,11 +1,12 @@
 // Decides who gets each message, remembers what led to it, and cuts the loops that run away.
 // Nothing here knows about connections.
 import shared_state { Queue, Visitor }
-import ./chains { Chain, Delivery, Message, Receipt }
+import ./chains { Chain, Delivery, Message, Receipt, Traced }
 import ./links { Importance, Link }
 import ./loops { Allowance, Loop }
 import ./recent { Recent }
 import ./subscriptions { Subscriptions }
+import ./topics
 
 // How many of a client's latest messages it can name as a cause.
 const default_memory = 10_000
@@ -20,6 +21,8 @@ pub data Outcome {
   loops: List<Frozen<Loop>>,
   is_untraced: Bool,  // It named a cause that isn't known, and so began a new chain.
 }
+
+spec fn Outcome.reaches(self, link: Link) -> Bool { @deliveries.any(it => it.link == link) }
 
 // One link of one chain, over all of its branches.
 data ChainLink { chain_id: Int, link: Link }
@@ -65,19 +68,42 @@ pub fn Broker.open_loops(self) -> List<Frozen<Loop>> {
 
 // A message with an unknown cause is still delivered, since it may be the one that closes a valve.
 pub fn Broker.publish(edit self, message: Message) -> Outcome {
+  // The message goes to just the matching subscriptions that aren't suspended.
+  claim every link: Link {
+    result.reaches(link) == @subscriptions.is_listening(link, message.topic)
+  }
+
+  // However many loops it's in, an essential subscription gets it.
+  claim every link: Link {
+    if (old self).subscriptions.importance(link) == :essential
+        and topics.matches(link.filter, message.topic) {
+      result.reaches(link)
+    }
+  }
+
+  // No subscription changes, except that each loop that's reported suspends the link it names.
+  claim differs_by_cuts(old @subscriptions, @subscriptions, result.loops)
+
   @message_count += 1
   traced = Frozen.of(chains.trace_back(message, @cause_of(message), new_id: @message_count))
   receivers = @subscriptions.receivers(message.topic)
 
   // Loops are cut first, since a cut may suspend any of the receivers.
-  var found = List<Frozen<Loop>>()
-  for link in receivers {
-    if @check_for_loop(traced.chain, link) is some(runaway) { found.push(runaway) }
-  }
+  found = @cut_loops(traced.chain, receivers)
+  deliveries = @deliver(traced, receivers.filter(link => not @subscriptions.is_suspended(link)))
+  is_untraced = message.cause is not none and traced.chain.deliveries.is_empty()
+  Outcome { deliveries, loops: found, is_untraced }
+}
+
+// ## Delivering
+
+fn Broker.deliver(edit self, traced: Frozen<Traced>, receivers: [Link]) -> List<Frozen<Delivery>> {
+  claim result.size == receivers.size
+  claim every at, link in receivers { result[at].link == link }
+  claim identical(@subscriptions, old @subscriptions)
 
   var deliveries = List<Frozen<Delivery>>()
   for link in receivers {
-    if @subscriptions.is_suspended(link) { continue }
     importance = @subscriptions.importance(link) else panic("a receiver is subscribed")
     @last_delivery_id += 1
     receipt = chains.deliver(traced, link, importance, @last_delivery_id)
@@ -85,8 +111,7 @@ pub fn Broker.publish(edit self, message: Message) -> Outcome {
     @remember(receipt)
   }
 
-  is_untraced = message.cause is not none and traced.chain.deliveries.is_empty()
-  Outcome { deliveries, loops: found, is_untraced }
+  deliveries
 }
 
 fn Broker.remember(edit self, receipt: Receipt) {
@@ -107,8 +132,40 @@ fn Broker.cause_of(self, message: Message) -> read Receipt? {
   @receipts.get(id) else @lasting_receipts.get(id)
 }
 
+// ## Cutting loops
+
+spec fn differs_by_cuts(
+  before: Subscriptions,
+  after: Subscriptions,
+  found: [Frozen<Loop>],
+) -> Bool {
+  every link: Link {
+    after.importance(link) == before.importance(link)
+      and after.is_suspended(link) == (before.is_suspended(link) or found.any(it => it.cut == link))
+  }
+}
+
+fn Broker.cut_loops(edit self, chain: Chain, receivers: [Link]) -> List<Frozen<Loop>> {
+  claim differs_by_cuts(old @subscriptions, @subscriptions, result)
+
+  var found = List<Frozen<Loop>>()
+  for link in receivers {
+    invariant differs_by_cuts(old @subscriptions, @subscriptions, found)
+
+    if @check_for_loop(chain, link) is some(runaway) { found.push(runaway) }
+  }
+
+  found
+}
+
 // Called when a chain is about to reach a link. If that makes it a runaway, this cuts the loop.
 fn Broker.check_for_loop(edit self, chain: Chain, link: Link) -> Frozen<Loop>? {
+  claim every other: Link {
+    @subscriptions.importance(other) == (old @subscriptions).importance(other)
+      and @subscriptions.is_suspended(other)
+        == ((old @subscriptions).is_suspended(other) or result?.cut == other)
+  }
+
   repeats = chain.passes_through(link)
   if repeats == 0 { return none }
 

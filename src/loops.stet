@@ -31,6 +31,13 @@ pub fn Allowance.judge(self, repeats: Int, spread: Int) -> Kind? {
 // Returns the position of the least important link that may be cut. Of equals it's the first, which
 // is the nearest ahead of the message that's going round, so the loop stops soonest.
 pub fn weakest(importances: [Importance]) -> Size? {
+  claim (result is none) == importances.all(importance => importance is :essential)
+  claim if result is some(at) {
+    at < importances.size
+      and importances[at] is not :essential
+      and every other in importances { Int(importances[at]) <= Int(other) }
+  }
+
   at = try importances.find_min_by(importance => Int(importance))
   if importances[at] is :essential { none } else { at }
 }

@@ -12,6 +12,10 @@ pub type Subscriptions {
   // A suspension outlasts its subscription, or a script could restart its loop by reconnecting.
   suspensions: Frozen<Map<Link, Frozen<Loop>>> = Frozen.of(Map()),
 }
+  // An essential subscription is never suspended.
+  claim every link: Link {
+    if @importances.get(link) == :essential { not @suspensions.has(link) }
+  }
 
 pub fn Subscriptions.new() -> Subscriptions { Subscriptions {} }
 
@@ -42,8 +46,14 @@ pub fn Subscriptions.remove_client(edit self, client: Str) {
   @importances.edit_value(importances => importances.retain((link, _) => link.client != client))
 }
 
+pub spec fn Subscriptions.is_listening(self, link: Link, topic: Topic) -> Bool {
+  @importance(link) is not none and topics.matches(link.filter, topic) and not @is_suspended(link)
+}
+
 // Returns the subscriptions that a message to this topic goes to, oldest first.
 pub fn Subscriptions.receivers(self, topic: Topic) -> List<Link> {
+  claim every link: Link { result.has(link) == @is_listening(link, topic) }
+
   var found = List<Link>()
   for link, _ in @importances.value {
     if topics.matches(link.filter, topic) and not @is_suspended(link) { found.push(link) }
@@ -56,6 +66,12 @@ pub fn Subscriptions.receivers(self, topic: Topic) -> List<Link> {
 pub fn Subscriptions.cut_loops(self) -> List<Frozen<Loop>> { @suspensions.values() }
 
 pub fn Subscriptions.suspend(edit self, link: Link, take reason: Frozen<Loop>) {
+  proved require @importance(link) != :essential
+  claim every other: Link { @importance(other) == (old self).importance(other) }
+  claim every other: Link {
+    @is_suspended(other) == (other == link or (old self).is_suspended(other))
+  }
+
   @suspensions.edit_value(suspensions => { suspensions[link] = reason })
 }
 
