@@ -38,6 +38,14 @@ pub type Broker {
   message_count: Int = 0,
   last_delivery_id: Int = 0,
   last_loop_number: Int = 0,
+  delivered: ProofOnly<List<Frozen<Delivery>>> = proof_only([]),  // all that `publish` has returned
+}
+  claim are_among(@receipts, @delivered) and are_among(@lasting_receipts, @delivered)
+
+spec fn are_among(receipts: Recent<Int, Receipt>, delivered: [Frozen<Delivery>]) -> Bool {
+  every id: Int {
+    if receipts.get(id) is some(receipt) { receipt.is_among(delivered) }
+  }
 }
 
 pub fn Broker.new(allowance: Allowance, memory: Size = default_memory) -> Broker {
@@ -84,6 +92,10 @@ pub fn Broker.publish(edit self, message: Message) -> Outcome {
   // No subscription changes, except that each loop that's reported suspends the link it names.
   claim differs_by_cuts(old @subscriptions, @subscriptions, result.loops)
 
+  // Every loop that's reported is a real chain of delivered messages.
+  claim @delivered == old @delivered + result.deliveries
+  claim every runaway in result.loops { runaway.is_real(message, old @delivered) }
+
   @message_count += 1
   traced = Frozen.of(chains.trace_back(message, @cause_of(message), new_id: @message_count))
   receivers = @subscriptions.receivers(message.topic)
@@ -98,6 +110,8 @@ pub fn Broker.publish(edit self, message: Message) -> Outcome {
 // ## Delivering
 
 fn Broker.deliver(edit self, traced: Frozen<Traced>, receivers: [Link]) -> List<Frozen<Delivery>> {
+  proved require traced.chain.is_among(@delivered)
+  claim @delivered == old @delivered + result
   claim result.size == receivers.size
   claim every at, link in receivers { result[at].link == link }
   claim identical(@subscriptions, old @subscriptions)
@@ -115,6 +129,10 @@ fn Broker.deliver(edit self, traced: Frozen<Traced>, receivers: [Link]) -> List<
 }
 
 fn Broker.remember(edit self, receipt: Receipt) {
+  proved require receipt.traced.chain.is_among(@delivered)
+  claim @delivered == old @delivered + [receipt.delivery]
+
+  @delivered = proof_only(@delivered + [receipt.delivery])
   (client, id) = (receipt.delivery.link.client, receipt.delivery.id)
   @receipts.put(client, id, receipt)
   if is_lasting(receipt) { @lasting_receipts.put(client, id, receipt) }
@@ -145,8 +163,18 @@ spec fn differs_by_cuts(
   }
 }
 
+spec fn is_lap(lap: [Frozen<Delivery>], chain: Chain, link: Link) -> Bool {
+  0 < lap.size <= chain.deliveries.size
+    and lap == chain.deliveries[chain.deliveries.size - lap.size..]
+    and lap[0].link == link
+}
+
 fn Broker.cut_loops(edit self, chain: Chain, receivers: [Link]) -> List<Frozen<Loop>> {
   claim differs_by_cuts(old @subscriptions, @subscriptions, result)
+  claim @delivered == old @delivered
+  claim every runaway in result {
+    any link in receivers { is_lap(runaway.lap, chain, link) }
+  }
 
   var found = List<Frozen<Loop>>()
   for link in receivers {
@@ -165,6 +193,9 @@ fn Broker.check_for_loop(edit self, chain: Chain, link: Link) -> Frozen<Loop>? {
       and @subscriptions.is_suspended(other)
         == ((old @subscriptions).is_suspended(other) or result?.cut == other)
   }
+
+  claim @delivered == old @delivered
+  claim if result is some(runaway) { is_lap(runaway.lap, chain, link) }
 
   repeats = chain.passes_through(link)
   if repeats == 0 { return none }

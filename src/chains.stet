@@ -23,17 +23,43 @@ pub data Delivery {
   repeats: Int,              // how many times its chain had already passed through this link
 }
 
+// The message came from the client that got this delivery, and names it as its cause.
+pub spec fn is_reaction(message: Message, delivery: Delivery) -> Bool {
+  message.sender == delivery.link.client and message.cause == delivery.id
+}
+
+pub spec fn is_unbroken(deliveries: [Frozen<Delivery>]) -> Bool {
+  every at in 1..deliveries.size {
+    is_reaction(deliveries[at].message.value, deliveries[at - 1].value)
+  }
+}
+
 // The deliveries that led to a message, oldest first. It's empty if nothing prompted the message.
 pub type Chain {
   pub readonly id: Int,  // All the branches that grow from one unprompted message share this.
   pub readonly deliveries: List<Frozen<Delivery>> = [],
 }
+  claim is_unbroken(@deliveries)
+
+pub spec fn Chain.leads_to(self, message: Message) -> Bool {
+  if @deliveries.last() is some(last) { is_reaction(message, last.value) } else { true }
+}
+
+pub spec fn Chain.is_among(self, delivered: [Frozen<Delivery>]) -> Bool {
+  every delivery in @deliveries { delivered.has(delivery) }
+}
 
 // A message and the chain that led to it, which all of its deliveries share.
 pub type Traced { pub readonly chain: Chain, pub readonly message: Frozen<Message> }
+  claim @chain.leads_to(@message.value)
 
 // A delivery and what led to it, kept in case its client reacts.
-pub type Receipt { traced: Frozen<Traced>, pub readonly delivery: Frozen<Delivery> }
+pub type Receipt { pub readonly traced: Frozen<Traced>, pub readonly delivery: Frozen<Delivery> }
+  claim @traced.chain.leads_to(@delivery.message.value)
+
+pub spec fn Receipt.is_among(self, delivered: [Frozen<Delivery>]) -> Bool {
+  delivered.has(@delivery) and @traced.chain.is_among(delivered)
+}
 
 pub fn Receipt.chain_id(self) -> Int { @traced.chain.id }
 
@@ -41,6 +67,12 @@ pub fn Receipt.chain_id(self) -> Int { @traced.chain.id }
 // there's no such receipt, or if that was for another client, since nobody can react to what they
 // didn't get.
 pub fn trace_back(message: Message, receipt: read Receipt?, new_id: Int) -> Traced {
+  claim result.chain.leads_to(message)
+  claim every delivery in result.chain.deliveries {
+    receipt is some(cause)
+      and (delivery == cause.delivery or cause.traced.chain.deliveries.has(delivery))
+  }
+
   excerpt = Frozen.of(Message { ..message, payload: message.payload.first_bytes(max_excerpt_size) })
   if receipt is some(cause) and prompted(cause.delivery.value, message) {
     earlier = cause.traced.chain.deliveries.last_items(max_chain_size - 1)

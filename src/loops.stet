@@ -1,6 +1,7 @@
 // What a runaway loop is, and where to cut it.
-import ./chains { Delivery }
+import ./chains { Delivery, Message }
 import ./links { Importance, Link }
+import ./topics
 
 // How often a chain may come back to one subscription.
 pub data Allowance {
@@ -16,6 +17,16 @@ pub data Loop {
   // Each prompted the next, and the last led back to the first's link.
   lap: List<Frozen<Delivery>>,
   cut: Link?,  // the subscription that was suspended, unless all were essential
+}
+
+// Each message in the lap was delivered and prompted the next, and the last prompted `closing`,
+// which matches the subscription that the lap began with.
+pub spec fn Loop.is_real(self, closing: Message, delivered: [Frozen<Delivery>]) -> Bool {
+  @lap.size > 0
+    and (every delivery in @lap { delivered.has(delivery) })
+    and chains.is_unbroken(@lap)
+    and chains.is_reaction(closing, @lap[@lap.size - 1].value)
+    and topics.matches(@lap[0].link.filter, closing.topic)
 }
 
 // Judges a chain that has come back to a link `repeats` times on this branch and `spread` times in

@@ -21,6 +21,12 @@ pub fn Recent.get(self, key: K) -> read V? { @rows.get(key) }
 
 // Replacing a row doesn't make it any younger.
 pub fn Recent.put(edit self, client: Str, key: K, take row: V) {
+  claim every other: K {
+    @get(other) is none
+      or identical(@get(other), some(row))
+      or identical(@get(other), (old self).get(other))
+  }
+
   is_new = not @rows.has(key)
   @rows.put(key, row)
   if not is_new { return }
