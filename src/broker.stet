@@ -96,6 +96,11 @@ pub fn Broker.publish(edit self, message: Message) -> Outcome {
   claim @delivered == old @delivered + result.deliveries
   claim every runaway in result.loops { runaway.is_real(message, old @delivered) }
 
+  // It has run past the allowance, and it's cut at its least important link.
+  claim every runaway in result.loops {
+    runaway.is_beyond(@allowance) and is_cut_at_weakest(runaway.value, old @subscriptions)
+  }
+
   @message_count += 1
   traced = Frozen.of(chains.trace_back(message, @cause_of(message), new_id: @message_count))
   receivers = @subscriptions.receivers(message.topic)
@@ -114,7 +119,7 @@ fn Broker.deliver(edit self, traced: Frozen<Traced>, receivers: [Link]) -> List<
   claim @delivered == old @delivered + result
   claim result.size == receivers.size
   claim every at, link in receivers { result[at].link == link }
-  claim identical(@subscriptions, old @subscriptions)
+  claim identical(@subscriptions, old @subscriptions) and @allowance == old @allowance
 
   var deliveries = List<Frozen<Delivery>>()
   for link in receivers {
@@ -169,9 +174,45 @@ spec fn is_lap(lap: [Frozen<Delivery>], chain: Chain, link: Link) -> Bool {
     and lap[0].link == link
 }
 
+spec fn rank(delivery: Delivery, subscribed: Subscriptions) -> Int {
+  Int(subscribed.importance(delivery.link) else delivery.importance)
+}
+
+spec fn are_essential(lap: [Frozen<Delivery>], subscribed: Subscriptions) -> Bool {
+  every delivery in lap {
+    rank(delivery.value, subscribed) == Int(Importance.essential)
+  }
+}
+
+spec fn is_cut_at_weakest(runaway: Loop, subscribed: Subscriptions) -> Bool {
+  cut = runaway.cut else return are_essential(runaway.lap, subscribed)
+  any weakest in runaway.lap {
+    weakest.link == cut and every other in runaway.lap {
+      rank(weakest.value, subscribed) <= rank(other.value, subscribed)
+    }
+  }
+}
+
+// A chain with too many repeats at this link has a suspended link in its lap, if it may have one.
+spec fn is_stopped(
+  chain: Chain,
+  link: Link,
+  allowance: Allowance,
+  subscribed: Subscriptions,
+) -> Bool {
+  chain.passes_through(link) <= allowance.repeats
+    or are_essential(chain.lap(link), subscribed)
+    or any delivery in chain.lap(link) { subscribed.is_suspended(delivery.link) }
+}
+
 fn Broker.cut_loops(edit self, chain: Chain, receivers: [Link]) -> List<Frozen<Loop>> {
   claim differs_by_cuts(old @subscriptions, @subscriptions, result)
-  claim @delivered == old @delivered
+  claim @delivered == old @delivered and @allowance == old @allowance
+  claim every link in receivers { is_stopped(chain, link, @allowance, @subscriptions) }
+  claim every runaway in result {
+    runaway.is_beyond(@allowance) and is_cut_at_weakest(runaway.value, old @subscriptions)
+  }
+
   claim every runaway in result {
     any link in receivers { is_lap(runaway.lap, chain, link) }
   }
@@ -194,8 +235,13 @@ fn Broker.check_for_loop(edit self, chain: Chain, link: Link) -> Frozen<Loop>? {
         == ((old @subscriptions).is_suspended(other) or result?.cut == other)
   }
 
-  claim @delivered == old @delivered
-  claim if result is some(runaway) { is_lap(runaway.lap, chain, link) }
+  claim @delivered == old @delivered and @allowance == old @allowance
+  claim is_stopped(chain, link, @allowance, @subscriptions)
+  claim if result is some(runaway) {
+    is_lap(runaway.lap, chain, link)
+      and runaway.is_beyond(@allowance)
+      and is_cut_at_weakest(runaway.value, old @subscriptions)
+  }
 
   repeats = chain.passes_through(link)
   if repeats == 0 { return none }

@@ -29,9 +29,20 @@ pub spec fn Loop.is_real(self, closing: Message, delivered: [Frozen<Delivery>]) 
     and topics.matches(@lap[0].link.filter, closing.topic)
 }
 
+// The lap ends in one repeat more than its first delivery had.
+pub spec fn Loop.is_beyond(self, allowance: Allowance) -> Bool {
+  first = @lap.first() else return false
+  match @kind {
+    :repeating => first.repeats + 1 > allowance.repeats
+    :multiplying => first.repeats + 1 >= 2
+  }
+}
+
 // Judges a chain that has come back to a link `repeats` times on this branch and `spread` times in
 // all. Returns none while it may still settle.
 pub fn Allowance.judge(self, repeats: Int, spread: Int) -> Kind? {
+  claim if repeats <= @repeats and spread <= @spread { result is none }
+
   if repeats > @repeats { return :repeating }
 
   // Coming back once isn't multiplying, so a scene can get an answer from any number of lamps.
