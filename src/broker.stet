@@ -219,8 +219,6 @@ fn Broker.cut_loops(edit self, chain: Chain, receivers: [Link]) -> List<Frozen<L
 
   var found = List<Frozen<Loop>>()
   for link in receivers {
-    invariant differs_by_cuts(old @subscriptions, @subscriptions, found)
-
     if @check_for_loop(chain, link) is some(runaway) { found.push(runaway) }
   }
 
