@@ -227,6 +227,16 @@ test "a suspension outlasts UNSUB and the connection, but ends if the link becom
   })
 }
 
+test "a suspension holds one of its client's 100 places" {
+  with_broker(() => {
+    fight_over_sprinklers()
+    expect send("soil", "UNSUB sprinklers/off") == "OK\n"
+    expect send("soil", List.filled_by(100, i => "SUB bed/{i} low").join("\n"))
+      == "OK\n".repeat(99) + "ERR too_many\n"
+    expect send("soil", "SUB sprinklers/off low") == "OK suspended\n"
+  })
+}
+
 // ## The owner
 
 const fight_line = "LOOP 1 repeating suspended soil sprinklers/off\n"
