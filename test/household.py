@@ -50,11 +50,11 @@ async def connect(name, *subscriptions, says=None, copies=1):
     return client
 
 
-async def settle(*clients):
-    """Waits until the clients stop getting messages."""
+async def settle(valve, published):
+    """Waits until nothing more is published, and the valve has got all that was."""
     before = None
-    while before != (now := [len(client.messages) for client in clients]):
-        before = now
+    while not before == len(valve.messages) == published():
+        before = published()
         await asyncio.sleep(0.5)
 
 
@@ -78,13 +78,12 @@ async def fight(starts, copies, kind):
 
     while owner.lines.empty():
         await asyncio.sleep(0.01)
-    await settle(valve, saver, soil)
+    await settle(valve, lambda: starts + len(saver.messages) * copies + len(soil.messages))
     headline = await read_report(owner, {"script-0": saver, "script-1": soil})
     assert headline == f"LOOP 1 {kind} suspended script-1 sprinklers/off", headline
     assert await owner.ask("PING") == ["OK"]
 
-    # The valve missed nothing, and the more important script had the last word.
-    await valve.wait_for_messages(starts + len(saver.messages) * copies + len(soil.messages))
+    # The more important script had the last word.
     assert list(valve.messages.values())[-1].startswith("sprinklers/off ")
 
 
@@ -107,8 +106,7 @@ async def a_storm_of_echoes_is_stopped():
     for _ in scripts:
         headline = await read_report(owner, {f"script-{i}": it for i, it in enumerate(scripts)})
         assert " multiplying suspended " in headline, headline
-    await settle(valve, *scripts)
-    assert len(valve.messages) == 1 + sum(len(script.messages) for script in scripts)
+    await settle(valve, lambda: 1 + sum(len(script.messages) for script in scripts))
 
 
 async def an_essential_loop_keeps_going():
