@@ -4,15 +4,19 @@ import server/scenarios { checkpoint, close, send_sigterm, start, wait, write_by
 
 with scenarios
 
-const clients: List<Text> = ["owner", "sensor", "saver", "soil", "valve", "logger"]
+const clients: List<Text> = [
+  "owner", "sensor", "saver", "soil", "valve", "logger", "relay", "timer",
+]
 
 fn token(client: Str) -> Text { "{client}-0123456789abcdef" }
 
-fn with_broker(scenario: fn()) {
+fn with_flags(flags: [Text], scenario: fn()) {
   tokens = clients.map(client => "{client}:{token(client)}").join(",")
-  settings: List<Text> = ["--listen", "127.0.0.1:8090", "--repeats", "1", "TOKENS={tokens}"]
+  settings: List<Text> = ["--listen", "127.0.0.1:8090", "TOKENS={tokens}"] + flags
   scenarios.run(main, settings: settings.map(setting => setting[..]), scenario)
 }
+
+fn with_broker(scenario: fn()) { with_flags(["--repeats", "1"], scenario) }
 
 // Sends a line on the named connection, which stays open, and returns what arrives within a second.
 fn send(connection: Str, line: Str) -> Text {
@@ -315,5 +319,186 @@ test "the broker doesn't start without an owner, or with a name that isn't a wor
     tokens = each("soil:{token("soil")}", "owner:{token("owner")},dry soil:{token("soil")}")
     start(["--listen", "127.0.0.1:8090", "TOKENS={tokens}"])
     expect since.exit_codes() == [2]
+  })
+}
+
+// ## Fights through a valve
+
+// A client that reacts on the topic `says` to each payload that it has an answer for.
+data Script { client: Text, subscription: Text, says: Text, answers: List<(Text, Text)> }
+
+const saver = Script {
+  client: "saver",
+  subscription: "sprinklers/state high",
+  says: "sprinklers/set",
+  answers: [("on", "off")],
+}
+
+const soil = Script {
+  client: "soil",
+  subscription: "sprinklers/state normal",
+  says: "sprinklers/set",
+  answers: [("off", "on")],
+}
+
+const valve = Script {
+  client: "valve",
+  subscription: "sprinklers/set essential",
+  says: "sprinklers/state",
+  answers: [("on", "on"), ("off", "off"), ("drip", "drip")],
+}
+
+data Heard { client: Text, line: Text }
+
+type Garden { scripts: List<Script>, heard: List<Heard> = [], handled: Size = 0 }
+
+// Connects the owner and the scripts, and has the sensor give the valve its first command.
+fn Garden.new(scripts: [Script], command: Str) -> Garden {
+  sign_in("owner")
+  sign_in("sensor")
+  for script in scripts { subscribe(script.client, script.subscription) }
+
+  var garden = Garden { scripts }
+  garden.send("sensor", "PUB sprinklers/set {command}")
+  garden
+}
+
+fn Garden.send(edit self, sender: Str, command: Str) {
+  reply = send(sender, command).lines()
+  expect reply[0].starts_with("OK ")
+  for line in reply[1..] { @heard.push(Heard { client: sender, line }) }
+
+  for client in @scripts.map(script => script.client) + ["owner"] {
+    for line in receive(client).lines() { @heard.push(Heard { client, line }) }
+  }
+}
+
+// Handles the oldest line that's waiting. Returns false if all is quiet.
+fn Garden.step(edit self) -> Bool {
+  Heard { client, line } = @heard.get(@handled) else return false
+  @handled += 1
+  expect @handled < 200
+
+  if line.split(' ').list() is ["MSG", id, _, _, payload]
+      and @scripts.first_where(it => it.client == client) is some(script)
+      and script.answers.first_where(it => it.0 == payload) is some((_, answer)) {
+    @send(client, "REACT {id} {script.says} {answer}")
+  }
+
+  true
+}
+
+fn Garden.settle(edit self) {
+  while @step() {}
+}
+
+fn settled_garden(scripts: [Script], command: Str) -> Garden {
+  var garden = Garden(scripts, command)
+  garden.settle()
+  garden
+}
+
+fn Garden.lines(self, client: Str) -> List<Text> {
+  @heard.filter(it => it.client == client).map(it => it.line)
+}
+
+fn Garden.suspended(self) -> List<Text> {
+  @heard.filter(it => it.line.starts_with("SUSPENDED ")).map(it => it.client)
+}
+
+// The owner's lines, with just the client and the id of each step.
+fn Garden.report(self) -> List<Text> {
+  @lines("owner").map(line => {
+    if line.split(' ').list() is ["STEP", _, client, _, _, id, ..] { "{client} {id}" } else { line }
+  })
+}
+
+const soil_cut = "LOOP 1 repeating suspended soil sprinklers/state"
+
+test "a fight through a valve is one loop, and the saver has the last word" {
+  with_flags([], () => {
+    garden = settled_garden([saver, soil, valve], "on")
+    expect garden.lines("owner") == [
+      soil_cut,
+      "STEP 1/4 valve sprinklers/set essential 22 sprinklers/set off",
+      "STEP 2/4 soil sprinklers/state normal 24 sprinklers/state off",
+      "STEP 3/4 valve sprinklers/set essential 25 sprinklers/set on",
+      "STEP 4/4 saver sprinklers/state high 26 sprinklers/state on",
+    ]
+    expect garden.suspended() == ["soil"]
+    expect garden.lines("soil").last() == "SUSPENDED sprinklers/state"
+    expect garden.lines("valve").last() == "MSG 28 sprinklers/set sprinklers/set off"
+  })
+}
+
+test "the saver still answers if the fight is cut while the water is on" {
+  with_flags([], () => {
+    garden = settled_garden([saver, soil, valve], "off")
+    expect garden.report() == [soil_cut, "valve 22", "saver 23", "valve 25", "soil 27"]
+    expect garden.lines("valve").last_items(2)
+      == ["MSG 28 sprinklers/set sprinklers/set on", "MSG 30 sprinklers/set sprinklers/set off"]
+  })
+}
+
+test "the fight is cut at soil if the valve is only high, or the saver is essential" {
+  with_flags([], () => {
+    scripts: List<Script> = if each(true, false) {
+      [saver, soil, Script { ..valve, subscription: "sprinklers/set high" }]
+    } else {
+      [Script { ..saver, subscription: "sprinklers/state essential" }, soil, valve]
+    }
+
+    garden = settled_garden(scripts, "on")
+    expect garden.report() == [soil_cut, "valve 22", "soil 24", "valve 25", "saver 26"]
+  })
+}
+
+test "a fight through a valve and a relay is one loop" {
+  with_flags([], () => {
+    relay = Script { ..valve, client: "relay", subscription: "sprinklers/raw essential" }
+    garden = settled_garden([saver, soil, Script { ..valve, says: "sprinklers/raw" }, relay], "on")
+    expect garden.report()
+      == [soil_cut, "valve 29", "relay 30", "soil 32", "valve 33", "relay 34", "saver 35"]
+    expect garden.lines("valve").last() == "MSG 37 sprinklers/set sprinklers/set off"
+  })
+}
+
+test "three scripts that take turns at a valve are one loop, wherever it starts" {
+  with_flags([], () => {
+    timer = Script {
+      client: "timer",
+      subscription: "sprinklers/state low",
+      says: "sprinklers/set",
+      answers: [("drip", "on")],
+    }
+
+    scripts = [saver, Script { ..soil, answers: [("off", "drip")] }, valve, timer]
+    garden = settled_garden(scripts, each("on", "off", "drip"))
+    expect garden.report()[0] == "LOOP 1 repeating suspended timer sprinklers/state"
+    expect garden.report().size == 1 + 6 and garden.suspended() == ["timer"]
+    expect garden.lines("valve").last() is some(line) and line.ends_with(" drip")
+  })
+}
+
+test "what still loops after a cut gets its own cut" {
+  with_flags([], () => {
+    var garden = Garden([saver, soil, valve], "on")
+    while garden.suspended().is_empty() { expect garden.step() }
+
+    garden.scripts[0].answers.push(("off", "off"))
+    garden.settle()
+    expect garden.report()[..5] == [soil_cut, "valve 22", "soil 24", "valve 25", "saver 26"]
+    expect garden.report()[5] == "LOOP 2 repeating suspended saver sprinklers/state"
+    expect garden.report()[6..].map(step => Text(step.cut(' ').0)) == ["valve", "saver"]
+    expect garden.lines("valve").size <= 10 + 9
+  })
+}
+
+test "a script that answered once, early on, is no part of a loop" {
+  with_flags([], () => {
+    garden = settled_garden([Script { ..saver, answers: [("on", "on")] }, soil, valve], "off")
+    expect garden.report()
+      == ["LOOP 1 repeating suspended saver sprinklers/state", "valve 25", "saver 26"]
+    expect garden.suspended() == ["saver"]
   })
 }
