@@ -101,8 +101,14 @@ pub fn Broker.publish(edit self, message: Message) -> Outcome {
     runaway.is_beyond(@allowance) and is_cut_at_weakest(runaway.value, old @subscriptions)
   }
 
+  // It has all who take part in a fight that goes the same way round, and none of them had been
+  // suspended. So such a fight gets one cut, at the least important link in all of it.
+  claim every runaway in result.loops {
+    is_whole_fight(runaway.value, (old self).trace(message).chain, old @subscriptions)
+  }
+
+  traced = Frozen.of(@trace(message))
   @message_count += 1
-  traced = Frozen.of(chains.trace_back(message, @cause_of(message), new_id: @message_count))
   receivers = @subscriptions.receivers(message.topic)
 
   // Loops are cut first, since a cut may suspend any of the receivers.
@@ -150,6 +156,10 @@ fn is_lasting(receipt: Receipt) -> Bool {
   receipt.delivery.repeats > 0 or receipt.chain_id() % sample_interval == 0
 }
 
+fn Broker.trace(self, message: Message) -> Traced {
+  chains.trace_back(message, @cause_of(message), new_id: @message_count + 1)
+}
+
 fn Broker.cause_of(self, message: Message) -> read Receipt? {
   id = try message.cause
   @receipts.get(id) else @lasting_receipts.get(id)
@@ -193,6 +203,12 @@ spec fn is_cut_at_weakest(runaway: Loop, subscribed: Subscriptions) -> Bool {
   }
 }
 
+spec fn is_whole_fight(runaway: Loop, chain: Chain, subscribed: Subscriptions) -> Bool {
+  first = runaway.lap.first() else return false
+  chain.is_covered_by(runaway.lap, first.link)
+    and every delivery in runaway.lap { not subscribed.is_suspended(delivery.link) }
+}
+
 // A chain with too many repeats at this link has a suspended link in its lap, if it may have one.
 spec fn is_stopped(
   chain: Chain,
@@ -213,6 +229,7 @@ fn Broker.cut_loops(edit self, chain: Chain, receivers: [Link]) -> List<Frozen<L
     runaway.is_beyond(@allowance) and is_cut_at_weakest(runaway.value, old @subscriptions)
   }
 
+  claim every runaway in result { is_whole_fight(runaway.value, chain, old @subscriptions) }
   claim every runaway in result {
     any link in receivers { is_lap(runaway.lap, chain, link) }
   }
@@ -239,6 +256,7 @@ fn Broker.check_for_loop(edit self, chain: Chain, link: Link) -> Frozen<Loop>? {
     is_lap(runaway.lap, chain, link)
       and runaway.is_beyond(@allowance)
       and is_cut_at_weakest(runaway.value, old @subscriptions)
+      and is_whole_fight(runaway.value, chain, old @subscriptions)
   }
 
   repeats = chain.passes_through(link)

@@ -49,6 +49,28 @@ pub spec fn Chain.is_among(self, delivered: [Frozen<Delivery>]) -> Bool {
   every delivery in @deliveries { delivered.has(delivery) }
 }
 
+pub spec fn visits(deliveries: [Frozen<Delivery>], link: Link) -> Bool {
+  any delivery in deliveries { delivery.link == link }
+}
+
+// The chain has just gone the same way round twice, in `size` steps that pass through the link.
+pub spec fn Chain.has_round(self, size: Int, link: Link) -> Bool {
+  end = @deliveries.size
+  0 < size <= end / 2
+    and visits(@deliveries[end - size..], link)
+    and every at in end - size..end { @deliveries[at].link == @deliveries[at - size].link }
+}
+
+// The cycle leaves out nothing that's in a round through the link.
+pub spec fn Chain.is_covered_by(self, cycle: [Frozen<Delivery>], link: Link) -> Bool {
+  end = @deliveries.size
+  every size in 1..=end {
+    if @has_round(size, link) {
+      every at in end - size..end { visits(cycle, @deliveries[at].link) }
+    }
+  }
+}
+
 // A message and the chain that led to it, which all of its deliveries share.
 pub type Traced { pub readonly chain: Chain, pub readonly message: Frozen<Message> }
   claim @chain.leads_to(@message.value)
