@@ -98,7 +98,8 @@ pub fn Broker.publish(edit self, message: Message) -> Outcome {
 
   // It has run past the allowance, and it's cut at its least important link.
   claim every runaway in result.loops {
-    runaway.is_beyond(@allowance) and is_cut_at_weakest(runaway.value, old @subscriptions)
+    runaway.is_beyond(@allowance, (old self).trace(message).chain)
+      and is_cut_at_weakest(runaway.value, old @subscriptions)
   }
 
   // It has all who take part in a fight that goes the same way round, and none of them had been
@@ -178,12 +179,6 @@ spec fn differs_by_cuts(
   }
 }
 
-spec fn is_lap(lap: [Frozen<Delivery>], chain: Chain, link: Link) -> Bool {
-  0 < lap.size <= chain.deliveries.size
-    and lap == chain.deliveries[chain.deliveries.size - lap.size..]
-    and lap[0].link == link
-}
-
 spec fn rank(delivery: Delivery, subscribed: Subscriptions) -> Int {
   Int(subscribed.importance(delivery.link) else delivery.importance)
 }
@@ -217,8 +212,8 @@ spec fn is_stopped(
   subscribed: Subscriptions,
 ) -> Bool {
   chain.passes_through(link) <= allowance.repeats
-    or are_essential(chain.lap(link), subscribed)
-    or any delivery in chain.lap(link) { subscribed.is_suspended(delivery.link) }
+    or are_essential(chain.cycle(link), subscribed)
+    or any delivery in chain.cycle(link) { subscribed.is_suspended(delivery.link) }
 }
 
 fn Broker.cut_loops(edit self, chain: Chain, receivers: [Link]) -> List<Frozen<Loop>> {
@@ -226,12 +221,12 @@ fn Broker.cut_loops(edit self, chain: Chain, receivers: [Link]) -> List<Frozen<L
   claim @delivered == old @delivered and @allowance == old @allowance
   claim every link in receivers { is_stopped(chain, link, @allowance, @subscriptions) }
   claim every runaway in result {
-    runaway.is_beyond(@allowance) and is_cut_at_weakest(runaway.value, old @subscriptions)
+    runaway.is_beyond(@allowance, chain) and is_cut_at_weakest(runaway.value, old @subscriptions)
   }
 
   claim every runaway in result { is_whole_fight(runaway.value, chain, old @subscriptions) }
   claim every runaway in result {
-    any link in receivers { is_lap(runaway.lap, chain, link) }
+    any link in receivers { chain.has_cycle(runaway.lap, link) }
   }
 
   var found = List<Frozen<Loop>>()
@@ -253,8 +248,8 @@ fn Broker.check_for_loop(edit self, chain: Chain, link: Link) -> Frozen<Loop>? {
   claim @delivered == old @delivered and @allowance == old @allowance
   claim is_stopped(chain, link, @allowance, @subscriptions)
   claim if result is some(runaway) {
-    is_lap(runaway.lap, chain, link)
-      and runaway.is_beyond(@allowance)
+    chain.has_cycle(runaway.lap, link)
+      and runaway.is_beyond(@allowance, chain)
       and is_cut_at_weakest(runaway.value, old @subscriptions)
       and is_whole_fight(runaway.value, chain, old @subscriptions)
   }
@@ -268,7 +263,7 @@ fn Broker.check_for_loop(edit self, chain: Chain, link: Link) -> Frozen<Loop>? {
   kind = try @allowance.judge(repeats, spread)
 
   // Messages may still be on their way round a loop that has been cut, and one cut is enough.
-  lap = chain.lap(link)
+  lap = chain.cycle(link)
   if lap.any(delivery => @subscriptions.is_suspended(delivery.link)) { return none }
 
   cut = loops.weakest(lap.map(delivery => @importance_of(delivery.value))).map(at => lap[at].link)

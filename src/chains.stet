@@ -3,7 +3,7 @@ import ./links { Importance, Link }
 import ./topics { Topic }
 
 // A chain keeps only this many deliveries, since an essential loop may go on forever. So this is
-// also the longest loop that can be found.
+// also the longest loop that can be found, and a round of over half as many is always a guess.
 const max_chain_size = 256
 const max_excerpt_size = 80
 
@@ -71,6 +71,15 @@ pub spec fn Chain.is_covered_by(self, cycle: [Frozen<Delivery>], link: Link) -> 
   }
 }
 
+// The cycle is a stretch of the chain that begins at the link. It runs to the chain's end, or else
+// to a later pass through the link.
+pub spec fn Chain.has_cycle(self, cycle: [Frozen<Delivery>], link: Link) -> Bool {
+  cycle.size > 0 and cycle[0].link == link and any end in cycle.size..=@deliveries.size {
+    cycle == @deliveries[end - cycle.size..end]
+      and (end == @deliveries.size or @deliveries[end].link == link)
+  }
+}
+
 // A message and the chain that led to it, which all of its deliveries share.
 pub type Traced { pub readonly chain: Chain, pub readonly message: Frozen<Message> }
   claim @chain.leads_to(@message.value)
@@ -110,8 +119,8 @@ fn prompted(delivery: Delivery, message: Message) -> Bool {
 }
 
 // Returns the deliveries from the chain's last pass through a link to its end. There are none if
-// it hasn't passed through.
-pub fn Chain.lap(self, link: Link) -> [Frozen<Delivery>] {
+// it hasn't passed through. A round may take several laps, so this isn't a loop's cycle.
+fn Chain.lap(self, link: Link) -> [Frozen<Delivery>] {
   start = @deliveries.find_last_where(delivery => delivery.link == link) else @deliveries.size
   @deliveries[start..]
 }
@@ -126,4 +135,86 @@ pub fn deliver(traced: Frozen<Traced>, link: Link, importance: Importance, id: I
   repeats = traced.chain.passes_through(link)
   delivery = Delivery { id, link, importance, message: traced.message, repeats }
   Receipt { traced, delivery: Frozen.of(delivery) }
+}
+
+// ## Finding a loop's cycle
+
+// Returns the latest whole round that begins at a link, for a chain that's coming back to it.
+pub fn Chain.cycle(self, link: Link) -> [Frozen<Delivery>] {
+  proved require visits(@deliveries, link)
+  claim @has_cycle(result, link) and @is_covered_by(result, link)
+
+  longest = @longest_round(link) else {
+    // This is a guess. It's the widest one, so that nobody is suspended for half of a fight.
+    first_pass = @deliveries.find_where(it => it.link == link) else panic("it has passed through")
+    return @deliveries[first_pass..]
+  }
+
+  // The longest may be several rounds in one.
+  start = @deliveries.size - 2 * longest
+  lap_size = @lap(link).size
+  size = @shortest_round(start, lap_size, longest)
+
+  // A script may overhear a message when it isn't its turn. Then its latest whole round is the one
+  // that ended at its last turn.
+  is_its_turn = @deliveries[@deliveries.size - size].link == link
+  end = if is_its_turn { @deliveries.size } else { @deliveries.size - lap_size }
+  prove every at in start..@deliveries.size {
+    visits(@deliveries[end - size..end], @deliveries[at].link)
+  } by {
+    any_round_visits(self, start, size, end, at)
+  }
+
+  @deliveries[end - size..end]
+}
+
+// Returns the size of the longest round through the link that the chain has just made twice. A
+// shorter one may be only part of a fight, in which a script answers twice in a row.
+fn Chain.longest_round(self, link: Link) -> Size? {
+  proved require visits(@deliveries, link)
+  claim if result is some(longest) { @has_round(longest, link) and longest >= @lap(link).size }
+  claim every size in 1..=@deliveries.size {
+    if @has_round(size, link) { result is some(longest) and size <= longest }
+  }
+
+  for size in reverse @lap(link).size..@deliveries.size / 2 + 1 {
+    if @has_period(size, from: @deliveries.size - 2 * size) { return size }
+  }
+
+  none
+}
+
+fn Chain.shortest_round(self, start: Size, low: Size, high: Size) -> Size {
+  proved require low <= high and @has_period(high, start)
+  claim low <= result <= high and @has_period(result, start)
+
+  for size in low..high {
+    if @has_period(size, start) { return size }
+  }
+
+  high
+}
+
+// From a position on, the same links come round every `size` steps. Payloads aren't compared, since
+// they may hold a time or a reading that's new on each round.
+fn Chain.has_period(self, size: Size, from: Size) -> Bool {
+  every at in from + size..@deliveries.size { @deliveries[at].link == @deliveries[at - size].link }
+}
+
+// Where a chain keeps going the same way round, any one round passes through all of its links.
+proof fn any_round_visits(chain: Chain, start: Size, size: Size, end: Size, at: Size) {
+  require size > 0
+    and start + size <= end <= chain.deliveries.size
+    and start <= at < chain.deliveries.size
+  require chain.has_period(size, start)
+  claim visits(chain.deliveries[end - size..end], chain.deliveries[at].link)
+  decreases if at >= end { at - end + 1 } else { max(end - size - at, 0) }
+
+  if at >= end {
+    any_round_visits(chain, start, size, end, at - size)
+  } else if at < end - size {
+    any_round_visits(chain, start, size, end, at + size)
+  } else {
+    prove chain.deliveries[end - size..end][at - (end - size)].link == chain.deliveries[at].link
+  }
 }

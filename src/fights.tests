@@ -124,3 +124,23 @@ test "a fight that multiplies is cut once, at the least important link of its wh
 ) {
   check_fight(route, roles, has_early_script, Allowance { repeats: 100, spread: 60 }, copies: 2)
 }
+
+test "a script that overhears its own messages isn't taken for a loop by itself" {
+  low = Role { importance: :low }
+  roles = [Role { importance: each(:normal, :essential), overhears: true }, low, low, low]
+  check_fight([:ann, :bob], roles, false, Allowance { repeats: 2, spread: 10_000 }, copies: 1)
+  check_fight([:bob, :ann], roles, false, Allowance { repeats: 100, spread: 60 }, copies: 2)
+}
+
+test "a script that answers several times in each round isn't taken for a loop by itself" {
+  roles = [
+    Role { importance: :essential },
+    Role { importance: :high, overhears: each(false, true) },
+    Role { importance: :normal },
+    Role { importance: :low },
+  ]
+  route = [Actor.ann, :bob, :ann, :bob, :ann, :bob, :ann, :cat]
+  start = each(0..route.size)
+  allowance = Allowance { repeats: 8, spread: 200 }
+  check_fight(route[start..] + route[..start], roles, false, allowance, copies: 1)
+}

@@ -1,5 +1,5 @@
 // What a runaway loop is, and where to cut it.
-import ./chains { Delivery, Message }
+import ./chains { Chain, Delivery, Message }
 import ./links { Importance, Link }
 import ./topics
 
@@ -19,22 +19,25 @@ pub data Loop {
   cut: Link?,  // the subscription that was suspended, unless all were essential
 }
 
-// Each message in the lap was delivered and prompted the next, and the last prompted `closing`,
-// which matches the subscription that the lap began with.
-pub spec fn Loop.is_real(self, closing: Message, delivered: [Frozen<Delivery>]) -> Bool {
-  @lap.size > 0
-    and (every delivery in @lap { delivered.has(delivery) })
+// Each message in the lap was delivered and prompted the next. The last prompted one that was
+// delivered to the first's subscription, or else `latest`, which matches that subscription.
+pub spec fn Loop.is_real(self, latest: Message, delivered: [Frozen<Delivery>]) -> Bool {
+  first = @lap.first() else return false
+  last = @lap[@lap.size - 1].value
+  (every delivery in @lap { delivered.has(delivery) })
     and chains.is_unbroken(@lap)
-    and chains.is_reaction(closing, @lap[@lap.size - 1].value)
-    and topics.matches(@lap[0].link.filter, closing.topic)
+    and ((chains.is_reaction(latest, last) and topics.matches(first.link.filter, latest.topic))
+      or any next in delivered {
+        chains.is_reaction(next.message.value, last) and next.link == first.link
+      })
 }
 
-// The lap ends in one repeat more than its first delivery had.
-pub spec fn Loop.is_beyond(self, allowance: Allowance) -> Bool {
+// The chain has come back too often to the link that the lap begins with.
+pub spec fn Loop.is_beyond(self, allowance: Allowance, chain: Chain) -> Bool {
   first = @lap.first() else return false
   match @kind {
-    :repeating => first.repeats + 1 > allowance.repeats
-    :multiplying => first.repeats + 1 >= 2
+    :repeating => chain.passes_through(first.link) > allowance.repeats
+    :multiplying => chain.passes_through(first.link) >= 2
   }
 }
 

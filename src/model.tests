@@ -58,16 +58,49 @@ fn Model.rank_of(self, id: Int) -> Int {
   rank(@subscribed.get(@entry(id).link) else @entry(id).importance)
 }
 
+// Returns the ids of the latest whole round from a link back to it, within the last 256 steps.
+fn Model.round(self, path: [Int], link: Link) -> List<Int> {
+  ids = path.last_items(256)
+  way = ids.map(id => @entry(id).link)
+
+  // Of the rounds through the link that were made twice, take the one that has gone on longest.
+  var round_size = 0, longest = 0
+  for size in 1..=way.size / 2 {
+    var steps = size
+    while steps < way.size and way[way.size - 1 - steps] == way[way.size - 1 - steps + size] {
+      steps += 1
+    }
+
+    if way.last_items(size).has(link) and steps >= 2 * size and steps > longest {
+      (round_size, longest) = (size, steps)
+    }
+  }
+
+  starts = ids.filter(id => @entry(id).link == link)
+  if round_size == 0 { return ids.filter(id => id >= starts[0]) }
+
+  // A whole round is followed by the link again, if only as the message that's on its way now.
+  onward = way + [link]
+  for end in reverse round_size..onward.size {
+    if onward[end] == link and onward[end - round_size] == link {
+      return ids[end - round_size..end]
+    }
+  }
+
+  panic("a round that was made twice has come back to the link")
+}
+
 fn Model.inspect(edit self, chain: Int, path: [Int], link: Link) -> Report? {
   passes = path.filter(id => @entry(id).link == link)
-  last_pass = try passes.last()
+  if passes.is_empty() { return none }
+
   @returns.push((chain, link))
   is_repeating = passes.size > @allowance.repeats
   is_multiplying = passes.size > 1 and @returns.count(it => it == (chain, link)) > @allowance.spread
   if not is_repeating and not is_multiplying { return none }
 
   kind: Kind = if is_repeating { :repeating } else { :multiplying }
-  ids = path.filter(id => id >= last_pass)
+  ids = @round(path, link)
   cycle = ids.map(id => @entry(id).link)
   if cycle.any(it => @suspended.has(it)) { return none }
 
