@@ -183,28 +183,28 @@ spec fn rank(delivery: Delivery, subscribed: Subscriptions) -> Int {
   Int(subscribed.importance(delivery.link) else delivery.importance)
 }
 
-spec fn are_essential(lap: [Frozen<Delivery>], subscribed: Subscriptions) -> Bool {
-  every delivery in lap {
+spec fn are_essential(cycle: [Frozen<Delivery>], subscribed: Subscriptions) -> Bool {
+  every delivery in cycle {
     rank(delivery.value, subscribed) == Int(Importance.essential)
   }
 }
 
 spec fn is_cut_at_weakest(runaway: Loop, subscribed: Subscriptions) -> Bool {
-  cut = runaway.cut else return are_essential(runaway.lap, subscribed)
-  any weakest in runaway.lap {
-    weakest.link == cut and every other in runaway.lap {
+  cut = runaway.cut else return are_essential(runaway.cycle, subscribed)
+  any weakest in runaway.cycle {
+    weakest.link == cut and every other in runaway.cycle {
       rank(weakest.value, subscribed) <= rank(other.value, subscribed)
     }
   }
 }
 
 spec fn is_whole_fight(runaway: Loop, chain: Chain, subscribed: Subscriptions) -> Bool {
-  first = runaway.lap.first() else return false
-  chain.is_covered_by(runaway.lap, first.link)
-    and every delivery in runaway.lap { not subscribed.is_suspended(delivery.link) }
+  first = runaway.cycle.first() else return false
+  chain.is_covered_by(runaway.cycle, first.link)
+    and every delivery in runaway.cycle { not subscribed.is_suspended(delivery.link) }
 }
 
-// A chain with too many repeats at this link has a suspended link in its lap, if it may have one.
+// A chain with too many repeats at this link has a suspended link in its cycle, if it may have one.
 spec fn is_stopped(
   chain: Chain,
   link: Link,
@@ -226,7 +226,7 @@ fn Broker.cut_loops(edit self, chain: Chain, receivers: [Link]) -> List<Frozen<L
 
   claim every runaway in result { is_whole_fight(runaway.value, chain, old @subscriptions) }
   claim every runaway in result {
-    any link in receivers { chain.has_cycle(runaway.lap, link) }
+    any link in receivers { chain.has_cycle(runaway.cycle, link) }
   }
 
   var found = List<Frozen<Loop>>()
@@ -248,7 +248,7 @@ fn Broker.check_for_loop(edit self, chain: Chain, link: Link) -> Frozen<Loop>? {
   claim @delivered == old @delivered and @allowance == old @allowance
   claim is_stopped(chain, link, @allowance, @subscriptions)
   claim if result is some(runaway) {
-    chain.has_cycle(runaway.lap, link)
+    chain.has_cycle(runaway.cycle, link)
       and runaway.is_beyond(@allowance, chain)
       and is_cut_at_weakest(runaway.value, old @subscriptions)
       and is_whole_fight(runaway.value, chain, old @subscriptions)
@@ -263,14 +263,15 @@ fn Broker.check_for_loop(edit self, chain: Chain, link: Link) -> Frozen<Loop>? {
   kind = try @allowance.judge(repeats, spread)
 
   // Messages may still be on their way round a loop that has been cut, and one cut is enough.
-  lap = chain.cycle(link)
-  if lap.any(delivery => @subscriptions.is_suspended(delivery.link)) { return none }
+  cycle = chain.cycle(link)
+  if cycle.any(delivery => @subscriptions.is_suspended(delivery.link)) { return none }
 
-  cut = loops.weakest(lap.map(delivery => @importance_of(delivery.value))).map(at => lap[at].link)
-  if cut is none and @was_reported(chain.id, lap) { return none }
+  cut = loops.weakest(cycle.map(delivery => @importance_of(delivery.value)))
+    .map(at => cycle[at].link)
+  if cut is none and @was_reported(chain.id, cycle) { return none }
 
   @last_loop_number += 1
-  runaway = Frozen.of(Loop { number: @last_loop_number, kind, lap, cut })
+  runaway = Frozen.of(Loop { number: @last_loop_number, kind, cycle, cut })
   if cut is some(weakest) {
     @subscriptions.suspend(weakest, runaway)
   } else {
@@ -281,12 +282,12 @@ fn Broker.check_for_loop(edit self, chain: Chain, link: Link) -> Frozen<Loop>? {
 }
 
 // A loop of essential links keeps going, and the owner is only told the first time round.
-fn Broker.was_reported(self, chain_id: Int, lap: [Frozen<Delivery>]) -> Bool {
-  lap.all(delivery => @reported.get(ChainLink { chain_id, link: delivery.link }) is not none)
+fn Broker.was_reported(self, chain_id: Int, cycle: [Frozen<Delivery>]) -> Bool {
+  cycle.all(delivery => @reported.get(ChainLink { chain_id, link: delivery.link }) is not none)
 }
 
 fn Broker.keep_uncut(edit self, chain_id: Int, runaway: Frozen<Loop>) {
-  for delivery in runaway.lap {
+  for delivery in runaway.cycle {
     @reported.put(delivery.link.client, ChainLink { chain_id, link: delivery.link }, true)
   }
 

@@ -104,7 +104,7 @@ test "a chain may use all of its repeats, and is cut at the next" {
 
   runaway = play(allow(repeats), rally(:low, :low), ["ping"])
   expect runaway.deliveries.size == allowed and runaway.cuts() == ["a"]
-  expect runaway.loops[0].lap.map(delivery => delivery.id) == [allowed - 1, allowed]
+  expect runaway.loops[0].cycle.map(delivery => delivery.id) == [allowed - 1, allowed]
 }
 
 test "only the loop's least important link is cut, however many messages are going round" {
@@ -128,7 +128,7 @@ test "two loops through an essential link get a cut each" {
 
 test "a ring of 256 subscriptions is cut" {
   ring = List.filled_by(256, i => script("s{i}", Topic("t{i}"), Topic("t{(i + 1) % 256}"), :normal))
-  expect play(allow(1), ring, ["t0"]).loops.map(it => it.lap.size) == [256]
+  expect play(allow(1), ring, ["t0"]).loops.map(it => it.cycle.size) == [256]
 }
 
 test "scripts that unsubscribe while they react are cut too" {

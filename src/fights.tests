@@ -93,7 +93,7 @@ fn check_fight(
   // There's one loop, which shows the whole round once.
   expect fight.loops.size == 1
   runaway = fight.loops[0]
-  shown = runaway.lap.map(step => step.link.client)
+  shown = runaway.cycle.map(step => step.link.client)
   expect any start in 0..round.size { shown == rotated(round, start) }
 
   // It's cut at the least important of all who fought, and that ends it.
@@ -101,7 +101,7 @@ fn check_fight(
   if least == :essential {
     expect runaway.cut is none and not has_ended
   } else {
-    expect runaway.cut == runaway.lap.first_where(step => step.importance == least)?.link
+    expect runaway.cut == runaway.cycle.first_where(step => step.importance == least)?.link
     expect has_ended
   }
 }

@@ -15,26 +15,26 @@ pub data Loop {
   number: Int,
   kind: Kind,
   // Each prompted the next, and the last led back to the first's link.
-  lap: List<Frozen<Delivery>>,
+  cycle: List<Frozen<Delivery>>,
   cut: Link?,  // the subscription that was suspended, unless all were essential
 }
 
-// Each message in the lap was delivered and prompted the next. The last prompted one that was
+// Each message in the cycle was delivered and prompted the next. The last prompted one that was
 // delivered to the first's subscription, or else `latest`, which matches that subscription.
 pub spec fn Loop.is_real(self, latest: Message, delivered: [Frozen<Delivery>]) -> Bool {
-  first = @lap.first() else return false
-  last = @lap[@lap.size - 1].value
-  (every delivery in @lap { delivered.has(delivery) })
-    and chains.is_unbroken(@lap)
+  first = @cycle.first() else return false
+  last = @cycle[@cycle.size - 1].value
+  (every delivery in @cycle { delivered.has(delivery) })
+    and chains.is_unbroken(@cycle)
     and ((chains.is_reaction(latest, last) and topics.matches(first.link.filter, latest.topic))
       or any next in delivered {
         chains.is_reaction(next.message.value, last) and next.link == first.link
       })
 }
 
-// The chain has come back too often to the link that the lap begins with.
+// The chain has come back too often to the link that the cycle begins with.
 pub spec fn Loop.is_beyond(self, allowance: Allowance, chain: Chain) -> Bool {
-  first = @lap.first() else return false
+  first = @cycle.first() else return false
   match @kind {
     :repeating => chain.passes_through(first.link) > allowance.repeats
     :multiplying => chain.passes_through(first.link) >= 2

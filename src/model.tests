@@ -146,7 +146,7 @@ fn Pair.publish(edit self, sender: Str, room: Room, cause: Int?) {
     receivers: outcome.deliveries.map(delivery => delivery.link),
     reports: outcome.loops.map(it => Report {
       kind: it.kind,
-      ids: it.lap.map(delivery => delivery.id),
+      ids: it.cycle.map(delivery => delivery.id),
       cut: it.cut,
     }),
   }

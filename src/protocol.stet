@@ -100,9 +100,10 @@ pub fn loop_line(runaway: Loop) -> Text {
 // Returns the loop's line, and then a line for each delivery in its cycle.
 pub fn loop_report(runaway: Loop) -> List<Text> {
   var lines: List<Text> = [loop_line(runaway)]
-  for at, delivery in runaway.lap {
+  for at, delivery in runaway.cycle {
     subscription = "{delivery.link.client} {delivery.link.filter} {delivery.importance.name}"
-    head = "STEP {at + 1}/{runaway.lap.size} {subscription} {delivery.id} {delivery.message.topic}"
+    head =
+      "STEP {at + 1}/{runaway.cycle.size} {subscription} {delivery.id} {delivery.message.topic}"
     lines.push(with_payload(head, delivery.message.payload))
   }
 
