@@ -1,5 +1,6 @@
 // Draws fights that keep going the same way round, and checks what the owner is promised of them.
 // What's expected comes from the route that was drawn, and not from looking back along a chain.
+import random
 import ./broker { Broker }
 import ./chains { Delivery, Message }
 import ./links { Importance, Link }
@@ -143,4 +144,76 @@ test "a script that answers several times in each round isn't taken for a loop b
   start = each(0..route.size)
   allowance = Allowance { repeats: 8, spread: 200 }
   check_fight(route[start..] + route[..start], roles, false, allowance, copies: 1)
+}
+
+// ## Chains that haven't gone the same way round twice
+
+// An essential valve, and scripts that are named for their positions in `importances`.
+fn valve_and_scripts(importances: [Importance], repeats: Size) -> Fight {
+  var fight = Fight(Allowance { repeats, spread: 10_000 })
+  fight.join("valve", Role { importance: :essential })
+  for at, importance in importances { fight.join("s{at}", Role { importance }) }
+
+  fight
+}
+
+// The valve has every other turn, and `script_at` chooses the script for each lap.
+fn Fight.run_laps(edit self, max_laps: Int, script_at: fn(Int) -> Int) -> Bool {
+  @run(2 * max_laps, turn => if turn % 2 == 0 { "valve" } else { "s{script_at(turn / 2)}" }, _ => 1)
+}
+
+fn Fight.cuts(self) -> List<Text> { @loops.filter_map(it => it.cut?.client) }
+
+test "up to nine scripts that take turns at a valve are cut at the least important" {
+  count = each(5..=9)
+  least = each(0..count)
+  importances = List.filled_by(count, at => if at == least { Importance.low } else { :high })
+  var fight = valve_and_scripts(importances, repeats: 8)
+  expect fight.run_laps(100, lap => lap % count)
+
+  // The cycle is a guess: all nine laps since the valve's first message.
+  expect fight.loops.size == 1 and fight.cuts() == ["s{least}"]
+  expect fight.loops[0].cycle.map(step => step.id) == List.filled_by(18, at => at + 1)
+}
+
+test "a round of 128 steps is found, and a longer one is guessed from the last 256" {
+  (count, shown) = each((64, 128), (65, 256))
+  importances = List.filled_by(count, at => if at == 7 { Importance.low } else { :high })
+  var fight = valve_and_scripts(importances, repeats: 300)
+  expect fight.run_laps(400, lap => lap % count)
+  expect fight.cuts() == ["s7"] and fight.loops.map(it => it.cycle.size) == [shown]
+}
+
+// Thue's sequence of 0, 1 and 2, in which no stretch ever comes twice in a row.
+fn never_twice(at: Int) -> Int { parity(at + 1) - parity(at) + 1 }
+fn parity(number: Int) -> Int { number.to_radix(2, 1).count("1") % 2 }
+
+test "a loop that never goes the same way twice is cut, even after an earlier cut" {
+  var fight = valve_and_scripts([:essential, :essential, :high, :low], repeats: 8)
+  expect fight.run_laps(200, lap => if lap == 8 { 3 } else { never_twice(lap) })
+  expect fight.cuts() == ["s3", "s2"]
+}
+
+test "in whatever order scripts take their turns, each one that keeps looping is suspended" (
+  importances: [Importance; 4],
+  repeats: Few,
+  seed: u64,
+) {
+  var fight = valve_and_scripts(importances, repeats), rng = random.new(seed)
+  fight.send("sensor", none, 0, "valve")
+
+  // They're as stubborn as can be: the chain goes on for as long as any of them is listening.
+  for _ in 0..300 {
+    listening = ["s0", "s1", "s2", "s3"].filter(it => not fight.cuts().has(it))
+    script = rng.choice(listening) else break
+    to_valve = fight.deliveries.last_where(it => it.link.client == "valve") else panic("it began")
+    fight.send("valve", to_valve.id, 0, script)
+    if fight.deliveries.last() is some(last) and last.link.client == script {
+      fight.send(script, last.id, 0, "valve")
+    }
+  }
+
+  expect every at, importance in importances {
+    fight.cuts().has("s{at}") == (importance is not :essential)
+  }
 }
