@@ -14,7 +14,10 @@ def token(name):
 
 
 class Client:
-    """Answers each message with `copies` reactions on the topic `says`, and keeps the other lines."""
+    """Answers each message with `copies` reactions on the topic `says`, and keeps the other lines.
+
+    A {} in `says` stands for the last level of the message's topic.
+    """
 
     def __init__(self, reader, writer, says, copies):
         self.writer = writer
@@ -31,7 +34,8 @@ class Client:
             _, message_id, _, message = line.split(" ", 3)
             self.messages[message_id] = message
             if says:
-                self.writer.write(f"REACT {message_id} {says} {message_id}\n".encode() * copies)
+                topic = says.format(message.split(" ")[0].split("/")[-1])
+                self.writer.write(f"REACT {message_id} {topic} {message_id}\n".encode() * copies)
 
     async def ask(self, *commands):
         self.writer.write("".join(f"{command}\n" for command in commands).encode())
@@ -99,6 +103,28 @@ async def a_fight_in_a_flood_is_cut():
     await fight(starts=30_000, copies=1, kind="repeating")
 
 
+async def fight_through_a_valve(starts, copies, kind):
+    owner, sensor = await connect("owner"), await connect("sensor")
+    valve = await connect("valve", "set/+ essential", says="state/{}")
+    saver = await connect("script-0", "state/on high", says="set/off", copies=copies)
+    soil = await connect("script-1", "state/off normal", says="set/on")
+    assert await sensor.ask(*["PUB set/on dry"] * starts) == ["OK 1"] * starts
+
+    headline = await read_report(owner, {"valve": valve, "script-0": saver, "script-1": soil})
+    assert headline == f"LOOP 1 {kind} suspended script-1 state/off", headline
+    await settle(valve, lambda: starts + len(saver.messages) * copies + len(soil.messages))
+    assert await owner.ask("PING") == ["OK"]
+    assert list(valve.messages.values())[-1].startswith("set/off ")
+
+
+async def a_multiplying_fight_through_a_valve_is_cut_once():
+    await fight_through_a_valve(starts=1, copies=20, kind="multiplying")
+
+
+async def a_flood_of_fights_through_a_valve_is_cut_once():
+    await fight_through_a_valve(starts=30_000, copies=1, kind="repeating")
+
+
 async def a_storm_of_echoes_is_stopped():
     owner, valve = await connect("owner"), await connect("valve", "news essential")
     scripts = [await connect(f"script-{i}", "news normal", says="news") for i in range(20)]
@@ -152,6 +178,8 @@ for each in [
     a_fight_is_cut,
     a_multiplying_fight_is_cut,
     a_fight_in_a_flood_is_cut,
+    a_multiplying_fight_through_a_valve_is_cut_once,
+    a_flood_of_fights_through_a_valve_is_cut_once,
     a_storm_of_echoes_is_stopped,
     an_essential_loop_keeps_going,
     the_largest_message_reaches_10_000_subscriptions,
