@@ -1,28 +1,30 @@
 # Notes
 
 ## Open questions about the spec
-1. **What is "the allowed number of repeats" for a chain that branches?** A limit on each branch alone would let a loop that triples on each lap send thousands of messages first, and one limit on all branches together would cut a scene that gets an answer from every lamp. So there are two allowances, one for repeats in a row and one over all branches, which never stops a branch's first repeat. A chain is untouched if it's within both. A wide chain that would have settled is cut if it's over the second.
-2. **What if every subscription in a runaway loop is essential?** The spec says both that loops are cut and that an essential subscription is never suspended. The second wins: the loop keeps running, and the owner is told.
-3. **Who marks a subscription essential?** The client that subscribes, since the owner gave it its token.
-4. **When does a suspension end?** When the owner says so. One that ended by itself would start the fight again.
-5. **Is anything saved?** The spec doesn't ask for it, so no. After a restart, a loop runs until it's cut again.
+None.
 
 ## Rules that must always hold
 1. My valve's shutoff, or anything else that's marked essential, is never suspended.
 2. Every loop that I'm shown really happened: each message in it was delivered, each prompted the next, and the last led back to the first.
-3. A chain that ends within the allowed number of repeats is delivered untouched.
-4. A loop that keeps repeating or multiplying is cut at one link, its least important subscription.
-5. Everything else keeps flowing: a message reaches every matching subscription that isn't suspended, whatever other clients do.
-6. Nobody without a token gets in, and only I can see loops or resume a subscription.
+3. A chain that ends within both allowances is delivered untouched. One is for repeats in a row. The other is over all branches, and never stops a branch's first repeat.
+4. A fight that keeps going the same way round is cut at one link, the least important in the whole fight.
+5. A loop that has a link that may be cut never runs forever. One that's all essential keeps running, and I'm told.
+6. Everything else keeps flowing: a message reaches every matching subscription that isn't suspended, whatever other clients do.
+7. Nobody without a token gets in, and only I can see loops or resume a subscription.
 
 ## Other rules
+- The client that subscribes says whether its subscription is essential.
+- A suspension never ends by itself, since that would start the fight again.
+- A restart forgets every suspension, so a loop runs until it's cut again.
 - A client has one connection. Signing in again closes the old one, and a new connection that says nothing for 10 seconds is closed.
 - Subscriptions end with their connection, so a client subscribes again after it reconnects.
 - A suspension belongs to a client's name and filter, and outlasts UNSUB and reconnecting. Subscribing again as essential ends it.
 - A client may have 100 subscriptions, counting suspended ones. SUB with a filter that it already has changes the importance.
-- A subscription counts at its present importance. If it has ended since the lap passed through it, it counts at the importance it had then, and can still be suspended.
+- A subscription counts at its present importance. If it has ended since the cycle passed through it, it counts at the importance it had then, and can still be suspended.
 - Of equally unimportant subscriptions, the first in the cycle is suspended.
-- Two cycles that share a more important subscription get a cut each.
+- Two cycles that share a more important subscription get a cut each, if each goes round without the other.
+- Going the same way means passing through the same subscriptions in the same order, whatever the payloads are.
+- If a script runs out of repeats on a message that reaches it out of turn, the cycle is the round that ended at its last turn.
 - Resuming doesn't give an old chain new repeats, so one that's still going is cut again.
 - A client can name any of its last 10,000 messages as a cause, even after it reconnects. Repeats and one chain in 61 are remembered for longer, so that loops are found in a flood too.
 - Ids and loop numbers start at 1 each time the broker starts, so a script shouldn't keep an id across a restart.
