@@ -214,7 +214,5 @@ proof fn any_round_visits(chain: Chain, start: Size, size: Size, end: Size, at: 
     any_round_visits(chain, start, size, end, at - size)
   } else if at < end - size {
     any_round_visits(chain, start, size, end, at + size)
-  } else {
-    prove chain.deliveries[end - size..end][at - (end - size)].link == chain.deliveries[at].link
   }
 }
