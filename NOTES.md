@@ -1,7 +1,7 @@
 # Notes
 
 ## Open questions about the spec
-None.
+1. **May the broker slow down or drop a script that's far behind in answering?** Rule 5 needs that in the largest storms. A script that's hundreds of thousands of messages behind names only causes that have been forgotten, so its loop isn't found. It can happen when 60 scripts all echo one topic. For now, only a client that's behind in reading is dropped.
 
 ## Rules that must always hold
 1. My valve's shutoff, or anything else that's marked essential, is never suspended.
