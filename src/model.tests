@@ -58,9 +58,17 @@ fn Model.rank_of(self, id: Int) -> Int {
   rank(@subscribed.get(@entry(id).link) else @entry(id).importance)
 }
 
-// Returns the ids of the latest whole round from a link back to it, within the last 256 steps.
+const max_cycle_size = 256
+
+// A pass is forgotten, with those before it, if the chain takes too long to come back to the link.
+fn Model.passes(self, path: [Int], link: Link) -> Int {
+  at = path.find_last_where(id => @entry(id).link == link) else return 0
+  if path.size - at > max_cycle_size { 0 } else { 1 + @passes(path[..at], link) }
+}
+
+// Returns the ids of the latest whole round from a link back to it.
 fn Model.round(self, path: [Int], link: Link) -> List<Int> {
-  ids = path.last_items(256)
+  ids = path.last_items(max_cycle_size)
   way = ids.map(id => @entry(id).link)
 
   // Of the rounds through the link that were made twice, take the one that has gone on longest.
@@ -91,12 +99,12 @@ fn Model.round(self, path: [Int], link: Link) -> List<Int> {
 }
 
 fn Model.inspect(edit self, chain: Int, path: [Int], link: Link) -> Report? {
-  passes = path.filter(id => @entry(id).link == link)
-  if passes.is_empty() { return none }
+  passes = @passes(path, link)
+  if passes == 0 { return none }
 
   @returns.push((chain, link))
-  is_repeating = passes.size > @allowance.repeats
-  is_multiplying = passes.size > 1 and @returns.count(it => it == (chain, link)) > @allowance.spread
+  is_repeating = passes > @allowance.repeats
+  is_multiplying = passes > 1 and @returns.count(it => it == (chain, link)) > @allowance.spread
   if not is_repeating and not is_multiplying { return none }
 
   kind: Kind = if is_repeating { :repeating } else { :multiplying }
@@ -208,4 +216,17 @@ test "the broker agrees with the model" (
     pair.step(step)
     expect Set.of(pair.real.open_loops().filter_map(it => it.cut)) == pair.model.suspended
   }
+}
+
+test "they agree on a chain that comes back after about 256 steps" {
+  allowance = Allowance { repeats: 0, spread: 0 }
+  var pair = Pair { real: Broker(allowance), model: Model { allowance } }
+  pair.step(:subscribe(:ann, :room(:hall), :low))
+  pair.step(:subscribe(:bob, :room(:yard), :essential))
+  pair.step(:publish(:ann, :hall))
+  steps = each(256, 257)
+  for _ in 1..steps { pair.step(:react(0, :yard)) }
+
+  pair.step(:react(0, :hall))
+  expect pair.model.suspended.size == if steps == 256 { 1 } else { 0 }
 }
