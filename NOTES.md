@@ -32,6 +32,6 @@
 - LOOPS lists each loop whose suspension still holds, and the latest 100 uncut ones. Each loop is also logged, without payloads.
 - A STEP shows the first 80 bytes of its payload.
 - A payload can't have control characters, or Unicode's line and paragraph separators.
-- A client that falls 4 MiB behind, or reads nothing for a minute while output waits, is disconnected, even if it has essential subscriptions.
+- A client that falls 4 MiB behind, or reads nothing for a minute while output waits, is disconnected, even if it has essential subscriptions. One that falls behind is first sent every copy of the message that took it over the limit, and no more of its commands are run.
 - Any client may publish or subscribe to any topic.
 - The broker exits with 2 if TOKENS has no `owner`, or has a name that couldn't be a level of a topic.

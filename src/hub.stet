@@ -69,14 +69,23 @@ fn Hub.is_current(self, session: Session) -> Bool {
 
 // ## Outboxes
 
-fn Hub.tell(edit self, edit tx: Tx, client: Str, take text: Text) {
-  edit outbox = @outboxes.get_to_edit(client) else return
-  if outbox.has_overflowed() { return }
+// The client is signed in, and hasn't fallen too far behind.
+fn Hub.is_keeping_up(self, client: Str) -> Bool {
+  @outboxes.get(client) is some(outbox) and not outbox.has_overflowed()
+}
 
+fn Hub.tell(edit self, edit tx: Tx, client: Str, take text: Text) {
+  if @is_keeping_up(client) { @enqueue(edit tx, client, text) }
+}
+
+// A client whose outbox overflows loses its subscriptions, so that nothing more is delivered to it.
+fn Hub.enqueue(edit self, edit tx: Tx, client: Str, take text: Text) {
+  edit outbox = @outboxes.at_to_edit(client)
+  had_room = not outbox.has_overflowed()
   outbox.size += text.size
   outbox.texts.push_back(text)
   tx.wake_all(output_signal(client))
-  if outbox.has_overflowed() { @broker.subscriptions.remove_client(client) }
+  if had_room and outbox.has_overflowed() { @broker.subscriptions.remove_client(client) }
 }
 
 pub fn Hub.has_output(self, session: Session) -> Bool {
@@ -98,9 +107,9 @@ pub fn Hub.take_output(edit self, session: Session) -> Output {
 
 // If this fails, discard its edits.
 pub fn Hub.run(edit self, edit tx: Tx, session: Session, command: Command) fails Refusal {
-  if not @is_current(session) { return }
-
   client = session.client
+  if not @is_current(session) or not @is_keeping_up(client) { return }
+
   match command {
     :ping => @reply(edit tx, session, "OK\n")
     :subscribe(filter, importance) => {
@@ -130,8 +139,10 @@ pub fn Hub.reply(edit self, edit tx: Tx, session: Session, take text: Text) {
 fn Hub.publish(edit self, edit tx: Tx, message: Message) {
   outcome = @broker.publish(message)
   @tell(edit tx, message.sender, protocol.published_line(outcome))
+
+  // These have been counted, so they go out even if an outbox overflows partway through them.
   for delivery in outcome.deliveries {
-    @tell(edit tx, delivery.link.client, protocol.message_line(delivery.value, message.payload))
+    @enqueue(edit tx, delivery.link.client, protocol.message_line(delivery.value, message.payload))
   }
 
   for runaway in outcome.loops { @announce(edit tx, runaway.value) }

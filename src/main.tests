@@ -169,6 +169,24 @@ test "a client that stops reading is dropped, and holds nobody up" {
   })
 }
 
+test "each copy that's counted is sent, even if an earlier copy overflowed its client's outbox" {
+  with_broker(() => {
+    subscribe("logger", "# low")
+    for filter in ["+", "+/#", "camera", "camera/#"] {
+      expect send("logger", "SUB {filter} low") == "OK\n"
+    }
+
+    sign_in("sensor")
+    command = "PUB camera {"x".repeat(each(3_900, 4_000))}"
+    replies = send("sensor", List.filled(300, command).join("\n")).lines()
+    expect replies.last() == "OK 0" and replies.all(reply => reply == "OK 5" or reply == "OK 0")
+
+    lines = receive("logger").lines()
+    expect lines.last() == "BYE slow"
+    expect lines.size - 1 == 5 * replies.count(reply => reply == "OK 5")
+  })
+}
+
 test "when clients publish at once, each message arrives once and in its sender's order" {
   with_broker(() => {
     subscribe("logger", "# low")
