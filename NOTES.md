@@ -18,7 +18,7 @@
 - A restart forgets every suspension, so a loop runs until it's cut again.
 - A client has one connection. Signing in again closes the old one, and a new connection that says nothing for 10 seconds is closed.
 - Subscriptions end with their connection, so a client subscribes again after it reconnects.
-- A suspension belongs to a client's name and filter, and outlasts UNSUB and reconnecting. Subscribing again as essential ends it.
+- A suspension belongs to a client's name and filter, and outlasts UNSUB and reconnecting. It's overridden while that filter is subscribed as essential, and holds again after that, until the owner resumes it.
 - A client may have 100 subscriptions, counting suspended ones. SUB with a filter that it already has changes the importance.
 - A subscription counts at its present importance. If it has ended since the cycle passed through it, it counts at the importance it had then, and can still be suspended.
 - Of equally unimportant subscriptions, the first in the cycle is suspended.
@@ -29,7 +29,7 @@
 - A client can name any of its last 10,000 messages as a cause, even after it reconnects. Repeats and one chain in 61 are remembered for longer, so that loops are found in a flood too.
 - Ids and loop numbers start at 1 each time the broker starts, so a script shouldn't keep an id across a restart.
 - A cycle of more than 256 steps isn't found, and nor is one in which a script answers with PUB in place of REACT.
-- LOOPS lists each loop whose suspension still holds, and the latest 100 uncut ones. Each loop is also logged, without payloads.
+- LOOPS lists each loop whose suspension the owner hasn't ended, and the latest 100 uncut ones. Each loop is also logged, without payloads.
 - A STEP shows the first 80 bytes of its payload.
 - A payload can't have control characters, or Unicode's line and paragraph separators.
 - A client that falls 4 MiB behind, or reads nothing for a minute while output waits, is disconnected, even if it has essential subscriptions. One that falls behind is first sent every copy of the message that took it over the limit, and no more of its commands are run.

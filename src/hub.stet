@@ -161,11 +161,12 @@ fn Hub.announce(edit self, edit tx: Tx, runaway: Loop) {
 fn Hub.manage(edit self, edit tx: Tx, command: OwnerCommand) fails Refusal {
   match command {
     :list_loops => {
-      lines = @broker.open_loops().map(runaway => protocol.loop_line(runaway.value))
+      lines = @broker.open_loops().map(it => protocol.loop_line(it.value, @is_overridden(it.value)))
       @tell(edit tx, owner, protocol.listing(lines))
     }
     :show(number) => {
-      lines = protocol.loop_report(@open_loop(number).value)
+      runaway = @open_loop(number)
+      lines = protocol.loop_report(runaway.value, @is_overridden(runaway.value))
       @tell(edit tx, owner, protocol.listing(lines))
     }
     :resume(number) => {
@@ -175,6 +176,10 @@ fn Hub.manage(edit self, edit tx: Tx, command: OwnerCommand) fails Refusal {
       @tell(edit tx, link.client, "RESUMED {link.filter}\n")
     }
   }
+}
+
+fn Hub.is_overridden(self, runaway: Loop) -> Bool {
+  runaway.cut is some(link) and not @broker.subscriptions.is_suspended(link)
 }
 
 fn Hub.open_loop(self, number: Int) -> Frozen<Loop> fails Refusal {

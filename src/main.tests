@@ -235,7 +235,7 @@ test "after a cut, everything but the suspended subscription keeps flowing" {
   })
 }
 
-test "a suspension outlasts UNSUB and the connection, but ends if the link becomes essential" {
+test "a suspension outlasts UNSUB and the connection, but yields if the link becomes essential" {
   with_broker(() => {
     fight_over_sprinklers()
     expect send("soil", "UNSUB sprinklers/off\nSUB sprinklers/off high") == "OK\nOK suspended\n"
@@ -289,6 +289,36 @@ test "an owner who was away can look at a loop, and resume its subscription" {
 
     expect send("saver", "PUB sprinklers/off") == "OK 1\n"
     expect receive("soil") == "RESUMED sprinklers/off\nMSG 6 sprinklers/off sprinklers/off\n"
+  })
+}
+
+test "a script can't end its suspension by being essential for a while" {
+  with_broker(() => {
+    fight_over_sprinklers()
+    sign_in("owner")
+    expect send("soil", "SUB sprinklers/off essential") == "OK\n"
+    overridden = "LOOP 1 repeating suspended soil sprinklers/off overridden\n"
+    expect send("owner", "LOOPS") == "OK 1\n{overridden}"
+    expect send("owner", "SHOW 1").starts_with("OK 3\n{overridden}STEP 1/2 ")
+
+    if each(false, true) {
+      close("soil")
+      sign_in("soil")
+    }
+
+    expect send("soil", "SUB sprinklers/off low") == "OK suspended\n"
+    expect send("saver", "PUB sprinklers/off") == "OK 0\n"
+    expect send("owner", "LOOPS") == "OK 1\n{fight_line}"
+  })
+}
+
+test "the owner can resume a subscription while it's essential" {
+  with_broker(() => {
+    fight_over_sprinklers()
+    sign_in("owner")
+    expect send("soil", "SUB sprinklers/off essential") == "OK\n"
+    expect send("owner", "RESUME 1\nLOOPS") == "OK\nOK 0\n"
+    expect send("soil", "SUB sprinklers/off low") == "RESUMED sprinklers/off\nOK\n"
   })
 }
 

@@ -34,10 +34,14 @@ data Effect { receivers: List<Link> = [], reports: List<Report> = [] }
 type Model {
   allowance: Allowance,
   subscribed: Map<Link, Importance> = Map(),
-  suspended: Set<Link> = Set(),
+  cuts: Set<Link> = Set(),  // those that the owner hasn't resumed
   log: List<Entry> = [],
   returns: List<(Int, Link)> = [],  // each time that a chain came back to a link
   shown: Set<(Int, Link)> = Set(),
+}
+
+fn Model.is_suspended(self, link: Link) -> Bool {
+  @cuts.has(link) and @subscribed.get(link) != :essential
 }
 
 fn Model.entry(self, id: Int) -> Entry { @log[id - 1] }
@@ -110,12 +114,12 @@ fn Model.inspect(edit self, chain: Int, path: [Int], link: Link) -> Report? {
   kind: Kind = if is_repeating { :repeating } else { :multiplying }
   ids = @round(path, link)
   cycle = ids.map(id => @entry(id).link)
-  if cycle.any(it => @suspended.has(it)) { return none }
+  if cycle.any(it => @is_suspended(it)) { return none }
 
   weakest = ids.sorted_by(id => (@rank_of(id), id))[0]
   if @rank_of(weakest) < rank(:essential) {
     cut = @entry(weakest).link
-    @suspended.add(cut)
+    @cuts.add(cut)
     return Report { kind, ids, cut }
   }
 
@@ -130,7 +134,7 @@ fn Model.publish(edit self, sender: Str, room: Room, named: Int?) -> Effect {
   chain = if cause is some(id) { @entry(id).chain } else { @log.size }
   path = @ancestors(cause)
   listening = @subscribed.keys().filter(link => {
-    (link.filter == "#" or link.filter == room.name) and not @suspended.has(link)
+    (link.filter == "#" or link.filter == room.name) and not @is_suspended(link)
   })
 
   var effect = Effect {}
@@ -138,7 +142,7 @@ fn Model.publish(edit self, sender: Str, room: Room, named: Int?) -> Effect {
     if @inspect(chain, path, link) is some(report) { effect.reports.push(report) }
   }
 
-  effect.receivers = listening.filter(link => not @suspended.has(link))
+  effect.receivers = listening.filter(link => not @is_suspended(link))
   for link in effect.receivers {
     @log.push(Entry { link, importance: @subscribed[link], cause, chain })
   }
@@ -177,7 +181,6 @@ fn Pair.step(edit self, step: Step) {
       link = link_of(client, target)
       expect @real.subscriptions.add(link, importance)
       @model.subscribed[link] = importance
-      if importance is :essential { @model.suspended.swap_remove(link) }
     }
     :unsubscribe(client, target) => {
       @real.subscriptions.remove(link_of(client, target))
@@ -189,7 +192,7 @@ fn Pair.step(edit self, step: Step) {
     }
     :resume(client, target) => {
       @real.subscriptions.resume(link_of(client, target))
-      @model.suspended.swap_remove(link_of(client, target))
+      @model.cuts.swap_remove(link_of(client, target))
     }
     :publish(client, room) => @publish(client.name, room, none)
     :forge(client, age, room) => @publish(client.name, room, @recent_id(age))
@@ -214,7 +217,7 @@ test "the broker agrees with the model" (
   pair.step(:publish(:ann, :hall))
   for step in steps {
     pair.step(step)
-    expect Set.of(pair.real.open_loops().filter_map(it => it.cut)) == pair.model.suspended
+    expect Set.of(pair.real.open_loops().filter_map(it => it.cut)) == pair.model.cuts
   }
 }
 
@@ -228,5 +231,5 @@ test "they agree on a chain that comes back after about 256 steps" {
   for _ in 1..steps { pair.step(:react(0, :yard)) }
 
   pair.step(:react(0, :hall))
-  expect pair.model.suspended.size == if steps == 256 { 1 } else { 0 }
+  expect pair.model.cuts.size == if steps == 256 { 1 } else { 0 }
 }

@@ -92,14 +92,15 @@ pub fn message_line(delivery: Delivery, payload: Str) -> Text {
   with_payload("MSG {delivery.id} {delivery.link.filter} {delivery.message.topic}", payload)
 }
 
-pub fn loop_line(runaway: Loop) -> Text {
+// A loop is overridden while the subscription that it suspended is essential.
+pub fn loop_line(runaway: Loop, is_overridden: Bool = false) -> Text {
   action = if runaway.cut is some(link) { "suspended {link.client} {link.filter}" } else { "uncut" }
-  "LOOP {runaway.number} {runaway.kind.name} {action}\n"
+  "LOOP {runaway.number} {runaway.kind.name} {action}{if is_overridden { " overridden" } else { "" }}\n"
 }
 
 // Returns the loop's line, and then a line for each delivery in its cycle.
-pub fn loop_report(runaway: Loop) -> List<Text> {
-  var lines: List<Text> = [loop_line(runaway)]
+pub fn loop_report(runaway: Loop, is_overridden: Bool = false) -> List<Text> {
+  var lines: List<Text> = [loop_line(runaway, is_overridden)]
   for at, delivery in runaway.cycle {
     subscription = "{delivery.link.client} {delivery.link.filter} {delivery.importance.name}"
     head =

@@ -9,26 +9,31 @@ const max_per_client = 100
 pub type Subscriptions {
   importances: Frozen<Map<Link, Importance>> = Frozen.of(Map()),
 
-  // A suspension outlasts its subscription, or a script could restart its loop by reconnecting.
+  // Only the owner ends one of these. It outlasts its subscription, and a spell as essential, or a
+  // script could restart its loop by subscribing again.
   suspensions: Frozen<Map<Link, Frozen<Loop>>> = Frozen.of(Map()),
 }
-  // An essential subscription is never suspended.
-  claim every link: Link {
-    if @importances.get(link) == :essential { not @suspensions.has(link) }
-  }
 
 pub fn Subscriptions.new() -> Subscriptions { Subscriptions {} }
 
 pub fn Subscriptions.importance(self, link: Link) -> Importance? { @importances.get(link) }
 
-pub fn Subscriptions.is_suspended(self, link: Link) -> Bool { @suspensions.has(link) }
+// A loop was cut at this link, and the owner hasn't resumed it.
+pub fn Subscriptions.is_cut(self, link: Link) -> Bool { @suspensions.has(link) }
+
+// A cut is overridden for as long as its link is subscribed as essential.
+pub fn Subscriptions.is_suspended(self, link: Link) -> Bool {
+  // An essential subscription is never suspended.
+  claim if @importance(link) == :essential { not result }
+
+  @is_cut(link) and @importance(link) != :essential
+}
 
 // Adds a subscription, or changes its importance. Returns false if the client has too many.
 pub fn Subscriptions.add(edit self, link: Link, importance: Importance) -> Bool {
-  is_new = not @importances.has(link) and not @is_suspended(link)
+  is_new = not @importances.has(link) and not @is_cut(link)
   if is_new and @count_for(link.client) >= max_per_client { return false }
 
-  if importance is :essential { @resume(link) }
   @importances.edit_value(importances => { importances[link] = importance })
   true
 }
