@@ -10,7 +10,7 @@ import ./protocol { Command, Farewell, OwnerCommand, Refusal }
 
 pub const owner = "owner"  // The client that has this name is shown the loops.
 
-const max_outbox_size = 4 << 20  // A client that falls further behind than this is disconnected.
+const default_max_outbox_size = 4 << 20
 const output_added = tasks.Notify.new()
 
 pub shared port Shared = SharedState<Hub>
@@ -25,11 +25,19 @@ type Outbox {
   session_number: Int,
   texts: Queue<Text> = Queue(),
   size: Int = 0,  // in bytes
+  has_overflowed: Bool = false,
 }
 
-fn Outbox.has_overflowed(self) -> Bool { @size > max_outbox_size }
+pub type Hub {
+  broker: Broker,
+  max_outbox_size: Size,  // A client that falls further behind than this is disconnected.
+  outboxes: Table<Text, Outbox> = Table(),
+  session_count: Int = 0,
+}
 
-pub type Hub { broker: Broker, outboxes: Table<Text, Outbox> = Table(), session_count: Int = 0 }
+pub fn Hub.new(allowance: Allowance, max_outbox_size: Size = default_max_outbox_size) -> Hub {
+  Hub { broker: Broker(allowance), max_outbox_size }
+}
 
 fn Outbox.visit_tables(edit self, edit visitor: Visitor) { @texts.visit(edit visitor) }
 
@@ -39,7 +47,7 @@ fn Hub.visit_tables(edit self, edit visitor: Visitor) {
 }
 
 pub fn new(allowance: Allowance) -> SharedState<Hub> {
-  shared_state.new(Hub { broker: Broker(allowance) }, Hub.visit_tables)
+  shared_state.new(Hub(allowance), Hub.visit_tables)
 }
 
 // Wakes a client's sessions when `has_output` may have become true.
@@ -71,7 +79,7 @@ fn Hub.is_current(self, session: Session) -> Bool {
 
 // The client is signed in, and hasn't fallen too far behind.
 fn Hub.is_keeping_up(self, client: Str) -> Bool {
-  @outboxes.get(client) is some(outbox) and not outbox.has_overflowed()
+  @outboxes.get(client) is some(outbox) and not outbox.has_overflowed
 }
 
 fn Hub.tell(edit self, edit tx: Tx, client: Str, take text: Text) {
@@ -81,11 +89,13 @@ fn Hub.tell(edit self, edit tx: Tx, client: Str, take text: Text) {
 // A client whose outbox overflows loses its subscriptions, so that nothing more is delivered to it.
 fn Hub.enqueue(edit self, edit tx: Tx, client: Str, take text: Text) {
   edit outbox = @outboxes.at_to_edit(client)
-  had_room = not outbox.has_overflowed()
   outbox.size += text.size
   outbox.texts.push_back(text)
   tx.wake_all(output_signal(client))
-  if had_room and outbox.has_overflowed() { @broker.subscriptions.remove_client(client) }
+  if outbox.size > @max_outbox_size and not outbox.has_overflowed {
+    outbox.has_overflowed = true
+    @broker.subscriptions.remove_client(client)
+  }
 }
 
 pub fn Hub.has_output(self, session: Session) -> Bool {
@@ -96,10 +106,10 @@ pub fn Hub.take_output(edit self, session: Session) -> Output {
   if not @is_current(session) { return Output { farewell: :replaced } }
 
   edit outbox = @outboxes.at_to_edit(session.client)
-  var output = Output { farewell: if outbox.has_overflowed() { :slow } else { none } }
+  var output = Output { farewell: if outbox.has_overflowed { :slow } else { none } }
   while outbox.texts.pop_front() is some(text) { output.text.add(text) }
 
-  if not outbox.has_overflowed() { outbox.size = 0 }
+  outbox.size = 0
   output
 }
 

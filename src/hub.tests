@@ -14,7 +14,7 @@ fn Hub.send(edit self, session: Session, payload: Str) -> Text {
 }
 
 test "a client that has fallen too far behind can't subscribe again before it's disconnected" {
-  var hub = Hub { broker: Broker(Allowance { repeats: 8, spread: 200 }) }, tx = Tx.for_test()
+  var hub = Hub(Allowance { repeats: 8, spread: 200 }), tx = Tx.for_test()
   (logger, sensor) = (hub.join(edit tx, "logger"), hub.join(edit tx, "sensor"))
   hub.subscribe(logger, "#")
   expect hub.send(sensor, "x".repeat(4 << 20)) == "OK 1\n"

@@ -1,22 +1,28 @@
-// Compares the broker with a slow model that keeps every delivery, and walks back through them to
-// answer each question. It's written from the README, and shares no logic with the broker.
-import ./broker { Broker }
-import ./chains { Message }
+// Compares the hub with a slow model that keeps every delivery, and walks back through them to
+// answer each question. Both are given the clients' commands, and have to agree on every line that
+// each client is sent. The model is written from the README, and shares no logic with the broker.
+import shared_state { Tx }
+import ./hub { Hub, Output, Session }
 import ./links { Importance, Link }
-import ./loops { Allowance, Kind }
-import ./topics { Filter, Topic }
+import ./loops { Allowance }
+import ./protocol
+import ./topics { Filter }
 
 // With so few of each, random steps often form loops.
-type Client = ann | bob | cat
+type Client = ann | bob | cat | owner
 type Room = hall | yard
 type Target = room(Room) | everything
 type Age = Int where 0 <= it <= 4
+type Verb = list | show | resume
 
 type Step =
   | subscribe(Client, Target, Importance)
   | unsubscribe(Client, Target)
   | disconnect(Client)
-  | resume(Client, Target)
+  | sign_in_again(Client)
+  | stall(Client)           // Stops reading, or starts again.
+  | manage(Verb, Age)       // Asks about a recent loop, as the owner.
+  | pry(Client, Verb, Age)  // Does that as any client.
   | publish(Client, Room)
   | forge(Client, Age, Room)  // Names a recent delivery, whoever it was for.
   | react(Age, Room)          // Answers a recent delivery, as the client that got it.
@@ -26,19 +32,24 @@ fn link_of(client: Client, target: Target) -> Link {
   Link { client: client.name, filter: Filter(if target is :room(room) { room.name } else { "#" }) }
 }
 
-// A delivery's id is its position in the log, counting from 1.
-data Entry { link: Link, importance: Importance, cause: Int?, chain: Int }
-data Report { kind: Kind, ids: List<Int>, cut: Link? }
-data Effect { receivers: List<Link> = [], reports: List<Report> = [] }
+// A delivery's id is its position in the log, counting from 1, and so is a loop's number.
+data Entry { link: Link, importance: Importance, cause: Int?, chain: Int, message: Text }
+data Report { number: Int, kind: Text, ids: List<Int>, cut: Link? }
 
 type Model {
   allowance: Allowance,
+  max_unread: Size,
+  unread: Map<Text, Output> = Map(),  // for each client that's connected
   subscribed: Map<Link, Importance> = Map(),
-  cuts: Set<Link> = Set(),  // those that the owner hasn't resumed
+  cuts: Map<Link, Int> = Map(),  // the loop's number, for each that the owner hasn't resumed
   log: List<Entry> = [],
+  reports: List<Report> = [],
+  message_count: Int = 0,
   returns: List<(Int, Link)> = [],  // each time that a chain came back to a link
   shown: Set<(Int, Link)> = Set(),
 }
+
+// ## The model's loops
 
 fn Model.is_suspended(self, link: Link) -> Bool {
   @cuts.has(link) and @subscribed.get(link) != :essential
@@ -111,7 +122,7 @@ fn Model.inspect(edit self, chain: Int, path: [Int], link: Link) -> Report? {
   is_multiplying = passes > 1 and @returns.count(it => it == (chain, link)) > @allowance.spread
   if not is_repeating and not is_multiplying { return none }
 
-  kind: Kind = if is_repeating { :repeating } else { :multiplying }
+  (number, kind) = (@reports.size + 1, if is_repeating { "repeating" } else { "multiplying" })
   ids = @round(path, link)
   cycle = ids.map(id => @entry(id).link)
   if cycle.any(it => @is_suspended(it)) { return none }
@@ -119,51 +130,176 @@ fn Model.inspect(edit self, chain: Int, path: [Int], link: Link) -> Report? {
   weakest = ids.sorted_by(id => (@rank_of(id), id))[0]
   if @rank_of(weakest) < rank(:essential) {
     cut = @entry(weakest).link
-    @cuts.add(cut)
-    return Report { kind, ids, cut }
+    @cuts[cut] = number
+    return Report { number, kind, ids, cut }
   }
 
   if cycle.all(it => @shown.has((chain, it))) { return none }
   for it in cycle { @shown.add((chain, it)) }
 
-  Report { kind, ids, cut: none }
+  Report { number, kind, ids, cut: none }
 }
 
-fn Model.publish(edit self, sender: Str, room: Room, named: Int?) -> Effect {
+// ## The model's lines
+
+fn Model.is_heeded(self, client: Str) -> Bool {
+  @unread.get(client) is some(output) and output.farewell is none
+}
+
+fn Model.drop_subscriptions(edit self, client: Str) {
+  @subscribed.retain((link, _) => link.client != client)
+}
+
+fn Model.write(edit self, client: Str, text: Str) {
+  @unread[client].text.add(text)
+  if @unread[client].text.size > @max_unread {
+    @unread[client].farewell = :slow
+    @drop_subscriptions(client)
+  }
+}
+
+fn Model.tell(edit self, client: Str, text: Str) {
+  if @is_heeded(client) { @write(client, text) }
+}
+
+fn Model.headline(self, report: Report) -> Text {
+  cut = report.cut else return "LOOP {report.number} {report.kind} uncut\n"
+  note = if @subscribed.get(cut) == :essential { " overridden" } else { "" }
+  "LOOP {report.number} {report.kind} suspended {cut.client} {cut.filter}{note}\n"
+}
+
+fn Model.in_full(self, report: Report) -> Text {
+  var text = @headline(report)
+  for at, id in report.ids {
+    Entry { link, importance, message, .. } = @entry(id)
+    text.add("STEP {at + 1}/{report.ids.size} {link.client} {link.filter} {importance.name}")
+    text.add(" {id} {message}\n")
+  }
+
+  text
+}
+
+fn Model.publish(edit self, sender: Str, room: Room, payload: Str, named: Int?) {
+  @message_count += 1
   cause = if named is some(id) and @entry(id).link.client == sender { named } else { none }
-  chain = if cause is some(id) { @entry(id).chain } else { @log.size }
+  chain = if cause is some(id) { @entry(id).chain } else { @message_count }
   path = @ancestors(cause)
   listening = @subscribed.keys().filter(link => {
     (link.filter == "#" or link.filter == room.name) and not @is_suspended(link)
   })
 
-  var effect = Effect {}
+  (earlier_reports, earlier_entries) = (@reports.size, @log.size)
   for link in listening {
-    if @inspect(chain, path, link) is some(report) { effect.reports.push(report) }
+    if @inspect(chain, path, link) is some(report) { @reports.push(report) }
   }
 
-  effect.receivers = listening.filter(link => not @is_suspended(link))
-  for link in effect.receivers {
-    @log.push(Entry { link, importance: @subscribed[link], cause, chain })
+  message = "{room.name} {payload}"
+  for link in listening.filter(it => not @is_suspended(it)) {
+    @log.push(Entry { link, importance: @subscribed[link], cause, chain, message })
   }
 
-  effect
+  note = if cause == named { "" } else { " untraced" }
+  @tell(sender, "OK {@log.size - earlier_entries}{note}\n")
+  for id in earlier_entries + 1..=@log.size {
+    link = @entry(id).link
+    @write(link.client, "MSG {id} {link.filter} {message}\n")
+  }
+
+  for report in copy @reports[earlier_reports..] {
+    if report.cut is some(link) { @tell(link.client, "SUSPENDED {link.filter}\n") }
+    @tell("owner", @in_full(report))
+  }
 }
 
-type Pair { real: Broker, model: Model }
+fn Model.manage(edit self, client: Str, verb: Verb, number: Int) {
+  if client != "owner" { return @tell(client, "ERR owner_only\n") }
 
-fn Pair.publish(edit self, sender: Str, room: Room, cause: Int?) {
-  outcome = @real.publish(Message { sender, topic: Topic(room.name), payload: "", cause })
-  effect = Effect {
-    receivers: outcome.deliveries.map(delivery => delivery.link),
-    reports: outcome.loops.map(it => Report {
-      kind: it.kind,
-      ids: it.cycle.map(delivery => delivery.id),
-      cut: it.cut,
-    }),
+  uncut = @reports.filter(it => it.cut is none).map(it => it.number)
+  open = (@cuts.values() + uncut.last_items(100)).sorted().map(it => @reports[it - 1])
+  if verb is :list {
+    return @tell(client, "OK {open.size}\n" + open.map(it => @headline(it)).join(""))
   }
 
-  expect effect == @model.publish(sender, room, cause)
+  report =
+    open.first_where(it => it.number == number) else return @tell(client, "ERR no_such_loop\n")
+  if verb is :show {
+    return @tell(client, "OK {report.ids.size + 1}\n{@in_full(report)}")
+  }
+
+  link = report.cut else return @tell(client, "ERR not_cut\n")
+  @cuts.swap_remove(link)
+  @tell(client, "OK\n")
+  @tell(link.client, "RESUMED {link.filter}\n")
+}
+
+// ## Running both
+
+type Pair {
+  real: Hub,
+  model: Model,
+  sessions: Map<Text, Session> = Map(),
+  stalled: Set<Text> = Set(),
+}
+
+fn Pair.new(allowance: Allowance, max_unread: Size = 1 << 20) -> Pair {
+  Pair { real: Hub(allowance, max_unread), model: Model { allowance, max_unread } }
+}
+
+fn Pair.sign_in(edit self, client: Str) {
+  var tx = Tx.for_test()
+  session = @real.join(edit tx, client)
+
+  // Nothing that the old connection still does has any effect.
+  if @sessions.get(client) is some(replaced) {
+    @real.run(edit tx, replaced, :subscribe("#", :low))
+    @real.reply(edit tx, replaced, "ERR topic\n")
+    expect @real.has_output(replaced)
+    expect @real.take_output(replaced) == Output { farewell: :replaced }
+    @real.leave(replaced)
+  }
+
+  @sessions[client] = session
+  @model.drop_subscriptions(client)
+  @model.unread[client] = Output {}
+  @model.tell(client, "OK {client}\n")
+}
+
+fn Pair.disconnect(edit self, client: Str) {
+  @real.leave(@sessions.swap_remove(client) else return)
+  @model.drop_subscriptions(client)
+  @model.unread.swap_remove(client)
+}
+
+// Each client that isn't stalled reads its lines.
+fn Pair.compare(edit self) {
+  for client in @sessions.keys() {
+    expect @real.has_output(@sessions[client]) == (@model.unread[client] != Output {})
+    if @stalled.has(client) { continue }
+
+    output = @real.take_output(@sessions[client])
+    expect output == replace(edit @model.unread[client], Output {})
+    if output.farewell is not none { @disconnect(client) }
+  }
+}
+
+// Gives a line to the hub, signing in if need be. Returns true if the model should act on it.
+fn Pair.send(edit self, client: Str, line: Str) -> Bool {
+  if not @sessions.has(client) { @sign_in(client) }
+
+  var tx = Tx.for_test()
+  session = @sessions[client]
+  command = protocol.parse_command(line) else panic("it's a command")
+  @real.run(edit tx, session, command) catch refusal {
+    @real.reply(edit tx, session, refusal.line())
+  }
+
+  @model.is_heeded(client)
+}
+
+fn Pair.publish(edit self, sender: Str, room: Room, cause: Int?) {
+  verb = if cause is some(id) { "REACT {id}" } else { "PUB" }
+  payload = "after {@model.message_count}"
+  if @send(sender, "{verb} {room.name} {payload}") { @model.publish(sender, room, payload, cause) }
 }
 
 fn Pair.recent_id(self, age: Age) -> Int? {
@@ -175,55 +311,84 @@ fn Pair.react(edit self, age: Age, room: Room) {
   @publish(@model.entry(id).link.client, room, id)
 }
 
+fn Pair.manage(edit self, client: Str, verb: Verb, age: Age) {
+  number = max(@model.reports.size - age, 0)
+  line = match verb {
+    :list => "LOOPS"
+    :show => "SHOW {number}"
+    :resume => "RESUME {number}"
+  }
+
+  if @send(client, line) { @model.manage(client, verb, number) }
+}
+
 fn Pair.step(edit self, step: Step) {
   match step {
     :subscribe(client, target, importance) => {
       link = link_of(client, target)
-      expect @real.subscriptions.add(link, importance)
-      @model.subscribed[link] = importance
+      if @send(client.name, "SUB {link.filter} {importance.name}") {
+        @model.subscribed[link] = importance
+        @model.tell(client.name, if @model.is_suspended(link) { "OK suspended\n" } else { "OK\n" })
+      }
     }
     :unsubscribe(client, target) => {
-      @real.subscriptions.remove(link_of(client, target))
-      @model.subscribed.retain((link, _) => link != link_of(client, target))
+      link = link_of(client, target)
+      if @send(client.name, "UNSUB {link.filter}") {
+        @model.subscribed.retain((other, _) => other != link)
+        @model.tell(client.name, "OK\n")
+      }
     }
-    :disconnect(client) => {
-      @real.subscriptions.remove_client(client.name)
-      @model.subscribed.retain((link, _) => link.client != client.name)
-    }
-    :resume(client, target) => {
-      @real.subscriptions.resume(link_of(client, target))
-      @model.cuts.swap_remove(link_of(client, target))
-    }
+    :disconnect(client) => @disconnect(client.name)
+    :sign_in_again(client) => @sign_in(client.name)
+    :stall(client) => if not @stalled.add(client.name) { @stalled.swap_remove(client.name) }
+    :manage(verb, age) => @manage("owner", verb, age)
+    :pry(client, verb, age) => @manage(client.name, verb, age)
     :publish(client, room) => @publish(client.name, room, none)
     :forge(client, age, room) => @publish(client.name, room, @recent_id(age))
     :react(age, room) => @react(age, room)
     :rally(age, room) => for _ in 0..6 { @react(age, room) }
   }
+
+  @compare()
+}
+
+fn Pair.run(edit self, importances: [Importance; 3], steps: [Step]) {
+  @sign_in("owner")
+  @step(:subscribe(:ann, :room(:hall), importances[0]))
+  @step(:subscribe(:bob, :room(:yard), importances[1]))
+  @step(:subscribe(:cat, :everything, importances[2]))
+  @step(:publish(:ann, :hall))
+  for step in steps { @step(step) }
+
+  @stalled.clear()
+  @compare()
+  @step(:manage(:list, 0))
 }
 
 type Few = Int where 0 <= it <= 4
 
-test "the broker agrees with the model" (
+test "the hub agrees with the model" (
   repeats: Few,
   spread: Few,
   importances: [Importance; 3],
   steps: List<Step>,
 ) {
-  allowance = Allowance { repeats, spread }
-  var pair = Pair { real: Broker(allowance), model: Model { allowance } }
-  pair.step(:subscribe(:ann, :room(:hall), importances[0]))
-  pair.step(:subscribe(:bob, :room(:yard), importances[1]))
-  pair.step(:subscribe(:cat, :everything, importances[2]))
-  pair.step(:publish(:ann, :hall))
-  for step in steps {
-    pair.step(step)
-    expect Set.of(pair.real.open_loops().filter_map(it => it.cut)) == pair.model.cuts
-  }
+  var pair = Pair(Allowance { repeats, spread })
+  pair.run(importances, steps.flat_map(step => [step, Step.manage(:list, 0)]))
+}
+
+test "they agree when outboxes are small enough to overflow" (
+  repeats: Few,
+  room: u8,
+  importances: [Importance; 3],
+  steps: List<Step>,
+) {
+  var pair = Pair(Allowance { repeats, spread: 2 }, max_unread: 20 + Int(room))
+  pair.run(importances, [Step.subscribe(:cat, :room(:hall), :high)] + steps)
 }
 
 test "they agree on a chain that comes back after about 256 steps" {
-  allowance = Allowance { repeats: 0, spread: 0 }
-  var pair = Pair { real: Broker(allowance), model: Model { allowance } }
+  var pair = Pair(Allowance { repeats: 0, spread: 0 })
   pair.step(:subscribe(:ann, :room(:hall), :low))
   pair.step(:subscribe(:bob, :room(:yard), :essential))
   pair.step(:publish(:ann, :hall))
