@@ -27,6 +27,7 @@
 - If a script runs out of repeats on a message that reaches it out of turn, the cycle is the round that ended at its last turn.
 - Resuming doesn't give an old chain new repeats, so one that's still going is cut again.
 - A client can name any of its last 10,000 messages as a cause, even after it reconnects. Repeats and one chain in 61 are remembered for longer, so that loops are found in a flood too.
+- Returns are counted toward `--spread` for each client's latest 10,000 pairs of a chain and a subscription, and an older pair starts again from 0. As many are remembered from uncut loops, and an older loop that's still going is reported again.
 - Ids and loop numbers start at 1 each time the broker starts, so a script shouldn't keep an id across a restart.
 - A cycle of more than 256 steps isn't found, and nor is one in which a script answers with PUB in place of REACT.
 - LOOPS lists each loop whose suspension the owner hasn't ended, and the latest 100 uncut ones. Each loop is also logged, without payloads.

@@ -9,7 +9,7 @@ import ./subscriptions { Subscriptions }
 import ./topics
 
 // How many of a client's latest messages it can name as a cause.
-const default_memory = 10_000
+pub const default_memory = 10_000
 const max_uncut_loops = 100
 
 // A prime, so that a regular pattern of messages is unlikely to miss every sample.

@@ -94,6 +94,17 @@ test "a cause has to be one of the sender's own recent messages" {
   expect not broker.send("b", "ping", 1).is_untraced
 }
 
+test "a client can name any of its last 10,000 messages, however many others get" {
+  var broker = Broker(allow(8))
+  broker.subscribe("a", "ping", :normal)
+  broker.subscribe("b", "#", :normal)
+  for _ in 0..10_000 { _ = broker.send("sensor", "ping") }
+
+  expect not broker.send("a", "log", 1).is_untraced
+  _ = broker.send("sensor", "ping")
+  expect broker.send("a", "log", 1).is_untraced
+}
+
 // ## Repeating
 
 test "a chain may use all of its repeats, and is cut at the next" {

@@ -35,8 +35,12 @@ pub type Hub {
   session_count: Int = 0,
 }
 
-pub fn Hub.new(allowance: Allowance, max_outbox_size: Size = default_max_outbox_size) -> Hub {
-  Hub { broker: Broker(allowance), max_outbox_size }
+pub fn Hub.new(
+  allowance: Allowance,
+  max_outbox_size: Size = default_max_outbox_size,
+  memory: Size = broker.default_memory,
+) -> Hub {
+  Hub { broker: Broker(allowance, memory), max_outbox_size }
 }
 
 fn Outbox.visit_tables(edit self, edit visitor: Visitor) { @texts.visit(edit visitor) }

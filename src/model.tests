@@ -33,20 +33,43 @@ fn link_of(client: Client, target: Target) -> Link {
 }
 
 // A delivery's id is its position in the log, counting from 1, and so is a loop's number.
-data Entry { link: Link, importance: Importance, cause: Int?, chain: Int, message: Text }
+data Entry {
+  link: Link,
+  importance: Importance,
+  cause: Int?,
+  chain: Int,
+  passes: Int,
+  message: Text,
+}
+
 data Report { number: Int, kind: Text, ids: List<Int>, cut: Link? }
 
 type Model {
   allowance: Allowance,
   max_unread: Size,
+  memory: Size,
   unread: Map<Text, Output> = Map(),  // for each client that's connected
   subscribed: Map<Link, Importance> = Map(),
   cuts: Map<Link, Int> = Map(),  // the loop's number, for each that the owner hasn't resumed
   log: List<Entry> = [],
   reports: List<Report> = [],
   message_count: Int = 0,
-  returns: List<(Int, Link)> = [],  // each time that a chain came back to a link
-  shown: Set<(Int, Link)> = Set(),
+  // each time that a chain came back to a link, since counting began
+  returns: List<(Int, Link)> = [],
+  counted: List<(Int, Link)> = [],  // each that wasn't being counted when it came back
+  shown: List<(Int, Link)> = [],    // each that was in an uncut loop, and not remembered from one
+}
+
+// ## The model's memory
+
+fn Model.knows(self, client: Str, id: Int) -> Bool {
+  own = List.filled_by(@log.size, at => at + 1).filter(it => @entry(it).link.client == client)
+  lasting = own.filter(it => @entry(it).passes > 0 or @entry(it).chain % 61 == 0)
+  own.last_items(@memory).has(id) or lasting.last_items(@memory).has(id)
+}
+
+fn Model.remembers(self, visits: [(Int, Link)], chain: Int, link: Link) -> Bool {
+  visits.filter(it => it.1.client == link.client).last_items(@memory).has((chain, link))
 }
 
 // ## The model's loops
@@ -117,6 +140,11 @@ fn Model.inspect(edit self, chain: Int, path: [Int], link: Link) -> Report? {
   passes = @passes(path, link)
   if passes == 0 { return none }
 
+  if not @remembers(@counted, chain, link) {
+    @counted.push((chain, link))
+    @returns.retain(it => it != (chain, link))
+  }
+
   @returns.push((chain, link))
   is_repeating = passes > @allowance.repeats
   is_multiplying = passes > 1 and @returns.count(it => it == (chain, link)) > @allowance.spread
@@ -134,8 +162,10 @@ fn Model.inspect(edit self, chain: Int, path: [Int], link: Link) -> Report? {
     return Report { number, kind, ids, cut }
   }
 
-  if cycle.all(it => @shown.has((chain, it))) { return none }
-  for it in cycle { @shown.add((chain, it)) }
+  if cycle.all(it => @remembers(@shown, chain, it)) { return none }
+  for it in cycle {
+    if not @remembers(@shown, chain, it) { @shown.push((chain, it)) }
+  }
 
   Report { number, kind, ids, cut: none }
 }
@@ -181,7 +211,7 @@ fn Model.in_full(self, report: Report) -> Text {
 
 fn Model.publish(edit self, sender: Str, room: Room, payload: Str, named: Int?) {
   @message_count += 1
-  cause = if named is some(id) and @entry(id).link.client == sender { named } else { none }
+  cause = if named is some(id) and @knows(sender, id) { named } else { none }
   chain = if cause is some(id) { @entry(id).chain } else { @message_count }
   path = @ancestors(cause)
   listening = @subscribed.keys().filter(link => {
@@ -195,7 +225,8 @@ fn Model.publish(edit self, sender: Str, room: Room, payload: Str, named: Int?) 
 
   message = "{room.name} {payload}"
   for link in listening.filter(it => not @is_suspended(it)) {
-    @log.push(Entry { link, importance: @subscribed[link], cause, chain, message })
+    passes = @passes(path, link)
+    @log.push(Entry { link, importance: @subscribed[link], cause, chain, passes, message })
   }
 
   note = if cause == named { "" } else { " untraced" }
@@ -241,8 +272,8 @@ type Pair {
   stalled: Set<Text> = Set(),
 }
 
-fn Pair.new(allowance: Allowance, max_unread: Size = 1 << 20) -> Pair {
-  Pair { real: Hub(allowance, max_unread), model: Model { allowance, max_unread } }
+fn Pair.new(allowance: Allowance, max_unread: Size = 1 << 20, memory: Size = 10_000) -> Pair {
+  Pair { real: Hub(allowance, max_unread, memory), model: Model { allowance, max_unread, memory } }
 }
 
 fn Pair.sign_in(edit self, client: Str) {
@@ -385,6 +416,21 @@ test "they agree when outboxes are small enough to overflow" (
 ) {
   var pair = Pair(Allowance { repeats, spread: 2 }, max_unread: 20 + Int(room))
   pair.run(importances, [Step.subscribe(:cat, :room(:hall), :high)] + steps)
+}
+
+test "they agree when memory is short enough to forget causes, counts and reports" (
+  repeats: Few,
+  spread: Few,
+  memory: Few,
+  importances: [Importance; 3],
+  steps: List<Step>,
+) {
+  var pair = Pair(Allowance { repeats, spread }, memory: memory)
+
+  // These reach nobody, and bring the chain that's remembered for longer close.
+  for _ in 0..58 { pair.step(:publish(:ann, :hall)) }
+
+  pair.run(importances, steps)
 }
 
 test "they agree on a chain that comes back after about 256 steps" {
