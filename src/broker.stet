@@ -211,7 +211,7 @@ spec fn is_stopped(
   allowance: Allowance,
   subscribed: Subscriptions,
 ) -> Bool {
-  chain.passes_through(link) <= allowance.repeats
+  chains.passes(chain.path, link) <= allowance.repeats
     or are_essential(chain.cycle(link), subscribed)
     or any delivery in chain.cycle(link) { subscribed.is_suspended(delivery.link) }
 }

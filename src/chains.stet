@@ -34,19 +34,51 @@ pub spec fn is_unbroken(deliveries: [Frozen<Delivery>]) -> Bool {
   }
 }
 
+// How many times a path has passed through a link. A pass is forgotten, with those before it, if
+// the path takes more steps than a chain keeps to come back.
+pub spec fn passes(path: [Frozen<Delivery>], link: Link) -> Int {
+  claim 0 <= result <= path.count(delivery => delivery.link == link)
+
+  at = path.find_last_where(delivery => delivery.link == link) else return 0
+  if path.size - at > max_chain_size { 0 } else { passes(path[..at], link) + 1 }
+}
+
+// Every pass counts, for as long as a path keeps coming back to the link within 256 steps.
+pub proof fn no_pass_is_missed(path: [Frozen<Delivery>], link: Link) {
+  require every at, delivery in path {
+    if delivery.link == link and at + 256 < path.size { visits(path[at + 1..at + 257], link) }
+  }
+
+  claim passes(path, link) == path.count(delivery => delivery.link == link)
+  decreases path.size
+
+  if path.find_last_where(delivery => delivery.link == link) is some(at) {
+    no_pass_is_missed(path[..at], link)
+  }
+}
+
 // The deliveries that led to a message, oldest first. It's empty if nothing prompted the message.
 pub type Chain {
   pub readonly id: Int,  // All the branches that grow from one unprompted message share this.
-  pub readonly deliveries: List<Frozen<Delivery>> = [],
+  pub readonly deliveries: List<Frozen<Delivery>> = [],  // the end of the path
+  pub readonly path: ProofOnly<List<Frozen<Delivery>>> = proof_only([]),
 }
-  claim is_unbroken(@deliveries)
+  claim is_unbroken(@deliveries) and is_unbroken(@path)
+  claim @deliveries == @path[max(@path.size - max_chain_size, 0)..]
+
+  // Each stored count of repeats is the path's real one.
+  claim every at, delivery in @path { delivery.repeats == passes(@path[..at], delivery.link) }
 
 pub spec fn Chain.leads_to(self, message: Message) -> Bool {
   if @deliveries.last() is some(last) { is_reaction(message, last.value) } else { true }
 }
 
 pub spec fn Chain.is_among(self, delivered: [Frozen<Delivery>]) -> Bool {
-  every delivery in @deliveries { delivered.has(delivery) }
+  claim if result {
+    every delivery in @deliveries { delivered.has(delivery) }
+  }
+
+  every delivery in @path { delivered.has(delivery) }
 }
 
 pub spec fn visits(deliveries: [Frozen<Delivery>], link: Link) -> Bool {
@@ -87,6 +119,7 @@ pub type Traced { pub readonly chain: Chain, pub readonly message: Frozen<Messag
 // A delivery and what led to it, kept in case its client reacts.
 pub type Receipt { pub readonly traced: Frozen<Traced>, pub readonly delivery: Frozen<Delivery> }
   claim @traced.chain.leads_to(@delivery.message.value)
+  claim @delivery.repeats == passes(@traced.chain.path, @delivery.link)
 
 pub spec fn Receipt.is_among(self, delivered: [Frozen<Delivery>]) -> Bool {
   delivered.has(@delivery) and @traced.chain.is_among(delivered)
@@ -99,15 +132,22 @@ pub fn Receipt.chain_id(self) -> Int { @traced.chain.id }
 // didn't get.
 pub fn trace_back(message: Message, receipt: read Receipt?, new_id: Int) -> Traced {
   claim result.chain.leads_to(message)
-  claim every delivery in result.chain.deliveries {
-    receipt is some(cause)
-      and (delivery == cause.delivery or cause.traced.chain.deliveries.has(delivery))
+  claim if receipt is some(cause) and is_reaction(message, cause.delivery.value) {
+    result.chain.id == cause.chain_id()
+      and result.chain.path == cause.traced.chain.path + [cause.delivery]
+  } else {
+    result.chain.id == new_id and result.chain.path.is_empty()
   }
 
   excerpt = Frozen.of(Message { ..message, payload: message.payload.first_bytes(max_excerpt_size) })
   if receipt is some(cause) and prompted(cause.delivery.value, message) {
     earlier = cause.traced.chain.deliveries.last_items(max_chain_size - 1)
-    chain = Chain { id: cause.chain_id(), deliveries: earlier + [cause.delivery] }
+    chain = Chain {
+      id: cause.chain_id(),
+      deliveries: earlier + [cause.delivery],
+      path: proof_only(cause.traced.chain.path + [cause.delivery]),
+    }
+
     return Traced { chain, message: excerpt }
   }
 
@@ -127,6 +167,9 @@ fn Chain.lap(self, link: Link) -> [Frozen<Delivery>] {
 
 // Returns how many times the chain has passed through a link.
 pub fn Chain.passes_through(self, link: Link) -> Int {
+  claim result == passes(@path, link)
+  claim (result > 0) == visits(@deliveries, link)
+
   latest = @lap(link).first() else return 0
   latest.repeats + 1
 }

@@ -36,8 +36,8 @@ pub spec fn Loop.is_real(self, latest: Message, delivered: [Frozen<Delivery>]) -
 pub spec fn Loop.is_beyond(self, allowance: Allowance, chain: Chain) -> Bool {
   first = @cycle.first() else return false
   match @kind {
-    :repeating => chain.passes_through(first.link) > allowance.repeats
-    :multiplying => chain.passes_through(first.link) >= 2
+    :repeating => chains.passes(chain.path, first.link) > allowance.repeats
+    :multiplying => chains.passes(chain.path, first.link) >= 2
   }
 }
 
