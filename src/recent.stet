@@ -1,14 +1,61 @@
 // A table that keeps only the latest rows for each client, so that a busy client can't push out the
 // rows of a quiet one.
-import shared_state { Queue, Table, Visitor }
+import shared_state { Table, Visitor }
+import ./fifo { Fifo }
 
 pub type Recent<K: Key + Copy + Owned, V: Copy + Owned> {
-  max_per_client: Size,
+  pub readonly max_per_client: Size,
   rows: Table<K, V> = Table(),
-  arrivals: Table<Text, Queue<K>> = Table(),  // each client's keys, oldest first
+  arrivals: Table<Text, Fifo<K>> = Table(),            // each client's keys, oldest first
+  added: ProofOnly<List<(Text, K)>> = proof_only([]),  // the client and key of every new row
+}
+  // A row is kept until its client has added `max_per_client` newer ones.
+  claim every key: K {
+    if @rows.has(key) {
+      first_client(@added, key) is not none
+    } else {
+      first_client(@added, key) is none or rows_since(@added, key) >= @max_per_client
+    }
+  }
+
+  claim every client: Text {
+    if @arrivals.get(client) is some(keys) {
+      is_in_line(keys.items, client, @added, @max_per_client)
+    }
+  }
+
+spec fn first_client<K: Key>(added: [(Text, K)], key: K) -> Text? {
+  (client, latest) = added.last() else return none
+  first_client(added[..added.size - 1], key) else if latest == key { some(client) } else { none }
 }
 
+spec fn rows_since<K: Key>(added: [(Text, K)], key: K) -> Int {
+  claim result >= 0
+  claim if first_client(added, key) is none { result == 0 }
+
+  (client, _) = added.last() else return 0
+  earlier = added[..added.size - 1]
+  rows_since(earlier, key) + Int(first_client(earlier, key) == client)
+}
+
+// Each key is at least as old as the number that are behind it, unless it's too old anyway.
+spec fn is_in_line<K: Key>(keys: [K], client: Text, added: [(Text, K)], limit: Int) -> Bool {
+  every at, key in keys {
+    age = rows_since(added, key)
+    age >= limit or (first_client(added, key) == client and age >= keys.size - 1 - at)
+  }
+}
+
+// The client that first put this key, if any has.
+pub spec fn Recent.client_of(self, key: K) -> Text? { first_client(@added, key) }
+
+// How many new rows that client has put since.
+pub spec fn Recent.age(self, key: K) -> Int { rows_since(@added, key) }
+
 pub fn Recent.new<K: Key + Copy + Owned, V: Copy + Owned>(max_per_client: Size) -> Recent<K, V> {
+  claim result.max_per_client == max_per_client
+  claim every key: K { result.get(key) is none and result.client_of(key) is none }
+
   Recent { max_per_client }
 }
 
@@ -21,19 +68,31 @@ pub fn Recent.get(self, key: K) -> read V? { @rows.get(key) }
 
 // Replacing a row doesn't make it any younger.
 pub fn Recent.put(edit self, client: Str, key: K, take row: V) {
+  // Nothing else changes, except that a row that's too old may be forgotten.
   claim every other: K {
-    @get(other) is none
-      or identical(@get(other), some(row))
-      or identical(@get(other), (old self).get(other))
+    identical(@get(other), if other == key { some(row) } else { (old self).get(other) })
+      or (@get(other) is none and @age(other) >= @max_per_client)
+  }
+
+  claim every other: K {
+    @client_of(other)
+      == ((old self).client_of(other) else if other == key { some(client) } else { none })
+  }
+
+  claim every other: K {
+    @age(other)
+      == (old self).age(other)
+        + Int((old self).get(key) is none and (old self).client_of(other) == client)
   }
 
   is_new = not @rows.has(key)
   @rows.put(key, row)
   if not is_new { return }
 
-  edit keys = @arrivals.get_or_insert(client, Queue())
-  keys.push_back(key)
-  if keys.size() > @max_per_client and keys.pop_front() is some(oldest) { @rows.remove(oldest) }
+  @added = proof_only(@added + [(client, key)])
+  edit keys = @arrivals.get_or_insert(client, Fifo())
+  keys.push(key)
+  if keys.size() > @max_per_client and keys.pop() is some(oldest) { @rows.remove(oldest) }
 }
 
 test "a client's oldest row makes way, and other clients keep theirs" {
