@@ -1,7 +1,8 @@
 // Decides who gets each message, remembers what led to it, and cuts the loops that run away.
 // Nothing here knows about connections.
 import shared_state { Queue, Visitor }
-import ./chains { Chain, Delivery, Message, Receipt, Traced }
+import ./chains { Chain, Delivery, Message, Traced }
+import ./history { History }
 import ./links { Importance, Link }
 import ./loops { Allowance, Loop }
 import ./recent { Recent }
@@ -12,14 +13,12 @@ import ./topics
 pub const default_memory = 10_000
 const max_uncut_loops = 100
 
-// A prime, so that a regular pattern of messages is unlikely to miss every sample.
-const sample_interval = 61
-
 // What publishing a message did.
 pub data Outcome {
   deliveries: List<Frozen<Delivery>>,
   loops: List<Frozen<Loop>>,
-  is_untraced: Bool,  // It named a cause that isn't known, and so began a new chain.
+  is_untraced: Bool,        // It named a cause that isn't known, and so began a new chain.
+  chain: ProofOnly<Chain>,  // what led to it
 }
 
 spec fn Outcome.reaches(self, link: Link) -> Bool { @deliveries.any(it => it.link == link) }
@@ -30,37 +29,19 @@ data ChainLink { chain_id: Int, link: Link }
 pub type Broker {
   allowance: Allowance,
   pub subscriptions: Subscriptions = Subscriptions(),
-  receipts: Recent<Int, Receipt>,
-  lasting_receipts: Recent<Int, Receipt>,
+  history: History,
   spreads: Recent<ChainLink, Int>,    // how many times the chain has come back to the link
   reported: Recent<ChainLink, Bool>,  // those that are in an uncut loop that the owner has seen
   uncut_loops: Queue<Frozen<Loop>> = Queue(),
-  message_count: Int = 0,
-  last_delivery_id: Int = 0,
   last_loop_number: Int = 0,
-  delivered: ProofOnly<List<Frozen<Delivery>>> = proof_only([]),  // all that `publish` has returned
-}
-  claim are_among(@receipts, @delivered) and are_among(@lasting_receipts, @delivered)
-
-spec fn are_among(receipts: Recent<Int, Receipt>, delivered: [Frozen<Delivery>]) -> Bool {
-  every id: Int {
-    if receipts.get(id) is some(receipt) { receipt.is_among(delivered) }
-  }
 }
 
 pub fn Broker.new(allowance: Allowance, memory: Size = default_memory) -> Broker {
-  Broker {
-    allowance,
-    receipts: Recent(memory),
-    lasting_receipts: Recent(memory),
-    spreads: Recent(memory),
-    reported: Recent(memory),
-  }
+  Broker { allowance, history: History(memory), spreads: Recent(memory), reported: Recent(memory) }
 }
 
 pub fn Broker.visit_tables(edit self, edit visitor: Visitor) {
-  @receipts.visit_tables(edit visitor)
-  @lasting_receipts.visit_tables(edit visitor)
+  @history.visit_tables(edit visitor)
   @spreads.visit_tables(edit visitor)
   @reported.visit_tables(edit visitor)
   @uncut_loops.visit(edit visitor)
@@ -92,78 +73,57 @@ pub fn Broker.publish(edit self, message: Message) -> Outcome {
   // No subscription changes, except that each loop that's reported suspends the link it names.
   claim differs_by_cuts(old @subscriptions, @subscriptions, result.loops)
 
+  // A reaction to a recent message joins that message's chain, and each copy is recorded with it.
+  claim (old @history).is_chain_of(message, result.chain)
+  claim @history.follows(old @history, result.deliveries, result.chain)
+  claim result.is_untraced == (message.cause is not none and result.chain.path.is_empty())
+  claim every delivery in result.deliveries { delivery.message.is_excerpt_of(message) }
+
   // Every loop that's reported is a real chain of delivered messages.
-  claim @delivered == old @delivered + result.deliveries
-  claim every runaway in result.loops { runaway.is_real(message, old @delivered) }
+  claim every runaway in result.loops { runaway.is_real(message, old @history.delivered) }
 
   // It has run past the allowance, and it's cut at its least important link.
   claim every runaway in result.loops {
-    runaway.is_beyond(@allowance, (old self).trace(message).chain)
+    runaway.is_beyond(@allowance, result.chain)
       and is_cut_at_weakest(runaway.value, old @subscriptions)
   }
 
   // It has all who take part in a fight that goes the same way round, and none of them had been
   // suspended. So such a fight gets one cut, at the least important link in all of it.
   claim every runaway in result.loops {
-    is_whole_fight(runaway.value, (old self).trace(message).chain, old @subscriptions)
+    is_whole_fight(runaway.value, result.chain, old @subscriptions)
   }
 
-  traced = Frozen.of(@trace(message))
-  @message_count += 1
+  traced = Frozen.of(@history.trace(message))
   receivers = @subscriptions.receivers(message.topic)
 
   // Loops are cut first, since a cut may suspend any of the receivers.
   found = @cut_loops(traced.chain, receivers)
   deliveries = @deliver(traced, receivers.filter(link => not @subscriptions.is_suspended(link)))
   is_untraced = message.cause is not none and traced.chain.deliveries.is_empty()
-  Outcome { deliveries, loops: found, is_untraced }
+  Outcome { deliveries, loops: found, is_untraced, chain: proof_only(traced.chain) }
 }
 
 // ## Delivering
 
 fn Broker.deliver(edit self, traced: Frozen<Traced>, receivers: [Link]) -> List<Frozen<Delivery>> {
-  proved require traced.chain.is_among(@delivered)
-  claim @delivered == old @delivered + result
+  proved require traced.chain.is_among(@history.delivered)
+  proved require traced.chain.id <= @history.message_count
+  claim @history.follows(old @history, result, traced.chain)
   claim result.size == receivers.size
-  claim every at, link in receivers { result[at].link == link }
-  claim identical(@subscriptions, old @subscriptions) and @allowance == old @allowance
+  claim every at, link in receivers {
+    result[at].link == link and result[at].message == traced.message
+  }
+
+  claim identical(self, Broker { ..old self, history: @history })
 
   var deliveries = List<Frozen<Delivery>>()
   for link in receivers {
     importance = @subscriptions.importance(link) else panic("a receiver is subscribed")
-    @last_delivery_id += 1
-    receipt = chains.deliver(traced, link, importance, @last_delivery_id)
-    deliveries.push(receipt.delivery)
-    @remember(receipt)
+    deliveries.push(@history.deliver(traced, link, importance))
   }
 
   deliveries
-}
-
-fn Broker.remember(edit self, receipt: Receipt) {
-  proved require receipt.traced.chain.is_among(@delivered)
-  claim @delivered == old @delivered + [receipt.delivery]
-
-  @delivered = proof_only(@delivered + [receipt.delivery])
-  (client, id) = (receipt.delivery.link.client, receipt.delivery.id)
-  @receipts.put(client, id, receipt)
-  if is_lasting(receipt) { @lasting_receipts.put(client, id, receipt) }
-}
-
-// In a flood, scripts can fall so far behind that every cause they name has been forgotten, which
-// would hide their loop. So the repeats and a sample of all chains are remembered apart, where they
-// last much longer.
-fn is_lasting(receipt: Receipt) -> Bool {
-  receipt.delivery.repeats > 0 or receipt.chain_id() % sample_interval == 0
-}
-
-fn Broker.trace(self, message: Message) -> Traced {
-  chains.trace_back(message, @cause_of(message), new_id: @message_count + 1)
-}
-
-fn Broker.cause_of(self, message: Message) -> read Receipt? {
-  id = try message.cause
-  @receipts.get(id) else @lasting_receipts.get(id)
 }
 
 // ## Cutting loops
@@ -218,7 +178,7 @@ spec fn is_stopped(
 
 fn Broker.cut_loops(edit self, chain: Chain, receivers: [Link]) -> List<Frozen<Loop>> {
   claim differs_by_cuts(old @subscriptions, @subscriptions, result)
-  claim @delivered == old @delivered and @allowance == old @allowance
+  claim identical(@history, old @history) and @allowance == old @allowance
   claim every link in receivers { is_stopped(chain, link, @allowance, @subscriptions) }
   claim every runaway in result {
     runaway.is_beyond(@allowance, chain) and is_cut_at_weakest(runaway.value, old @subscriptions)
@@ -245,7 +205,7 @@ fn Broker.check_for_loop(edit self, chain: Chain, link: Link) -> Frozen<Loop>? {
         == ((old @subscriptions).is_suspended(other) or result?.cut == other)
   }
 
-  claim @delivered == old @delivered and @allowance == old @allowance
+  claim identical(@history, old @history) and @allowance == old @allowance
   claim is_stopped(chain, link, @allowance, @subscriptions)
   claim if result is some(runaway) {
     chain.has_cycle(runaway.cycle, link)

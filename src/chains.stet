@@ -14,6 +14,10 @@ pub data Message {
   cause: Int? = none,  // the id of the delivery that the sender says prompted it
 }
 
+pub spec fn Message.is_excerpt_of(self, whole: Message) -> Bool {
+  self == Message { ..whole, payload: @payload } and whole.payload.starts_with(@payload)
+}
+
 // One subscription's copy of a message.
 pub data Delivery {
   id: Int,
@@ -131,7 +135,7 @@ pub fn Receipt.chain_id(self) -> Int { @traced.chain.id }
 // there's no such receipt, or if that was for another client, since nobody can react to what they
 // didn't get.
 pub fn trace_back(message: Message, receipt: read Receipt?, new_id: Int) -> Traced {
-  claim result.chain.leads_to(message)
+  claim result.chain.leads_to(message) and result.message.is_excerpt_of(message)
   claim if receipt is some(cause) and is_reaction(message, cause.delivery.value) {
     result.chain.id == cause.chain_id()
       and result.chain.path == cause.traced.chain.path + [cause.delivery]

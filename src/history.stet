@@ -1,0 +1,148 @@
+// Numbers each delivery, and remembers what led to it, so that a reaction can join its chain.
+import shared_state { Visitor }
+import ./chains { Chain, Delivery, Message, Receipt, Traced }
+import ./links { Importance, Link }
+import ./recent { Recent }
+
+// A prime, so that a regular pattern of messages is unlikely to miss every sample.
+const sample_interval = 61
+
+pub type History {
+  receipts: Recent<Int, Receipt>,
+  lasting_receipts: Recent<Int, Receipt>,
+  pub readonly message_count: Int = 0,  // A chain's id is the number of its first message.
+  last_delivery_id: Int = 0,
+  pub readonly delivered: ProofOnly<List<Frozen<Delivery>>> = proof_only([]),
+  pub readonly origins: ProofOnly<List<Chain>> = proof_only([]),  // the chain behind each of those
+}
+  // No two deliveries have the same id.
+  claim @last_delivery_id == @delivered.size and @origins.size == @delivered.size
+  claim every at, delivery in @delivered { delivery.id == at + 1 }
+  claim every chain in @origins { chain.id <= @message_count and chain.is_among(@delivered) }
+
+  // What's remembered is what happened.
+  claim are_true(@receipts, @delivered, @origins)
+  claim are_true(@lasting_receipts, @delivered, @origins)
+
+  // Each client's latest deliveries are remembered.
+  claim every id: Int {
+    if id > @delivered.size { @receipts.client_of(id) is none }
+  }
+  claim every at, delivery in @delivered {
+    @receipts.client_of(at + 1) == delivery.link.client
+      and @receipts.age(at + 1) == count_for(delivery.link.client, @delivered[at + 1..])
+      and (@receipts.get(at + 1) is not none or @receipts.age(at + 1) >= @receipts.max_per_client)
+  }
+
+spec fn count_for(client: Text, deliveries: [Frozen<Delivery>]) -> Int {
+  deliveries.count(delivery => delivery.link.client == client)
+}
+
+spec fn are_true(
+  receipts: Recent<Int, Receipt>,
+  delivered: [Frozen<Delivery>],
+  origins: [Chain],
+) -> Bool {
+  every id: Int {
+    if receipts.get(id) is some(receipt) {
+      1 <= id <= min(delivered.size, origins.size)
+        and receipt.delivery == delivered[id - 1]
+        and identical(receipt.traced.chain, origins[id - 1])
+    }
+  }
+}
+
+// How many of a client's latest messages it can name as a cause.
+pub spec fn History.memory(self) -> Int { @receipts.max_per_client }
+
+// The message names one of its sender's latest deliveries.
+pub spec fn History.has_recent_cause(self, message: Message) -> Bool {
+  any at, delivery in @delivered {
+    chains.is_reaction(message, delivery.value)
+      and count_for(message.sender, @delivered[at + 1..]) < @memory()
+  }
+}
+
+// The chain is that of the message's cause, with the cause added to it. Only a message that has no
+// recent cause may begin a new chain, which then has an id of its own.
+pub spec fn History.is_chain_of(self, message: Message, chain: Chain) -> Bool {
+  if chain.path.last() is some(cause) {
+    chains.is_reaction(message, cause.value)
+      and 1 <= cause.id <= @delivered.size
+      and cause == @delivered[cause.id - 1]
+      and chain.id == @origins[cause.id - 1].id
+      and chain.path == @origins[cause.id - 1].path + [cause]
+  } else {
+    not @has_recent_cause(message) and every other in @origins { other.id != chain.id }
+  }
+}
+
+// This is the earlier history, with these deliveries added for this chain.
+pub spec fn History.follows(
+  self,
+  earlier: History,
+  deliveries: [Frozen<Delivery>],
+  chain: Chain,
+) -> Bool {
+  @delivered == earlier.delivered + deliveries
+    and @memory() == earlier.memory()
+    and every at, origin in @origins { identical(origin, earlier.origins.get(at) else chain) }
+}
+
+pub fn History.new(memory: Size) -> History {
+  claim result.memory() == memory and result.delivered.is_empty()
+
+  History { receipts: Recent(memory), lasting_receipts: Recent(memory) }
+}
+
+pub fn History.visit_tables(edit self, edit visitor: Visitor) {
+  claim @delivered == old @delivered and identical(@origins, old @origins)
+  claim @memory() == (old self).memory()
+
+  @receipts.visit_tables(edit visitor)
+  @lasting_receipts.visit_tables(edit visitor)
+}
+
+// Counts a new message, and finds its chain.
+pub fn History.trace(edit self, message: Message) -> Traced {
+  claim (old self).is_chain_of(message, result.chain)
+  claim result.chain.is_among(@delivered) and result.chain.id <= @message_count
+  claim result.chain.leads_to(message) and result.message.is_excerpt_of(message)
+  claim identical(self, History { ..old self, message_count: @message_count })
+
+  @message_count += 1
+  chains.trace_back(message, @cause_of(message), new_id: @message_count)
+}
+
+fn History.cause_of(self, message: Message) -> read Receipt? {
+  id = try message.cause
+  @receipts.get(id) else @lasting_receipts.get(id)
+}
+
+// Makes a subscription's copy of a message.
+pub fn History.deliver(
+  edit self,
+  traced: Frozen<Traced>,
+  link: Link,
+  importance: Importance,
+) -> Frozen<Delivery> {
+  proved require traced.chain.is_among(@delivered) and traced.chain.id <= @message_count
+  claim result.link == link and result.message == traced.message
+  claim @follows(old self, [result], traced.chain) and @message_count == old @message_count
+
+  @last_delivery_id += 1
+  id = @last_delivery_id
+  receipt = chains.deliver(traced, link, importance, id)
+  @delivered = proof_only(@delivered + [receipt.delivery])
+  @origins = proof_only(@origins + [traced.chain])
+  @receipts.put(link.client, id, receipt)
+  if is_lasting(receipt) { @lasting_receipts.put(link.client, id, receipt) }
+  receipt.delivery
+}
+
+// In a flood, scripts can fall so far behind that every cause they name has been forgotten, which
+// would hide their loop. So the repeats and a sample of all chains are remembered apart, where they
+// last much longer.
+fn is_lasting(receipt: Receipt) -> Bool {
+  receipt.delivery.repeats > 0 or receipt.chain_id() % sample_interval == 0
+}
