@@ -6,6 +6,7 @@ import ./history { History }
 import ./links { Importance, Link }
 import ./loops { Allowance, Loop }
 import ./recent { Recent }
+import ./spreads { ChainLink, Spreads }
 import ./subscriptions { Subscriptions }
 import ./topics
 
@@ -23,21 +24,18 @@ pub data Outcome {
 
 spec fn Outcome.reaches(self, link: Link) -> Bool { @deliveries.any(it => it.link == link) }
 
-// One link of one chain, over all of its branches.
-data ChainLink { chain_id: Int, link: Link }
-
 pub type Broker {
   allowance: Allowance,
   pub subscriptions: Subscriptions = Subscriptions(),
   history: History,
-  spreads: Recent<ChainLink, Int>,    // how many times the chain has come back to the link
+  spreads: Spreads,
   reported: Recent<ChainLink, Bool>,  // those that are in an uncut loop that the owner has seen
   uncut_loops: Queue<Frozen<Loop>> = Queue(),
   last_loop_number: Int = 0,
 }
 
 pub fn Broker.new(allowance: Allowance, memory: Size = default_memory) -> Broker {
-  Broker { allowance, history: History(memory), spreads: Recent(memory), reported: Recent(memory) }
+  Broker { allowance, history: History(memory), spreads: Spreads(memory), reported: Recent(memory) }
 }
 
 pub fn Broker.visit_tables(edit self, edit visitor: Visitor) {
@@ -82,9 +80,28 @@ pub fn Broker.publish(edit self, message: Message) -> Outcome {
   // Every loop that's reported is a real chain of delivered messages.
   claim every runaway in result.loops { runaway.is_real(message, old @history.delivered) }
 
-  // It has run past the allowance, and it's cut at its least important link.
+  // Each time that the chain comes back to a subscription counts once toward its spread there.
+  claim every key: ChainLink {
+    is_return =
+      is_return_to(key, result.chain) and (old @subscriptions).is_listening(key.link, message.topic)
+    @spreads.returns.count_of(key) == (old @spreads.returns).count_of(key) + Int(is_return)
+  }
+
+  // A chain that's within both allowances is delivered untouched.
+  claim if every link: Link {
+    if (old @subscriptions).is_listening(link, message.topic) {
+      @allowance.has_room(result.chain, link, @spreads.returns)
+    }
+  } {
+    result.loops.is_empty() and every link: Link {
+      result.reaches(link) == (old @subscriptions).is_listening(link, message.topic)
+    }
+  }
+
+  // A reported loop has run past the allowance that it names, and is cut at its least important
+  // link.
   claim every runaway in result.loops {
-    runaway.is_beyond(@allowance, result.chain)
+    runaway.is_beyond(@allowance, result.chain, @spreads.returns)
       and is_cut_at_weakest(runaway.value, old @subscriptions)
   }
 
@@ -100,6 +117,11 @@ pub fn Broker.publish(edit self, message: Message) -> Outcome {
   // Loops are cut first, since a cut may suspend any of the receivers.
   found = @cut_loops(traced.chain, receivers)
   deliveries = @deliver(traced, receivers.filter(link => not @subscriptions.is_suspended(link)))
+  prove if found.first() is some(runaway) {
+    link = runaway.cycle[0].link
+    receivers.has(link) and not @allowance.has_room(traced.chain, link, @spreads.returns)
+  }
+
   is_untraced = message.cause is not none and traced.chain.deliveries.is_empty()
   Outcome { deliveries, loops: found, is_untraced, chain: proof_only(traced.chain) }
 }
@@ -137,6 +159,10 @@ spec fn differs_by_cuts(
     after.importance(link) == before.importance(link)
       and after.is_suspended(link) == (before.is_suspended(link) or found.any(it => it.cut == link))
   }
+}
+
+spec fn is_return_to(key: ChainLink, chain: Chain) -> Bool {
+  key.chain_id == chain.id and chains.passes(chain.path, key.link) > 0
 }
 
 spec fn rank(delivery: Delivery, subscribed: Subscriptions) -> Int {
@@ -180,8 +206,15 @@ fn Broker.cut_loops(edit self, chain: Chain, receivers: [Link]) -> List<Frozen<L
   claim differs_by_cuts(old @subscriptions, @subscriptions, result)
   claim identical(@history, old @history) and @allowance == old @allowance
   claim every link in receivers { is_stopped(chain, link, @allowance, @subscriptions) }
+  claim every key: ChainLink {
+    @spreads.returns.count_of(key)
+      == (old @spreads.returns).count_of(key)
+        + if is_return_to(key, chain) { receivers.count_of(key.link) } else { 0 }
+  }
+
   claim every runaway in result {
-    runaway.is_beyond(@allowance, chain) and is_cut_at_weakest(runaway.value, old @subscriptions)
+    runaway.is_beyond(@allowance, chain, @spreads.returns)
+      and is_cut_at_weakest(runaway.value, old @subscriptions)
   }
 
   claim every runaway in result { is_whole_fight(runaway.value, chain, old @subscriptions) }
@@ -207,9 +240,17 @@ fn Broker.check_for_loop(edit self, chain: Chain, link: Link) -> Frozen<Loop>? {
 
   claim identical(@history, old @history) and @allowance == old @allowance
   claim is_stopped(chain, link, @allowance, @subscriptions)
+  claim @spreads.returns
+    == old @spreads.returns
+      + if chains.passes(chain.path, link) > 0 {
+        [ChainLink { chain_id: chain.id, link }]
+      } else {
+        []
+      }
+
   claim if result is some(runaway) {
     chain.has_cycle(runaway.cycle, link)
-      and runaway.is_beyond(@allowance, chain)
+      and runaway.is_beyond(@allowance, chain, @spreads.returns)
       and is_cut_at_weakest(runaway.value, old @subscriptions)
       and is_whole_fight(runaway.value, chain, old @subscriptions)
   }
@@ -217,9 +258,7 @@ fn Broker.check_for_loop(edit self, chain: Chain, link: Link) -> Frozen<Loop>? {
   repeats = chain.passes_through(link)
   if repeats == 0 { return none }
 
-  key = ChainLink { chain_id: chain.id, link }
-  spread = (@spreads.get(key) else 0) + 1
-  @spreads.put(link.client, key, spread)
+  spread = @spreads.add(ChainLink { chain_id: chain.id, link })
   kind = try @allowance.judge(repeats, spread)
 
   // Messages may still be on their way round a loop that has been cut, and one cut is enough.

@@ -58,6 +58,7 @@ pub spec fn Subscriptions.is_listening(self, link: Link, topic: Topic) -> Bool {
 // Returns the subscriptions that a message to this topic goes to, oldest first.
 pub fn Subscriptions.receivers(self, topic: Topic) -> List<Link> {
   claim every link: Link { result.has(link) == @is_listening(link, topic) }
+  claim every link: Link { result.count_of(link) <= 1 }
 
   var found = List<Link>()
   for link, _ in @importances.value {
