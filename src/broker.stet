@@ -32,7 +32,11 @@ pub type Broker {
   reported: Recent<ChainLink, Bool>,  // those that are in an uncut loop that the owner has seen
   uncut_loops: Queue<Frozen<Loop>> = Queue(),
   last_loop_number: Int = 0,
+  shown: ProofOnly<List<ChainLink>> = proof_only([]),  // all that have ever been in `reported`
 }
+  claim every key: ChainLink {
+    if @reported.get(key) is not none { @shown.has(key) }
+  }
 
 pub fn Broker.new(allowance: Allowance, memory: Size = default_memory) -> Broker {
   Broker { allowance, history: History(memory), spreads: Spreads(memory), reported: Recent(memory) }
@@ -97,6 +101,19 @@ pub fn Broker.publish(edit self, message: Message) -> Outcome {
       result.reaches(link) == (old @subscriptions).is_listening(link, message.topic)
     }
   }
+
+  // Every receiver is checked, and a chain that's over either allowance there is cut or reported.
+  claim every link: Link {
+    if (old @subscriptions).is_listening(link, message.topic) { @is_dealt_with(result.chain, link) }
+  }
+
+  claim every key: ChainLink {
+    @shown.has(key)
+      == ((old @shown).has(key)
+        or any runaway in result.loops { is_in_uncut(key, result.chain.id, runaway.value) })
+  }
+
+  claim @allowance == old @allowance and @spreads.memory() == (old @spreads).memory()
 
   // A reported loop has run past the allowance that it names, and is cut at its least important
   // link.
@@ -190,22 +207,44 @@ spec fn is_whole_fight(runaway: Loop, chain: Chain, subscribed: Subscriptions) -
     and every delivery in runaway.cycle { not subscribed.is_suspended(delivery.link) }
 }
 
-// A chain with too many repeats at this link has a suspended link in its cycle, if it may have one.
-spec fn is_stopped(
-  chain: Chain,
-  link: Link,
-  allowance: Allowance,
-  subscribed: Subscriptions,
-) -> Bool {
-  chains.passes(chain.path, link) <= allowance.repeats
-    or are_essential(chain.cycle(link), subscribed)
-    or any delivery in chain.cycle(link) { subscribed.is_suspended(delivery.link) }
+// Coming to the link takes the chain over an allowance, by counts that haven't been forgotten.
+spec fn is_runaway(chain: Chain, link: Link, allowance: Allowance, spreads: Spreads) -> Bool {
+  repeats = chains.passes(chain.path, link)
+  key = ChainLink { chain_id: chain.id, link }
+  repeats > allowance.repeats
+    or (repeats >= 2 and spreads.is_exact(key) and spreads.returns.count_of(key) > allowance.spread)
+}
+
+// If the chain is a runaway at this link, then a link in its cycle is suspended, or else they're
+// all essential, and have all been reported.
+spec fn Broker.is_dealt_with(self, chain: Chain, link: Link) -> Bool {
+  if not is_runaway(chain, link, @allowance, @spreads) { return true }
+
+  cycle = chain.cycle(link)
+  (any delivery in cycle { @subscriptions.is_suspended(delivery.link) })
+    or (are_essential(cycle, @subscriptions) and are_shown(chain.id, cycle, @shown))
+}
+
+spec fn are_shown(chain_id: Int, cycle: [Frozen<Delivery>], shown: [ChainLink]) -> Bool {
+  every delivery in cycle { shown.has(ChainLink { chain_id, link: delivery.link }) }
+}
+
+spec fn is_in_uncut(key: ChainLink, chain_id: Int, runaway: Loop) -> Bool {
+  runaway.cut is none and key.chain_id == chain_id and chains.visits(runaway.cycle, key.link)
 }
 
 fn Broker.cut_loops(edit self, chain: Chain, receivers: [Link]) -> List<Frozen<Loop>> {
+  proved require every link: Link { receivers.count_of(link) <= 1 }
   claim differs_by_cuts(old @subscriptions, @subscriptions, result)
   claim identical(@history, old @history) and @allowance == old @allowance
-  claim every link in receivers { is_stopped(chain, link, @allowance, @subscriptions) }
+  claim @spreads.memory() == (old @spreads).memory()
+  claim every link in receivers { @is_dealt_with(chain, link) }
+  claim every key: ChainLink {
+    @shown.has(key)
+      == ((old @shown).has(key)
+        or any runaway in result { is_in_uncut(key, chain.id, runaway.value) })
+  }
+
   claim every key: ChainLink {
     @spreads.returns.count_of(key)
       == (old @spreads.returns).count_of(key)
@@ -239,7 +278,14 @@ fn Broker.check_for_loop(edit self, chain: Chain, link: Link) -> Frozen<Loop>? {
   }
 
   claim identical(@history, old @history) and @allowance == old @allowance
-  claim is_stopped(chain, link, @allowance, @subscriptions)
+  claim @spreads.memory() == (old @spreads).memory()
+  claim @is_dealt_with(chain, link)
+  claim every key: ChainLink {
+    @shown.has(key)
+      == ((old @shown).has(key)
+        or (result is some(runaway) and is_in_uncut(key, chain.id, runaway.value)))
+  }
+
   claim @spreads.returns
     == old @spreads.returns
       + if chains.passes(chain.path, link) > 0 {
@@ -286,8 +332,16 @@ fn Broker.was_reported(self, chain_id: Int, cycle: [Frozen<Delivery>]) -> Bool {
 }
 
 fn Broker.keep_uncut(edit self, chain_id: Int, runaway: Frozen<Loop>) {
+  claim every key: ChainLink {
+    @shown.has(key)
+      == ((old @shown).has(key)
+        or (key.chain_id == chain_id and chains.visits(runaway.cycle, key.link)))
+  }
+
   for delivery in runaway.cycle {
-    @reported.put(delivery.link.client, ChainLink { chain_id, link: delivery.link }, true)
+    key = ChainLink { chain_id, link: delivery.link }
+    @shown = proof_only(@shown + [key])
+    @reported.put(delivery.link.client, key, true)
   }
 
   @uncut_loops.push_back(runaway)
