@@ -27,7 +27,7 @@ spec fn Outcome.reaches(self, link: Link) -> Bool { @deliveries.any(it => it.lin
 pub type Broker {
   allowance: Allowance,
   pub subscriptions: Subscriptions = Subscriptions(),
-  history: History,
+  pub readonly history: History,
   spreads: Spreads,
   reported: Recent<ChainLink, Bool>,  // those that are in an uncut loop that the owner has seen
   uncut_loops: Queue<Frozen<Loop>> = Queue(),
@@ -43,6 +43,8 @@ pub fn Broker.new(allowance: Allowance, memory: Size = default_memory) -> Broker
 }
 
 pub fn Broker.visit_tables(edit self, edit visitor: Visitor) {
+  claim identical(@subscriptions, old @subscriptions)
+
   @history.visit_tables(edit visitor)
   @spreads.visit_tables(edit visitor)
   @reported.visit_tables(edit visitor)

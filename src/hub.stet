@@ -1,12 +1,14 @@
 // The state that all connections share. Each client that's signed in has an outbox here, and only
 // its own task writes to its socket, so a slow client delays nobody else.
-import shared_state { Queue, SharedState, Table, Tx, Visitor }
+import shared_state { SharedState, Table, Tx, Visitor }
 import tasks
 import ./broker { Broker }
-import ./chains { Message }
+import ./chains { Delivery, Message }
+import ./fifo { Fifo }
 import ./links { Link }
 import ./loops { Allowance, Loop }
 import ./protocol { Command, Farewell, OwnerCommand, Refusal }
+import ./topics { Topic }
 
 pub const owner = "owner"  // The client that has this name is shown the loops.
 
@@ -21,9 +23,12 @@ pub data Session { client: Text, number: Int }
 // What a session has to send next. If there's a farewell, the connection ends after that.
 pub data Output { text: Text = "", farewell: Farewell? = none }
 
+// One or more whole lines. It's a record because a proof's lists can't hold bare texts for a Fifo.
+data Lines { text: Text }
+
 type Outbox {
   session_number: Int,
-  texts: Queue<Text> = Queue(),
+  texts: Fifo<Lines> = Fifo(),
   size: Int = 0,  // in bytes
   has_overflowed: Bool = false,
 }
@@ -33,6 +38,53 @@ pub type Hub {
   max_outbox_size: Size,  // A client that falls further behind than this is disconnected.
   outboxes: Table<Text, Outbox> = Table(),
   session_count: Int = 0,
+}
+  // Whoever has a subscription has an outbox that will take its messages.
+  claim every link: Link {
+    if @broker.subscriptions.importance(link) is not none {
+      @outboxes.get(link.client) is some(outbox) and not outbox.has_overflowed
+    }
+  }
+
+// The lines in a client's outbox, oldest first.
+spec fn Hub.waiting(self, client: Str) -> [Lines] {
+  if @outboxes.get(client) is some(outbox) { outbox.texts.items } else { [] }
+}
+
+// Outboxes have only been added to. No subscription has changed, unless its client has overflowed.
+spec fn Hub.only_adds_to(self, earlier: Hub) -> Bool {
+  (every client: Text {
+    @outboxes.has(client) == earlier.outboxes.has(client)
+      and earlier.waiting(client).is_prefix_of(@waiting(client))
+      and (earlier.is_keeping_up(client) or not @is_keeping_up(client))
+  })
+    and every link: Link {
+      @broker.subscriptions.importance(link)
+        == if @is_keeping_up(link.client) {
+          earlier.broker.subscriptions.importance(link)
+        } else {
+          none
+        }
+    }
+}
+
+// The deliveries and the cuts are as they were.
+spec fn Hub.has_same_record(self, earlier: Hub) -> Bool {
+  identical(@broker.history, earlier.broker.history) and every link: Link {
+    @broker.subscriptions.is_cut(link) == earlier.broker.subscriptions.is_cut(link)
+  }
+}
+
+// Other clients have lost no line that was waiting, and no subscription unless they've overflowed.
+spec fn Hub.spares_others(self, earlier: Hub, client: Str) -> Bool {
+  (every other: Text {
+    other == client or earlier.waiting(other).is_prefix_of(@waiting(other))
+  })
+    and every link: Link {
+      link.client == client
+        or @broker.subscriptions.importance(link) == earlier.broker.subscriptions.importance(link)
+        or (@outboxes.get(link.client) is some(outbox) and outbox.has_overflowed)
+    }
 }
 
 pub fn Hub.new(
@@ -62,6 +114,8 @@ pub fn output_signal(client: Str) -> tasks.Notify { output_added.derive_from_tex
 // Replaces the client's earlier session, if any. A device that lost its network can't close its old
 // connection, and mustn't be locked out by it.
 pub fn Hub.join(edit self, edit tx: Tx, client: Str) -> Session {
+  claim @spares_others(old self, client)
+
   @broker.subscriptions.remove_client(client)
   @session_count += 1
   @outboxes.put(client, Outbox { session_number: @session_count })
@@ -70,6 +124,8 @@ pub fn Hub.join(edit self, edit tx: Tx, client: Str) -> Session {
 }
 
 pub fn Hub.leave(edit self, session: Session) {
+  claim @spares_others(old self, session.client)
+
   if not @is_current(session) { return }
   @broker.subscriptions.remove_client(session.client)
   @outboxes.remove(session.client)
@@ -87,14 +143,23 @@ fn Hub.is_keeping_up(self, client: Str) -> Bool {
 }
 
 fn Hub.tell(edit self, edit tx: Tx, client: Str, take text: Text) {
+  claim @only_adds_to(old self) and @has_same_record(old self)
+
   if @is_keeping_up(client) { @enqueue(edit tx, client, text) }
 }
 
 // A client whose outbox overflows loses its subscriptions, so that nothing more is delivered to it.
 fn Hub.enqueue(edit self, edit tx: Tx, client: Str, take text: Text) {
+  proved require @outboxes.has(client)
+  claim @only_adds_to(old self) and @has_same_record(old self)
+  claim @waiting(client) == (old self).waiting(client) + [Lines { text }]
+  claim every other: Text {
+    other == client or identical(@outboxes.get(other), (old @outboxes).get(other))
+  }
+
   edit outbox = @outboxes.at_to_edit(client)
   outbox.size += text.size
-  outbox.texts.push_back(text)
+  outbox.texts.push(Lines { text })
   tx.wake_all(output_signal(client))
   if outbox.size > @max_outbox_size and not outbox.has_overflowed {
     outbox.has_overflowed = true
@@ -107,13 +172,37 @@ pub fn Hub.has_output(self, session: Session) -> Bool {
 }
 
 pub fn Hub.take_output(edit self, session: Session) -> Output {
+  // The client's own session gets all that's waiting, once and in order.
+  claim if (old self).is_current(session) {
+    result.text == (old self).waiting(session.client).map(it => it.text).join("")
+      and @waiting(session.client).is_empty()
+  } else {
+    result.text.is_empty() and identical(self, old self)
+  }
+
+  claim every other: Text {
+    other == session.client or @waiting(other) == (old self).waiting(other)
+  }
+
   if not @is_current(session) { return Output { farewell: :replaced } }
 
-  edit outbox = @outboxes.at_to_edit(session.client)
-  var output = Output { farewell: if outbox.has_overflowed { :slow } else { none } }
-  while outbox.texts.pop_front() is some(text) { output.text.add(text) }
+  @outboxes.at_to_edit(session.client).drain()
+}
 
-  outbox.size = 0
+fn Outbox.drain(edit self) -> Output {
+  claim result.text == (old @texts.items).map(it => it.text).join("") and @texts.items.is_empty()
+  claim @session_number == old @session_number and @has_overflowed == old @has_overflowed
+
+  var output = Output { farewell: if @has_overflowed { :slow } else { none } }
+  spec all = @texts.items
+  while @texts.pop() is some(lines) {
+    invariant @texts.items.size <= all.size and @texts.items == all[all.size - @texts.items.size..]
+    invariant output.text == all[..all.size - @texts.items.size].map(it => it.text).join("")
+
+    output.text.add(lines.text)
+  }
+
+  @size = 0
   output
 }
 
@@ -121,6 +210,16 @@ pub fn Hub.take_output(edit self, session: Session) -> Output {
 
 // If this fails, discard its edits.
 pub fn Hub.run(edit self, edit tx: Tx, session: Session, command: Command) fails Refusal {
+  claim @spares_others(old self, session.client)
+
+  // A message is never refused. It's put in the outbox for each matching subscription that's
+  // essential, or that isn't suspended before it or by it.
+  claim if command is :publish(topic, payload, _)
+      and (old self).is_current(session)
+      and (old self).is_keeping_up(session.client) {
+    succeeds and @has_sent(old self, topic, payload)
+  }
+
   client = session.client
   if not @is_current(session) or not @is_keeping_up(client) { return }
 
@@ -150,21 +249,61 @@ pub fn Hub.reply(edit self, edit tx: Tx, session: Session, take text: Text) {
   if @is_current(session) { @tell(edit tx, session.client, text) }
 }
 
+spec fn Hub.has_sent(self, earlier: Hub, topic: Topic, payload: Str) -> Bool {
+  before = earlier.broker.subscriptions
+  @holds(@delivered_since(earlier), payload) and every link: Link {
+    if before.is_listening(link, topic)
+        and (before.importance(link) == :essential or not @broker.subscriptions.is_cut(link)) {
+      any delivery in @delivered_since(earlier) {
+        delivery.link == link and delivery.message.topic == topic
+      }
+    }
+  }
+}
+
+spec fn Hub.delivered_since(self, earlier: Hub) -> [Frozen<Delivery>] {
+  delivered = @broker.history.delivered
+  delivered[min(earlier.broker.history.delivered.size, delivered.size)..]
+}
+
+// Each delivery's line is in its client's outbox.
+spec fn Hub.holds(self, deliveries: [Frozen<Delivery>], payload: Str) -> Bool {
+  every delivery in deliveries {
+    line = Lines { text: protocol.message_line(delivery.value, payload) }
+    @waiting(delivery.link.client).has(line)
+  }
+}
+
 fn Hub.publish(edit self, edit tx: Tx, message: Message) {
+  claim @has_sent(old self, message.topic, message.payload) and @only_adds_to(old self)
+
   outcome = @broker.publish(message)
+  spec published = self
   @tell(edit tx, message.sender, protocol.published_line(outcome))
 
   // These have been counted, so they go out even if an outbox overflows partway through them.
-  for delivery in outcome.deliveries {
+  for at, delivery in outcome.deliveries {
+    invariant @only_adds_to(published) and @has_same_record(published)
+    invariant @holds(outcome.deliveries[..at], message.payload)
+
     @enqueue(edit tx, delivery.link.client, protocol.message_line(delivery.value, message.payload))
   }
 
-  for runaway in outcome.loops { @announce(edit tx, runaway.value) }
+  for runaway in outcome.loops {
+    invariant @only_adds_to(published) and @has_same_record(published)
+    invariant @holds(outcome.deliveries, message.payload)
+
+    @announce(edit tx, runaway.value)
+  }
+
+  prove @delivered_since(old self) == outcome.deliveries
 }
 
 // ## Loops
 
 fn Hub.announce(edit self, edit tx: Tx, runaway: Loop) {
+  claim @only_adds_to(old self) and @has_same_record(old self)
+
   if runaway.cut is some(link) { @tell(edit tx, link.client, "SUSPENDED {link.filter}\n") }
   @tell(edit tx, owner, protocol.loop_report(runaway).join(""))
 

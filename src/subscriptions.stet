@@ -31,6 +31,11 @@ pub fn Subscriptions.is_suspended(self, link: Link) -> Bool {
 
 // Adds a subscription, or changes its importance. Returns false if the client has too many.
 pub fn Subscriptions.add(edit self, link: Link, importance: Importance) -> Bool {
+  claim every other: Link {
+    @importance(other)
+      == if result and other == link { some(importance) } else { (old self).importance(other) }
+  }
+
   is_new = not @importances.has(link) and not @is_cut(link)
   if is_new and @count_for(link.client) >= max_per_client { return false }
 
@@ -44,10 +49,18 @@ fn Subscriptions.count_for(self, client: Str) -> Int {
 }
 
 pub fn Subscriptions.remove(edit self, link: Link) {
+  claim every other: Link {
+    @importance(other) == if other == link { none } else { (old self).importance(other) }
+  }
+
   @importances.edit_value(importances => importances.retain((other, _) => other != link))
 }
 
 pub fn Subscriptions.remove_client(edit self, client: Str) {
+  claim every link: Link {
+    @importance(link) == if link.client == client { none } else { (old self).importance(link) }
+  }
+
   @importances.edit_value(importances => importances.retain((link, _) => link.client != client))
 }
 
