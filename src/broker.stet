@@ -174,7 +174,7 @@ spec fn differs_by_cuts(
   after: Subscriptions,
   found: [Frozen<Loop>],
 ) -> Bool {
-  every link: Link {
+  after.keeps_cuts_of(before) and every link: Link {
     after.importance(link) == before.importance(link)
       and after.is_suspended(link) == (before.is_suspended(link) or found.any(it => it.cut == link))
   }
@@ -273,6 +273,7 @@ fn Broker.cut_loops(edit self, chain: Chain, receivers: [Link]) -> List<Frozen<L
 
 // Called when a chain is about to reach a link. If that makes it a runaway, this cuts the loop.
 fn Broker.check_for_loop(edit self, chain: Chain, link: Link) -> Frozen<Loop>? {
+  claim @subscriptions.keeps_cuts_of(old @subscriptions)
   claim every other: Link {
     @subscriptions.importance(other) == (old @subscriptions).importance(other)
       and @subscriptions.is_suspended(other)

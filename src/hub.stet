@@ -8,6 +8,7 @@ import ./fifo { Fifo }
 import ./links { Link }
 import ./loops { Allowance, Loop }
 import ./protocol { Command, Farewell, OwnerCommand, Refusal }
+import ./subscriptions { Subscriptions }
 import ./topics { Topic }
 
 pub const owner = "owner"  // The client that has this name is shown the loops.
@@ -18,7 +19,7 @@ const output_added = tasks.Notify.new()
 pub shared port Shared = SharedState<Hub>
 
 // One connection of a client. The number tells it from the client's earlier and later ones.
-pub data Session { client: Text, number: Int }
+pub type Session { pub readonly client: Text, number: Int }
 
 // What a session has to send next. If there's a farewell, the connection ends after that.
 pub data Output { text: Text = "", farewell: Farewell? = none }
@@ -44,6 +45,11 @@ pub type Hub {
     if @broker.subscriptions.importance(link) is not none {
       @outboxes.get(link.client) is some(outbox) and not outbox.has_overflowed
     }
+  }
+
+  // Only the owner's command ends a cut. `run` says so too, for any other command.
+  claim every method except [run, manage] {
+    @broker.subscriptions.keeps_cuts_of((old self).broker.subscriptions)
   }
 
 // The lines in a client's outbox, oldest first.
@@ -114,7 +120,7 @@ pub fn output_signal(client: Str) -> tasks.Notify { output_added.derive_from_tex
 // Replaces the client's earlier session, if any. A device that lost its network can't close its old
 // connection, and mustn't be locked out by it.
 pub fn Hub.join(edit self, edit tx: Tx, client: Str) -> Session {
-  claim @spares_others(old self, client)
+  claim result.client == client and @spares_others(old self, client)
 
   @broker.subscriptions.remove_client(client)
   @session_count += 1
@@ -212,6 +218,18 @@ fn Outbox.drain(edit self) -> Output {
 pub fn Hub.run(edit self, edit tx: Tx, session: Session, command: Command) fails Refusal {
   claim @spares_others(old self, session.client)
 
+  claim (session.client == owner and command is :manage(:resume(_)))
+    or @broker.subscriptions.keeps_cuts_of((old self).broker.subscriptions)
+
+  // Anyone else who asks about loops gets the same refusal, whatever loops there are.
+  claim if command is :manage(_) and session.client != owner {
+    identical(self, old self)
+      and (succeeds or fails :owner_only)
+      and fails == ((old self).is_current(session) and (old self).is_keeping_up(session.client))
+  }
+
+  claim if session.client == owner { never fails :owner_only }
+
   // A message is never refused. It's put in the outbox for each matching subscription that's
   // essential, or that isn't suspended before it or by it.
   claim if command is :publish(topic, payload, _)
@@ -302,6 +320,14 @@ fn Hub.publish(edit self, edit tx: Tx, message: Message) {
 // ## Loops
 
 fn Hub.announce(edit self, edit tx: Tx, runaway: Loop) {
+  // Anyone but the owner is only told that its own subscription is suspended.
+  claim before Hub.enqueue(_, _, client, text) {
+    client == owner
+      or (runaway.cut is some(link)
+        and client == link.client
+        and text == "SUSPENDED {link.filter}\n")
+  }
+
   claim @only_adds_to(old self) and @has_same_record(old self)
 
   if runaway.cut is some(link) { @tell(edit tx, link.client, "SUSPENDED {link.filter}\n") }
@@ -312,6 +338,14 @@ fn Hub.announce(edit self, edit tx: Tx, runaway: Loop) {
 }
 
 fn Hub.manage(edit self, edit tx: Tx, command: OwnerCommand) fails Refusal {
+  // Anyone but the owner is only told that its own subscription is resumed.
+  claim before Hub.enqueue(_, _, client, text) {
+    client == owner
+      or (last Subscriptions.resume(_, link) returned _
+        and client == link.client
+        and text == "RESUMED {link.filter}\n")
+  }
+
   match command {
     :list_loops => {
       lines = @broker.open_loops().map(it => protocol.loop_line(it.value, @is_overridden(it.value)))

@@ -4,8 +4,10 @@ import net
 import tasks
 import server/config
 import server/listener
+import ./broker
 import ./hub { Shared }
 import ./loops { Allowance }
+import ./protocol
 import ./talk
 import ./topics
 
@@ -14,6 +16,13 @@ data Options is cli.Cli {
   repeats: Size = 8,    // how many times in a row a chain may come back to one subscription
   spread: Size = 200,   // how many times it may in all, over every branch
 }
+
+// There's no way to the shared state but by signing in, and no other place where a loop is worded.
+claim never uses Shared except [talk.serve_client]
+claim never uses talk.serve_client except [talk.converse]
+claim never uses hub.Hub.manage except [hub.Hub.run]
+claim never uses broker.Broker.open_loops except [hub.Hub.manage]
+claim never uses protocol.loop_line except [hub.Hub.announce, hub.Hub.manage]
 
 // The exit code is 2 for a bad setting, and 1 for any other failure.
 fn main() {

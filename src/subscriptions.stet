@@ -21,6 +21,13 @@ pub fn Subscriptions.importance(self, link: Link) -> Importance? { @importances.
 // A loop was cut at this link, and the owner hasn't resumed it.
 pub fn Subscriptions.is_cut(self, link: Link) -> Bool { @suspensions.has(link) }
 
+// Each cut that there was earlier is still on record, with its loop.
+pub spec fn Subscriptions.keeps_cuts_of(self, earlier: Subscriptions) -> Bool {
+  every link: Link {
+    not earlier.is_cut(link) or @suspensions.get(link) == earlier.suspensions.get(link)
+  }
+}
+
 // A cut is overridden for as long as its link is subscribed as essential.
 pub fn Subscriptions.is_suspended(self, link: Link) -> Bool {
   // An essential subscription is never suspended.
@@ -85,7 +92,8 @@ pub fn Subscriptions.receivers(self, topic: Topic) -> List<Link> {
 pub fn Subscriptions.cut_loops(self) -> List<Frozen<Loop>> { @suspensions.values() }
 
 pub fn Subscriptions.suspend(edit self, link: Link, take reason: Frozen<Loop>) {
-  proved require @importance(link) != :essential
+  proved require @importance(link) != :essential and not @is_cut(link)
+  claim @keeps_cuts_of(old self)
   claim every other: Link { @importance(other) == (old self).importance(other) }
   claim every other: Link {
     @is_suspended(other) == (other == link or (old self).is_suspended(other))
@@ -95,5 +103,9 @@ pub fn Subscriptions.suspend(edit self, link: Link, take reason: Frozen<Loop>) {
 }
 
 pub fn Subscriptions.resume(edit self, link: Link) {
+  claim every other: Link {
+    @is_cut(other) == (other != link and (old self).is_cut(other))
+  }
+
   @suspensions.edit_value(suspensions => suspensions.retain((other, _) => other != link))
 }

@@ -31,6 +31,13 @@ pub fn handle_connection(edit connection: listener.Connection, tokens: config.To
 }
 
 fn converse(edit connection: listener.Connection, tokens: config.Tokens) -> Farewell {
+  // A connection is only served under the name that its token belongs to.
+  claim before serve_client(_, client) {
+    last auth_throttle.verify_token_text(_, _, known) returned :valid(name)
+      and name == client
+      and identical(known, tokens)
+  }
+
   connection.mark_idle()
   hello = connection.read_line(max_line_size)
   token = protocol.parse_hello(hello) else return :denied
@@ -42,6 +49,10 @@ fn converse(edit connection: listener.Connection, tokens: config.Tokens) -> Fare
 }
 
 fn serve_client(edit connection: listener.Connection, client: Str) -> Farewell {
+  claim before hub.Hub.join(_, _, name) { name == client }
+  claim before hub.Hub.run(_, _, session, _) { session.client == client }
+  claim before hub.Hub.take_output(_, session) { session.client == client }
+
   member = Member {
     session: shared_state.change(Shared, (state, tx) => state.join(edit tx, client)),
   }
