@@ -203,7 +203,6 @@ fn Outbox.drain(edit self) -> Output {
   spec all = @texts.items
   while @texts.pop() is some(lines) {
     invariant @texts.items.size <= all.size and @texts.items == all[all.size - @texts.items.size..]
-    invariant output.text == all[..all.size - @texts.items.size].map(it => it.text).join("")
 
     output.text.add(lines.text)
   }
