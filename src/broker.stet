@@ -39,11 +39,16 @@ pub type Broker {
   }
 
 pub fn Broker.new(allowance: Allowance, memory: Size = default_memory) -> Broker {
+  claim result.allowance == allowance
+  claim result.history.memory() == memory and result.spreads.memory() == memory
+  claim result.spreads.returns.is_empty() and result.shown.is_empty()
+
   Broker { allowance, history: History(memory), spreads: Spreads(memory), reported: Recent(memory) }
 }
 
 pub fn Broker.visit_tables(edit self, edit visitor: Visitor) {
   claim identical(@subscriptions, old @subscriptions)
+  claim @history.delivered == old @history.delivered and @spreads.returns == old @spreads.returns
 
   @history.visit_tables(edit visitor)
   @spreads.visit_tables(edit visitor)

@@ -33,6 +33,7 @@ type Outbox {
   size: Int = 0,  // in bytes
   has_overflowed: Bool = false,
 }
+  claim @size == @texts.items.sum(lines => lines.text.size)
 
 pub type Hub {
   broker: Broker,
@@ -47,7 +48,7 @@ pub type Hub {
     }
   }
 
-  // Only the owner's command ends a cut. `run` says so too, for any other command.
+  // Nothing but a command ends a cut, and `run` says which.
   claim every method except [run, manage] {
     @broker.subscriptions.keeps_cuts_of((old self).broker.subscriptions)
   }
@@ -159,6 +160,12 @@ fn Hub.enqueue(edit self, edit tx: Tx, client: Str, take text: Text) {
   proved require @outboxes.has(client)
   claim @only_adds_to(old self) and @has_same_record(old self)
   claim @waiting(client) == (old self).waiting(client) + [Lines { text }]
+
+  // It only overflows when more than the limit is really waiting.
+  claim @is_keeping_up(client)
+    == ((old self).is_keeping_up(client)
+      and @waiting(client).sum(lines => lines.text.size) <= @max_outbox_size)
+
   claim every other: Text {
     other == client or identical(@outboxes.get(other), (old @outboxes).get(other))
   }
@@ -217,6 +224,13 @@ fn Outbox.drain(edit self) -> Output {
 pub fn Hub.run(edit self, edit tx: Tx, session: Session, command: Command) fails Refusal {
   claim @spares_others(old self, session.client)
 
+  // The broker is given what the client sent, under the client's own name.
+  claim before Broker.publish(_, message) {
+    message.sender == session.client
+      and command == :publish(message.topic, message.payload, message.cause)
+  }
+
+  // Only the owner's RESUME ends a cut.
   claim (session.client == owner and command is :manage(:resume(_)))
     or @broker.subscriptions.keeps_cuts_of((old self).broker.subscriptions)
 
@@ -294,6 +308,11 @@ spec fn Hub.holds(self, deliveries: [Frozen<Delivery>], payload: Str) -> Bool {
 fn Hub.publish(edit self, edit tx: Tx, message: Message) {
   claim @has_sent(old self, message.topic, message.payload) and @only_adds_to(old self)
 
+  // An owner who's connected and keeping up is told of each loop.
+  claim any Broker.publish(_, _) returned outcome {
+    every runaway in outcome.loops { @has_told_owner(runaway.value) }
+  }
+
   outcome = @broker.publish(message)
   spec published = self
   @tell(edit tx, message.sender, protocol.published_line(outcome))
@@ -306,7 +325,8 @@ fn Hub.publish(edit self, edit tx: Tx, message: Message) {
     @enqueue(edit tx, delivery.link.client, protocol.message_line(delivery.value, message.payload))
   }
 
-  for runaway in outcome.loops {
+  for at, runaway in outcome.loops {
+    invariant every earlier in outcome.loops[..at] { @has_told_owner(earlier.value) }
     invariant @only_adds_to(published) and @has_same_record(published)
     invariant @holds(outcome.deliveries, message.payload)
 
@@ -317,6 +337,10 @@ fn Hub.publish(edit self, edit tx: Tx, message: Message) {
 }
 
 // ## Loops
+
+spec fn Hub.has_told_owner(self, runaway: Loop) -> Bool {
+  not @is_keeping_up(owner) or @waiting(owner).has(Lines { text: protocol.announcement(runaway) })
+}
 
 fn Hub.announce(edit self, edit tx: Tx, runaway: Loop) {
   // Anyone but the owner is only told that its own subscription is suspended.
@@ -329,8 +353,10 @@ fn Hub.announce(edit self, edit tx: Tx, runaway: Loop) {
 
   claim @only_adds_to(old self) and @has_same_record(old self)
 
+  claim @has_told_owner(runaway)
+
   if runaway.cut is some(link) { @tell(edit tx, link.client, "SUSPENDED {link.filter}\n") }
-  @tell(edit tx, owner, protocol.loop_report(runaway).join(""))
+  @tell(edit tx, owner, protocol.announcement(runaway))
 
   // The owner may not be connected. Payloads can be private, so they stay out of the log.
   tx.log_after_commit("found a runaway loop: {protocol.loop_line(runaway).trim_end()}")

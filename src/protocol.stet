@@ -111,6 +111,9 @@ pub fn loop_report(runaway: Loop, is_overridden: Bool = false) -> List<Text> {
   lines
 }
 
+// What the owner is sent as soon as a loop is found.
+pub fn announcement(runaway: Loop) -> Text { loop_report(runaway).join("") }
+
 pub fn listing(lines: [Text]) -> Text { "OK {lines.size}\n{lines.join("")}" }
 
 fn with_payload(head: Str, payload: Str) -> Text {
