@@ -58,13 +58,19 @@ spec fn Hub.waiting(self, client: Str) -> [Lines] {
   if @outboxes.get(client) is some(outbox) { outbox.texts.items } else { [] }
 }
 
+spec fn Hub.backlog(self, client: Str) -> Int { @outboxes.get(client)?.size else 0 }
+
 // Outboxes have only been added to. No subscription has changed, unless its client has overflowed.
 spec fn Hub.only_adds_to(self, earlier: Hub) -> Bool {
   (every client: Text {
     @outboxes.has(client) == earlier.outboxes.has(client)
       and earlier.waiting(client).is_prefix_of(@waiting(client))
       and (earlier.is_keeping_up(client) or not @is_keeping_up(client))
+      and @backlog(client) >= earlier.backlog(client)
+      and (@is_keeping_up(client) == earlier.is_keeping_up(client)
+        or @backlog(client) > @max_outbox_size)
   })
+    and @max_outbox_size == earlier.max_outbox_size
     and every link: Link {
       @broker.subscriptions.importance(link)
         == if @is_keeping_up(link.client) {
@@ -90,7 +96,7 @@ spec fn Hub.spares_others(self, earlier: Hub, client: Str) -> Bool {
     and every link: Link {
       link.client == client
         or @broker.subscriptions.importance(link) == earlier.broker.subscriptions.importance(link)
-        or (@outboxes.get(link.client) is some(outbox) and outbox.has_overflowed)
+        or @backlog(link.client) > earlier.max_outbox_size
     }
 }
 
@@ -185,6 +191,8 @@ pub fn Hub.has_output(self, session: Session) -> Bool {
 }
 
 pub fn Hub.take_output(edit self, session: Session) -> Output {
+  claim @spares_others(old self, session.client)
+
   // The client's own session gets all that's waiting, once and in order.
   claim if (old self).is_current(session) {
     result.text == (old self).waiting(session.client).map(it => it.text).join("")
@@ -277,6 +285,8 @@ pub fn Hub.run(edit self, edit tx: Tx, session: Session, command: Command) fails
 
 // A reply goes through the outbox too, which keeps it in order with everything else.
 pub fn Hub.reply(edit self, edit tx: Tx, session: Session, take text: Text) {
+  claim @spares_others(old self, session.client)
+
   if @is_current(session) { @tell(edit tx, session.client, text) }
 }
 
