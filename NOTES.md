@@ -2,6 +2,7 @@
 
 ## Open questions about the spec
 1. **May the broker slow down or drop a script that's far behind in answering?** Rule 5 needs that in the largest storms. A script that's hundreds of thousands of messages behind names only causes that have been forgotten, so its loop isn't found. It can happen when 60 scripts all echo one topic. For now, only a client that's behind in reading is dropped.
+2. **Should a suspended script be able to get its messages some other way?** It can't end its suspension (rule 7), but it can subscribe with another filter, or make the subscription essential, which rule 1 then protects. For now both are allowed, so that a shutoff that was subscribed too low can be put right. LOOPS marks the second as `overridden`, but the owner gets no line at that moment.
 
 ## Rules that must always hold
 1. My valve's shutoff, or anything else that's marked essential, is never suspended.
