@@ -550,3 +550,37 @@ test "a script that answered once, early on, is no part of a loop" {
     expect garden.suspended() == ["saver"]
   })
 }
+
+// ## Subscriptions that are made for one reply
+
+// Has a client react to the latest new message that ends with `heard`. Returns false if none does.
+fn react_to(client: Str, heard: Str, reaction: Str) -> Bool {
+  line = receive(client).lines().last_where(it => it.starts_with("MSG ") and it.ends_with(heard))
+    else return false
+  expect send(client, "REACT {line.split(' ').list()[1]} {reaction}").starts_with("OK ")
+  true
+}
+
+test "a fight is cut even if a script asks for a reading on a new subscription each time" {
+  with_flags([], () => {
+    for script in [saver, soil, valve] { subscribe(script.client, script.subscription) }
+
+    subscribe("sensor", "moisture/ask essential")
+    sign_in("owner")
+    expect send("owner", "PUB sprinklers/set on") == "OK 1\n"
+    for round in 0..10 {
+      expect react_to("valve", "on", "sprinklers/state on")
+      expect react_to("saver", "on", "sprinklers/set off")
+      expect react_to("valve", "off", "sprinklers/state off")
+      if not react_to("soil", "off", "moisture/ask {round}") { break }
+
+      expect send("soil", "SUB moisture/{round} low") == "OK\n"
+      expect react_to("sensor", "{round}", "moisture/{round} dry")
+      expect react_to("soil", "dry", "sprinklers/set on")
+      expect send("soil", "UNSUB moisture/{round}") == "OK\n"
+    }
+
+    expect receive("owner").lines().filter(it => it.starts_with("LOOP ")) == [soil_cut]
+    expect receive("valve") == ""
+  })
+}
