@@ -217,3 +217,69 @@ test "in whatever order scripts take their turns, each one that keeps looping is
     fight.cuts().has("s{at}") == (importance is not :essential)
   }
 }
+
+// ## Scripts that keep changing their subscriptions
+
+type Habit =
+  | keeps   // It has one subscription.
+  | renews  // It makes a new one for each turn.
+  | asks    // It has one, and after each turn takes another on one that's made for a reply.
+
+data Manner { habit: Habit, importance: Importance, reply_importance: Importance }
+
+// A subscription that isn't lasting is only there for this turn.
+data Turn { link: Link, importance: Importance, is_lasting: Bool }
+
+fn Manner.turns(self, client: Str, number: Int) -> List<Turn> {
+  (own, new) =
+    (Link { client, filter: Filter(client) }, Link { client, filter: Filter("t{number}") })
+  lasting = Turn { link: own, importance: @importance, is_lasting: true }
+  passing = Turn { link: new, importance: @reply_importance, is_lasting: false }
+  match @habit {
+    :keeps => [lasting]
+    :renews => [passing]
+    :asks => [lasting, passing]
+  }
+}
+
+// Returns true if the fight ended before its turns ran out.
+fn Fight.take_turns(edit self, turns: [Turn], unsubscribes_first: Bool) -> Bool {
+  for at, turn in turns {
+    expect @broker.subscriptions.add(turn.link, turn.importance)
+    cause = @deliveries.last()
+    (sender, id) = (cause?.link.client else "sensor", cause?.id)
+    is_used_up = at > 0 and not turns[at - 1].is_lasting
+    if is_used_up and unsubscribes_first { @broker.subscriptions.remove(turns[at - 1].link) }
+
+    outcome =
+      @broker.publish(Message { sender, topic: Topic(turn.link.filter), payload: "", cause: id })
+    if is_used_up { @broker.subscriptions.remove(turns[at - 1].link) }
+
+    @loops.extend(outcome.loops)
+    @deliveries.push(outcome.deliveries.first() else return true)
+  }
+
+  false
+}
+
+test "if a fight needs a subscription that may be cut, it ends, and no cut is wasted" (
+  route: Route,
+  manners: [Manner; 4],
+  unsubscribes_first: Bool,
+  spare_repeats: Few,
+) {
+  var turns = List<Turn>()
+  for number in 0..10 * route.size {
+    actor = route[number % route.size]
+    turns.extend(manners[Int(actor)].turns(actor.name, number))
+  }
+
+  needed = turns.filter(it => it.is_lasting and it.importance is not :essential).map(it => it.link)
+  if needed.is_empty() { return }
+
+  // There's room for three rounds, so that a subscription can be seen not to last.
+  most_passes = route.map(actor => route.count(other => other == actor)).max() else 0
+  var fight = Fight(Allowance { repeats: 3 * most_passes + spare_repeats, spread: 10_000 })
+  expect fight.take_turns(turns, unsubscribes_first)
+  expect fight.loops.filter_map(it => it.cut).all(link => needed.has(link))
+}
