@@ -123,10 +123,10 @@ pub fn Broker.publish(edit self, message: Message) -> Outcome {
   claim @allowance == old @allowance and @spreads.memory() == (old @spreads).memory()
 
   // A reported loop has run past the allowance that it names, and is cut at its least important
-  // link.
+  // link. Only a guess may pass one over, and only if it's temporary.
   claim every runaway in result.loops {
     runaway.is_beyond(@allowance, result.chain, @spreads.returns)
-      and is_cut_at_weakest(runaway.value, old @subscriptions)
+      and is_weakest(runaway.cut, runaway.cycle, result.chain, old @subscriptions)
   }
 
   // It has all who take part in a fight that goes the same way round, and none of them had been
@@ -199,11 +199,17 @@ spec fn are_essential(cycle: [Frozen<Delivery>], subscribed: Subscriptions) -> B
   }
 }
 
-spec fn is_cut_at_weakest(runaway: Loop, subscribed: Subscriptions) -> Bool {
-  cut = runaway.cut else return are_essential(runaway.cycle, subscribed)
-  any weakest in runaway.cycle {
-    weakest.link == cut and every other in runaway.cycle {
+spec fn is_weakest(
+  cut: Link?,
+  cycle: [Frozen<Delivery>],
+  chain: Chain,
+  subscribed: Subscriptions,
+) -> Bool {
+  link = cut else return are_essential(cycle, subscribed)
+  any weakest in cycle {
+    weakest.link == link and every other in cycle {
       rank(weakest.value, subscribed) <= rank(other.value, subscribed)
+        or (not chain.has_any_round(cycle[0].link) and is_temporary(other.link, cycle, subscribed))
     }
   }
 }
@@ -260,7 +266,7 @@ fn Broker.cut_loops(edit self, chain: Chain, receivers: [Link]) -> List<Frozen<L
 
   claim every runaway in result {
     runaway.is_beyond(@allowance, chain, @spreads.returns)
-      and is_cut_at_weakest(runaway.value, old @subscriptions)
+      and is_weakest(runaway.cut, runaway.cycle, chain, old @subscriptions)
   }
 
   claim every runaway in result { is_whole_fight(runaway.value, chain, old @subscriptions) }
@@ -305,7 +311,7 @@ fn Broker.check_for_loop(edit self, chain: Chain, link: Link) -> Frozen<Loop>? {
   claim if result is some(runaway) {
     chain.has_cycle(runaway.cycle, link)
       and runaway.is_beyond(@allowance, chain, @spreads.returns)
-      and is_cut_at_weakest(runaway.value, old @subscriptions)
+      and is_weakest(runaway.cut, runaway.cycle, chain, old @subscriptions)
       and is_whole_fight(runaway.value, chain, old @subscriptions)
   }
 
@@ -319,8 +325,7 @@ fn Broker.check_for_loop(edit self, chain: Chain, link: Link) -> Frozen<Loop>? {
   cycle = chain.cycle(link)
   if cycle.any(delivery => @subscriptions.is_suspended(delivery.link)) { return none }
 
-  cut = loops.weakest(cycle.map(delivery => @importance_of(delivery.value)))
-    .map(at => cycle[at].link)
+  cut = @choose_cut(chain, cycle)
   if cut is none and @was_reported(chain.id, cycle) { return none }
 
   @last_loop_number += 1
@@ -332,6 +337,39 @@ fn Broker.check_for_loop(edit self, chain: Chain, link: Link) -> Frozen<Loop>? {
   }
 
   runaway
+}
+
+// Returns the cycle's least important link, unless all are essential. A guess passes over those
+// that are temporary if it can, since suspending one wouldn't stop the loop.
+fn Broker.choose_cut(self, chain: Chain, cycle: [Frozen<Delivery>]) -> Link? {
+  proved require cycle.size > 0 and chains.visits(chain.deliveries, cycle[0].link)
+  claim is_weakest(result, cycle, chain, @subscriptions)
+  claim if result is some(link) { @subscriptions.importance(link) != :essential }
+
+  weakest = try @weakest_in(cycle)
+  if chain.knows_round(cycle[0].link) { return weakest }
+
+  @weakest_in(cycle.filter(it => not is_temporary(it.link, cycle, @subscriptions))) else weakest
+}
+
+fn Broker.weakest_in(self, deliveries: [Frozen<Delivery>]) -> Link? {
+  claim (result is none) == are_essential(deliveries, @subscriptions)
+  claim if result is some(link) {
+    @subscriptions.importance(link) != :essential and any weakest in deliveries {
+      weakest.link == link and every other in deliveries {
+        rank(weakest.value, @subscriptions) <= rank(other.value, @subscriptions)
+      }
+    }
+  }
+
+  loops.weakest(deliveries.map(it => @importance_of(it.value))).map(at => deliveries[at].link)
+}
+
+// Some scripts make a subscription for each reply. The newest may not have ended yet, so it's
+// enough that the script has ended another, and that this one covers less than half of its answers.
+fn is_temporary(link: Link, cycle: [Frozen<Delivery>], subscribed: Subscriptions) -> Bool {
+  cycle.any(it => it.link.client == link.client and subscribed.importance(it.link) is none)
+    and loops.is_brief(link, cycle)
 }
 
 // A loop of essential links keeps going, and the owner is only told the first time round.

@@ -97,6 +97,10 @@ pub spec fn Chain.has_round(self, size: Int, link: Link) -> Bool {
     and every at in end - size..end { @deliveries[at].link == @deliveries[at - size].link }
 }
 
+pub spec fn Chain.has_any_round(self, link: Link) -> Bool {
+  any size in 1..=@deliveries.size { @has_round(size, link) }
+}
+
 // The cycle leaves out nothing that's in a round through the link.
 pub spec fn Chain.is_covered_by(self, cycle: [Frozen<Delivery>], link: Link) -> Bool {
   end = @deliveries.size
@@ -213,6 +217,14 @@ pub fn Chain.cycle(self, link: Link) -> [Frozen<Delivery>] {
   }
 
   @deliveries[end - size..end]
+}
+
+// Returns false if the cycle that begins at the link is a guess.
+pub fn Chain.knows_round(self, link: Link) -> Bool {
+  proved require visits(@deliveries, link)
+  claim result == @has_any_round(link)
+
+  @longest_round(link) is not none
 }
 
 // Returns the size of the longest round through the link that the chain has just made twice. A

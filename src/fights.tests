@@ -268,8 +268,11 @@ test "if a fight needs a subscription that may be cut, it ends, and no cut is wa
   unsubscribes_first: Bool,
   spare_repeats: Few,
 ) {
+  // There's room for three rounds, so that a subscription can be seen not to last.
+  most_passes = route.map(actor => route.count(other => other == actor)).max() else 0
+  repeats = 3 * most_passes + spare_repeats
   var turns = List<Turn>()
-  for number in 0..10 * route.size {
+  for number in 0..(repeats + 3) * route.size {
     actor = route[number % route.size]
     turns.extend(manners[Int(actor)].turns(actor.name, number))
   }
@@ -277,9 +280,42 @@ test "if a fight needs a subscription that may be cut, it ends, and no cut is wa
   needed = turns.filter(it => it.is_lasting and it.importance is not :essential).map(it => it.link)
   if needed.is_empty() { return }
 
-  // There's room for three rounds, so that a subscription can be seen not to last.
-  most_passes = route.map(actor => route.count(other => other == actor)).max() else 0
-  var fight = Fight(Allowance { repeats: 3 * most_passes + spare_repeats, spread: 10_000 })
+  var fight = Fight(Allowance { repeats, spread: 10_000 })
   expect fight.take_turns(turns, unsubscribes_first)
   expect fight.loops.filter_map(it => it.cut).all(link => needed.has(link))
+}
+
+// Returns the filters that are suspended when the valve and a script take turns.
+fn cuts_at_valve(valve: Importance, script: Manner) -> List<Text> {
+  keeper = Manner { habit: :keeps, importance: valve, reply_importance: valve }
+  var turns = List<Turn>(), fight = Fight(Allowance { repeats: 8, spread: 10_000 })
+  for number in 0..12 {
+    turns += keeper.turns("valve", number) + script.turns("soil", number)
+  }
+
+  _ = fight.take_turns(turns, unsubscribes_first: each(false, true))
+  fight.loops.map(it => Text(it.cut?.filter else "uncut"))
+}
+
+test "a temporary subscription is only suspended if nothing else in the cycle may be" {
+  asker = Manner { habit: :asks, importance: :normal, reply_importance: :low }
+  expect cuts_at_valve(:high, asker) == ["soil"]
+  expect cuts_at_valve(:high, Manner { ..asker, habit: :renews }) == ["valve"]
+  expect cuts_at_valve(:essential, Manner { ..asker, habit: :renews }) == ["t0"]
+}
+
+test "a guess passes over none of a script's subscriptions while it keeps them all" {
+  stops: List<(Text, Filter, Importance)> = [
+    ("valve", "set", :high),
+    ("soil", "a", :normal),
+    ("soil", "b", :low),
+    ("soil", "c", :normal),
+  ]
+  turns = stops.map(((client, filter, importance)) => {
+    Turn { link: Link { client, filter }, importance, is_lasting: true }
+  })
+
+  var fight = Fight(Allowance { repeats: 0, spread: 10_000 })
+  expect fight.take_turns(turns + turns, unsubscribes_first: false)
+  expect fight.loops.map(it => it.cut) == [turns[2].link]
 }

@@ -63,6 +63,14 @@ pub fn Allowance.judge(self, repeats: Int, spread: Int) -> Kind? {
   none
 }
 
+// From its first step in the cycle to its last, the link covers under half of its client's steps.
+pub fn is_brief(link: Link, cycle: [Frozen<Delivery>]) -> Bool {
+  steps = cycle.filter(it => it.link.client == link.client)
+  steps.find_where(it => it.link == link) is some(first)
+    and steps.find_last_where(it => it.link == link) is some(last)
+    and 2 * (last - first + 1) < steps.size
+}
+
 // Returns the position of the least important link that may be cut. Of equals it's the first, which
 // is the nearest ahead of the message that's going round, so the loop stops soonest.
 pub fn weakest(importances: [Importance]) -> Size? {

@@ -104,8 +104,10 @@ fn Model.passes(self, path: [Int], link: Link) -> Int {
   if path.size - at > max_cycle_size { 0 } else { 1 + @passes(path[..at], link) }
 }
 
-// Returns the ids of the latest whole round from a link back to it.
-fn Model.round(self, path: [Int], link: Link) -> List<Int> {
+data Round { ids: List<Int>, is_guess: Bool = false }
+
+// Returns the latest whole round from a link back to it.
+fn Model.round(self, path: [Int], link: Link) -> Round {
   ids = path.last_items(max_cycle_size)
   way = ids.map(id => @entry(id).link)
 
@@ -123,17 +125,27 @@ fn Model.round(self, path: [Int], link: Link) -> List<Int> {
   }
 
   starts = ids.filter(id => @entry(id).link == link)
-  if round_size == 0 { return ids.filter(id => id >= starts[0]) }
+  if round_size == 0 {
+    return Round { ids: ids.filter(id => id >= starts[0]), is_guess: true }
+  }
 
   // A whole round is followed by the link again, if only as the message that's on its way now.
   onward = way + [link]
   for end in reverse round_size..onward.size {
     if onward[end] == link and onward[end - round_size] == link {
-      return ids[end - round_size..end]
+      return Round { ids: ids[end - round_size..end] }
     }
   }
 
   panic("a round that was made twice has come back to the link")
+}
+
+fn Model.is_temporary(self, id: Int, cycle: [Int]) -> Bool {
+  link = @entry(id).link
+  answers = cycle.filter(it => @entry(it).link.client == link.client)
+  own = answers.filter(it => @entry(it).link == link)
+  outside = answers.count(it => it < own[0] or it > own[own.size - 1])
+  outside > answers.size - outside and answers.any(it => not @subscribed.has(@entry(it).link))
 }
 
 fn Model.inspect(edit self, chain: Int, path: [Int], link: Link) -> Report? {
@@ -151,12 +163,13 @@ fn Model.inspect(edit self, chain: Int, path: [Int], link: Link) -> Report? {
   if not is_repeating and not is_multiplying { return none }
 
   (number, kind) = (@reports.size + 1, if is_repeating { "repeating" } else { "multiplying" })
-  ids = @round(path, link)
+  Round { ids, is_guess } = @round(path, link)
   cycle = ids.map(id => @entry(id).link)
   if cycle.any(it => @is_suspended(it)) { return none }
 
-  weakest = ids.sorted_by(id => (@rank_of(id), id))[0]
-  if @rank_of(weakest) < rank(:essential) {
+  may_be_cut = ids.filter(id => @rank_of(id) < rank(:essential))
+  in_order = may_be_cut.sorted_by(id => (is_guess and @is_temporary(id, ids), @rank_of(id), id))
+  if in_order.first() is some(weakest) {
     cut = @entry(weakest).link
     @cuts[cut] = number
     return Report { number, kind, ids, cut }
