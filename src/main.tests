@@ -584,3 +584,18 @@ test "a fight is cut even if a script asks for a reading on a new subscription e
     expect receive("valve") == ""
   })
 }
+
+// ## The end of a connection
+
+test "a message that's counted as a shutdown begins is still sent" {
+  with_broker(() => {
+    subscribe("valve", "sprinklers essential")
+    sign_in("saver")
+    (replies, _) = simulate(only: [], () => {
+      tasks.all(() => send("saver", "PUB sprinklers off"), send_sigterm)
+    })
+
+    message = if replies.starts_with("OK 1\n") { "MSG 1 sprinklers sprinklers off\n" } else { "" }
+    expect receive("valve") == "{message}BYE stopping\n"
+  })
+}
