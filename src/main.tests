@@ -599,3 +599,36 @@ test "a message that's counted as a shutdown begins is still sent" {
     expect receive("valve") == "{message}BYE stopping\n"
   })
 }
+
+type Ending = stopping | malformed | too_long
+
+fn end_connection(client: Str, ending: Ending) -> Text {
+  match ending {
+    :stopping => {
+      send_sigterm()
+      ""
+    }
+    :malformed => send(client, "WATER")
+    :too_long => send(client, "x".repeat(4_097))
+  }
+}
+
+test "before it says goodbye, the broker sends every copy that it has counted" {
+  with_broker(() => {
+    ending = each(Ending.all)
+    subscribe("valve", "sprinklers essential")
+    senders: List<Text> = ["saver", "soil"]
+    for sender in senders { sign_in(sender) }
+
+    (replies, heard) = simulate(only: [], () => {
+      tasks.all(
+        () => tasks.map(senders, sender => send(sender, "PUB sprinklers on\nPUB sprinklers off")),
+        () => end_connection("valve", ending),
+      )
+    })
+
+    text = if ending is :stopping { receive("valve") } else { heard }
+    expect text.count("MSG ") == replies.sum(reply => reply.count("OK 1\n"))
+    expect text.ends_with("BYE {ending.name}\n")
+  })
+}
