@@ -18,6 +18,7 @@
 - A suspension never ends by itself, since that would start the fight again.
 - A restart forgets every suspension, so a loop runs until it's cut again.
 - A client has one connection. Signing in again closes the old one, and a new connection that says nothing for 10 seconds is closed.
+- Before any `BYE` but `replaced`, a client is sent all that was waiting for it. In a shutdown, it has about 3 seconds to read that.
 - Subscriptions end with their connection, so a client subscribes again after it reconnects.
 - A suspension belongs to a client's name and filter, and outlasts UNSUB and reconnecting. It's overridden while that filter is subscribed as essential, and holds again after that, until the owner resumes it.
 - A client may have 100 subscriptions, counting suspended ones. SUB with a filter that it already has changes the importance.

@@ -144,6 +144,20 @@ pub fn Hub.leave(edit self, session: Session) {
   @outboxes.remove(session.client)
 }
 
+// Ends a session, and returns what it has yet to send. That's one step, so that no message can be
+// counted for it in between.
+pub fn Hub.finish(edit self, session: Session) -> Text {
+  claim @spares_others(old self, session.client)
+  claim if (old self).is_current(session) {
+    result == (old self).waiting(session.client).map(it => it.text).join("")
+      and not @outboxes.has(session.client)
+  }
+
+  output = @take_output(session)
+  @leave(session)
+  output.text
+}
+
 fn Hub.is_current(self, session: Session) -> Bool {
   @outboxes.get(session.client)?.session_number == session.number
 }

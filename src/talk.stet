@@ -58,24 +58,44 @@ fn serve_client(edit connection: listener.Connection, client: Str) -> Farewell {
   }
 
   connection.idle_timeout = forever  // A device may only listen. TCP keepalive drops a dead one.
+  farewell = exchange_lines(edit connection, member.session) catch reason {
+    if reason is :too_long | :draining { finish(edit connection, member.session) }
+    fail reason
+  }
+
+  finish(edit connection, member.session)
+  farewell
+}
+
+// Sends what's still in the outbox before a goodbye, since its senders were told that it went out.
+fn finish(edit connection: listener.Connection, session: Session) {
+  waiting = shared_state.change(Shared, (state, _) => state.finish(session))
+
+  // A shutdown may have canceled this task, and would reset a connection that isn't idle.
+  as_cleanup(() => {
+    connection.send(waiting)
+    connection.flush()
+  })
+
+  connection.mark_idle()
+}
+
+fn exchange_lines(edit connection: listener.Connection, session: Session) -> Farewell {
   loop {
-    output = shared_state.change(Shared, (state, _) => state.take_output(member.session))
+    output = shared_state.change(Shared, (state, _) => state.take_output(session))
     connection.send(output.text)
     if output.farewell is some(farewell) { return farewell }
 
     connection.mark_idle()
     line = connection.read_line_or(
       max_line_size,
-      hub.output_signal(client),
-      () => shared_state.read(Shared, state => state.has_output(member.session)),
+      hub.output_signal(session.client),
+      () => shared_state.read(Shared, state => state.has_output(session)),
     ) else continue
 
     // Any other line closes the connection, since the client may be speaking some other protocol.
-    was_command = run_line(member.session, line) catch refusal {
-      shared_state.change(
-        Shared,
-        (state, tx) => state.reply(edit tx, member.session, refusal.line()),
-      )
+    was_command = run_line(session, line) catch refusal {
+      shared_state.change(Shared, (state, tx) => state.reply(edit tx, session, refusal.line()))
       true
     }
 
