@@ -6,7 +6,7 @@ import os
 import time
 
 PORT = int(os.environ["PORT"])
-NAMES = ["owner", "sensor", "valve", "logger"] + [f"script-{i}" for i in range(100)]
+NAMES = ["owner", "sensor", "valve", "logger"] + [f"script-{i}" for i in range(200)]
 
 
 def token(name):
@@ -144,13 +144,13 @@ async def an_essential_loop_keeps_going():
     assert await owner.ask("PING") == ["OK"]
 
 
-async def the_largest_message_reaches_10_000_subscriptions():
+async def the_largest_message_reaches_20_000_subscriptions():
     filters = ["/".join(["+" if i >> bit & 1 else "a" for bit in range(7)] + ["#"]) for i in range(100)]
     subscriptions = [f"{each} normal" for each in filters]
-    scripts = [await connect(f"script-{i}", *subscriptions) for i in range(100)]
+    scripts = [await connect(f"script-{i}", *subscriptions) for i in range(200)]
     sensor = await connect("sensor")
     command = f"PUB {'a/' * 63}ab ".ljust(4_096, "x")
-    assert await sensor.ask(command) == ["OK 10000"]
+    assert await sensor.ask(command) == ["OK 20000"]
     for script in scripts:
         await script.wait_for_messages(100)
         assert set(script.messages.values()) == {command.removeprefix("PUB ")}
@@ -182,6 +182,6 @@ for each in [
     a_flood_of_fights_through_a_valve_is_cut_once,
     a_storm_of_echoes_is_stopped,
     an_essential_loop_keeps_going,
-    the_largest_message_reaches_10_000_subscriptions,
+    the_largest_message_reaches_20_000_subscriptions,
 ]:
     asyncio.run(run(each))
