@@ -1,7 +1,6 @@
 // Handles one connection: it signs the client in, and then runs its commands and sends its outbox.
 import net
 import shared_state
-import tasks
 import server/auth_throttle
 import server/config
 import server/listener
@@ -10,12 +9,13 @@ import ./protocol { Farewell }
 
 const max_line_size = 4_096
 
+// A connection has no memory limit of its own, since its message's copies would count against that,
+// and other clients decide how many there are. Lines and outboxes have their own limits.
 pub const options: listener.Options = listener.Options {
   idle_timeout: 10s,  // This only applies until the client has signed in.
   read_timeout: 60s,
   shutdown_timeout: 4s,
   files_per_connection: 0,
-  limits: tasks.Limits { cpu: :per_slice(10s), memory: 64 << 20 },
 }
 
 // However the connection ends, even in a panic, its Member is dropped, and that ends the session.
