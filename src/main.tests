@@ -104,6 +104,18 @@ test "each matching subscription gets its own copy of a message" {
   })
 }
 
+test "the longest line makes a MSG that's longer only by an id and a filter" {
+  with_broker(() => {
+    topic = "x".repeat(128)
+    subscribe("valve", "{topic} essential")
+    sign_in("soil")
+    expect send("soil", "PUB {topic} ".pad_end(4_096, 'y')) == "OK 1\n"
+
+    // README.md's figure allows for an id of 19 digits, and this one has 1.
+    expect receive("valve").trim_end().size == 4_245 - 18
+  })
+}
+
 test "a reaction is delivered even if its cause isn't known, and its sender is told" {
   with_broker(() => {
     subscribe("soil", "garden/soil normal")
