@@ -8,7 +8,7 @@
 5. **Should `--spread` cut a chain that doesn't grow?** For now it counts every return, so with `--repeats 300`, a fade of 255 steps is cut as multiplying at step 201. So is a controller that has answered twice and then only overhears 250 lamps. SPEC.md promises to leave both alone, and rule 3 doesn't. The alternative is to count only returns that are answered, on other branches.
 6. **Should an all-essential loop be reported once, however many chains go round it?** For now it's once for each chain. So 100 messages into one such loop push any other off LOOPS, even if that's still running.
 7. **Should ids differ from one run to the next?** For now they start at 1, so a script that answers old ids after a restart can be suspended for a loop that didn't happen, against rule 2. Starting from the clock would prevent that, and make ids long.
-8. **Is it enough to look back 256 steps?** A ring of 257 subscriptions runs forever, against rule 5. Looking further costs memory: a client that hears an essential loop only now and then already makes the broker keep about 60 KB for each of its last 10,000 messages.
+8. **Is it enough to look back 256 steps?** A ring of 257 subscriptions runs forever, against rule 5. Looking further costs memory: a client that hears an essential loop only now and then already makes the broker keep about 70 KB for each of its last 10,000 messages.
 
 ## Rules that must always hold
 1. My valve's shutoff, or anything else that's marked essential, is never suspended.
@@ -24,7 +24,7 @@
 - A suspension never ends by itself, since that would start the fight again.
 - A restart forgets every suspension, so a loop runs until it's cut again.
 - A client has one connection. Signing in again closes the old one, and a new connection that says nothing for 10 seconds is closed.
-- Before any `BYE` but `replaced`, a client is sent all that was waiting for it. In a shutdown, it has about 3 seconds to read that.
+- Before any `BYE` but `replaced` or `busy`, a client is sent all that was waiting for it. In a shutdown, it has about 3 seconds to read that.
 - Subscriptions end with their connection, so a client subscribes again after it reconnects.
 - A suspension belongs to a client's name and filter, and outlasts UNSUB and reconnecting. It's overridden while that filter is subscribed as essential, and holds again after that, until the owner resumes it.
 - A client may have 100 subscriptions, counting suspended ones. SUB with a filter that it already has changes the importance.
