@@ -644,3 +644,38 @@ test "before it says goodbye, the broker sends every copy that it has counted" {
     expect text.ends_with("BYE {ending.name}\n")
   })
 }
+
+// ## Restarts
+
+fn message_ids(text: Str) -> List<Int> {
+  text.lines().filter(line => line.starts_with("MSG ")).map(line => {
+    line.split(' ').get(1)?.to_int() else panic("an id is a number")
+  })
+}
+
+// Connects a timer and a sensor, and returns the ids of the ticks that the timer is sent.
+fn send_ticks(count: Size) -> List<Int> {
+  subscribe("timer", "tick normal")
+  sign_in("sensor")
+  expect send("sensor", List.filled(count, "PUB tick").join("\n")) == "OK 1\n".repeat(count)
+  message_ids(receive("timer"))
+}
+
+fn restart() {
+  start([])
+  for client in ["timer", "sensor"] { close(client) }
+}
+
+test "a timer that answers nine ids from before a restart isn't taken for a loop" {
+  with_flags([], () => {
+    old_ids = send_ticks(9)
+    restart()
+    sign_in("owner")
+    _ = send_ticks(1)
+    for id in old_ids {
+      expect send("timer", "REACT {id} tick").starts_with("OK 1 untraced\nMSG ")
+    }
+
+    expect send("owner", "LOOPS") == "OK 0\n"
+  })
+}
