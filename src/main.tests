@@ -1,6 +1,8 @@
 // These tests run the real main on a simulated network and clock.
 import tasks
-import server/scenarios { checkpoint, close, send_sigterm, start, wait, write_bytes }
+import server/scenarios {
+  checkpoint, close, kill, move_clock, power_loss, send_sigterm, start, wait, write_bytes,
+}
 
 with scenarios
 
@@ -677,5 +679,41 @@ test "a timer that answers nine ids from before a restart isn't taken for a loop
     }
 
     expect send("owner", "LOOPS") == "OK 0\n"
+  })
+}
+
+type Stop = shutdown | crash | power_cut
+type TickCount = Int where 1 <= it <= 20
+
+// A hub with no battery can start with its clock at any time, even that of an earlier start.
+type ClockAtStart = right | as_at_first_start | hours_off(i8)
+
+test "however the broker is restarted, no id from an earlier run is known" (
+  runs: [(TickCount, Stop, ClockAtStart); 3],
+) {
+  with_flags([], () => {
+    first_start = Clock.now()
+    var old_ids = List<Int>()
+    for (count, stop, clock) in runs {
+      ids = send_ticks(count)
+      expect 1 <= ids[0] < 1 << 52 and ids == List.filled_by(count, at => ids[0] + at)
+      for id in old_ids { expect send("timer", "REACT {id} log") == "OK 0 untraced\n" }
+
+      expect send("timer", "REACT {ids[0]} log") == "OK 0\n"
+      old_ids += ids
+      match stop {
+        :shutdown => send_sigterm()
+        :crash => kill()
+        :power_cut => power_loss()
+      }
+
+      match clock {
+        :right => {}
+        :as_at_first_start => move_clock(first_start - Clock.now())
+        :hours_off(hours) => move_clock(1h * Int(hours))
+      }
+
+      restart()
+    }
   })
 }
