@@ -7,12 +7,11 @@
 4. **Should a client that falls behind keep its essential subscriptions?** For now a valve that's 4 MiB behind on a camera's topic is disconnected, and so misses its shutoff, and the owner isn't told. The alternative is to drop only its other messages.
 5. **Should `--spread` cut a chain that doesn't grow?** For now it counts every return, so with `--repeats 300`, a fade of 255 steps is cut as multiplying at step 201. So is a controller that has answered twice and then only overhears 250 lamps. SPEC.md promises to leave both alone, and rule 3 doesn't. The alternative is to count only returns that are answered, on other branches.
 6. **Should an all-essential loop be reported once, however many chains go round it?** For now it's once for each chain. So 100 messages into one such loop push any other off LOOPS, even if that's still running.
-7. **Should ids differ from one run to the next?** For now they start at 1, so a script that answers old ids after a restart can be suspended for a loop that didn't happen, against rule 2. Starting from the clock would prevent that, and make ids long.
-8. **Is it enough to look back 256 steps?** A ring of 257 subscriptions runs forever, against rule 5. Looking further costs memory: a client that hears an essential loop only now and then already makes the broker keep about 70 KB for each of its last 10,000 messages.
+7. **Is it enough to look back 256 steps?** A ring of 257 subscriptions runs forever, against rule 5. Looking further costs memory: a client that hears an essential loop only now and then already makes the broker keep about 70 KB for each of its last 10,000 messages.
 
 ## Rules that must always hold
 1. My valve's shutoff, or anything else that's marked essential, is never suspended.
-2. Every loop that I'm shown really happened: each message in it was delivered, each prompted the next, and the last led back to the first.
+2. Every loop that I'm shown really happened, in this run: each message in it was delivered, each prompted the next, and the last led back to the first.
 3. A chain that ends within both allowances is delivered untouched. One is for repeats in a row. The other is over all branches, and never stops a branch's first repeat.
 4. A fight that keeps going the same way round is cut at one link, the least important in the whole fight.
 5. A loop that has a link that may be cut never runs forever. One that's all essential keeps running, and I'm told.
@@ -36,7 +35,6 @@
 - Resuming doesn't give an old chain new repeats, so one that's still going is cut again.
 - A client can name any of its last 10,000 messages as a cause, even after it reconnects. Repeats and one chain in 61 are remembered for longer, so that loops are found in a flood too.
 - Returns are counted toward `--spread` for each client's latest 10,000 pairs of a chain and a subscription, and an older pair starts again from 0. As many are remembered from uncut loops, and an older loop that's still going is reported again.
-- Ids and loop numbers start at 1 each time the broker starts, so a script shouldn't keep an id across a restart.
 - A cycle of more than 256 steps isn't found, and nor is one in which a script answers with PUB in place of REACT.
 - LOOPS lists each loop whose suspension the owner hasn't ended, and the latest 100 uncut ones. Each loop is also logged, without payloads.
 - A STEP shows the first 80 bytes of its payload.

@@ -2,7 +2,7 @@
 // Nothing here knows about connections.
 import shared_state { Queue, Visitor }
 import ./chains { Chain, Delivery, Message, Traced }
-import ./history { History }
+import ./history { FirstId, History }
 import ./links { Importance, Link }
 import ./loops { Allowance, Loop }
 import ./recent { Recent }
@@ -38,12 +38,21 @@ pub type Broker {
     if @reported.get(key) is not none { @shown.has(key) }
   }
 
-pub fn Broker.new(allowance: Allowance, memory: Size = default_memory) -> Broker {
+pub fn Broker.new(
+  allowance: Allowance,
+  memory: Size = default_memory,
+  first_id: FirstId = 1,
+) -> Broker {
   claim result.allowance == allowance
   claim result.history.memory() == memory and result.spreads.memory() == memory
   claim result.spreads.returns.is_empty() and result.shown.is_empty()
 
-  Broker { allowance, history: History(memory), spreads: Spreads(memory), reported: Recent(memory) }
+  Broker {
+    allowance,
+    history: History(memory, first_id),
+    spreads: Spreads(memory),
+    reported: Recent(memory),
+  }
 }
 
 pub fn Broker.visit_tables(edit self, edit visitor: Visitor) {

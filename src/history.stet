@@ -7,31 +7,37 @@ import ./recent { Recent }
 // A prime, so that a regular pattern of messages is unlikely to miss every sample.
 const sample_interval = 61
 
+// The id of a run's first delivery. Later ones then have room to stay exact in a script's floats.
+pub type FirstId = Int where 1 <= it <= max_first_id
+pub const max_first_id = (1 << 52) - 1
+
 pub type History {
+  pub readonly first_id: FirstId,
   receipts: Recent<Int, Receipt>,
   lasting_receipts: Recent<Int, Receipt>,
   pub readonly message_count: Int = 0,  // A chain's id is the number of its first message.
-  last_delivery_id: Int = 0,
+  next_id: Int,
   pub readonly delivered: ProofOnly<List<Frozen<Delivery>>> = proof_only([]),
   pub readonly origins: ProofOnly<List<Chain>> = proof_only([]),  // the chain behind each of those
 }
   // No two deliveries have the same id.
-  claim @last_delivery_id == @delivered.size and @origins.size == @delivered.size
-  claim every at, delivery in @delivered { delivery.id == at + 1 }
+  claim @next_id == @first_id + @delivered.size and @origins.size == @delivered.size
+  claim every at, delivery in @delivered { delivery.id == @first_id + at }
   claim every chain in @origins { chain.id <= @message_count and chain.is_among(@delivered) }
 
   // What's remembered is what happened.
-  claim are_true(@receipts, @delivered, @origins)
-  claim are_true(@lasting_receipts, @delivered, @origins)
+  claim are_true(@receipts, @first_id, @delivered, @origins)
+  claim are_true(@lasting_receipts, @first_id, @delivered, @origins)
 
   // Each client's latest deliveries are remembered.
   claim every id: Int {
-    if id > @delivered.size { @receipts.client_of(id) is none }
+    if id >= @next_id { @receipts.client_of(id) is none }
   }
   claim every at, delivery in @delivered {
-    @receipts.client_of(at + 1) == delivery.link.client
-      and @receipts.age(at + 1) == count_for(delivery.link.client, @delivered[at + 1..])
-      and (@receipts.get(at + 1) is not none or @receipts.age(at + 1) >= @receipts.max_per_client)
+    id = delivery.id
+    @receipts.client_of(id) == delivery.link.client
+      and @receipts.age(id) == count_for(delivery.link.client, @delivered[at + 1..])
+      and (@receipts.get(id) is not none or @receipts.age(id) >= @receipts.max_per_client)
   }
 
 spec fn count_for(client: Text, deliveries: [Frozen<Delivery>]) -> Int {
@@ -40,14 +46,16 @@ spec fn count_for(client: Text, deliveries: [Frozen<Delivery>]) -> Int {
 
 spec fn are_true(
   receipts: Recent<Int, Receipt>,
+  first_id: Int,
   delivered: [Frozen<Delivery>],
   origins: [Chain],
 ) -> Bool {
   every id: Int {
     if receipts.get(id) is some(receipt) {
-      1 <= id <= min(delivered.size, origins.size)
-        and receipt.delivery == delivered[id - 1]
-        and identical(receipt.traced.chain, origins[id - 1])
+      at = id - first_id
+      0 <= at < min(delivered.size, origins.size)
+        and receipt.delivery == delivered[at]
+        and identical(receipt.traced.chain, origins[at])
     }
   }
 }
@@ -67,11 +75,12 @@ pub spec fn History.has_recent_cause(self, message: Message) -> Bool {
 // recent cause may begin a new chain, which then has an id of its own.
 pub spec fn History.is_chain_of(self, message: Message, chain: Chain) -> Bool {
   if chain.path.last() is some(cause) {
+    at = cause.id - @first_id
     chains.is_reaction(message, cause.value)
-      and 1 <= cause.id <= @delivered.size
-      and cause == @delivered[cause.id - 1]
-      and chain.id == @origins[cause.id - 1].id
-      and chain.path == @origins[cause.id - 1].path + [cause]
+      and 0 <= at < @delivered.size
+      and cause == @delivered[at]
+      and chain.id == @origins[at].id
+      and chain.path == @origins[at].path + [cause]
   } else {
     not @has_recent_cause(message) and every other in @origins { other.id != chain.id }
   }
@@ -86,13 +95,19 @@ pub spec fn History.follows(
 ) -> Bool {
   @delivered == earlier.delivered + deliveries
     and @memory() == earlier.memory()
+    and @first_id == earlier.first_id
     and every at, origin in @origins { identical(origin, earlier.origins.get(at) else chain) }
 }
 
-pub fn History.new(memory: Size) -> History {
-  claim result.memory() == memory and result.delivered.is_empty()
+pub fn History.new(memory: Size, first_id: FirstId) -> History {
+  claim result.memory() == memory and result.delivered.is_empty() and result.first_id == first_id
 
-  History { receipts: Recent(memory), lasting_receipts: Recent(memory) }
+  History {
+    first_id,
+    next_id: first_id,
+    receipts: Recent(memory),
+    lasting_receipts: Recent(memory),
+  }
 }
 
 pub fn History.visit_tables(edit self, edit visitor: Visitor) {
@@ -130,8 +145,8 @@ pub fn History.deliver(
   claim result.link == link and result.message == traced.message
   claim @follows(old self, [result], traced.chain) and @message_count == old @message_count
 
-  @last_delivery_id += 1
-  id = @last_delivery_id
+  id = @next_id
+  @next_id += 1
   receipt = chains.deliver(traced, link, importance, id)
   @delivered = proof_only(@delivered + [receipt.delivery])
   @origins = proof_only(@origins + [traced.chain])

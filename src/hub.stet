@@ -5,6 +5,7 @@ import tasks
 import ./broker { Broker }
 import ./chains { Delivery, Message }
 import ./fifo { Fifo }
+import ./history { FirstId }
 import ./links { Link }
 import ./loops { Allowance, Loop }
 import ./protocol { Command, Farewell, OwnerCommand, Refusal }
@@ -104,8 +105,9 @@ pub fn Hub.new(
   allowance: Allowance,
   max_outbox_size: Size = default_max_outbox_size,
   memory: Size = broker.default_memory,
+  first_id: FirstId = 1,
 ) -> Hub {
-  Hub { broker: Broker(allowance, memory), max_outbox_size }
+  Hub { broker: Broker(allowance, memory, first_id), max_outbox_size }
 }
 
 fn Outbox.visit_tables(edit self, edit visitor: Visitor) { @texts.visit(edit visitor) }
@@ -115,8 +117,8 @@ fn Hub.visit_tables(edit self, edit visitor: Visitor) {
   @outboxes.visit_with_rows(edit visitor, Outbox.visit_tables)
 }
 
-pub fn new(allowance: Allowance) -> SharedState<Hub> {
-  shared_state.new(Hub(allowance), Hub.visit_tables)
+pub fn new(allowance: Allowance, first_id: FirstId) -> SharedState<Hub> {
+  shared_state.new(Hub(allowance, first_id: first_id), Hub.visit_tables)
 }
 
 // Wakes a client's sessions when `has_output` may have become true.

@@ -5,6 +5,7 @@ import tasks
 import server/config
 import server/listener
 import ./broker
+import ./history { FirstId }
 import ./hub { Shared }
 import ./loops { Allowance }
 import ./protocol
@@ -15,6 +16,7 @@ data Options is cli.Cli {
   listen: net.Address,  // where clients connect, as HOST:PORT
   repeats: Size = 8,    // how many times in a row a chain may come back to one subscription
   spread: Size = 200,   // how many times it may in all, over every branch
+  first_id: FirstId?,   // the first message's id, for examples and tests; otherwise it's random
 }
 
 // There's no way to the shared state but by signing in, and no other place where a loop is worded.
@@ -24,9 +26,13 @@ claim never uses hub.Hub.manage except [hub.Hub.run]
 claim never uses broker.Broker.open_loops except [hub.Hub.manage]
 claim never uses protocol.loop_line except [hub.Hub.announce, hub.Hub.manage]
 
+// A script may still hold ids from an earlier run. The clock wouldn't keep the runs apart, since a
+// hub with no battery can start at the same time of day after each power cut.
+fn random_first_id() -> FirstId { FirstId(1 + Random.below(history.max_first_id)) }
+
 // The exit code is 2 for a bad setting, and 1 for any other failure.
 fn main() {
-  Options { listen: address, repeats, spread } = cli.read<Options>("loop-breaker")
+  Options { listen: address, repeats, spread, first_id } = cli.read<Options>("loop-breaker")
   tokens = config.tokens_from_env("TOKENS")
   if not tokens.has(hub.owner) { fail config.exit_error(2, "TOKENS has no token for `owner`") }
 
@@ -35,7 +41,7 @@ fn main() {
     fail config.exit_error(2, "a name in TOKENS may only have letters, digits, `-`, `_` and `.`")
   }
 
-  with Shared = hub.new(Allowance { repeats, spread }) {
+  with Shared = hub.new(Allowance { repeats, spread }, first_id else random_first_id()) {
     has_listened = listener.serve(
       address.host,
       address.port,

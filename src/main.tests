@@ -18,7 +18,9 @@ fn with_flags(flags: [Text], scenario: fn()) {
   scenarios.run(main, settings: settings.map(setting => setting[..]), scenario)
 }
 
-fn with_broker(scenario: fn()) { with_flags(["--repeats", "1"], scenario) }
+// These two number the messages from 1.
+fn with_defaults(scenario: fn()) { with_flags(["--first-id", "1"], scenario) }
+fn with_broker(scenario: fn()) { with_flags(["--first-id", "1", "--repeats", "1"], scenario) }
 
 // Sends a line on the named connection, which stays open, and returns what arrives within a second.
 fn send(connection: Str, line: Str) -> Text {
@@ -478,7 +480,7 @@ fn Garden.report(self) -> List<Text> {
 const soil_cut = "LOOP 1 repeating suspended soil sprinklers/state"
 
 test "a fight through a valve is one loop, and the saver has the last word" {
-  with_flags([], () => {
+  with_defaults(() => {
     garden = settled_garden([saver, soil, valve], "on")
     expect garden.lines("owner") == [
       soil_cut,
@@ -494,7 +496,7 @@ test "a fight through a valve is one loop, and the saver has the last word" {
 }
 
 test "the saver still answers if the fight is cut while the water is on" {
-  with_flags([], () => {
+  with_defaults(() => {
     garden = settled_garden([saver, soil, valve], "off")
     expect garden.report() == [soil_cut, "valve 22", "saver 23", "valve 25", "soil 27"]
     expect garden.lines("valve").last_items(2)
@@ -503,7 +505,7 @@ test "the saver still answers if the fight is cut while the water is on" {
 }
 
 test "the fight is cut at soil if the valve is only high, or the saver is essential" {
-  with_flags([], () => {
+  with_defaults(() => {
     scripts: List<Script> = if each(true, false) {
       [saver, soil, Script { ..valve, subscription: "sprinklers/set high" }]
     } else {
@@ -516,7 +518,7 @@ test "the fight is cut at soil if the valve is only high, or the saver is essent
 }
 
 test "a fight through a valve and a relay is one loop" {
-  with_flags([], () => {
+  with_defaults(() => {
     relay = Script { ..valve, client: "relay", subscription: "sprinklers/raw essential" }
     garden = settled_garden([saver, soil, Script { ..valve, says: "sprinklers/raw" }, relay], "on")
     expect garden.report()
@@ -526,7 +528,7 @@ test "a fight through a valve and a relay is one loop" {
 }
 
 test "three scripts that take turns at a valve are one loop, wherever it starts" {
-  with_flags([], () => {
+  with_defaults(() => {
     timer = Script {
       client: "timer",
       subscription: "sprinklers/state low",
@@ -543,7 +545,7 @@ test "three scripts that take turns at a valve are one loop, wherever it starts"
 }
 
 test "what still loops after a cut gets its own cut" {
-  with_flags([], () => {
+  with_defaults(() => {
     var garden = Garden([saver, soil, valve], "on")
     while garden.suspended().is_empty() { expect garden.step() }
 
@@ -557,7 +559,7 @@ test "what still loops after a cut gets its own cut" {
 }
 
 test "a script that answered once, early on, is no part of a loop" {
-  with_flags([], () => {
+  with_defaults(() => {
     garden = settled_garden([Script { ..saver, answers: [("on", "on")] }, soil, valve], "off")
     expect garden.report()
       == ["LOOP 1 repeating suspended saver sprinklers/state", "valve 25", "saver 26"]
@@ -576,7 +578,7 @@ fn react_to(client: Str, heard: Str, reaction: Str) -> Bool {
 }
 
 test "a fight is cut even if a script asks for a reading on a new subscription each time" {
-  with_flags([], () => {
+  with_defaults(() => {
     for script in [saver, soil, valve] { subscribe(script.client, script.subscription) }
 
     subscribe("sensor", "moisture/ask essential")
@@ -715,5 +717,21 @@ test "however the broker is restarted, no id from an earlier run is known" (
 
       restart()
     }
+  })
+}
+
+test "ids can be made to start as high as 2^52 - 1, and go up from there" {
+  with_flags(["--first-id", "4503599627370495"], () => {
+    expect send_ticks(2) == [4_503_599_627_370_495, 4_503_599_627_370_496]
+    expect send("timer", "REACT 4503599627370496 log") == "OK 0\n"
+  })
+}
+
+test "the broker doesn't start with any other first id" {
+  scenarios.run(main, autostart: false, () => {
+    since = checkpoint()
+    first_id = each("0", "4503599627370496", "-1", "1.5", "one", "", "9".repeat(20))
+    start(["--listen", "127.0.0.1:8090", "--first-id", first_id, "TOKENS=owner:{token("owner")}"])
+    expect since.exit_codes() == [2]
   })
 }
