@@ -735,3 +735,56 @@ test "the broker doesn't start with any other first id" {
     expect since.exit_codes() == [2]
   })
 }
+
+// ## Slow clients
+
+const frame = "x".repeat(4_000)
+
+// Has the sensor publish frames on `camera`, and returns how many copies it's told went out.
+fn flood(frames: Size) -> Int {
+  replies = send("sensor", List.filled(frames, "PUB camera {frame}").join("\n")).lines()
+  expect replies.size == frames
+  replies.sum(reply => reply.trim_prefix("OK ").to_int() else panic("it's a count"))
+}
+
+fn frame_lines(count: Size) -> Text {
+  List.filled_by(count, at => "MSG {at + 1} camera camera {frame}\n").join("")
+}
+
+// Connects the owner, the sensor and the saver, and a valve with these subscriptions.
+fn connect_valve(subscriptions: [Text]) {
+  for client in ["owner", "sensor", "saver", "valve"] { sign_in(client) }
+  for subscription in subscriptions { expect send("valve", "SUB {subscription}") == "OK\n" }
+}
+
+test "a valve that's behind on a camera's topic loses that, and still gets its shutoff" {
+  with_defaults(() => {
+    connect_valve(["sprinklers/set essential", "camera low"])
+    counted = flood(3_000)
+    expect send("saver", "PUB sprinklers/set off") == "OK 1\n"
+    expect receive("owner") == "SLOW valve trimmed\n"
+
+    shutoff = "MSG {counted + 1} sprinklers/set sprinklers/set off\n"
+    expect receive("valve").strip_prefix(frame_lines(counted)) == "DROPPED camera\n{shutoff}"
+
+    expect send("valve", "SUB camera low") == "OK\n"
+    expect flood(1) == 1
+    expect receive("valve") == "MSG {counted + 2} camera camera {frame}\n"
+    expect send("owner", "LOOPS") == "OK 0\n"
+  })
+}
+
+test "a slow client that has nothing to keep, or nothing to lose, is disconnected" {
+  with_defaults(() => {
+    (importance, frames, limit) = each(("low", 3_000, 4 << 20), ("essential", 6_000, 8 << 20))
+    connect_valve(["camera {importance}"])
+    counted = flood(frames)
+    expect receive("owner") == "SLOW valve disconnected\n"
+
+    // The network holds a little too.
+    lines = frame_lines(counted)
+    expect limit < lines.size < limit + (256 << 10)
+    expect receive("valve").strip_prefix(lines) == "BYE slow\n"
+    expect receive("owner") == ""
+  })
+}
