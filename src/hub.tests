@@ -24,3 +24,31 @@ test "a client that has fallen too far behind can't subscribe again before it's 
   expect hub.send(sensor, "") == "OK 0\n"
   expect hub.take_output(logger).farewell == :slow
 }
+
+type Flooded = camera | any_level | everything
+type Event = subscribe(Flooded) | frames(u8) | shutoff | read_all
+
+test "no flood on a valve's other subscriptions costs it a shutoff" (events: List<Event>) {
+  var hub = Hub(Allowance { repeats: 8, spread: 200 }, max_outbox_size: 2_000), tx = Tx.for_test()
+  (valve, sensor) = (hub.join(edit tx, "valve"), hub.join(edit tx, "sensor"))
+  hub.run(edit tx, valve, :subscribe("shutoff", :essential))
+
+  // The valve may ignore any number of frames, but reads before 20 other events have piled up.
+  var heard = ""
+  for at, event in events {
+    match event {
+      :subscribe(:camera) => hub.subscribe(valve, "camera")
+      :subscribe(:any_level) => hub.subscribe(valve, "+")
+      :subscribe(:everything) => hub.subscribe(valve, "#")
+      :frames(size) => for _ in 0..20 { _ = hub.send(sensor, "x".repeat(size)) }
+      :shutoff => hub.run(edit tx, sensor, :publish("shutoff", "", none))
+      :read_all => {}
+    }
+
+    if event is :read_all or at % 20 == 19 { heard.add(hub.take_output(valve).text) }
+  }
+
+  output = hub.take_output(valve)
+  expect output.farewell is none
+  expect (heard + output.text).count(" shutoff shutoff\n") == events.count(it => it is :shutoff)
+}

@@ -193,16 +193,38 @@ fn Model.drop_subscriptions(edit self, client: Str) {
   @subscribed.retain((link, _) => link.client != client)
 }
 
-fn Model.write(edit self, client: Str, text: Str) {
-  @unread[client].text.add(text)
-  if @unread[client].text.size > @max_unread {
-    @unread[client].farewell = :slow
-    @drop_subscriptions(client)
+fn Model.write(edit self, client: Str, text: Str) { @unread[client].text.add(text) }
+
+fn Model.trim(edit self, client: Str) {
+  lost = @subscribed.keys().filter(it => it.client == client and @subscribed[it] is not :essential)
+  @subscribed.retain((link, _) => not lost.has(link))
+  for link in lost { @write(client, "DROPPED {link.filter}\n") }
+
+  if lost.size > 0 and client != "owner" { @tell("owner", "SLOW {client} trimmed\n") }
+}
+
+fn Model.cut_off(edit self, client: Str) {
+  @unread[client].farewell = :slow
+  @drop_subscriptions(client)
+  if client != "owner" { @tell("owner", "SLOW {client} disconnected\n") }
+}
+
+fn Model.weigh(edit self, client: Str) {
+  if not @is_heeded(client) { return }
+
+  is_vital =
+    @subscribed.any((link, importance) => link.client == client and importance is :essential)
+  size = @unread[client].text.size
+  if size > @max_unread * (if is_vital { 2 } else { 1 }) {
+    @cut_off(client)
+  } else if size > @max_unread {
+    @trim(client)
   }
 }
 
 fn Model.tell(edit self, client: Str, text: Str) {
   if @is_heeded(client) { @write(client, text) }
+  @weigh(client)
 }
 
 fn Model.headline(self, report: Report) -> Text {
@@ -243,10 +265,14 @@ fn Model.publish(edit self, sender: Str, room: Room, payload: Str, named: Int?) 
   }
 
   note = if cause == named { "" } else { " untraced" }
-  @tell(sender, "OK {@log.size - earlier_entries}{note}\n")
+  @write(sender, "OK {@log.size - earlier_entries}{note}\n")
   for id in earlier_entries + 1..=@log.size {
     link = @entry(id).link
     @write(link.client, "MSG {id} {link.filter} {message}\n")
+  }
+
+  for client in [Text(sender)] + @log[earlier_entries..].map(it => it.link.client) {
+    @weigh(client)
   }
 
   for report in copy @reports[earlier_reports..] {
@@ -425,10 +451,13 @@ test "they agree when outboxes are small enough to overflow" (
   repeats: Few,
   room: u8,
   importances: [Importance; 3],
+  more: [(Client, Target, Importance); 4],
+  stalled: List<Client>,
   steps: List<Step>,
 ) {
   var pair = Pair(Allowance { repeats, spread: 2 }, max_unread: 20 + Int(room))
-  pair.run(importances, [Step.subscribe(:cat, :room(:hall), :high)] + steps)
+  opening = more.map(it => Step.subscribe(it.0, it.1, it.2)) + stalled.map(it => Step.stall(it))
+  pair.run(importances, [Step.subscribe(:cat, :room(:hall), :high)] + opening + steps)
 }
 
 test "they agree when memory is short enough to forget causes, counts and reports" (
