@@ -4,10 +4,9 @@
 1. **May the broker slow down or drop a script that's far behind in answering?** Rule 5 needs that in the largest storms. A script that's hundreds of thousands of messages behind names only causes that have been forgotten, so its loop isn't found. It can happen when 60 scripts all echo one topic, and with 150 the storm was still going after 44 million messages. For now, only a client that's behind in reading is dropped.
 2. **Should a suspended script be able to get its messages some other way?** It can't end its suspension (rule 7), but it can subscribe with another filter, or make the subscription essential, which rule 1 then protects. For now both are allowed, so that a shutoff that was subscribed too low can be put right. LOOPS marks the second as `overridden`, but the owner gets no line at that moment.
 3. **May the broker suspend a whole script that keeps changing its subscriptions?** For now a cut is one filter, and it can still go to one that the script won't use again: when all else in the loop is essential, when the script uses each for two rounds, or when it's slow to end them. The fight can then go on until the suspensions fill that script's 100 places, after which it's refused even an essential subscription. A loop in which every subscription is new isn't found at all.
-4. **Should a client that falls behind keep its essential subscriptions?** For now a valve that's 4 MiB behind on a camera's topic is disconnected, and so misses its shutoff, and the owner isn't told. The alternative is to drop only its other messages.
-5. **Should `--spread` cut a chain that doesn't grow?** For now it counts every return, so with `--repeats 300`, a fade of 255 steps is cut as multiplying at step 201. So is a controller that has answered twice and then only overhears 250 lamps. SPEC.md promises to leave both alone, and rule 3 doesn't. The alternative is to count only returns that are answered, on other branches.
-6. **Should an all-essential loop be reported once, however many chains go round it?** For now it's once for each chain. So 100 messages into one such loop push any other off LOOPS, even if that's still running.
-7. **Is it enough to look back 256 steps?** A ring of 257 subscriptions runs forever, against rule 5. Looking further costs memory: a client that hears an essential loop only now and then already makes the broker keep about 70 KB for each of its last 10,000 messages.
+4. **Should `--spread` cut a chain that doesn't grow?** For now it counts every return, so with `--repeats 300`, a fade of 255 steps is cut as multiplying at step 201. So is a controller that has answered twice and then only overhears 250 lamps. SPEC.md promises to leave both alone, and rule 3 doesn't. The alternative is to count only returns that are answered, on other branches.
+5. **Should an all-essential loop be reported once, however many chains go round it?** For now it's once for each chain. So 100 messages into one such loop push any other off LOOPS, even if that's still running.
+6. **Is it enough to look back 256 steps?** A ring of 257 subscriptions runs forever, against rule 5. Looking further costs memory: a client that hears an essential loop only now and then already makes the broker keep about 70 KB for each of its last 10,000 messages.
 
 ## Rules that must always hold
 1. My valve's shutoff, or anything else that's marked essential, is never suspended.
@@ -17,6 +16,7 @@
 5. A loop that has a link that may be cut never runs forever. One that's all essential keeps running, and I'm told.
 6. Everything else keeps flowing: a message reaches every matching subscription that isn't suspended, whatever other clients do.
 7. Nobody without a token gets in, and only I can see loops or resume a subscription.
+8. A flood on a client's other subscriptions never costs it an essential message, so long as it keeps reading.
 
 ## Other rules
 - The client that subscribes says whether its subscription is essential.
@@ -39,6 +39,7 @@
 - LOOPS lists each loop whose suspension the owner hasn't ended, and the latest 100 uncut ones. Each loop is also logged, without payloads.
 - A STEP shows the first 80 bytes of its payload.
 - A payload can't have control characters, or Unicode's line and paragraph separators.
-- A client that falls 4 MiB behind, or reads nothing for a minute while output waits, is disconnected, even if it has essential subscriptions. One that falls behind is first sent every copy of the message that took it over the limit, and no more of its commands are run.
+- A client that's trimmed or disconnected is first sent every copy of the message that took it over the limit. No more of a disconnected one's commands are run.
+- A trim also drops suspended subscriptions, whose suspensions stay. A SUB that isn't essential is dropped at once if its client is still 4 MiB behind.
 - Any client may publish or subscribe to any topic.
 - The broker exits with 2 if TOKENS has no `owner`, or has a name that couldn't be a level of a topic.

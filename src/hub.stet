@@ -8,7 +8,7 @@ import ./fifo { Fifo }
 import ./history { FirstId }
 import ./links { Link }
 import ./loops { Allowance, Loop }
-import ./protocol { Command, Farewell, OwnerCommand, Refusal }
+import ./protocol { Command, Farewell, OwnerCommand, Refusal, Setback }
 import ./subscriptions { Subscriptions }
 import ./topics { Topic }
 
@@ -38,7 +38,7 @@ type Outbox {
 
 pub type Hub {
   broker: Broker,
-  max_outbox_size: Size,  // A client that falls further behind than this is disconnected.
+  max_outbox_size: Size,  // for what a client has yet to read; see `apply_limits`
   outboxes: Table<Text, Outbox> = Table(),
   session_count: Int = 0,
 }
@@ -174,20 +174,17 @@ fn Hub.is_keeping_up(self, client: Str) -> Bool {
 fn Hub.tell(edit self, edit tx: Tx, client: Str, take text: Text) {
   claim @only_adds_to(old self) and @has_same_record(old self)
 
-  if @is_keeping_up(client) { @enqueue(edit tx, client, text) }
+  if not @is_keeping_up(client) { return }
+
+  @enqueue(edit tx, client, text)
+  @check_backlog(edit tx, client)
 }
 
-// A client whose outbox overflows loses its subscriptions, so that nothing more is delivered to it.
+// This adds to an outbox however full it is, so that a message's copies can go in together.
 fn Hub.enqueue(edit self, edit tx: Tx, client: Str, take text: Text) {
   proved require @outboxes.has(client)
   claim @only_adds_to(old self) and @has_same_record(old self)
   claim @waiting(client) == (old self).waiting(client) + [Lines { text }]
-
-  // It only overflows when more than the limit is really waiting.
-  claim @is_keeping_up(client)
-    == ((old self).is_keeping_up(client)
-      and @waiting(client).sum(lines => lines.text.size) <= @max_outbox_size)
-
   claim every other: Text {
     other == client or identical(@outboxes.get(other), (old @outboxes).get(other))
   }
@@ -196,10 +193,6 @@ fn Hub.enqueue(edit self, edit tx: Tx, client: Str, take text: Text) {
   outbox.size += text.size
   outbox.texts.push(Lines { text })
   tx.wake_all(output_signal(client))
-  if outbox.size > @max_outbox_size and not outbox.has_overflowed {
-    outbox.has_overflowed = true
-    @broker.subscriptions.remove_client(client)
-  }
 }
 
 pub fn Hub.has_output(self, session: Session) -> Bool {
@@ -240,6 +233,58 @@ fn Outbox.drain(edit self) -> Output {
 
   @size = 0
   output
+}
+
+// ## Clients that fall behind
+
+fn Hub.is_over_limit(self, client: Str) -> Bool {
+  @outboxes.get(client) is some(outbox) and outbox.size > @max_outbox_size
+}
+
+// Each is listed once, since checking one looks at every subscription.
+fn Hub.over_limit_among(self, sender: Str, deliveries: [Frozen<Delivery>]) -> List<Text> {
+  var clients = List<Text>()
+  if @is_over_limit(sender) { clients.push(sender) }
+  for delivery in deliveries {
+    if @is_over_limit(delivery.link.client) { clients.push_unique(delivery.link.client) }
+  }
+
+  clients
+}
+
+fn Hub.check_backlog(edit self, edit tx: Tx, client: Str) {
+  if @apply_limits(edit tx, client) is some(setback) { @report(edit tx, client, setback) }
+}
+
+// A client that's over the limit keeps its essential subscriptions, if it has any, and as much room
+// again for their messages.
+fn Hub.apply_limits(edit self, edit tx: Tx, client: Str) -> Setback? {
+  if not @is_over_limit(client) or not @is_keeping_up(client) { return none }
+
+  if @broker.subscriptions.has_essential(client)
+      and @outboxes.at(client).size <= 2 * @max_outbox_size {
+    return @trim(edit tx, client)
+  }
+
+  // Nothing more is delivered to it, and its connection ends after what's waiting.
+  @broker.subscriptions.remove_client(client)
+  @outboxes.at_to_edit(client).has_overflowed = true
+  :disconnected
+}
+
+// Returns none if the client had nothing to lose.
+fn Hub.trim(edit self, edit tx: Tx, client: Str) -> Setback? {
+  lost = @broker.subscriptions.trim(client)
+  for filter in lost { @enqueue(edit tx, client, "DROPPED {filter}\n") }
+
+  if lost.is_empty() { none } else { :trimmed }
+}
+
+fn Hub.report(edit self, edit tx: Tx, client: Str, setback: Setback) {
+  if client == owner or not @is_keeping_up(owner) { return }
+
+  @enqueue(edit tx, owner, setback.line(client))
+  _ = @apply_limits(edit tx, owner)
 }
 
 // ## Commands
@@ -341,14 +386,18 @@ fn Hub.publish(edit self, edit tx: Tx, message: Message) {
 
   outcome = @broker.publish(message)
   spec published = self
-  @tell(edit tx, message.sender, protocol.published_line(outcome))
+  @enqueue(edit tx, message.sender, protocol.published_line(outcome))
 
-  // These have been counted, so they go out even if an outbox overflows partway through them.
+  // These have been counted, so they all go in before any outbox is checked.
   for at, delivery in outcome.deliveries {
     invariant @only_adds_to(published) and @has_same_record(published)
     invariant @holds(outcome.deliveries[..at], message.payload)
 
     @enqueue(edit tx, delivery.link.client, protocol.message_line(delivery.value, message.payload))
+  }
+
+  for client in @over_limit_among(message.sender, outcome.deliveries) {
+    @check_backlog(edit tx, client)
   }
 
   for at, runaway in outcome.loops {

@@ -6,10 +6,10 @@ fn Hub.subscribe(edit self, session: Session, filter: Filter) {
 }
 
 // Returns the sender's output, which begins with its reply.
-fn Hub.send(edit self, session: Session, payload: Str) -> Text {
+fn Hub.send(edit self, session: Session, payload: Str, topic: Topic = "camera") -> Text {
   var tx = Tx.for_test()
   _ = @take_output(session)
-  @run(edit tx, session, :publish("camera", payload, none))
+  @run(edit tx, session, :publish(topic, payload, none))
   @take_output(session).text
 }
 
@@ -41,7 +41,7 @@ test "no flood on a valve's other subscriptions costs it a shutoff" (events: Lis
       :subscribe(:any_level) => hub.subscribe(valve, "+")
       :subscribe(:everything) => hub.subscribe(valve, "#")
       :frames(size) => for _ in 0..20 { _ = hub.send(sensor, "x".repeat(size)) }
-      :shutoff => hub.run(edit tx, sensor, :publish("shutoff", "", none))
+      :shutoff => _ = hub.send(sensor, "", topic: "shutoff")
       :read_all => {}
     }
 

@@ -271,9 +271,8 @@ fn Model.publish(edit self, sender: Str, room: Room, payload: Str, named: Int?) 
     @write(link.client, "MSG {id} {link.filter} {message}\n")
   }
 
-  for client in [Text(sender)] + @log[earlier_entries..].map(it => it.link.client) {
-    @weigh(client)
-  }
+  written_to = Set.of([Text(sender)] + @log[earlier_entries..].map(it => it.link.client)).keys()
+  for client in written_to.filter(it => @unread[it].text.size > @max_unread) { @weigh(client) }
 
   for report in copy @reports[earlier_reports..] {
     if report.cut is some(link) { @tell(link.client, "SUSPENDED {link.filter}\n") }

@@ -37,6 +37,11 @@ pub type Farewell =
   | busy       // The broker can't take the connection now.
   | stopping   // The broker is shutting down.
 
+// What falling behind has cost a client. The owner gets "SLOW", the client and the case's name.
+pub type Setback =
+  | trimmed       // It lost its subscriptions that aren't essential.
+  | disconnected  // It lost its connection.
+
 // ## From clients
 
 // Returns the token in a connection's first line.
@@ -83,6 +88,7 @@ fn is_control(char: Char) -> Bool { Int(char) is 0..=0x1f | 0x7f..=0x9f | 0x2028
 
 pub fn Refusal.line(self) -> Text { "ERR {@name}\n" }
 pub fn Farewell.line(self) -> Text { "BYE {@name}\n" }
+pub fn Setback.line(self, client: Str) -> Text { "SLOW {client} {@name}\n" }
 
 pub fn published_line(outcome: Outcome) -> Text {
   "OK {outcome.deliveries.size}{if outcome.is_untraced { " untraced" } else { "" }}\n"

@@ -1,7 +1,7 @@
 // Who is subscribed to what, and which subscriptions are suspended.
 import ./links { Importance, Link }
 import ./loops { Loop }
-import ./topics { Topic }
+import ./topics { Filter, Topic }
 
 const max_per_client = 100
 
@@ -69,6 +69,27 @@ pub fn Subscriptions.remove_client(edit self, client: Str) {
   }
 
   @importances.edit_value(importances => importances.retain((link, _) => link.client != client))
+}
+
+pub fn Subscriptions.has_essential(self, client: Str) -> Bool {
+  @importances.any((link, importance) => link.client == client and importance is :essential)
+}
+
+// Removes a client's subscriptions that aren't essential, and returns their filters, oldest first.
+pub fn Subscriptions.trim(edit self, client: Str) -> List<Filter> {
+  var lost = List<Filter>()
+  for link, importance in @importances.value {
+    if link.client == client and importance is not :essential { lost.push(link.filter) }
+  }
+
+  // An edit copies the whole table, and a client that's behind is trimmed at every message.
+  if lost.is_empty() { return lost }
+
+  @importances.edit_value(importances => {
+    importances.retain((link, importance) => link.client != client or importance is :essential)
+  })
+
+  lost
 }
 
 pub spec fn Subscriptions.is_listening(self, link: Link, topic: Topic) -> Bool {
