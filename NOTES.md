@@ -40,6 +40,7 @@
 - A STEP shows the first 80 bytes of its payload.
 - A payload can't have control characters, or Unicode's line and paragraph separators.
 - A client that's trimmed or disconnected is first sent every copy of the message that took it over the limit. No more of a disconnected one's commands are run.
+- `SLOW client disconnected` is sent as soon as the client goes over its limit, or has read nothing for a minute. It's also sent if a connection breaks after one write to it has gone on for a minute.
 - A trim also drops suspended subscriptions, whose suspensions stay. A SUB that isn't essential is dropped at once if its client is still 4 MiB behind.
 - Any client may publish or subscribe to any topic.
 - The broker exits with 2 if TOKENS has no `owner`, or has a name that couldn't be a level of a topic.

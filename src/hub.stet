@@ -272,6 +272,16 @@ fn Hub.apply_limits(edit self, edit tx: Tx, client: Str) -> Setback? {
   :disconnected
 }
 
+// Ends the session of a client that has stopped reading. If its outbox has overflowed, the owner
+// has been told already.
+pub fn Hub.time_out(edit self, edit tx: Tx, session: Session) {
+  claim @spares_others(old self, session.client)
+
+  is_news = @is_current(session) and @is_keeping_up(session.client)
+  @leave(session)
+  if is_news { @report(edit tx, session.client, :disconnected) }
+}
+
 // Returns none if the client had nothing to lose.
 fn Hub.trim(edit self, edit tx: Tx, client: Str) -> Setback? {
   lost = @broker.subscriptions.trim(client)

@@ -788,3 +788,39 @@ test "a slow client that has nothing to keep, or nothing to lose, is disconnecte
     expect receive("owner") == ""
   })
 }
+
+test "the owner is told once of a client that's disconnected for reading nothing for a minute" {
+  with_defaults(() => {
+    (importance, frames, notices) =
+      each(("low", 100, ""), ("essential", 100, ""), ("essential", 1_200, "SLOW valve trimmed\n"))
+
+    connect_valve(["sprinklers/set {importance}", "camera low"])
+    _ = flood(frames)
+    wait(50s)
+    expect receive("owner") == notices
+    wait(15s)
+    expect receive("owner") == "SLOW valve disconnected\n"
+    expect send("saver", "PUB sprinklers/set off") == "OK 0\n"
+  })
+}
+
+test "the owner is told nothing more when a client that's behind goes away, or was already cut off" {
+  with_defaults(() => {
+    connect_valve(["camera low"])
+    match each(0, 1, 2) {
+      0 => expect flood(1_200) < 1_200 and receive("owner") == "SLOW valve disconnected\n"
+      1 => {
+        _ = flood(100)
+        wait(50s)
+        close("valve")
+      }
+      else => {
+        _ = flood(100)
+        expect send("valve again", "HELLO {token("valve")}") == "OK valve\n"
+      }
+    }
+
+    wait(2m)
+    expect receive("owner") == ""
+  })
+}

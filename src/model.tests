@@ -19,6 +19,7 @@ type Step =
   | subscribe(Client, Target, Importance)
   | unsubscribe(Client, Target)
   | disconnect(Client)
+  | time_out(Client)
   | sign_in_again(Client)
   | stall(Client)           // Stops reading, or starts again.
   | manage(Verb, Age)       // Asks about a recent loop, as the owner.
@@ -324,6 +325,7 @@ fn Pair.sign_in(edit self, client: Str) {
     @real.reply(edit tx, replaced, "ERR topic\n")
     expect @real.has_output(replaced)
     expect @real.take_output(replaced) == Output { farewell: :replaced }
+    @real.time_out(edit tx, replaced)
     @real.leave(replaced)
   }
 
@@ -337,6 +339,13 @@ fn Pair.disconnect(edit self, client: Str) {
   @real.leave(@sessions.swap_remove(client) else return)
   @model.drop_subscriptions(client)
   @model.unread.swap_remove(client)
+}
+
+fn Pair.time_out(edit self, client: Str) {
+  var tx = Tx.for_test()
+  @real.time_out(edit tx, @sessions.get(client) else return)
+  if @model.is_heeded(client) { @model.cut_off(client) }
+  @disconnect(client)
 }
 
 // Each client that isn't stalled reads its lines.
@@ -408,6 +417,7 @@ fn Pair.step(edit self, step: Step) {
       }
     }
     :disconnect(client) => @disconnect(client.name)
+    :time_out(client) => @time_out(client.name)
     :sign_in_again(client) => @sign_in(client.name)
     :stall(client) => if not @stalled.add(client.name) { @stalled.swap_remove(client.name) }
     :manage(verb, age) => @manage("owner", verb, age)

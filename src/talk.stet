@@ -14,6 +14,7 @@ const max_line_size = 4_096
 pub const options: listener.Options = listener.Options {
   idle_timeout: 10s,  // This only applies until the client has signed in.
   read_timeout: 60s,
+  write_timeout: 60s,
   shutdown_timeout: 4s,
   files_per_connection: 0,
 }
@@ -83,7 +84,7 @@ fn finish(edit connection: listener.Connection, session: Session) {
 fn exchange_lines(edit connection: listener.Connection, session: Session) -> Farewell {
   loop {
     output = shared_state.change(Shared, (state, _) => state.take_output(session))
-    connection.send(output.text)
+    send_output(edit connection, session, output.text)
     if output.farewell is some(farewell) { return farewell }
 
     connection.mark_idle()
@@ -100,6 +101,24 @@ fn exchange_lines(edit connection: listener.Connection, session: Session) -> Far
     }
 
     if not was_command { return :malformed }
+  }
+}
+
+// A write fails in the same way whether the client has reset its connection or has read nothing for
+// too long, so only the time that it took can tell which.
+fn send_output(edit connection: listener.Connection, session: Session, text: Str) {
+  started = Clock.monotonic()
+  {
+    connection.send(text)
+
+    // A read that has to wait would flush this anyway, but couldn't be timed.
+    if not connection.buffered().has('\n') { connection.flush() }
+  } catch reason {
+    if Clock.monotonic() - started >= options.write_timeout {
+      shared_state.change(Shared, (state, tx) => state.time_out(edit tx, session))
+    }
+
+    fail reason
   }
 }
 
