@@ -203,6 +203,49 @@ test "a scene that gets an answer from each of a thousand lamps settles untouche
   expect run.loops.is_empty() and run.count_for("scene") == 1_001
 }
 
+// Has a client answer a delivery, and returns the id of the one copy, which no loop has stopped.
+fn Broker.pass_on(edit self, sender: Str, topic: Topic, cause: Int?) -> Int {
+  outcome = @send(sender, topic, cause)
+  expect outcome.loops.is_empty() and outcome.deliveries.size == 1 and not outcome.is_untraced
+  outcome.deliveries[0].id
+}
+
+// A scene turns the power on through a bridge. Returns the id of the scene's second message.
+fn Broker.start_scene(edit self) -> Int {
+  @subscribe("scene", "home/#", :normal)
+  @subscribe("bridge", "set/+", :high)
+  go = @pass_on("sensor", "home/go", none)
+  @pass_on("bridge", "home/power", @pass_on("scene", "set/power", go))
+}
+
+test "a scene that answers twice and then only overhears 250 lamps is delivered untouched" {
+  var broker = Broker(allow(8, spread: 200))
+  power = broker.start_scene()
+  commands = if each(true, false) {
+    List.filled(250, broker.pass_on("scene", "set/all", power))
+  } else {
+    List.filled_by(250, lamp => broker.pass_on("scene", Topic("set/lamp{lamp}"), power))
+  }
+
+  for lamp, command in commands {
+    _ = broker.pass_on("bridge", Topic("home/lamp{lamp}"), command)
+  }
+}
+
+test "a fade of 255 steps is delivered untouched if it has the repeats" {
+  scripts = [
+    script("fade", "lamp/state", "lamp/set", :normal),
+    script("lamp", "lamp/set", "lamp/state", :high),
+  ]
+  run = play(allow(300, spread: 200), scripts, ["lamp/set"], answered: 511)
+  expect run.loops.is_empty() and run.count_for("lamp") == 256 and run.count_for("fade") == 256
+}
+
+test "a script that answers each of its own messages three times gets 201 of them" {
+  run = play(allow(8, spread: 200), [Script { ..script("a", "x", "x", :normal), copies: 3 }], ["x"])
+  expect run.count_for("a") == 201 and run.cuts() == ["a"] and run.loops[0].kind == :multiplying
+}
+
 test "chains that each stay within the spread don't add up" {
   var broker = Broker(allow(8, spread: 2))
   broker.install(rally(:low, :low))
