@@ -246,6 +246,42 @@ test "a script that answers each of its own messages three times gets 201 of the
   expect run.count_for("a") == 201 and run.cuts() == ["a"] and run.loops[0].kind == :multiplying
 }
 
+// The chain goes to one of three scripts, `steps` times over. Each time, the last script's answer
+// also reaches all three on `asides` other branches, which nobody answers.
+type Leg { script: Int where 0 <= it <= 2, steps: u8, asides: Int where 0 <= it <= 2 }
+
+test "a chain that nobody answers on two branches is never cut, however long or wide" (
+  legs: [Leg; 6],
+) {
+  var broker = Broker(allow(10_000, spread: 0)), sender = "sensor", cause: Int? = none
+  for script in 0..3 { broker.subscribe("s{script}", Filter("s{script}/#"), :low) }
+
+  for leg in legs {
+    for _ in 0..leg.steps {
+      for aside in 0..3 * leg.asides {
+        _ = broker.pass_on(sender, Topic("s{aside % 3}/aside"), cause)
+      }
+
+      cause = broker.pass_on(sender, Topic("s{leg.script}"), cause)
+      sender = "s{leg.script}"
+    }
+  }
+}
+
+test "one answer on another branch makes a long chain multiply, however early it was" {
+  var broker = Broker(allow(1_000, spread: 600))
+  broker.subscribe("a", "x", :normal)
+  var cause = broker.pass_on("sensor", "x", none)
+  early = each(0, 1, 300, 597)
+  for step in 0..599 {
+    aside = if step == early { some(broker.pass_on("a", "x", cause)) } else { none }
+    cause = broker.pass_on("a", "x", cause)
+    if aside is some(id) { _ = broker.send("a", "log", id) }
+  }
+
+  expect broker.send("a", "x", cause).loops.map(it => it.kind) == [:multiplying]
+}
+
 test "chains that each stay within the spread don't add up" {
   var broker = Broker(allow(8, spread: 2))
   broker.install(rally(:low, :low))

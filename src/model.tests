@@ -59,6 +59,8 @@ type Model {
   returns: List<(Int, Link)> = [],
   counted: List<(Int, Link)> = [],  // each that wasn't being counted when it came back
   shown: List<(Int, Link)> = [],    // each that was in an uncut loop, and not remembered from one
+  answers: List<Int> = [],          // the ids of returns that were answered, since noting began
+  noted: List<(Int, Link)> = [],    // each that wasn't being noted when a return to it was answered
 }
 
 // ## The model's memory
@@ -71,6 +73,22 @@ fn Model.knows(self, client: Str, id: Int) -> Bool {
 
 fn Model.remembers(self, visits: [(Int, Link)], chain: Int, link: Link) -> Bool {
   visits.filter(it => it.1.client == link.client).last_items(@memory).has((chain, link))
+}
+
+fn Model.note_answer(edit self, id: Int) {
+  Entry { chain, link, passes, .. } = @entry(id)
+  if passes == 0 { return }
+
+  if not @remembers(@noted, chain, link) {
+    @noted.push((chain, link))
+    @answers = @answers.filter(it => not @is_at(it, chain, link))
+  }
+
+  @answers.push(id)
+}
+
+fn Model.is_at(self, id: Int, chain: Int, link: Link) -> Bool {
+  @entry(id).chain == chain and @entry(id).link == link
 }
 
 // ## The model's loops
@@ -160,7 +178,10 @@ fn Model.inspect(edit self, chain: Int, path: [Int], link: Link) -> Report? {
 
   @returns.push((chain, link))
   is_repeating = passes > @allowance.repeats
-  is_multiplying = passes > 1 and @returns.count(it => it == (chain, link)) > @allowance.spread
+  is_multiplying = passes > 1
+    and @returns.count(it => it == (chain, link)) > @allowance.spread
+    and @remembers(@noted, chain, link)
+    and @answers.any(id => @is_at(id, chain, link) and not path.has(id))
   if not is_repeating and not is_multiplying { return none }
 
   (number, kind) = (@reports.size + 1, if is_repeating { "repeating" } else { "multiplying" })
@@ -250,6 +271,8 @@ fn Model.publish(edit self, sender: Str, room: Room, payload: Str, named: Int?) 
   cause = if named is some(id) and @knows(sender, id) { named } else { none }
   chain = if cause is some(id) { @entry(id).chain } else { @message_count }
   path = @ancestors(cause)
+  if cause is some(id) { @note_answer(id) }
+
   listening = @subscribed.keys().filter(link => {
     (link.filter == "#" or link.filter == room.name) and not @is_suspended(link)
   })
@@ -482,6 +505,18 @@ test "they agree when memory is short enough to forget causes, counts and report
   for _ in 0..58 { pair.step(:publish(:ann, :hall)) }
 
   pair.run(importances, steps)
+}
+
+// With plenty of repeats and few subscriptions, it's the spread that decides.
+test "they agree on which chains multiply" (
+  spread: Few,
+  memory: Few,
+  importances: [Importance; 3],
+  answers: List<(Age, Room)>,
+) {
+  set_time_limit(120s)
+  var pair = Pair(Allowance { repeats: 1_000, spread }, memory: each(memory, 10_000))
+  pair.run(importances, answers.first_items(60).map(it => Step.react(it.0, it.1)))
 }
 
 test "they agree on a chain that comes back after about 256 steps" {
