@@ -4,14 +4,13 @@
 1. **May the broker slow down or drop a script that's far behind in answering?** Rule 5 needs that in the largest storms. A script that's hundreds of thousands of messages behind names only causes that have been forgotten, so its loop isn't found. It can happen when 60 scripts all echo one topic, and with 150 the storm was still going after 44 million messages. For now, only a client that's behind in reading is dropped.
 2. **Should a suspended script be able to get its messages some other way?** It can't end its suspension (rule 7), but it can subscribe with another filter, or make the subscription essential, which rule 1 then protects. For now both are allowed, so that a shutoff that was subscribed too low can be put right. LOOPS marks the second as `overridden`, but the owner gets no line at that moment.
 3. **May the broker suspend a whole script that keeps changing its subscriptions?** For now a cut is one filter, and it can still go to one that the script won't use again: when all else in the loop is essential, when the script uses each for two rounds, or when it's slow to end them. The fight can then go on until the suspensions fill that script's 100 places, after which it's refused even an essential subscription. A loop in which every subscription is new isn't found at all.
-4. **Should `--spread` cut a chain that doesn't grow?** For now it counts every return, so with `--repeats 300`, a fade of 255 steps is cut as multiplying at step 201. So is a controller that has answered twice and then only overhears 250 lamps. SPEC.md promises to leave both alone, and rule 3 doesn't. The alternative is to count only returns that are answered, on other branches.
-5. **Should an all-essential loop be reported once, however many chains go round it?** For now it's once for each chain. So 100 messages into one such loop push any other off LOOPS, even if that's still running.
-6. **Is it enough to look back 256 steps?** A ring of 257 subscriptions runs forever, against rule 5. Looking further costs memory: a client that hears an essential loop only now and then already makes the broker keep about 70 KB for each of its last 10,000 messages.
+4. **Should an all-essential loop be reported once, however many chains go round it?** For now it's once for each chain. So 100 messages into one such loop push any other off LOOPS, even if that's still running.
+5. **Is it enough to look back 256 steps?** A ring of 257 subscriptions runs forever, against rule 5. Looking further costs memory: a client that hears an essential loop only now and then already makes the broker keep about 70 KB for each of its last 10,000 messages.
 
 ## Rules that must always hold
 1. My valve's shutoff, or anything else that's marked essential, is never suspended.
 2. Every loop that I'm shown really happened, in this run: each message in it was delivered, each prompted the next, and the last led back to the first.
-3. A chain that ends within both allowances is delivered untouched. One is for repeats in a row. The other is over all branches, and never stops a branch's first repeat.
+3. A chain that ends within both allowances is delivered untouched. One is for repeats in a row. The other is over all branches, and never stops a branch's first repeat. A chain that ends within `--repeats`, and in which no subscription's client answers on two branches, is never cut.
 4. A fight that keeps going the same way round is cut at one link, the least important in the whole fight.
 5. A loop that has a link that may be cut never runs forever. One that's all essential keeps running, and I'm told.
 6. Everything else keeps flowing: a message reaches every matching subscription that isn't suspended, whatever other clients do.
@@ -34,7 +33,8 @@
 - If a script runs out of repeats on a message that reaches it out of turn, the cycle is the round that ended at its last turn.
 - Resuming doesn't give an old chain new repeats, so one that's still going is cut again.
 - A client can name any of its last 10,000 messages as a cause, even after it reconnects. Repeats and one chain in 61 are remembered for longer, so that loops are found in a flood too.
-- Returns are counted toward `--spread` for each client's latest 10,000 pairs of a chain and a subscription, and an older pair starts again from 0. As many are remembered from uncut loops, and an older loop that's still going is reported again.
+- Returns are counted toward `--spread` for each client's latest 10,000 pairs of a chain and a subscription, and an older pair starts again from 0. As many are remembered for answers on other branches. So are as many from uncut loops, and an older loop that's still going is reported again.
+- An answer on another branch can be missed if the chain's other answers to that subscription are all 256 steps or more away from it. Once it's been seen, it counts however long the chain gets.
 - A cycle of more than 256 steps isn't found, and nor is one in which a script answers with PUB in place of REACT.
 - LOOPS lists each loop whose suspension the owner hasn't ended, and the latest 100 uncut ones. Each loop is also logged, without payloads.
 - A STEP shows the first 80 bytes of its payload.

@@ -1,6 +1,7 @@
 // Decides who gets each message, remembers what led to it, and cuts the loops that run away.
 // Nothing here knows about connections.
 import shared_state { Queue, Visitor }
+import ./branches { Branches }
 import ./chains { Chain, Delivery, Message, Traced }
 import ./history { FirstId, History }
 import ./links { Importance, Link }
@@ -29,6 +30,7 @@ pub type Broker {
   pub subscriptions: Subscriptions = Subscriptions(),
   pub readonly history: History,
   spreads: Spreads,
+  branches: Branches,
   reported: Recent<ChainLink, Bool>,  // those that are in an uncut loop that the owner has seen
   uncut_loops: Queue<Frozen<Loop>> = Queue(),
   last_loop_number: Int = 0,
@@ -51,6 +53,7 @@ pub fn Broker.new(
     allowance,
     history: History(memory, first_id),
     spreads: Spreads(memory),
+    branches: Branches(memory),
     reported: Recent(memory),
   }
 }
@@ -61,6 +64,7 @@ pub fn Broker.visit_tables(edit self, edit visitor: Visitor) {
 
   @history.visit_tables(edit visitor)
   @spreads.visit_tables(edit visitor)
+  @branches.visit_tables(edit visitor)
   @reported.visit_tables(edit visitor)
   @uncut_loops.visit(edit visitor)
 }
@@ -145,6 +149,7 @@ pub fn Broker.publish(edit self, message: Message) -> Outcome {
   }
 
   traced = Frozen.of(@history.trace(message))
+  @branches.add(traced)
   receivers = @subscriptions.receivers(message.topic)
 
   // Loops are cut first, since a cut may suspend any of the receivers.
@@ -328,7 +333,7 @@ fn Broker.check_for_loop(edit self, chain: Chain, link: Link) -> Frozen<Loop>? {
   if repeats == 0 { return none }
 
   spread = @spreads.add(ChainLink { chain_id: chain.id, link })
-  kind = try @allowance.judge(repeats, spread)
+  kind = try @allowance.judge(repeats, spread, @branches.has_other(chain, link))
 
   // Messages may still be on their way round a loop that has been cut, and one cut is enough.
   cycle = chain.cycle(link)

@@ -185,7 +185,7 @@ test "a chain may use all of its spread, and is cut at the next repeat" {
   var broker = Broker(allow(8, spread: 3))
   broker.subscribe("a", "ping", :normal)
   _ = broker.send("sensor", "ping")
-  for cause in [1, 2, 2] { expect broker.send("a", "ping", cause).deliveries.size == 1 }
+  for cause in [1, 2, 3] { expect broker.send("a", "ping", cause).deliveries.size == 1 }
 
   // A branch's first repeat is let through even so.
   if each(false, true) { expect broker.send("a", "ping", 1).deliveries.size == 1 }

@@ -64,10 +64,12 @@ pub proof fn no_pass_is_missed(path: [Frozen<Delivery>], link: Link) {
 // The deliveries that led to a message, oldest first. It's empty if nothing prompted the message.
 pub type Chain {
   pub readonly id: Int,  // All the branches that grow from one unprompted message share this.
+  pub readonly length: Int = 0,  // of the whole path
   pub readonly deliveries: List<Frozen<Delivery>> = [],  // the end of the path
   pub readonly path: ProofOnly<List<Frozen<Delivery>>> = proof_only([]),
 }
   claim is_unbroken(@deliveries) and is_unbroken(@path)
+  claim @length == @path.size
   claim @deliveries == @path[max(@path.size - max_chain_size, 0)..]
 
   // Each stored count of repeats is the path's real one.
@@ -152,6 +154,7 @@ pub fn trace_back(message: Message, receipt: read Receipt?, new_id: Int) -> Trac
     earlier = cause.traced.chain.deliveries.last_items(max_chain_size - 1)
     chain = Chain {
       id: cause.chain_id(),
+      length: cause.traced.chain.length + 1,
       deliveries: earlier + [cause.delivery],
       path: proof_only(cause.traced.chain.path + [cause.delivery]),
     }
@@ -180,6 +183,15 @@ pub fn Chain.passes_through(self, link: Link) -> Int {
 
   latest = @lap(link).first() else return 0
   latest.repeats + 1
+}
+
+// Returns true if the other chain's last delivery didn't lead to this one's end. If it's further
+// back than a chain keeps, it's given the benefit of the doubt.
+pub fn Chain.strays_from(self, other: Chain) -> Bool {
+  if other.length > @length { return true }
+
+  own = @deliveries.get(@deliveries.size - 1 - (@length - other.length)) else return false
+  own.id != other.deliveries.last()?.id
 }
 
 pub fn deliver(traced: Frozen<Traced>, link: Link, importance: Importance, id: Int) -> Receipt {

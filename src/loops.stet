@@ -52,14 +52,15 @@ pub spec fn Allowance.has_room(self, chain: Chain, link: Link, returns: [ChainLi
 }
 
 // Judges a chain that has come back to a link `repeats` times on this branch and `spread` times in
-// all. Returns none while it may still settle.
-pub fn Allowance.judge(self, repeats: Int, spread: Int) -> Kind? {
-  claim if repeats <= @repeats and spread <= @spread { result is none }
+// all, where the link's client may have answered on another branch. Returns none while it may still
+// settle.
+pub fn Allowance.judge(self, repeats: Int, spread: Int, has_other_branch: Bool) -> Kind? {
+  claim if repeats <= @repeats and (spread <= @spread or not has_other_branch) { result is none }
 
   if repeats > @repeats { return :repeating }
 
   // Coming back once isn't multiplying, so a scene can get an answer from any number of lamps.
-  if repeats >= 2 and spread > @spread { return :multiplying }
+  if repeats >= 2 and spread > @spread and has_other_branch { return :multiplying }
   none
 }
 
