@@ -3,6 +3,7 @@
 import asyncio
 import contextlib
 import os
+import re
 import time
 
 PORT = int(os.environ["PORT"])
@@ -133,6 +134,36 @@ async def a_storm_of_echoes_is_stopped():
         headline = await read_report(owner, {f"script-{i}": it for i, it in enumerate(scripts)})
         assert " multiplying suspended " in headline, headline
     await settle(valve, lambda: 1 + sum(len(script.messages) for script in scripts))
+    assert await owner.ask("PING") == ["OK"]  # There was no SLOW line.
+
+
+async def a_storm_of_150_echoes_ends_within_a_minute():
+    valve, sensor = await connect("valve", "sprinklers/set essential"), await connect("sensor")
+    streams = [await asyncio.open_connection("127.0.0.1", PORT) for _ in range(150)]
+    for i, (reader, writer) in enumerate(streams):
+        writer.write(f"HELLO {token(f'script-{i}')}\nSUB news normal\n".encode())
+        assert await reader.readline() + await reader.readline() == f"OK script-{i}\nOK\n".encode()
+
+    # A Client would be too slow, and would keep millions of messages.
+    async def echo(reader, writer):
+        while text := await reader.read(1 << 16):
+            if not text.endswith(b"\n"):
+                text += await reader.readline()
+            ids = re.findall(rb"^MSG (\d+)", text, re.MULTILINE)
+            writer.write(b"".join(b"REACT %b news\n" % each for each in ids))
+            if b"SUSPENDED news\n" in text or b"DROPPED news\n" in text:
+                return
+        raise AssertionError("a script that kept reading was disconnected")
+
+    storm = asyncio.wait_for(asyncio.gather(*(echo(*each) for each in streams)), 60)
+    storm = asyncio.create_task(storm)
+    assert await sensor.ask("PUB news hello") == ["OK 150"]
+    await asyncio.sleep(2)
+    assert await sensor.ask("PUB sprinklers/set off") == ["OK 1"]
+    await valve.wait_for_messages(1)
+    await storm
+    for _, writer in streams:
+        writer.transport.abort()
 
 
 async def an_essential_loop_keeps_going():
@@ -181,6 +212,7 @@ for each in [
     a_multiplying_fight_through_a_valve_is_cut_once,
     a_flood_of_fights_through_a_valve_is_cut_once,
     a_storm_of_echoes_is_stopped,
+    a_storm_of_150_echoes_ends_within_a_minute,
     an_essential_loop_keeps_going,
     the_largest_message_reaches_20_000_subscriptions,
 ]:
