@@ -1,11 +1,10 @@
 # Notes
 
 ## Open questions about the spec
-1. **May the broker slow down or drop a script that's far behind in answering?** Rule 5 needs that in the largest storms. A script that's hundreds of thousands of messages behind names only causes that have been forgotten, so its loop isn't found. It can happen when 60 scripts all echo one topic, and with 150 the storm was still going after 44 million messages. For now, only a client that's behind in reading is dropped.
-2. **Should a suspended script be able to get its messages some other way?** It can't end its suspension (rule 7), but it can subscribe with another filter, or make the subscription essential, which rule 1 then protects. For now both are allowed, so that a shutoff that was subscribed too low can be put right. LOOPS marks the second as `overridden`, but the owner gets no line at that moment.
-3. **May the broker suspend a whole script that keeps changing its subscriptions?** For now a cut is one filter, and it can still go to one that the script won't use again: when all else in the loop is essential, when the script uses each for two rounds, or when it's slow to end them. The fight can then go on until the suspensions fill that script's 100 places, after which it's refused even an essential subscription. A loop in which every subscription is new isn't found at all.
-4. **Should an all-essential loop be reported once, however many chains go round it?** For now it's once for each chain. So 100 messages into one such loop push any other off LOOPS, even if that's still running.
-5. **Is it enough to look back 256 steps?** A ring of 257 subscriptions runs forever, against rule 5. Looking further costs memory: a client that hears an essential loop only now and then already makes the broker keep about 70 KB for each of its last 10,000 messages.
+1. **Should a suspended script be able to get its messages some other way?** It can't end its suspension (rule 7), but it can subscribe with another filter, or make the subscription essential, which rule 1 then protects. For now both are allowed, so that a shutoff that was subscribed too low can be put right. LOOPS marks the second as `overridden`, but the owner gets no line at that moment.
+2. **May the broker suspend a whole script that keeps changing its subscriptions?** For now a cut is one filter, and it can still go to one that the script won't use again: when all else in the loop is essential, when the script uses each for two rounds, or when it's slow to end them. The fight can then go on until the suspensions fill that script's 100 places, after which it's refused even an essential subscription. A loop in which every subscription is new isn't found at all.
+3. **Should an all-essential loop be reported once, however many chains go round it?** For now it's once for each chain. So 100 messages into one such loop push any other off LOOPS, even if that's still running.
+4. **Is it enough to look back 256 steps?** A ring of 257 subscriptions runs forever, against rule 5. Looking further costs memory: a client that hears an essential loop only now and then already makes the broker keep about 70 KB for each of its last 10,000 messages.
 
 ## Rules that must always hold
 1. My valve's shutoff, or anything else that's marked essential, is never suspended.
@@ -41,6 +40,7 @@
 - A payload can't have control characters, or Unicode's line and paragraph separators.
 - A client that's trimmed or disconnected is first sent every copy of the message that took it over the limit. No more of a disconnected one's commands are run.
 - `SLOW client disconnected` is sent as soon as the client goes over its limit, or has read nothing for a minute. It's also sent if a connection breaks after one write to it has gone on for a minute.
+- A script is trimmed for answering late even if it's in no loop. The answer that it's trimmed at, and all that follow, are still delivered, and the count starts again.
 - A trim also drops suspended subscriptions, whose suspensions stay. A SUB that isn't essential is dropped at once if its client is still 4 MiB behind.
 - Any client may publish or subscribe to any topic.
 - The broker exits with 2 if TOKENS has no `owner`, or has a name that couldn't be a level of a topic.

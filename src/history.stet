@@ -16,7 +16,7 @@ pub type History {
   receipts: Recent<Int, Receipt>,
   lasting_receipts: Recent<Int, Receipt>,
   pub readonly message_count: Int = 0,  // A chain's id is the number of its first message.
-  next_id: Int,
+  pub readonly next_id: Int,
   pub readonly delivered: ProofOnly<List<Frozen<Delivery>>> = proof_only([]),
   pub readonly origins: ProofOnly<List<Chain>> = proof_only([]),  // the chain behind each of those
 }
@@ -117,6 +117,8 @@ pub fn History.visit_tables(edit self, edit visitor: Visitor) {
   @receipts.visit_tables(edit visitor)
   @lasting_receipts.visit_tables(edit visitor)
 }
+
+pub fn History.is_from_this_run(self, id: Int) -> Bool { @first_id <= id < @next_id }
 
 // Counts a new message, and finds its chain.
 pub fn History.trace(edit self, message: Message) -> Traced {

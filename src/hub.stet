@@ -6,6 +6,7 @@ import ./broker { Broker }
 import ./chains { Delivery, Message }
 import ./fifo { Fifo }
 import ./history { FirstId }
+import ./lateness { Lateness }
 import ./links { Link }
 import ./loops { Allowance, Loop }
 import ./protocol { Command, Farewell, OwnerCommand, Refusal, Setback }
@@ -40,6 +41,7 @@ pub type Hub {
   broker: Broker,
   max_outbox_size: Size,  // for what a client has yet to read; see `apply_limits`
   outboxes: Table<Text, Outbox> = Table(),
+  lateness: Lateness,
   session_count: Int = 0,
 }
   // Whoever has a subscription has an outbox that will take its messages.
@@ -107,13 +109,14 @@ pub fn Hub.new(
   memory: Size = broker.default_memory,
   first_id: FirstId = 1,
 ) -> Hub {
-  Hub { broker: Broker(allowance, memory, first_id), max_outbox_size }
+  Hub { broker: Broker(allowance, memory, first_id), max_outbox_size, lateness: Lateness(memory) }
 }
 
 fn Outbox.visit_tables(edit self, edit visitor: Visitor) { @texts.visit(edit visitor) }
 
 fn Hub.visit_tables(edit self, edit visitor: Visitor) {
   @broker.visit_tables(edit visitor)
+  @lateness.visit_tables(edit visitor)
   @outboxes.visit_with_rows(edit visitor, Outbox.visit_tables)
 }
 
@@ -282,6 +285,15 @@ pub fn Hub.time_out(edit self, edit tx: Tx, session: Session) {
   if is_news { @report(edit tx, session.client, :disconnected) }
 }
 
+// A script that stays far behind in answering is trimmed, which ends a storm that can't be traced.
+fn Hub.check_lateness(edit self, edit tx: Tx, client: Str, untraced_cause: Int) {
+  if @broker.history.is_from_this_run(untraced_cause)
+      and @lateness.add(client, untraced_cause, @broker.history.next_id)
+      and @trim(edit tx, client) is some(setback) {
+    @report(edit tx, client, setback)
+  }
+}
+
 // Returns none if the client had nothing to lose.
 fn Hub.trim(edit self, edit tx: Tx, client: Str) -> Setback? {
   lost = @broker.subscriptions.trim(client)
@@ -345,8 +357,10 @@ pub fn Hub.run(edit self, edit tx: Tx, session: Session, command: Command) fails
       @broker.subscriptions.remove(Link { client, filter })
       @reply(edit tx, session, "OK\n")
     }
-    :publish(topic, payload, cause) =>
-      @publish(edit tx, Message { sender: client, topic, payload, cause })
+    :publish(topic, payload, cause) => {
+      is_untraced = @publish(edit tx, Message { sender: client, topic, payload, cause })
+      if is_untraced and cause is some(id) { @check_lateness(edit tx, client, id) }
+    }
     :manage(owner_command) => {
       if client != owner { fail Refusal.owner_only }
       @manage(edit tx, owner_command)
@@ -386,7 +400,8 @@ spec fn Hub.holds(self, deliveries: [Frozen<Delivery>], payload: Str) -> Bool {
   }
 }
 
-fn Hub.publish(edit self, edit tx: Tx, message: Message) {
+// Returns true if the message names a cause that isn't known.
+fn Hub.publish(edit self, edit tx: Tx, message: Message) -> Bool {
   claim @has_sent(old self, message.topic, message.payload) and @only_adds_to(old self)
 
   // An owner who's connected and keeping up is told of each loop.
@@ -419,6 +434,7 @@ fn Hub.publish(edit self, edit tx: Tx, message: Message) {
   }
 
   prove @delivered_since(old self) == outcome.deliveries
+  outcome.is_untraced
 }
 
 // ## Loops

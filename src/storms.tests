@@ -1,12 +1,13 @@
 // Draws scripts that answer all that they get, in storms too large for the broker to remember. Its
 // memory is made short, so that a small storm is enough.
 import shared_state { Tx }
+import ./history { FirstId }
 import ./hub { Hub, Session }
 import ./links { Importance }
 import ./loops { Allowance }
 import ./topics { Filter, Topic }
 
-const memory = 20
+const memory = 100  // Like the real one, it holds more than the few answers that a timer may owe.
 
 type Room = hall | yard
 
@@ -67,4 +68,110 @@ test "any storm ends, and an essential subscription hears all of it" (crowd: Cro
   }
 
   expect heard == published
+}
+
+test "an echo ends, however many messages are going round and however many repeats it has" {
+  (starts, repeats) = (each(49, 101, 149, 150, 700, 800, 1_600, 20_001), each(8, 300))
+  var house = House { hub: Hub(Allowance { repeats, spread: 200 }, memory: memory) }
+  var script = Script {
+    session: house.join("echo", "hall", :normal),
+    habit: Habit { hears: :hall, says: :hall, copies: 1 },
+  }
+
+  for _ in 0..starts { house.send(script.session, "hall") }
+
+  var turns = 0
+  while house.take_turn(edit script) {
+    turns += 1
+    expect turns < 100_000
+  }
+}
+
+// ## Who is far behind
+
+// A timer that hears every tick, with an owner who's connected.
+type Clockwork { house: House, owner: Session, timer: Session }
+
+fn Clockwork.new(first_id: FirstId = 1) -> Clockwork {
+  var house = House {
+    hub: Hub(Allowance { repeats: 8, spread: 200 }, memory: memory, first_id: first_id),
+  }
+
+  (owner, timer) = (house.join("owner", "news", :low), house.join("timer", "tick", :normal))
+  _ = house.hub.take_output(owner)
+  Clockwork { house, owner, timer }
+}
+
+// Publishes as the owner, who shouldn't have been told anything, and returns the timer's ids.
+fn Clockwork.tick(edit self, count: Size, topic: Topic = "tick") -> List<Int> {
+  for _ in 0..count { @house.send(@owner, topic) }
+
+  expect @house.hub.take_output(@owner).text == "OK 1\n".repeat(count)
+  message_ids(@house.hub.take_output(@timer).text)
+}
+
+// Returns what the timer is sent.
+fn Clockwork.answer(edit self, causes: [Int]) -> Text {
+  for cause in causes { @house.send(@timer, "log", cause) }
+
+  @house.hub.take_output(@timer).text
+}
+
+fn untraced(count: Size) -> Text { "OK 0 untraced\n".repeat(count) }
+
+const patience = 200 * memory
+
+test "a script that's far behind is trimmed when its time is up, and may subscribe again" {
+  var clockwork = Clockwork(), tx = Tx.for_test()
+  clockwork.house.hub.run(edit tx, clockwork.timer, :subscribe("stop", :essential))
+  ids = clockwork.tick(patience)
+  expect clockwork.answer(ids[..50]) == untraced(50)
+
+  _ = clockwork.tick(1)
+  expect clockwork.answer([ids[50]]) == untraced(1) + "DROPPED tick\n"
+  expect clockwork.house.hub.take_output(clockwork.owner).text == "SLOW timer trimmed\n"
+
+  // It has nothing more to lose.
+  expect clockwork.answer(ids[..50]) == untraced(50)
+  expect clockwork.tick(1, "stop").size == 1
+
+  clockwork.house.hub.run(edit tx, clockwork.timer, :subscribe("tick", :normal))
+  expect clockwork.answer(ids[..49]) == "OK\n" + untraced(49)
+  expect clockwork.answer([ids[49]]) == untraced(1) + "DROPPED tick\n"
+}
+
+// In these two, each round has a multiple of 61 messages, so no answer is to a sampled chain.
+test "a timer with a few late answers outstanding loses nothing, however many it gives" {
+  var clockwork = Clockwork()
+  for _ in 0..3 {
+    ids = clockwork.tick(400 * 61)
+    expect clockwork.answer(List.filled_by(8 * 61, at => ids[at % 49])) == untraced(8 * 61)
+  }
+}
+
+test "a script that catches up after each flood loses nothing" {
+  var clockwork = Clockwork()
+  for _ in 0..5 {
+    ids = clockwork.tick(200 * 61 + 1)
+    expect clockwork.answer(ids[..60]) == untraced(60)
+  }
+}
+
+test "ids that aren't from this run are never late" {
+  var clockwork = Clockwork(first_id: 1_000)
+  _ = clockwork.tick(patience + 1_000)
+  start = each(0, 900, 50_000, Int.max_value() - 100)
+  expect clockwork.answer(List.filled_by(100, at => start + at)) == untraced(100)
+}
+
+test "an answer is never late while its cause is remembered" {
+  var house = House {}
+  (timer, sensor) = (house.join("timer", "tick", :normal), house.join("sensor", "noise", :low))
+  for at in 0..patience + 1_000 {
+    house.send(sensor, if at < 100 { "tick" } else { "noise" })
+  }
+
+  for id in message_ids(house.hub.take_output(timer).text) { house.send(timer, "log", id) }
+
+  expect house.hub.take_output(timer).text == "OK 0\n".repeat(100)
 }
