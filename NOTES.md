@@ -1,10 +1,9 @@
 # Notes
 
 ## Open questions about the spec
-1. **Should a suspended script be able to get its messages some other way?** It can't end its suspension (rule 7), but it can subscribe with another filter, or make the subscription essential, which rule 1 then protects. For now both are allowed, so that a shutoff that was subscribed too low can be put right. LOOPS marks the second as `overridden`, but the owner gets no line at that moment.
-2. **May the broker suspend a whole script that keeps changing its subscriptions?** For now a cut is one filter, and it can still go to one that the script won't use again: when all else in the loop is essential, when the script uses each for two rounds, or when it's slow to end them. The fight can then go on until the suspensions fill that script's 100 places, after which it's refused even an essential subscription. A loop in which every subscription is new isn't found at all.
-3. **Should an all-essential loop be reported once, however many chains go round it?** For now it's once for each chain. So 100 messages into one such loop push any other off LOOPS, even if that's still running.
-4. **Is it enough to look back 256 steps?** A ring of 257 subscriptions runs forever, against rule 5. Looking further costs memory: a client that hears an essential loop only now and then already makes the broker keep about 70 KB for each of its last 10,000 messages.
+1. **May the broker suspend a whole script that keeps changing its subscriptions?** For now a cut is one filter, and it can still go to one that the script won't use again: when all else in the loop is essential, when the script uses each for two rounds, or when it's slow to end them. The fight can then go on until the suspensions fill that script's 100 places, after which it's refused even an essential subscription. A loop in which every subscription is new isn't found at all.
+2. **Should an all-essential loop be reported once, however many chains go round it?** For now it's once for each chain. So 100 messages into one such loop push any other off LOOPS, even if that's still running.
+3. **Is it enough to look back 256 steps?** A ring of 257 subscriptions runs forever, against rule 5. Looking further costs memory: a client that hears an essential loop only now and then already makes the broker keep about 70 KB for each of its last 10,000 messages.
 
 ## Rules that must always hold
 1. My valve's shutoff, or anything else that's marked essential, is never suspended.
@@ -23,7 +22,8 @@
 - A client has one connection. Signing in again closes the old one, and a new connection that says nothing for 10 seconds is closed.
 - Before any `BYE` but `replaced` or `busy`, a client is sent all that was waiting for it. In a shutdown, it has about 3 seconds to read that.
 - Subscriptions end with their connection, so a client subscribes again after it reconnects.
-- A suspension belongs to a client's name and filter, and outlasts UNSUB and reconnecting. It's overridden while that filter is subscribed as essential, and holds again after that, until the owner resumes it.
+- A suspension belongs to a client's name and filter, and outlasts UNSUB and reconnecting. It's overridden while that filter is subscribed as essential, and holds again after that, until the owner resumes it. So the owner gets `OVERRIDDEN` again when such a client reconnects and subscribes.
+- A suspended script may still listen by another filter.
 - A client may have 100 subscriptions, counting suspended ones. SUB with a filter that it already has changes the importance.
 - A subscription counts at its present importance. If it has ended since the cycle passed through it, it counts at the importance it had then, and can still be suspended.
 - Of equally unimportant subscriptions, the first in the cycle is suspended.

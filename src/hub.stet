@@ -349,9 +349,13 @@ pub fn Hub.run(edit self, edit tx: Tx, session: Session, command: Command) fails
     :ping => @reply(edit tx, session, "OK\n")
     :subscribe(filter, importance) => {
       link = Link { client, filter }
+      loop_number = @broker.subscriptions.suspended_for(link)
       if not @broker.subscriptions.add(link, importance) { fail Refusal.too_many }
       is_suspended = @broker.subscriptions.is_suspended(link)
       @reply(edit tx, session, if is_suspended { "OK suspended\n" } else { "OK\n" })
+      if loop_number is some(number) and not is_suspended {
+        @tell(edit tx, owner, protocol.overridden_line(number, link))
+      }
     }
     :unsubscribe(filter) => {
       @broker.subscriptions.remove(Link { client, filter })

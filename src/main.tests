@@ -7,7 +7,7 @@ import server/scenarios {
 with scenarios
 
 const clients: List<Text> = [
-  "owner", "sensor", "saver", "soil", "valve", "logger", "relay", "timer",
+  "owner", "sensor", "saver", "soil", "valve", "logger", "relay", "timer", "a",
 ]
 
 fn token(client: Str) -> Text { "{client}-0123456789abcdef" }
@@ -279,6 +279,8 @@ test "a suspension holds one of its client's 100 places" {
 
 const fight_line = "LOOP 1 repeating suspended soil sprinklers/off\n"
 
+const override_notice = "OVERRIDDEN 1 soil sprinklers/off\n"
+
 const fight_report = fight_line
   + "STEP 1/2 saver sprinklers/on high 3 sprinklers/on dry\n"
   + "STEP 2/2 soil sprinklers/off low 4 sprinklers/off drought\n"
@@ -313,6 +315,7 @@ test "a script can't end its suspension by being essential for a while" {
     fight_over_sprinklers()
     sign_in("owner")
     expect send("soil", "SUB sprinklers/off essential") == "OK\n"
+    expect receive("owner") == override_notice
     overridden = "LOOP 1 repeating suspended soil sprinklers/off overridden\n"
     expect send("owner", "LOOPS") == "OK 1\n{overridden}"
     expect send("owner", "SHOW 1").starts_with("OK 3\n{overridden}STEP 1/2 ")
@@ -333,8 +336,33 @@ test "the owner can resume a subscription while it's essential" {
     fight_over_sprinklers()
     sign_in("owner")
     expect send("soil", "SUB sprinklers/off essential") == "OK\n"
-    expect send("owner", "RESUME 1\nLOOPS") == "OK\nOK 0\n"
+    expect send("owner", "RESUME 1\nLOOPS") == "{override_notice}OK\nOK 0\n"
     expect send("soil", "SUB sprinklers/off low") == "RESUMED sprinklers/off\nOK\n"
+  })
+}
+
+test "the owner is told each time that a SUB makes a cut overridden" {
+  with_defaults(() => {
+    subscribe("a", "x normal")
+    for client in ["owner", "sensor"] { sign_in(client) }
+
+    // The script answers each message three times, in the order that they came.
+    expect send("sensor", "PUB x") == "OK 1\n"
+    var ids = message_ids(receive("a")), heard = 0
+    while not ids.is_empty() {
+      heard += ids.size
+      ids = message_ids(send("a", ids.flat_map(id => List.filled(3, "REACT {id} x")).join("\n")))
+    }
+
+    expect heard == 201
+    expect receive("owner") == "LOOP 1 multiplying suspended a x\nSTEP 1/1 a x normal 67 x\n"
+
+    expect send("a", "SUB x essential\nSUB x essential") == "OK\nOK\n"
+    expect receive("owner") == "OVERRIDDEN 1 a x\n"
+    _ = send("a", each("SUB x low", "UNSUB x"))
+    expect send("a", "SUB x/# essential") == "OK\n" and receive("owner") == ""
+    expect send("a", "SUB x essential") == "OK\n"
+    expect receive("owner") == "OVERRIDDEN 1 a x\n"
   })
 }
 

@@ -266,6 +266,15 @@ fn Model.in_full(self, report: Report) -> Text {
   text
 }
 
+fn Model.subscribe(edit self, link: Link, importance: Importance) {
+  becomes_essential = importance is :essential and @subscribed.get(link) != :essential
+  @subscribed[link] = importance
+  @tell(link.client, if @is_suspended(link) { "OK suspended\n" } else { "OK\n" })
+  if becomes_essential and @cuts.has(link) {
+    @tell("owner", "OVERRIDDEN {@cuts[link]} {link.client} {link.filter}\n")
+  }
+}
+
 fn Model.publish(edit self, sender: Str, room: Room, payload: Str, named: Int?) {
   @message_count += 1
   cause = if named is some(id) and @knows(sender, id) { named } else { none }
@@ -428,8 +437,7 @@ fn Pair.step(edit self, step: Step) {
     :subscribe(client, target, importance) => {
       link = link_of(client, target)
       if @send(client.name, "SUB {link.filter} {importance.name}") {
-        @model.subscribed[link] = importance
-        @model.tell(client.name, if @model.is_suspended(link) { "OK suspended\n" } else { "OK\n" })
+        @model.subscribe(link, importance)
       }
     }
     :unsubscribe(client, target) => {

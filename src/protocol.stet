@@ -1,7 +1,7 @@
 // Parses the lines that clients send, and words the ones that they get. README.md lists both.
 import ./broker { Outcome }
 import ./chains { Delivery }
-import ./links { Importance }
+import ./links { Importance, Link }
 import ./loops { Loop }
 import ./topics { Filter, Topic }
 
@@ -119,6 +119,10 @@ pub fn loop_report(runaway: Loop, is_overridden: Bool = false) -> List<Text> {
 
 // What the owner is sent as soon as a loop is found.
 pub fn announcement(runaway: Loop) -> Text { loop_report(runaway).join("") }
+
+pub fn overridden_line(number: Int, link: Link) -> Text {
+  "OVERRIDDEN {number} {link.client} {link.filter}\n"
+}
 
 pub fn listing(lines: [Text]) -> Text { "OK {lines.size}\n{lines.join("")}" }
 

@@ -36,6 +36,11 @@ pub fn Subscriptions.is_suspended(self, link: Link) -> Bool {
   @is_cut(link) and @importance(link) != :essential
 }
 
+// Returns the number of the loop that a link is suspended for, if it's suspended.
+pub fn Subscriptions.suspended_for(self, link: Link) -> Int? {
+  if @is_suspended(link) { @suspensions.get(link)?.number } else { none }
+}
+
 // Adds a subscription, or changes its importance. Returns false if the client has too many.
 pub fn Subscriptions.add(edit self, link: Link, importance: Importance) -> Bool {
   claim every other: Link {
