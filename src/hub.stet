@@ -56,6 +56,10 @@ pub type Hub {
     @broker.subscriptions.keeps_cuts_of((old self).broker.subscriptions)
   }
 
+  // A flood can't use the room that's kept for essential messages. Only `enqueue` takes a client
+  // over the limit without trimming it, and its callers put that right.
+  claim every method except [enqueue] { @crowds_no_more_than(old self) }
+
 // The lines in a client's outbox, oldest first.
 spec fn Hub.waiting(self, client: Str) -> [Lines] {
   if @outboxes.get(client) is some(outbox) { outbox.texts.items } else { [] }
@@ -63,25 +67,47 @@ spec fn Hub.waiting(self, client: Str) -> [Lines] {
 
 spec fn Hub.backlog(self, client: Str) -> Int { @outboxes.get(client)?.size else 0 }
 
-// Outboxes have only been added to. No subscription has changed, unless its client has overflowed.
-spec fn Hub.only_adds_to(self, earlier: Hub) -> Bool {
-  (every client: Text {
+// How much may be waiting for a link's client before it loses that subscription.
+spec fn Hub.limit_for(self, link: Link) -> Int {
+  @max_outbox_size * if @broker.subscriptions.importance(link) == :essential { 2 } else { 1 }
+}
+
+// The subscription is as it was, unless it has ended because its client went over its limit.
+spec fn Hub.spares(self, earlier: Hub, link: Link) -> Bool {
+  importance = @broker.subscriptions.importance(link)
+  importance == earlier.broker.subscriptions.importance(link)
+    or (importance is none and @backlog(link.client) > earlier.limit_for(link))
+}
+
+// Outboxes have only been added to, and none has overflowed within the limit.
+spec fn Hub.extends(self, earlier: Hub) -> Bool {
+  @max_outbox_size == earlier.max_outbox_size and every client: Text {
     @outboxes.has(client) == earlier.outboxes.has(client)
       and earlier.waiting(client).is_prefix_of(@waiting(client))
       and (earlier.is_keeping_up(client) or not @is_keeping_up(client))
       and @backlog(client) >= earlier.backlog(client)
       and (@is_keeping_up(client) == earlier.is_keeping_up(client)
         or @backlog(client) > @max_outbox_size)
-  })
-    and @max_outbox_size == earlier.max_outbox_size
-    and every link: Link {
-      @broker.subscriptions.importance(link)
-        == if @is_keeping_up(link.client) {
-          earlier.broker.subscriptions.importance(link)
-        } else {
-          none
-        }
-    }
+  }
+}
+
+spec fn Hub.only_adds_to(self, earlier: Hub) -> Bool {
+  @extends(earlier) and every link: Link { @spares(earlier, link) }
+}
+
+// The link isn't essential, and its messages would take up the room that's kept for those that are.
+spec fn Hub.is_crowding(self, link: Link) -> Bool {
+  @broker.subscriptions.importance(link) is some(importance)
+    and importance is not :essential
+    and @backlog(link.client) > @max_outbox_size
+}
+
+spec fn Hub.crowds_no_more_than(self, earlier: Hub) -> Bool {
+  every link: Link { earlier.is_crowding(link) or not @is_crowding(link) }
+}
+
+spec fn Hub.is_uncrowded(self, client: Str) -> Bool {
+  every link: Link { link.client != client or not @is_crowding(link) }
 }
 
 // The deliveries and the cuts are as they were.
@@ -91,16 +117,11 @@ spec fn Hub.has_same_record(self, earlier: Hub) -> Bool {
   }
 }
 
-// Other clients have lost no line that was waiting, and no subscription unless they've overflowed.
+// Other clients have lost no line that was waiting, and no subscription within its limit.
 spec fn Hub.spares_others(self, earlier: Hub, client: Str) -> Bool {
   (every other: Text {
     other == client or earlier.waiting(other).is_prefix_of(@waiting(other))
-  })
-    and every link: Link {
-      link.client == client
-        or @broker.subscriptions.importance(link) == earlier.broker.subscriptions.importance(link)
-        or @backlog(link.client) > earlier.max_outbox_size
-    }
+  }) and every link: Link { link.client == client or @spares(earlier, link) }
 }
 
 pub fn Hub.new(
@@ -169,13 +190,14 @@ fn Hub.is_current(self, session: Session) -> Bool {
 
 // ## Outboxes
 
-// The client is signed in, and hasn't fallen too far behind.
+// The client is signed in, and isn't being disconnected for falling behind.
 fn Hub.is_keeping_up(self, client: Str) -> Bool {
   @outboxes.get(client) is some(outbox) and not outbox.has_overflowed
 }
 
 fn Hub.tell(edit self, edit tx: Tx, client: Str, take text: Text) {
-  claim @only_adds_to(old self) and @has_same_record(old self)
+  claim @only_adds_to(old self) and @has_same_record(old self) and @is_uncrowded(client)
+  claim if (old self).is_keeping_up(client) { @waiting(client).has(Lines { text }) }
 
   if not @is_keeping_up(client) { return }
 
@@ -186,8 +208,9 @@ fn Hub.tell(edit self, edit tx: Tx, client: Str, take text: Text) {
 // This adds to an outbox however full it is, so that a message's copies can go in together.
 fn Hub.enqueue(edit self, edit tx: Tx, client: Str, take text: Text) {
   proved require @outboxes.has(client)
-  claim @only_adds_to(old self) and @has_same_record(old self)
+  claim @extends(old self) and identical(@broker, old @broker)
   claim @waiting(client) == (old self).waiting(client) + [Lines { text }]
+  claim @is_keeping_up(client) == (old self).is_keeping_up(client)
   claim every other: Text {
     other == client or identical(@outboxes.get(other), (old @outboxes).get(other))
   }
@@ -246,6 +269,11 @@ fn Hub.is_over_limit(self, client: Str) -> Bool {
 
 // Each is listed once, since checking one looks at every subscription.
 fn Hub.over_limit_among(self, sender: Str, deliveries: [Frozen<Delivery>]) -> List<Text> {
+  claim if @is_over_limit(sender) { result.has(sender) }
+  claim every delivery in deliveries {
+    if @is_over_limit(delivery.link.client) { result.has(delivery.link.client) }
+  }
+
   var clients = List<Text>()
   if @is_over_limit(sender) { clients.push(sender) }
   for delivery in deliveries {
@@ -256,12 +284,23 @@ fn Hub.over_limit_among(self, sender: Str, deliveries: [Frozen<Delivery>]) -> Li
 }
 
 fn Hub.check_backlog(edit self, edit tx: Tx, client: Str) {
+  claim @only_adds_to(old self) and @has_same_record(old self) and @is_uncrowded(client)
+
   if @apply_limits(edit tx, client) is some(setback) { @report(edit tx, client, setback) }
 }
 
 // A client that's over the limit keeps its essential subscriptions, if it has any, and as much room
 // again for their messages.
 fn Hub.apply_limits(edit self, edit tx: Tx, client: Str) -> Setback? {
+  claim @only_adds_to(old self) and @has_same_record(old self) and @is_uncrowded(client)
+
+  // It only overflows when more than its limit is really waiting.
+  claim @is_keeping_up(client)
+    == ((old self).is_keeping_up(client)
+      and (old self).waiting(client).sum(lines => lines.text.size)
+        <= @max_outbox_size
+          * if (old self).broker.subscriptions.has_essential(client) { 2 } else { 1 })
+
   if not @is_over_limit(client) or not @is_keeping_up(client) { return none }
 
   if @broker.subscriptions.has_essential(client)
@@ -279,6 +318,7 @@ fn Hub.apply_limits(edit self, edit tx: Tx, client: Str) -> Setback? {
 // has been told already.
 pub fn Hub.time_out(edit self, edit tx: Tx, session: Session) {
   claim @spares_others(old self, session.client)
+  claim if (old self).is_current(session) { not @outboxes.has(session.client) }
 
   is_news = @is_current(session) and @is_keeping_up(session.client)
   @leave(session)
@@ -287,6 +327,13 @@ pub fn Hub.time_out(edit self, edit tx: Tx, session: Session) {
 
 // A script that stays far behind in answering is trimmed, which ends a storm that can't be traced.
 fn Hub.check_lateness(edit self, edit tx: Tx, client: Str, untraced_cause: Int) {
+  proved require @outboxes.has(client)
+  claim @extends(old self) and @has_same_record(old self)
+  claim every link: Link {
+    @spares(old self, link)
+      or (link.client == client and (old self).broker.subscriptions.importance(link) != :essential)
+  }
+
   if @broker.history.is_from_this_run(untraced_cause)
       and @lateness.add(client, untraced_cause, @broker.history.next_id)
       and @trim(edit tx, client) is some(setback) {
@@ -296,13 +343,27 @@ fn Hub.check_lateness(edit self, edit tx: Tx, client: Str, untraced_cause: Int) 
 
 // Returns none if the client had nothing to lose.
 fn Hub.trim(edit self, edit tx: Tx, client: Str) -> Setback? {
+  proved require @outboxes.has(client)
+  claim @extends(old self) and @has_same_record(old self)
+  claim @is_keeping_up(client) == (old self).is_keeping_up(client)
+  claim @broker.subscriptions.is_trim_of((old self).broker.subscriptions, client)
+
   lost = @broker.subscriptions.trim(client)
-  for filter in lost { @enqueue(edit tx, client, "DROPPED {filter}\n") }
+  spec trimmed = self
+  for filter in lost {
+    invariant @extends(trimmed) and identical(@broker, trimmed.broker)
+    invariant @is_keeping_up(client) == trimmed.is_keeping_up(client)
+      and @crowds_no_more_than(trimmed)
+
+    @enqueue(edit tx, client, "DROPPED {filter}\n")
+  }
 
   if lost.is_empty() { none } else { :trimmed }
 }
 
 fn Hub.report(edit self, edit tx: Tx, client: Str, setback: Setback) {
+  claim @only_adds_to(old self) and @has_same_record(old self)
+
   if client == owner or not @is_keeping_up(owner) { return }
 
   @enqueue(edit tx, owner, setback.line(client))
@@ -319,6 +380,13 @@ pub fn Hub.run(edit self, edit tx: Tx, session: Session, command: Command) fails
   claim before Broker.publish(_, message) {
     message.sender == session.client
       and command == :publish(message.topic, message.payload, message.cause)
+  }
+
+  // Nor does a client lose an essential subscription of its own by publishing, however late.
+  claim every link: Link {
+    if command is :publish(..) and (old self).broker.subscriptions.importance(link) == :essential {
+      @spares(old self, link)
+    }
   }
 
   // Only the owner's RESUME ends a cut.
@@ -375,6 +443,7 @@ pub fn Hub.run(edit self, edit tx: Tx, session: Session, command: Command) fails
 // A reply goes through the outbox too, which keeps it in order with everything else.
 pub fn Hub.reply(edit self, edit tx: Tx, session: Session, take text: Text) {
   claim @spares_others(old self, session.client)
+  claim if (old self).is_current(session) { @is_uncrowded(session.client) }
 
   if @is_current(session) { @tell(edit tx, session.client, text) }
 }
@@ -406,6 +475,7 @@ spec fn Hub.holds(self, deliveries: [Frozen<Delivery>], payload: Str) -> Bool {
 
 // Returns true if the message names a cause that isn't known.
 fn Hub.publish(edit self, edit tx: Tx, message: Message) -> Bool {
+  proved require @outboxes.has(message.sender)
   claim @has_sent(old self, message.topic, message.payload) and @only_adds_to(old self)
 
   // An owner who's connected and keeping up is told of each loop.
@@ -419,20 +489,32 @@ fn Hub.publish(edit self, edit tx: Tx, message: Message) -> Bool {
 
   // These have been counted, so they all go in before any outbox is checked.
   for at, delivery in outcome.deliveries {
-    invariant @only_adds_to(published) and @has_same_record(published)
+    invariant @extends(published) and identical(@broker, published.broker)
     invariant @holds(outcome.deliveries[..at], message.payload)
+    invariant every client: Text {
+      @backlog(client) == published.backlog(client)
+        or client == message.sender
+        or outcome.deliveries.any(it => it.link.client == client)
+    }
 
     @enqueue(edit tx, delivery.link.client, protocol.message_line(delivery.value, message.payload))
   }
 
-  for client in @over_limit_among(message.sender, outcome.deliveries) {
+  behind = @over_limit_among(message.sender, outcome.deliveries)
+  for at, client in behind {
+    invariant @only_adds_to(published) and @has_same_record(published)
+    invariant @holds(outcome.deliveries, message.payload)
+    invariant every link: Link {
+      published.is_crowding(link) or not @is_crowding(link) or behind[at..].has(link.client)
+    }
+
     @check_backlog(edit tx, client)
   }
 
   for at, runaway in outcome.loops {
     invariant every earlier in outcome.loops[..at] { @has_told_owner(earlier.value) }
     invariant @only_adds_to(published) and @has_same_record(published)
-    invariant @holds(outcome.deliveries, message.payload)
+    invariant @holds(outcome.deliveries, message.payload) and @crowds_no_more_than(published)
 
     @announce(edit tx, runaway.value)
   }
@@ -448,12 +530,13 @@ spec fn Hub.has_told_owner(self, runaway: Loop) -> Bool {
 }
 
 fn Hub.announce(edit self, edit tx: Tx, runaway: Loop) {
-  // Anyone but the owner is only told that its own subscription is suspended.
+  // Anyone but the owner is only told that its own subscription is suspended, and what it's dropped
+  // from if that line is one too many.
   claim before Hub.enqueue(_, _, client, text) {
     client == owner
       or (runaway.cut is some(link)
         and client == link.client
-        and text == "SUSPENDED {link.filter}\n")
+        and (text == "SUSPENDED {link.filter}\n" or text.starts_with("DROPPED ")))
   }
 
   claim @only_adds_to(old self) and @has_same_record(old self)
@@ -468,12 +551,13 @@ fn Hub.announce(edit self, edit tx: Tx, runaway: Loop) {
 }
 
 fn Hub.manage(edit self, edit tx: Tx, command: OwnerCommand) fails Refusal {
-  // Anyone but the owner is only told that its own subscription is resumed.
+  // Anyone but the owner is only told that its own subscription is resumed, and what it's dropped
+  // from if that line is one too many.
   claim before Hub.enqueue(_, _, client, text) {
     client == owner
       or (last Subscriptions.resume(_, link) returned _
         and client == link.client
-        and text == "RESUMED {link.filter}\n")
+        and (text == "RESUMED {link.filter}\n" or text.starts_with("DROPPED ")))
   }
 
   match command {

@@ -77,15 +77,26 @@ pub fn Subscriptions.remove_client(edit self, client: Str) {
 }
 
 pub fn Subscriptions.has_essential(self, client: Str) -> Bool {
+  claim result == any link: Link { link.client == client and @importance(link) == :essential }
+
   @importances.any((link, importance) => link.client == client and importance is :essential)
+}
+
+pub spec fn Subscriptions.is_trim_of(self, earlier: Subscriptions, client: Str) -> Bool {
+  every link: Link {
+    importance = earlier.importance(link)
+    @importance(link)
+      == if link.client == client and importance != :essential { none } else { importance }
+  }
 }
 
 // Removes a client's subscriptions that aren't essential, and returns their filters, oldest first.
 pub fn Subscriptions.trim(edit self, client: Str) -> List<Filter> {
-  var lost = List<Filter>()
-  for link, importance in @importances.value {
-    if link.client == client and importance is not :essential { lost.push(link.filter) }
-  }
+  claim @is_trim_of(old self, client)
+
+  lost = @importances.filter_map((link, importance) => {
+    if link.client == client and importance is not :essential { some(link.filter) } else { none }
+  })
 
   // An edit copies the whole table, and a client that's behind is trimmed at every message.
   if lost.is_empty() { return lost }
