@@ -33,7 +33,7 @@
 - Resuming doesn't give an old chain new repeats, so one that's still going is cut again.
 - A client can name any of its last 10,000 messages as a cause, even after it reconnects. Repeats and one chain in 61 are remembered for longer, so that loops are found in a flood too.
 - Returns are counted toward `--spread` for each client's latest 10,000 pairs of a chain and a subscription, and an older pair starts again from 0. As many are remembered for answers on other branches. So are as many from uncut loops, and an older loop that's still going is reported again.
-- An answer on another branch can be missed if the chain's other answers to that subscription are all 256 steps or more away from it. Once it's been seen, it counts however long the chain gets.
+- An answer on another branch can be missed if the chain got 256 steps past it without another answered return in between, or if it's given that late. Otherwise it counts however long the chain gets.
 - A cycle of more than 256 steps isn't found, and nor is one in which a script answers with PUB in place of REACT.
 - LOOPS lists each loop whose suspension the owner hasn't ended, and the latest 100 uncut ones. Each loop is also logged, without payloads.
 - A STEP shows the first 80 bytes of its payload.

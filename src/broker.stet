@@ -40,6 +40,8 @@ pub type Broker {
     if @reported.get(key) is not none { @shown.has(key) }
   }
 
+  claim every answer in @branches.answered { @history.has_path(answer.path) }
+
 pub fn Broker.new(
   allowance: Allowance,
   memory: Size = default_memory,
@@ -48,6 +50,7 @@ pub fn Broker.new(
   claim result.allowance == allowance
   claim result.history.memory() == memory and result.spreads.memory() == memory
   claim result.spreads.returns.is_empty() and result.shown.is_empty()
+  claim result.branches.memory() == memory and result.branches.answered.is_empty()
 
   Broker {
     allowance,
@@ -61,6 +64,7 @@ pub fn Broker.new(
 pub fn Broker.visit_tables(edit self, edit visitor: Visitor) {
   claim identical(@subscriptions, old @subscriptions)
   claim @history.delivered == old @history.delivered and @spreads.returns == old @spreads.returns
+  claim @branches.answered == old @branches.answered
 
   @history.visit_tables(edit visitor)
   @spreads.visit_tables(edit visitor)
@@ -111,10 +115,22 @@ pub fn Broker.publish(edit self, message: Message) -> Outcome {
     @spreads.returns.count_of(key) == (old @spreads.returns).count_of(key) + Int(is_return)
   }
 
+  // Each answer to a return is noted, with the path that led to it.
+  claim @branches.follows(old @branches, result.chain)
+
+  // A chain that ends within its repeats, and that no receiver has answered on another branch, is
+  // never cut.
+  claim if every link: Link {
+    result.chain.path.count(it => it.link == link) <= @allowance.repeats
+      and not @branches.has_aside(result.chain, link)
+  } {
+    result.loops.is_empty()
+  }
+
   // A chain that's within both allowances is delivered untouched.
   claim if every link: Link {
     if (old @subscriptions).is_listening(link, message.topic) {
-      @allowance.has_room(result.chain, link, @spreads.returns)
+      @allowance.has_room(result.chain, link, @spreads.returns, @branches)
     }
   } {
     result.loops.is_empty() and every link: Link {
@@ -138,7 +154,7 @@ pub fn Broker.publish(edit self, message: Message) -> Outcome {
   // A reported loop has run past the allowance that it names, and is cut at its least important
   // link. Only a guess may pass one over, and only if it's temporary.
   claim every runaway in result.loops {
-    runaway.is_beyond(@allowance, result.chain, @spreads.returns)
+    runaway.is_beyond(@allowance, result.chain, @spreads.returns, @branches)
       and is_weakest(runaway.cut, runaway.cycle, result.chain, old @subscriptions)
   }
 
@@ -149,7 +165,9 @@ pub fn Broker.publish(edit self, message: Message) -> Outcome {
   }
 
   traced = Frozen.of(@history.trace(message))
+  proof answers_agree(self, traced.chain)
   @branches.add(traced)
+  proof answers_agree(self, traced.chain)
   receivers = @subscriptions.receivers(message.topic)
 
   // Loops are cut first, since a cut may suspend any of the receivers.
@@ -157,11 +175,21 @@ pub fn Broker.publish(edit self, message: Message) -> Outcome {
   deliveries = @deliver(traced, receivers.filter(link => not @subscriptions.is_suspended(link)))
   prove if found.first() is some(runaway) {
     link = runaway.cycle[0].link
-    receivers.has(link) and not @allowance.has_room(traced.chain, link, @spreads.returns)
+    receivers.has(link) and not @allowance.has_room(traced.chain, link, @spreads.returns, @branches)
   }
 
   is_untraced = message.cause is not none and traced.chain.deliveries.is_empty()
   Outcome { deliveries, loops: found, is_untraced, chain: proof_only(traced.chain) }
+}
+
+proof fn answers_agree(broker: Broker, chain: Chain) {
+  require broker.history.has_path(chain.path)
+  claim every answer in broker.branches.answered {
+    chains.agree(answer.path, chain.path) and chains.agree(chain.path, answer.path)
+  } by {
+    history.paths_agree(broker.history, answer.path, chain.path)
+    history.paths_agree(broker.history, chain.path, answer.path)
+  }
 }
 
 // ## Delivering
@@ -235,17 +263,26 @@ spec fn is_whole_fight(runaway: Loop, chain: Chain, subscribed: Subscriptions) -
 }
 
 // Coming to the link takes the chain over an allowance, by counts that haven't been forgotten.
-spec fn is_runaway(chain: Chain, link: Link, allowance: Allowance, spreads: Spreads) -> Bool {
+spec fn is_runaway(
+  chain: Chain,
+  link: Link,
+  allowance: Allowance,
+  spreads: Spreads,
+  branches: Branches,
+) -> Bool {
   repeats = chains.passes(chain.path, link)
   key = ChainLink { chain_id: chain.id, link }
   repeats > allowance.repeats
-    or (repeats >= 2 and spreads.is_exact(key) and spreads.returns.count_of(key) > allowance.spread)
+    or (repeats >= 2
+      and spreads.is_exact(key)
+      and spreads.returns.count_of(key) > allowance.spread
+      and branches.has_recent_aside(chain, link))
 }
 
 // If the chain is a runaway at this link, then a link in its cycle is suspended, or else they're
 // all essential, and have all been reported.
 spec fn Broker.is_dealt_with(self, chain: Chain, link: Link) -> Bool {
-  if not is_runaway(chain, link, @allowance, @spreads) { return true }
+  if not is_runaway(chain, link, @allowance, @spreads, @branches) { return true }
 
   cycle = chain.cycle(link)
   (any delivery in cycle { @subscriptions.is_suspended(delivery.link) })
@@ -262,9 +299,10 @@ spec fn is_in_uncut(key: ChainLink, chain_id: Int, runaway: Loop) -> Bool {
 
 fn Broker.cut_loops(edit self, chain: Chain, receivers: [Link]) -> List<Frozen<Loop>> {
   proved require every link: Link { receivers.count_of(link) <= 1 }
+  proved require @branches.agrees_with(chain)
   claim differs_by_cuts(old @subscriptions, @subscriptions, result)
-  claim identical(@history, old @history) and @allowance == old @allowance
-  claim @spreads.memory() == (old @spreads).memory()
+  claim identical(@history, old @history) and identical(@branches, old @branches)
+  claim @allowance == old @allowance and @spreads.memory() == (old @spreads).memory()
   claim every link in receivers { @is_dealt_with(chain, link) }
   claim every key: ChainLink {
     @shown.has(key)
@@ -279,7 +317,7 @@ fn Broker.cut_loops(edit self, chain: Chain, receivers: [Link]) -> List<Frozen<L
   }
 
   claim every runaway in result {
-    runaway.is_beyond(@allowance, chain, @spreads.returns)
+    runaway.is_beyond(@allowance, chain, @spreads.returns, @branches)
       and is_weakest(runaway.cut, runaway.cycle, chain, old @subscriptions)
   }
 
@@ -298,6 +336,7 @@ fn Broker.cut_loops(edit self, chain: Chain, receivers: [Link]) -> List<Frozen<L
 
 // Called when a chain is about to reach a link. If that makes it a runaway, this cuts the loop.
 fn Broker.check_for_loop(edit self, chain: Chain, link: Link) -> Frozen<Loop>? {
+  proved require @branches.agrees_with(chain)
   claim @subscriptions.keeps_cuts_of(old @subscriptions)
   claim every other: Link {
     @subscriptions.importance(other) == (old @subscriptions).importance(other)
@@ -305,8 +344,8 @@ fn Broker.check_for_loop(edit self, chain: Chain, link: Link) -> Frozen<Loop>? {
         == ((old @subscriptions).is_suspended(other) or result?.cut == other)
   }
 
-  claim identical(@history, old @history) and @allowance == old @allowance
-  claim @spreads.memory() == (old @spreads).memory()
+  claim identical(@history, old @history) and identical(@branches, old @branches)
+  claim @allowance == old @allowance and @spreads.memory() == (old @spreads).memory()
   claim @is_dealt_with(chain, link)
   claim every key: ChainLink {
     @shown.has(key)
@@ -324,7 +363,7 @@ fn Broker.check_for_loop(edit self, chain: Chain, link: Link) -> Frozen<Loop>? {
 
   claim if result is some(runaway) {
     chain.has_cycle(runaway.cycle, link)
-      and runaway.is_beyond(@allowance, chain, @spreads.returns)
+      and runaway.is_beyond(@allowance, chain, @spreads.returns, @branches)
       and is_weakest(runaway.cut, runaway.cycle, chain, old @subscriptions)
       and is_whole_fight(runaway.value, chain, old @subscriptions)
   }

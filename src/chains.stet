@@ -87,6 +87,18 @@ pub spec fn Chain.is_among(self, delivered: [Frozen<Delivery>]) -> Bool {
   every delivery in @path { delivered.has(delivery) }
 }
 
+pub spec fn Chain.starts_with(self, start: [Frozen<Delivery>]) -> Bool { start.is_prefix_of(@path) }
+
+// A path of this length ends within the steps that the chain keeps, or beyond them.
+pub spec fn Chain.reaches_back_to(self, length: Int) -> Bool { @length - length < max_chain_size }
+
+// Where two paths have the same delivery, they got there the same way.
+pub spec fn agree(one: [Frozen<Delivery>], other: [Frozen<Delivery>]) -> Bool {
+  every at in 0..min(one.size, other.size) {
+    if one[at].id == other[at].id { one[..at + 1] == other[..at + 1] }
+  }
+}
+
 pub spec fn visits(deliveries: [Frozen<Delivery>], link: Link) -> Bool {
   any delivery in deliveries { delivery.link == link }
 }
@@ -188,6 +200,9 @@ pub fn Chain.passes_through(self, link: Link) -> Int {
 // Returns true if the other chain's last delivery didn't lead to this one's end. If it's further
 // back than a chain keeps, it's given the benefit of the doubt.
 pub fn Chain.strays_from(self, other: Chain) -> Bool {
+  proved require agree(@path, other.path)
+  claim result == (@reaches_back_to(other.length) and not @starts_with(other.path))
+
   if other.length > @length { return true }
 
   own = @deliveries.get(@deliveries.size - 1 - (@length - other.length)) else return false

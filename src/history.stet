@@ -99,6 +99,19 @@ pub spec fn History.follows(
     and every at, origin in @origins { identical(origin, earlier.origins.get(at) else chain) }
 }
 
+// The path is made of real deliveries, each of which prompted the next.
+pub spec fn History.has_path(self, path: [Frozen<Delivery>]) -> Bool {
+  chains.is_unbroken(path) and every delivery in path { @delivered.has(delivery) }
+}
+
+pub proof fn paths_agree(history: History, one: [Frozen<Delivery>], other: [Frozen<Delivery>]) {
+  require history.has_path(one) and history.has_path(other)
+  claim chains.agree(one, other)
+  decreases one.size
+
+  if one.size > 0 { paths_agree(history, one[..one.size - 1], other) }
+}
+
 pub fn History.new(memory: Size, first_id: FirstId) -> History {
   claim result.memory() == memory and result.delivered.is_empty() and result.first_id == first_id
 

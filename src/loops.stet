@@ -1,4 +1,5 @@
 // What a runaway loop is, and where to cut it.
+import ./branches { Branches }
 import ./chains { Chain, Delivery, Message }
 import ./links { Importance, Link }
 import ./spreads { ChainLink }
@@ -34,21 +35,34 @@ pub spec fn Loop.is_real(self, latest: Message, delivered: [Frozen<Delivery>]) -
 }
 
 // The chain has come back too often to the link that the cycle begins with.
-pub spec fn Loop.is_beyond(self, allowance: Allowance, chain: Chain, returns: [ChainLink]) -> Bool {
+pub spec fn Loop.is_beyond(
+  self,
+  allowance: Allowance,
+  chain: Chain,
+  returns: [ChainLink],
+  branches: Branches,
+) -> Bool {
   first = @cycle.first() else return false
   match @kind {
     :repeating => chains.passes(chain.path, first.link) > allowance.repeats
     :multiplying => chains.passes(chain.path, first.link) >= 2
       and returns.count_of(ChainLink { chain_id: chain.id, link: first.link }) > allowance.spread
+      and branches.has_aside(chain, first.link)
   }
 }
 
 // Coming to the link leaves the chain within both allowances, by its whole path and all its
-// returns.
-pub spec fn Allowance.has_room(self, chain: Chain, link: Link, returns: [ChainLink]) -> Bool {
+// returns and answers.
+pub spec fn Allowance.has_room(
+  self,
+  chain: Chain,
+  link: Link,
+  returns: [ChainLink],
+  branches: Branches,
+) -> Bool {
   repeats = chain.path.count(delivery => delivery.link == link)
   spread = returns.count_of(ChainLink { chain_id: chain.id, link })
-  repeats <= @repeats and (repeats <= 1 or spread <= @spread)
+  repeats <= @repeats and (repeats <= 1 or spread <= @spread or not branches.has_aside(chain, link))
 }
 
 // Judges a chain that has come back to a link `repeats` times on this branch and `spread` times in
