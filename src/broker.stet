@@ -158,6 +158,14 @@ pub fn Broker.publish(edit self, message: Message) -> Outcome {
       and is_weakest(runaway.cut, runaway.cycle, result.chain, old @subscriptions)
   }
 
+  // Wherever every subscription in the cycle still exists, none there is less important than the
+  // cut.
+  claim every runaway in result.loops {
+    if runaway.cut is some(link) and all_exist(runaway.cycle, old @subscriptions) {
+      is_least_important(link, runaway.cycle, old @subscriptions)
+    }
+  }
+
   // It has all who take part in a fight that goes the same way round, and none of them had been
   // suspended. So such a fight gets one cut, at the least important link in all of it.
   claim every runaway in result.loops {
@@ -251,9 +259,34 @@ spec fn is_weakest(
   any weakest in cycle {
     weakest.link == link and every other in cycle {
       rank(weakest.value, subscribed) <= rank(other.value, subscribed)
-        or (not chain.has_any_round(cycle[0].link) and is_temporary(other.link, cycle, subscribed))
+        or (not chain.has_any_round(cycle[0].link)
+          and may_be_passed_over(other.link, cycle, subscribed))
     }
   }
+}
+
+// The link's own client has ended a subscription in the cycle, and only used this one briefly.
+spec fn may_be_passed_over(
+  link: Link,
+  cycle: [Frozen<Delivery>],
+  subscribed: Subscriptions,
+) -> Bool {
+  loops.is_brief(link, cycle) and any ended in cycle {
+    ended.link.client == link.client and subscribed.importance(ended.link) is none
+  }
+}
+
+spec fn all_exist(cycle: [Frozen<Delivery>], subscribed: Subscriptions) -> Bool {
+  every delivery in cycle { subscribed.importance(delivery.link) is not none }
+}
+
+spec fn is_least_important(
+  link: Link,
+  cycle: [Frozen<Delivery>],
+  subscribed: Subscriptions,
+) -> Bool {
+  importance = subscribed.importance(link) else return false
+  every other in cycle { Int(importance) <= rank(other.value, subscribed) }
 }
 
 spec fn is_whole_fight(runaway: Loop, chain: Chain, subscribed: Subscriptions) -> Bool {
