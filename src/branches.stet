@@ -54,9 +54,7 @@ pub spec fn Branches.memory(self) -> Int { @rows.max_per_client }
 pub spec fn Branches.remembers(self, key: ChainLink) -> Bool { @rows.age(key) < @memory() }
 
 pub spec fn Branches.agrees_with(self, chain: Chain) -> Bool {
-  every answer in @answered {
-    chains.agree(answer.path, chain.path) and chains.agree(chain.path, answer.path)
-  }
+  every answer in @answered { chains.agree(answer.path, chain.path) }
 }
 
 // This is an answer to one of the chain's returns to the link, and that didn't lead to its end.
@@ -117,7 +115,6 @@ pub fn Branches.add(edit self, traced: Frozen<Traced>) {
 
 fn Answers.including(self, traced: Frozen<Traced>) -> Answers {
   proved require chains.agree(@furthest.chain.path, traced.chain.path)
-  proved require chains.agree(traced.chain.path, @furthest.chain.path)
 
   is_further = traced.chain.length > @furthest.chain.length
   (nearer, furthest) = if is_further { (@furthest, traced) } else { (traced, @furthest) }

@@ -192,11 +192,8 @@ pub fn Broker.publish(edit self, message: Message) -> Outcome {
 
 proof fn answers_agree(broker: Broker, chain: Chain) {
   require broker.history.has_path(chain.path)
-  claim every answer in broker.branches.answered {
-    chains.agree(answer.path, chain.path) and chains.agree(chain.path, answer.path)
-  } by {
+  claim every answer in broker.branches.answered { chains.agree(answer.path, chain.path) } by {
     history.paths_agree(broker.history, answer.path, chain.path)
-    history.paths_agree(broker.history, chain.path, answer.path)
   }
 }
 
@@ -361,6 +358,11 @@ fn Broker.cut_loops(edit self, chain: Chain, receivers: [Link]) -> List<Frozen<L
 
   var found = List<Frozen<Loop>>()
   for link in receivers {
+    invariant identical(@branches, old @branches) and @allowance == old @allowance
+    invariant every runaway in found {
+      runaway.is_beyond(@allowance, chain, @spreads.returns, @branches)
+    }
+
     if @check_for_loop(chain, link) is some(runaway) { found.push(runaway) }
   }
 
