@@ -1,19 +1,18 @@
 # Notes
 
 ## Open questions about the spec
-1. **May the broker suspend a whole script that keeps changing its subscriptions?** For now a cut is one filter, and it can still go to one that the script won't use again: when all else in the loop is essential, when the script uses each for two rounds, or when it's slow to end them. The fight can then go on until the suspensions fill that script's 100 places, after which it's refused even an essential subscription. A loop in which every subscription is new isn't found at all.
-2. **Should an all-essential loop be reported once, however many chains go round it?** For now it's once for each chain. So 100 messages into one such loop push any other off LOOPS, even if that's still running.
-3. **Is it enough to look back 256 steps?** A ring of 257 subscriptions runs forever, against rule 5. Looking further costs memory: a client that hears an essential loop only now and then already makes the broker keep about 70 KB for each of its last 10,000 messages.
+1. **Should an answer further along the same line count as another branch?** For now it does, since it didn't lead to the present message. So a scene that answers twice, overhears 250 lamps and answers just one of the early lamps is cut as multiplying, though all three answers lie on one line. The alternative is to count only answers of which neither led to the other.
 
 ## Rules that must always hold
 1. My valve's shutoff, or anything else that's marked essential, is never suspended.
 2. Every loop that I'm shown really happened, in this run: each message in it was delivered, each prompted the next, and the last led back to the first.
 3. A chain that ends within both allowances is delivered untouched. One is for repeats in a row. The other is over all branches, and never stops a branch's first repeat. A chain that ends within `--repeats`, and in which no subscription's client answers on two branches, is never cut.
 4. A fight that keeps going the same way round is cut at one link, the least important in the whole fight.
-5. A loop that has a link that may be cut never runs forever. One that's all essential keeps running, and I'm told.
-6. Everything else keeps flowing: a message reaches every matching subscription that isn't suspended, whatever other clients do.
+5. A loop that has a link that may be cut never runs forever, if it has at most 256 steps and its scripts keep their subscriptions. One that's all essential keeps running, and I'm told once for each chain that goes round it.
+6. Everything else keeps flowing: a message reaches every matching subscription that isn't suspended, whatever other clients do. A client only loses a subscription by falling behind.
 7. Nobody without a token gets in, and only I can see loops or resume a subscription.
 8. A flood on a client's other subscriptions never costs it an essential message, so long as it keeps reading.
+9. A whole script is never suspended. A cut is one subscription.
 
 ## Other rules
 - The client that subscribes says whether its subscription is essential.
@@ -24,6 +23,7 @@
 - Subscriptions end with their connection, so a client subscribes again after it reconnects.
 - A suspension belongs to a client's name and filter, and outlasts UNSUB and reconnecting. It's overridden while that filter is subscribed as essential, and holds again after that, until the owner resumes it. So the owner gets `OVERRIDDEN` again when such a client reconnects and subscribes.
 - A suspended script may still listen by another filter.
+- A cut can go to a filter that its script won't use again: when all else in the loop is essential, when the script uses each for two rounds, or when it's slow to end them. Such cuts can fill that script's 100 places, after which it's refused even an essential subscription.
 - A client may have 100 subscriptions, counting suspended ones. SUB with a filter that it already has changes the importance.
 - A subscription counts at its present importance. If it has ended since the cycle passed through it, it counts at the importance it had then, and can still be suspended.
 - Of equally unimportant subscriptions, the first in the cycle is suspended.
@@ -35,11 +35,12 @@
 - Returns are counted toward `--spread` for each client's latest 10,000 pairs of a chain and a subscription, and an older pair starts again from 0. As many are remembered for answers on other branches. So are as many from uncut loops, and an older loop that's still going is reported again.
 - An answer on another branch can be missed if the chain got 256 steps past it without another answered return in between, or if it's given that late. Otherwise it counts however long the chain gets.
 - A cycle of more than 256 steps isn't found, and nor is one in which a script answers with PUB in place of REACT.
-- LOOPS lists each loop whose suspension the owner hasn't ended, and the latest 100 uncut ones. Each loop is also logged, without payloads.
+- LOOPS lists each loop whose suspension the owner hasn't ended, and the latest 100 uncut ones, so 100 chains round one uncut loop push any other off it. Each loop is also logged, without payloads.
 - A STEP shows the first 80 bytes of its payload.
 - A payload can't have control characters, or Unicode's line and paragraph separators.
 - A client that's trimmed or disconnected is first sent every copy of the message that took it over the limit. No more of a disconnected one's commands are run.
 - `SLOW client disconnected` is sent as soon as the client goes over its limit, or has read nothing for a minute. It's also sent if a connection breaks after one write to it has gone on for a minute.
+- Reading is seen as TCP reports it, in steps of up to about 360 KB. A client that takes over a minute to read one such step counts as reading nothing.
 - A script is trimmed for answering late even if it's in no loop. The answer that it's trimmed at, and all that follow, are still delivered, and the count starts again.
 - A trim also drops suspended subscriptions, whose suspensions stay. A SUB that isn't essential is dropped at once if its client is still 4 MiB behind.
 - Any client may publish or subscribe to any topic.
