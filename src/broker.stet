@@ -359,8 +359,10 @@ fn Broker.cut_loops(edit self, chain: Chain, receivers: [Link]) -> List<Frozen<L
   var found = List<Frozen<Loop>>()
   for link in receivers {
     invariant identical(@branches, old @branches) and @allowance == old @allowance
+    invariant differs_by_cuts(old @subscriptions, @subscriptions, found)
     invariant every runaway in found {
       runaway.is_beyond(@allowance, chain, @spreads.returns, @branches)
+        and is_weakest(runaway.cut, runaway.cycle, chain, old @subscriptions)
     }
 
     if @check_for_loop(chain, link) is some(runaway) { found.push(runaway) }
