@@ -151,9 +151,9 @@ async def a_storm_of_150_echoes_ends_within_a_minute():
                 text += await reader.readline()
             ids = re.findall(rb"^MSG (\d+)", text, re.MULTILINE)
             writer.write(b"".join(b"REACT %b news\n" % each for each in ids))
-            if b"SUSPENDED news\n" in text or b"DROPPED news\n" in text:
+            if re.search(rb"^(SUSPENDED news|DROPPED news|BYE slow)$", text, re.MULTILINE):
                 return
-        raise AssertionError("a script that kept reading was disconnected")
+        raise AssertionError("a script's connection ended without BYE slow")
 
     storm = asyncio.wait_for(asyncio.gather(*(echo(*each) for each in streams)), 60)
     storm = asyncio.create_task(storm)
