@@ -1,31 +1,32 @@
 # Notes
 
 ## Open questions about the spec
-1. **Should an answer further along the same line count as another branch?** For now it does, since it didn't lead to the present message. So a scene that answers twice, overhears 250 lamps and answers just one of the early lamps is cut as multiplying, though all three answers lie on one line. The alternative is to count only answers of which neither led to the other.
+1. **Does ranking a cut filter as essential override the cut while nobody is subscribed to it?** For now it doesn't, since no messages flow. So its client gets no `RESUMED`, and when it next subscribes it gets `OK` and I get `OVERRIDDEN`. The alternative is to count the cut as overridden from my `RANK` on.
 
 ## Rules that must always hold
-1. My valve's shutoff, or anything else that's marked essential, is never suspended.
+1. My valve's shutoff, or any other subscription that either its client or I have made essential, is never suspended.
 2. Every loop that I'm shown really happened, in this run: each message in it was delivered, each prompted the next, and the last led back to the first.
-3. A chain that ends within both allowances is delivered untouched. One is for repeats in a row. The other is over all branches, and never stops a branch's first repeat. A chain that ends within `--repeats`, and in which no subscription's client answers on two branches, is never cut.
+3. A chain that stays within the allowance of each subscription that it comes back to is delivered untouched. An allowance's repeats are in a row. Its spread is over all branches, and never stops a branch's first repeat. A chain that ends within its repeats, and in which no subscription's client answers on two branches, is never cut.
 4. A fight that keeps going the same way round is cut at one link, the least important in the whole fight.
 5. A loop that has a link that may be cut never runs forever, if it has at most 256 steps and its scripts keep their subscriptions. One that's all essential keeps running, and I'm told once for each chain that goes round it.
 6. Everything else keeps flowing: a message reaches every matching subscription that isn't suspended, whatever other clients do. A client only loses a subscription by falling behind.
-7. Nobody without a token gets in, and only I can see loops or resume a subscription.
+7. Nobody without a token gets in, and only I can see loops, rules or the list of subscriptions, resume a subscription or change a rule.
 8. A flood on a client's other subscriptions never costs it an essential message, so long as it keeps reading.
 9. A whole script is never suspended. A cut is one subscription.
+10. With `--data`, a change of rules that I got `OK` for outlasts any restart.
 
 ## Other rules
-- The client that subscribes says whether its subscription is essential.
+- An answer further along the same line counts as another branch, since it didn't lead to the present message. So a scene that answers twice, overhears 250 lamps and answers just one of the early lamps is cut as multiplying, unless I give it an allowance.
 - A suspension never ends by itself, since that would start the fight again.
 - A restart forgets every suspension, so a loop runs until it's cut again.
 - A client has one connection. Signing in again closes the old one, and a new connection that says nothing for 10 seconds is closed.
 - Before any `BYE` but `replaced` or `busy`, a client is sent all that was waiting for it. In a shutdown, it has about 3 seconds to read that.
 - Subscriptions end with their connection, so a client subscribes again after it reconnects.
-- A suspension belongs to a client's name and filter, and outlasts UNSUB and reconnecting. It's overridden while that filter is subscribed as essential, and holds again after that, until the owner resumes it. So the owner gets `OVERRIDDEN` again when such a client reconnects and subscribes.
+- A suspension belongs to a client's name and filter, and outlasts UNSUB and reconnecting. It's overridden while that filter is subscribed and counts as essential, and holds again after that, until the owner resumes it. So the owner gets `OVERRIDDEN` again when such a client reconnects and subscribes.
 - A suspended script may still listen by another filter.
 - A cut can go to a filter that its script won't use again: when all else in the loop is essential, when the script uses each for two rounds, or when it's slow to end them. Such cuts can fill that script's 100 places, after which it's refused even an essential subscription.
 - A client may have 100 subscriptions, counting suspended ones. SUB with a filter that it already has changes the importance.
-- A subscription counts at its present importance. If it has ended since the cycle passed through it, it counts at the importance it had then, and can still be suspended.
+- A subscription counts at its present importance. If it has ended since the cycle passed through it, it counts at what its client had asked for then, under my present rules, and can still be suspended. An old cut on one that I've ranked essential doesn't keep its cycle from getting another.
 - Of equally unimportant subscriptions, the first in the cycle is suspended.
 - Two cycles that share a more important subscription get a cut each, if each goes round without the other.
 - Going the same way means passing through the same subscriptions in the same order, whatever the payloads are.
@@ -43,5 +44,10 @@
 - Reading is seen as TCP reports it, in steps of up to about 360 KB. A client that takes over a minute to read one such step counts as reading nothing.
 - A script is trimmed for answering late even if it's in no loop. The answer that it's trimmed at, and all that follow, are still delivered, and the count starts again.
 - A trim also drops suspended subscriptions, whose suspensions stay. A SUB that isn't essential is dropped at once if its client is still 4 MiB behind.
+- If my change of rank takes `essential` from a client that's 4 MiB behind, it's trimmed or disconnected at once, after any `SUSPENDED` lines.
+- A list of over 4 MiB, which takes some 20,000 of the longest filters, puts me that far behind. I get all of it, and am then trimmed or disconnected.
+- My own connection waits while a change of mine is saved, and nobody else's does.
+- A change that I got no reply to, as in a crash or when I sign in again, may or may not have been made.
+- The broker exits with 1 if another broker is using its `--data` folder.
 - Any client may publish or subscribe to any topic.
 - The broker exits with 2 if TOKENS has no `owner`, or has a name that couldn't be a level of a topic.
