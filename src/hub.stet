@@ -10,10 +10,11 @@ import ./lateness { Lateness }
 import ./links { Link }
 import ./loops { Allowance, Loop }
 import ./protocol { Command, Farewell, OwnerCommand, Refusal, Setback }
+import ./rules { Change, Rules }
 import ./subscriptions { Subscriptions }
 import ./topics { Topic }
 
-pub const owner = "owner"  // The client that has this name is shown the loops.
+pub const owner = "owner"  // The client that has this name is shown the loops, and sets the rules.
 
 const default_max_outbox_size = 4 << 20
 const output_added = tasks.Notify.new()
@@ -22,6 +23,11 @@ pub shared port Shared = SharedState<Hub>
 
 // One connection of a client. The number tells it from the client's earlier and later ones.
 pub type Session { pub readonly client: Text, number: Int }
+
+// A change of rules that has been asked for, and has yet to be made.
+pub type Order { session: Session, change: Change }
+  // Only the owner can give one.
+  claim @session.client == owner
 
 // What a session has to send next. If there's a farewell, the connection ends after that.
 pub data Output { text: Text = "", farewell: Farewell? = none }
@@ -39,7 +45,8 @@ type Outbox {
 
 pub type Hub {
   broker: Broker,
-  max_outbox_size: Size,  // for what a client has yet to read; see `apply_limits`
+  clients: Frozen<Set<Text>>,  // the names in TOKENS
+  max_outbox_size: Size,       // for what a client has yet to read; see `apply_limits`
   outboxes: Table<Text, Outbox> = Table(),
   lateness: Lateness,
   session_count: Int = 0,
@@ -129,8 +136,14 @@ pub fn Hub.new(
   max_outbox_size: Size = default_max_outbox_size,
   memory: Size = broker.default_memory,
   first_id: FirstId = 1,
+  clients: [Text] = [],
 ) -> Hub {
-  Hub { broker: Broker(allowance, memory, first_id), max_outbox_size, lateness: Lateness(memory) }
+  Hub {
+    broker: Broker(allowance, memory, first_id),
+    clients: Frozen.of(Set.of(clients)),
+    max_outbox_size,
+    lateness: Lateness(memory),
+  }
 }
 
 fn Outbox.visit_tables(edit self, edit visitor: Visitor) { @texts.visit(edit visitor) }
@@ -141,8 +154,8 @@ fn Hub.visit_tables(edit self, edit visitor: Visitor) {
   @outboxes.visit_with_rows(edit visitor, Outbox.visit_tables)
 }
 
-pub fn new(allowance: Allowance, first_id: FirstId) -> SharedState<Hub> {
-  shared_state.new(Hub(allowance, first_id: first_id), Hub.visit_tables)
+pub fn new(allowance: Allowance, first_id: FirstId, clients: [Text]) -> SharedState<Hub> {
+  shared_state.new(Hub(allowance, first_id: first_id, clients: clients), Hub.visit_tables)
 }
 
 // Wakes a client's sessions when `has_output` may have become true.
@@ -372,8 +385,10 @@ fn Hub.report(edit self, edit tx: Tx, client: Str, setback: Setback) {
 
 // ## Commands
 
-// If this fails, discard its edits.
-pub fn Hub.run(edit self, edit tx: Tx, session: Session, command: Command) fails Refusal {
+// If this fails, discard its edits. A change of rules is only returned, for `carry_out`, since it
+// may have to be saved first.
+pub fn Hub.run(edit self, edit tx: Tx, session: Session, command: Command) -> ignorable Order?
+    fails Refusal {
   claim @spares_others(old self, session.client)
 
   // The broker is given what the client sent, under the client's own name.
@@ -393,7 +408,8 @@ pub fn Hub.run(edit self, edit tx: Tx, session: Session, command: Command) fails
   claim (session.client == owner and command is :manage(:resume(_)))
     or @broker.subscriptions.keeps_cuts_of((old self).broker.subscriptions)
 
-  // Anyone else who asks about loops gets the same refusal, whatever loops there are.
+  // Anyone else who tries an owner's command gets the same refusal, whatever loops, clients and
+  // rules there are.
   claim if command is :manage(_) and session.client != owner {
     identical(self, old self)
       and (succeeds or fails :owner_only)
@@ -411,7 +427,7 @@ pub fn Hub.run(edit self, edit tx: Tx, session: Session, command: Command) fails
   }
 
   client = session.client
-  if not @is_current(session) or not @is_keeping_up(client) { return }
+  if not @is_current(session) or not @is_keeping_up(client) { return none }
 
   match command {
     :ping => @reply(edit tx, session, "OK\n")
@@ -435,9 +451,11 @@ pub fn Hub.run(edit self, edit tx: Tx, session: Session, command: Command) fails
     }
     :manage(owner_command) => {
       if client != owner { fail Refusal.owner_only }
-      @manage(edit tx, owner_command)
+      return @manage(edit tx, session, owner_command)
     }
   }
+
+  none
 }
 
 // A reply goes through the outbox too, which keeps it in order with everything else.
@@ -550,7 +568,10 @@ fn Hub.announce(edit self, edit tx: Tx, runaway: Loop) {
   tx.log_after_commit("found a runaway loop: {protocol.loop_line(runaway).trim_end()}")
 }
 
-fn Hub.manage(edit self, edit tx: Tx, command: OwnerCommand) fails Refusal {
+fn Hub.manage(edit self, edit tx: Tx, session: Session, command: OwnerCommand) -> Order?
+    fails Refusal {
+  proved require session.client == owner
+
   // Anyone but the owner is only told that its own subscription is resumed, and what it's dropped
   // from if that line is one too many.
   claim before Hub.enqueue(_, _, client, text) {
@@ -576,7 +597,21 @@ fn Hub.manage(edit self, edit tx: Tx, command: OwnerCommand) fails Refusal {
       @tell(edit tx, owner, "OK\n")
       @tell(edit tx, link.client, "RESUMED {link.filter}\n")
     }
+    :change_rule(change) => {
+      // A saved rule can outlast its client's token, and can then still be cleared.
+      if change.action is not :clear and not @clients.has(change.client) {
+        fail Refusal.no_such_client
+      }
+
+      return Order { session, change }
+    }
+    :list_rules => {
+      lines = @rules().entries().map(it => protocol.rule_line(it))
+      @tell(edit tx, owner, protocol.listing(lines))
+    }
   }
+
+  none
 }
 
 fn Hub.is_overridden(self, runaway: Loop) -> Bool {
@@ -585,4 +620,18 @@ fn Hub.is_overridden(self, runaway: Loop) -> Bool {
 
 fn Hub.open_loop(self, number: Int) -> Frozen<Loop> fails Refusal {
   @broker.open_loops().first_where(it => it.number == number) else fail Refusal.no_such_loop
+}
+
+// ## House rules
+
+fn Hub.rules(self) -> Rules { @broker.subscriptions.rules }
+
+fn Hub.rules_after(self, change: Change) -> Rules fails Refusal {
+  @rules().after(change)
+    else fail if change.action is :clear { Refusal.no_such_rule } else { Refusal.too_many }
+}
+
+pub fn Hub.carry_out(edit self, edit tx: Tx, order: Order) fails Refusal {
+  @broker.subscriptions.rules = @rules_after(order.change)
+  @reply(edit tx, order.session, "OK\n")
 }

@@ -19,12 +19,14 @@ data Options is cli.Cli {
   first_id: FirstId?,   // the first message's id, for examples and tests; otherwise it's random
 }
 
-// There's no way to the shared state but by signing in, and no other place where a loop is worded.
+// There's no way to the shared state but by signing in, and no other place where a loop or a rule
+// is worded.
 claim never uses Shared except [talk.serve_client]
 claim never uses talk.serve_client except [talk.converse]
 claim never uses hub.Hub.manage except [hub.Hub.run]
 claim never uses broker.Broker.open_loops except [hub.Hub.manage]
 claim never uses protocol.loop_line except [hub.Hub.announce, hub.Hub.manage]
+claim never uses protocol.rule_line except [hub.Hub.manage]
 
 // A script may still hold ids from an earlier run. The clock wouldn't keep the runs apart, since a
 // hub with no battery can start at the same time of day after each power cut.
@@ -41,7 +43,8 @@ fn main() {
     fail config.exit_error(2, "a name in TOKENS may only have letters, digits, `-`, `_` and `.`")
   }
 
-  with Shared = hub.new(Allowance { repeats, spread }, first_id else random_first_id()) {
+  with Shared =
+      hub.new(Allowance { repeats, spread }, first_id else random_first_id(), tokens.names()) {
     has_listened = listener.serve(
       address.host,
       address.port,

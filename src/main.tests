@@ -7,7 +7,8 @@ import server/scenarios {
 with scenarios
 
 const clients: List<Text> = [
-  "owner", "sensor", "saver", "soil", "valve", "logger", "relay", "timer", "a",
+  "owner", "sensor", "saver", "soil", "valve", "logger", "relay", "timer", "a", "fade", "lamp",
+  "scene", "bridge",
 ]
 
 fn token(client: Str) -> Text { "{client}-0123456789abcdef" }
@@ -850,5 +851,95 @@ test "the owner is told nothing more when a client that's behind goes away, or w
 
     wait(2m)
     expect receive("owner") == ""
+  })
+}
+
+// ## House rules
+
+fn send_all(client: Str, commands: [Text]) -> List<Text> {
+  send(client, commands.join("\n")).lines().map(line => Text(line))
+}
+
+// Has the owner change rules, and expects nothing but an OK for each.
+fn order(commands: [Text]) {
+  expect send_all("owner", commands) == List.filled(commands.size, Text("OK"))
+}
+
+fn listed_rules() -> List<Text> { send_all("owner", ["RULES"]) }
+
+test "RANK and ALLOW each replace their own part of a rule, and CLEAR removes it" {
+  with_defaults(() => {
+    sign_in("owner")
+    order(["RANK soil x low", "ALLOW soil x 1 2", "RANK soil x high"])
+    expect listed_rules() == ["OK 1", "RULE soil x high 1 2"]
+    order(["ALLOW soil x 3 4"])
+    expect listed_rules() == ["OK 1", "RULE soil x high 3 4"]
+    expect send_all("owner", [
+      "CLEAR soil *", "CLEAR saver x", "CLEAR soil x", "CLEAR soil x", "RULES",
+    ]) == ["ERR no_such_rule", "ERR no_such_rule", "OK", "ERR no_such_rule", "OK 0"]
+  })
+}
+
+test "rules are listed by client and then by filter, in byte order" {
+  with_defaults(() => {
+    sign_in("owner")
+    order(["a", "B", "+", "*", "#"].map(filter => "RANK soil {filter} low") + ["ALLOW a z 0 0"])
+    expect listed_rules()
+      == ["OK 6", "RULE a z - 0 0"]
+        + ["#", "*", "+", "B", "a"].map(filter => "RULE soil {filter} low - -")
+  })
+}
+
+test "only the owner may see or change the rules" {
+  with_defaults(() => {
+    for client in ["owner", "saver"] { sign_in(client) }
+    order(["RANK saver x low"])
+    for command in [
+      "RANK saver * high",
+      "RANK nobody x low",
+      "ALLOW saver * 99 999",
+      "CLEAR saver x",
+      "CLEAR saver y",
+      "RULES",
+    ] {
+      expect send("saver", command) == "ERR owner_only\n"
+    }
+
+    expect listed_rules() == ["OK 1", "RULE saver x low - -"]
+  })
+}
+
+test "wrong arguments for a rule are refused first, whoever sends them" {
+  with_defaults(() => {
+    for client in ["owner", "saver"] { sign_in(client) }
+    for (command, reason) in [
+      ("RANK saver x top", "importance"),
+      ("RANK nobody x top", "importance"),
+      ("RANK saver a/#/b low", "filter"),
+      ("CLEAR saver a/*", "filter"),
+      ("SUB * low", "filter"),
+      ("RANK saver x", "arguments"),
+      ("ALLOW saver x 5", "arguments"),
+      ("CLEAR saver", "arguments"),
+      ("RULES saver", "arguments"),
+      ("ALLOW saver x 100001 200", "number"),
+      ("ALLOW saver x 8 100001", "number"),
+      ("ALLOW saver x -1 200", "number"),
+    ] {
+      for client in ["owner", "saver"] { expect send(client, command) == "ERR {reason}\n" }
+    }
+
+    expect send_all("owner", ["RANK nobody x low", "ALLOW nobody x 1 1", "CLEAR nobody x", "RULES"])
+      == ["ERR no_such_client", "ERR no_such_client", "ERR no_such_rule", "OK 0"]
+  })
+}
+
+test "a client may have 100 rules" {
+  with_defaults(() => {
+    sign_in("owner")
+    order(List.filled_by(100, i => "RANK saver t{i} low"))
+    expect send("owner", each("RANK saver * low", "ALLOW saver x 1 1")) == "ERR too_many\n"
+    expect listed_rules()[0] == "OK 100"
+    order(["ALLOW saver t0 100000 0", "RANK soil * low", "CLEAR saver t1", "RANK saver * low"])
   })
 }

@@ -2,7 +2,8 @@
 import ./broker { Outcome }
 import ./chains { Delivery }
 import ./links { Importance, Link }
-import ./loops { Loop }
+import ./loops { Allowance, Loop }
+import ./rules { Change, Entry, Rule, Scope }
 import ./topics { Filter, Topic }
 
 pub type Command =
@@ -12,20 +13,27 @@ pub type Command =
   | publish(topic: Topic, payload: Text, cause: Int?)
   | manage(OwnerCommand)
 
-pub type OwnerCommand = list_loops | show(number: Int) | resume(number: Int)
+pub type OwnerCommand =
+  | list_loops
+  | show(number: Int)
+  | resume(number: Int)
+  | change_rule(Change)
+  | list_rules
 
 // Why a command did nothing. The client gets "ERR" and the case's name.
 pub type Refusal =
-  | arguments     // There are too many arguments, or too few.
-  | topic         // The topic isn't well formed.
-  | filter        // The filter isn't well formed.
-  | importance    // There's no such importance.
-  | number        // An id or a loop's number isn't a number.
-  | payload       // The payload has a control character.
-  | too_many      // The client has too many subscriptions.
-  | owner_only    // Only the owner may do that.
-  | no_such_loop  // No open loop has that number.
-  | not_cut       // The loop suspended nothing, so there's nothing to resume.
+  | arguments       // There are too many arguments, or too few.
+  | topic           // The topic isn't well formed.
+  | filter          // The filter isn't well formed.
+  | importance      // There's no such importance.
+  | number          // A number isn't well formed, or is too large for an allowance.
+  | payload         // The payload has a control character.
+  | too_many        // The client has too many subscriptions, or too many rules.
+  | owner_only      // Only the owner may do that.
+  | no_such_loop    // No open loop has that number.
+  | not_cut         // The loop suspended nothing, so there's nothing to resume.
+  | no_such_client  // TOKENS has no such name.
+  | no_such_rule    // The client has no rule for exactly that filter.
 
 // Why the broker ends a connection. The client gets "BYE" and the case's name.
 pub type Farewell =
@@ -60,15 +68,35 @@ pub fn parse_command(line: [u8]) -> Command? fails Refusal {
     ["LOOPS"] => :manage(:list_loops)
     ["SHOW", number] => :manage(:show(parse_number(number)))
     ["RESUME", number] => :manage(:resume(parse_number(number)))
+    ["RANK", client, scope, importance] =>
+      change_rule(client, parse_scope(scope), :rank(parse_importance(importance)))
+    ["ALLOW", client, scope, repeats, spread] =>
+      change_rule(client, parse_scope(scope), :allow(parse_allowance(repeats, spread)))
+    ["CLEAR", client, scope] => change_rule(client, parse_scope(scope), :clear)
+    ["RULES"] => :manage(:list_rules)
     ["PING" | "SUB" | "UNSUB" | "PUB" | "REACT" | "LOOPS" | "SHOW" | "RESUME", ..] =>
       fail Refusal.arguments
+    ["RANK" | "ALLOW" | "CLEAR" | "RULES", ..] => fail Refusal.arguments
     else => none
   }
+}
+
+fn change_rule(client: Str, scope: Scope, action: rules.Action) -> Command {
+  :manage(:change_rule(Change { client, scope, action }))
 }
 
 fn parse_number(word: Str) -> Int { word.parse_digits(10) else fail Refusal.number }
 fn parse_topic(word: Str) -> Topic { Topic.of(word) else fail Refusal.topic }
 fn parse_filter(word: Str) -> Filter { Filter.of(word) else fail Refusal.filter }
+fn parse_scope(word: Str) -> Scope { Scope.of(word) else fail Refusal.filter }
+
+fn parse_allowance(repeats: Str, spread: Str) -> Allowance {
+  Allowance { repeats: parse_count(repeats), spread: parse_count(spread) }
+}
+
+fn parse_count(word: Str) -> rules.Count {
+  rules.Count.of(parse_number(word)) else fail Refusal.number
+}
 
 fn parse_importance(word: Str) -> Importance {
   Importance.from_name(word) else fail Refusal.importance
@@ -122,6 +150,12 @@ pub fn announcement(runaway: Loop) -> Text { loop_report(runaway).join("") }
 
 pub fn overridden_line(number: Int, link: Link) -> Text {
   "OVERRIDDEN {number} {link.client} {link.filter}\n"
+}
+
+pub fn rule_line(entry: Entry) -> Text {
+  Rule { rank, allowance } = entry.rule
+  counts = if allowance is some(it) { "{it.repeats} {it.spread}" } else { "- -" }
+  "RULE {entry.client} {entry.scope} {rank?.name else "-"} {counts}\n"
 }
 
 pub fn listing(lines: [Text]) -> Text { "OK {lines.size}\n{lines.join("")}" }

@@ -1,6 +1,7 @@
 // Who is subscribed to what, and which subscriptions are suspended.
 import ./links { Importance, Link }
 import ./loops { Loop }
+import ./rules { Rules }
 import ./topics { Filter, Topic }
 
 const max_per_client = 100
@@ -12,6 +13,8 @@ pub type Subscriptions {
   // Only the owner ends one of these. It outlasts its subscription, and a spell as essential, or a
   // script could restart its loop by subscribing again.
   suspensions: Frozen<Map<Link, Frozen<Loop>>> = Frozen.of(Map()),
+
+  pub rules: Rules = Rules(),
 }
 
 pub fn Subscriptions.new() -> Subscriptions { Subscriptions {} }

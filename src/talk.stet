@@ -125,7 +125,11 @@ fn send_output(edit connection: listener.Connection, session: Session, text: Str
 // Returns false if the line isn't a command.
 fn run_line(session: Session, line: [u8]) -> Bool {
   command = protocol.parse_command(line) else return false
-  shared_state.change(Shared, (state, tx) => state.run(edit tx, session, command))
+  if shared_state.change(Shared, (state, tx) => state.run(edit tx, session, command))
+      is some(order) {
+    shared_state.change(Shared, (state, tx) => state.carry_out(edit tx, order))
+  }
+
   true
 }
 

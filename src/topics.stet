@@ -15,7 +15,7 @@ fn is_topic(text: Str) -> Bool {
   text.size <= max_size and text.split('/').all(level => is_name(level))
 }
 
-fn is_filter(text: Str) -> Bool {
+pub fn is_filter(text: Str) -> Bool {
   if text == "#" { return true }
   text.size <= max_size
     and text.trim_suffix("/#").split('/').all(level => level == "+" or is_name(level))

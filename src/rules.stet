@@ -1,0 +1,56 @@
+// The owner's house rules, which rank a client's subscriptions and give them their own allowances.
+import ./links { Importance }
+import ./loops { Allowance }
+import ./topics
+
+const max_per_client = 100
+
+// The repeats or the spread that a rule may allow.
+pub type Count = Int where 0 <= it <= 100_000
+
+// Which of its client's subscriptions a rule is for: the one with exactly this filter, or all.
+pub type Scope = Text where it == all_filters or topics.is_filter(it)
+const all_filters = "*"
+
+pub data Rule { rank: Importance? = none, allowance: Allowance? = none }
+
+pub type Action = rank(Importance) | allow(Allowance) | clear
+pub data Change { client: Text, scope: Scope, action: Action }
+
+// A rule, with what it's for.
+pub data Entry { client: Text, scope: Scope, rule: Rule }
+
+// These are Frozen, so that a change only copies the rules of one client.
+pub type Rules { by_client: Frozen<Map<Text, Frozen<Map<Scope, Rule>>>> = Frozen.of(Map()) }
+
+pub fn Rules.new() -> Rules { Rules {} }
+
+pub fn Rules.get(self, client: Str, scope: Str) -> Rule? { (try @by_client.get(client)).get(scope) }
+
+// Returns none if there's no such rule to clear, or if the client has no room for another.
+pub fn Rules.after(self, change: Change) -> Rules? {
+  Change { client, scope, action } = change
+  var own = @by_client.get(client)?.value else Map()
+  match action {
+    :rank(rank) => own.get_or_insert(scope, Rule {}).rank = rank
+    :allow(allowance) => own.get_or_insert(scope, Rule {}).allowance = allowance
+    :clear => _ = try own.swap_remove(scope)
+  }
+
+  if own.size > max_per_client { return none }
+
+  var by_client = @by_client.value
+  by_client[client] = Frozen.of(own)
+  Rules { by_client: Frozen.of(by_client) }
+}
+
+// Returns every rule, by client and then by filter.
+pub fn Rules.entries(self) -> List<Entry> {
+  var entries = List<Entry>()
+  for client, own in @by_client.value {
+    for scope, rule in own.value { entries.push(Entry { client, scope, rule }) }
+  }
+
+  entries.sort_by(it => (it.client[..], it.scope[..]))
+  entries
+}
