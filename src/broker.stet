@@ -26,7 +26,7 @@ pub data Outcome {
 spec fn Outcome.reaches(self, link: Link) -> Bool { @deliveries.any(it => it.link == link) }
 
 pub type Broker {
-  allowance: Allowance,
+  allowance: Allowance,  // for a subscription that no rule gives one
   pub subscriptions: Subscriptions = Subscriptions(),
   pub readonly history: History,
   spreads: Spreads,
@@ -71,6 +71,11 @@ pub fn Broker.visit_tables(edit self, edit visitor: Visitor) {
   @branches.visit_tables(edit visitor)
   @reported.visit_tables(edit visitor)
   @uncut_loops.visit(edit visitor)
+}
+
+// What a chain's returns to this link are judged by.
+pub fn Broker.allowance_for(self, link: Link) -> Allowance {
+  @subscriptions.rules.allowance(link) else @allowance
 }
 
 // Returns the loops that the owner can still look at, oldest first.
@@ -118,19 +123,19 @@ pub fn Broker.publish(edit self, message: Message) -> Outcome {
   // Each answer to a return is noted, with the path that led to it.
   claim @branches.follows(old @branches, result.chain)
 
-  // A chain that ends within its repeats, and that no receiver has answered on another branch, is
-  // never cut.
+  // A chain that ends within each link's repeats, and that no receiver has answered on another
+  // branch, is never cut.
   claim if every link: Link {
-    result.chain.path.count(it => it.link == link) <= @allowance.repeats
+    result.chain.path.count(it => it.link == link) <= @allowance_for(link).repeats
       and not @branches.has_aside(result.chain, link)
   } {
     result.loops.is_empty()
   }
 
-  // A chain that's within both allowances is delivered untouched.
+  // A chain that's within the allowance of each link that it comes back to is delivered untouched.
   claim if every link: Link {
     if (old @subscriptions).is_listening(link, message.topic) {
-      @allowance.has_room(result.chain, link, @spreads.returns, @branches)
+      @allowance_for(link).has_room(result.chain, link, @spreads.returns, @branches)
     }
   } {
     result.loops.is_empty() and every link: Link {
@@ -138,7 +143,7 @@ pub fn Broker.publish(edit self, message: Message) -> Outcome {
     }
   }
 
-  // Every receiver is checked, and a chain that's over either allowance there is cut or reported.
+  // Every receiver is checked, and a chain that's over its allowance there is cut or reported.
   claim every link: Link {
     if (old @subscriptions).is_listening(link, message.topic) { @is_dealt_with(result.chain, link) }
   }
@@ -154,7 +159,7 @@ pub fn Broker.publish(edit self, message: Message) -> Outcome {
   // A reported loop has run past the allowance that it names, and is cut at its least important
   // link. Only a guess may pass one over, and only if it's temporary.
   claim every runaway in result.loops {
-    runaway.is_beyond(@allowance, result.chain, @spreads.returns, @branches)
+    @is_beyond_allowance(runaway.value, result.chain)
       and is_weakest(runaway.cut, runaway.cycle, result.chain, old @subscriptions)
   }
 
@@ -183,7 +188,8 @@ pub fn Broker.publish(edit self, message: Message) -> Outcome {
   deliveries = @deliver(traced, receivers.filter(link => not @subscriptions.is_suspended(link)))
   prove if found.first() is some(runaway) {
     link = runaway.cycle[0].link
-    receivers.has(link) and not @allowance.has_room(traced.chain, link, @spreads.returns, @branches)
+    receivers.has(link)
+      and not @allowance_for(link).has_room(traced.chain, link, @spreads.returns, @branches)
   }
 
   is_untraced = message.cause is not none and traced.chain.deliveries.is_empty()
@@ -226,7 +232,7 @@ spec fn differs_by_cuts(
   after: Subscriptions,
   found: [Frozen<Loop>],
 ) -> Bool {
-  after.keeps_cuts_of(before) and every link: Link {
+  after.keeps_cuts_of(before) and identical(after.rules, before.rules) and every link: Link {
     after.importance(link) == before.importance(link)
       and after.is_suspended(link) == (before.is_suspended(link) or found.any(it => it.cut == link))
   }
@@ -292,6 +298,12 @@ spec fn is_whole_fight(runaway: Loop, chain: Chain, subscribed: Subscriptions) -
     and every delivery in runaway.cycle { not subscribed.is_suspended(delivery.link) }
 }
 
+// A loop is judged by the allowance of the link that it begins with.
+spec fn Broker.is_beyond_allowance(self, runaway: Loop, chain: Chain) -> Bool {
+  first = runaway.cycle.first() else return false
+  runaway.is_beyond(@allowance_for(first.link), chain, @spreads.returns, @branches)
+}
+
 // Coming to the link takes the chain over an allowance, by counts that haven't been forgotten.
 spec fn is_runaway(
   chain: Chain,
@@ -312,7 +324,7 @@ spec fn is_runaway(
 // If the chain is a runaway at this link, then a link in its cycle is suspended, or else they're
 // all essential, and have all been reported.
 spec fn Broker.is_dealt_with(self, chain: Chain, link: Link) -> Bool {
-  if not is_runaway(chain, link, @allowance, @spreads, @branches) { return true }
+  if not is_runaway(chain, link, @allowance_for(link), @spreads, @branches) { return true }
 
   cycle = chain.cycle(link)
   (any delivery in cycle { @subscriptions.is_suspended(delivery.link) })
@@ -347,7 +359,7 @@ fn Broker.cut_loops(edit self, chain: Chain, receivers: [Link]) -> List<Frozen<L
   }
 
   claim every runaway in result {
-    runaway.is_beyond(@allowance, chain, @spreads.returns, @branches)
+    @is_beyond_allowance(runaway.value, chain)
       and is_weakest(runaway.cut, runaway.cycle, chain, old @subscriptions)
   }
 
@@ -361,7 +373,7 @@ fn Broker.cut_loops(edit self, chain: Chain, receivers: [Link]) -> List<Frozen<L
     invariant identical(@branches, old @branches) and @allowance == old @allowance
     invariant differs_by_cuts(old @subscriptions, @subscriptions, found)
     invariant every runaway in found {
-      runaway.is_beyond(@allowance, chain, @spreads.returns, @branches)
+      @is_beyond_allowance(runaway.value, chain)
         and is_weakest(runaway.cut, runaway.cycle, chain, old @subscriptions)
     }
 
@@ -375,6 +387,7 @@ fn Broker.cut_loops(edit self, chain: Chain, receivers: [Link]) -> List<Frozen<L
 fn Broker.check_for_loop(edit self, chain: Chain, link: Link) -> Frozen<Loop>? {
   proved require @branches.agrees_with(chain)
   claim @subscriptions.keeps_cuts_of(old @subscriptions)
+  claim identical(@subscriptions.rules, old @subscriptions.rules)
   claim every other: Link {
     @subscriptions.importance(other) == (old @subscriptions).importance(other)
       and @subscriptions.is_suspended(other)
@@ -400,7 +413,7 @@ fn Broker.check_for_loop(edit self, chain: Chain, link: Link) -> Frozen<Loop>? {
 
   claim if result is some(runaway) {
     chain.has_cycle(runaway.cycle, link)
-      and runaway.is_beyond(@allowance, chain, @spreads.returns, @branches)
+      and @is_beyond_allowance(runaway.value, chain)
       and is_weakest(runaway.cut, runaway.cycle, chain, old @subscriptions)
       and is_whole_fight(runaway.value, chain, old @subscriptions)
   }
@@ -409,7 +422,7 @@ fn Broker.check_for_loop(edit self, chain: Chain, link: Link) -> Frozen<Loop>? {
   if repeats == 0 { return none }
 
   spread = @spreads.add(ChainLink { chain_id: chain.id, link })
-  kind = try @allowance.judge(repeats, spread, @branches.has_other(chain, link))
+  kind = try @allowance_for(link).judge(repeats, spread, @branches.has_other(chain, link))
 
   // Messages may still be on their way round a loop that has been cut, and one cut is enough.
   cycle = chain.cycle(link)

@@ -446,8 +446,9 @@ data Heard { client: Text, line: Text }
 type Garden { scripts: List<Script>, heard: List<Heard> = [], handled: Size = 0 }
 
 // Connects the owner and the scripts, and has the sensor give the valve its first command.
-fn Garden.new(scripts: [Script], command: Str) -> Garden {
+fn Garden.new(scripts: [Script], command: Str, rules: [Text] = []) -> Garden {
   sign_in("owner")
+  if not rules.is_empty() { order(rules) }
   sign_in("sensor")
   for script in scripts { subscribe(script.client, script.subscription) }
 
@@ -485,8 +486,8 @@ fn Garden.settle(edit self) {
   while @step() {}
 }
 
-fn settled_garden(scripts: [Script], command: Str) -> Garden {
-  var garden = Garden(scripts, command)
+fn settled_garden(scripts: [Script], command: Str, rules: [Text] = []) -> Garden {
+  var garden = Garden(scripts, command, rules)
   garden.settle()
   garden
 }
@@ -941,5 +942,133 @@ test "a client may have 100 rules" {
     expect send("owner", each("RANK saver * low", "ALLOW saver x 1 1")) == "ERR too_many\n"
     expect listed_rules()[0] == "OK 100"
     order(["ALLOW saver t0 100000 0", "RANK soil * low", "CLEAR saver t1", "RANK saver * low"])
+  })
+}
+
+// ## Allowances
+
+// Has the sensor start a fade. Returns the levels that the fade gets, once all is quiet.
+fn run_fade() -> List<Int> {
+  expect send("sensor", "PUB lamp/set 0") == "OK 1\n"
+  var levels = List<Int>()
+  while receive("lamp").trim_end().split(' ').list() is ["MSG", id, _, _, level] {
+    expect send("lamp", "REACT {id} lamp/state {level}").starts_with("OK ")
+    ["MSG", state_id, _, _, state] = receive("fade").trim_end().split(' ').list() else break
+    levels.push(state.to_int() else panic("a level is a number"))
+    if state != "100" {
+      _ = send("fade", "REACT {state_id} lamp/set {levels[levels.size - 1] + 5}")
+    }
+  }
+
+  levels
+}
+
+fn set_up_fade(rules: [Text]) {
+  for client in ["owner", "sensor"] { sign_in(client) }
+  subscribe("fade", "lamp/state normal")
+  subscribe("lamp", "lamp/set high")
+  order(rules)
+}
+
+fn levels_to(last: Int) -> List<Int> { List.filled_by(last / 5 + 1, step => 5 * step) }
+
+const fade_cut = "LOOP 1 repeating suspended fade lamp/state"
+
+test "a fade with an allowance runs to its end, and a fight is still cut as soon" {
+  with_defaults(() => {
+    set_up_fade(["ALLOW fade lamp/state 20 200", "ALLOW lamp lamp/set 20 200"])
+    expect run_fade() == levels_to(100) and receive("owner") == ""
+
+    for client in ["owner", "sensor"] { close(client) }
+    garden = settled_garden([saver, soil, valve], "on")
+    expect garden.lines("owner")[0] == soil_cut and garden.lines("valve").size == 10
+  })
+}
+
+test "a fade is cut if its allowance is one short" {
+  with_defaults(() => {
+    set_up_fade(["ALLOW fade lamp/state 19 200", "ALLOW lamp lamp/set 19 200"])
+    expect run_fade() == levels_to(95) and receive("owner").lines()[0] == fade_cut
+  })
+}
+
+test "a fade needs an allowance for its lamp too, and that doesn't end its cut" {
+  with_defaults(() => {
+    set_up_fade(["ALLOW fade lamp/state 20 200"])
+    expect run_fade() == levels_to(40) and receive("owner").lines()[0] == fade_cut
+
+    order(["ALLOW lamp lamp/set 20 200"])
+    expect send_all("owner", ["LOOPS", "RESUME 1"]) == ["OK 1", fade_cut, "OK"]
+    expect receive("fade") == "RESUMED lamp/state\n"
+    expect run_fade() == levels_to(100) and receive("owner") == ""
+  })
+}
+
+test "a lower allowance for the valve ends a fight sooner" {
+  with_defaults(() => {
+    garden = settled_garden([saver, soil, valve], "on", ["ALLOW valve sprinklers/set 3 200"])
+    expect garden.suspended() == ["soil"]
+    expect garden.lines("valve").size == 6 and garden.lines("valve")[5].ends_with(" off")
+  })
+}
+
+test "a change of allowance holds in a chain that's under way, and resets no count" {
+  with_broker(() => {
+    sign_in("owner")
+    subscribe("a", "x normal")
+    expect send("a", "PUB x\nREACT 1 x") == "OK 1\nMSG 1 x x\nOK 1\nMSG 2 x x\n"
+    order(["ALLOW a * 3 200"])
+    expect send("a", "REACT 2 x") == "OK 1\nMSG 3 x x\n"
+    order([each("ALLOW a x 2 200", "CLEAR a *")])
+    expect send("a", "REACT 3 x") == "OK 0\nSUSPENDED x\n"
+  })
+}
+
+// A scene sets 120 lamps three times each, through a bridge. Returns how many messages each got.
+fn run_scene() -> (Int, Int) {
+  expect send("sensor", "PUB home/go") == "OK 1\n"
+  var to_scene = receive("scene"), counts = (0, 0)
+  while to_scene.contains("MSG ") {
+    commands = to_scene.lines().flat_map(line => scene_answers(line))
+    counts.0 += to_scene.count("MSG ")
+    if commands.is_empty() { break }
+
+    _ = send_all("scene", commands)
+    states = receive("bridge").lines().filter_map(line => {
+      ["MSG", id, _, topic, level] = line.split(' ').list() else return none
+      "REACT {id} home/{topic.trim_prefix("set/")} {level}"
+    })
+
+    counts.1 += states.size
+    _ = send_all("bridge", states)
+    to_scene = receive("scene")
+  }
+
+  counts
+}
+
+fn scene_answers(line: Str) -> List<Text> {
+  match line.split(' ').list() {
+    ["MSG", id, _, "home/go"] => List.filled_by(120, lamp => "REACT {id} set/{lamp} 1")
+    ["MSG", id, _, topic, level] if level.to_int() is some(number) and number < 3 => [
+      "REACT {id} set/{topic.trim_prefix("home/")} {number + 1}",
+    ]
+    else => []
+  }
+}
+
+test "a wide scene runs on an allowance for *, until its exact filter has its own" {
+  with_defaults(() => {
+    for client in ["owner", "sensor"] { sign_in(client) }
+    subscribe("scene", "home/# normal")
+    subscribe("bridge", "set/+ high")
+    order(["ALLOW scene * 8 400", "ALLOW bridge * 8 400", "RANK scene home/# low"])
+    expect run_scene() == (361, 360)
+    expect listed_rules()
+      == ["OK 3", "RULE bridge * - 8 400", "RULE scene * - 8 400", "RULE scene home/# low - -"]
+
+    order(["ALLOW scene home/# 8 200"])
+    _ = run_scene()
+    expect receive("owner").lines()[0] == "LOOP 1 multiplying suspended scene home/#"
   })
 }

@@ -1,5 +1,5 @@
 // The owner's house rules, which rank a client's subscriptions and give them their own allowances.
-import ./links { Importance }
+import ./links { Importance, Link }
 import ./loops { Allowance }
 import ./topics
 
@@ -26,6 +26,11 @@ pub type Rules { by_client: Frozen<Map<Text, Frozen<Map<Scope, Rule>>>> = Frozen
 pub fn Rules.new() -> Rules { Rules {} }
 
 pub fn Rules.get(self, client: Str, scope: Str) -> Rule? { (try @by_client.get(client)).get(scope) }
+
+// Returns none if no rule gives the subscription an allowance.
+pub fn Rules.allowance(self, link: Link) -> Allowance? {
+  @get(link.client, link.filter)?.allowance else @get(link.client, all_filters)?.allowance
+}
 
 // Returns none if there's no such rule to clear, or if the client has no room for another.
 pub fn Rules.after(self, change: Change) -> Rules? {
