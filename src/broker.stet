@@ -218,8 +218,10 @@ fn Broker.deliver(edit self, traced: Frozen<Traced>, receivers: [Link]) -> List<
 
   var deliveries = List<Frozen<Delivery>>()
   for link in receivers {
-    importance = @subscriptions.importance(link) else panic("a receiver is subscribed")
-    deliveries.push(@history.deliver(traced, link, importance))
+    asked = @subscriptions.asked(link) else panic("a receiver is subscribed")
+    deliveries.push(
+      @history.deliver(traced, link, asked, @subscriptions.rules.counted(link, asked))
+    )
   }
 
   deliveries
@@ -233,7 +235,7 @@ spec fn differs_by_cuts(
   found: [Frozen<Loop>],
 ) -> Bool {
   after.keeps_cuts_of(before) and identical(after.rules, before.rules) and every link: Link {
-    after.importance(link) == before.importance(link)
+    after.asked(link) == before.asked(link)
       and after.is_suspended(link) == (before.is_suspended(link) or found.any(it => it.cut == link))
   }
 }
@@ -242,13 +244,13 @@ spec fn is_return_to(key: ChainLink, chain: Chain) -> Bool {
   key.chain_id == chain.id and chains.passes(chain.path, key.link) > 0
 }
 
-spec fn rank(delivery: Delivery, subscribed: Subscriptions) -> Int {
-  Int(subscribed.importance(delivery.link) else delivery.importance)
+spec fn weight(delivery: Delivery, subscribed: Subscriptions) -> Int {
+  Int(subscribed.rules.counted(delivery.link, subscribed.asked(delivery.link) else delivery.asked))
 }
 
 spec fn are_essential(cycle: [Frozen<Delivery>], subscribed: Subscriptions) -> Bool {
   every delivery in cycle {
-    rank(delivery.value, subscribed) == Int(Importance.essential)
+    weight(delivery.value, subscribed) == Int(Importance.essential)
   }
 }
 
@@ -261,7 +263,7 @@ spec fn is_weakest(
   link = cut else return are_essential(cycle, subscribed)
   any weakest in cycle {
     weakest.link == link and every other in cycle {
-      rank(weakest.value, subscribed) <= rank(other.value, subscribed)
+      weight(weakest.value, subscribed) <= weight(other.value, subscribed)
         or (not chain.has_any_round(cycle[0].link)
           and may_be_passed_over(other.link, cycle, subscribed))
     }
@@ -289,7 +291,7 @@ spec fn is_least_important(
   subscribed: Subscriptions,
 ) -> Bool {
   importance = subscribed.importance(link) else return false
-  every other in cycle { Int(importance) <= rank(other.value, subscribed) }
+  every other in cycle { Int(importance) <= weight(other.value, subscribed) }
 }
 
 spec fn is_whole_fight(runaway: Loop, chain: Chain, subscribed: Subscriptions) -> Bool {
@@ -389,7 +391,7 @@ fn Broker.check_for_loop(edit self, chain: Chain, link: Link) -> Frozen<Loop>? {
   claim @subscriptions.keeps_cuts_of(old @subscriptions)
   claim identical(@subscriptions.rules, old @subscriptions.rules)
   claim every other: Link {
-    @subscriptions.importance(other) == (old @subscriptions).importance(other)
+    @subscriptions.asked(other) == (old @subscriptions).asked(other)
       and @subscriptions.is_suspended(other)
         == ((old @subscriptions).is_suspended(other) or result?.cut == other)
   }
@@ -460,7 +462,7 @@ fn Broker.weakest_in(self, deliveries: [Frozen<Delivery>]) -> Link? {
   claim if result is some(link) {
     @subscriptions.importance(link) != :essential and any weakest in deliveries {
       weakest.link == link and every other in deliveries {
-        rank(weakest.value, @subscriptions) <= rank(other.value, @subscriptions)
+        weight(weakest.value, @subscriptions) <= weight(other.value, @subscriptions)
       }
     }
   }
@@ -499,5 +501,6 @@ fn Broker.keep_uncut(edit self, chain_id: Int, runaway: Frozen<Loop>) {
 
 // A link that's gone still counts, since some scripts unsubscribe for as long as they're reacting.
 fn Broker.importance_of(self, delivery: Delivery) -> Importance {
-  @subscriptions.importance(delivery.link) else delivery.importance
+  @subscriptions.importance(delivery.link)
+    else @subscriptions.rules.counted(delivery.link, delivery.asked)
 }

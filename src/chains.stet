@@ -22,7 +22,8 @@ pub spec fn Message.is_excerpt_of(self, whole: Message) -> Bool {
 pub data Delivery {
   id: Int,
   link: Link,
-  importance: Importance,    // the link's, at the time
+  asked: Importance,         // what the link's client had asked for, at the time
+  importance: Importance,    // what counted, at the time
   message: Frozen<Message>,  // with only the start of its payload
   repeats: Int,              // how many times its chain had already passed through this link
 }
@@ -209,9 +210,15 @@ pub fn Chain.strays_from(self, other: Chain) -> Bool {
   own.id != other.deliveries.last()?.id
 }
 
-pub fn deliver(traced: Frozen<Traced>, link: Link, importance: Importance, id: Int) -> Receipt {
+pub fn deliver(
+  traced: Frozen<Traced>,
+  link: Link,
+  asked: Importance,
+  importance: Importance,
+  id: Int,
+) -> Receipt {
   repeats = traced.chain.passes_through(link)
-  delivery = Delivery { id, link, importance, message: traced.message, repeats }
+  delivery = Delivery { id, link, asked, importance, message: traced.message, repeats }
   Receipt { traced, delivery: Frozen.of(delivery) }
 }
 

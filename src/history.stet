@@ -154,15 +154,17 @@ pub fn History.deliver(
   edit self,
   traced: Frozen<Traced>,
   link: Link,
+  asked: Importance,
   importance: Importance,
 ) -> Frozen<Delivery> {
   proved require traced.chain.is_among(@delivered) and traced.chain.id <= @message_count
   claim result.link == link and result.message == traced.message
+  claim result.asked == asked and result.importance == importance
   claim @follows(old self, [result], traced.chain) and @message_count == old @message_count
 
   id = @next_id
   @next_id += 1
-  receipt = chains.deliver(traced, link, importance, id)
+  receipt = chains.deliver(traced, link, asked, importance, id)
   @delivered = proof_only(@delivered + [receipt.delivery])
   @origins = proof_only(@origins + [traced.chain])
   @receipts.put(link.client, id, receipt)

@@ -433,11 +433,12 @@ pub fn Hub.run(edit self, edit tx: Tx, session: Session, command: Command) -> ig
     :ping => @reply(edit tx, session, "OK\n")
     :subscribe(filter, importance) => {
       link = Link { client, filter }
-      loop_number = @broker.subscriptions.suspended_for(link)
+      was_overridden = @broker.subscriptions.is_overridden(link)
       if not @broker.subscriptions.add(link, importance) { fail Refusal.too_many }
       is_suspended = @broker.subscriptions.is_suspended(link)
+      overridden_loop = @broker.subscriptions.overridden_loop(link)
       @reply(edit tx, session, if is_suspended { "OK suspended\n" } else { "OK\n" })
-      if loop_number is some(number) and not is_suspended {
+      if overridden_loop is some(number) and not was_overridden {
         @tell(edit tx, owner, protocol.overridden_line(number, link))
       }
     }
@@ -615,7 +616,7 @@ fn Hub.manage(edit self, edit tx: Tx, session: Session, command: OwnerCommand) -
 }
 
 fn Hub.is_overridden(self, runaway: Loop) -> Bool {
-  runaway.cut is some(link) and not @broker.subscriptions.is_suspended(link)
+  runaway.cut is some(link) and @broker.subscriptions.is_overridden(link)
 }
 
 fn Hub.open_loop(self, number: Int) -> Frozen<Loop> fails Refusal {
@@ -632,6 +633,18 @@ fn Hub.rules_after(self, change: Change) -> Rules fails Refusal {
 }
 
 pub fn Hub.carry_out(edit self, edit tx: Tx, order: Order) fails Refusal {
+  client = order.change.client
+  earlier = @broker.subscriptions
   @broker.subscriptions.rules = @rules_after(order.change)
-  @reply(edit tx, order.session, "OK\n")
+
+  // These all go in before any outbox is checked, since the client may be the owner.
+  if @is_current(order.session) and @is_keeping_up(owner) { @enqueue(edit tx, owner, "OK\n") }
+  for link in @broker.subscriptions.flipped_since(earlier, client) {
+    verb = if @broker.subscriptions.is_overridden(link) { "RESUMED" } else { "SUSPENDED" }
+    @enqueue(edit tx, client, "{verb} {link.filter}\n")
+  }
+
+  // A client that's behind may have just lost the rank that kept it a subscription.
+  @check_backlog(edit tx, client)
+  @check_backlog(edit tx, owner)
 }

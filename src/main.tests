@@ -508,6 +508,7 @@ fn Garden.report(self) -> List<Text> {
 }
 
 const soil_cut = "LOOP 1 repeating suspended soil sprinklers/state"
+const saver_cut = "LOOP 1 repeating suspended saver sprinklers/state"
 
 test "a fight through a valve is one loop, and the saver has the last word" {
   with_defaults(() => {
@@ -1070,5 +1071,134 @@ test "a wide scene runs on an allowance for *, until its exact filter has its ow
     order(["ALLOW scene home/# 8 200"])
     _ = run_scene()
     expect receive("owner").lines()[0] == "LOOP 1 multiplying suspended scene home/#"
+  })
+}
+
+// ## Ranks
+
+test "a rank decides who wins a fight, and doesn't lower what a client asks for as essential" {
+  with_defaults(() => {
+    sign_in("owner")
+    order(["RANK saver sprinklers/state low", "RANK valve * low"])
+    sign_in("sensor")
+    for script in [saver, soil, valve] { subscribe(script.client, script.subscription) }
+    expect send("saver", "SUB sprinklers/state high") == "OK\n"
+
+    var garden = Garden { scripts: [saver, soil, valve] }
+    garden.send("sensor", "PUB sprinklers/set on")
+    garden.settle()
+    expect garden.lines("valve").size == 11 and garden.lines("valve")[10].ends_with(" on")
+    expect garden.lines("owner") == [
+      saver_cut,
+      "STEP 1/4 valve sprinklers/set essential 22 sprinklers/set off",
+      "STEP 2/4 soil sprinklers/state normal 24 sprinklers/state off",
+      "STEP 3/4 valve sprinklers/set essential 25 sprinklers/set on",
+      "STEP 4/4 saver sprinklers/state low 26 sprinklers/state on",
+    ]
+  })
+}
+
+// Has `a` answer itself on a topic until it's suspended. The broker has to allow one repeat.
+fn loop_on(topic: Str) {
+  var reply = send("a", "SUB {topic} low\nPUB {topic}")
+  for _ in 0..2 { reply = send("a", "REACT {message_ids(reply)[0]} {topic}") }
+  expect reply == "OK 0\nSUSPENDED {topic}\n"
+}
+
+test "a rank of essential overrides a cut, until it's cleared" {
+  with_broker(() => {
+    for client in ["a", "sensor"] { sign_in(client) }
+    loop_on("x")
+    sign_in("owner")
+    order(["RANK a x essential"])
+    expect receive("a") == "RESUMED x\n"
+    expect send("owner", "LOOPS") == "OK 1\nLOOP 1 repeating suspended a x overridden\n"
+    expect send("a", "SUB x low") == "OK\n" and receive("owner") == ""
+    expect send("sensor", "PUB x") == "OK 1\n"
+
+    order(["CLEAR a x"])
+    expect receive("a") == "MSG 3 x x\nSUSPENDED x\n"
+    expect send("sensor", "PUB x") == "OK 0\n"
+    expect send("owner", "CLEAR a x") == "ERR no_such_rule\n"
+  })
+}
+
+test "a client is told of just the cuts that a rank changes, oldest first" {
+  with_broker(() => {
+    subscribe("a", "x low")
+    for topic in ["z", "x", "own", "ranked", "ended", "y"] { loop_on(topic) }
+    expect send("a", "SUB own essential\nUNSUB ended") == "OK\nOK\n"
+    sign_in("owner")
+    order(["RANK a ranked high", "RANK a * essential", "ALLOW a x 5 5"])
+    expect receive("a") == "RESUMED z\nRESUMED x\nRESUMED y\n"
+
+    // It's the SUB that overrides this one.
+    expect send("a", "SUB ended low") == "OK\n" and receive("owner") == "OVERRIDDEN 5 a ended\n"
+    order([each("RANK a * high", "CLEAR a *")])
+    expect receive("a") == "SUSPENDED z\nSUSPENDED x\nSUSPENDED ended\nSUSPENDED y\n"
+  })
+}
+
+test "a subscription that has ended counts at its present rank, and its step shows the old one" {
+  with_flags(["--first-id", "1", "--repeats", "0"], () => {
+    (before, after, shown, cut) = each(
+      ("RANK soil * low", "RANK soil * essential", "low", "saver on"),
+      ("RANK soil * high", "RANK soil * low", "high", "soil off"),
+      ("RANK soil * essential", "CLEAR soil *", "essential", "soil off"),
+    )
+
+    sign_in("owner")
+    order([before])
+    subscribe("saver", "on normal")
+    subscribe("soil", "off low")
+    _ = send("saver", "PUB on\nREACT 1 off")
+    _ = send("soil", "UNSUB off")
+    order([after])
+    _ = send("soil", "REACT 2 on")
+    expect receive("owner").lines() == [
+      "LOOP 1 repeating suspended {cut}",
+      "STEP 1/2 saver on normal 1 on",
+      "STEP 2/2 soil off {shown} 2 off",
+    ]
+  })
+}
+
+test "an old cut doesn't stand for a loop once it's ranked essential, even while it's unsubscribed" {
+  with_broker(() => {
+    fight_over_sprinklers()
+    sign_in("owner")
+    order(["RANK soil * essential", "ALLOW soil * 100 200"])
+    expect send("saver", "REACT 5 sprinklers/off") == "OK 1\n"
+    _ = send("soil", "UNSUB sprinklers/off\nREACT 6 sprinklers/on")
+    expect receive("owner").lines()[0] == "LOOP 2 repeating suspended saver sprinklers/on"
+  })
+}
+
+// Leaves the valve over 4 MiB behind, with just the subscription that the owner made essential.
+// Returns how many frames are waiting for it.
+fn flood_ranked_valve() -> Int {
+  for client in ["owner", "sensor"] { sign_in(client) }
+  order(["RANK valve sprinklers/set essential"])
+  subscribe("valve", "sprinklers/set normal")
+  expect send("valve", "SUB camera low") == "OK\n"
+  counted = flood(3_000)
+  expect receive("owner") == "SLOW valve trimmed\n"
+  counted
+}
+
+test "a valve that's ranked essential keeps its shutoff when it falls behind" {
+  with_defaults(() => {
+    counted = flood_ranked_valve()
+    expect send("sensor", "PUB sprinklers/set off") == "OK 1\n" and receive("owner") == ""
+    expect receive("valve").strip_prefix(frame_lines(counted))
+      == "DROPPED camera\nMSG {counted + 1} sprinklers/set sprinklers/set off\n"
+  })
+}
+
+test "a client that's behind is disconnected when it loses its only rank of essential" {
+  with_defaults(() => {
+    counted = flood_ranked_valve()
+    expect send("owner", "CLEAR valve sprinklers/set") == "OK\nSLOW valve disconnected\n"
+    expect receive("valve").strip_prefix(frame_lines(counted)) == "DROPPED camera\nBYE slow\n"
   })
 }

@@ -27,6 +27,15 @@ pub fn Rules.new() -> Rules { Rules {} }
 
 pub fn Rules.get(self, client: Str, scope: Str) -> Rule? { (try @by_client.get(client)).get(scope) }
 
+pub fn Rules.rank(self, link: Link) -> Importance? {
+  @get(link.client, link.filter)?.rank else @get(link.client, all_filters)?.rank
+}
+
+// The importance that counts for a subscription, given the one that its client asked for.
+pub fn Rules.counted(self, link: Link, asked: Importance) -> Importance {
+  if asked is :essential { asked } else { @rank(link) else asked }
+}
+
 // Returns none if no rule gives the subscription an allowance.
 pub fn Rules.allowance(self, link: Link) -> Allowance? {
   @get(link.client, link.filter)?.allowance else @get(link.client, all_filters)?.allowance

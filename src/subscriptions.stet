@@ -8,7 +8,8 @@ const max_per_client = 100
 
 // Every message reads these and few commands change them, so they're Frozen.
 pub type Subscriptions {
-  importances: Frozen<Map<Link, Importance>> = Frozen.of(Map()),
+  // with what each one's client asked for
+  present: Frozen<Map<Link, Importance>> = Frozen.of(Map()),
 
   // Only the owner ends one of these. It outlasts its subscription, and a spell as essential, or a
   // script could restart its loop by subscribing again.
@@ -19,7 +20,12 @@ pub type Subscriptions {
 
 pub fn Subscriptions.new() -> Subscriptions { Subscriptions {} }
 
-pub fn Subscriptions.importance(self, link: Link) -> Importance? { @importances.get(link) }
+pub fn Subscriptions.asked(self, link: Link) -> Importance? { @present.get(link) }
+
+// The importance that counts, under the owner's rules.
+pub fn Subscriptions.importance(self, link: Link) -> Importance? {
+  @rules.counted(link, try @asked(link))
+}
 
 // A loop was cut at this link, and the owner hasn't resumed it.
 pub fn Subscriptions.is_cut(self, link: Link) -> Bool { @suspensions.has(link) }
@@ -31,65 +37,79 @@ pub spec fn Subscriptions.keeps_cuts_of(self, earlier: Subscriptions) -> Bool {
   }
 }
 
-// A cut is overridden for as long as its link is subscribed as essential.
 pub fn Subscriptions.is_suspended(self, link: Link) -> Bool {
   // An essential subscription is never suspended.
   claim if @importance(link) == :essential { not result }
 
-  @is_cut(link) and @importance(link) != :essential
+  @is_cut(link) and @asked(link) != :essential and @rules.rank(link) != :essential
 }
 
-// Returns the number of the loop that a link is suspended for, if it's suspended.
-pub fn Subscriptions.suspended_for(self, link: Link) -> Int? {
-  if @is_suspended(link) { @suspensions.get(link)?.number } else { none }
+// A cut is overridden for as long as its link is subscribed, and counts as essential.
+pub fn Subscriptions.is_overridden(self, link: Link) -> Bool {
+  @is_cut(link) and @importance(link) == :essential
+}
+
+// Returns the number of the loop whose cut is overridden at this link, if one is.
+pub fn Subscriptions.overridden_loop(self, link: Link) -> Int? {
+  if @is_overridden(link) { @suspensions.get(link)?.number } else { none }
+}
+
+// Returns a client's cuts that have become overridden or have stopped being so, oldest first.
+pub fn Subscriptions.flipped_since(self, earlier: Subscriptions, client: Str) -> List<Link> {
+  @suspensions.filter_map((link, _) => {
+    if link.client == client and @is_overridden(link) != earlier.is_overridden(link) {
+      some(link)
+    } else {
+      none
+    }
+  })
 }
 
 // Adds a subscription, or changes its importance. Returns false if the client has too many.
 pub fn Subscriptions.add(edit self, link: Link, importance: Importance) -> Bool {
   claim every other: Link {
-    @importance(other)
-      == if result and other == link { some(importance) } else { (old self).importance(other) }
+    @asked(other)
+      == if result and other == link { some(importance) } else { (old self).asked(other) }
   }
 
-  is_new = not @importances.has(link) and not @is_cut(link)
+  is_new = not @present.has(link) and not @is_cut(link)
   if is_new and @count_for(link.client) >= max_per_client { return false }
 
-  @importances.edit_value(importances => { importances[link] = importance })
+  @present.edit_value(present => { present[link] = importance })
   true
 }
 
 fn Subscriptions.count_for(self, client: Str) -> Int {
-  @importances.count((link, _) => link.client == client)
-    + @suspensions.count((link, _) => link.client == client and not @importances.has(link))
+  @present.count((link, _) => link.client == client)
+    + @suspensions.count((link, _) => link.client == client and not @present.has(link))
 }
 
 pub fn Subscriptions.remove(edit self, link: Link) {
   claim every other: Link {
-    @importance(other) == if other == link { none } else { (old self).importance(other) }
+    @asked(other) == if other == link { none } else { (old self).asked(other) }
   }
 
-  @importances.edit_value(importances => importances.retain((other, _) => other != link))
+  @present.edit_value(present => present.retain((other, _) => other != link))
 }
 
 pub fn Subscriptions.remove_client(edit self, client: Str) {
   claim every link: Link {
-    @importance(link) == if link.client == client { none } else { (old self).importance(link) }
+    @asked(link) == if link.client == client { none } else { (old self).asked(link) }
   }
 
-  @importances.edit_value(importances => importances.retain((link, _) => link.client != client))
+  @present.edit_value(present => present.retain((link, _) => link.client != client))
 }
 
 pub fn Subscriptions.has_essential(self, client: Str) -> Bool {
   claim result == any link: Link { link.client == client and @importance(link) == :essential }
 
-  @importances.any((link, importance) => link.client == client and importance is :essential)
+  @present.any((link, asked) => link.client == client and @rules.counted(link, asked) is :essential)
 }
 
 pub spec fn Subscriptions.is_trim_of(self, earlier: Subscriptions, client: Str) -> Bool {
-  every link: Link {
-    importance = earlier.importance(link)
-    @importance(link)
-      == if link.client == client and importance != :essential { none } else { importance }
+  identical(@rules, earlier.rules) and every link: Link {
+    is_lost = link.client == client and earlier.importance(link) != :essential
+    @asked(link) == if is_lost { none } else { earlier.asked(link) }
   }
 }
 
@@ -97,15 +117,21 @@ pub spec fn Subscriptions.is_trim_of(self, earlier: Subscriptions, client: Str) 
 pub fn Subscriptions.trim(edit self, client: Str) -> List<Filter> {
   claim @is_trim_of(old self, client)
 
-  lost = @importances.filter_map((link, importance) => {
-    if link.client == client and importance is not :essential { some(link.filter) } else { none }
+  lost = @present.filter_map((link, asked) => {
+    if link.client == client and @rules.counted(link, asked) is not :essential {
+      some(link.filter)
+    } else {
+      none
+    }
   })
 
   // An edit copies the whole table, and a client that's behind is trimmed at every message.
   if lost.is_empty() { return lost }
 
-  @importances.edit_value(importances => {
-    importances.retain((link, importance) => link.client != client or importance is :essential)
+  @present.edit_value(present => {
+    present.retain(
+      (link, asked) => link.client != client or @rules.counted(link, asked) is :essential
+    )
   })
 
   lost
@@ -121,7 +147,7 @@ pub fn Subscriptions.receivers(self, topic: Topic) -> List<Link> {
   claim every link: Link { result.count_of(link) <= 1 }
 
   var found = List<Link>()
-  for link, _ in @importances.value {
+  for link, _ in @present.value {
     if topics.matches(link.filter, topic) and not @is_suspended(link) { found.push(link) }
   }
 
@@ -132,9 +158,11 @@ pub fn Subscriptions.receivers(self, topic: Topic) -> List<Link> {
 pub fn Subscriptions.cut_loops(self) -> List<Frozen<Loop>> { @suspensions.values() }
 
 pub fn Subscriptions.suspend(edit self, link: Link, take reason: Frozen<Loop>) {
-  proved require @importance(link) != :essential and not @is_cut(link)
+  proved require @asked(link) != :essential
+    and @rules.rank(link) != :essential
+    and not @is_cut(link)
   claim @keeps_cuts_of(old self)
-  claim every other: Link { @importance(other) == (old self).importance(other) }
+  claim every other: Link { @asked(other) == (old self).asked(other) }
   claim every other: Link {
     @is_suspended(other) == (other == link or (old self).is_suspended(other))
   }
