@@ -610,6 +610,11 @@ fn Hub.manage(edit self, edit tx: Tx, session: Session, command: OwnerCommand) -
       lines = @rules().entries().map(it => protocol.rule_line(it))
       @tell(edit tx, owner, protocol.listing(lines))
     }
+    :list_subscriptions => {
+      statuses = @broker.subscriptions.statuses()
+      lines = statuses.map(it => protocol.subscription_line(it, @broker.allowance_for(it.link)))
+      @tell(edit tx, owner, protocol.listing(lines))
+    }
   }
 
   none

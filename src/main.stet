@@ -19,14 +19,15 @@ data Options is cli.Cli {
   first_id: FirstId?,   // the first message's id, for examples and tests; otherwise it's random
 }
 
-// There's no way to the shared state but by signing in, and no other place where a loop or a rule
-// is worded.
+// There's no way to the shared state but by signing in, and no other place where the owner's lists
+// are worded.
 claim never uses Shared except [talk.serve_client]
 claim never uses talk.serve_client except [talk.converse]
 claim never uses hub.Hub.manage except [hub.Hub.run]
 claim never uses broker.Broker.open_loops except [hub.Hub.manage]
 claim never uses protocol.loop_line except [hub.Hub.announce, hub.Hub.manage]
 claim never uses protocol.rule_line except [hub.Hub.manage]
+claim never uses protocol.subscription_line except [hub.Hub.manage]
 
 // A script may still hold ids from an earlier run. The clock wouldn't keep the runs apart, since a
 // hub with no battery can start at the same time of day after each power cut.

@@ -903,6 +903,7 @@ test "only the owner may see or change the rules" {
       "CLEAR saver x",
       "CLEAR saver y",
       "RULES",
+      "SUBS",
     ] {
       expect send("saver", command) == "ERR owner_only\n"
     }
@@ -924,6 +925,7 @@ test "wrong arguments for a rule are refused first, whoever sends them" {
       ("ALLOW saver x 5", "arguments"),
       ("CLEAR saver", "arguments"),
       ("RULES saver", "arguments"),
+      ("SUBS saver", "arguments"),
       ("ALLOW saver x 100001 200", "number"),
       ("ALLOW saver x 8 100001", "number"),
       ("ALLOW saver x -1 200", "number"),
@@ -1095,18 +1097,24 @@ test "a rank decides who wins a fight, and doesn't lower what a client asks for 
       "STEP 3/4 valve sprinklers/set essential 25 sprinklers/set on",
       "STEP 4/4 saver sprinklers/state low 26 sprinklers/state on",
     ]
+    expect send_all("owner", ["SUBS"]) == [
+      "OK 3",
+      "SUBSCRIPTION saver sprinklers/state high low 8 200 suspended",
+      "SUBSCRIPTION soil sprinklers/state normal normal 8 200 active",
+      "SUBSCRIPTION valve sprinklers/set essential essential 8 200 active",
+    ]
   })
 }
 
-// Has `a` answer itself on a topic until it's suspended. The broker has to allow one repeat.
+// Has `a` answer itself on a topic until it's suspended.
 fn loop_on(topic: Str) {
   var reply = send("a", "SUB {topic} low\nPUB {topic}")
-  for _ in 0..2 { reply = send("a", "REACT {message_ids(reply)[0]} {topic}") }
+  for _ in 0..9 { reply = send("a", "REACT {message_ids(reply)[0]} {topic}") }
   expect reply == "OK 0\nSUSPENDED {topic}\n"
 }
 
 test "a rank of essential overrides a cut, until it's cleared" {
-  with_broker(() => {
+  with_defaults(() => {
     for client in ["a", "sensor"] { sign_in(client) }
     loop_on("x")
     sign_in("owner")
@@ -1114,17 +1122,18 @@ test "a rank of essential overrides a cut, until it's cleared" {
     expect receive("a") == "RESUMED x\n"
     expect send("owner", "LOOPS") == "OK 1\nLOOP 1 repeating suspended a x overridden\n"
     expect send("a", "SUB x low") == "OK\n" and receive("owner") == ""
+    expect send("owner", "SUBS") == "OK 1\nSUBSCRIPTION a x low essential 8 200 overridden\n"
     expect send("sensor", "PUB x") == "OK 1\n"
 
     order(["CLEAR a x"])
-    expect receive("a") == "MSG 3 x x\nSUSPENDED x\n"
+    expect receive("a") == "MSG 10 x x\nSUSPENDED x\n"
     expect send("sensor", "PUB x") == "OK 0\n"
     expect send("owner", "CLEAR a x") == "ERR no_such_rule\n"
   })
 }
 
 test "a client is told of just the cuts that a rank changes, oldest first" {
-  with_broker(() => {
+  with_defaults(() => {
     subscribe("a", "x low")
     for topic in ["z", "x", "own", "ranked", "ended", "y"] { loop_on(topic) }
     expect send("a", "SUB own essential\nUNSUB ended") == "OK\nOK\n"
@@ -1200,5 +1209,26 @@ test "a client that's behind is disconnected when it loses its only rank of esse
     counted = flood_ranked_valve()
     expect send("owner", "CLEAR valve sprinklers/set") == "OK\nSLOW valve disconnected\n"
     expect receive("valve").strip_prefix(frame_lines(counted)) == "DROPPED camera\nBYE slow\n"
+  })
+}
+
+test "SUBS lists what's subscribed in byte order, and takes each part from the exact rule or else *" {
+  with_defaults(() => {
+    sign_in("owner")
+    order([
+      "RANK soil * high", "ALLOW soil * 1 2", "RANK soil b low", "ALLOW soil a 3 4",
+      "RANK soil gone low",
+    ])
+    sign_in("soil")
+    _ = send_all("soil", ["b", "a", "Z", "a/#"].map(filter => "SUB {filter} normal"))
+    subscribe("a", "z low")
+    expect send_all("owner", ["SUBS"]) == [
+      "OK 5",
+      "SUBSCRIPTION a z low low 8 200 active",
+      "SUBSCRIPTION soil Z normal high 1 2 active",
+      "SUBSCRIPTION soil a normal high 3 4 active",
+      "SUBSCRIPTION soil a/# normal high 1 2 active",
+      "SUBSCRIPTION soil b normal low 1 2 active",
+    ]
   })
 }

@@ -4,6 +4,7 @@ import ./chains { Delivery }
 import ./links { Importance, Link }
 import ./loops { Allowance, Loop }
 import ./rules { Change, Entry, Rule, Scope }
+import ./subscriptions { Status }
 import ./topics { Filter, Topic }
 
 pub type Command =
@@ -19,6 +20,7 @@ pub type OwnerCommand =
   | resume(number: Int)
   | change_rule(Change)
   | list_rules
+  | list_subscriptions
 
 // Why a command did nothing. The client gets "ERR" and the case's name.
 pub type Refusal =
@@ -74,9 +76,10 @@ pub fn parse_command(line: [u8]) -> Command? fails Refusal {
       change_rule(client, parse_scope(scope), :allow(parse_allowance(repeats, spread)))
     ["CLEAR", client, scope] => change_rule(client, parse_scope(scope), :clear)
     ["RULES"] => :manage(:list_rules)
+    ["SUBS"] => :manage(:list_subscriptions)
     ["PING" | "SUB" | "UNSUB" | "PUB" | "REACT" | "LOOPS" | "SHOW" | "RESUME", ..] =>
       fail Refusal.arguments
-    ["RANK" | "ALLOW" | "CLEAR" | "RULES", ..] => fail Refusal.arguments
+    ["RANK" | "ALLOW" | "CLEAR" | "RULES" | "SUBS", ..] => fail Refusal.arguments
     else => none
   }
 }
@@ -156,6 +159,12 @@ pub fn rule_line(entry: Entry) -> Text {
   Rule { rank, allowance } = entry.rule
   counts = if allowance is some(it) { "{it.repeats} {it.spread}" } else { "- -" }
   "RULE {entry.client} {entry.scope} {rank?.name else "-"} {counts}\n"
+}
+
+pub fn subscription_line(status: Status, allowance: Allowance) -> Text {
+  Status { link, asked, counted, state } = status
+  terms = "{asked.name} {counted.name} {allowance.repeats} {allowance.spread}"
+  "SUBSCRIPTION {link.client} {link.filter} {terms} {state.name}\n"
 }
 
 pub fn listing(lines: [Text]) -> Text { "OK {lines.size}\n{lines.join("")}" }

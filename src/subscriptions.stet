@@ -18,6 +18,11 @@ pub type Subscriptions {
   pub rules: Rules = Rules(),
 }
 
+pub type State = active | suspended | overridden
+
+// One subscription, as the owner is shown it.
+pub data Status { link: Link, asked: Importance, counted: Importance, state: State }
+
 pub fn Subscriptions.new() -> Subscriptions { Subscriptions {} }
 
 pub fn Subscriptions.asked(self, link: Link) -> Importance? { @present.get(link) }
@@ -152,6 +157,26 @@ pub fn Subscriptions.receivers(self, topic: Topic) -> List<Link> {
   }
 
   found
+}
+
+// Returns every subscription, by client and then by filter.
+pub fn Subscriptions.statuses(self) -> List<Status> {
+  var statuses = @present.map((link, asked) => {
+    Status { link, asked, counted: @rules.counted(link, asked), state: @state(link) }
+  })
+
+  statuses.sort_by(it => (it.link.client[..], it.link.filter[..]))
+  statuses
+}
+
+fn Subscriptions.state(self, link: Link) -> State {
+  if @is_overridden(link) {
+    :overridden
+  } else if @is_suspended(link) {
+    :suspended
+  } else {
+    :active
+  }
 }
 
 // Returns the loop behind each suspension, oldest first.
