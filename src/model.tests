@@ -14,6 +14,9 @@ type Room = hall | yard
 type Target = room(Room) | everything
 type Age = Int where 0 <= it <= 4
 type Verb = list | show | resume
+type Few = Int where 0 <= it <= 4
+type Scope = exactly(Target) | star
+type Decree = rank(Importance) | allow(Few, Few) | clear
 
 type Step =
   | subscribe(Client, Target, Importance)
@@ -21,9 +24,12 @@ type Step =
   | disconnect(Client)
   | time_out(Client)
   | sign_in_again(Client)
-  | stall(Client)           // Stops reading, or starts again.
-  | manage(Verb, Age)       // Asks about a recent loop, as the owner.
-  | pry(Client, Verb, Age)  // Does that as any client.
+  | stall(Client)                          // Stops reading, or starts again.
+  | manage(Verb, Age)                      // Asks about a recent loop, as the owner.
+  | pry(Client, Verb, Age)                 // Does that as any client.
+  | rule(Client, Scope, Decree)            // Changes a client's rule, as the owner.
+  | meddle(Client, Client, Scope, Decree)  // Does that as any client.
+  | survey(Client)                         // Asks for the rules and the subscriptions.
   | publish(Client, Room)
   | forge(Client, Age, Room)  // Names a recent delivery, whoever it was for.
   | react(Age, Room)          // Answers a recent delivery, as the client that got it.
@@ -36,6 +42,7 @@ fn link_of(client: Client, target: Target) -> Link {
 // A delivery's id is its position in the log, counting from 1, and so is a loop's number.
 data Entry {
   link: Link,
+  asked: Importance,
   importance: Importance,
   cause: Int?,
   chain: Int,
@@ -52,6 +59,8 @@ type Model {
   unread: Map<Text, Output> = Map(),  // for each client that's connected
   subscribed: Map<Link, Importance> = Map(),
   cuts: Map<Link, Int> = Map(),  // the loop's number, for each that the owner hasn't resumed
+  ranks: Map<(Text, Text), Importance> = Map(),  // by client and filter
+  allowances: Map<(Text, Text), Allowance> = Map(),
   log: List<Entry> = [],
   reports: List<Report> = [],
   message_count: Int = 0,
@@ -91,10 +100,95 @@ fn Model.is_at(self, id: Int, chain: Int, link: Link) -> Bool {
   @entry(id).chain == chain and @entry(id).link == link
 }
 
+// ## The model's rules
+
+fn Model.counts_as(self, link: Link, asked: Importance) -> Importance {
+  if asked is :essential { return :essential }
+  @ranks.get((link.client, link.filter)) else @ranks.get((link.client, "*")) else asked
+}
+
+fn Model.is_vital(self, link: Link) -> Bool {
+  @subscribed.has(link) and @counts_as(link, @subscribed[link]) is :essential
+}
+
+fn Model.allowed(self, link: Link) -> Allowance {
+  @allowances.get((link.client, link.filter))
+    else @allowances.get((link.client, "*"))
+    else @allowance
+}
+
+fn Model.decree(edit self, sender: Str, client: Str, filter: Str, decree: Decree) {
+  if sender != "owner" { return @tell(sender, "ERR owner_only\n") }
+
+  were_overridden = @cuts.keys().filter(it => @is_vital(it))
+  key: (Text, Text) = (client, filter)
+  match decree {
+    :rank(importance) => @ranks[key] = importance
+    :allow(repeats, spread) => @allowances[key] = Allowance { repeats, spread }
+    :clear => {
+      if not @ranks.has(key) and not @allowances.has(key) {
+        return @tell(sender, "ERR no_such_rule\n")
+      }
+
+      @ranks.swap_remove(key)
+      @allowances.swap_remove(key)
+    }
+  }
+
+  @write(sender, "OK\n")
+  for link in @cuts.keys().sorted_by(it => @cuts[it]) {
+    if @is_vital(link) and not were_overridden.has(link) {
+      @write(link.client, "RESUMED {link.filter}\n")
+    }
+
+    if were_overridden.has(link) and not @is_vital(link) {
+      @write(link.client, "SUSPENDED {link.filter}\n")
+    }
+  }
+
+  @weigh(client)
+  @weigh(sender)
+}
+
+fn Model.rule_lines(self) -> List<Text> {
+  Set.of(@ranks.keys() + @allowances.keys()).keys().map(key => {
+    counts = @allowances.get(key).map(it => Text("{it.repeats} {it.spread}")) else "- -"
+    "RULE {key.0} {key.1} {@ranks.get(key)?.name else "-"} {counts}\n"
+  })
+}
+
+fn Model.subscription_lines(self) -> List<Text> {
+  @subscribed.map((link, asked) => {
+    state = if not @cuts.has(link) {
+      "active"
+    } else if @is_vital(link) {
+      "overridden"
+    } else {
+      "suspended"
+    }
+
+    Allowance { repeats, spread } = @allowed(link)
+    importances = "{asked.name} {@counts_as(link, asked).name}"
+    "SUBSCRIPTION {link.client} {link.filter} {importances} {repeats} {spread} {state}\n"
+  })
+}
+
+// A space comes before anything in a name or a filter, so whole lines can be sorted.
+fn Model.list(edit self, client: Str, lines: [Text]) {
+  @tell(
+    client,
+    if client == "owner" {
+      "OK {lines.size}\n{lines.sorted().join("")}"
+    } else {
+      "ERR owner_only\n"
+    },
+  )
+}
+
 // ## The model's loops
 
 fn Model.is_suspended(self, link: Link) -> Bool {
-  @cuts.has(link) and @subscribed.get(link) != :essential
+  @cuts.has(link) and @counts_as(link, @subscribed.get(link) else :low) is not :essential
 }
 
 fn Model.entry(self, id: Int) -> Entry { @log[id - 1] }
@@ -112,7 +206,8 @@ table rank(importance: Importance) -> Int {
 }
 
 fn Model.rank_of(self, id: Int) -> Int {
-  rank(@subscribed.get(@entry(id).link) else @entry(id).importance)
+  Entry { link, asked, .. } = @entry(id)
+  rank(@counts_as(link, @subscribed.get(link) else asked))
 }
 
 const max_cycle_size = 256
@@ -177,9 +272,9 @@ fn Model.inspect(edit self, chain: Int, path: [Int], link: Link) -> Report? {
   }
 
   @returns.push((chain, link))
-  is_repeating = passes > @allowance.repeats
+  is_repeating = passes > @allowed(link).repeats
   is_multiplying = passes > 1
-    and @returns.count(it => it == (chain, link)) > @allowance.spread
+    and @returns.count(it => it == (chain, link)) > @allowed(link).spread
     and @remembers(@noted, chain, link)
     and @answers.any(id => @is_at(id, chain, link) and not path.has(id))
   if not is_repeating and not is_multiplying { return none }
@@ -218,7 +313,7 @@ fn Model.drop_subscriptions(edit self, client: Str) {
 fn Model.write(edit self, client: Str, text: Str) { @unread[client].text.add(text) }
 
 fn Model.trim(edit self, client: Str) {
-  lost = @subscribed.keys().filter(it => it.client == client and @subscribed[it] is not :essential)
+  lost = @subscribed.keys().filter(it => it.client == client and not @is_vital(it))
   @subscribed.retain((link, _) => not lost.has(link))
   for link in lost { @write(client, "DROPPED {link.filter}\n") }
 
@@ -234,8 +329,7 @@ fn Model.cut_off(edit self, client: Str) {
 fn Model.weigh(edit self, client: Str) {
   if not @is_heeded(client) { return }
 
-  is_vital =
-    @subscribed.any((link, importance) => link.client == client and importance is :essential)
+  is_vital = @subscribed.any((link, _) => link.client == client and @is_vital(link))
   size = @unread[client].text.size
   if size > @max_unread * (if is_vital { 2 } else { 1 }) {
     @cut_off(client)
@@ -251,7 +345,7 @@ fn Model.tell(edit self, client: Str, text: Str) {
 
 fn Model.headline(self, report: Report) -> Text {
   cut = report.cut else return "LOOP {report.number} {report.kind} uncut\n"
-  note = if @subscribed.get(cut) == :essential { " overridden" } else { "" }
+  note = if @is_vital(cut) { " overridden" } else { "" }
   "LOOP {report.number} {report.kind} suspended {cut.client} {cut.filter}{note}\n"
 }
 
@@ -267,7 +361,7 @@ fn Model.in_full(self, report: Report) -> Text {
 }
 
 fn Model.subscribe(edit self, link: Link, importance: Importance) {
-  becomes_essential = importance is :essential and @subscribed.get(link) != :essential
+  becomes_essential = @counts_as(link, importance) is :essential and not @is_vital(link)
   @subscribed[link] = importance
   @tell(link.client, if @is_suspended(link) { "OK suspended\n" } else { "OK\n" })
   if becomes_essential and @cuts.has(link) {
@@ -294,7 +388,16 @@ fn Model.publish(edit self, sender: Str, room: Room, payload: Str, named: Int?) 
   message = "{room.name} {payload}"
   for link in listening.filter(it => not @is_suspended(it)) {
     passes = @passes(path, link)
-    @log.push(Entry { link, importance: @subscribed[link], cause, chain, passes, message })
+    asked = @subscribed[link]
+    @log.push(Entry {
+      link,
+      asked,
+      importance: @counts_as(link, asked),
+      cause,
+      chain,
+      passes,
+      message,
+    })
   }
 
   note = if cause == named { "" } else { " untraced" }
@@ -344,7 +447,11 @@ type Pair {
 }
 
 fn Pair.new(allowance: Allowance, max_unread: Size = 1 << 20, memory: Size = 10_000) -> Pair {
-  Pair { real: Hub(allowance, max_unread, memory), model: Model { allowance, max_unread, memory } }
+  clients = Client.all.map(it => Text(it.name))
+  Pair {
+    real: Hub(allowance, max_unread, memory, clients: clients),
+    model: Model { allowance, max_unread, memory },
+  }
 }
 
 fn Pair.sign_in(edit self, client: Str) {
@@ -399,7 +506,9 @@ fn Pair.send(edit self, client: Str, line: Str) -> Bool {
   var tx = Tx.for_test()
   session = @sessions[client]
   command = protocol.parse_command(line) else panic("it's a command")
-  @real.run(edit tx, session, command) catch refusal {
+  {
+    if @real.run(edit tx, session, command) is some(order) { @real.carry_out(edit tx, order) }
+  } catch refusal {
     @real.reply(edit tx, session, refusal.line())
   }
 
@@ -432,6 +541,22 @@ fn Pair.manage(edit self, client: Str, verb: Verb, age: Age) {
   if @send(client, line) { @model.manage(client, verb, number) }
 }
 
+fn Pair.decree(edit self, sender: Str, client: Client, scope: Scope, decree: Decree) {
+  filter: Text = if scope is :exactly(target) { link_of(client, target).filter } else { "*" }
+  line = match decree {
+    :rank(importance) => "RANK {client.name} {filter} {importance.name}"
+    :allow(repeats, spread) => "ALLOW {client.name} {filter} {repeats} {spread}"
+    :clear => "CLEAR {client.name} {filter}"
+  }
+
+  if @send(sender, line) { @model.decree(sender, client.name, filter, decree) }
+}
+
+fn Pair.survey(edit self, client: Str) {
+  if @send(client, "RULES") { @model.list(client, @model.rule_lines()) }
+  if @send(client, "SUBS") { @model.list(client, @model.subscription_lines()) }
+}
+
 fn Pair.step(edit self, step: Step) {
   match step {
     :subscribe(client, target, importance) => {
@@ -453,6 +578,9 @@ fn Pair.step(edit self, step: Step) {
     :stall(client) => if not @stalled.add(client.name) { @stalled.swap_remove(client.name) }
     :manage(verb, age) => @manage("owner", verb, age)
     :pry(client, verb, age) => @manage(client.name, verb, age)
+    :rule(client, scope, decree) => @decree("owner", client, scope, decree)
+    :meddle(sender, client, scope, decree) => @decree(sender.name, client, scope, decree)
+    :survey(client) => @survey(client.name)
     :publish(client, room) => @publish(client.name, room, none)
     :forge(client, age, room) => @publish(client.name, room, @recent_id(age))
     :react(age, room) => @react(age, room)
@@ -473,9 +601,8 @@ fn Pair.run(edit self, importances: [Importance; 3], steps: [Step]) {
   @stalled.clear()
   @compare()
   @step(:manage(:list, 0))
+  @step(:survey(:owner))
 }
-
-type Few = Int where 0 <= it <= 4
 
 test "the hub agrees with the model" (
   repeats: Few,
@@ -513,6 +640,25 @@ test "they agree when memory is short enough to forget causes, counts and report
   for _ in 0..58 { pair.step(:publish(:ann, :hall)) }
 
   pair.run(importances, steps)
+}
+
+// A rally between changes makes cuts for the ranks to override, and fills the outboxes of those who
+// have stalled.
+test "they agree when the rules keep changing" (
+  repeats: Few,
+  room: u8?,
+  importances: [Importance; 3],
+  rounds: List<(Client, Scope, Decree, Age, Room, Step)>,
+) {
+  set_time_limit(120s)
+  var pair =
+    Pair(Allowance { repeats, spread: 2 }, max_unread: room.map(it => 200 + Int(it)) else (1 << 20))
+  pair.run(
+    importances,
+    rounds.first_items(30).flat_map(((client, scope, decree, age, to, step)) => {
+      [Step.rule(client, scope, decree), :rally(age, to), step]
+    }),
+  )
 }
 
 // With plenty of repeats and few subscriptions, it's the spread that decides.
