@@ -7,6 +7,7 @@ import ./history { FirstId, History }
 import ./links { Importance, Link }
 import ./loops { Allowance, Loop }
 import ./recent { Recent }
+import ./rules { Rules }
 import ./spreads { ChainLink, Spreads }
 import ./subscriptions { Subscriptions }
 import ./topics
@@ -27,7 +28,7 @@ spec fn Outcome.reaches(self, link: Link) -> Bool { @deliveries.any(it => it.lin
 
 pub type Broker {
   allowance: Allowance,  // for a subscription that no rule gives one
-  pub subscriptions: Subscriptions = Subscriptions(),
+  pub subscriptions: Subscriptions,
   pub readonly history: History,
   spreads: Spreads,
   branches: Branches,
@@ -46,6 +47,7 @@ pub fn Broker.new(
   allowance: Allowance,
   memory: Size = default_memory,
   first_id: FirstId = 1,
+  rules: Rules = Rules(),
 ) -> Broker {
   claim result.allowance == allowance
   claim result.history.memory() == memory and result.spreads.memory() == memory
@@ -54,6 +56,7 @@ pub fn Broker.new(
 
   Broker {
     allowance,
+    subscriptions: Subscriptions(rules),
     history: History(memory, first_id),
     spreads: Spreads(memory),
     branches: Branches(memory),

@@ -137,9 +137,10 @@ pub fn Hub.new(
   memory: Size = broker.default_memory,
   first_id: FirstId = 1,
   clients: [Text] = [],
+  rules: Rules = Rules(),
 ) -> Hub {
   Hub {
-    broker: Broker(allowance, memory, first_id),
+    broker: Broker(allowance, memory, first_id, rules),
     clients: Frozen.of(Set.of(clients)),
     max_outbox_size,
     lateness: Lateness(memory),
@@ -154,8 +155,16 @@ fn Hub.visit_tables(edit self, edit visitor: Visitor) {
   @outboxes.visit_with_rows(edit visitor, Outbox.visit_tables)
 }
 
-pub fn new(allowance: Allowance, first_id: FirstId, clients: [Text]) -> SharedState<Hub> {
-  shared_state.new(Hub(allowance, first_id: first_id, clients: clients), Hub.visit_tables)
+pub fn new(
+  allowance: Allowance,
+  first_id: FirstId,
+  clients: [Text],
+  rules: Rules,
+) -> SharedState<Hub> {
+  shared_state.new(
+    Hub(allowance, first_id: first_id, clients: clients, rules: rules),
+    Hub.visit_tables,
+  )
 }
 
 // Wakes a client's sessions when `has_output` may have become true.
@@ -637,6 +646,13 @@ fn Hub.rules_after(self, change: Change) -> Rules fails Refusal {
     else fail if change.action is :clear { Refusal.no_such_rule } else { Refusal.too_many }
 }
 
+// Returns the rules before and after an order. Returns none if the owner has signed in again since
+// giving it, so that it can't undo a later one.
+pub fn Hub.preview(self, order: Order) -> (Rules, Rules)? fails Refusal {
+  if @is_current(order.session) { (@rules(), @rules_after(order.change)) } else { none }
+}
+
+// This makes the change even if its session has ended, since it may have been saved by now.
 pub fn Hub.carry_out(edit self, edit tx: Tx, order: Order) fails Refusal {
   client = order.change.client
   earlier = @broker.subscriptions

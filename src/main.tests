@@ -1,7 +1,8 @@
 // These tests run the real main on a simulated network and clock.
 import tasks
 import server/scenarios {
-  checkpoint, close, kill, move_clock, power_loss, send_sigterm, start, wait, write_bytes,
+  checkpoint, close, count_writes_containing, kill, move_clock, power_loss, read_file, send_sigterm,
+  set_disk_fault, start, wait, write_bytes, write_file,
 }
 
 with scenarios
@@ -1230,5 +1231,91 @@ test "SUBS lists what's subscribed in byte order, and takes each part from the e
       "SUBSCRIPTION soil a/# normal high 1 2 active",
       "SUBSCRIPTION soil b normal low 1 2 active",
     ]
+  })
+}
+
+// ## Saving
+
+const rules_path = "hub/rules/rules.json"
+
+fn with_data(scenario: fn()) {
+  with_flags(["--first-id", "1", "--data", "hub/rules"], scenario)
+}
+
+// Starts the broker again, and signs the owner in. Any arguments replace the earlier ones.
+fn restart_for_owner(settings: [Text] = []) {
+  start(settings)
+  close("owner")
+  sign_in("owner")
+}
+
+test "rules outlast a restart, even those of a client that has left TOKENS" {
+  with_data(() => {
+    sign_in("owner")
+    order([
+      "RANK saver sprinklers/state low",
+      "ALLOW fade * 20 200",
+      "RANK soil * high",
+      "CLEAR soil *",
+    ])
+    if each(true, false) { kill() } else { power_loss() }
+
+    restart_for_owner()
+    saved: List<Text> = ["OK 2", "RULE fade * - 20 200", "RULE saver sprinklers/state low - -"]
+    expect listed_rules() == saved
+    close("owner")
+    expect settled_garden([saver, soil, valve], "on").suspended() == ["saver"]
+
+    restart_for_owner(["TOKENS=owner:{token("owner")},saver:{token("saver")}"])
+    expect send("owner", "LOOPS") == "OK 0\n" and listed_rules() == saved
+    expect send_all("owner", ["ALLOW fade * 9 200", "CLEAR fade *"]) == ["ERR no_such_client", "OK"]
+
+    restart_for_owner(["--listen", "127.0.0.1:8090"])
+    expect listed_rules() == ["OK 0"]
+  })
+}
+
+test "without --data, nothing is written" {
+  with_defaults(() => {
+    sign_in("owner")
+    order(["RANK saver * low"])
+    expect count_writes_containing("saver") == 0
+    restart_for_owner()
+    expect listed_rules() == ["OK 0"]
+  })
+}
+
+test "the broker doesn't start on a plain file, or on rules that it can't understand" {
+  scenarios.run(main, autostart: false, () => {
+    (path, contents) = each(("hub/rules", "a file"), (rules_path, "nonsense"), (rules_path, ""))
+    write_file(path, contents)
+    since = checkpoint()
+    start(["--listen", "127.0.0.1:8090", "--data", "hub/rules", "TOKENS=owner:{token("owner")}"])
+    expect since.exit_codes() == [1] and since.was_logged("can't use the rules")
+    expect read_file(path) == contents and since.output() == ""
+  })
+}
+
+test "a change that the disk refuses changes nothing, and messages keep flowing" {
+  with_data(() => {
+    for client in ["owner", "sensor"] { sign_in(client) }
+    subscribe("valve", "sprinklers/set essential")
+    order(["RANK soil * high"])
+    saved = listed_rules()
+
+    // The last of these lets the new file take the old one's place first.
+    set_disk_fault(each(:full, :error, :error_after(1), :error_after(2)))
+    expect send("owner", each("RANK saver * low", "CLEAR soil *")) == "ERR not_saved\n"
+    expect listed_rules() == saved
+    expect send("sensor", "PUB sprinklers/set off") == "OK 1\n"
+    expect receive("valve") == "MSG 1 sprinklers/set sprinklers/set off\n"
+
+    set_disk_fault(:ok)
+    if each(true, false) { restart_for_owner() }
+    expect listed_rules() == saved
+    order(["ALLOW soil * 1 2"])
+    power_loss()
+    restart_for_owner()
+    expect listed_rules() == ["OK 1", "RULE soil * high 1 2"]
   })
 }

@@ -36,6 +36,7 @@ pub type Refusal =
   | not_cut         // The loop suspended nothing, so there's nothing to resume.
   | no_such_client  // TOKENS has no such name.
   | no_such_rule    // The client has no rule for exactly that filter.
+  | not_saved       // The change of rules couldn't be saved.
 
 // Why the broker ends a connection. The client gets "BYE" and the case's name.
 pub type Farewell =

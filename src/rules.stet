@@ -25,6 +25,27 @@ pub type Rules { by_client: Frozen<Map<Text, Frozen<Map<Scope, Rule>>>> = Frozen
 
 pub fn Rules.new() -> Rules { Rules {} }
 
+// Returns none unless the owner's commands could have made these rules.
+pub fn Rules.of(entries: [Entry]) -> Rules? {
+  var by_client = Map<Text, Map<Scope, Rule>>()
+  for entry in entries {
+    edit own = by_client.get_or_insert(entry.client, Map())
+    if own.has(entry.scope) or own.size >= max_per_client or not entry.is_possible() { return none }
+    own[entry.scope] = entry.rule
+  }
+
+  Rules {
+    by_client: Frozen.of(Map.of_pairs(by_client.map((client, own) => (client, Frozen.of(own))))),
+  }
+}
+
+fn Entry.is_possible(self) -> Bool {
+  topics.is_name(@client) and match @rule.allowance {
+    some(allowance) => Count.of(max(allowance.repeats, allowance.spread)) is not none
+    none => @rule.rank is not none
+  }
+}
+
 pub fn Rules.get(self, client: Str, scope: Str) -> Rule? { (try @by_client.get(client)).get(scope) }
 
 pub fn Rules.rank(self, link: Link) -> Importance? {

@@ -15,7 +15,7 @@ pub type Subscriptions {
   // script could restart its loop by subscribing again.
   suspensions: Frozen<Map<Link, Frozen<Loop>>> = Frozen.of(Map()),
 
-  pub rules: Rules = Rules(),
+  pub rules: Rules,
 }
 
 pub type State = active | suspended | overridden
@@ -23,7 +23,7 @@ pub type State = active | suspended | overridden
 // One subscription, as the owner is shown it.
 pub data Status { link: Link, asked: Importance, counted: Importance, state: State }
 
-pub fn Subscriptions.new() -> Subscriptions { Subscriptions {} }
+pub fn Subscriptions.new(rules: Rules) -> Subscriptions { Subscriptions { rules } }
 
 pub fn Subscriptions.asked(self, link: Link) -> Importance? { @present.get(link) }
 

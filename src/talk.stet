@@ -1,11 +1,14 @@
 // Handles one connection: it signs the client in, and then runs its commands and sends its outbox.
 import net
+import semaphore { Semaphore }
 import shared_state
+import tasks
 import server/auth_throttle
 import server/config
 import server/listener
-import ./hub { Session, Shared }
-import ./protocol { Farewell }
+import ./hub { Order, Session, Shared }
+import ./protocol { Farewell, Refusal }
+import ./rule_file { RuleFile }
 
 const max_line_size = 4_096
 
@@ -19,6 +22,9 @@ pub const options: listener.Options = listener.Options {
   files_per_connection: 0,
 }
 
+// An owner who signs in again may have left a save under way, so changes of rules take turns.
+pub shared port RuleChanges = Semaphore
+
 // However the connection ends, even in a panic, its Member is dropped, and that ends the session.
 unique type Member { session: Session } cleanup leave(session)
 
@@ -26,14 +32,22 @@ fn leave(session: Session) {
   shared_state.change(Shared, (state, _) => state.leave(session))
 }
 
-pub fn handle_connection(edit connection: listener.Connection, tokens: config.Tokens) {
-  farewell = converse(edit connection, tokens)
+pub fn handle_connection(
+  edit connection: listener.Connection,
+  tokens: config.Tokens,
+  file: read RuleFile?,
+) {
+  farewell = converse(edit connection, tokens, file)
   connection.send(farewell.line())
 }
 
-fn converse(edit connection: listener.Connection, tokens: config.Tokens) -> Farewell {
+fn converse(
+  edit connection: listener.Connection,
+  tokens: config.Tokens,
+  file: read RuleFile?,
+) -> Farewell {
   // A connection is only served under the name that its token belongs to.
-  claim before serve_client(_, client) {
+  claim before serve_client(_, client, _) {
     last auth_throttle.verify_token_text(_, _, known) returned :valid(name)
       and name == client
       and identical(known, tokens)
@@ -43,13 +57,17 @@ fn converse(edit connection: listener.Connection, tokens: config.Tokens) -> Fare
   hello = connection.read_line(max_line_size)
   token = protocol.parse_hello(hello) else return :denied
   match auth_throttle.verify_token_text(connection.socket, token, tokens) {
-    :valid(client) => serve_client(edit connection, client)
+    :valid(client) => serve_client(edit connection, client, file)
     :invalid => :denied
     :try_later => :busy
   }
 }
 
-fn serve_client(edit connection: listener.Connection, client: Str) -> Farewell {
+fn serve_client(
+  edit connection: listener.Connection,
+  client: Str,
+  file: read RuleFile?,
+) -> Farewell {
   claim before hub.Hub.join(_, _, name) { name == client }
   claim before hub.Hub.run(_, _, session, _) { session.client == client }
   claim before hub.Hub.take_output(_, session) { session.client == client }
@@ -59,7 +77,7 @@ fn serve_client(edit connection: listener.Connection, client: Str) -> Farewell {
   }
 
   connection.idle_timeout = forever  // A device may only listen. TCP keepalive drops a dead one.
-  farewell = exchange_lines(edit connection, member.session) catch reason {
+  farewell = exchange_lines(edit connection, member.session, file) catch reason {
     if reason is :too_long | :draining { finish(edit connection, member.session) }
     fail reason
   }
@@ -81,7 +99,11 @@ fn finish(edit connection: listener.Connection, session: Session) {
   connection.mark_idle()
 }
 
-fn exchange_lines(edit connection: listener.Connection, session: Session) -> Farewell {
+fn exchange_lines(
+  edit connection: listener.Connection,
+  session: Session,
+  file: read RuleFile?,
+) -> Farewell {
   loop {
     output = shared_state.change(Shared, (state, _) => state.take_output(session))
     send_output(edit connection, session, output.text)
@@ -95,7 +117,7 @@ fn exchange_lines(edit connection: listener.Connection, session: Session) -> Far
     ) else continue
 
     // Any other line closes the connection, since the client may be speaking some other protocol.
-    was_command = run_line(session, line) catch refusal {
+    was_command = run_line(edit connection, session, line, file) catch Refusal(refusal) {
       shared_state.change(Shared, (state, tx) => state.reply(edit tx, session, refusal.line()))
       true
     }
@@ -123,14 +145,47 @@ fn send_output(edit connection: listener.Connection, session: Session, text: Str
 }
 
 // Returns false if the line isn't a command.
-fn run_line(session: Session, line: [u8]) -> Bool {
+fn run_line(
+  edit connection: listener.Connection,
+  session: Session,
+  line: [u8],
+  file: read RuleFile?,
+) -> Bool {
   command = protocol.parse_command(line) else return false
   if shared_state.change(Shared, (state, tx) => state.run(edit tx, session, command))
       is some(order) {
-    shared_state.change(Shared, (state, tx) => state.carry_out(edit tx, order))
+    change_rule(edit connection, order, file)
   }
 
   true
+}
+
+fn change_rule(edit connection: listener.Connection, order: Order, file: read RuleFile?) {
+  target = file else return carry_out(order)
+
+  connection.flush()  // Earlier replies needn't wait for the disk.
+  semaphore.with_permit(
+    RuleChanges,
+    () => save_and_carry_out(order, target),
+  ) catch tasks.CancelReason(_) {
+    fail Refusal.not_saved
+  }
+}
+
+fn save_and_carry_out(order: Order, file: RuleFile) {
+  (before, after) = shared_state.read(Shared, state => state.preview(order)) else return
+
+  // A shutdown mustn't stop a save halfway.
+  as_cleanup(() => file.save(before, after)) catch e {
+    Log.line("couldn't save a change of rules: {e}")
+    fail Refusal.not_saved
+  }
+
+  carry_out(order)
+}
+
+fn carry_out(order: Order) {
+  shared_state.change(Shared, (state, tx) => state.carry_out(edit tx, order))
 }
 
 // The listener calls this whenever a connection ends, unless handle_connection returned normally.
