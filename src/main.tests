@@ -2,7 +2,7 @@
 import tasks
 import server/scenarios {
   checkpoint, close, count_writes_containing, kill, move_clock, power_loss, read_file, send_sigterm,
-  set_disk_fault, start, wait, write_bytes, write_file,
+  set_disk_fault, start, wait, write_bytes, write_bytes_until, write_file,
 }
 
 with scenarios
@@ -1317,5 +1317,85 @@ test "a change that the disk refuses changes nothing, and messages keep flowing"
     power_loss()
     restart_for_owner()
     expect listed_rules() == ["OK 1", "RULE soil * high 1 2"]
+  })
+}
+
+fn send_and_await(connection: Str, line: Str) -> Text {
+  write_bytes(connection, "{line}\n", 30s).bytes().utf8_lossy()
+}
+
+fn only_rule(repeats: Int) -> List<Text> { ["OK 1", "RULE fade * - {repeats} 200"] }
+
+test "whatever fails, a change that got OK is kept, and one that was refused isn't" {
+  set_time_limit(120s)
+  with_data(() => {
+    sign_in("owner")
+    order(["ALLOW fade * 0 200"])
+    var possible: List<Int> = [0]
+    simulate(() => {
+      for repeats in 1..=2 {
+        reply = send_and_await("owner", "ALLOW fade * {repeats} 200")
+        if reply == "OK\n" {
+          possible = [repeats]
+        } else if reply != "ERR not_saved\n" {
+          possible.push(repeats)  // The broker stopped before it could reply.
+          break
+        }
+      }
+    })
+
+    close("owner")
+    sign_in("owner")
+    expect possible.any(repeats => listed_rules() == only_rule(repeats))
+    power_loss()
+    restart_for_owner()
+    expect possible.any(repeats => listed_rules() == only_rule(repeats))
+  })
+}
+
+test "changes from an owner who keeps signing in are saved one at a time" {
+  with_data(() => {
+    set_disk_fault(:slow(50ms))
+    connections: List<Text> = ["one", "two", "three"]
+    replies = simulate(only: [], () => {
+      tasks.map_index(3, at => {
+        wait(60ms * at)
+        commands = "HELLO {token("owner")}\nRANK soil {connections[at]} low\nRANK soil * low\n"
+        write_bytes_until(connections[at], commands, 5s, _ => false).bytes().utf8_lossy()
+      })
+    })
+
+    set_disk_fault(:ok)
+    sign_in("owner")
+    listed = listed_rules()
+    expect replies.any(reply => reply == "OK owner\nOK\nOK\n")
+    for at, reply in replies {
+      if reply.starts_with("OK owner\nOK\n") {
+        expect listed.has("RULE soil {connections[at]} low - -")
+      }
+    }
+
+    power_loss()
+    restart_for_owner()
+    expect listed_rules() == listed
+  })
+}
+
+test "a save that a shutdown interrupts is finished, and gets its OK" {
+  with_data(() => {
+    sign_in("owner")
+    set_disk_fault(:slow(200ms))
+    (reply, _) = tasks.all(
+      () => send_and_await("owner", "ALLOW fade * 1 200"),
+      () => {
+        wait(each(100ms, 300ms, 500ms))
+        send_sigterm()
+      },
+    )
+
+    expect reply.starts_with("OK\n")
+    set_disk_fault(:ok)
+    restart_for_owner()
+    expect listed_rules() == only_rule(1)
   })
 }
