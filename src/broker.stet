@@ -113,6 +113,11 @@ pub fn Broker.publish(edit self, message: Message) -> Outcome {
   claim result.is_untraced == (message.cause is not none and result.chain.path.is_empty())
   claim every delivery in result.deliveries { delivery.message.is_excerpt_of(message) }
 
+  // Each copy is recorded with the importance that was asked for, and the one that counted.
+  claim every delivery in result.deliveries {
+    has_present_terms(delivery.value, old @subscriptions)
+  }
+
   // Every loop that's reported is a real chain of delivered messages.
   claim every runaway in result.loops { runaway.is_real(message, old @history.delivered) }
 
@@ -172,6 +177,8 @@ pub fn Broker.publish(edit self, message: Message) -> Outcome {
     if runaway.cut is some(link) and all_exist(runaway.cycle, old @subscriptions) {
       is_least_important(link, runaway.cycle, old @subscriptions)
     }
+  } by {
+    weakest_is_least(runaway.value, result.chain, old @subscriptions)
   }
 
   // It has all who take part in a fight that goes the same way round, and none of them had been
@@ -208,6 +215,11 @@ proof fn answers_agree(broker: Broker, chain: Chain) {
 
 // ## Delivering
 
+spec fn has_present_terms(delivery: Delivery, subscribed: Subscriptions) -> Bool {
+  subscribed.asked(delivery.link) == delivery.asked
+    and subscribed.importance(delivery.link) == delivery.importance
+}
+
 fn Broker.deliver(edit self, traced: Frozen<Traced>, receivers: [Link]) -> List<Frozen<Delivery>> {
   proved require traced.chain.is_among(@history.delivered)
   proved require traced.chain.id <= @history.message_count
@@ -217,6 +229,7 @@ fn Broker.deliver(edit self, traced: Frozen<Traced>, receivers: [Link]) -> List<
     result[at].link == link and result[at].message == traced.message
   }
 
+  claim every delivery in result { has_present_terms(delivery.value, @subscriptions) }
   claim identical(self, Broker { ..old self, history: @history })
 
   var deliveries = List<Frozen<Delivery>>()
@@ -295,6 +308,13 @@ spec fn is_least_important(
 ) -> Bool {
   importance = subscribed.importance(link) else return false
   every other in cycle { Int(importance) <= weight(other.value, subscribed) }
+}
+
+proof fn weakest_is_least(runaway: Loop, chain: Chain, subscribed: Subscriptions) {
+  require is_weakest(runaway.cut, runaway.cycle, chain, subscribed)
+  claim if runaway.cut is some(link) and all_exist(runaway.cycle, subscribed) {
+    is_least_important(link, runaway.cycle, subscribed)
+  }
 }
 
 spec fn is_whole_fight(runaway: Loop, chain: Chain, subscribed: Subscriptions) -> Bool {

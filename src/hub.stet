@@ -53,7 +53,7 @@ pub type Hub {
 }
   // Whoever has a subscription has an outbox that will take its messages.
   claim every link: Link {
-    if @broker.subscriptions.importance(link) is not none {
+    if @broker.subscriptions.asked(link) is not none {
       @outboxes.get(link.client) is some(outbox) and not outbox.has_overflowed
     }
   }
@@ -62,6 +62,9 @@ pub type Hub {
   claim every method except [run, manage] {
     @broker.subscriptions.keeps_cuts_of((old self).broker.subscriptions)
   }
+
+  // Nothing but the owner's Order changes a rule.
+  claim every method except [carry_out] { identical(@rules(), (old self).rules()) }
 
   // A flood can't use the room that's kept for essential messages. Only `enqueue` takes a client
   // over the limit without trimming it, and its callers put that right.
@@ -81,9 +84,9 @@ spec fn Hub.limit_for(self, link: Link) -> Int {
 
 // The subscription is as it was, unless it has ended because its client went over its limit.
 spec fn Hub.spares(self, earlier: Hub, link: Link) -> Bool {
-  importance = @broker.subscriptions.importance(link)
-  importance == earlier.broker.subscriptions.importance(link)
-    or (importance is none and @backlog(link.client) > earlier.limit_for(link))
+  asked = @broker.subscriptions.asked(link)
+  asked == earlier.broker.subscriptions.asked(link)
+    or (asked is none and @backlog(link.client) > earlier.limit_for(link))
 }
 
 // Outboxes have only been added to, and none has overflowed within the limit.
@@ -220,6 +223,11 @@ fn Hub.is_keeping_up(self, client: Str) -> Bool {
 fn Hub.tell(edit self, edit tx: Tx, client: Str, take text: Text) {
   claim @only_adds_to(old self) and @has_same_record(old self) and @is_uncrowded(client)
   claim if (old self).is_keeping_up(client) { @waiting(client).has(Lines { text }) }
+
+  // Anyone but the owner only gets its own text, and what it's dropped from if that's too much.
+  claim before Hub.enqueue(_, _, receiver, sent) {
+    receiver == owner or (receiver == client and (sent == text or sent.starts_with("DROPPED ")))
+  }
 
   if not @is_keeping_up(client) { return }
 
@@ -427,6 +435,11 @@ pub fn Hub.run(edit self, edit tx: Tx, session: Session, command: Command) -> ig
 
   claim if session.client == owner { never fails :owner_only }
 
+  // An order is just what this session sent.
+  claim if succeeds and result is some(order) {
+    order.session == session and command == :manage(:change_rule(order.change))
+  }
+
   // A message is never refused. It's put in the outbox for each matching subscription that's
   // essential, or that isn't suspended before it or by it.
   claim if command is :publish(topic, payload, _)
@@ -582,30 +595,33 @@ fn Hub.manage(edit self, edit tx: Tx, session: Session, command: OwnerCommand) -
     fails Refusal {
   proved require session.client == owner
 
-  // Anyone but the owner is only told that its own subscription is resumed, and what it's dropped
-  // from if that line is one too many.
-  claim before Hub.enqueue(_, _, client, text) {
+  // Anyone but the owner is only told that its own subscription is resumed.
+  claim never uses Hub.enqueue except [Hub.tell]
+  claim before Hub.tell(_, _, client, text) {
     client == owner
       or (last Subscriptions.resume(_, link) returned _
         and client == link.client
-        and (text == "RESUMED {link.filter}\n" or text.starts_with("DROPPED ")))
+        and text == "RESUMED {link.filter}\n")
   }
 
-  match command {
-    :list_loops => {
-      lines = @broker.open_loops().map(it => protocol.loop_line(it.value, @is_overridden(it.value)))
-      @tell(edit tx, owner, protocol.listing(lines))
-    }
+  lines = match command {
+    :list_loops =>
+      @broker.open_loops().map(it => protocol.loop_line(it.value, @is_overridden(it.value)))
     :show(number) => {
       runaway = @open_loop(number)
-      lines = protocol.loop_report(runaway.value, @is_overridden(runaway.value))
-      @tell(edit tx, owner, protocol.listing(lines))
+      protocol.loop_report(runaway.value, @is_overridden(runaway.value))
+    }
+    :list_rules => @rules().entries().map(it => protocol.rule_line(it))
+    :list_subscriptions => {
+      statuses = @broker.subscriptions.statuses()
+      statuses.map(it => protocol.subscription_line(it, @broker.allowance_for(it.link)))
     }
     :resume(number) => {
       link = @open_loop(number).cut else fail Refusal.not_cut
       @broker.subscriptions.resume(link)
       @tell(edit tx, owner, "OK\n")
       @tell(edit tx, link.client, "RESUMED {link.filter}\n")
+      return none
     }
     :change_rule(change) => {
       // A saved rule can outlast its client's token, and can then still be cleared.
@@ -615,17 +631,9 @@ fn Hub.manage(edit self, edit tx: Tx, session: Session, command: OwnerCommand) -
 
       return Order { session, change }
     }
-    :list_rules => {
-      lines = @rules().entries().map(it => protocol.rule_line(it))
-      @tell(edit tx, owner, protocol.listing(lines))
-    }
-    :list_subscriptions => {
-      statuses = @broker.subscriptions.statuses()
-      lines = statuses.map(it => protocol.subscription_line(it, @broker.allowance_for(it.link)))
-      @tell(edit tx, owner, protocol.listing(lines))
-    }
   }
 
+  @tell(edit tx, owner, protocol.listing(lines))
   none
 }
 
@@ -652,8 +660,35 @@ pub fn Hub.preview(self, order: Order) -> (Rules, Rules)? fails Refusal {
   if @is_current(order.session) { (@rules(), @rules_after(order.change)) } else { none }
 }
 
+spec fn Hub.spares_under_new_rules(self, earlier: Hub, link: Link) -> Bool {
+  asked = earlier.broker.subscriptions.asked(link)
+  limit = @max_outbox_size
+    * if @rules().counted(link, asked else :low) is :essential { 2 } else { 1 }
+  @broker.subscriptions.asked(link) == asked
+    or (@broker.subscriptions.asked(link) is none and @backlog(link.client) > limit)
+}
+
 // This makes the change even if its session has ended, since it may have been saved by now.
 pub fn Hub.carry_out(edit self, edit tx: Tx, order: Order) fails Refusal {
+  claim if fails {
+    identical(self, old self)
+  } else {
+    identical(some(@rules()), (old self).rules().after(order.change))
+  }
+
+  // Nobody loses a waiting line, or a subscription that's within its limit under the new rules.
+  claim @extends(old self) and @has_same_record(old self)
+  claim every link: Link { @spares_under_new_rules(old self, link) }
+
+  // Anyone but the owner is only told of its own subscriptions.
+  claim before Hub.enqueue(_, _, receiver, text) {
+    receiver == owner
+      or (receiver == order.change.client
+        and (text.starts_with("RESUMED ")
+          or text.starts_with("SUSPENDED ")
+          or text.starts_with("DROPPED ")))
+  }
+
   client = order.change.client
   earlier = @broker.subscriptions
   @broker.subscriptions.rules = @rules_after(order.change)

@@ -33,6 +33,9 @@ claim never uses protocol.loop_line except [hub.Hub.announce, hub.Hub.manage]
 claim never uses protocol.rule_line except [hub.Hub.manage]
 claim never uses protocol.subscription_line except [hub.Hub.manage]
 
+// Nor is there a way to change the rules that skips saving them.
+claim never uses hub.Hub.carry_out except [talk.change_rule]
+
 // A script may still hold ids from an earlier run. The clock wouldn't keep the runs apart, since a
 // hub with no battery can start at the same time of day after each power cut.
 fn random_first_id() -> FirstId { FirstId(1 + Random.below(history.max_first_id)) }

@@ -33,6 +33,12 @@ pub fn open(folder: Path) -> (RuleFile, Rules) {
 // Replaces the rules `before` with those `after`, so that they outlast a power cut. If it fails,
 // the file is left with the old ones. Saves have to take turns.
 pub fn RuleFile.save(self, before: Rules, after: Rules) fails io.Error {
+  claim if succeeds {
+    any io.save(path, contents, durable) returned _ {
+      path == @path() and contents == encode(after) and durable
+    }
+  }
+
   // A save can fail after the new file has taken the old one's place. By then the disk may refuse
   // to write anything, so the way back is written first.
   io.remove(@undo_path(), durable: false)

@@ -54,6 +54,9 @@ pub fn Rules.rank(self, link: Link) -> Importance? {
 
 // The importance that counts for a subscription, given the one that its client asked for.
 pub fn Rules.counted(self, link: Link, asked: Importance) -> Importance {
+  // It's essential just if its client or the owner has made it so.
+  claim (result is :essential) == (asked is :essential or @rank(link) == :essential)
+
   if asked is :essential { asked } else { @rank(link) else asked }
 }
 
@@ -64,6 +67,25 @@ pub fn Rules.allowance(self, link: Link) -> Allowance? {
 
 // Returns none if there's no such rule to clear, or if the client has no room for another.
 pub fn Rules.after(self, change: Change) -> Rules? {
+  // RANK and ALLOW each replace their own part of one rule, and CLEAR removes that rule.
+  claim if result is some(changed) {
+    rule = @get(change.client, change.scope) else Rule {}
+    changed.get(change.client, change.scope) == match change.action {
+      :rank(rank) => some(Rule { ..rule, rank })
+      :allow(allowance) => some(Rule { ..rule, allowance })
+      :clear => none
+    }
+  }
+
+  claim if result is some(changed) {
+    every client: Text {
+      every scope: Scope {
+        (client == change.client and scope == change.scope)
+          or changed.get(client, scope) == @get(client, scope)
+      }
+    }
+  }
+
   Change { client, scope, action } = change
   var own = @by_client.get(client)?.value else Map()
   match action {

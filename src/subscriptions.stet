@@ -29,6 +29,12 @@ pub fn Subscriptions.asked(self, link: Link) -> Importance? { @present.get(link)
 
 // The importance that counts, under the owner's rules.
 pub fn Subscriptions.importance(self, link: Link) -> Importance? {
+  claim (result is none) == (@asked(link) is none)
+  claim if @asked(link) is some(asked)
+      and (asked is :essential or @rules.rank(link) == :essential) {
+    result == :essential
+  }
+
   @rules.counted(link, try @asked(link))
 }
 
@@ -43,8 +49,9 @@ pub spec fn Subscriptions.keeps_cuts_of(self, earlier: Subscriptions) -> Bool {
 }
 
 pub fn Subscriptions.is_suspended(self, link: Link) -> Bool {
-  // An essential subscription is never suspended.
+  // A subscription that either its client or the owner has made essential is never suspended.
   claim if @importance(link) == :essential { not result }
+  claim if @asked(link) == :essential or @rules.rank(link) == :essential { not result }
 
   @is_cut(link) and @asked(link) != :essential and @rules.rank(link) != :essential
 }

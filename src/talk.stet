@@ -6,7 +6,7 @@ import tasks
 import server/auth_throttle
 import server/config
 import server/listener
-import ./hub { Order, Session, Shared }
+import ./hub { Hub, Order, Session, Shared }
 import ./protocol { Farewell, Refusal }
 import ./rule_file { RuleFile }
 
@@ -161,6 +161,17 @@ fn run_line(
 }
 
 fn change_rule(edit connection: listener.Connection, order: Order, file: read RuleFile?) {
+  // With --data, a change is only made, and given its OK, once it's saved.
+  claim before Hub.carry_out(_, _, made) {
+    identical(made, order) and (file is none or last RuleFile.save returned _)
+  }
+
+  claim before RuleFile.save(_, _, after) {
+    last Hub.preview(_, previewed) returned some(rules)
+      and identical(previewed, order)
+      and identical(rules.1, after)
+  }
+
   target = file else return carry_out(order)
 
   connection.flush()  // Earlier replies needn't wait for the disk.
