@@ -45,7 +45,7 @@
 - A script is trimmed for answering late even if it's in no loop. The answer that it's trimmed at, and all that follow, are still delivered, and the count starts again.
 - A trim also drops suspended subscriptions, whose suspensions stay. A SUB that isn't essential is dropped at once if its client is still 4 MiB behind.
 - If my change of rank takes `essential` from a client that's 4 MiB behind, it's trimmed or disconnected at once, after any `SUSPENDED` lines.
-- A list of over 4 MiB, which takes some 20,000 of the longest filters, puts me that far behind. I get all of it, and am then trimmed or disconnected.
+- However long the reply to RULES or SUBS is, it doesn't count toward my falling behind.
 - My own connection waits while a change of mine is saved, and nobody else's does.
 - A change that I got no reply to, as in a crash or when I sign in again, may or may not have been made.
 - The broker exits with 1 if another broker is using its `--data` folder.

@@ -29,6 +29,12 @@ pub type Order { session: Session, change: Change }
   // Only the owner can give one.
   claim @session.client == owner
 
+// What a command leaves for the owner's connection to do.
+pub type Errand =
+  | change(Order)  // This may have to be saved before `carry_out`.
+  // This follows what's in the outbox. It stays out of that, since it could overflow it.
+  | list(Text)
+
 // What a session has to send next. If there's a farewell, the connection ends after that.
 pub data Output { text: Text = "", farewell: Farewell? = none }
 
@@ -402,9 +408,8 @@ fn Hub.report(edit self, edit tx: Tx, client: Str, setback: Setback) {
 
 // ## Commands
 
-// If this fails, discard its edits. A change of rules is only returned, for `carry_out`, since it
-// may have to be saved first.
-pub fn Hub.run(edit self, edit tx: Tx, session: Session, command: Command) -> ignorable Order?
+// If this fails, discard its edits.
+pub fn Hub.run(edit self, edit tx: Tx, session: Session, command: Command) -> ignorable Errand?
     fails Refusal {
   claim @spares_others(old self, session.client)
 
@@ -435,8 +440,9 @@ pub fn Hub.run(edit self, edit tx: Tx, session: Session, command: Command) -> ig
 
   claim if session.client == owner { never fails :owner_only }
 
-  // An order is just what this session sent.
-  claim if succeeds and result is some(order) {
+  // Only the owner is given an errand, and an order is just what this session sent.
+  claim if succeeds and result is not none { session.client == owner }
+  claim if succeeds and result is some(:change(order)) {
     order.session == session and command == :manage(:change_rule(order.change))
   }
 
@@ -591,7 +597,7 @@ fn Hub.announce(edit self, edit tx: Tx, runaway: Loop) {
   tx.log_after_commit("found a runaway loop: {protocol.loop_line(runaway).trim_end()}")
 }
 
-fn Hub.manage(edit self, edit tx: Tx, session: Session, command: OwnerCommand) -> Order?
+fn Hub.manage(edit self, edit tx: Tx, session: Session, command: OwnerCommand) -> Errand?
     fails Refusal {
   proved require session.client == owner
 
@@ -611,10 +617,12 @@ fn Hub.manage(edit self, edit tx: Tx, session: Session, command: OwnerCommand) -
       runaway = @open_loop(number)
       protocol.loop_report(runaway.value, @is_overridden(runaway.value))
     }
-    :list_rules => @rules().entries().map(it => protocol.rule_line(it))
+    :list_rules =>
+      return :list(protocol.listing(@rules().entries().map(it => protocol.rule_line(it))))
     :list_subscriptions => {
       statuses = @broker.subscriptions.statuses()
-      statuses.map(it => protocol.subscription_line(it, @broker.allowance_for(it.link)))
+      listed = statuses.map(it => protocol.subscription_line(it, @broker.allowance_for(it.link)))
+      return :list(protocol.listing(listed))
     }
     :resume(number) => {
       link = @open_loop(number).cut else fail Refusal.not_cut
@@ -629,7 +637,7 @@ fn Hub.manage(edit self, edit tx: Tx, session: Session, command: OwnerCommand) -
         fail Refusal.no_such_client
       }
 
-      return Order { session, change }
+      return :change(Order { session, change })
     }
   }
 

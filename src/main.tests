@@ -893,6 +893,22 @@ test "rules are listed by client and then by filter, in byte order" {
   })
 }
 
+test "a list keeps its place among the owner's other lines" {
+  with_defaults(() => {
+    subscribe("owner", "x low")
+    expect send_all("owner", ["PUB x", "RULES", "PING", "SUBS", "PUB x"]) == [
+      "OK 1",
+      "MSG 1 x x",
+      "OK 0",
+      "OK",
+      "OK 1",
+      "SUBSCRIPTION owner x low low 8 200 active",
+      "OK 1",
+      "MSG 2 x x",
+    ]
+  })
+}
+
 test "only the owner may see or change the rules" {
   with_defaults(() => {
     for client in ["owner", "saver"] { sign_in(client) }

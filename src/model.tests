@@ -174,15 +174,11 @@ fn Model.subscription_lines(self) -> List<Text> {
 }
 
 // A space comes before anything in a name or a filter, so whole lines can be sorted.
-fn Model.list(edit self, client: Str, lines: [Text]) {
-  @tell(
-    client,
-    if client == "owner" {
-      "OK {lines.size}\n{lines.sorted().join("")}"
-    } else {
-      "ERR owner_only\n"
-    },
-  )
+fn Model.list(edit self, client: Str, lines: [Text]) -> Text? {
+  if client == "owner" { return "OK {lines.size}\n{lines.sorted().join("")}" }
+
+  @tell(client, "ERR owner_only\n")
+  none
 }
 
 // ## The model's loops
@@ -444,6 +440,7 @@ type Pair {
   model: Model,
   sessions: Map<Text, Session> = Map(),
   stalled: Set<Text> = Set(),
+  listed: Text? = none,  // what the latest command gave its connection to send
 }
 
 fn Pair.new(allowance: Allowance, max_unread: Size = 1 << 20, memory: Size = 10_000) -> Pair {
@@ -489,6 +486,7 @@ fn Pair.time_out(edit self, client: Str) {
 
 // Each client that isn't stalled reads its lines.
 fn Pair.compare(edit self) {
+  expect @listed is none
   for client in @sessions.keys() {
     expect @real.has_output(@sessions[client]) == (@model.unread[client] != Output {})
     if @stalled.has(client) { continue }
@@ -507,7 +505,11 @@ fn Pair.send(edit self, client: Str, line: Str) -> Bool {
   session = @sessions[client]
   command = protocol.parse_command(line) else panic("it's a command")
   {
-    if @real.run(edit tx, session, command) is some(order) { @real.carry_out(edit tx, order) }
+    match @real.run(edit tx, session, command) {
+      none => {}
+      some(:change(order)) => @real.carry_out(edit tx, order)
+      some(:list(text)) => @listed = text
+    }
   } catch refusal {
     @real.reply(edit tx, session, refusal.line())
   }
@@ -553,8 +555,13 @@ fn Pair.decree(edit self, sender: Str, client: Client, scope: Scope, decree: Dec
 }
 
 fn Pair.survey(edit self, client: Str) {
-  if @send(client, "RULES") { @model.list(client, @model.rule_lines()) }
-  if @send(client, "SUBS") { @model.list(client, @model.subscription_lines()) }
+  if @send(client, "RULES") {
+    expect @listed.take() == @model.list(client, @model.rule_lines())
+  }
+
+  if @send(client, "SUBS") {
+    expect @listed.take() == @model.list(client, @model.subscription_lines())
+  }
 }
 
 fn Pair.step(edit self, step: Step) {

@@ -152,9 +152,13 @@ fn run_line(
   file: read RuleFile?,
 ) -> Bool {
   command = protocol.parse_command(line) else return false
-  if shared_state.change(Shared, (state, tx) => state.run(edit tx, session, command))
-      is some(order) {
-    change_rule(edit connection, order, file)
+  match shared_state.change(Shared, (state, tx) => state.run(edit tx, session, command)) {
+    none => {}
+    some(:change(order)) => change_rule(edit connection, order, file)
+    some(:list(text)) => {
+      waiting = shared_state.change(Shared, (state, _) => state.take_output(session))
+      send_output(edit connection, session, waiting.text + text)
+    }
   }
 
   true

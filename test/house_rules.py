@@ -10,7 +10,7 @@ import subprocess
 import time
 
 PORT = int(os.environ["PORT"])
-SCRIPTS = [f"script-{i}" for i in range(200)]
+SCRIPTS = [f"script-{i}".ljust(64, "s") for i in range(200)]  # RULES then gives over 4 MiB.
 TOKENS = ",".join(f"{name}:{name}-0123456789abcdef" for name in ["owner", "valve"] + SCRIPTS)
 FILTERS = [f"{i}".rjust(128, "t") for i in range(100)]
 
@@ -90,7 +90,7 @@ def a_refused_write_changes_nothing():
         assert Client("owner").list("RULES") == ["RULE valve x low - -"]
 
 
-def there_can_be_20_000_rules_and_subscriptions():
+def there_can_be_20_000_rules():
     # Saving these one at a time would write the whole file 20,000 times.
     rule = {"rank": "essential", "allowance": {"repeats": 100_000, "spread": 100_000}}
     links = sorted((client, each) for client in SCRIPTS for each in FILTERS)
@@ -98,20 +98,19 @@ def there_can_be_20_000_rules_and_subscriptions():
     os.mkdir("largest")
     pathlib.Path("largest/rules.json").write_text(json.dumps({"rules": saved}))
 
+    first = f"{SCRIPTS[0]} {FILTERS[0]}"
     with running("largest"):
-        replies = Client("owner").ask("RANK script-0 * low", f"CLEAR script-0 {FILTERS[0]}")
+        replies = Client("owner").ask(f"RANK {SCRIPTS[0]} * low", f"CLEAR {first}")
         assert replies == ["ERR too_many", "OK"]
     with running("largest"):
-        owner, scripts = Client("owner"), [Client(name) for name in SCRIPTS]
-        commands = f"RANK script-0 {FILTERS[0]} essential", f"ALLOW script-0 {FILTERS[0]} 100000 100000"
-        assert owner.ask(*commands) == ["OK", "OK"]
-        for script in scripts:
-            assert script.ask(*(f"SUB {each} low" for each in FILTERS)) == ["OK"] * 100
+        owner, script = Client("owner"), Client(SCRIPTS[0])
+        assert owner.ask(f"RANK {first} essential", f"ALLOW {first} 100000 100000") == ["OK", "OK"]
+        assert script.ask(*(f"SUB {each} low" for each in FILTERS)) == ["OK"] * 100
 
         terms = [f"{client} {each} {{}}essential 100000 100000" for client, each in links]
         assert owner.list("RULES") == [f"RULE {each.format('')}" for each in terms]
-        assert owner.list("SUBS") == [f"SUBSCRIPTION {each.format('low ')} active" for each in terms]
-        assert owner.ask(f"PUB {FILTERS[0]}") == ["OK 200"]
+        assert owner.list("SUBS") == [f"SUBSCRIPTION {each.format('low ')} active" for each in terms[:100]]
+        assert owner.ask(f"PUB {FILTERS[0]}") == ["OK 1"]
 
 
 def a_chain_may_use_the_largest_allowance():
@@ -130,7 +129,7 @@ def a_chain_may_use_the_largest_allowance():
 for scenario in [
     rules_outlast_a_kill_and_nonsense_is_left_alone,
     a_refused_write_changes_nothing,
-    there_can_be_20_000_rules_and_subscriptions,
+    there_can_be_20_000_rules,
     a_chain_may_use_the_largest_allowance,
 ]:
     started = time.monotonic()

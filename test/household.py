@@ -186,6 +186,12 @@ async def the_largest_message_reaches_20_000_subscriptions():
         await script.wait_for_messages(100)
         assert set(script.messages.values()) == {command.removeprefix("PUB ")}
 
+    owner = await connect("owner")
+    assert await owner.ask("SUBS") == ["OK 20000"]
+    assert [await owner.lines.get() for _ in range(20_000)] == sorted(
+        f"SUBSCRIPTION script-{i} {each} normal normal 8 200 active" for i in range(200) for each in filters
+    )
+
 
 async def run(scenario):
     broker = await asyncio.create_subprocess_exec(
