@@ -665,6 +665,10 @@ fn Hub.rules_after(self, change: Change) -> Rules fails Refusal {
 // Returns the rules before and after an order. Returns none if the owner has signed in again since
 // giving it, so that it can't undo a later one.
 pub fn Hub.preview(self, order: Order) -> (Rules, Rules)? fails Refusal {
+  claim if succeeds and result is some((before, after)) {
+    identical(before, @rules()) and identical(some(after), before.after(order.change))
+  }
+
   if @is_current(order.session) { (@rules(), @rules_after(order.change)) } else { none }
 }
 

@@ -61,13 +61,9 @@ fn main() {
   }
 
   (file, saved) = open_rules(data)
-  with Shared = hub.new(
-    Allowance { repeats, spread },
-    first_id else random_first_id(),
-    tokens.names(),
-    saved,
-  ),
-      RuleChanges = Semaphore(1) {
+  allowance = Allowance { repeats, spread }
+  state = hub.new(allowance, first_id else random_first_id(), tokens.names(), saved)
+  with Shared = take state, RuleChanges = Semaphore(1) {
     has_listened = listener.serve(
       address.host,
       address.port,
