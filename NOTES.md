@@ -1,19 +1,24 @@
 # Notes
 
 ## Open questions about the spec
-1. **Does ranking a cut filter as essential override the cut while nobody is subscribed to it?** For now it doesn't, since no messages flow. So its client gets no `RESUMED`, and when it next subscribes it gets `OK` and I get `OVERRIDDEN`. The alternative is to count the cut as overridden from my `RANK` on.
+1. **May I suspend an essential subscription by hand?** My ticket for `SUSPEND` makes no exception for one, but SPEC.md and rule 1 say that it's never suspended, and the ticket doesn't lift that. So for now rule 1 wins, in two places:
+   - `SUSPEND` of a subscription that counts as essential gets `ERR essential`, and changes nothing.
+   - If its client or my `RANK` makes it essential later, my suspension is overridden for that long, as a loop's is. When a `SUB` does that, I get `OVERRIDDEN - client filter`.
+
+   So I can't stop a script that insists on `essential`. The alternative is to limit rule 1 to loops' cuts, and then a slip of mine could leave a valve without its shutoff.
 
 ## Rules that must always hold
-1. My valve's shutoff, or any other subscription that either its client or I have made essential, is never suspended.
+1. My valve's shutoff, or any other subscription that either its client or I have made essential, is never suspended, even by hand.
 2. Every loop that I'm shown really happened, in this run: each message in it was delivered, each prompted the next, and the last led back to the first.
-3. A chain that stays within the allowance of each subscription that it comes back to is delivered untouched. An allowance's repeats are in a row. Its spread is over all branches, and never stops a branch's first repeat. A chain that ends within its repeats, and in which no subscription's client answers on two branches, is never cut.
+3. A chain that stays within the allowance of each subscription that it comes back to is delivered untouched, to all that aren't suspended already. An allowance's repeats are in a row. Its spread is over all branches, and never stops a branch's first repeat. A chain that ends within its repeats, and in which no subscription's client answers on two branches, is never cut.
 4. A fight that keeps going the same way round is cut at one link, the least important in the whole fight.
 5. A loop that has a link that may be cut never runs forever, if it has at most 256 steps and its scripts keep their subscriptions. One that's all essential keeps running, and I'm told once for each chain that goes round it.
 6. Everything else keeps flowing: a message reaches every matching subscription that isn't suspended, whatever other clients do. A client only loses a subscription by falling behind.
-7. Nobody without a token gets in, and only I can see loops, rules or the list of subscriptions, resume a subscription or change a rule.
+7. Nobody without a token gets in, and only I can see loops, rules or the list of subscriptions, suspend a subscription by hand, resume one or change a rule.
 8. A flood on a client's other subscriptions never costs it an essential message, so long as it keeps reading.
 9. A whole script is never suspended. A cut is one subscription.
 10. With `--data`, a change of rules that I got `OK` for outlasts any restart.
+11. Suspending one subscription by hand costs no other subscription a message.
 
 ## Other rules
 - An answer further along the same line counts as another branch, since it didn't lead to the present message. So a scene that answers twice, overhears 250 lamps and answers just one of the early lamps is cut as multiplying, unless I give it an allowance.
@@ -23,6 +28,10 @@
 - Before any `BYE` but `replaced` or `busy`, a client is sent all that was waiting for it. In a shutdown, it has about 3 seconds to read that.
 - Subscriptions end with their connection, so a client subscribes again after it reconnects.
 - A suspension belongs to a client's name and filter, and outlasts UNSUB and reconnecting. It's overridden while that filter is subscribed and counts as essential, and holds again after that, until the owner resumes it. So the owner gets `OVERRIDDEN` again when such a client reconnects and subscribes.
+- Ranking a suspended filter as essential overrides nothing while nobody is subscribed to it. Its client gets no `RESUMED`, and when it next subscribes it gets `OK` and I get `OVERRIDDEN`.
+- `SUSPEND` of a filter that's suspended but no longer subscribed gets `ERR no_such_subscription`. `RESUME client filter` also ends a suspension that's overridden.
+- Messages that were already waiting for a client when I suspend it are still sent, ahead of its `SUSPENDED`.
+- A cycle that passes through a subscription that I've suspended gets no cut and no report, as if a loop had suspended it.
 - A suspended script may still listen by another filter.
 - A cut can go to a filter that its script won't use again: when all else in the loop is essential, when the script uses each for two rounds, or when it's slow to end them. Such cuts can fill that script's 100 places, after which it's refused even an essential subscription.
 - A client may have 100 subscriptions, counting suspended ones. SUB with a filter that it already has changes the importance.
@@ -46,6 +55,7 @@
 - A trim also drops suspended subscriptions, whose suspensions stay. A SUB that isn't essential is dropped at once if its client is still 4 MiB behind.
 - If my change of rank takes `essential` from a client that's 4 MiB behind, it's trimmed or disconnected at once, after any `SUSPENDED` lines.
 - However long the reply to RULES or SUBS is, it doesn't count toward my falling behind.
+- The `OK` and the `SUSPENDED` that my `SUSPEND` sends don't count toward anyone's falling behind, since they could then cost a client its other subscriptions.
 - My own connection waits while a change of mine is saved, and nobody else's does.
 - A change that I got no reply to, as in a crash or when I sign in again, may or may not have been made.
 - The broker exits with 1 if another broker is using its `--data` folder.
