@@ -65,7 +65,7 @@ pub type Hub {
   }
 
   // Nothing but a command ends a cut, and `run` says which.
-  claim every method except [run, manage] {
+  claim every method except [run, manage, resume] {
     @broker.subscriptions.keeps_cuts_of((old self).broker.subscriptions)
   }
 
@@ -427,7 +427,7 @@ pub fn Hub.run(edit self, edit tx: Tx, session: Session, command: Command) -> ig
   }
 
   // Only the owner's RESUME ends a cut.
-  claim (session.client == owner and command is :manage(:resume(_)))
+  claim (session.client == owner and command is :manage(:resume(_) | :resume_loop(_)))
     or @broker.subscriptions.keeps_cuts_of((old self).broker.subscriptions)
 
   // Anyone else who tries an owner's command gets the same refusal, whatever loops, clients and
@@ -624,11 +624,14 @@ fn Hub.manage(edit self, edit tx: Tx, session: Session, command: OwnerCommand) -
       listed = statuses.map(it => protocol.subscription_line(it, @broker.allowance_for(it.link)))
       return :list(protocol.listing(listed))
     }
-    :resume(number) => {
+    :resume_loop(number) => {
       link = @open_loop(number).cut else fail Refusal.not_cut
-      @broker.subscriptions.resume(link)
-      @tell(edit tx, owner, "OK\n")
-      @tell(edit tx, link.client, "RESUMED {link.filter}\n")
+      @resume(edit tx, link)
+      return none
+    }
+    :resume(link) => {
+      if not @broker.subscriptions.is_cut(link) { fail Refusal.not_suspended }
+      @resume(edit tx, link)
       return none
     }
     :change_rule(change) => {
@@ -643,6 +646,12 @@ fn Hub.manage(edit self, edit tx: Tx, session: Session, command: OwnerCommand) -
 
   @tell(edit tx, owner, protocol.listing(lines))
   none
+}
+
+fn Hub.resume(edit self, edit tx: Tx, link: Link) {
+  @broker.subscriptions.resume(link)
+  @tell(edit tx, owner, "OK\n")
+  @tell(edit tx, link.client, "RESUMED {link.filter}\n")
 }
 
 fn Hub.is_overridden(self, runaway: Loop) -> Bool {

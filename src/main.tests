@@ -312,6 +312,30 @@ test "an owner who was away can look at a loop, and resume its subscription" {
   })
 }
 
+test "the owner can resume a loop's cut by its client and filter, whatever has become of them" {
+  with_broker(() => {
+    fight_over_sprinklers()
+    command = each("PING", "UNSUB sprinklers/off", "SUB sprinklers/off essential", "")
+    if command == "" { close("soil") } else { expect send("soil", command) == "OK\n" }
+
+    sign_in("owner")
+    expect send("saver", "RESUME soil sprinklers/off") == "ERR owner_only\n"
+    expect send_all("owner", ["RESUME soil #", "RESUME saver sprinklers/off", "LOOPS"])[..3]
+      == ["ERR not_suspended", "ERR not_suspended", "OK 1"]
+    expect send_all("owner", ["RESUME soil sprinklers/off", "LOOPS", "RESUME 1"])
+      == ["OK", "OK 0", "ERR no_such_loop"]
+
+    if command == "" {
+      sign_in("soil")
+    } else {
+      expect receive("soil") == "RESUMED sprinklers/off\n"
+    }
+
+    expect send("soil", "SUB sprinklers/off low") == "OK\n"
+    expect send("saver", "PUB sprinklers/off") == "OK 1\n"
+  })
+}
+
 test "a script can't end its suspension by being essential for a while" {
   with_broker(() => {
     fight_over_sprinklers()

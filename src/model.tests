@@ -27,6 +27,8 @@ type Step =
   | stall(Client)                          // Stops reading, or starts again.
   | manage(Verb, Age)                      // Asks about a recent loop, as the owner.
   | pry(Client, Verb, Age)                 // Does that as any client.
+  | resume(Client, Target)                 // Resumes a client's filter, as the owner.
+  | release(Client, Client, Target)        // Does that as any client.
   | rule(Client, Scope, Decree)            // Changes a client's rule, as the owner.
   | meddle(Client, Client, Scope, Decree)  // Does that as any client.
   | survey(Client)                         // Asks for the rules and the subscriptions.
@@ -428,8 +430,15 @@ fn Model.manage(edit self, client: Str, verb: Verb, number: Int) {
   }
 
   link = report.cut else return @tell(client, "ERR not_cut\n")
-  @cuts.swap_remove(link)
-  @tell(client, "OK\n")
+  @resume(client, link)
+}
+
+fn Model.resume(edit self, sender: Str, link: Link) {
+  if sender != "owner" { return @tell(sender, "ERR owner_only\n") }
+  if not @cuts.has(link) { return @tell(sender, "ERR not_suspended\n") }
+
+  @cuts.retain((other, _) => other != link)
+  @tell(sender, "OK\n")
   @tell(link.client, "RESUMED {link.filter}\n")
 }
 
@@ -543,6 +552,10 @@ fn Pair.manage(edit self, client: Str, verb: Verb, age: Age) {
   if @send(client, line) { @model.manage(client, verb, number) }
 }
 
+fn Pair.resume(edit self, sender: Str, link: Link) {
+  if @send(sender, "RESUME {link.client} {link.filter}") { @model.resume(sender, link) }
+}
+
 fn Pair.decree(edit self, sender: Str, client: Client, scope: Scope, decree: Decree) {
   filter: Text = if scope is :exactly(target) { link_of(client, target).filter } else { "*" }
   line = match decree {
@@ -585,6 +598,8 @@ fn Pair.step(edit self, step: Step) {
     :stall(client) => if not @stalled.add(client.name) { @stalled.swap_remove(client.name) }
     :manage(verb, age) => @manage("owner", verb, age)
     :pry(client, verb, age) => @manage(client.name, verb, age)
+    :resume(client, target) => @resume("owner", link_of(client, target))
+    :release(sender, client, target) => @resume(sender.name, link_of(client, target))
     :rule(client, scope, decree) => @decree("owner", client, scope, decree)
     :meddle(sender, client, scope, decree) => @decree(sender.name, client, scope, decree)
     :survey(client) => @survey(client.name)

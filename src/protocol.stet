@@ -17,7 +17,8 @@ pub type Command =
 pub type OwnerCommand =
   | list_loops
   | show(number: Int)
-  | resume(number: Int)
+  | resume_loop(number: Int)
+  | resume(Link)
   | change_rule(Change)
   | list_rules
   | list_subscriptions
@@ -34,6 +35,7 @@ pub type Refusal =
   | owner_only      // Only the owner may do that.
   | no_such_loop    // No open loop has that number.
   | not_cut         // The loop suspended nothing, so there's nothing to resume.
+  | not_suspended   // The client has no suspension for exactly that filter.
   | no_such_client  // TOKENS has no such name.
   | no_such_rule    // The client has no rule for exactly that filter.
   | not_saved       // The change of rules couldn't be saved.
@@ -70,7 +72,8 @@ pub fn parse_command(line: [u8]) -> Command? fails Refusal {
       :publish(parse_topic(topic), parse_payload(words[3..]), parse_number(cause))
     ["LOOPS"] => :manage(:list_loops)
     ["SHOW", number] => :manage(:show(parse_number(number)))
-    ["RESUME", number] => :manage(:resume(parse_number(number)))
+    ["RESUME", number] => :manage(:resume_loop(parse_number(number)))
+    ["RESUME", client, filter] => :manage(:resume(Link { client, filter: parse_filter(filter) }))
     ["RANK", client, scope, importance] =>
       change_rule(client, parse_scope(scope), :rank(parse_importance(importance)))
     ["ALLOW", client, scope, repeats, spread] =>
