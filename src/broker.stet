@@ -459,7 +459,7 @@ fn Broker.check_for_loop(edit self, chain: Chain, link: Link) -> Frozen<Loop>? {
   @last_loop_number += 1
   runaway = Frozen.of(Loop { number: @last_loop_number, kind, cycle, cut })
   if cut is some(weakest) {
-    @subscriptions.suspend(weakest, runaway)
+    @subscriptions.suspend(weakest, :runaway(runaway))
   } else {
     @keep_uncut(chain.id, runaway)
   }

@@ -464,10 +464,10 @@ pub fn Hub.run(edit self, edit tx: Tx, session: Session, command: Command) -> ig
       was_overridden = @broker.subscriptions.is_overridden(link)
       if not @broker.subscriptions.add(link, importance) { fail Refusal.too_many }
       is_suspended = @broker.subscriptions.is_suspended(link)
-      overridden_loop = @broker.subscriptions.overridden_loop(link)
+      overridden = @broker.subscriptions.overridden_reason(link)
       @reply(edit tx, session, if is_suspended { "OK suspended\n" } else { "OK\n" })
-      if overridden_loop is some(number) and not was_overridden {
-        @tell(edit tx, owner, protocol.overridden_line(number, link))
+      if overridden is some(reason) and not was_overridden {
+        @tell(edit tx, owner, protocol.overridden_line(reason, link))
       }
     }
     :unsubscribe(filter) => {
@@ -601,10 +601,13 @@ fn Hub.manage(edit self, edit tx: Tx, session: Session, command: OwnerCommand) -
     fails Refusal {
   proved require session.client == owner
 
-  // Anyone but the owner is only told that its own subscription is resumed.
+  // Anyone but the owner is only told that its own subscription is suspended or resumed.
   claim never uses Hub.enqueue except [Hub.tell]
   claim before Hub.tell(_, _, client, text) {
     client == owner
+      or (command is :suspend(named)
+        and client == named.client
+        and text == "SUSPENDED {named.filter}\n")
       or (last Subscriptions.resume(_, link) returned _
         and client == link.client
         and text == "RESUMED {link.filter}\n")
@@ -629,6 +632,10 @@ fn Hub.manage(edit self, edit tx: Tx, session: Session, command: OwnerCommand) -
       @resume(edit tx, link)
       return none
     }
+    :suspend(link) => {
+      @suspend(edit tx, link)
+      return none
+    }
     :resume(link) => {
       if not @broker.subscriptions.is_cut(link) { fail Refusal.not_suspended }
       @resume(edit tx, link)
@@ -646,6 +653,16 @@ fn Hub.manage(edit self, edit tx: Tx, session: Session, command: OwnerCommand) -
 
   @tell(edit tx, owner, protocol.listing(lines))
   none
+}
+
+fn Hub.suspend(edit self, edit tx: Tx, link: Link) fails Refusal {
+  importance = @broker.subscriptions.importance(link) else fail Refusal.no_such_subscription
+  if importance is :essential { fail Refusal.essential }
+
+  is_news = not @broker.subscriptions.is_cut(link)
+  if is_news { @broker.subscriptions.suspend(link, :by_hand) }
+  @tell(edit tx, owner, "OK\n")
+  if is_news { @tell(edit tx, link.client, "SUSPENDED {link.filter}\n") }
 }
 
 fn Hub.resume(edit self, edit tx: Tx, link: Link) {

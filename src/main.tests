@@ -9,7 +9,7 @@ with scenarios
 
 const clients: List<Text> = [
   "owner", "sensor", "saver", "soil", "valve", "logger", "relay", "timer", "a", "fade", "lamp",
-  "scene", "bridge",
+  "scene", "bridge", "b",
 ]
 
 fn token(client: Str) -> Text { "{client}-0123456789abcdef" }
@@ -1271,6 +1271,229 @@ test "SUBS lists what's subscribed in byte order, and takes each part from the e
       "SUBSCRIPTION soil a/# normal high 1 2 active",
       "SUBSCRIPTION soil b normal low 1 2 active",
     ]
+  })
+}
+
+// ## Suspending by hand
+
+const high_valve = Script { ..valve, subscription: "sprinklers/set high" }
+
+test "the owner can end a fight that the broker can't see" {
+  with_defaults(() => {
+    for client in ["owner", "sensor"] { sign_in(client) }
+    for script in [saver, soil, high_valve] { subscribe(script.client, script.subscription) }
+    expect send("sensor", "PUB sprinklers/set on") == "OK 1\n"
+
+    var to_valve = List<Text>(), to_saver = "", to_soil = ""
+    while receive("valve").trim_end().split(' ').list() is ["MSG", _, _, _, payload] {
+      to_valve.push(payload)
+      expect to_valve.size <= 42
+      if to_valve.size == 41 {
+        expect payload == "on" and send("owner", "SUSPEND soil sprinklers/state") == "OK\n"
+      }
+
+      expect send("valve", "PUB sprinklers/state {payload}").starts_with("OK ")
+      to_saver.add(take_turn(saver))
+      to_soil.add(take_turn(soil))
+    }
+
+    expect to_valve.size == 42 and to_valve.last() == "off"
+    expect to_saver.count("MSG ") == 42 and to_soil.count("MSG ") == 40
+    expect to_soil.lines()[40..] == ["SUSPENDED sprinklers/state"]
+    expect send_all("owner", ["LOOPS", "SUBS"]) == [
+      "OK 0",
+      "OK 3",
+      "SUBSCRIPTION saver sprinklers/state high high 8 200 active",
+      "SUBSCRIPTION soil sprinklers/state normal normal 8 200 suspended",
+      "SUBSCRIPTION valve sprinklers/set high high 8 200 active",
+    ]
+  })
+}
+
+// Has a script answer the one message that's waiting, if it has an answer. Returns what it read.
+fn take_turn(script: Script) -> Text {
+  heard = receive(script.client)
+  if heard.trim_end().split(' ').list() is ["MSG", id, _, _, payload]
+      and script.answers.first_where(it => it.0 == payload) is some((_, answer)) {
+    expect send(script.client, "REACT {id} {script.says} {answer}") == "OK 1\n"
+  }
+
+  heard
+}
+
+// Connects the owner and the sensor, and subscribes `a` to x.
+fn subscribe_to_x() {
+  for client in ["owner", "sensor"] { sign_in(client) }
+  subscribe("a", "x low")
+}
+
+test "other subscriptions keep their messages, and a suspended client can still answer" {
+  with_defaults(() => {
+    subscribe_to_x()
+    expect send("a", "SUB # normal") == "OK\n"
+    subscribe("b", "x low")
+    expect send("sensor", "PUB x 1") == "OK 3\n"
+    order(["SUSPEND a x"])
+    expect send("sensor", "PUB x 2") == "OK 2\n"
+    expect receive("a") == "MSG 1 x x 1\nMSG 2 # x 1\nSUSPENDED x\nMSG 4 # x 2\n"
+    expect receive("b") == "MSG 3 x x 1\nMSG 5 x x 2\n"
+    expect send("a", "REACT 1 x 3") == "OK 2\nMSG 6 # x 3\n"
+  })
+}
+
+test "a suspension by hand outlasts the connection, a new importance, a rank and UNSUB" {
+  with_defaults(() => {
+    subscribe_to_x()
+    order(["SUSPEND a x", "SUSPEND a x"])
+    expect receive("a") == "SUSPENDED x\n"
+    close("a")
+    sign_in("a")
+    expect send("a", "SUB x high") == "OK suspended\n"
+    order(["RANK a x normal"])
+    expect send("sensor", "PUB x") == "OK 0\n"
+    expect send("a", "UNSUB x") == "OK\n"
+    expect send("owner", "SUSPEND a x") == "ERR no_such_subscription\n"
+
+    order(["RESUME a x"])
+    expect send("a", "SUB x low") == "RESUMED x\nOK\n"
+    expect send("sensor", "PUB x") == "OK 1\n"
+    expect send("owner", "RESUME a x") == "ERR not_suspended\n"
+  })
+}
+
+test "suspending what a loop has suspended leaves it that loop's" {
+  with_defaults(() => {
+    expect settled_garden([saver, soil, high_valve], "on").lines("owner")[0] == soil_cut
+    order(["SUSPEND soil sprinklers/state"])
+    expect receive("soil") == "" and send_all("owner", ["LOOPS"]) == ["OK 1", soil_cut]
+
+    order(["RESUME soil sprinklers/state"])
+    expect receive("soil") == "RESUMED sprinklers/state\n"
+    expect send_all("owner", ["LOOPS", "RESUME 1"]) == ["OK 0", "ERR no_such_loop"]
+  })
+}
+
+test "a suspension by hand takes no loop number" {
+  with_defaults(() => {
+    var garden = Garden { scripts: [saver, soil, high_valve] }
+    for client in ["owner", "sensor"] { sign_in(client) }
+    for script in garden.scripts { subscribe(script.client, script.subscription) }
+    order(["SUSPEND saver sprinklers/state"])
+    garden.send("sensor", "PUB sprinklers/set on")
+    garden.settle()
+    expect garden.lines("valve") == ["MSG 1 sprinklers/set sprinklers/set on"]
+    expect send("owner", "RESUME 1") == "ERR no_such_loop\n"
+
+    order(["RESUME saver sprinklers/state"])
+    garden.send("sensor", "PUB sprinklers/set on")
+    garden.settle()
+    expect garden.report() == [soil_cut, "valve 24", "soil 26", "valve 27", "saver 28"]
+  })
+}
+
+test "a SUSPEND or a RESUME that's refused changes nothing" {
+  with_defaults(() => {
+    subscribe_to_x()
+    for (command, reason) in [
+      ("SUSPEND a *", "filter"),
+      ("RESUME a *", "filter"),
+      ("RESUME a x/#/y", "filter"),
+      ("SUSPEND a", "arguments"),
+      ("SUSPEND a x y", "arguments"),
+      ("RESUME a x y", "arguments"),
+      ("RESUME a", "number"),
+    ] {
+      for client in ["owner", "a"] { expect send(client, command) == "ERR {reason}\n" }
+    }
+
+    for command in ["SUSPEND a x", "SUSPEND nobody x", "RESUME a x"] {
+      expect send("a", command) == "ERR owner_only\n"
+    }
+
+    for link in ["a y", "a #", "nobody x"] {
+      expect send("owner", "SUSPEND {link}") == "ERR no_such_subscription\n"
+    }
+
+    for link in ["a x", "nobody x"] {
+      expect send("owner", "RESUME {link}") == "ERR not_suspended\n"
+    }
+
+    expect send("sensor", "PUB x") == "OK 1\n"
+  })
+}
+
+test "a suspension by hand is no rule, and a restart forgets it" {
+  with_data(() => {
+    subscribe_to_x()
+    order(["SUSPEND a x"])
+    expect listed_rules() == ["OK 0"]
+    start([])
+    for client in ["owner", "sensor", "a"] { close(client) }
+    subscribe_to_x()
+    expect send("sensor", "PUB x") == "OK 1\n"
+  })
+}
+
+test "a suspension by hand holds one of its client's 100 places, until it's resumed" {
+  with_defaults(() => {
+    subscribe_to_x()
+    order(["SUSPEND a x"])
+    expect send("a", "UNSUB x") == "SUSPENDED x\nOK\n"
+    expect send("a", List.filled_by(100, i => "SUB bed/{i} low").join("\n"))
+      == "OK\n".repeat(99) + "ERR too_many\n"
+    order(["RESUME a x"])
+    expect send("a", "SUB bed/99 low") == "RESUMED x\nOK\n"
+  })
+}
+
+test "not even the owner can suspend an essential subscription" {
+  with_defaults(() => {
+    subscribe_to_x()
+    (client, raise, lower) =
+      each(("a", "SUB x essential", "SUB x low"), ("owner", "RANK a * essential", "CLEAR a *"))
+    expect send(client, raise) == "OK\n"
+    expect send("owner", "SUSPEND a x") == "ERR essential\n"
+    expect send("sensor", "PUB x") == "OK 1\n" and receive("a") == "MSG 1 x x\n"
+
+    // The refusal left nothing behind.
+    expect send(client, lower) == "OK\n" and send("sensor", "PUB x") == "OK 1\n"
+  })
+}
+
+test "a suspension by hand is overridden while its subscription is essential" {
+  with_defaults(() => {
+    subscribe_to_x()
+    order(["SUSPEND a x"])
+    expect send("a", "SUB x essential") == "SUSPENDED x\nOK\n"
+    expect send_all("owner", ["SUSPEND a x", "LOOPS", "SUBS"]) == [
+      "OVERRIDDEN - a x",
+      "ERR essential",
+      "OK 0",
+      "OK 1",
+      "SUBSCRIPTION a x essential essential 8 200 overridden",
+    ]
+    expect send("sensor", "PUB x") == "OK 1\n"
+    expect send("a", "SUB x low") == "MSG 1 x x\nOK suspended\n"
+
+    order(["RANK a x essential"])
+    expect send("sensor", "PUB x") == "OK 1\n"
+    order(["CLEAR a x"])
+    expect send("sensor", "PUB x") == "OK 0\n"
+    expect receive("a") == "RESUMED x\nMSG 2 x x\nSUSPENDED x\n"
+  })
+}
+
+test "when the owner suspends as others publish, no message follows SUSPENDED, and no other is lost" {
+  with_defaults(() => {
+    subscribe_to_x()
+    subscribe("b", "x low")
+    sign_in("soil")
+    commands = [("sensor", "PUB x\nPUB x"), ("owner", "SUSPEND a x"), ("soil", "PUB x\nPUB x")]
+    replies = simulate(only: [], () => tasks.map(commands, it => send(it.0, it.1)))
+    heard = receive("a")
+    expect replies[1] == "OK\n" and heard.ends_with("SUSPENDED x\n")
+    expect heard.count("MSG ") == replies.sum(reply => reply.count("OK 2\n"))
+    expect receive("b").count("MSG ") == 4
   })
 }
 

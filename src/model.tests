@@ -27,8 +27,9 @@ type Step =
   | stall(Client)                          // Stops reading, or starts again.
   | manage(Verb, Age)                      // Asks about a recent loop, as the owner.
   | pry(Client, Verb, Age)                 // Does that as any client.
-  | resume(Client, Target)                 // Resumes a client's filter, as the owner.
-  | release(Client, Client, Target)        // Does that as any client.
+  | suspend(Client, Target)                // Suspends a client's filter, as the owner.
+  | resume(Client, Target)                 // Resumes one, as the owner.
+  | usurp(Client, Client, Target)          // Tries both, as any client.
   | rule(Client, Scope, Decree)            // Changes a client's rule, as the owner.
   | meddle(Client, Client, Scope, Decree)  // Does that as any client.
   | survey(Client)                         // Asks for the rules and the subscriptions.
@@ -60,7 +61,8 @@ type Model {
   memory: Size,
   unread: Map<Text, Output> = Map(),  // for each client that's connected
   subscribed: Map<Link, Importance> = Map(),
-  cuts: Map<Link, Int> = Map(),  // the loop's number, for each that the owner hasn't resumed
+  // each that the owner hasn't resumed, oldest first, with its loop's number unless it's by hand
+  cuts: Map<Link, Int?> = Map(),
   ranks: Map<(Text, Text), Importance> = Map(),  // by client and filter
   allowances: Map<(Text, Text), Allowance> = Map(),
   log: List<Entry> = [],
@@ -138,7 +140,7 @@ fn Model.decree(edit self, sender: Str, client: Str, filter: Str, decree: Decree
   }
 
   @write(sender, "OK\n")
-  for link in @cuts.keys().sorted_by(it => @cuts[it]) {
+  for link in @cuts.keys() {
     if @is_vital(link) and not were_overridden.has(link) {
       @write(link.client, "RESUMED {link.filter}\n")
     }
@@ -363,7 +365,8 @@ fn Model.subscribe(edit self, link: Link, importance: Importance) {
   @subscribed[link] = importance
   @tell(link.client, if @is_suspended(link) { "OK suspended\n" } else { "OK\n" })
   if becomes_essential and @cuts.has(link) {
-    @tell("owner", "OVERRIDDEN {@cuts[link]} {link.client} {link.filter}\n")
+    number = @cuts[link].map(it => Text("{it}")) else "-"
+    @tell("owner", "OVERRIDDEN {number} {link.client} {link.filter}\n")
   }
 }
 
@@ -418,7 +421,8 @@ fn Model.manage(edit self, client: Str, verb: Verb, number: Int) {
   if client != "owner" { return @tell(client, "ERR owner_only\n") }
 
   uncut = @reports.filter(it => it.cut is none).map(it => it.number)
-  open = (@cuts.values() + uncut.last_items(100)).sorted().map(it => @reports[it - 1])
+  open =
+    (@cuts.filter_map((_, it) => it) + uncut.last_items(100)).sorted().map(it => @reports[it - 1])
   if verb is :list {
     return @tell(client, "OK {open.size}\n" + open.map(it => @headline(it)).join(""))
   }
@@ -431,6 +435,17 @@ fn Model.manage(edit self, client: Str, verb: Verb, number: Int) {
 
   link = report.cut else return @tell(client, "ERR not_cut\n")
   @resume(client, link)
+}
+
+fn Model.suspend(edit self, sender: Str, link: Link) {
+  if sender != "owner" { return @tell(sender, "ERR owner_only\n") }
+  if not @subscribed.has(link) { return @tell(sender, "ERR no_such_subscription\n") }
+  if @is_vital(link) { return @tell(sender, "ERR essential\n") }
+  if @is_suspended(link) { return @tell(sender, "OK\n") }
+
+  @cuts[link] = none
+  @tell(sender, "OK\n")
+  @tell(link.client, "SUSPENDED {link.filter}\n")
 }
 
 fn Model.resume(edit self, sender: Str, link: Link) {
@@ -552,6 +567,10 @@ fn Pair.manage(edit self, client: Str, verb: Verb, age: Age) {
   if @send(client, line) { @model.manage(client, verb, number) }
 }
 
+fn Pair.suspend(edit self, sender: Str, link: Link) {
+  if @send(sender, "SUSPEND {link.client} {link.filter}") { @model.suspend(sender, link) }
+}
+
 fn Pair.resume(edit self, sender: Str, link: Link) {
   if @send(sender, "RESUME {link.client} {link.filter}") { @model.resume(sender, link) }
 }
@@ -598,8 +617,12 @@ fn Pair.step(edit self, step: Step) {
     :stall(client) => if not @stalled.add(client.name) { @stalled.swap_remove(client.name) }
     :manage(verb, age) => @manage("owner", verb, age)
     :pry(client, verb, age) => @manage(client.name, verb, age)
+    :suspend(client, target) => @suspend("owner", link_of(client, target))
     :resume(client, target) => @resume("owner", link_of(client, target))
-    :release(sender, client, target) => @resume(sender.name, link_of(client, target))
+    :usurp(sender, client, target) => {
+      @suspend(sender.name, link_of(client, target))
+      @resume(sender.name, link_of(client, target))
+    }
     :rule(client, scope, decree) => @decree("owner", client, scope, decree)
     :meddle(sender, client, scope, decree) => @decree(sender.name, client, scope, decree)
     :survey(client) => @survey(client.name)
@@ -679,6 +702,33 @@ test "they agree when the rules keep changing" (
     importances,
     rounds.first_items(30).flat_map(((client, scope, decree, age, to, step)) => {
       [Step.rule(client, scope, decree), :rally(age, to), step]
+    }),
+  )
+}
+
+// Each round picks on one filter, so that a suspension often meets a loop's cut, a SUB or a rank.
+test "they agree when the owner keeps suspending and resuming" (
+  repeats: Few,
+  room: u8?,
+  importances: [Importance; 3],
+  rounds: List<(Client, Target, [Importance; 2], Decree, Room, Step, Bool)>,
+) {
+  set_time_limit(120s)
+  var pair =
+    Pair(Allowance { repeats, spread: 2 }, max_unread: room.map(it => 200 + Int(it)) else (1 << 20))
+  pair.run(
+    importances,
+    rounds.first_items(15).flat_map(((client, target, asked, decree, to, step, resumes)) => {
+      [
+        Step.subscribe(client, target, asked[0]),
+        :rally(0, to),
+        :suspend(client, target),
+        step,
+        :subscribe(client, target, asked[1]),
+        :rule(client, :star, decree),
+        :rally(1, to),
+        if resumes { :resume(client, target) } else { :survey(:owner) },
+      ]
     }),
   )
 }

@@ -4,7 +4,7 @@ import ./chains { Delivery }
 import ./links { Importance, Link }
 import ./loops { Allowance, Loop }
 import ./rules { Change, Entry, Rule, Scope }
-import ./subscriptions { Status }
+import ./subscriptions { Reason, Status }
 import ./topics { Filter, Topic }
 
 pub type Command =
@@ -18,6 +18,7 @@ pub type OwnerCommand =
   | list_loops
   | show(number: Int)
   | resume_loop(number: Int)
+  | suspend(Link)
   | resume(Link)
   | change_rule(Change)
   | list_rules
@@ -25,20 +26,22 @@ pub type OwnerCommand =
 
 // Why a command did nothing. The client gets "ERR" and the case's name.
 pub type Refusal =
-  | arguments       // There are too many arguments, or too few.
-  | topic           // The topic isn't well formed.
-  | filter          // The filter isn't well formed.
-  | importance      // There's no such importance.
-  | number          // A number isn't well formed, or is too large for an allowance.
-  | payload         // The payload has a control character.
-  | too_many        // The client has too many subscriptions, or too many rules.
-  | owner_only      // Only the owner may do that.
-  | no_such_loop    // No open loop has that number.
-  | not_cut         // The loop suspended nothing, so there's nothing to resume.
-  | not_suspended   // The client has no suspension for exactly that filter.
-  | no_such_client  // TOKENS has no such name.
-  | no_such_rule    // The client has no rule for exactly that filter.
-  | not_saved       // The change of rules couldn't be saved.
+  | arguments             // There are too many arguments, or too few.
+  | topic                 // The topic isn't well formed.
+  | filter                // The filter isn't well formed.
+  | importance            // There's no such importance.
+  | number                // A number isn't well formed, or is too large for an allowance.
+  | payload               // The payload has a control character.
+  | too_many              // The client has too many subscriptions, or too many rules.
+  | owner_only            // Only the owner may do that.
+  | no_such_loop          // No open loop has that number.
+  | not_cut               // The loop suspended nothing, so there's nothing to resume.
+  | no_such_subscription  // The client isn't subscribed to exactly that filter.
+  | essential             // The subscription counts as essential, and so is never suspended.
+  | not_suspended         // The client has no suspension for exactly that filter.
+  | no_such_client        // TOKENS has no such name.
+  | no_such_rule          // The client has no rule for exactly that filter.
+  | not_saved             // The change of rules couldn't be saved.
 
 // Why the broker ends a connection. The client gets "BYE" and the case's name.
 pub type Farewell =
@@ -73,6 +76,7 @@ pub fn parse_command(line: [u8]) -> Command? fails Refusal {
     ["LOOPS"] => :manage(:list_loops)
     ["SHOW", number] => :manage(:show(parse_number(number)))
     ["RESUME", number] => :manage(:resume_loop(parse_number(number)))
+    ["SUSPEND", client, filter] => :manage(:suspend(Link { client, filter: parse_filter(filter) }))
     ["RESUME", client, filter] => :manage(:resume(Link { client, filter: parse_filter(filter) }))
     ["RANK", client, scope, importance] =>
       change_rule(client, parse_scope(scope), :rank(parse_importance(importance)))
@@ -83,7 +87,7 @@ pub fn parse_command(line: [u8]) -> Command? fails Refusal {
     ["SUBS"] => :manage(:list_subscriptions)
     ["PING" | "SUB" | "UNSUB" | "PUB" | "REACT" | "LOOPS" | "SHOW" | "RESUME", ..] =>
       fail Refusal.arguments
-    ["RANK" | "ALLOW" | "CLEAR" | "RULES" | "SUBS", ..] => fail Refusal.arguments
+    ["SUSPEND" | "RANK" | "ALLOW" | "CLEAR" | "RULES" | "SUBS", ..] => fail Refusal.arguments
     else => none
   }
 }
@@ -155,7 +159,8 @@ pub fn loop_report(runaway: Loop, is_overridden: Bool = false) -> List<Text> {
 // What the owner is sent as soon as a loop is found.
 pub fn announcement(runaway: Loop) -> Text { loop_report(runaway).join("") }
 
-pub fn overridden_line(number: Int, link: Link) -> Text {
+pub fn overridden_line(reason: Reason, link: Link) -> Text {
+  number: Text = if reason is :runaway(found) { "{found.number}" } else { "-" }
   "OVERRIDDEN {number} {link.client} {link.filter}\n"
 }
 

@@ -13,10 +13,13 @@ pub type Subscriptions {
 
   // Only the owner ends one of these. It outlasts its subscription, and a spell as essential, or a
   // script could restart its loop by subscribing again.
-  suspensions: Frozen<Map<Link, Frozen<Loop>>> = Frozen.of(Map()),
+  suspensions: Frozen<Map<Link, Reason>> = Frozen.of(Map()),
 
   pub rules: Rules,
 }
+
+// Why a link was cut.
+pub type Reason = runaway(Frozen<Loop>) | by_hand
 
 pub type State = active | suspended | overridden
 
@@ -38,10 +41,10 @@ pub fn Subscriptions.importance(self, link: Link) -> Importance? {
   @rules.counted(link, try @asked(link))
 }
 
-// A loop was cut at this link, and the owner hasn't resumed it.
+// The link was cut, for a loop or by hand, and the owner hasn't resumed it.
 pub fn Subscriptions.is_cut(self, link: Link) -> Bool { @suspensions.has(link) }
 
-// Each cut that there was earlier is still on record, with its loop.
+// Each cut that there was earlier is still on record, with its reason.
 pub spec fn Subscriptions.keeps_cuts_of(self, earlier: Subscriptions) -> Bool {
   every link: Link {
     not earlier.is_cut(link) or @suspensions.get(link) == earlier.suspensions.get(link)
@@ -61,9 +64,9 @@ pub fn Subscriptions.is_overridden(self, link: Link) -> Bool {
   @is_cut(link) and @importance(link) == :essential
 }
 
-// Returns the number of the loop whose cut is overridden at this link, if one is.
-pub fn Subscriptions.overridden_loop(self, link: Link) -> Int? {
-  if @is_overridden(link) { @suspensions.get(link)?.number } else { none }
+// Returns the reason for the cut that's overridden at this link, if one is.
+pub fn Subscriptions.overridden_reason(self, link: Link) -> Reason? {
+  if @is_overridden(link) { @suspensions.get(link) } else { none }
 }
 
 // Returns a client's cuts that have become overridden or have stopped being so, oldest first.
@@ -186,10 +189,12 @@ fn Subscriptions.state(self, link: Link) -> State {
   }
 }
 
-// Returns the loop behind each suspension, oldest first.
-pub fn Subscriptions.cut_loops(self) -> List<Frozen<Loop>> { @suspensions.values() }
+// Returns the loop behind each suspension that has one, oldest first.
+pub fn Subscriptions.cut_loops(self) -> List<Frozen<Loop>> {
+  @suspensions.filter_map((_, reason) => if reason is :runaway(found) { some(found) } else { none })
+}
 
-pub fn Subscriptions.suspend(edit self, link: Link, take reason: Frozen<Loop>) {
+pub fn Subscriptions.suspend(edit self, link: Link, take reason: Reason) {
   proved require @asked(link) != :essential
     and @rules.rank(link) != :essential
     and not @is_cut(link)
