@@ -38,16 +38,20 @@ pub type Errand =
 // What a session has to send next. If there's a farewell, the connection ends after that.
 pub data Output { text: Text = "", farewell: Farewell? = none }
 
-// One or more whole lines. It's a record because a proof's lists can't hold bare texts for a Fifo.
-data Lines { text: Text }
+// One or more whole lines, which may count toward their client's falling behind.
+data Lines { text: Text, is_counted: Bool = true }
+
+fn Lines.counted_size(self) -> Size {
+  if @is_counted { @text.size } else { 0 }
+}
 
 type Outbox {
   session_number: Int,
   texts: Fifo<Lines> = Fifo(),
-  size: Int = 0,  // in bytes
+  size: Int = 0,  // in bytes, of the lines that count
   has_overflowed: Bool = false,
 }
-  claim @size == @texts.items.sum(lines => lines.text.size)
+  claim @size == @texts.items.sum(lines => lines.counted_size())
 
 pub type Hub {
   broker: Broker,
@@ -231,7 +235,7 @@ fn Hub.tell(edit self, edit tx: Tx, client: Str, take text: Text) {
   claim if (old self).is_keeping_up(client) { @waiting(client).has(Lines { text }) }
 
   // Anyone but the owner only gets its own text, and what it's dropped from if that's too much.
-  claim before Hub.enqueue(_, _, receiver, sent) {
+  claim before Hub.enqueue(_, _, receiver, sent, _) {
     receiver == owner or (receiver == client and (sent == text or sent.starts_with("DROPPED ")))
   }
 
@@ -242,18 +246,19 @@ fn Hub.tell(edit self, edit tx: Tx, client: Str, take text: Text) {
 }
 
 // This adds to an outbox however full it is, so that a message's copies can go in together.
-fn Hub.enqueue(edit self, edit tx: Tx, client: Str, take text: Text) {
+fn Hub.enqueue(edit self, edit tx: Tx, client: Str, take text: Text, is_counted: Bool = true) {
   proved require @outboxes.has(client)
   claim @extends(old self) and identical(@broker, old @broker)
-  claim @waiting(client) == (old self).waiting(client) + [Lines { text }]
+  claim @waiting(client) == (old self).waiting(client) + [Lines { text, is_counted }]
   claim @is_keeping_up(client) == (old self).is_keeping_up(client)
   claim every other: Text {
     other == client or identical(@outboxes.get(other), (old @outboxes).get(other))
   }
 
   edit outbox = @outboxes.at_to_edit(client)
-  outbox.size += text.size
-  outbox.texts.push(Lines { text })
+  lines = Lines { text, is_counted }
+  outbox.size += lines.counted_size()
+  outbox.texts.push(lines)
   tx.wake_all(output_signal(client))
 }
 
@@ -333,7 +338,7 @@ fn Hub.apply_limits(edit self, edit tx: Tx, client: Str) -> Setback? {
   // It only overflows when more than its limit is really waiting.
   claim @is_keeping_up(client)
     == ((old self).is_keeping_up(client)
-      and (old self).waiting(client).sum(lines => lines.text.size)
+      and (old self).waiting(client).sum(lines => lines.counted_size())
         <= @max_outbox_size
           * if (old self).broker.subscriptions.has_essential(client) { 2 } else { 1 })
 
@@ -579,7 +584,7 @@ spec fn Hub.has_told_owner(self, runaway: Loop) -> Bool {
 fn Hub.announce(edit self, edit tx: Tx, runaway: Loop) {
   // Anyone but the owner is only told that its own subscription is suspended, and what it's dropped
   // from if that line is one too many.
-  claim before Hub.enqueue(_, _, client, text) {
+  claim before Hub.enqueue(_, _, client, text, _) {
     client == owner
       or (runaway.cut is some(link)
         and client == link.client
@@ -599,15 +604,13 @@ fn Hub.announce(edit self, edit tx: Tx, runaway: Loop) {
 
 fn Hub.manage(edit self, edit tx: Tx, session: Session, command: OwnerCommand) -> Errand?
     fails Refusal {
-  proved require session.client == owner
+  proved require session.client == owner and @outboxes.has(owner)
 
   // Anyone but the owner is only told that its own subscription is suspended or resumed.
-  claim never uses Hub.enqueue except [Hub.tell]
+  claim never uses Hub.enqueue except [Hub.tell, Hub.suspend]
+  claim before Hub.suspend(_, _, link) { command == :suspend(link) }
   claim before Hub.tell(_, _, client, text) {
     client == owner
-      or (command is :suspend(named)
-        and client == named.client
-        and text == "SUSPENDED {named.filter}\n")
       or (last Subscriptions.resume(_, link) returned _
         and client == link.client
         and text == "RESUMED {link.filter}\n")
@@ -656,13 +659,24 @@ fn Hub.manage(edit self, edit tx: Tx, session: Session, command: OwnerCommand) -
 }
 
 fn Hub.suspend(edit self, edit tx: Tx, link: Link) fails Refusal {
+  proved require @outboxes.has(owner)
+
+  // Anyone but the owner is only told that its own subscription is suspended.
+  claim before Hub.enqueue(_, _, client, text, _) {
+    client == owner or (client == link.client and text == "SUSPENDED {link.filter}\n")
+  }
+
   importance = @broker.subscriptions.importance(link) else fail Refusal.no_such_subscription
   if importance is :essential { fail Refusal.essential }
 
-  is_news = not @broker.subscriptions.is_cut(link)
-  if is_news { @broker.subscriptions.suspend(link, :by_hand) }
-  @tell(edit tx, owner, "OK\n")
-  if is_news { @tell(edit tx, link.client, "SUSPENDED {link.filter}\n") }
+  // If these lines counted, they could cost a client that's behind its other subscriptions. They
+  // can't pile up, since the owner's OK is taken before its next command is read, and a second
+  // SUSPENDED follows a RESUMED, which counts.
+  @enqueue(edit tx, owner, "OK\n", is_counted: false)
+  if @broker.subscriptions.is_cut(link) { return }
+
+  @broker.subscriptions.suspend(link, :by_hand)
+  @enqueue(edit tx, link.client, "SUSPENDED {link.filter}\n", is_counted: false)
 }
 
 fn Hub.resume(edit self, edit tx: Tx, link: Link) {
@@ -719,7 +733,7 @@ pub fn Hub.carry_out(edit self, edit tx: Tx, order: Order) fails Refusal {
   claim every link: Link { @spares_under_new_rules(old self, link) }
 
   // Anyone but the owner is only told of its own subscriptions.
-  claim before Hub.enqueue(_, _, receiver, text) {
+  claim before Hub.enqueue(_, _, receiver, text, _) {
     receiver == owner
       or (receiver == order.change.client
         and (text.starts_with("RESUMED ")

@@ -52,3 +52,20 @@ test "no flood on a valve's other subscriptions costs it a shutoff" (events: Lis
   expect output.farewell is none
   expect (heard + output.text).count(" shutoff shutoff\n") == events.count(it => it is :shutoff)
 }
+
+test "a suspension costs no other subscription a message, however close to its limit a client is" {
+  var hub = Hub(Allowance { repeats: 8, spread: 200 }, max_outbox_size: 100), tx = Tx.for_test()
+  sessions = [owner, "logger"].map(client => hub.join(edit tx, client))
+  sensor = hub.join(edit tx, "sensor")
+  for session in sessions {
+    for filter in ["camera", "door"] { hub.subscribe(session, Filter(filter)) }
+    _ = hub.take_output(session)
+  }
+
+  // The largest of these fills both outboxes to the last byte.
+  expect hub.send(sensor, "x".repeat(each(60..=79))) == "OK 2\n"
+  suspended = each(owner, "logger")
+  hub.run(edit tx, sessions[0], :manage(:suspend(Link { client: suspended, filter: "door" })))
+  expect hub.send(sensor, "") == "OK 2\n"
+  expect hub.take_output(sessions[1]).text.ends_with("MSG 4 camera camera\n")
+}

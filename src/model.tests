@@ -60,6 +60,7 @@ type Model {
   max_unread: Size,
   memory: Size,
   unread: Map<Text, Output> = Map(),  // for each client that's connected
+  exempt: Map<Text, Int> = Map(),     // how many of those bytes a SUSPEND sent
   subscribed: Map<Link, Importance> = Map(),
   // each that the owner hasn't resumed, oldest first, with its loop's number unless it's by hand
   cuts: Map<Link, Int?> = Map(),
@@ -312,6 +313,13 @@ fn Model.drop_subscriptions(edit self, client: Str) {
 
 fn Model.write(edit self, client: Str, text: Str) { @unread[client].text.add(text) }
 
+fn Model.write_exempt(edit self, client: Str, text: Str) {
+  @write(client, text)
+  @exempt[client] += text.size
+}
+
+fn Model.behind(self, client: Str) -> Int { @unread[client].text.size - @exempt[client] }
+
 fn Model.trim(edit self, client: Str) {
   lost = @subscribed.keys().filter(it => it.client == client and not @is_vital(it))
   @subscribed.retain((link, _) => not lost.has(link))
@@ -330,7 +338,7 @@ fn Model.weigh(edit self, client: Str) {
   if not @is_heeded(client) { return }
 
   is_vital = @subscribed.any((link, _) => link.client == client and @is_vital(link))
-  size = @unread[client].text.size
+  size = @behind(client)
   if size > @max_unread * (if is_vital { 2 } else { 1 }) {
     @cut_off(client)
   } else if size > @max_unread {
@@ -409,7 +417,7 @@ fn Model.publish(edit self, sender: Str, room: Room, payload: Str, named: Int?) 
   }
 
   written_to = Set.of([Text(sender)] + @log[earlier_entries..].map(it => it.link.client)).keys()
-  for client in written_to.filter(it => @unread[it].text.size > @max_unread) { @weigh(client) }
+  for client in written_to.filter(it => @behind(it) > @max_unread) { @weigh(client) }
 
   for report in copy @reports[earlier_reports..] {
     if report.cut is some(link) { @tell(link.client, "SUSPENDED {link.filter}\n") }
@@ -441,11 +449,12 @@ fn Model.suspend(edit self, sender: Str, link: Link) {
   if sender != "owner" { return @tell(sender, "ERR owner_only\n") }
   if not @subscribed.has(link) { return @tell(sender, "ERR no_such_subscription\n") }
   if @is_vital(link) { return @tell(sender, "ERR essential\n") }
-  if @is_suspended(link) { return @tell(sender, "OK\n") }
 
-  @cuts[link] = none
-  @tell(sender, "OK\n")
-  @tell(link.client, "SUSPENDED {link.filter}\n")
+  @write_exempt(sender, "OK\n")
+  if not @is_suspended(link) {
+    @cuts[link] = none
+    @write_exempt(link.client, "SUSPENDED {link.filter}\n")
+  }
 }
 
 fn Model.resume(edit self, sender: Str, link: Link) {
@@ -492,6 +501,7 @@ fn Pair.sign_in(edit self, client: Str) {
   @sessions[client] = session
   @model.drop_subscriptions(client)
   @model.unread[client] = Output {}
+  @model.exempt[client] = 0
   @model.tell(client, "OK {client}\n")
 }
 
@@ -517,6 +527,7 @@ fn Pair.compare(edit self) {
 
     output = @real.take_output(@sessions[client])
     expect output == replace(edit @model.unread[client], Output {})
+    @model.exempt[client] = 0
     if output.farewell is not none { @disconnect(client) }
   }
 }
