@@ -68,8 +68,8 @@ pub type Hub {
     }
   }
 
-  // Nothing but a command ends a cut, and `run` says which.
-  claim every method except [run, manage, resume] {
+  // Nothing but a command ends a cut or makes one by hand, and `run` says which.
+  claim every method except [run, manage, suspend, resume] {
     @broker.subscriptions.keeps_cuts_of((old self).broker.subscriptions)
   }
 
@@ -251,6 +251,7 @@ fn Hub.enqueue(edit self, edit tx: Tx, client: Str, take text: Text, is_counted:
   claim @extends(old self) and identical(@broker, old @broker)
   claim @waiting(client) == (old self).waiting(client) + [Lines { text, is_counted }]
   claim @is_keeping_up(client) == (old self).is_keeping_up(client)
+  claim is_counted or @backlog(client) == (old self).backlog(client)
   claim every other: Text {
     other == client or identical(@outboxes.get(other), (old @outboxes).get(other))
   }
@@ -431,9 +432,27 @@ pub fn Hub.run(edit self, edit tx: Tx, session: Session, command: Command) -> ig
     }
   }
 
-  // Only the owner's RESUME ends a cut.
-  claim (session.client == owner and command is :manage(:resume(_) | :resume_loop(_)))
+  // Only the owner's RESUME ends a cut, and only the owner's SUSPEND makes one by hand.
+  claim (session.client == owner and command is :manage(:suspend(_) | :resume(_) | :resume_loop(_)))
     or @broker.subscriptions.keeps_cuts_of((old self).broker.subscriptions)
+
+  claim if command is :manage(:suspend(link)) { @loses_only(old self, link) }
+  claim if command is :manage(:resume(link)) {
+    @broker.subscriptions.has_same_cuts_but((old self).broker.subscriptions, link)
+  }
+
+  // The owner can suspend any present subscription that isn't essential, and resume any cut.
+  spec is_heeded =
+    session.client == owner and (old self).is_current(session) and (old self).is_keeping_up(owner)
+  claim if is_heeded and command is :manage(:suspend(link)) {
+    succeeds == ((old self).broker.subscriptions.importance(link) is some(:low | :normal | :high))
+      and (fails or @broker.subscriptions.is_suspended(link))
+  }
+
+  claim if is_heeded and command is :manage(:resume(link)) {
+    succeeds == (old self).broker.subscriptions.is_cut(link)
+      and not @broker.subscriptions.is_cut(link)
+  }
 
   // Anyone else who tries an owner's command gets the same refusal, whatever loops, clients and
   // rules there are.
@@ -658,8 +677,23 @@ fn Hub.manage(edit self, edit tx: Tx, session: Session, command: OwnerCommand) -
   none
 }
 
+// Every other subscription gets the same messages as before, and no client is any nearer its limit.
+// If the link was cut already, that cut is as it was too.
+spec fn Hub.loses_only(self, earlier: Hub, link: Link) -> Bool {
+  (before, after) = (earlier.broker.subscriptions, @broker.subscriptions)
+  @extends(earlier)
+    and (every client: Text { @backlog(client) == earlier.backlog(client) })
+    and (every other: Link { after.importance(other) == before.importance(other) })
+    and (every other: Link {
+      other == link or after.is_suspended(other) == before.is_suspended(other)
+    })
+    and after.has_same_cuts_but(before, link)
+    and (not before.is_cut(link) or after.keeps_cuts_of(before))
+}
+
 fn Hub.suspend(edit self, edit tx: Tx, link: Link) fails Refusal {
   proved require @outboxes.has(owner)
+  claim @loses_only(old self, link)
 
   // Anyone but the owner is only told that its own subscription is suspended.
   claim before Hub.enqueue(_, _, client, text, _) {

@@ -44,10 +44,21 @@ pub fn Subscriptions.importance(self, link: Link) -> Importance? {
 // The link was cut, for a loop or by hand, and the owner hasn't resumed it.
 pub fn Subscriptions.is_cut(self, link: Link) -> Bool { @suspensions.has(link) }
 
-// Each cut that there was earlier is still on record, with its reason.
+// Each cut that there was earlier is still on record, with its reason, and any new one is a loop's.
 pub spec fn Subscriptions.keeps_cuts_of(self, earlier: Subscriptions) -> Bool {
   every link: Link {
-    not earlier.is_cut(link) or @suspensions.get(link) == earlier.suspensions.get(link)
+    if earlier.is_cut(link) {
+      @suspensions.get(link) == earlier.suspensions.get(link)
+    } else {
+      @suspensions.get(link) is not some(:by_hand)
+    }
+  }
+}
+
+// No cut has been made, ended or given another reason, unless it's at this link.
+pub spec fn Subscriptions.has_same_cuts_but(self, earlier: Subscriptions, link: Link) -> Bool {
+  every other: Link {
+    other == link or @suspensions.get(other) == earlier.suspensions.get(other)
   }
 }
 
@@ -198,7 +209,7 @@ pub fn Subscriptions.suspend(edit self, link: Link, take reason: Reason) {
   proved require @asked(link) != :essential
     and @rules.rank(link) != :essential
     and not @is_cut(link)
-  claim @keeps_cuts_of(old self)
+  claim @has_same_cuts_but(old self, link) and (reason is :by_hand or @keeps_cuts_of(old self))
   claim every other: Link { @asked(other) == (old self).asked(other) }
   claim every other: Link {
     @is_suspended(other) == (other == link or (old self).is_suspended(other))
@@ -208,9 +219,7 @@ pub fn Subscriptions.suspend(edit self, link: Link, take reason: Reason) {
 }
 
 pub fn Subscriptions.resume(edit self, link: Link) {
-  claim every other: Link {
-    @is_cut(other) == (other != link and (old self).is_cut(other))
-  }
+  claim @has_same_cuts_but(old self, link) and not @is_cut(link)
 
   @suspensions.edit_value(suspensions => suspensions.retain((other, _) => other != link))
 }
