@@ -8,6 +8,7 @@ import time
 
 PORT = int(os.environ["PORT"])
 NAMES = ["owner", "sensor", "valve", "logger"] + [f"script-{i}" for i in range(200)]
+SUSPENDED_SCRIPTS = int(os.environ.get("SUSPENDED_SCRIPTS", 10))  # slow/suspend_all.sh makes it all 200.
 
 
 def token(name):
@@ -191,6 +192,13 @@ async def the_largest_message_reaches_20_000_subscriptions():
     assert [await owner.lines.get() for _ in range(20_000)] == sorted(
         f"SUBSCRIPTION script-{i} {each} normal normal 8 200 active" for i in range(200) for each in filters
     )
+
+    links = [f"script-{i} {each}" for i in range(SUSPENDED_SCRIPTS) for each in filters]
+    for verb, notice, copies in [("SUSPEND", "SUSPENDED", 20_000 - len(links)), ("RESUME", "RESUMED", 20_000)]:
+        assert await owner.ask(*(f"{verb} {each}" for each in links)) == ["OK"] * len(links)
+        for script in scripts[:SUSPENDED_SCRIPTS]:
+            assert [await script.lines.get() for _ in filters] == [f"{notice} {each}" for each in filters]
+        assert await sensor.ask(f"PUB {'a/' * 7}a") + await owner.ask("LOOPS") == [f"OK {copies}", "OK 0"]
 
 
 async def run(scenario):
