@@ -69,3 +69,43 @@ test "a suspension costs no other subscription a message, however close to its l
   expect hub.send(sensor, "") == "OK 2\n"
   expect hub.take_output(sessions[1]).text.ends_with("MSG 4 camera camera\n")
 }
+
+test "the owner is shown each of three essential loops that one chain goes round" {
+  var hub = Hub(Allowance { repeats: 8, spread: 200 }), tx = Tx.for_test()
+  sessions = Map.of([owner, "sensor", "a", "b", "c"], it => (Text(it), hub.join(edit tx, it)))
+  for client in ["a", "b", "c"] {
+    hub.run(edit tx, sessions[client], :subscribe(Filter("t/{client}"), :essential))
+  }
+
+  // Each message has a client and a payload, which names that client and the one to answer to.
+  var messages: List<(Text, Text)> = [("a", "go"), ("b", "ab"), ("c", "ac"), ("b", "bc")]
+  hub.run(edit tx, sessions["sensor"], :publish("t/a", "go", none))
+  for (client, payload) in messages[1..] {
+    hub.run(edit tx, sessions["a"], :publish(Topic("t/{client}"), payload, 1))
+  }
+
+  for id in 2..=2_000 {
+    (client, payload) = messages[id - 1]
+    other = payload.replace(client, "")
+    hub.run(edit tx, sessions[client], :publish(Topic("t/{other}"), payload, id))
+    messages.push((other, payload))
+  }
+
+  hub.run(edit tx, sessions[owner], :manage(:list_loops))
+  expect hub.take_output(sessions[owner]).text.lines() == [
+    "OK owner",
+    "LOOP 1 repeating uncut",
+    "STEP 1/2 a t/a essential 47 t/a ab",
+    "STEP 2/2 b t/b essential 50 t/b ab",
+    "LOOP 2 repeating uncut",
+    "STEP 1/2 a t/a essential 48 t/a ac",
+    "STEP 2/2 c t/c essential 51 t/c ac",
+    "LOOP 3 repeating uncut",
+    "STEP 1/2 b t/b essential 52 t/b bc",
+    "STEP 2/2 c t/c essential 55 t/c bc",
+    "OK 3",
+    "LOOP 1 repeating uncut",
+    "LOOP 2 repeating uncut",
+    "LOOP 3 repeating uncut",
+  ]
+}
