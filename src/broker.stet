@@ -5,7 +5,7 @@ import ./branches { Branches }
 import ./chains { Chain, Delivery, Message, Traced }
 import ./history { FirstId, History }
 import ./links { Importance, Link }
-import ./loops { Allowance, Loop }
+import ./loops { Allowance, Hop, Loop }
 import ./recent { Recent }
 import ./rules { Rules }
 import ./spreads { ChainLink, Spreads }
@@ -35,12 +35,8 @@ pub type Broker {
   reported: Recent<ChainLink, Bool>,  // those that are in an uncut loop that the owner has seen
   uncut_loops: Queue<Frozen<Loop>> = Queue(),
   last_loop_number: Int = 0,
-  shown: ProofOnly<List<ChainLink>> = proof_only([]),  // all that have ever been in `reported`
+  shown: ProofOnly<List<Hop>> = proof_only([]),  // every hop of every uncut loop so far
 }
-  claim every key: ChainLink {
-    if @reported.get(key) is not none { @shown.has(key) }
-  }
-
   claim every answer in @branches.answered { @history.has_path(answer.path) }
 
 pub fn Broker.new(
@@ -156,7 +152,7 @@ pub fn Broker.publish(edit self, message: Message) -> Outcome {
     if (old @subscriptions).is_listening(link, message.topic) { @is_dealt_with(result.chain, link) }
   }
 
-  claim every key: ChainLink {
+  claim every key: Hop {
     @shown.has(key)
       == ((old @shown).has(key)
         or any runaway in result.loops { is_in_uncut(key, result.chain.id, runaway.value) })
@@ -347,7 +343,7 @@ spec fn is_runaway(
 }
 
 // If the chain is a runaway at this link, then a link in its cycle is suspended, or else they're
-// all essential, and have all been reported.
+// all essential, and each of its hops has been in a loop that was reported for this chain.
 spec fn Broker.is_dealt_with(self, chain: Chain, link: Link) -> Bool {
   if not is_runaway(chain, link, @allowance_for(link), @spreads, @branches) { return true }
 
@@ -356,12 +352,21 @@ spec fn Broker.is_dealt_with(self, chain: Chain, link: Link) -> Bool {
     or (are_essential(cycle, @subscriptions) and are_shown(chain.id, cycle, @shown))
 }
 
-spec fn are_shown(chain_id: Int, cycle: [Frozen<Delivery>], shown: [ChainLink]) -> Bool {
-  every delivery in cycle { shown.has(ChainLink { chain_id, link: delivery.link }) }
+spec fn are_shown(chain_id: Int, cycle: [Frozen<Delivery>], shown: [Hop]) -> Bool {
+  every key: Hop {
+    if has_hop(chain_id, cycle, key) { shown.has(key) }
+  }
 }
 
-spec fn is_in_uncut(key: ChainLink, chain_id: Int, runaway: Loop) -> Bool {
-  runaway.cut is none and key.chain_id == chain_id and chains.visits(runaway.cycle, key.link)
+// The last step leads back to the first.
+spec fn has_hop(chain_id: Int, cycle: [Frozen<Delivery>], hop: Hop) -> Bool {
+  hop.chain_id == chain_id and any at, step in cycle {
+    step.link == hop.from and (cycle.get(at + 1) else cycle[0]).link == hop.to
+  }
+}
+
+spec fn is_in_uncut(key: Hop, chain_id: Int, runaway: Loop) -> Bool {
+  runaway.cut is none and has_hop(chain_id, runaway.cycle, key)
 }
 
 fn Broker.cut_loops(edit self, chain: Chain, receivers: [Link]) -> List<Frozen<Loop>> {
@@ -371,7 +376,7 @@ fn Broker.cut_loops(edit self, chain: Chain, receivers: [Link]) -> List<Frozen<L
   claim identical(@history, old @history) and identical(@branches, old @branches)
   claim @allowance == old @allowance and @spreads.memory() == (old @spreads).memory()
   claim every link in receivers { @is_dealt_with(chain, link) }
-  claim every key: ChainLink {
+  claim every key: Hop {
     @shown.has(key)
       == ((old @shown).has(key)
         or any runaway in result { is_in_uncut(key, chain.id, runaway.value) })
@@ -422,7 +427,7 @@ fn Broker.check_for_loop(edit self, chain: Chain, link: Link) -> Frozen<Loop>? {
   claim identical(@history, old @history) and identical(@branches, old @branches)
   claim @allowance == old @allowance and @spreads.memory() == (old @spreads).memory()
   claim @is_dealt_with(chain, link)
-  claim every key: ChainLink {
+  claim every key: Hop {
     @shown.has(key)
       == ((old @shown).has(key)
         or (result is some(runaway) and is_in_uncut(key, chain.id, runaway.value)))
@@ -506,15 +511,14 @@ fn Broker.was_reported(self, chain_id: Int, cycle: [Frozen<Delivery>]) -> Bool {
 }
 
 fn Broker.keep_uncut(edit self, chain_id: Int, runaway: Frozen<Loop>) {
-  claim every key: ChainLink {
-    @shown.has(key)
-      == ((old @shown).has(key)
-        or (key.chain_id == chain_id and chains.visits(runaway.cycle, key.link)))
+  claim every key: Hop {
+    @shown.has(key) == ((old @shown).has(key) or has_hop(chain_id, runaway.cycle, key))
   }
 
-  for delivery in runaway.cycle {
+  for at, delivery in runaway.cycle {
     key = ChainLink { chain_id, link: delivery.link }
-    @shown = proof_only(@shown + [key])
+    spec next = runaway.cycle[(at + 1) % runaway.cycle.size]
+    @shown = proof_only(@shown + [Hop { chain_id, from: delivery.link, to: next.link }])
     @reported.put(delivery.link.client, key, true)
   }
 

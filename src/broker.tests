@@ -299,6 +299,20 @@ test "a loop of essential links keeps going, and is reported once" {
   expect run.cuts() == ["nobody"] and run.count_for("a") == 501 and run.count_for("logger") == 500
 }
 
+test "a tangle of essential scripts is only reported while it has a hop that's new" {
+  scripts = ["a", "b", "c"].map(client => script(client, "news", "news", :essential))
+  run = play(allow(8, spread: 200), scripts, ["news"], answered: 20_000)
+  expect 1 <= run.loops.size <= 9 and run.cuts().all(it => it == "nobody")
+
+  var hops = Set<(Text, Text)>()
+  for runaway in run.loops {
+    (way, before) = (runaway.cycle.map(it => it.link.client), hops.size)
+    for at, client in way { hops.add((client, way[(at + 1) % way.size])) }
+
+    expect hops.size > before
+  }
+}
+
 test "a script that hears its own echo of an essential loop isn't blamed for that loop" {
   var broker = Broker(allow(2, spread: 5))
   broker.subscribe("a", "ping", :essential)

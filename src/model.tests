@@ -72,9 +72,10 @@ type Model {
   // each time that a chain came back to a link, since counting began
   returns: List<(Int, Link)> = [],
   counted: List<(Int, Link)> = [],  // each that wasn't being counted when it came back
-  shown: List<(Int, Link)> = [],    // each that was in an uncut loop, and not remembered from one
   answers: List<Int> = [],          // the ids of returns that were answered, since noting began
   noted: List<(Int, Link)> = [],    // each that wasn't being noted when a return to it was answered
+  // each chain and hop that was in an uncut loop, and not remembered from one
+  shown: List<(Int, Link, Link)> = [],
 }
 
 // ## The model's memory
@@ -87,6 +88,10 @@ fn Model.knows(self, client: Str, id: Int) -> Bool {
 
 fn Model.remembers(self, visits: [(Int, Link)], chain: Int, link: Link) -> Bool {
   visits.filter(it => it.1.client == link.client).last_items(@memory).has((chain, link))
+}
+
+fn Model.remembers_hop(self, hop: (Int, Link, Link)) -> Bool {
+  @shown.filter(it => it.1.client == hop.1.client).last_items(@memory).has(hop)
 }
 
 fn Model.note_answer(edit self, id: Int) {
@@ -293,9 +298,11 @@ fn Model.inspect(edit self, chain: Int, path: [Int], link: Link) -> Report? {
     return Report { number, kind, ids, cut }
   }
 
-  if cycle.all(it => @remembers(@shown, chain, it)) { return none }
-  for it in cycle {
-    if not @remembers(@shown, chain, it) { @shown.push((chain, it)) }
+  closed = cycle + [cycle[0]]
+  hops = List.filled_by(cycle.size, at => (chain, closed[at], closed[at + 1]))
+  if hops.all(hop => @remembers_hop(hop)) { return none }
+  for hop in hops {
+    if not @remembers_hop(hop) { @shown.push(hop) }
   }
 
   Report { number, kind, ids, cut: none }
