@@ -12,7 +12,7 @@
 2. Every loop that I'm shown really happened, in this run: each message in it was delivered, each prompted the next, and the last led back to the first.
 3. A chain that stays within the allowance of each subscription that it comes back to is delivered untouched, to all that aren't suspended already. An allowance's repeats are in a row. Its spread is over all branches, and never stops a branch's first repeat. A chain that ends within its repeats, and in which no subscription's client answers on two branches, is never cut.
 4. A fight that keeps going the same way round is cut at one link, the least important in the whole fight.
-5. A loop that has a link that may be cut never runs forever, if it has at most 256 steps and its scripts keep their subscriptions. One that's all essential keeps running, and I'm told once for each chain that goes round it.
+5. A loop is only found while its scripts answer messages that the broker remembers. Given that, one that has a link that may be cut never runs forever, if it has at most 256 steps and its scripts keep their subscriptions. One that's all essential keeps running, and I'm shown it if it has a hop that no uncut loop reported for that chain has had.
 6. Everything else keeps flowing: a message reaches every matching subscription that isn't suspended, whatever other clients do. A client only loses a subscription by falling behind.
 7. Nobody without a token gets in, and only I can see loops, rules or the list of subscriptions, suspend a subscription by hand, resume one or change a rule.
 8. A flood on a client's other subscriptions never costs it an essential message, so long as it keeps reading.
@@ -42,7 +42,7 @@
 - If a script runs out of repeats on a message that reaches it out of turn, the cycle is the round that ended at its last turn.
 - Resuming doesn't give an old chain new repeats, so one that's still going is cut again.
 - A client can name any of its last 10,000 messages as a cause, even after it reconnects. Repeats and one chain in 61 are remembered for longer, so that loops are found in a flood too.
-- Returns are counted toward `--spread` for each client's latest 10,000 pairs of a chain and a subscription, and an older pair starts again from 0. As many are remembered for answers on other branches. So are as many from uncut loops, and an older loop that's still going is reported again.
+- Returns are counted toward `--spread` for each client's latest 10,000 pairs of a chain and a subscription, and an older pair starts again from 0. As many are remembered for answers on other branches. So are the latest 10,000 hops from each client in uncut loops, and a loop with an older one is reported again if it's still going.
 - An answer on another branch can be missed if the chain got 256 steps past it without another answered return in between, or if it's given that late. Otherwise it counts however long the chain gets.
 - A cycle of more than 256 steps isn't found, and nor is one in which a script answers with PUB in place of REACT.
 - LOOPS lists each loop whose suspension the owner hasn't ended, and the latest 100 uncut ones, so 100 chains round one uncut loop push any other off it. Each loop is also logged, without payloads.

@@ -32,11 +32,15 @@ pub type Broker {
   pub readonly history: History,
   spreads: Spreads,
   branches: Branches,
-  reported: Recent<ChainLink, Bool>,  // those that are in an uncut loop that the owner has seen
+  reported: Recent<Hop, Bool>,  // those that are in an uncut loop that the owner has seen
   uncut_loops: Queue<Frozen<Loop>> = Queue(),
   last_loop_number: Int = 0,
-  shown: ProofOnly<List<Hop>> = proof_only([]),  // every hop of every uncut loop so far
+  shown: ProofOnly<List<Hop>> = proof_only([]),  // all that have ever been in `reported`
 }
+  claim every key: Hop {
+    if @reported.get(key) is not none { @shown.has(key) }
+  }
+
   claim every answer in @branches.answered { @history.has_path(answer.path) }
 
 pub fn Broker.new(
@@ -505,9 +509,20 @@ fn is_temporary(link: Link, cycle: [Frozen<Delivery>], subscribed: Subscriptions
     and loops.is_brief(link, cycle)
 }
 
-// A loop of essential links keeps going, and the owner is only told the first time round.
+fn hops(chain_id: Int, cycle: [Frozen<Delivery>]) -> List<Hop> {
+  claim every key: Hop { result.has(key) == has_hop(chain_id, cycle, key) }
+
+  List.filled_by(cycle.size, at => {
+    Hop { chain_id, from: cycle[at].link, to: cycle[(at + 1) % cycle.size].link }
+  })
+}
+
+// A loop of essential links keeps going, and a tangle of them has any number of cycles. So the
+// owner is only told of one that has a new hop.
 fn Broker.was_reported(self, chain_id: Int, cycle: [Frozen<Delivery>]) -> Bool {
-  cycle.all(delivery => @reported.get(ChainLink { chain_id, link: delivery.link }) is not none)
+  claim if result { are_shown(chain_id, cycle, @shown) }
+
+  hops(chain_id, cycle).all(hop => @reported.get(hop) is not none)
 }
 
 fn Broker.keep_uncut(edit self, chain_id: Int, runaway: Frozen<Loop>) {
@@ -515,11 +530,9 @@ fn Broker.keep_uncut(edit self, chain_id: Int, runaway: Frozen<Loop>) {
     @shown.has(key) == ((old @shown).has(key) or has_hop(chain_id, runaway.cycle, key))
   }
 
-  for at, delivery in runaway.cycle {
-    key = ChainLink { chain_id, link: delivery.link }
-    spec next = runaway.cycle[(at + 1) % runaway.cycle.size]
-    @shown = proof_only(@shown + [Hop { chain_id, from: delivery.link, to: next.link }])
-    @reported.put(delivery.link.client, key, true)
+  for hop in hops(chain_id, runaway.cycle) {
+    @shown = proof_only(@shown + [hop])
+    @reported.put(hop.from.client, hop, true)
   }
 
   @uncut_loops.push_back(runaway)
