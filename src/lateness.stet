@@ -17,7 +17,7 @@ data LateAnswer {
 
 data Lag {
   answers: List<LateAnswer> = [],  // the latest few, whose causes were all waiting at the same time
-  since: Int? = none,              // the first such cause, for as long as it has been far behind
+  since: Int? = none,              // the id from which it has been far behind without a break
 }
 
 pub type Lateness { patience: Int, lags: Table<Text, Lag> = Table() }
@@ -31,7 +31,7 @@ pub fn Lateness.visit_tables(edit self, edit visitor: Visitor) { @lags.visit(edi
 pub fn Lateness.add(edit self, client: Str, cause: Int, next_id: Int) -> Bool {
   edit lag = @lags.get_or_insert(client, Lag {})
   lag.add(LateAnswer { cause, next_id })
-  is_too_long = lag.since is some(first) and next_id - first > @patience
+  is_too_long = lag.length() > @patience
   if is_too_long { @lags.remove(client) }
   is_too_long
 }
@@ -39,8 +39,22 @@ pub fn Lateness.add(edit self, client: Str, cause: Int, next_id: Int) -> Bool {
 fn Lag.add(edit self, answer: LateAnswer) {
   if @answers.any(earlier => earlier.cause == answer.cause) { return }
 
-  @answers.retain(earlier => answer.cause < earlier.next_id)
+  // If a cause was sent after one of these answers, the script may have caught up in between.
+  if @answers.any(earlier => answer.cause >= earlier.next_id) {
+    @answers.retain(earlier => answer.cause < earlier.next_id)
+    @since = none
+  }
+
   @answers.push(answer)
   if @answers.size > far_behind { _ = @answers.remove(0) }
-  @since = if @answers.size < far_behind { none } else { @since else @answers[0].cause }
+  if @answers.size == far_behind and @answers.map(it => it.cause).max() is some(newest) {
+    @since = min(@since else newest, newest)
+  }
+}
+
+// For how many ids the script is known to have been far behind. That ends at the first of its
+// latest answers, since it may have had no others to give.
+fn Lag.length(self) -> Int {
+  first = @since else return 0
+  @answers[0].next_id - first
 }

@@ -124,11 +124,14 @@ const patience = 200 * memory
 test "a script that's far behind is trimmed when its time is up, and may subscribe again" {
   var clockwork = Clockwork(), tx = Tx.for_test()
   clockwork.house.hub.run(edit tx, clockwork.timer, :subscribe("stop", :essential))
-  ids = clockwork.tick(patience)
+
+  // It's far behind from the 50th of these.
+  ids = clockwork.tick(49 + patience)
   expect clockwork.answer(ids[..50]) == untraced(50)
 
+  // It takes 50 more answers to show that it still was at the next id.
   _ = clockwork.tick(1)
-  expect clockwork.answer([ids[50]]) == untraced(1) + "DROPPED tick\n"
+  expect clockwork.answer(ids[50..100]) == untraced(50) + "DROPPED tick\n"
   expect clockwork.house.hub.take_output(clockwork.owner).text == "SLOW timer trimmed\n"
 
   // It has nothing more to lose.
