@@ -1,4 +1,5 @@
 // These tests run the real main on a simulated network and clock.
+import net
 import tasks
 import server/scenarios {
   checkpoint, close, count_writes_containing, kill, move_clock, power_loss, read_file, send_sigterm,
@@ -878,6 +879,80 @@ test "the owner is told nothing more when a client that's behind goes away, or w
 
     wait(2m)
     expect receive("owner") == ""
+  })
+}
+
+// ## Talking while behind
+
+// Unlike `send`, this connection reads nothing unless it's asked to.
+fn dial(client: Str, subscriptions: [Text]) -> net.Conn {
+  :ok(socket) = Net.connect("127.0.0.1", 8090) else panic("the broker is listening")
+  say(socket, "HELLO {token(client)}\n" + subscriptions.map(it => "SUB {it}\n").join(""))
+  expect read_waiting(socket) == "OK {client}\n" + "OK\n".repeat(subscriptions.size)
+  socket
+}
+
+// The broker has to take this at once, or a script that blocks on its writes would stand still.
+fn say(socket: net.Conn, bytes: [u8]) {
+  expect tasks.limit_waits(1s, () => Net.write(socket, bytes)) is :sent
+}
+
+fn read_waiting(socket: net.Conn) -> Text {
+  var heard = List<u8>()
+  while tasks.limit_waits(1s, () => Net.read(socket, edit heard, 1 << 20)) is :ok(_) {}
+  heard.utf8_lossy()
+}
+
+// The network holds about 16 frames each way.
+type FrameCount = Int where 0 <= it <= 40
+type Remark = fall_behind(FrameCount) | long_answers(FrameCount) | shutoff | mistake | list | rule
+
+test "a client's commands run at once and in order, whatever is waiting for it to read" (
+  is_owner: Bool,
+  remarks: [Remark; 6],
+) {
+  set_time_limit(120s)
+  with_data(() => {
+    subscribe("valve", "shutoff essential")
+    sign_in("sensor")
+    socket = dial(if is_owner { "owner" } else { "saver" }, ["camera low"])
+
+    var waiting = "", ids = 0
+    for remark in [Remark.fall_behind(20)] + remarks[..] + [Remark.shutoff] {
+      match remark {
+        :fall_behind(count) => {
+          if count > 0 { expect flood(count) == count }
+          for at in 1..=count { waiting.add("MSG {ids + at} camera camera {frame}\n") }
+          ids += count
+        }
+        :long_answers(count) => {
+          say(socket, "REACT 1 seen {frame}\n".repeat(count))
+          waiting.add("OK 0\n".repeat(count))
+        }
+        :shutoff => {
+          say(socket, "PUB shutoff now\n")
+          ids += 1
+          expect receive("valve") == "MSG {ids} shutoff shutoff now\n"
+          waiting.add("OK 1\n")
+        }
+        :mistake => {
+          say(socket, "SUB camera\n")
+          waiting.add("ERR arguments\n")
+        }
+        :list => {
+          say(socket, "RULES\n")
+          waiting.add(if is_owner { "OK 0\n" } else { "ERR owner_only\n" })
+        }
+        :rule => {
+          say(socket, "RANK soil x low\nCLEAR soil x\n")
+          waiting.add((if is_owner { "OK\n" } else { "ERR owner_only\n" }).repeat(2))
+        }
+      }
+
+      wait(100ms)
+    }
+
+    expect read_waiting(socket) == waiting
   })
 }
 
