@@ -1,11 +1,7 @@
 # Notes
 
 ## Open questions about the spec
-1. **May I suspend an essential subscription by hand?** My ticket for `SUSPEND` makes no exception for one, but SPEC.md and rule 1 say that it's never suspended, and the ticket doesn't lift that. So for now rule 1 wins, in two places:
-   - `SUSPEND` of a subscription that counts as essential gets `ERR essential`, and changes nothing.
-   - If its client or my `RANK` makes it essential later, my suspension is overridden for that long, as a loop's is. When a `SUB` does that, I get `OVERRIDDEN - client filter`.
-
-   So I can't stop a script that insists on `essential`. The alternative is to limit rule 1 to loops' cuts, and then a slip of mine could leave a valve without its shutoff.
+None.
 
 ## Rules that must always hold
 1. My valve's shutoff, or any other subscription that either its client or I have made essential, is never suspended, even by hand.
@@ -19,13 +15,15 @@
 9. A whole script is never suspended. A cut is one subscription.
 10. With `--data`, a change of rules that I got `OK` for outlasts any restart.
 11. Suspending one subscription by hand costs no other subscription a message.
+12. A script that's behind in reading, but within its limit, can still send a shutoff at once.
+13. No client can make the broker's memory grow without limit by sending and not reading.
 
 ## Other rules
 - An answer further along the same line counts as another branch, since it didn't lead to the present message. So a scene that answers twice, overhears 250 lamps and answers just one of the early lamps is cut as multiplying, unless I give it an allowance.
 - A suspension never ends by itself, since that would start the fight again.
 - A restart forgets every suspension, so a loop runs until it's cut again.
 - A client has one connection. Signing in again closes the old one, and a new connection that says nothing for 10 seconds is closed.
-- Before any `BYE` but `replaced` or `busy`, a client is sent all that was waiting for it. In a shutdown, it has about 3 seconds to read that.
+- Before any `BYE` but `replaced` or `busy`, a client is sent all that was waiting for it. In a shutdown, it has about 5 seconds to read that.
 - Subscriptions end with their connection, so a client subscribes again after it reconnects.
 - A suspension belongs to a client's name and filter, and outlasts UNSUB and reconnecting. It's overridden while that filter is subscribed and counts as essential, and holds again after that, until the owner resumes it. So the owner gets `OVERRIDDEN` again when such a client reconnects and subscribes.
 - Ranking a suspended filter as essential overrides nothing while nobody is subscribed to it. Its client gets no `RESUMED`, and when it next subscribes it gets `OK` and I get `OVERRIDDEN`.
@@ -49,14 +47,15 @@
 - A STEP shows the first 80 bytes of its payload.
 - A payload can't have control characters, or Unicode's line and paragraph separators.
 - A client that's trimmed or disconnected is first sent every copy of the message that took it over the limit. No more of a disconnected one's commands are run.
-- `SLOW client disconnected` is sent as soon as the client goes over its limit, or has read nothing for a minute. It's also sent if a connection breaks after one write to it has gone on for a minute.
+- `SLOW client disconnected` is sent as soon as the client goes over its limit, or has read nothing for a minute.
 - Reading is seen as TCP reports it, in steps of up to about 360 KB. A client that takes over a minute to read one such step counts as reading nothing.
 - A script is trimmed for answering late even if it's in no loop. The answer that it's trimmed at, and all that follow, are still delivered, and the count starts again.
 - A trim also drops suspended subscriptions, whose suspensions stay. A SUB that isn't essential is dropped at once if its client is still 4 MiB behind.
 - If my change of rank takes `essential` from a client that's 4 MiB behind, it's trimmed or disconnected at once, after any `SUSPENDED` lines.
 - However long the reply to RULES or SUBS is, it doesn't count toward my falling behind.
 - The `OK` and the `SUSPENDED` that my `SUSPEND` sends don't count toward anyone's falling behind, since they could then cost a client its other subscriptions.
-- My own connection waits while a change of mine is saved, and nobody else's does.
+- Once 4 MiB of those lists and `OK`s is waiting for me, the next command that only I may give waits until I've read up to them, and so does all that I send after it.
+- My next command waits while a change of mine is saved, and nobody else's does.
 - A change that I got no reply to, as in a crash or when I sign in again, may or may not have been made.
 - The broker exits with 1 if another broker is using its `--data` folder.
 - Any client may publish or subscribe to any topic.

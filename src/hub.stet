@@ -1,5 +1,5 @@
 // The state that all connections share. Each client that's signed in has an outbox here, and only
-// its own task writes to its socket, so a slow client delays nobody else.
+// its own connection writes to its socket, so a slow client delays nobody else.
 import shared_state { SharedState, Table, Tx, Visitor }
 import tasks
 import ./broker { Broker }
@@ -18,22 +18,17 @@ pub const owner = "owner"  // The client that has this name is shown the loops, 
 
 const default_max_outbox_size = 4 << 20
 const output_added = tasks.Notify.new()
+const session_changed = tasks.Notify.new()
 
 pub shared port Shared = SharedState<Hub>
 
 // One connection of a client. The number tells it from the client's earlier and later ones.
 pub type Session { pub readonly client: Text, number: Int }
 
-// A change of rules that has been asked for, and has yet to be made.
+// A change of rules that has been asked for. It may have to be saved before `carry_out`.
 pub type Order { session: Session, change: Change }
   // Only the owner can give one.
   claim @session.client == owner
-
-// What a command leaves for the owner's connection to do.
-pub type Errand =
-  | change(Order)  // This may have to be saved before `carry_out`.
-  // This follows what's in the outbox. It stays out of that, since it could overflow it.
-  | list(Text)
 
 // What a session has to send next. If there's a farewell, the connection ends after that.
 pub data Output { text: Text = "", farewell: Farewell? = none }
@@ -48,10 +43,12 @@ fn Lines.counted_size(self) -> Size {
 type Outbox {
   session_number: Int,
   texts: Fifo<Lines> = Fifo(),
-  size: Int = 0,  // in bytes, of the lines that count
-  has_overflowed: Bool = false,
+  size: Int = 0,               // in bytes, of the lines that count
+  total_size: Int = 0,         // of them all
+  farewell: Farewell? = none,  // Once there is one, the session only sends what's waiting.
 }
   claim @size == @texts.items.sum(lines => lines.counted_size())
+  claim @total_size == @texts.items.sum(lines => lines.text.size)
 
 pub type Hub {
   broker: Broker,
@@ -64,7 +61,7 @@ pub type Hub {
   // Whoever has a subscription has an outbox that will take its messages.
   claim every link: Link {
     if @broker.subscriptions.asked(link) is not none {
-      @outboxes.get(link.client) is some(outbox) and not outbox.has_overflowed
+      @outboxes.get(link.client) is some(outbox) and outbox.farewell is none
     }
   }
 
@@ -183,6 +180,9 @@ pub fn new(
 // Wakes a client's sessions when `has_output` may have become true.
 pub fn output_signal(client: Str) -> tasks.Notify { output_added.derive_from_text(client) }
 
+// Wakes a client's sessions when `is_heeded` or `has_room` may have changed.
+pub fn session_signal(client: Str) -> tasks.Notify { session_changed.derive_from_text(client) }
+
 // ## Sessions
 
 // Replaces the client's earlier session, if any. A device that lost its network can't close its old
@@ -194,6 +194,7 @@ pub fn Hub.join(edit self, edit tx: Tx, client: Str) -> Session {
   @session_count += 1
   @outboxes.put(client, Outbox { session_number: @session_count })
   @tell(edit tx, client, "OK {client}\n")
+  tx.wake_all(session_signal(client))
   Session { client, number: @session_count }
 }
 
@@ -205,29 +206,34 @@ pub fn Hub.leave(edit self, session: Session) {
   @outboxes.remove(session.client)
 }
 
-// Ends a session, and returns what it has yet to send. That's one step, so that no message can be
-// counted for it in between.
-pub fn Hub.finish(edit self, session: Session) -> Text {
-  claim @spares_others(old self, session.client)
-  claim if (old self).is_current(session) {
-    result == (old self).waiting(session.client).map(it => it.text).join("")
-      and not @outboxes.has(session.client)
-  }
+// Nothing more is run or counted for the session. It still sends what's waiting, since the senders
+// were told that it went out, and then its first farewell.
+pub fn Hub.finish(edit self, edit tx: Tx, session: Session, farewell: Farewell) {
+  claim @spares_others(old self, session.client) and not @is_heeded(session)
+  claim @waiting(session.client) == (old self).waiting(session.client)
+  claim @is_current(session) == (old self).is_current(session)
 
-  output = @take_output(session)
-  @leave(session)
-  output.text
+  if not @is_heeded(session) { return }
+
+  @broker.subscriptions.remove_client(session.client)
+  @outboxes.at_to_edit(session.client).farewell = farewell
+  tx.wake_all(output_signal(session.client))
 }
 
 fn Hub.is_current(self, session: Session) -> Bool {
   @outboxes.get(session.client)?.session_number == session.number
 }
 
+// The session's commands are still run.
+pub fn Hub.is_heeded(self, session: Session) -> Bool {
+  @is_current(session) and @is_keeping_up(session.client)
+}
+
 // ## Outboxes
 
-// The client is signed in, and isn't being disconnected for falling behind.
+// The client is signed in, and isn't being disconnected.
 fn Hub.is_keeping_up(self, client: Str) -> Bool {
-  @outboxes.get(client) is some(outbox) and not outbox.has_overflowed
+  @outboxes.get(client) is some(outbox) and outbox.farewell is none
 }
 
 fn Hub.tell(edit self, edit tx: Tx, client: Str, take text: Text) {
@@ -259,12 +265,22 @@ fn Hub.enqueue(edit self, edit tx: Tx, client: Str, take text: Text, is_counted:
   edit outbox = @outboxes.at_to_edit(client)
   lines = Lines { text, is_counted }
   outbox.size += lines.counted_size()
+  outbox.total_size += lines.text.size
   outbox.texts.push(lines)
   tx.wake_all(output_signal(client))
 }
 
 pub fn Hub.has_output(self, session: Session) -> Bool {
-  not @is_current(session) or not @outboxes.at(session.client).texts.is_empty()
+  not @is_heeded(session) or not @outboxes.at(session.client).texts.is_empty()
+}
+
+// Some replies to the owner's commands don't count toward its limit, so nothing else would keep
+// them from piling up. Returns false if the next such command has to wait until they've been taken.
+pub fn Hub.has_room(self, session: Session) -> Bool {
+  if session.client != owner or not @is_heeded(session) { return true }
+
+  outbox = @outboxes.at(owner)
+  outbox.total_size - outbox.size <= @max_outbox_size
 }
 
 pub fn Hub.take_output(edit self, session: Session) -> Output {
@@ -289,9 +305,9 @@ pub fn Hub.take_output(edit self, session: Session) -> Output {
 
 fn Outbox.drain(edit self) -> Output {
   claim result.text == (old @texts.items).map(it => it.text).join("") and @texts.items.is_empty()
-  claim @session_number == old @session_number and @has_overflowed == old @has_overflowed
+  claim @session_number == old @session_number and @farewell == old @farewell
 
-  var output = Output { farewell: if @has_overflowed { :slow } else { none } }
+  var output = Output { farewell: @farewell }
   spec all = @texts.items
   while @texts.pop() is some(lines) {
     invariant @texts.items.size <= all.size and @texts.items == all[all.size - @texts.items.size..]
@@ -300,6 +316,7 @@ fn Outbox.drain(edit self) -> Output {
   }
 
   @size = 0
+  @total_size = 0
   output
 }
 
@@ -352,7 +369,8 @@ fn Hub.apply_limits(edit self, edit tx: Tx, client: Str) -> Setback? {
 
   // Nothing more is delivered to it, and its connection ends after what's waiting.
   @broker.subscriptions.remove_client(client)
-  @outboxes.at_to_edit(client).has_overflowed = true
+  @outboxes.at_to_edit(client).farewell = :slow
+  tx.wake_all(session_signal(client))
   :disconnected
 }
 
@@ -362,7 +380,7 @@ pub fn Hub.time_out(edit self, edit tx: Tx, session: Session) {
   claim @spares_others(old self, session.client)
   claim if (old self).is_current(session) { not @outboxes.has(session.client) }
 
-  is_news = @is_current(session) and @is_keeping_up(session.client)
+  is_news = @is_current(session) and @outboxes.at(session.client).farewell != :slow
   @leave(session)
   if is_news { @report(edit tx, session.client, :disconnected) }
 }
@@ -415,7 +433,7 @@ fn Hub.report(edit self, edit tx: Tx, client: Str, setback: Setback) {
 // ## Commands
 
 // If this fails, discard its edits.
-pub fn Hub.run(edit self, edit tx: Tx, session: Session, command: Command) -> ignorable Errand?
+pub fn Hub.run(edit self, edit tx: Tx, session: Session, command: Command) -> ignorable Order?
     fails Refusal {
   claim @spares_others(old self, session.client)
 
@@ -442,8 +460,7 @@ pub fn Hub.run(edit self, edit tx: Tx, session: Session, command: Command) -> ig
   }
 
   // The owner can suspend any present subscription that isn't essential, and resume any cut.
-  spec is_heeded =
-    session.client == owner and (old self).is_current(session) and (old self).is_keeping_up(owner)
+  spec is_heeded = session.client == owner and (old self).is_heeded(session)
   claim if is_heeded and command is :manage(:suspend(link)) {
     succeeds == ((old self).broker.subscriptions.importance(link) is some(:low | :normal | :high))
       and (fails or @broker.subscriptions.is_suspended(link))
@@ -459,27 +476,25 @@ pub fn Hub.run(edit self, edit tx: Tx, session: Session, command: Command) -> ig
   claim if command is :manage(_) and session.client != owner {
     identical(self, old self)
       and (succeeds or fails :owner_only)
-      and fails == ((old self).is_current(session) and (old self).is_keeping_up(session.client))
+      and fails == (old self).is_heeded(session)
   }
 
   claim if session.client == owner { never fails :owner_only }
 
-  // Only the owner is given an errand, and an order is just what this session sent.
+  // Only the owner is given an order, and it's just what this session sent.
   claim if succeeds and result is not none { session.client == owner }
-  claim if succeeds and result is some(:change(order)) {
+  claim if succeeds and result is some(order) {
     order.session == session and command == :manage(:change_rule(order.change))
   }
 
   // A message is never refused. It's put in the outbox for each matching subscription that's
   // essential, or that isn't suspended before it or by it.
-  claim if command is :publish(topic, payload, _)
-      and (old self).is_current(session)
-      and (old self).is_keeping_up(session.client) {
+  claim if command is :publish(topic, payload, _) and (old self).is_heeded(session) {
     succeeds and @has_sent(old self, topic, payload)
   }
 
   client = session.client
-  if not @is_current(session) or not @is_keeping_up(client) { return none }
+  if not @is_heeded(session) { return none }
 
   match command {
     :ping => @reply(edit tx, session, "OK\n")
@@ -621,12 +636,12 @@ fn Hub.announce(edit self, edit tx: Tx, runaway: Loop) {
   tx.log_after_commit("found a runaway loop: {protocol.loop_line(runaway).trim_end()}")
 }
 
-fn Hub.manage(edit self, edit tx: Tx, session: Session, command: OwnerCommand) -> Errand?
+fn Hub.manage(edit self, edit tx: Tx, session: Session, command: OwnerCommand) -> Order?
     fails Refusal {
   proved require session.client == owner and @outboxes.has(owner)
 
   // Anyone but the owner is only told that its own subscription is suspended or resumed.
-  claim never uses Hub.enqueue except [Hub.tell, Hub.suspend]
+  claim never uses Hub.enqueue except [Hub.tell, Hub.suspend, Hub.send_list]
   claim before Hub.suspend(_, _, link) { command == :suspend(link) }
   claim before Hub.tell(_, _, client, text) {
     client == owner
@@ -642,12 +657,15 @@ fn Hub.manage(edit self, edit tx: Tx, session: Session, command: OwnerCommand) -
       runaway = @open_loop(number)
       protocol.loop_report(runaway.value, @is_overridden(runaway.value))
     }
-    :list_rules =>
-      return :list(protocol.listing(@rules().entries().map(it => protocol.rule_line(it))))
+    :list_rules => {
+      @send_list(edit tx, @rules().entries().map(it => protocol.rule_line(it)))
+      return none
+    }
     :list_subscriptions => {
       statuses = @broker.subscriptions.statuses()
       listed = statuses.map(it => protocol.subscription_line(it, @broker.allowance_for(it.link)))
-      return :list(protocol.listing(listed))
+      @send_list(edit tx, listed)
+      return none
     }
     :resume_loop(number) => {
       link = @open_loop(number).cut else fail Refusal.not_cut
@@ -669,12 +687,20 @@ fn Hub.manage(edit self, edit tx: Tx, session: Session, command: OwnerCommand) -
         fail Refusal.no_such_client
       }
 
-      return :change(Order { session, change })
+      return Order { session, change }
     }
   }
 
   @tell(edit tx, owner, protocol.listing(lines))
   none
+}
+
+// A list doesn't count toward the owner's falling behind, since it may be over the limit by itself.
+fn Hub.send_list(edit self, edit tx: Tx, lines: [Text]) {
+  proved require @outboxes.has(owner)
+  claim before Hub.enqueue(_, _, client, _, _) { client == owner }
+
+  @enqueue(edit tx, owner, protocol.listing(lines), is_counted: false)
 }
 
 // Every other subscription gets the same messages as before, and no client is any nearer its limit.
@@ -704,7 +730,7 @@ fn Hub.suspend(edit self, edit tx: Tx, link: Link) fails Refusal {
   if importance is :essential { fail Refusal.essential }
 
   // If these lines counted, they could cost a client that's behind its other subscriptions. They
-  // can't pile up, since the owner's OK is taken before its next command is read, and a second
+  // can't pile up, since the owner's commands wait for `has_room`, and a second
   // SUSPENDED follows a RESUMED, which counts.
   @enqueue(edit tx, owner, "OK\n", is_counted: false)
   if @broker.subscriptions.is_cut(link) { return }
@@ -780,7 +806,7 @@ pub fn Hub.carry_out(edit self, edit tx: Tx, order: Order) fails Refusal {
   @broker.subscriptions.rules = @rules_after(order.change)
 
   // These all go in before any outbox is checked, since the client may be the owner.
-  if @is_current(order.session) and @is_keeping_up(owner) { @enqueue(edit tx, owner, "OK\n") }
+  if @is_heeded(order.session) { @enqueue(edit tx, owner, "OK\n") }
   for link in @broker.subscriptions.flipped_since(earlier, client) {
     verb = if @broker.subscriptions.is_overridden(link) { "RESUMED" } else { "SUSPENDED" }
     @enqueue(edit tx, client, "{verb} {link.filter}\n")

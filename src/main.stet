@@ -26,7 +26,7 @@ data Options is cli.Cli {
 // There's no way to the shared state but by signing in, and no other place where the owner's lists
 // are worded.
 claim never uses Shared except [talk.serve_client]
-claim never uses talk.serve_client except [talk.converse]
+claim never uses talk.serve_client except [talk.handle_connection]
 claim never uses hub.Hub.manage except [hub.Hub.run]
 claim never uses broker.Broker.open_loops except [hub.Hub.manage]
 claim never uses protocol.loop_line except [hub.Hub.announce, hub.Hub.manage]

@@ -956,6 +956,37 @@ test "a client's commands run at once and in order, whatever is waiting for it t
   })
 }
 
+test "an owner's command waits while 4 MiB of lists do, and no list is lost" {
+  with_defaults(() => {
+    filters = List.filled_by(100, i => "{i.zero_pad(128)}")
+    sign_in("valve")
+    _ = send_all("valve", filters.map(filter => "SUB {filter} low"))
+    socket = dial("owner", [])
+
+    // Each list has 17 KB.
+    say(socket, "SUBS\n".repeat(200) + "PUB {filters[0]}\n")
+    expect receive("valve").starts_with("MSG 1 ")
+    say(socket, "SUBS\n".repeat(200) + "PUB {filters[0]}\n")
+    expect receive("valve") == ""
+
+    lines = filters.map(filter => "SUBSCRIPTION valve {filter} low low 8 200 active\n")
+    expect read_waiting(socket) == ("OK 100\n{lines.join("")}".repeat(200) + "OK 1\n").repeat(2)
+    expect receive("valve").starts_with("MSG 2 ")
+  })
+}
+
+test "a client that doesn't read its replies is disconnected" {
+  with_defaults(() => {
+    connect_valve([])
+    socket = dial("saver", ["camera low"])
+
+    // The network holds 17 of these, and the rest leave room for under 1,000 replies.
+    expect flood(1_059) == 1_059 and receive("owner") == ""
+    say(socket, "PING\n".repeat(1_000))
+    expect receive("owner") == "SLOW saver disconnected\n"
+  })
+}
+
 // ## House rules
 
 fn send_all(client: Str, commands: [Text]) -> List<Text> {

@@ -23,6 +23,7 @@ type Step =
   | unsubscribe(Client, Target)
   | disconnect(Client)
   | time_out(Client)
+  | garble(Client)  // Sends a line that isn't a command.
   | sign_in_again(Client)
   | stall(Client)                          // Stops reading, or starts again.
   | manage(Verb, Age)                      // Asks about a recent loop, as the owner.
@@ -60,7 +61,7 @@ type Model {
   max_unread: Size,
   memory: Size,
   unread: Map<Text, Output> = Map(),  // for each client that's connected
-  exempt: Map<Text, Int> = Map(),     // how many of those bytes a SUSPEND sent
+  exempt: Map<Text, Int> = Map(),     // how many of those bytes a SUSPEND or a list sent
   subscribed: Map<Link, Importance> = Map(),
   // each that the owner hasn't resumed, oldest first, with its loop's number unless it's by hand
   cuts: Map<Link, Int?> = Map(),
@@ -184,11 +185,10 @@ fn Model.subscription_lines(self) -> List<Text> {
 }
 
 // A space comes before anything in a name or a filter, so whole lines can be sorted.
-fn Model.list(edit self, client: Str, lines: [Text]) -> Text? {
-  if client == "owner" { return "OK {lines.size}\n{lines.sorted().join("")}" }
+fn Model.list(edit self, client: Str, lines: [Text]) {
+  if client != "owner" { return @tell(client, "ERR owner_only\n") }
 
-  @tell(client, "ERR owner_only\n")
-  none
+  @write_exempt(client, "OK {lines.size}\n{lines.sorted().join("")}")
 }
 
 // ## The model's loops
@@ -326,6 +326,10 @@ fn Model.write_exempt(edit self, client: Str, text: Str) {
 }
 
 fn Model.behind(self, client: Str) -> Int { @unread[client].text.size - @exempt[client] }
+
+fn Model.must_wait(self, client: Str) -> Bool {
+  client == "owner" and @is_heeded(client) and @exempt[client] > @max_unread
+}
 
 fn Model.trim(edit self, client: Str) {
   lost = @subscribed.keys().filter(it => it.client == client and not @is_vital(it))
@@ -480,7 +484,6 @@ type Pair {
   model: Model,
   sessions: Map<Text, Session> = Map(),
   stalled: Set<Text> = Set(),
-  listed: Text? = none,  // what the latest command gave its connection to send
 }
 
 fn Pair.new(allowance: Allowance, max_unread: Size = 1 << 20, memory: Size = 10_000) -> Pair {
@@ -501,6 +504,7 @@ fn Pair.sign_in(edit self, client: Str) {
     @real.reply(edit tx, replaced, "ERR topic\n")
     expect @real.has_output(replaced)
     expect @real.take_output(replaced) == Output { farewell: :replaced }
+    @real.finish(edit tx, replaced, :malformed)
     @real.time_out(edit tx, replaced)
     @real.leave(replaced)
   }
@@ -521,15 +525,23 @@ fn Pair.disconnect(edit self, client: Str) {
 fn Pair.time_out(edit self, client: Str) {
   var tx = Tx.for_test()
   @real.time_out(edit tx, @sessions.get(client) else return)
-  if @model.is_heeded(client) { @model.cut_off(client) }
+  if @model.unread[client].farewell != :slow { @model.cut_off(client) }
   @disconnect(client)
+}
+
+fn Pair.garble(edit self, client: Str) {
+  var tx = Tx.for_test()
+  @real.finish(edit tx, @sessions.get(client) else return, :malformed)
+  if @model.is_heeded(client) { @model.unread[client].farewell = :malformed }
+  @model.drop_subscriptions(client)
 }
 
 // Each client that isn't stalled reads its lines.
 fn Pair.compare(edit self) {
-  expect @listed is none
   for client in @sessions.keys() {
     expect @real.has_output(@sessions[client]) == (@model.unread[client] != Output {})
+    expect @real.is_heeded(@sessions[client]) == @model.is_heeded(client)
+    expect @real.has_room(@sessions[client]) == not @model.must_wait(client)
     if @stalled.has(client) { continue }
 
     output = @real.take_output(@sessions[client])
@@ -547,11 +559,7 @@ fn Pair.send(edit self, client: Str, line: Str) -> Bool {
   session = @sessions[client]
   command = protocol.parse_command(line) else panic("it's a command")
   {
-    match @real.run(edit tx, session, command) {
-      none => {}
-      some(:change(order)) => @real.carry_out(edit tx, order)
-      some(:list(text)) => @listed = text
-    }
+    if @real.run(edit tx, session, command) is some(order) { @real.carry_out(edit tx, order) }
   } catch refusal {
     @real.reply(edit tx, session, refusal.line())
   }
@@ -605,13 +613,8 @@ fn Pair.decree(edit self, sender: Str, client: Client, scope: Scope, decree: Dec
 }
 
 fn Pair.survey(edit self, client: Str) {
-  if @send(client, "RULES") {
-    expect @listed.take() == @model.list(client, @model.rule_lines())
-  }
-
-  if @send(client, "SUBS") {
-    expect @listed.take() == @model.list(client, @model.subscription_lines())
-  }
+  if @send(client, "RULES") { @model.list(client, @model.rule_lines()) }
+  if @send(client, "SUBS") { @model.list(client, @model.subscription_lines()) }
 }
 
 fn Pair.step(edit self, step: Step) {
@@ -631,6 +634,7 @@ fn Pair.step(edit self, step: Step) {
     }
     :disconnect(client) => @disconnect(client.name)
     :time_out(client) => @time_out(client.name)
+    :garble(client) => @garble(client.name)
     :sign_in_again(client) => @sign_in(client.name)
     :stall(client) => if not @stalled.add(client.name) { @stalled.swap_remove(client.name) }
     :manage(verb, age) => @manage("owner", verb, age)

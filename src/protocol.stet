@@ -52,6 +52,7 @@ pub type Farewell =
   | slow       // The client fell too far behind in reading.
   | busy       // The broker can't take the connection now.
   | stopping   // The broker is shutting down.
+  | silent     // The client closed its side, or never finished a line. This one has no BYE.
 
 // What falling behind has cost a client. The owner gets "SLOW", the client and the case's name.
 pub type Setback =
@@ -126,7 +127,11 @@ fn is_control(char: Char) -> Bool { Int(char) is 0..=0x1f | 0x7f..=0x9f | 0x2028
 // ## To clients
 
 pub fn Refusal.line(self) -> Text { "ERR {@name}\n" }
-pub fn Farewell.line(self) -> Text { "BYE {@name}\n" }
+
+pub fn Farewell.line(self) -> Text {
+  if self is :silent { "" } else { "BYE {@name}\n" }
+}
+
 pub fn Setback.line(self, client: Str) -> Text { "SLOW {client} {@name}\n" }
 
 pub fn published_line(outcome: Outcome) -> Text {

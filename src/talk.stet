@@ -1,4 +1,5 @@
 // Handles one connection: it signs the client in, and then runs its commands and sends its outbox.
+// Those two are tasks of their own, since a client may write while it isn't reading.
 import net
 import semaphore { Semaphore }
 import shared_state
@@ -37,15 +38,6 @@ pub fn handle_connection(
   tokens: config.Tokens,
   file: read RuleFile?,
 ) {
-  farewell = converse(edit connection, tokens, file)
-  connection.send(farewell.line())
-}
-
-fn converse(
-  edit connection: listener.Connection,
-  tokens: config.Tokens,
-  file: read RuleFile?,
-) -> Farewell {
   // A connection is only served under the name that its token belongs to.
   claim before serve_client(_, client, _) {
     last auth_throttle.verify_token_text(_, _, known) returned :valid(name)
@@ -55,19 +47,15 @@ fn converse(
 
   connection.mark_idle()
   hello = connection.read_line(max_line_size)
-  token = protocol.parse_hello(hello) else return :denied
+  token = protocol.parse_hello(hello) else return connection.send(Farewell.denied.line())
   match auth_throttle.verify_token_text(connection.socket, token, tokens) {
     :valid(client) => serve_client(edit connection, client, file)
-    :invalid => :denied
-    :try_later => :busy
+    :invalid => connection.send(Farewell.denied.line())
+    :try_later => connection.send(Farewell.busy.line())
   }
 }
 
-fn serve_client(
-  edit connection: listener.Connection,
-  client: Str,
-  file: read RuleFile?,
-) -> Farewell {
+fn serve_client(edit connection: listener.Connection, client: Str, file: read RuleFile?) {
   claim before hub.Hub.join(_, _, name) { name == client }
   claim before hub.Hub.run(_, _, session, _) { session.client == client }
   claim before hub.Hub.take_output(_, session) { session.client == client }
@@ -77,94 +65,101 @@ fn serve_client(
   }
 
   connection.idle_timeout = forever  // A device may only listen. TCP keepalive drops a dead one.
-  farewell = exchange_lines(edit connection, member.session, file) catch reason {
-    if reason is :too_long | :draining { finish(edit connection, member.session) }
-    fail reason
+  (socket, session) = (connection.socket, member.session)
+  _ = tasks.all(
+    () => {
+      farewell = run_commands(edit connection, session, file) catch reason { farewell_for(reason) }
+      shared_state.change(Shared, (state, tx) => state.finish(edit tx, session, farewell))
+    },
+    // A shutdown cancels a connection that's between commands, whatever it has yet to send.
+    () => as_cleanup(() => send_outbox(socket, session)),
+  )
+
+  connection.mark_idle()  // Otherwise a shutdown would reset the connection.
+}
+
+// ## Sending
+
+fn send_outbox(socket: net.ConnId, session: Session) {
+  added = hub.output_signal(session.client)
+  while added.wait_until(() => shared_state.read(Shared, state => state.has_output(session))) {
+    output = shared_state.change(Shared, (state, _) => state.take_output(session))
+    if session.client == hub.owner { hub.session_signal(hub.owner).wake_all() }  // It has room now.
+    send_text(socket, session, output.text)
+    if output.farewell is some(farewell) {
+      send_text(socket, session, farewell.line())
+      return Net.shutdown(socket)
+    }
+  }
+}
+
+// A broken connection is left for the other task to find, after the commands that came before that.
+fn send_text(socket: net.ConnId, session: Session, text: Str) {
+  ending = tasks.idle_write_timeout(options.write_timeout, () => Net.write(socket, text))
+  if ending is :timed_out {
+    shared_state.change(Shared, (state, tx) => state.time_out(edit tx, session))
   }
 
-  finish(edit connection, member.session)
-  farewell
+  if ending is not (:sent | :closed) { fail listener.EndReason.aborted }
 }
 
-// Sends what's still in the outbox before a goodbye, since its senders were told that it went out.
-fn finish(edit connection: listener.Connection, session: Session) {
-  waiting = shared_state.change(Shared, (state, _) => state.finish(session))
+// ## Running commands
 
-  // A shutdown may have canceled this task, and would reset a connection that isn't idle.
-  as_cleanup(() => {
-    connection.send(waiting)
-    connection.flush()
-  })
-
-  connection.mark_idle()
-}
-
-fn exchange_lines(
+fn run_commands(
   edit connection: listener.Connection,
   session: Session,
   file: read RuleFile?,
 ) -> Farewell {
-  loop {
-    output = shared_state.change(Shared, (state, _) => state.take_output(session))
-    send_output(edit connection, session, output.text)
-    if output.farewell is some(farewell) { return farewell }
-
+  changed = hub.session_signal(session.client)
+  var batch_size = 0
+  while is_heeded(session) {
     connection.mark_idle()
-    line = connection.read_line_or(
-      max_line_size,
-      hub.output_signal(session.client),
-      () => shared_state.read(Shared, state => state.has_output(session)),
-    ) else continue
+
+    // `read_line_or` lets other tasks run each time, so that a burst doesn't fill an outbox before
+    // it's taken. But short lines that arrive together go in batches, whose output shares a write.
+    line = if batch_size < max_line_size and connection.buffered().has('\n') {
+      connection.read_line(max_line_size)
+    } else {
+      batch_size = 0
+      connection.read_line_or(max_line_size, changed, () => not is_heeded(session)) else break
+    }
+
+    batch_size += line.size
 
     // Any other line closes the connection, since the client may be speaking some other protocol.
-    was_command = run_line(edit connection, session, line, file) catch Refusal(refusal) {
+    was_command = run_line(session, line, file) catch Refusal(refusal) {
       shared_state.change(Shared, (state, tx) => state.reply(edit tx, session, refusal.line()))
       true
     }
 
     if not was_command { return :malformed }
   }
+
+  :silent  // The session has its farewell already.
 }
 
-// A write fails in the same way whether the client has reset its connection or has read nothing for
-// too long, so only the time that it took can tell which.
-fn send_output(edit connection: listener.Connection, session: Session, text: Str) {
-  started = Clock.monotonic()
-  {
-    connection.send(text)
-
-    // A read that has to wait would flush this anyway, but couldn't be timed.
-    if not connection.buffered().has('\n') { connection.flush() }
-  } catch reason {
-    if Clock.monotonic() - started >= options.write_timeout {
-      shared_state.change(Shared, (state, tx) => state.time_out(edit tx, session))
-    }
-
-    fail reason
-  }
+fn is_heeded(session: Session) -> Bool {
+  shared_state.read(Shared, state => state.is_heeded(session))
 }
 
 // Returns false if the line isn't a command.
-fn run_line(
-  edit connection: listener.Connection,
-  session: Session,
-  line: [u8],
-  file: read RuleFile?,
-) -> Bool {
+fn run_line(session: Session, line: [u8], file: read RuleFile?) -> Bool {
   command = protocol.parse_command(line) else return false
-  match shared_state.change(Shared, (state, tx) => state.run(edit tx, session, command)) {
-    none => {}
-    some(:change(order)) => change_rule(edit connection, order, file)
-    some(:list(text)) => {
-      waiting = shared_state.change(Shared, (state, _) => state.take_output(session))
-      send_output(edit connection, session, waiting.text + text)
-    }
-  }
+  if command is :manage(_) { wait_for_room(session) }
 
+  order = shared_state.change(Shared, (state, tx) => state.run(edit tx, session, command))
+  if order is some(given) { change_rule(given, file) }
   true
 }
 
-fn change_rule(edit connection: listener.Connection, order: Order, file: read RuleFile?) {
+fn wait_for_room(session: Session) {
+  changed = hub.session_signal(session.client)
+  if not changed.wait_until(() => shared_state.read(Shared, state => state.has_room(session))) {
+    fail listener.EndReason.draining
+  }
+}
+
+fn change_rule(order: Order, file: read RuleFile?) {
   // With --data, a change is only made, and given its OK, once it's saved.
   claim before Hub.carry_out(_, _, made) {
     identical(made, order) and (file is none or last RuleFile.save returned _)
@@ -178,7 +173,6 @@ fn change_rule(edit connection: listener.Connection, order: Order, file: read Ru
 
   target = file else return carry_out(order)
 
-  connection.flush()  // Earlier replies needn't wait for the disk.
   semaphore.with_permit(
     RuleChanges,
     () => save_and_carry_out(order, target),
@@ -203,14 +197,17 @@ fn carry_out(order: Order) {
   shared_state.change(Shared, (state, tx) => state.carry_out(edit tx, order))
 }
 
+// ## Goodbyes
+
+table farewell_for(reason: listener.EndReason) -> Farewell {
+  :full                                       => :busy
+  :too_long                                   => :too_long
+  :draining                                   => :stopping
+  :idle or :stopped(_) or :closed or :aborted => :silent
+}
+
 // The listener calls this whenever a connection ends, unless handle_connection returned normally.
 pub fn send_goodbye(socket: net.Conn, reason: listener.EndReason) {
-  farewell: Farewell = match reason {
-    :full => :busy
-    :too_long => :too_long
-    :draining => :stopping
-    :idle | :stopped(_) | :closed | :aborted => return
-  }
-
-  _ = Net.write(socket, farewell.line())
+  farewell = farewell_for(reason)
+  if farewell is not :silent { _ = Net.write(socket, farewell.line()) }
 }

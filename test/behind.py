@@ -182,6 +182,12 @@ def memory_levels_off_if_the_owner_never_reads_a_list(broker):
     assert viewer.ask("PING") == ["OK"]
 
 
+def memory_levels_off_if_the_owner_never_reads_an_ok(broker):
+    viewer = broker.connect("viewer", "x low")
+    check_memory_levels_off(broker, broker.owner, "SUSPEND viewer x")
+    assert viewer.ask("PING") + [viewer.read()] == ["SUSPENDED x", "OK"]
+
+
 def a_script_that_caught_up_keeps_its_subscriptions(broker):
     timer, camera = broker.connect("timer", "tick normal", "rain normal"), broker.connect("camera")
     assert camera.ask("PUB rain heavy", *["PUB tick"] * 10_100) == ["OK 1"] * 10_101
@@ -206,6 +212,7 @@ SCENARIOS = [
     a_million_pings_get_a_million_oks,
     memory_levels_off_if_a_client_never_reads,
     memory_levels_off_if_the_owner_never_reads_a_list,
+    memory_levels_off_if_the_owner_never_reads_an_ok,
     a_script_that_caught_up_keeps_its_subscriptions,
 ]
 
