@@ -4,13 +4,13 @@ import shared_state { SharedState, Table, Tx, Visitor }
 import tasks
 import ./broker { Broker }
 import ./chains { Delivery, Message }
-import ./fifo { Fifo }
 import ./history { FirstId }
 import ./lateness { Lateness }
 import ./links { Link }
 import ./loops { Allowance, Loop }
 import ./protocol { Command, Farewell, OwnerCommand, Refusal, Setback }
 import ./rules { Change, Rules }
+import ./spool { Spool }
 import ./subscriptions { Subscriptions }
 import ./topics { Topic }
 
@@ -36,19 +36,19 @@ pub data Output { text: Text = "", farewell: Farewell? = none }
 // One or more whole lines, which may count toward their client's falling behind.
 data Lines { text: Text, is_counted: Bool = true }
 
-fn Lines.counted_size(self) -> Size {
+spec fn Lines.counted_size(self) -> Size {
   if @is_counted { @text.size } else { 0 }
 }
 
 type Outbox {
   session_number: Int,
-  texts: Fifo<Lines> = Fifo(),
-  size: Int = 0,               // in bytes, of the lines that count
-  total_size: Int = 0,         // of them all
+  spool: Spool = Spool(),
+  lines: ProofOnly<List<Lines>> = proof_only([]),  // what's in the spool
+  size: Int = 0,  // in bytes, of the lines that count
   farewell: Farewell? = none,  // Once there is one, the session only sends what's waiting.
 }
-  claim @size == @texts.items.sum(lines => lines.counted_size())
-  claim @total_size == @texts.items.sum(lines => lines.text.size)
+  claim @spool.text() == @lines.map(it => it.text).join("")
+  claim @size == @lines.sum(lines => lines.counted_size())
 
 pub type Hub {
   broker: Broker,
@@ -79,7 +79,7 @@ pub type Hub {
 
 // The lines in a client's outbox, oldest first.
 spec fn Hub.waiting(self, client: Str) -> [Lines] {
-  if @outboxes.get(client) is some(outbox) { outbox.texts.items } else { [] }
+  if @outboxes.get(client) is some(outbox) { outbox.lines } else { [] }
 }
 
 spec fn Hub.backlog(self, client: Str) -> Int { @outboxes.get(client)?.size else 0 }
@@ -157,7 +157,7 @@ pub fn Hub.new(
   }
 }
 
-fn Outbox.visit_tables(edit self, edit visitor: Visitor) { @texts.visit(edit visitor) }
+fn Outbox.visit_tables(edit self, edit visitor: Visitor) { @spool.visit(edit visitor) }
 
 fn Hub.visit_tables(edit self, edit visitor: Visitor) {
   @broker.visit_tables(edit visitor)
@@ -236,7 +236,7 @@ fn Hub.is_keeping_up(self, client: Str) -> Bool {
   @outboxes.get(client) is some(outbox) and outbox.farewell is none
 }
 
-fn Hub.tell(edit self, edit tx: Tx, client: Str, take text: Text) {
+fn Hub.tell(edit self, edit tx: Tx, client: Str, text: Text) {
   claim @only_adds_to(old self) and @has_same_record(old self) and @is_uncrowded(client)
   claim if (old self).is_keeping_up(client) { @waiting(client).has(Lines { text }) }
 
@@ -252,7 +252,7 @@ fn Hub.tell(edit self, edit tx: Tx, client: Str, take text: Text) {
 }
 
 // This adds to an outbox however full it is, so that a message's copies can go in together.
-fn Hub.enqueue(edit self, edit tx: Tx, client: Str, take text: Text, is_counted: Bool = true) {
+fn Hub.enqueue(edit self, edit tx: Tx, client: Str, text: Text, is_counted: Bool = true) {
   proved require @outboxes.has(client)
   claim @extends(old self) and identical(@broker, old @broker)
   claim @waiting(client) == (old self).waiting(client) + [Lines { text, is_counted }]
@@ -262,16 +262,22 @@ fn Hub.enqueue(edit self, edit tx: Tx, client: Str, take text: Text, is_counted:
     other == client or identical(@outboxes.get(other), (old @outboxes).get(other))
   }
 
-  edit outbox = @outboxes.at_to_edit(client)
-  lines = Lines { text, is_counted }
-  outbox.size += lines.counted_size()
-  outbox.total_size += lines.text.size
-  outbox.texts.push(lines)
+  @outboxes.at_to_edit(client).add(text, is_counted)
   tx.wake_all(output_signal(client))
 }
 
+fn Outbox.add(edit self, text: Text, is_counted: Bool) {
+  claim @lines == old @lines + [Lines { text, is_counted }]
+  claim @size == old @size + if is_counted { text.size } else { 0 }
+  claim @session_number == old @session_number and @farewell == old @farewell
+
+  @spool.add(text)
+  @lines = proof_only(@lines + [Lines { text, is_counted }])
+  if is_counted { @size += text.size }
+}
+
 pub fn Hub.has_output(self, session: Session) -> Bool {
-  not @is_heeded(session) or not @outboxes.at(session.client).texts.is_empty()
+  not @is_heeded(session) or @outboxes.at(session.client).spool.size > 0
 }
 
 // Some replies to the owner's commands don't count toward its limit, so nothing else would keep
@@ -280,7 +286,7 @@ pub fn Hub.has_room(self, session: Session) -> Bool {
   if session.client != owner or not @is_heeded(session) { return true }
 
   outbox = @outboxes.at(owner)
-  outbox.total_size - outbox.size <= @max_outbox_size
+  outbox.spool.size - outbox.size <= @max_outbox_size
 }
 
 pub fn Hub.take_output(edit self, session: Session) -> Output {
@@ -304,20 +310,12 @@ pub fn Hub.take_output(edit self, session: Session) -> Output {
 }
 
 fn Outbox.drain(edit self) -> Output {
-  claim result.text == (old @texts.items).map(it => it.text).join("") and @texts.items.is_empty()
+  claim result.text == (old @lines).map(it => it.text).join("") and @lines.is_empty()
   claim @session_number == old @session_number and @farewell == old @farewell
 
-  var output = Output { farewell: @farewell }
-  spec all = @texts.items
-  while @texts.pop() is some(lines) {
-    invariant @texts.items.size <= all.size and @texts.items == all[all.size - @texts.items.size..]
-
-    output.text.add(lines.text)
-  }
-
+  @lines = proof_only([])
   @size = 0
-  @total_size = 0
-  output
+  Output { text: @spool.take_all(), farewell: @farewell }
 }
 
 // ## Clients that fall behind
@@ -527,7 +525,7 @@ pub fn Hub.run(edit self, edit tx: Tx, session: Session, command: Command) -> ig
 }
 
 // A reply goes through the outbox too, which keeps it in order with everything else.
-pub fn Hub.reply(edit self, edit tx: Tx, session: Session, take text: Text) {
+pub fn Hub.reply(edit self, edit tx: Tx, session: Session, text: Text) {
   claim @spares_others(old self, session.client)
   claim if (old self).is_current(session) { @is_uncrowded(session.client) }
 

@@ -169,7 +169,7 @@ def check_memory_levels_off(broker, client, command):
         time.sleep(1)
         assert saver.ask("PING") == ["OK"]
         sizes.append(broker.memory())
-        assert len(sizes) < 45 and sizes[-1] < 500, sizes
+        assert len(sizes) < 45 and sizes[-1] < 50, sizes
 
 
 def memory_levels_off_if_a_client_never_reads(broker):
