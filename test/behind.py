@@ -1,5 +1,6 @@
 #!/usr/bin/env python3
 """Runs the built broker with clients that are behind, on real sockets with the system's buffers."""
+import concurrent.futures
 import contextlib
 import os
 import socket
@@ -147,6 +148,47 @@ def a_script_that_is_behind_sends_shutoffs_at_once(broker):
     assert broker.notices() == []
 
 
+def a_simple_script_that_is_cut_off_gets_all_that_was_counted(broker):
+    viewer = broker.connect("viewer", "camera low")
+    counted = flood(broker.connect("camera"), 3_000)
+    assert broker.notices() == ["SLOW viewer disconnected"]
+
+    lines = Background(lambda: answer_frames(viewer, lambda line: line is None)).result(10)
+    assert lines == frame_lines(counted) + ["BYE slow", None]
+    assert broker.notices() == []
+
+
+def read_slowly(client, remark):
+    """Reads 20 KB a second to the end of the connection, and sends a line every five seconds."""
+    heard, started, remarks = bytearray(), time.monotonic(), 0
+    while more := client.socket.recv(2_000):
+        heard += more
+        time.sleep(max(started + len(heard) / 20_000 - time.monotonic(), 0))
+        if time.monotonic() - started > 5 * (remarks + 1):
+            client.send(remark)
+            remarks += 1
+    return heard.decode().splitlines()
+
+
+def check_goodbye(broker, bad_line, farewell):
+    valve = broker.connect("valve", "camera low", "shutoff essential")
+    assert broker.owner.ask("SUB after low") == ["OK"]
+    assert flood(broker.connect("camera"), 150) == 150
+    assert broker.connect("saver").ask("PUB shutoff now") == ["OK 1"]
+
+    valve.send(bad_line)
+    assert read_slowly(valve, "PUB after") == frame_lines(150) + ["MSG 151 shutoff shutoff now", farewell]
+    assert broker.notices() == []
+
+
+def a_talking_valve_gets_all_before_bye_malformed(broker):
+    check_goodbye(broker, "PUB temp 21°C", "BYE malformed")
+
+
+def a_talking_valve_gets_all_before_bye_too_long(broker):
+    check_goodbye(broker, "x" * 4_097, "BYE too_long")
+
+
 def a_million_pings_get_a_million_oks(broker):
     valve = broker.connect("valve")
     replies = Background(lambda: valve.stream.read(3_000_000))
@@ -207,6 +249,9 @@ def a_script_that_caught_up_keeps_its_subscriptions(broker):
 
 
 SCENARIOS = [
+    a_talking_valve_gets_all_before_bye_malformed,
+    a_talking_valve_gets_all_before_bye_too_long,
+    a_simple_script_that_is_cut_off_gets_all_that_was_counted,
     a_simple_script_gets_its_shutoff_in_a_flood,
     a_script_that_is_behind_sends_shutoffs_at_once,
     a_million_pings_get_a_million_oks,
@@ -216,10 +261,17 @@ SCENARIOS = [
     a_script_that_caught_up_keeps_its_subscriptions,
 ]
 
-# With arguments, this runs just the scenarios whose names contain one of them.
-for scenario in SCENARIOS:
-    if any(word in scenario.__name__ for word in sys.argv[1:] or [""]):
-        started = time.monotonic()
-        with Broker() as fresh:
-            scenario(fresh)
-        print(f"{scenario.__name__}: {time.monotonic() - started:.1f} s", flush=True)
+
+def run(scenario):
+    started = time.monotonic()
+    with Broker() as broker:
+        scenario(broker)
+    print(f"{scenario.__name__}: {time.monotonic() - started:.1f} s", flush=True)
+
+
+# With arguments, this runs just the scenarios whose names contain one of them. Most of their time is
+# spent waiting, so they run a few at once.
+if __name__ == "__main__":
+    chosen = [each for each in SCENARIOS if any(word in each.__name__ for word in sys.argv[1:] or [""])]
+    with concurrent.futures.ProcessPoolExecutor(4) as pool:
+        list(pool.map(run, chosen))
