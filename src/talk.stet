@@ -95,7 +95,7 @@ fn send_outbox(socket: net.ConnId, session: Session) {
 
 // A broken connection is left for the other task to find, after the commands that came before that.
 fn send_text(socket: net.ConnId, session: Session, text: Str) {
-  ending = tasks.idle_write_timeout(options.write_timeout, () => Net.write(socket, text))
+  (ending, _) = net.write_counted(socket, text, idle: options.write_timeout)
   if ending is :timed_out {
     shared_state.change(Shared, (state, tx) => state.time_out(edit tx, session))
   }
