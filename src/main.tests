@@ -987,6 +987,69 @@ test "a client that doesn't read its replies is disconnected" {
   })
 }
 
+// Reads 20 KB a second to a clean end, and makes a remark after every `pace` seconds.
+fn read_slowly(socket: net.Conn, remark: Str, pace: Int) -> Text {
+  var heard = List<u8>(), seconds = 0
+  loop {
+    outcome = tasks.limit_waits(1s, () => Net.read(socket, edit heard, 20_000))
+    if outcome is :closed { return heard.utf8_lossy() }
+
+    expect outcome is :ok(_)
+    wait(1s)
+    seconds += 1
+    if seconds % pace == 0 and remark != "" { say(socket, remark) }
+  }
+}
+
+type Offense = unknown_command | not_utf8 | long_line | too_slow
+type Chatter = command | bad_line | long_answers | endless_line
+type Pace = Int where 1 <= it <= 10
+
+test "a client that keeps reading gets all that was counted and its BYE, whatever it sends" (
+  offense: Offense,
+  frames: u8,
+  chatter: Chatter,
+  pace: Pace,
+) {
+  set_time_limit(120s)
+  with_defaults(() => {
+    subscribe("owner", "after low")
+    sign_in("sensor")
+    socket = dial("valve", ["camera low"])
+    counted = flood(if offense is :too_slow { 1_100 } else { 1 + Int(frames) })
+    (line, farewell): (List<u8>, Str) = match offense {
+      :unknown_command => (concat(["WATER\n"]), "malformed")
+      :not_utf8 => (concat(["PUB temp 21", [0xb0], "C\n"]), "malformed")
+      :long_line => (concat(["x".repeat(4_097), "\n"]), "too_long")
+      :too_slow => ([], "slow")
+    }
+
+    remark: Text = match chatter {
+      :command => "PUB after\n"
+      :bad_line => "\n"
+      :long_answers => "REACT 1 after {frame}\n".repeat(20)
+      :endless_line => frame
+    }
+
+    say(socket, line)
+    expect read_slowly(socket, remark, pace).strip_prefix(frame_lines(counted))
+      == "BYE {farewell}\n"
+    expect receive("owner") == if offense is :too_slow { "SLOW valve disconnected\n" } else { "" }
+  })
+}
+
+test "a client that closes its side, or never finishes a line, still gets all that was counted" {
+  with_defaults(() => {
+    sign_in("sensor")
+    socket = dial("valve", ["camera low"])
+    expect flood(1_000) == 1_000
+    if each(true, false) { Net.shutdown(socket) } else { say(socket, "PUB af") }
+
+    wait(1s)
+    expect read_slowly(socket, "", 1).strip_prefix(frame_lines(1_000)) == ""
+  })
+}
+
 // ## House rules
 
 fn send_all(client: Str, commands: [Text]) -> List<Text> {
