@@ -17,13 +17,16 @@ None.
 11. Suspending one subscription by hand costs no other subscription a message.
 12. A script that's behind in reading, but within its limit, can still send a shutoff at once.
 13. No client can make the broker's memory grow without limit by sending and not reading.
+14. A client that keeps reading 20 KB a second gets every message that was counted for it, whatever it sends, unless it signs in again or the broker stops.
 
 ## Other rules
 - An answer further along the same line counts as another branch, since it didn't lead to the present message. So a scene that answers twice, overhears 250 lamps and answers just one of the early lamps is cut as multiplying, unless I give it an allowance.
 - A suspension never ends by itself, since that would start the fight again.
 - A restart forgets every suspension, so a loop runs until it's cut again.
 - A client has one connection. Signing in again closes the old one, and a new connection that says nothing for 10 seconds is closed.
-- Before any `BYE` but `replaced` or `busy`, a client is sent all that was waiting for it. In a shutdown, it has about 5 seconds to read that.
+- Before any `BYE` but `replaced`, a client is sent all that was waiting for it. In a shutdown, it has about 5 seconds to read that.
+- A client that closes its sending side, or leaves a line unfinished for a minute, is sent all that was waiting too, and no `BYE`.
+- A client's subscriptions end as soon as its bad line arrives, however much it has yet to read.
 - Subscriptions end with their connection, so a client subscribes again after it reconnects.
 - A suspension belongs to a client's name and filter, and outlasts UNSUB and reconnecting. It's overridden while that filter is subscribed and counts as essential, and holds again after that, until the owner resumes it. So the owner gets `OVERRIDDEN` again when such a client reconnects and subscribes.
 - Ranking a suspended filter as essential overrides nothing while nobody is subscribed to it. Its client gets no `RESUMED`, and when it next subscribes it gets `OK` and I get `OVERRIDDEN`.

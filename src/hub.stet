@@ -180,7 +180,7 @@ pub fn new(
 // Wakes a client's sessions when `has_output` may have become true.
 pub fn output_signal(client: Str) -> tasks.Notify { output_added.derive_from_text(client) }
 
-// Wakes a client's sessions when `is_heeded` or `has_room` may have changed.
+// Wakes a client's sessions when `is_current`, `is_heeded` or `has_room` may have changed.
 pub fn session_signal(client: Str) -> tasks.Notify { session_changed.derive_from_text(client) }
 
 // ## Sessions
@@ -220,7 +220,8 @@ pub fn Hub.finish(edit self, edit tx: Tx, session: Session, farewell: Farewell) 
   tx.wake_all(output_signal(session.client))
 }
 
-fn Hub.is_current(self, session: Session) -> Bool {
+// The session hasn't left or been replaced.
+pub fn Hub.is_current(self, session: Session) -> Bool {
   @outboxes.get(session.client)?.session_number == session.number
 }
 

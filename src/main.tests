@@ -1043,11 +1043,53 @@ test "a client that closes its side, or never finishes a line, still gets all th
     sign_in("sensor")
     socket = dial("valve", ["camera low"])
     expect flood(1_000) == 1_000
-    if each(true, false) { Net.shutdown(socket) } else { say(socket, "PUB af") }
+    (start, closes, rest) = each(("", true, ""), ("PUB af", true, ""), ("PUB af", false, "ter\n"))
+    say(socket, start)
+    if closes { Net.shutdown(socket) }
 
+    // The rest of the line comes too late, just before the last frames are read.
     wait(1s)
-    expect read_slowly(socket, "", 1).strip_prefix(frame_lines(1_000)) == ""
+    expect read_slowly(socket, rest, 200).strip_prefix(frame_lines(1_000)) == ""
   })
+}
+
+test "at the end, a client has an hour to close, unless it signs in again or the broker stops" {
+  with_defaults(() => {
+    socket = dial("valve", [])
+    match each(0, 1, 2) {
+      0 => say(socket, "WATER\n")
+      1 => say(socket, "x".repeat(5_000))
+      else => {
+        say(socket, "PUB af")
+        wait(1m)
+      }
+    }
+
+    _ = read_slowly(socket, "", 1)
+    wait(59m)
+    expect not is_reset_by_talking(socket)
+
+    since = checkpoint()
+    match each(0, 1, 2) {
+      0 => wait(1m)
+      1 => sign_in("valve")
+      else => {
+        send_sigterm()
+        expect since.exit_codes() == [0] and checkpoint().at - since.at < 1000
+      }
+    }
+
+    expect is_reset_by_talking(socket)
+  })
+}
+
+fn is_reset_by_talking(socket: net.Conn) -> Bool {
+  for _ in 0..15 {
+    if Net.write(socket, "PING\n") is :closed { return true }
+    wait(1s)
+  }
+
+  false
 }
 
 // ## House rules

@@ -13,6 +13,10 @@ import ./rule_file { RuleFile }
 
 const max_line_size = 4_096
 
+// How long a client has to read its last lines. At 20 KB a second that's 72 MB, which is more than
+// its outbox, a write that's under way and both systems' buffers can hold.
+const goodbye_time = 1h
+
 // A connection has no memory limit of its own, since its message's copies would count against that,
 // and other clients decide how many there are. Lines and outboxes have their own limits.
 pub const options: listener.Options = listener.Options {
@@ -70,6 +74,7 @@ fn serve_client(edit connection: listener.Connection, client: Str, file: read Ru
     () => {
       farewell = run_commands(edit connection, session, file) catch reason { farewell_for(reason) }
       shared_state.change(Shared, (state, tx) => state.finish(edit tx, session, farewell))
+      if farewell is not (:busy | :stopping) { wait_for_close(edit connection, session) }
     },
     // A shutdown cancels a connection that's between commands, whatever it has yet to send.
     () => as_cleanup(() => send_outbox(socket, session)),
@@ -198,6 +203,24 @@ fn carry_out(order: Order) {
 }
 
 // ## Goodbyes
+
+// Discards what the client sends, until it closes the connection or signs in again. Only its close
+// shows that it has read everything. If the broker closed first, the client's next line would reset
+// the connection, and if the broker read nothing, a script could block on its writes.
+fn wait_for_close(edit connection: listener.Connection, session: Session) {
+  changed = hub.session_signal(session.client)
+  tasks.limit_waits(goodbye_time, () => {
+    while is_current(session) and tasks.yield_now() {
+      connection.skip(connection.buffered_size())
+      connection.mark_idle()
+      _ = connection.wait_for_input_or(changed, forever, () => not is_current(session))
+    }
+  }) catch _ {}  // However the input ends, the other task still sends what's left.
+}
+
+fn is_current(session: Session) -> Bool {
+  shared_state.read(Shared, state => state.is_current(session))
+}
 
 table farewell_for(reason: listener.EndReason) -> Farewell {
   :full                                       => :busy
