@@ -12,6 +12,9 @@ import time
 NAMES = ["owner", "camera", "saver", "valve", "viewer", "timer"]
 FRAME = "x" * 4_000
 
+# Each of these 100 subscriptions matches a/a/a/a/a/a/a.
+OVERLAPPING = ["/".join("+" if i >> bit & 1 else "a" for bit in range(7)) + " low" for i in range(100)]
+
 
 class Broker:
     """A fresh broker, with the owner connected."""
@@ -230,6 +233,15 @@ def memory_levels_off_if_the_owner_never_reads_an_ok(broker):
     assert viewer.ask("PING") + [viewer.read()] == ["SUSPENDED x", "OK"]
 
 
+def memory_levels_off_if_a_client_keeps_signing_in_and_never_reads(broker):
+    connections = []
+    for _ in range(200):
+        connections.append(broker.connect("valve", *OVERLAPPING))
+        connections[-1].send(*[f"PUB a/a/a/a/a/a/a {FRAME}"] * 2)
+        time.sleep(0.02)
+    assert broker.memory() < 50
+
+
 def a_script_that_caught_up_keeps_its_subscriptions(broker):
     timer, camera = broker.connect("timer", "tick normal", "rain normal"), broker.connect("camera")
     assert camera.ask("PUB rain heavy", *["PUB tick"] * 10_100) == ["OK 1"] * 10_101
@@ -237,8 +249,7 @@ def a_script_that_caught_up_keeps_its_subscriptions(broker):
     replies = timer.ask(*(f"REACT {each} log" for each in ids[1:]))
     assert replies.count("OK 0 untraced") == 99 and replies.count("OK 0") == 10_001
 
-    filters = ["/".join("+" if i >> bit & 1 else "a" for bit in range(7)) for i in range(100)]
-    viewer = broker.connect("viewer", *(f"{each} low" for each in filters))
+    viewer = broker.connect("viewer", *OVERLAPPING)
     for _ in range(200):
         assert camera.ask(*["PUB a/a/a/a/a/a/a"] * 100, "PUB tick") == ["OK 100"] * 100 + ["OK 1"]
         viewer.read_lines(10_000)
@@ -258,6 +269,7 @@ SCENARIOS = [
     memory_levels_off_if_a_client_never_reads,
     memory_levels_off_if_the_owner_never_reads_a_list,
     memory_levels_off_if_the_owner_never_reads_an_ok,
+    memory_levels_off_if_a_client_keeps_signing_in_and_never_reads,
     a_script_that_caught_up_keeps_its_subscriptions,
 ]
 
