@@ -1092,6 +1092,36 @@ fn is_reset_by_talking(socket: net.Conn) -> Bool {
   false
 }
 
+type SignIns = List<Bool> where 1 <= it.size <= 5
+
+test "of a client's old connections that are behind, only the latest is kept" (garbles: SignIns) {
+  set_time_limit(120s)
+  with_defaults(() => {
+    sign_in("sensor")
+    sockets = garbles.map(is_garbled => {
+      socket = dial("valve", ["camera low"])
+      expect flood(20) == 20
+      if is_garbled { say(socket, "WATER\n") }
+      socket
+    })
+
+    sign_in("valve")
+    wait(1s)
+    for at, socket in sockets {
+      expect read_waiting(socket).ends_with("\nBYE replaced\n") == (at == sockets.size - 1)
+    }
+  })
+}
+
+test "when a client signs in several times at once, all but one connection get their BYE" {
+  with_defaults(() => {
+    connections: List<Text> = ["one", "two", "three", "four"]
+    replies =
+      simulate(only: [], () => tasks.map(connections, it => send(it, "HELLO {token("valve")}")))
+    expect replies.count(reply => reply.ends_with("BYE replaced\n")) == 3
+  })
+}
+
 // ## House rules
 
 fn send_all(client: Str, commands: [Text]) -> List<Text> {
