@@ -23,7 +23,7 @@ None.
 - An answer further along the same line counts as another branch, since it didn't lead to the present message. So a scene that answers twice, overhears 250 lamps and answers just one of the early lamps is cut as multiplying, unless I give it an allowance.
 - A suspension never ends by itself, since that would start the fight again.
 - A restart forgets every suspension, so a loop runs until it's cut again.
-- A client has one connection. Signing in again closes the old one, and a new connection that says nothing for 10 seconds is closed.
+- A client has one connection. Signing in again closes the old one, and a new connection that says nothing for 10 seconds is closed. If the old one is still behind at the next sign-in, it's reset without its `BYE`, to keep rule 13.
 - Before any `BYE` but `replaced`, a client is sent all that was waiting for it. In a shutdown, it has about 5 seconds to read that.
 - A client that closes its sending side, or leaves a line unfinished for a minute, is sent all that was waiting too, and no `BYE`.
 - A client's subscriptions end as soon as its bad line arrives, however much it has yet to read.

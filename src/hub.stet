@@ -56,7 +56,7 @@ pub type Hub {
   max_outbox_size: Size,       // for what a client has yet to read; see `apply_limits`
   outboxes: Table<Text, Outbox> = Table(),
   lateness: Lateness,
-  session_count: Int = 0,
+  sign_ins: Table<Text, Int> = Table(),  // how many sessions each client has had
 }
   // Whoever has a subscription has an outbox that will take its messages.
   claim every link: Link {
@@ -162,6 +162,7 @@ fn Outbox.visit_tables(edit self, edit visitor: Visitor) { @spool.visit(edit vis
 fn Hub.visit_tables(edit self, edit visitor: Visitor) {
   @broker.visit_tables(edit visitor)
   @lateness.visit_tables(edit visitor)
+  @sign_ins.visit(edit visitor)
   @outboxes.visit_with_rows(edit visitor, Outbox.visit_tables)
 }
 
@@ -180,7 +181,7 @@ pub fn new(
 // Wakes a client's sessions when `has_output` may have become true.
 pub fn output_signal(client: Str) -> tasks.Notify { output_added.derive_from_text(client) }
 
-// Wakes a client's sessions when `is_current`, `is_heeded` or `has_room` may have changed.
+// Wakes a client's sessions when one is replaced or overflows, or `has_room` may have become true.
 pub fn session_signal(client: Str) -> tasks.Notify { session_changed.derive_from_text(client) }
 
 // ## Sessions
@@ -191,11 +192,12 @@ pub fn Hub.join(edit self, edit tx: Tx, client: Str) -> Session {
   claim result.client == client and @spares_others(old self, client)
 
   @broker.subscriptions.remove_client(client)
-  @session_count += 1
-  @outboxes.put(client, Outbox { session_number: @session_count })
+  number = (@sign_ins.get(client) else 0) + 1
+  @sign_ins.put(client, number)
+  @outboxes.put(client, Outbox { session_number: number })
   @tell(edit tx, client, "OK {client}\n")
   tx.wake_all(session_signal(client))
-  Session { client, number: @session_count }
+  Session { client, number }
 }
 
 pub fn Hub.leave(edit self, session: Session) {
@@ -223,6 +225,10 @@ pub fn Hub.finish(edit self, edit tx: Tx, session: Session, farewell: Farewell) 
 // The session hasn't left or been replaced.
 pub fn Hub.is_current(self, session: Session) -> Bool {
   @outboxes.get(session.client)?.session_number == session.number
+}
+
+pub fn Hub.is_replaced_twice(self, session: Session) -> Bool {
+  @sign_ins.at(session.client) - session.number >= 2
 }
 
 // The session's commands are still run.

@@ -77,7 +77,9 @@ fn serve_client(edit connection: listener.Connection, client: Str, file: read Ru
       if farewell is not (:busy | :stopping) { wait_for_close(edit connection, session) }
     },
     // A shutdown cancels a connection that's between commands, whatever it has yet to send.
-    () => as_cleanup(() => send_outbox(socket, session)),
+    () => as_cleanup(
+      () => tasks.cancel_when(() => send_outbox(socket, session), () => wait_until_stale(session))
+    ),
   )
 
   connection.mark_idle()  // Otherwise a shutdown would reset the connection.
@@ -106,6 +108,13 @@ fn send_text(socket: net.ConnId, session: Session, text: Str) {
   }
 
   if ending is not (:sent | :closed) { fail listener.EndReason.aborted }
+}
+
+// A replaced connection holds on to the write that it has under way, so a client may only have one.
+fn wait_until_stale(session: Session) {
+  changed = hub.session_signal(session.client)
+  _ = changed.wait_until(() => shared_state.read(Shared, state => state.is_replaced_twice(session)))
+  _ = tasks.sleep(100ms)  // One that isn't behind can still send its BYE.
 }
 
 // ## Running commands
