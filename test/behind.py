@@ -192,6 +192,13 @@ def a_talking_valve_gets_all_before_bye_too_long(broker):
     check_goodbye(broker, "x" * 4_097, "BYE too_long")
 
 
+def a_talking_valve_gets_the_largest_backlog(broker):
+    valve = broker.connect("valve", "camera essential")
+    counted = flood(broker.connect("camera"), 6_000)
+    assert counted * len(FRAME) > 8_000_000 and broker.notices() == ["SLOW valve disconnected"]
+    assert read_slowly(valve, "PING") == frame_lines(counted) + ["BYE slow"]
+
+
 def a_million_pings_get_a_million_oks(broker):
     valve = broker.connect("valve")
     replies = Background(lambda: valve.stream.read(3_000_000))
@@ -273,6 +280,8 @@ SCENARIOS = [
     a_script_that_caught_up_keeps_its_subscriptions,
 ]
 
+SLOW_SCENARIOS = [a_talking_valve_gets_the_largest_backlog]  # slow/largest_backlog.sh runs this.
+
 
 def run(scenario):
     started = time.monotonic()
@@ -284,6 +293,6 @@ def run(scenario):
 # With arguments, this runs just the scenarios whose names contain one of them. Most of their time is
 # spent waiting, so they run a few at once.
 if __name__ == "__main__":
-    chosen = [each for each in SCENARIOS if any(word in each.__name__ for word in sys.argv[1:] or [""])]
+    named = [each for each in SCENARIOS + SLOW_SCENARIOS if any(word in each.__name__ for word in sys.argv[1:])]
     with concurrent.futures.ProcessPoolExecutor(4) as pool:
-        list(pool.map(run, chosen))
+        list(pool.map(run, named if sys.argv[1:] else SCENARIOS))
