@@ -1,7 +1,7 @@
 # Notes
 
 ## Open questions about the spec
-None.
+1. **Should a client with a very large receive buffer get more than a minute to read?** Linux reports reading in steps of up to a sixteenth of that buffer, which grows while a client reads fast. The usual most is 6 MB, but some systems allow 32 MB. Past about 19 MB, a step takes over a minute at 20 KB a second, so the broker can't tell that client from one that reads nothing, and rule 14 would be broken. For now the minute stays, since I asked for the limits on falling behind to stay. Two minutes would cover 32 MB, and I'd hear of a stalled client a minute later.
 
 ## Rules that must always hold
 1. My valve's shutoff, or any other subscription that either its client or I have made essential, is never suspended, even by hand.
@@ -24,7 +24,7 @@ None.
 - A suspension never ends by itself, since that would start the fight again.
 - A restart forgets every suspension, so a loop runs until it's cut again.
 - A client has one connection. Signing in again closes the old one, and a new connection that says nothing for 10 seconds is closed. If the old one is still behind at the next sign-in, it's reset without its `BYE`, to keep rule 13.
-- Before any `BYE` but `replaced`, a client is sent all that was waiting for it. In a shutdown, it has about 5 seconds to read that.
+- Before any `BYE` but `replaced` or `busy`, a client is sent all that was waiting for it. In a shutdown, it has about 5 seconds to read that.
 - A client that closes its sending side, or leaves a line unfinished for a minute, is sent all that was waiting too, and no `BYE`.
 - A client's subscriptions end as soon as its bad line arrives, however much it has yet to read.
 - Subscriptions end with their connection, so a client subscribes again after it reconnects.
@@ -43,6 +43,7 @@ None.
 - If a script runs out of repeats on a message that reaches it out of turn, the cycle is the round that ended at its last turn.
 - Resuming doesn't give an old chain new repeats, so one that's still going is cut again.
 - A client can name any of its last 10,000 messages as a cause, even after it reconnects. Repeats and one chain in 61 are remembered for longer, so that loops are found in a flood too.
+- The reviews' gaps, in REVIEWS.md, stay as limits.
 - Returns are counted toward `--spread` for each client's latest 10,000 pairs of a chain and a subscription, and an older pair starts again from 0. As many are remembered for answers on other branches. So are the latest 10,000 hops from each client in uncut loops, and a loop with an older one is reported again if it's still going.
 - An answer on another branch can be missed if the chain got 256 steps past it without another answered return in between, or if it's given that late. Otherwise it counts however long the chain gets.
 - A cycle of more than 256 steps isn't found, and nor is one in which a script answers with PUB in place of REACT.
@@ -51,7 +52,7 @@ None.
 - A payload can't have control characters, or Unicode's line and paragraph separators.
 - A client that's trimmed or disconnected is first sent every copy of the message that took it over the limit. No more of a disconnected one's commands are run.
 - `SLOW client disconnected` is sent as soon as the client goes over its limit, or has read nothing for a minute.
-- Reading is seen as TCP reports it, in steps of up to about 360 KB. A client that takes over a minute to read one such step counts as reading nothing.
+- Reading is seen as TCP reports it, in steps of up to about 360 KB with the usual buffers. A client that takes over a minute to read one such step counts as reading nothing.
 - A script is trimmed for answering late even if it's in no loop. The answer that it's trimmed at, and all that follow, are still delivered, and the count starts again.
 - A trim also drops suspended subscriptions, whose suspensions stay. A SUB that isn't essential is dropped at once if its client is still 4 MiB behind.
 - If my change of rank takes `essential` from a client that's 4 MiB behind, it's trimmed or disconnected at once, after any `SUSPENDED` lines.

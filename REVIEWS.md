@@ -1,4 +1,5 @@
 # Reviews
+The five bugs below have been fixed. The owner has chosen to keep the gaps as limits, and has settled that an essential subscription can't be suspended by hand.
 
 ## 2027-01-09, after suspending by hand (43095cd)
 Everything here was tried on the built broker, over real sockets, with default settings.
