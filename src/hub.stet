@@ -283,8 +283,9 @@ fn Outbox.add(edit self, text: Text, is_counted: Bool) {
   if is_counted { @size += text.size }
 }
 
-pub fn Hub.has_output(self, session: Session) -> Bool {
-  not @is_heeded(session) or @outboxes.at(session.client).spool.size > 0
+// The session has a farewell, or this many bytes waiting.
+pub fn Hub.has_output(self, session: Session, min_size: Size = 1) -> Bool {
+  not @is_heeded(session) or @outboxes.at(session.client).spool.size >= min_size
 }
 
 // Some replies to the owner's commands don't count toward its limit, so nothing else would keep

@@ -1885,6 +1885,17 @@ test "changes from an owner who keeps signing in are saved one at a time" {
   })
 }
 
+test "earlier replies and messages don't wait for a save" {
+  with_data(() => {
+    subscribe("owner", "x low")
+    sign_in("sensor")
+    set_disk_fault(:slow(2s))
+    expect send("owner", "PING\nRANK soil * low\nPING") == "OK\n"
+    expect send("sensor", "PUB x") == "OK 1\n" and receive("owner") == "MSG 1 x x\n"
+    expect send_and_await("owner", "PING") == "OK\n".repeat(3)
+  })
+}
+
 test "a save that a shutdown interrupts is finished, and gets its OK" {
   with_data(() => {
     sign_in("owner")

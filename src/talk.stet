@@ -12,6 +12,7 @@ import ./protocol { Farewell, Refusal }
 import ./rule_file { RuleFile }
 
 const max_line_size = 4_096
+const burst_write_size = 64 << 10
 
 // How long a client has to read its last lines. At 20 KB a second that's 72 MB, which is more than
 // its outbox, a write that's under way and both systems' buffers can hold.
@@ -29,6 +30,14 @@ pub const options: listener.Options = listener.Options {
 
 // An owner who signs in again may have left a save under way, so changes of rules take turns.
 pub shared port RuleChanges = Semaphore
+
+// Whether a connection's next line has arrived already. Its replies then wait to share a write.
+shared port Burst = BurstFlag { set, is_set }
+
+type BurstFlag { value: Bool = false }
+
+fn BurstFlag.set(edit self, value: Bool) { @value = value }
+fn BurstFlag.is_set(self) -> Bool { @value }
 
 // However the connection ends, even in a panic, its Member is dropped, and that ends the session.
 unique type Member { session: Session } cleanup leave(session)
@@ -70,26 +79,24 @@ fn serve_client(edit connection: listener.Connection, client: Str, file: read Ru
 
   connection.idle_timeout = forever  // A device may only listen. TCP keepalive drops a dead one.
   (socket, session) = (connection.socket, member.session)
-  _ = tasks.all(
-    () => {
-      farewell = run_commands(edit connection, session, file) catch reason { farewell_for(reason) }
-      shared_state.change(Shared, (state, tx) => state.finish(edit tx, session, farewell))
-      if farewell is not (:busy | :stopping) { wait_for_close(edit connection, session) }
-    },
-    // A shutdown cancels a connection that's between commands, whatever it has yet to send.
-    () => as_cleanup(
-      () => tasks.cancel_when(() => send_outbox(socket, session), () => wait_until_stale(session))
-    ),
-  )
+  with Burst = BurstFlag {} {
+    _ = tasks.all(() => listen(edit connection, session, file), () => speak(socket, session))
+  }
 
   connection.mark_idle()  // Otherwise a shutdown would reset the connection.
 }
 
 // ## Sending
 
+fn speak(socket: net.ConnId, session: Session) {
+  // A shutdown cancels a connection that's between commands, whatever it has yet to send.
+  as_cleanup(() => {
+    tasks.cancel_when(() => send_outbox(socket, session), () => wait_until_stale(session))
+  })
+}
+
 fn send_outbox(socket: net.ConnId, session: Session) {
-  added = hub.output_signal(session.client)
-  while added.wait_until(() => shared_state.read(Shared, state => state.has_output(session))) {
+  while hub.output_signal(session.client).wait_until(() => is_time_to_send(session)) {
     output = shared_state.change(Shared, (state, _) => state.take_output(session))
     if session.client == hub.owner { hub.session_signal(hub.owner).wake_all() }  // It has room now.
     send_text(socket, session, output.text)
@@ -98,6 +105,11 @@ fn send_outbox(socket: net.ConnId, session: Session) {
       return Net.shutdown(socket)
     }
   }
+}
+
+fn is_time_to_send(session: Session) -> Bool {
+  min_size = if Burst.is_set() { burst_write_size } else { 1 }
+  shared_state.read(Shared, state => state.has_output(session, min_size))
 }
 
 // A broken connection is left for the other task to find, after the commands that came before that.
@@ -119,26 +131,22 @@ fn wait_until_stale(session: Session) {
 
 // ## Running commands
 
+fn listen(edit connection: listener.Connection, session: Session, file: read RuleFile?) {
+  farewell = run_commands(edit connection, session, file) catch reason { farewell_for(reason) }
+  shared_state.change(Shared, (state, tx) => state.finish(edit tx, session, farewell))
+  if farewell is not (:busy | :stopping) { wait_for_close(edit connection, session) }
+}
+
 fn run_commands(
   edit connection: listener.Connection,
   session: Session,
   file: read RuleFile?,
 ) -> Farewell {
   changed = hub.session_signal(session.client)
-  var batch_size = 0
   while is_heeded(session) {
     connection.mark_idle()
-
-    // `read_line_or` lets other tasks run each time, so that a burst doesn't fill an outbox before
-    // it's taken. But short lines that arrive together go in batches, whose output shares a write.
-    line = if batch_size < max_line_size and connection.buffered().has('\n') {
-      connection.read_line(max_line_size)
-    } else {
-      batch_size = 0
-      connection.read_line_or(max_line_size, changed, () => not is_heeded(session)) else break
-    }
-
-    batch_size += line.size
+    line = connection.read_line_or(max_line_size, changed, () => not is_heeded(session)) else break
+    Burst.set(connection.buffered().has('\n'))
 
     // Any other line closes the connection, since the client may be speaking some other protocol.
     was_command = run_line(session, line, file) catch Refusal(refusal) {
@@ -186,6 +194,10 @@ fn change_rule(order: Order, file: read RuleFile?) {
   }
 
   target = file else return carry_out(order)
+
+  // Earlier replies needn't wait for the disk.
+  Burst.set(false)
+  hub.output_signal(hub.owner).wake_all()
 
   semaphore.with_permit(
     RuleChanges,
