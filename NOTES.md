@@ -1,8 +1,5 @@
 # Notes
 
-## Open questions about the spec
-1. **Should a client with a very large receive buffer get more than a minute to read?** Linux reports reading in steps of up to a sixteenth of that buffer, which grows while a client reads fast. The usual most is 6 MB, but some systems allow 32 MB. Past about 19 MB, a step takes over a minute at 20 KB a second, so the broker can't tell that client from one that reads nothing, and rule 14 would be broken. For now the minute stays, since I asked for the limits on falling behind to stay. Two minutes would cover 32 MB, and I'd hear of a stalled client a minute later.
-
 ## Rules that must always hold
 1. My valve's shutoff, or any other subscription that either its client or I have made essential, is never suspended, even by hand.
 2. Every loop that I'm shown really happened, in this run: each message in it was delivered, each prompted the next, and the last led back to the first.
@@ -17,7 +14,7 @@
 11. Suspending one subscription by hand costs no other subscription a message.
 12. A script that's behind in reading, but within its limit, can still send a shutoff at once.
 13. No client can make the broker's memory grow without limit by sending and not reading.
-14. A client that keeps reading 20 KB a second gets every message that was counted for it, whatever it sends, unless it signs in again or the broker stops.
+14. A client that keeps reading 20 KB a second gets every message that was counted for it, whatever it sends, unless it signs in again or the broker stops. A very large receive buffer is a limit on this. Linux reports reading in steps of up to a sixteenth of that buffer, so past about 19 MB a step takes over a minute, and the client counts as reading nothing.
 
 ## Other rules
 - An answer further along the same line counts as another branch, since it didn't lead to the present message. So a scene that answers twice, overhears 250 lamps and answers just one of the early lamps is cut as multiplying, unless I give it an allowance.
