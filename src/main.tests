@@ -63,6 +63,25 @@ test "a line that isn't a command closes the connection" {
   })
 }
 
+test "a client's lines may end in CR and LF, and the broker's end in just LF" {
+  with_defaults(() => {
+    expect send("a", "HELLO {token("a")}\r\nSUB x low\r\nPUB x on\r")
+      == "OK a\nOK\nOK 1\nMSG 1 x x on\n"
+  })
+}
+
+test "a stray space is refused, but an empty line, lower case or a second HELLO is no command" {
+  with_defaults(() => {
+    for client in ["owner", "a"] { sign_in(client) }
+    expect send("a", "PING ") == "ERR arguments\n"
+    expect send("a", "PUB  x") == "ERR topic\n"
+
+    reply = write_bytes("a", "{each("", "ping", "HELLO {token("a")}")}\n", 1s)
+    expect reply.bytes() == "BYE malformed\n" and reply.is_closed()
+    expect receive("owner") == ""
+  })
+}
+
 test "only a client that has signed in may stay silent" {
   with_broker(() => {
     sign_in("valve")
@@ -406,6 +425,29 @@ test "the owner is told of a loop that's too essential to cut" {
     expect receive("owner")
       == "LOOP 1 repeating uncut\nSTEP 1/1 valve valve essential 2 valve x{"é".repeat(39)}\n"
     expect send("owner", "RESUME 1\nLOOPS") == "ERR not_cut\nOK 1\nLOOP 1 repeating uncut\n"
+  })
+}
+
+test "each chain's uncut loop is reported once, and is still cut when it stops being essential" {
+  with_flags(["--first-id", "1", "--repeats", "0"], () => {
+    for client in ["owner", "a"] { sign_in(client) }
+    (first, second, third) =
+      ("LOOP 1 repeating uncut\n", "LOOP 2 repeating uncut\n", "LOOP 3 repeating suspended a x\n")
+    turns: List<(Text, Text, Text)> = [
+      ("SUB x essential", "OK\n", ""),
+      ("PUB x one", "OK 1\nMSG 1 x x one\n", ""),
+      ("REACT 1 x", "OK 1\nMSG 2 x x\n", "{first}STEP 1/1 a x essential 1 x one\n"),
+      ("REACT 2 x", "OK 1\nMSG 3 x x\n", ""),
+      ("PUB x two", "OK 1\nMSG 4 x x two\n", ""),
+      ("REACT 4 x", "OK 1\nMSG 5 x x\n", "{second}STEP 1/1 a x essential 4 x two\n"),
+      ("SUB x low", "OK\n", ""),
+      ("REACT 3 x", "OK 0\nSUSPENDED x\n", "{third}STEP 1/1 a x essential 3 x\n"),
+    ]
+    for (command, reply, report) in turns {
+      expect send("a", command) == reply and receive("owner") == report
+    }
+
+    expect send("owner", "LOOPS") == "OK 3\n{first}{second}{third}" and receive("a") == ""
   })
 }
 
@@ -1724,6 +1766,41 @@ test "a suspension by hand is overridden while its subscription is essential" {
   })
 }
 
+test "the owner can manage a subscription of its own" {
+  with_defaults(() => {
+    for client in ["owner", "a"] { sign_in(client) }
+    for (command, reply) in [
+      ("SUB x low", "OK\n"),
+      ("SUSPEND owner x", "OK\nSUSPENDED x\n"),
+      ("SUB x essential", "OK\nOVERRIDDEN - owner x\n"),
+      ("SUB x low", "OK suspended\n"),
+      ("RANK owner * essential", "OK\nRESUMED x\n"),
+      ("CLEAR owner *", "OK\nSUSPENDED x\n"),
+      ("RESUME owner x", "OK\nRESUMED x\n"),
+    ] {
+      expect send("owner", command) == reply
+    }
+
+    expect receive("a") == ""
+  })
+}
+
+test "in an owner's command, # names just that filter" {
+  with_defaults(() => {
+    subscribe_to_x()
+    expect send("a", "SUB # low") == "OK\n"
+    order(["RANK a # high", "SUSPEND a #"])
+    expect receive("a") == "SUSPENDED #\n"
+    expect send_all("owner", ["SUBS"]) == [
+      "OK 2",
+      "SUBSCRIPTION a # low high 8 200 suspended",
+      "SUBSCRIPTION a x low low 8 200 active",
+    ]
+    expect send("owner", "PUB x") == "OK 1\n" and receive("a") == "MSG 1 x x\n"
+    expect send("owner", "PUB y") == "OK 0\n" and receive("a") == ""
+  })
+}
+
 test "when the owner suspends as others publish, no message follows SUSPENDED, and no other is lost" {
   with_defaults(() => {
     subscribe_to_x()
@@ -1776,6 +1853,22 @@ test "rules outlast a restart, even those of a client that has left TOKENS" {
 
     restart_for_owner(["--listen", "127.0.0.1:8090"])
     expect listed_rules() == ["OK 0"]
+  })
+}
+
+test "of the owner's commands in one write, just those before a bad line are run and saved" {
+  with_data(() => {
+    sign_in("owner")
+    subscribe("a", "x low")
+    reply = write_bytes("owner", "RANK a x high\nRULES\nSUSPEND a x\nWATER\nRESUME a x\n", 1s)
+    expect reply.bytes() == "OK\nOK 1\nRULE a x high - -\nOK\nBYE malformed\n" and reply.is_closed()
+    expect receive("a") == "SUSPENDED x\n"
+    expect send("a", "SUB x low") == "OK suspended\n"
+
+    restart_for_owner()
+    expect listed_rules() == ["OK 1", "RULE a x high - -"]
+    close("a")
+    subscribe("a", "x low")
   })
 }
 
