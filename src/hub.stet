@@ -8,9 +8,9 @@ import ./history { FirstId }
 import ./lateness { Lateness }
 import ./links { Link }
 import ./loops { Allowance, Loop }
+import ./outbox { Lines, Outbox, Output }
 import ./protocol { Command, Farewell, OwnerCommand, Refusal, Setback }
 import ./rules { Change, Rules }
-import ./spool { Spool }
 import ./subscriptions { Subscriptions }
 import ./topics { Topic }
 
@@ -30,26 +30,6 @@ pub type Order { session: Session, change: Change }
   // Only the owner can give one.
   claim @session.client == owner
 
-// What a session has to send next. If there's a farewell, the connection ends after that.
-pub data Output { text: Text = "", farewell: Farewell? = none }
-
-// One or more whole lines, which may count toward their client's falling behind.
-data Lines { text: Text, is_counted: Bool = true }
-
-spec fn Lines.counted_size(self) -> Size {
-  if @is_counted { @text.size } else { 0 }
-}
-
-type Outbox {
-  session_number: Int,
-  spool: Spool = Spool(),
-  lines: ProofOnly<List<Lines>> = proof_only([]),  // what's in the spool
-  size: Int = 0,  // in bytes, of the lines that count
-  farewell: Farewell? = none,  // Once there is one, the session only sends what's waiting.
-}
-  claim @spool.text() == @lines.map(it => it.text).join("")
-  claim @size == @lines.sum(lines => lines.counted_size())
-
 pub type Hub {
   broker: Broker,
   clients: Frozen<Set<Text>>,  // the names in TOKENS
@@ -61,7 +41,7 @@ pub type Hub {
   // Whoever has a subscription has an outbox that will take its messages.
   claim every link: Link {
     if @broker.subscriptions.asked(link) is not none {
-      @outboxes.get(link.client) is some(outbox) and outbox.farewell is none
+      @outboxes.get(link.client) is some(outbox) and outbox.is_open()
     }
   }
 
@@ -82,7 +62,7 @@ spec fn Hub.waiting(self, client: Str) -> [Lines] {
   if @outboxes.get(client) is some(outbox) { outbox.lines } else { [] }
 }
 
-spec fn Hub.backlog(self, client: Str) -> Int { @outboxes.get(client)?.size else 0 }
+spec fn Hub.backlog(self, client: Str) -> Int { @outboxes.get(client)?.counted_size else 0 }
 
 // How much may be waiting for a link's client before it loses that subscription.
 spec fn Hub.limit_for(self, link: Link) -> Int {
@@ -101,9 +81,9 @@ spec fn Hub.extends(self, earlier: Hub) -> Bool {
   @max_outbox_size == earlier.max_outbox_size and every client: Text {
     @outboxes.has(client) == earlier.outboxes.has(client)
       and earlier.waiting(client).is_prefix_of(@waiting(client))
-      and (earlier.is_keeping_up(client) or not @is_keeping_up(client))
+      and (earlier.has_open_outbox(client) or not @has_open_outbox(client))
       and @backlog(client) >= earlier.backlog(client)
-      and (@is_keeping_up(client) == earlier.is_keeping_up(client)
+      and (@has_open_outbox(client) == earlier.has_open_outbox(client)
         or @backlog(client) > @max_outbox_size)
   }
 }
@@ -157,8 +137,6 @@ pub fn Hub.new(
   }
 }
 
-fn Outbox.visit_tables(edit self, edit visitor: Visitor) { @spool.visit(edit visitor) }
-
 fn Hub.visit_tables(edit self, edit visitor: Visitor) {
   @broker.visit_tables(edit visitor)
   @lateness.visit_tables(edit visitor)
@@ -194,7 +172,7 @@ pub fn Hub.join(edit self, edit tx: Tx, client: Str) -> Session {
   @broker.subscriptions.remove_client(client)
   number = (@sign_ins.get(client) else 0) + 1
   @sign_ins.put(client, number)
-  @outboxes.put(client, Outbox { session_number: number })
+  @outboxes.put(client, Outbox(number))
   @tell(edit tx, client, "OK {client}\n")
   tx.wake_all(session_signal(client))
   Session { client, number }
@@ -218,7 +196,7 @@ pub fn Hub.finish(edit self, edit tx: Tx, session: Session, farewell: Farewell) 
   if not @is_heeded(session) { return }
 
   @broker.subscriptions.remove_client(session.client)
-  @outboxes.at_to_edit(session.client).farewell = farewell
+  @outboxes.at_to_edit(session.client).close(farewell)
   tx.wake_all(output_signal(session.client))
 }
 
@@ -233,26 +211,26 @@ pub fn Hub.is_replaced_twice(self, session: Session) -> Bool {
 
 // The session's commands are still run.
 pub fn Hub.is_heeded(self, session: Session) -> Bool {
-  @is_current(session) and @is_keeping_up(session.client)
+  @is_current(session) and @has_open_outbox(session.client)
 }
 
 // ## Outboxes
 
 // The client is signed in, and isn't being disconnected.
-fn Hub.is_keeping_up(self, client: Str) -> Bool {
-  @outboxes.get(client) is some(outbox) and outbox.farewell is none
+fn Hub.has_open_outbox(self, client: Str) -> Bool {
+  @outboxes.get(client) is some(outbox) and outbox.is_open()
 }
 
 fn Hub.tell(edit self, edit tx: Tx, client: Str, text: Text) {
   claim @only_adds_to(old self) and @has_same_record(old self) and @is_uncrowded(client)
-  claim if (old self).is_keeping_up(client) { @waiting(client).has(Lines { text }) }
+  claim if (old self).has_open_outbox(client) { @waiting(client).has(Lines { text }) }
 
   // Anyone but the owner only gets its own text, and what it's dropped from if that's too much.
   claim before Hub.enqueue(_, _, receiver, sent, _) {
     receiver == owner or (receiver == client and (sent == text or sent.starts_with("DROPPED ")))
   }
 
-  if not @is_keeping_up(client) { return }
+  if not @has_open_outbox(client) { return }
 
   @enqueue(edit tx, client, text)
   @check_backlog(edit tx, client)
@@ -263,7 +241,7 @@ fn Hub.enqueue(edit self, edit tx: Tx, client: Str, text: Text, is_counted: Bool
   proved require @outboxes.has(client)
   claim @extends(old self) and identical(@broker, old @broker)
   claim @waiting(client) == (old self).waiting(client) + [Lines { text, is_counted }]
-  claim @is_keeping_up(client) == (old self).is_keeping_up(client)
+  claim @has_open_outbox(client) == (old self).has_open_outbox(client)
   claim is_counted or @backlog(client) == (old self).backlog(client)
   claim every other: Text {
     other == client or identical(@outboxes.get(other), (old @outboxes).get(other))
@@ -273,19 +251,9 @@ fn Hub.enqueue(edit self, edit tx: Tx, client: Str, text: Text, is_counted: Bool
   tx.wake_all(output_signal(client))
 }
 
-fn Outbox.add(edit self, text: Text, is_counted: Bool) {
-  claim @lines == old @lines + [Lines { text, is_counted }]
-  claim @size == old @size + if is_counted { text.size } else { 0 }
-  claim @session_number == old @session_number and @farewell == old @farewell
-
-  @spool.add(text)
-  @lines = proof_only(@lines + [Lines { text, is_counted }])
-  if is_counted { @size += text.size }
-}
-
 // The session has a farewell, or this many bytes waiting.
 pub fn Hub.has_output(self, session: Session, min_size: Size = 1) -> Bool {
-  not @is_heeded(session) or @outboxes.at(session.client).spool.size >= min_size
+  not @is_heeded(session) or @outboxes.at(session.client).size() >= min_size
 }
 
 // Some replies to the owner's commands don't count toward its limit, so nothing else would keep
@@ -293,8 +261,7 @@ pub fn Hub.has_output(self, session: Session, min_size: Size = 1) -> Bool {
 pub fn Hub.has_room(self, session: Session) -> Bool {
   if session.client != owner or not @is_heeded(session) { return true }
 
-  outbox = @outboxes.at(owner)
-  outbox.spool.size - outbox.size <= @max_outbox_size
+  @outboxes.at(owner).uncounted_size() <= @max_outbox_size
 }
 
 pub fn Hub.take_output(edit self, session: Session) -> Output {
@@ -317,19 +284,10 @@ pub fn Hub.take_output(edit self, session: Session) -> Output {
   @outboxes.at_to_edit(session.client).drain()
 }
 
-fn Outbox.drain(edit self) -> Output {
-  claim result.text == (old @lines).map(it => it.text).join("") and @lines.is_empty()
-  claim @session_number == old @session_number and @farewell == old @farewell
-
-  @lines = proof_only([])
-  @size = 0
-  Output { text: @spool.take_all(), farewell: @farewell }
-}
-
 // ## Clients that fall behind
 
 fn Hub.is_over_limit(self, client: Str) -> Bool {
-  @outboxes.get(client) is some(outbox) and outbox.size > @max_outbox_size
+  @outboxes.get(client) is some(outbox) and outbox.counted_size > @max_outbox_size
 }
 
 // Each is listed once, since checking one looks at every subscription.
@@ -360,22 +318,22 @@ fn Hub.apply_limits(edit self, edit tx: Tx, client: Str) -> Setback? {
   claim @only_adds_to(old self) and @has_same_record(old self) and @is_uncrowded(client)
 
   // It only overflows when more than its limit is really waiting.
-  claim @is_keeping_up(client)
-    == ((old self).is_keeping_up(client)
+  claim @has_open_outbox(client)
+    == ((old self).has_open_outbox(client)
       and (old self).waiting(client).sum(lines => lines.counted_size())
         <= @max_outbox_size
           * if (old self).broker.subscriptions.has_essential(client) { 2 } else { 1 })
 
-  if not @is_over_limit(client) or not @is_keeping_up(client) { return none }
+  if not @is_over_limit(client) or not @has_open_outbox(client) { return none }
 
   if @broker.subscriptions.has_essential(client)
-      and @outboxes.at(client).size <= 2 * @max_outbox_size {
+      and @outboxes.at(client).counted_size <= 2 * @max_outbox_size {
     return @trim(edit tx, client)
   }
 
   // Nothing more is delivered to it, and its connection ends after what's waiting.
   @broker.subscriptions.remove_client(client)
-  @outboxes.at_to_edit(client).farewell = :slow
+  @outboxes.at_to_edit(client).close(:slow)
   tx.wake_all(session_signal(client))
   :disconnected
 }
@@ -411,14 +369,14 @@ fn Hub.check_lateness(edit self, edit tx: Tx, client: Str, untraced_cause: Int) 
 fn Hub.trim(edit self, edit tx: Tx, client: Str) -> Setback? {
   proved require @outboxes.has(client)
   claim @extends(old self) and @has_same_record(old self)
-  claim @is_keeping_up(client) == (old self).is_keeping_up(client)
+  claim @has_open_outbox(client) == (old self).has_open_outbox(client)
   claim @broker.subscriptions.is_trim_of((old self).broker.subscriptions, client)
 
   lost = @broker.subscriptions.trim(client)
   spec trimmed = self
   for filter in lost {
     invariant @extends(trimmed) and identical(@broker, trimmed.broker)
-    invariant @is_keeping_up(client) == trimmed.is_keeping_up(client)
+    invariant @has_open_outbox(client) == trimmed.has_open_outbox(client)
       and @crowds_no_more_than(trimmed)
 
     @enqueue(edit tx, client, "DROPPED {filter}\n")
@@ -430,7 +388,7 @@ fn Hub.trim(edit self, edit tx: Tx, client: Str) -> Setback? {
 fn Hub.report(edit self, edit tx: Tx, client: Str, setback: Setback) {
   claim @only_adds_to(old self) and @has_same_record(old self)
 
-  if client == owner or not @is_keeping_up(owner) { return }
+  if client == owner or not @has_open_outbox(owner) { return }
 
   @enqueue(edit tx, owner, setback.line(client))
   _ = @apply_limits(edit tx, owner)
@@ -570,7 +528,7 @@ fn Hub.publish(edit self, edit tx: Tx, message: Message) -> Bool {
   proved require @outboxes.has(message.sender)
   claim @has_sent(old self, message.topic, message.payload) and @only_adds_to(old self)
 
-  // An owner who's connected and keeping up is told of each loop.
+  // An owner who's signed in, and isn't being disconnected, is told of each loop.
   claim any Broker.publish(_, _) returned outcome {
     every runaway in outcome.loops { @has_told_owner(runaway.value) }
   }
@@ -618,7 +576,7 @@ fn Hub.publish(edit self, edit tx: Tx, message: Message) -> Bool {
 // ## Loops
 
 spec fn Hub.has_told_owner(self, runaway: Loop) -> Bool {
-  not @is_keeping_up(owner) or @waiting(owner).has(Lines { text: protocol.announcement(runaway) })
+  not @has_open_outbox(owner) or @waiting(owner).has(Lines { text: protocol.announcement(runaway) })
 }
 
 fn Hub.announce(edit self, edit tx: Tx, runaway: Loop) {

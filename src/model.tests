@@ -2,9 +2,10 @@
 // answer each question. Both are given the clients' commands, and have to agree on every line that
 // each client is sent. The model is written from the README, and shares no logic with the broker.
 import shared_state { Tx }
-import ./hub { Hub, Output, Session }
+import ./hub { Hub, Session }
 import ./links { Importance, Link }
 import ./loops { Allowance }
+import ./outbox { Output }
 import ./protocol
 import ./topics { Filter }
 
