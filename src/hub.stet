@@ -1,5 +1,7 @@
 // The state that all connections share. Each client that's signed in has an outbox here, and only
 // its own connection writes to its socket, so a slow client delays nobody else.
+part hub/sessions, hub/output, hub/limits
+
 import shared_state { SharedState, Table, Tx, Visitor }
 import tasks
 import ./broker { Broker }
@@ -21,9 +23,6 @@ const output_added = tasks.Notify.new()
 const session_changed = tasks.Notify.new()
 
 pub shared port Shared = SharedState<Hub>
-
-// One connection of a client. The number tells it from the client's earlier and later ones.
-pub type Session { pub readonly client: Text, number: Int }
 
 // A change of rules that has been asked for. It may have to be saved before `carry_out`.
 pub type Order { session: Session, change: Change }
@@ -162,238 +161,6 @@ pub fn output_signal(client: Str) -> tasks.Notify { output_added.derive_from_tex
 // Wakes a client's sessions when one is replaced or overflows, or `has_room` may have become true.
 pub fn session_signal(client: Str) -> tasks.Notify { session_changed.derive_from_text(client) }
 
-// ## Sessions
-
-// Replaces the client's earlier session, if any. A device that lost its network can't close its old
-// connection, and mustn't be locked out by it.
-pub fn Hub.join(edit self, edit tx: Tx, client: Str) -> Session {
-  claim result.client == client and @spares_others(old self, client)
-
-  @broker.subscriptions.remove_client(client)
-  number = (@sign_ins.get(client) else 0) + 1
-  @sign_ins.put(client, number)
-  @outboxes.put(client, Outbox(number))
-  @tell(edit tx, client, "OK {client}\n")
-  tx.wake_all(session_signal(client))
-  Session { client, number }
-}
-
-pub fn Hub.leave(edit self, session: Session) {
-  claim @spares_others(old self, session.client)
-
-  if not @is_current(session) { return }
-  @broker.subscriptions.remove_client(session.client)
-  @outboxes.remove(session.client)
-}
-
-// Nothing more is run or counted for the session. It still sends what's waiting, since the senders
-// were told that it went out, and then its first farewell.
-pub fn Hub.finish(edit self, edit tx: Tx, session: Session, farewell: Farewell) {
-  claim @spares_others(old self, session.client) and not @is_heeded(session)
-  claim @waiting(session.client) == (old self).waiting(session.client)
-  claim @is_current(session) == (old self).is_current(session)
-
-  if not @is_heeded(session) { return }
-
-  @broker.subscriptions.remove_client(session.client)
-  @outboxes.at_to_edit(session.client).close(farewell)
-  tx.wake_all(output_signal(session.client))
-}
-
-// The session hasn't left or been replaced.
-pub fn Hub.is_current(self, session: Session) -> Bool {
-  @outboxes.get(session.client)?.session_number == session.number
-}
-
-pub fn Hub.is_replaced_twice(self, session: Session) -> Bool {
-  @sign_ins.at(session.client) - session.number >= 2
-}
-
-// The session's commands are still run.
-pub fn Hub.is_heeded(self, session: Session) -> Bool {
-  @is_current(session) and @has_open_outbox(session.client)
-}
-
-// ## Outboxes
-
-// The client is signed in, and isn't being disconnected.
-fn Hub.has_open_outbox(self, client: Str) -> Bool {
-  @outboxes.get(client) is some(outbox) and outbox.is_open()
-}
-
-fn Hub.tell(edit self, edit tx: Tx, client: Str, text: Text) {
-  claim @only_adds_to(old self) and @has_same_record(old self) and @is_uncrowded(client)
-  claim if (old self).has_open_outbox(client) { @waiting(client).has(Lines { text }) }
-
-  // Anyone but the owner only gets its own text, and what it's dropped from if that's too much.
-  claim before Hub.enqueue(_, _, receiver, sent, _) {
-    receiver == owner or (receiver == client and (sent == text or sent.starts_with("DROPPED ")))
-  }
-
-  if not @has_open_outbox(client) { return }
-
-  @enqueue(edit tx, client, text)
-  @check_backlog(edit tx, client)
-}
-
-// This adds to an outbox however full it is, so that a message's copies can go in together.
-fn Hub.enqueue(edit self, edit tx: Tx, client: Str, text: Text, is_counted: Bool = true) {
-  proved require @outboxes.has(client)
-  claim @extends(old self) and identical(@broker, old @broker)
-  claim @waiting(client) == (old self).waiting(client) + [Lines { text, is_counted }]
-  claim @has_open_outbox(client) == (old self).has_open_outbox(client)
-  claim is_counted or @backlog(client) == (old self).backlog(client)
-  claim every other: Text {
-    other == client or identical(@outboxes.get(other), (old @outboxes).get(other))
-  }
-
-  @outboxes.at_to_edit(client).add(text, is_counted)
-  tx.wake_all(output_signal(client))
-}
-
-// The session has a farewell, or this many bytes waiting.
-pub fn Hub.has_output(self, session: Session, min_size: Size = 1) -> Bool {
-  not @is_heeded(session) or @outboxes.at(session.client).size() >= min_size
-}
-
-// Some replies to the owner's commands don't count toward its limit, so nothing else would keep
-// them from piling up. Returns false if the next such command has to wait until they've been taken.
-pub fn Hub.has_room(self, session: Session) -> Bool {
-  if session.client != owner or not @is_heeded(session) { return true }
-
-  @outboxes.at(owner).uncounted_size() <= @max_outbox_size
-}
-
-pub fn Hub.take_output(edit self, session: Session) -> Output {
-  claim @spares_others(old self, session.client)
-
-  // The client's own session gets all that's waiting, once and in order.
-  claim if (old self).is_current(session) {
-    result.text == (old self).waiting(session.client).map(it => it.text).join("")
-      and @waiting(session.client).is_empty()
-  } else {
-    result.text.is_empty() and identical(self, old self)
-  }
-
-  claim every other: Text {
-    other == session.client or @waiting(other) == (old self).waiting(other)
-  }
-
-  if not @is_current(session) { return Output { farewell: :replaced } }
-
-  @outboxes.at_to_edit(session.client).drain()
-}
-
-// ## Clients that fall behind
-
-fn Hub.is_over_limit(self, client: Str) -> Bool {
-  @outboxes.get(client) is some(outbox) and outbox.counted_size > @max_outbox_size
-}
-
-// Each is listed once, since checking one looks at every subscription.
-fn Hub.over_limit_among(self, sender: Str, deliveries: [Frozen<Delivery>]) -> List<Text> {
-  claim if @is_over_limit(sender) { result.has(sender) }
-  claim every delivery in deliveries {
-    if @is_over_limit(delivery.link.client) { result.has(delivery.link.client) }
-  }
-
-  var clients = List<Text>()
-  if @is_over_limit(sender) { clients.push(sender) }
-  for delivery in deliveries {
-    if @is_over_limit(delivery.link.client) { clients.push_unique(delivery.link.client) }
-  }
-
-  clients
-}
-
-fn Hub.check_backlog(edit self, edit tx: Tx, client: Str) {
-  claim @only_adds_to(old self) and @has_same_record(old self) and @is_uncrowded(client)
-
-  if @apply_limits(edit tx, client) is some(setback) { @report(edit tx, client, setback) }
-}
-
-// A client that's over the limit keeps its essential subscriptions, if it has any, and as much room
-// again for their messages.
-fn Hub.apply_limits(edit self, edit tx: Tx, client: Str) -> Setback? {
-  claim @only_adds_to(old self) and @has_same_record(old self) and @is_uncrowded(client)
-
-  // It only overflows when more than its limit is really waiting.
-  claim @has_open_outbox(client)
-    == ((old self).has_open_outbox(client)
-      and (old self).waiting(client).sum(lines => lines.counted_size())
-        <= @max_outbox_size
-          * if (old self).broker.subscriptions.has_essential(client) { 2 } else { 1 })
-
-  if not @is_over_limit(client) or not @has_open_outbox(client) { return none }
-
-  if @broker.subscriptions.has_essential(client)
-      and @outboxes.at(client).counted_size <= 2 * @max_outbox_size {
-    return @trim(edit tx, client)
-  }
-
-  // Nothing more is delivered to it, and its connection ends after what's waiting.
-  @broker.subscriptions.remove_client(client)
-  @outboxes.at_to_edit(client).close(:slow)
-  tx.wake_all(session_signal(client))
-  :disconnected
-}
-
-// Ends the session of a client that has stopped reading. If its outbox has overflowed, the owner
-// has been told already.
-pub fn Hub.time_out(edit self, edit tx: Tx, session: Session) {
-  claim @spares_others(old self, session.client)
-  claim if (old self).is_current(session) { not @outboxes.has(session.client) }
-
-  is_news = @is_current(session) and @outboxes.at(session.client).farewell != :slow
-  @leave(session)
-  if is_news { @report(edit tx, session.client, :disconnected) }
-}
-
-// A script that stays far behind in answering is trimmed, which ends a storm that can't be traced.
-fn Hub.check_lateness(edit self, edit tx: Tx, client: Str, untraced_cause: Int) {
-  proved require @outboxes.has(client)
-  claim @extends(old self) and @has_same_record(old self)
-  claim every link: Link {
-    @spares(old self, link)
-      or (link.client == client and (old self).broker.subscriptions.importance(link) != :essential)
-  }
-
-  if @broker.history.is_from_this_run(untraced_cause)
-      and @lateness.add(client, untraced_cause, @broker.history.next_id)
-      and @trim(edit tx, client) is some(setback) {
-    @report(edit tx, client, setback)
-  }
-}
-
-// Returns none if the client had nothing to lose.
-fn Hub.trim(edit self, edit tx: Tx, client: Str) -> Setback? {
-  proved require @outboxes.has(client)
-  claim @extends(old self) and @has_same_record(old self)
-  claim @has_open_outbox(client) == (old self).has_open_outbox(client)
-  claim @broker.subscriptions.is_trim_of((old self).broker.subscriptions, client)
-
-  lost = @broker.subscriptions.trim(client)
-  spec trimmed = self
-  for filter in lost {
-    invariant @extends(trimmed) and identical(@broker, trimmed.broker)
-    invariant @has_open_outbox(client) == trimmed.has_open_outbox(client)
-      and @crowds_no_more_than(trimmed)
-
-    @enqueue(edit tx, client, "DROPPED {filter}\n")
-  }
-
-  if lost.is_empty() { none } else { :trimmed }
-}
-
-fn Hub.report(edit self, edit tx: Tx, client: Str, setback: Setback) {
-  claim @only_adds_to(old self) and @has_same_record(old self)
-
-  if client == owner or not @has_open_outbox(owner) { return }
-
-  @enqueue(edit tx, owner, setback.line(client))
-  _ = @apply_limits(edit tx, owner)
-}
-
 // ## Commands
 
 // If this fails, discard its edits.
@@ -488,14 +255,6 @@ pub fn Hub.run(edit self, edit tx: Tx, session: Session, command: Command) -> ig
   }
 
   none
-}
-
-// A reply goes through the outbox too, which keeps it in order with everything else.
-pub fn Hub.reply(edit self, edit tx: Tx, session: Session, text: Text) {
-  claim @spares_others(old self, session.client)
-  claim if (old self).is_current(session) { @is_uncrowded(session.client) }
-
-  if @is_current(session) { @tell(edit tx, session.client, text) }
 }
 
 spec fn Hub.has_sent(self, earlier: Hub, topic: Topic, payload: Str) -> Bool {
