@@ -9,7 +9,7 @@ import ./broker { Broker }
 import ./chains { Delivery, Message }
 import ./history { FirstId }
 import ./lateness { Lateness }
-import ./links { Link }
+import ./links { Importance, Link }
 import ./loops { Allowance, Loop }
 import ./outbox { Lines, Outbox, Output }
 import ./protocol { Command, Farewell, OwnerCommand, Refusal, Setback }

@@ -1,6 +1,6 @@
 import ./topics { Filter }
 
-fn Hub.subscribe(edit self, session: Session, filter: Filter) {
+fn Hub.subscribe_low(edit self, session: Session, filter: Filter) {
   var tx = Tx.for_test()
   @run(edit tx, session, :subscribe(filter, :low))
 }
@@ -16,11 +16,11 @@ fn Hub.send(edit self, session: Session, payload: Str, topic: Topic = "camera") 
 test "a client that has fallen too far behind can't subscribe again before it's disconnected" {
   var hub = Hub(Allowance { repeats: 8, spread: 200 }), tx = Tx.for_test()
   (logger, sensor) = (hub.join(edit tx, "logger"), hub.join(edit tx, "sensor"))
-  hub.subscribe(logger, "#")
+  hub.subscribe_low(logger, "#")
   expect hub.send(sensor, "x".repeat(4 << 20)) == "OK 1\n"
 
   // Its task may read a line that was already waiting, before it looks at the outbox again.
-  hub.subscribe(logger, "#")
+  hub.subscribe_low(logger, "#")
   expect hub.send(sensor, "") == "OK 0\n"
   expect hub.take_output(logger).farewell == :slow
 }
@@ -37,9 +37,9 @@ test "no flood on a valve's other subscriptions costs it a shutoff" (events: Lis
   var heard = ""
   for at, event in events {
     match event {
-      :subscribe(:camera) => hub.subscribe(valve, "camera")
-      :subscribe(:any_level) => hub.subscribe(valve, "+")
-      :subscribe(:everything) => hub.subscribe(valve, "#")
+      :subscribe(:camera) => hub.subscribe_low(valve, "camera")
+      :subscribe(:any_level) => hub.subscribe_low(valve, "+")
+      :subscribe(:everything) => hub.subscribe_low(valve, "#")
       :frames(size) => for _ in 0..20 { _ = hub.send(sensor, "x".repeat(size)) }
       :shutoff => _ = hub.send(sensor, "", topic: "shutoff")
       :read_all => {}
@@ -58,7 +58,7 @@ test "a suspension costs no other subscription a message, however close to its l
   sessions = [owner, "logger"].map(client => hub.join(edit tx, client))
   sensor = hub.join(edit tx, "sensor")
   for session in sessions {
-    for filter in ["camera", "door"] { hub.subscribe(session, Filter(filter)) }
+    for filter in ["camera", "door"] { hub.subscribe_low(session, Filter(filter)) }
     _ = hub.take_output(session)
   }
 

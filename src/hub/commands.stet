@@ -23,21 +23,10 @@ pub fn Hub.run(edit self, edit tx: Tx, session: Session, command: Command) -> ig
   claim (session.client == owner and command is :manage(:suspend(_) | :resume(_) | :resume_loop(_)))
     or @broker.subscriptions.keeps_cuts_of((old self).broker.subscriptions)
 
-  claim if command is :manage(:suspend(link)) { @loses_only(old self, link) }
-  claim if command is :manage(:resume(link)) {
-    @broker.subscriptions.has_same_cuts_but((old self).broker.subscriptions, link)
-  }
-
-  // The owner can suspend any present subscription that isn't essential, and resume any cut.
-  spec is_heeded = session.client == owner and (old self).is_heeded(session)
-  claim if is_heeded and command is :manage(:suspend(link)) {
-    succeeds == ((old self).broker.subscriptions.importance(link) is some(:low | :normal | :high))
-      and (fails or @broker.subscriptions.is_suspended(link))
-  }
-
-  claim if is_heeded and command is :manage(:resume(link)) {
-    succeeds == (old self).broker.subscriptions.is_cut(link)
-      and not @broker.subscriptions.is_cut(link)
+  // Each of those acts on the link that it names, and on no other.
+  claim if command is :manage(given) { @spares_other_links(old self, given) }
+  claim if command is :manage(given) and session.client == owner and (old self).is_heeded(session) {
+    @has_obeyed(old self, given, succeeds)
   }
 
   // Anyone else who tries an owner's command gets the same refusal, whatever loops, clients and
@@ -62,35 +51,43 @@ pub fn Hub.run(edit self, edit tx: Tx, session: Session, command: Command) -> ig
     succeeds and @has_sent(old self, topic, payload)
   }
 
-  client = session.client
   if not @is_heeded(session) { return none }
 
+  client = session.client
   match command {
     :ping => @reply(edit tx, session, "OK\n")
-    :subscribe(filter, importance) => {
-      link = Link { client, filter }
-      was_overridden = @broker.subscriptions.is_overridden(link)
-      if not @broker.subscriptions.add(link, importance) { fail Refusal.too_many }
-      is_suspended = @broker.subscriptions.is_suspended(link)
-      overridden = @broker.subscriptions.overridden_reason(link)
-      @reply(edit tx, session, if is_suspended { "OK suspended\n" } else { "OK\n" })
-      if overridden is some(reason) and not was_overridden {
-        @tell(edit tx, owner, protocol.overridden_line(reason, link))
-      }
-    }
-    :unsubscribe(filter) => {
-      @broker.subscriptions.remove(Link { client, filter })
-      @reply(edit tx, session, "OK\n")
-    }
+    :subscribe(filter, importance) => @subscribe(edit tx, Link { client, filter }, importance)
+    :unsubscribe(filter) => @unsubscribe(edit tx, Link { client, filter })
     :publish(topic, payload, cause) => {
       is_untraced = @publish(edit tx, Message { sender: client, topic, payload, cause })
       if is_untraced and cause is some(id) { @check_lateness(edit tx, client, id) }
     }
-    :manage(owner_command) => {
-      if client != owner { fail Refusal.owner_only }
-      return @manage(edit tx, session, owner_command)
-    }
+    :manage(_) if client != owner => fail Refusal.owner_only
+    :manage(given) => return @manage(edit tx, session, given)
   }
 
   none
+}
+
+fn Hub.subscribe(edit self, edit tx: Tx, link: Link, importance: Importance) fails Refusal {
+  proved require @has_open_outbox(link.client)
+  claim @spares_others(old self, link.client) and (succeeds or fails :too_many)
+
+  was_overridden = @broker.subscriptions.is_overridden(link)
+  if not @broker.subscriptions.add(link, importance) { fail Refusal.too_many }
+
+  // These are read first, since the reply could take the client over its limit.
+  is_suspended = @broker.subscriptions.is_suspended(link)
+  overridden = @broker.subscriptions.overridden_reason(link)
+  @tell(edit tx, link.client, if is_suspended { "OK suspended\n" } else { "OK\n" })
+  if overridden is some(reason) and not was_overridden {
+    @tell(edit tx, owner, protocol.overridden_line(reason, link))
+  }
+}
+
+fn Hub.unsubscribe(edit self, edit tx: Tx, link: Link) {
+  claim @spares_others(old self, link.client)
+
+  @broker.subscriptions.remove(link)
+  @tell(edit tx, link.client, "OK\n")
 }

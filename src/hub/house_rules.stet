@@ -6,6 +6,15 @@ pub type Order { session: Session, change: Change }
   // Only the owner can give one.
   claim @session.client == owner
 
+fn Hub.order(self, session: Session, change: Change) -> Order fails Refusal {
+  proved require session.client == owner
+
+  // A saved rule can outlast its client's token, and can then still be cleared.
+  if change.action is not :clear and not @clients.has(change.client) { fail Refusal.no_such_client }
+
+  Order { session, change }
+}
+
 fn Hub.rules(self) -> Rules { @broker.subscriptions.rules }
 
 fn Hub.rules_after(self, change: Change) -> Rules fails Refusal {

@@ -15,49 +15,44 @@ fn Hub.manage(edit self, edit tx: Tx, session: Session, command: OwnerCommand) -
         and text == "RESUMED {link.filter}\n")
   }
 
-  lines = match command {
-    :list_loops =>
-      @broker.open_loops().map(it => protocol.loop_line(it.value, @is_overridden(it.value)))
-    :show(number) => {
-      runaway = @open_loop(number)
-      protocol.loop_report(runaway.value, @is_overridden(runaway.value))
-    }
-    :list_rules => {
-      @send_list(edit tx, @rules().entries().map(it => protocol.rule_line(it)))
-      return none
-    }
-    :list_subscriptions => {
-      statuses = @broker.subscriptions.statuses()
-      listed = statuses.map(it => protocol.subscription_line(it, @broker.allowance_for(it.link)))
-      @send_list(edit tx, listed)
-      return none
-    }
-    :resume_loop(number) => {
-      link = @open_loop(number).cut else fail Refusal.not_cut
-      @resume(edit tx, link)
-      return none
-    }
-    :suspend(link) => {
-      @suspend(edit tx, link)
-      return none
-    }
-    :resume(link) => {
-      if not @broker.subscriptions.is_cut(link) { fail Refusal.not_suspended }
-      @resume(edit tx, link)
-      return none
-    }
-    :change_rule(change) => {
-      // A saved rule can outlast its client's token, and can then still be cleared.
-      if change.action is not :clear and not @clients.has(change.client) {
-        fail Refusal.no_such_client
-      }
-
-      return Order { session, change }
-    }
+  match command {
+    :list_loops => @tell(edit tx, owner, protocol.listing(@loop_lines()))
+    :show(number) => @tell(edit tx, owner, protocol.listing(@report_lines(number)))
+    :list_rules => @send_list(edit tx, @rule_lines())
+    :list_subscriptions => @send_list(edit tx, @subscription_lines())
+    :suspend(link) => @suspend(edit tx, link)
+    :resume(link) => @resume(edit tx, link)
+    :resume_loop(number) => @resume(edit tx, @open_loop(number).cut else fail Refusal.not_cut)
+    :change_rule(change) => return @order(session, change)
   }
 
-  @tell(edit tx, owner, protocol.listing(lines))
   none
+}
+
+// ## Lists
+
+fn Hub.loop_lines(self) -> List<Text> {
+  @broker.open_loops().map(it => protocol.loop_line(it.value, @is_overridden(it.value)))
+}
+
+fn Hub.report_lines(self, number: Int) -> List<Text> fails Refusal {
+  runaway = @open_loop(number)
+  protocol.loop_report(runaway.value, @is_overridden(runaway.value))
+}
+
+fn Hub.is_overridden(self, runaway: Loop) -> Bool {
+  runaway.cut is some(link) and @broker.subscriptions.is_overridden(link)
+}
+
+fn Hub.open_loop(self, number: Int) -> Frozen<Loop> fails Refusal {
+  @broker.open_loops().first_where(it => it.number == number) else fail Refusal.no_such_loop
+}
+
+fn Hub.rule_lines(self) -> List<Text> { @rules().entries().map(it => protocol.rule_line(it)) }
+
+fn Hub.subscription_lines(self) -> List<Text> {
+  statuses = @broker.subscriptions.statuses()
+  statuses.map(it => protocol.subscription_line(it, @broker.allowance_for(it.link)))
 }
 
 // A list doesn't count toward the owner's falling behind, since it may be over the limit by itself.
@@ -66,6 +61,28 @@ fn Hub.send_list(edit self, edit tx: Tx, lines: [Text]) {
   claim before Hub.enqueue(_, _, client, _, _) { client == owner }
 
   @enqueue(edit tx, owner, protocol.listing(lines), is_counted: false)
+}
+
+// ## Suspending and resuming
+
+// SUSPEND works on any present subscription that isn't essential, and RESUME on any cut. Otherwise
+// they're refused.
+spec fn Hub.has_obeyed(self, earlier: Hub, command: OwnerCommand, has_succeeded: Bool) -> Bool {
+  (before, after) = (earlier.broker.subscriptions, @broker.subscriptions)
+  match command {
+    :suspend(link) => has_succeeded == (before.importance(link) is some(:low | :normal | :high))
+      and (not has_succeeded or after.is_suspended(link))
+    :resume(link) => has_succeeded == before.is_cut(link) and not after.is_cut(link)
+    else => true
+  }
+}
+
+spec fn Hub.spares_other_links(self, earlier: Hub, command: OwnerCommand) -> Bool {
+  match command {
+    :suspend(link) => @loses_only(earlier, link)
+    :resume(link) => @broker.subscriptions.has_same_cuts_but(earlier.broker.subscriptions, link)
+    else => true
+  }
 }
 
 // Every other subscription gets the same messages as before, and no client is any nearer its limit.
@@ -95,8 +112,8 @@ fn Hub.suspend(edit self, edit tx: Tx, link: Link) fails Refusal {
   if importance is :essential { fail Refusal.essential }
 
   // If these lines counted, they could cost a client that's behind its other subscriptions. They
-  // can't pile up, since the owner's commands wait for `has_room`, and a second
-  // SUSPENDED follows a RESUMED, which counts.
+  // can't pile up, since the owner's commands wait for `has_room`, and a second SUSPENDED follows a
+  // RESUMED, which counts.
   @enqueue(edit tx, owner, "OK\n", is_counted: false)
   if @broker.subscriptions.is_cut(link) { return }
 
@@ -104,16 +121,10 @@ fn Hub.suspend(edit self, edit tx: Tx, link: Link) fails Refusal {
   @enqueue(edit tx, link.client, "SUSPENDED {link.filter}\n", is_counted: false)
 }
 
-fn Hub.resume(edit self, edit tx: Tx, link: Link) {
+fn Hub.resume(edit self, edit tx: Tx, link: Link) fails Refusal {
+  if not @broker.subscriptions.is_cut(link) { fail Refusal.not_suspended }
+
   @broker.subscriptions.resume(link)
   @tell(edit tx, owner, "OK\n")
   @tell(edit tx, link.client, "RESUMED {link.filter}\n")
-}
-
-fn Hub.is_overridden(self, runaway: Loop) -> Bool {
-  runaway.cut is some(link) and @broker.subscriptions.is_overridden(link)
-}
-
-fn Hub.open_loop(self, number: Int) -> Frozen<Loop> fails Refusal {
-  @broker.open_loops().first_where(it => it.number == number) else fail Refusal.no_such_loop
 }
