@@ -7,12 +7,13 @@ import shared_state { SharedState, Table, Tx, Visitor }
 import tasks
 import ./broker { Broker }
 import ./chains { Delivery, Message }
+import ./endings { Ending }
 import ./history { FirstId }
 import ./lateness { Lateness }
 import ./links { Importance, Link }
 import ./loops { Allowance, Loop }
 import ./outbox { Lines, Outbox, Output }
-import ./protocol { Command, Farewell, OwnerCommand, Refusal, Setback }
+import ./protocol { Command, OwnerCommand, Refusal, Setback }
 import ./rules { Change, Rules }
 import ./subscriptions { Subscriptions }
 import ./topics { Topic }

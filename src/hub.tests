@@ -22,7 +22,7 @@ test "a client that has fallen too far behind can't subscribe again before it's 
   // Its task may read a line that was already waiting, before it looks at the outbox again.
   hub.subscribe_low(logger, "#")
   expect hub.send(sensor, "") == "OK 0\n"
-  expect hub.take_output(logger).farewell == :slow
+  expect hub.take_output(logger).ending == :slow
 }
 
 type Flooded = camera | any_level | everything
@@ -49,7 +49,7 @@ test "no flood on a valve's other subscriptions costs it a shutoff" (events: Lis
   }
 
   output = hub.take_output(valve)
-  expect output.farewell is none
+  expect output.ending is none
   expect (heard + output.text).count(" shutoff shutoff\n") == events.count(it => it is :shutoff)
 }
 

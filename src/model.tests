@@ -312,7 +312,7 @@ fn Model.inspect(edit self, chain: Int, path: [Int], link: Link) -> Report? {
 // ## The model's lines
 
 fn Model.is_heeded(self, client: Str) -> Bool {
-  @unread.get(client) is some(output) and output.farewell is none
+  @unread.get(client) is some(output) and output.ending is none
 }
 
 fn Model.drop_subscriptions(edit self, client: Str) {
@@ -341,7 +341,7 @@ fn Model.trim(edit self, client: Str) {
 }
 
 fn Model.cut_off(edit self, client: Str) {
-  @unread[client].farewell = :slow
+  @unread[client].ending = :slow
   @drop_subscriptions(client)
   if client != "owner" { @tell("owner", "SLOW {client} disconnected\n") }
 }
@@ -504,7 +504,7 @@ fn Pair.sign_in(edit self, client: Str) {
     @real.run(edit tx, replaced, :subscribe("#", :low))
     @real.reply(edit tx, replaced, "ERR topic\n")
     expect @real.has_output(replaced)
-    expect @real.take_output(replaced) == Output { farewell: :replaced }
+    expect @real.take_output(replaced) == Output { ending: :replaced }
     @real.finish(edit tx, replaced, :malformed)
     @real.time_out(edit tx, replaced)
     @real.leave(replaced)
@@ -526,14 +526,14 @@ fn Pair.disconnect(edit self, client: Str) {
 fn Pair.time_out(edit self, client: Str) {
   var tx = Tx.for_test()
   @real.time_out(edit tx, @sessions.get(client) else return)
-  if @model.unread[client].farewell != :slow { @model.cut_off(client) }
+  if @model.unread[client].ending != :slow { @model.cut_off(client) }
   @disconnect(client)
 }
 
 fn Pair.garble(edit self, client: Str) {
   var tx = Tx.for_test()
   @real.finish(edit tx, @sessions.get(client) else return, :malformed)
-  if @model.is_heeded(client) { @model.unread[client].farewell = :malformed }
+  if @model.is_heeded(client) { @model.unread[client].ending = :malformed }
   @model.drop_subscriptions(client)
 }
 
@@ -542,13 +542,14 @@ fn Pair.compare(edit self) {
   for client in @sessions.keys() {
     expect @real.has_output(@sessions[client]) == (@model.unread[client] != Output {})
     expect @real.is_heeded(@sessions[client]) == @model.is_heeded(client)
+    expect @real.ending(@sessions[client]) == @model.unread[client].ending
     expect @real.has_room(@sessions[client]) == not @model.must_wait(client)
     if @stalled.has(client) { continue }
 
     output = @real.take_output(@sessions[client])
     expect output == replace(edit @model.unread[client], Output {})
     @model.exempt[client] = 0
-    if output.farewell is not none { @disconnect(client) }
+    if output.ending is not none { @disconnect(client) }
   }
 }
 

@@ -1,6 +1,6 @@
 // The lines that wait to be sent on one connection. The hub decides how many may.
 import shared_state { Visitor }
-import ./protocol { Farewell }
+import ./endings { Ending }
 import ./spool { Spool }
 
 // One or more whole lines, which may count toward their client's falling behind.
@@ -10,15 +10,15 @@ pub spec fn Lines.counted_size(self) -> Size {
   if @is_counted { @text.size } else { 0 }
 }
 
-// What a session has to send next. If there's a farewell, the connection ends after that.
-pub data Output { text: Text = "", farewell: Farewell? = none }
+// What a session has to send next. If there's an ending, nothing follows this text.
+pub data Output { text: Text = "", ending: Ending? = none }
 
 pub type Outbox {
   pub readonly session_number: Int,
   spool: Spool = Spool(),
   pub readonly lines: ProofOnly<List<Lines>> = proof_only([]),  // what's in the spool
   pub readonly counted_size: Int = 0,                           // in bytes, of the lines that count
-  pub readonly farewell: Farewell? = none,
+  pub readonly ending: Ending? = none,
 }
   claim @spool.text() == @lines.map(it => it.text).join("")
   claim @counted_size == @lines.sum(lines => lines.counted_size())
@@ -32,15 +32,15 @@ pub fn Outbox.size(self) -> Int { @spool.size }
 
 pub fn Outbox.uncounted_size(self) -> Int { @size() - @counted_size }
 
-pub fn Outbox.is_open(self) -> Bool { @farewell is none }
+pub fn Outbox.is_open(self) -> Bool { @ending is none }
 
-// From now on, its session only sends what's waiting, and then the farewell.
-pub fn Outbox.close(edit self, farewell: Farewell) { @farewell = farewell }
+// From now on, its session only sends what's waiting, and then ends.
+pub fn Outbox.close(edit self, ending: Ending) { @ending = ending }
 
 pub fn Outbox.add(edit self, text: Text, is_counted: Bool) {
   claim @lines == old @lines + [Lines { text, is_counted }]
   claim @counted_size == old @counted_size + if is_counted { text.size } else { 0 }
-  claim @session_number == old @session_number and @farewell == old @farewell
+  claim @session_number == old @session_number and @ending == old @ending
 
   @spool.add(text)
   @lines = proof_only(@lines + [Lines { text, is_counted }])
@@ -49,9 +49,9 @@ pub fn Outbox.add(edit self, text: Text, is_counted: Bool) {
 
 pub fn Outbox.drain(edit self) -> Output {
   claim result.text == (old @lines).map(it => it.text).join("") and @lines.is_empty()
-  claim @session_number == old @session_number and @farewell == old @farewell
+  claim @session_number == old @session_number and @ending == old @ending
 
   @lines = proof_only([])
   @counted_size = 0
-  Output { text: @spool.take_all(), farewell: @farewell }
+  Output { text: @spool.take_all(), ending: @ending }
 }

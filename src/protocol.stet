@@ -1,6 +1,7 @@
 // Parses the lines that clients send, and words the ones that they get. README.md lists both.
 import ./broker { Outcome }
 import ./chains { Delivery }
+import ./endings { Ending }
 import ./links { Importance, Link }
 import ./loops { Allowance, Loop }
 import ./rules { Change, Entry, Rule, Scope }
@@ -42,17 +43,6 @@ pub type Refusal =
   | no_such_client        // TOKENS has no such name.
   | no_such_rule          // The client has no rule for exactly that filter.
   | not_saved             // The change of rules couldn't be saved.
-
-// Why the broker ends a connection. The client gets "BYE" and the case's name.
-pub type Farewell =
-  | denied     // The first line wasn't HELLO with a known token.
-  | malformed  // A line wasn't a command.
-  | too_long   // A line was over the size limit.
-  | replaced   // The same client signed in on another connection.
-  | slow       // The client fell too far behind in reading.
-  | busy       // The broker can't take the connection now.
-  | stopping   // The broker is shutting down.
-  | silent     // The client closed its side, or never finished a line. This one has no BYE.
 
 // What falling behind has cost a client. The owner gets "SLOW", the client and the case's name.
 pub type Setback =
@@ -128,8 +118,8 @@ fn is_control(char: Char) -> Bool { Int(char) is 0..=0x1f | 0x7f..=0x9f | 0x2028
 
 pub fn Refusal.line(self) -> Text { "ERR {@name}\n" }
 
-pub fn Farewell.line(self) -> Text {
-  if self is :silent { "" } else { "BYE {@name}\n" }
+pub fn bye_line(ending: Ending) -> Text {
+  if ending.has_bye { "BYE {ending.name}\n" } else { "" }
 }
 
 pub fn Setback.line(self, client: Str) -> Text { "SLOW {client} {@name}\n" }

@@ -7,24 +7,21 @@ import tasks
 import server/auth_throttle
 import server/config
 import server/listener
+import ./endings { Ending }
 import ./hub { Hub, Order, Session, Shared }
-import ./protocol { Farewell, Refusal }
+import ./protocol { Refusal }
 import ./rule_file { RuleFile }
 
 const max_line_size = 4_096
 const burst_write_size = 64 << 10
 
-// How long a client has to read its last lines. At 20 KB a second that's 72 MB, which is more than
-// its outbox, a write that's under way and both systems' buffers can hold.
-const goodbye_time = 1h
-
 // A connection has no memory limit of its own, since its message's copies would count against that,
 // and other clients decide how many there are. Lines and outboxes have their own limits.
 pub const options: listener.Options = listener.Options {
-  idle_timeout: 10s,  // This only applies until the client has signed in.
-  read_timeout: 60s,
-  write_timeout: 60s,
-  shutdown_timeout: 4s,
+  idle_timeout: endings.hello_timeout,
+  read_timeout: endings.line_timeout,
+  write_timeout: endings.write_timeout,
+  shutdown_timeout: endings.shutdown_timeout,
   files_per_connection: 0,
 }
 
@@ -60,11 +57,11 @@ pub fn handle_connection(
 
   connection.mark_idle()
   hello = connection.read_line(max_line_size)
-  token = protocol.parse_hello(hello) else return connection.send(Farewell.denied.line())
+  token = protocol.parse_hello(hello) else return connection.send(protocol.bye_line(:denied))
   match auth_throttle.verify_token_text(connection.socket, token, tokens) {
     :valid(client) => serve_client(edit connection, client, file)
-    :invalid => connection.send(Farewell.denied.line())
-    :try_later => connection.send(Farewell.busy.line())
+    :invalid => connection.send(protocol.bye_line(:denied))
+    :try_later => connection.send(protocol.bye_line(:busy))
   }
 }
 
@@ -100,8 +97,8 @@ fn send_outbox(socket: net.ConnId, session: Session) {
     output = shared_state.change(Shared, (state, _) => state.take_output(session))
     if session.client == hub.owner { hub.session_signal(hub.owner).wake_all() }  // It has room now.
     send_text(socket, session, output.text)
-    if output.farewell is some(farewell) {
-      send_text(socket, session, farewell.line())
+    if output.ending is some(ending) {
+      send_text(socket, session, protocol.bye_line(ending))
       return Net.shutdown(socket)
     }
   }
@@ -114,38 +111,34 @@ fn is_time_to_send(session: Session) -> Bool {
 
 // A broken connection is left for the other task to find, after the commands that came before that.
 fn send_text(socket: net.ConnId, session: Session, text: Str) {
-  (ending, _) = net.write_counted(socket, text, idle: options.write_timeout)
-  if ending is :timed_out {
+  (outcome, _) = net.write_counted(socket, text, idle: endings.write_timeout)
+  if outcome is :timed_out {
     shared_state.change(Shared, (state, tx) => state.time_out(edit tx, session))
   }
 
-  if ending is not (:sent | :closed) { fail listener.EndReason.aborted }
-}
-
-// A replaced connection holds on to the write that it has under way, so a client may only have one.
-fn wait_until_stale(session: Session) {
-  changed = hub.session_signal(session.client)
-  _ = changed.wait_until(() => shared_state.read(Shared, state => state.is_replaced_twice(session)))
-  _ = tasks.sleep(100ms)  // One that isn't behind can still send its BYE.
+  if outcome is not (:sent | :closed) { fail listener.EndReason.aborted }
 }
 
 // ## Running commands
 
 fn listen(edit connection: listener.Connection, session: Session, file: read RuleFile?) {
-  farewell = run_commands(edit connection, session, file) catch reason { farewell_for(reason) }
-  shared_state.change(Shared, (state, tx) => state.finish(edit tx, session, farewell))
-  if farewell is not (:busy | :stopping) { wait_for_close(edit connection, session) }
+  ending = run_commands(edit connection, session, file) catch reason { endings.ending_for(reason) }
+  shared_state.change(Shared, (state, tx) => state.finish(edit tx, session, ending))
+  if ending.waits_for_close { wait_for_close(edit connection, session) }
 }
 
 fn run_commands(
   edit connection: listener.Connection,
   session: Session,
   file: read RuleFile?,
-) -> Farewell {
+) -> Ending {
   changed = hub.session_signal(session.client)
-  while is_heeded(session) {
+  loop {
+    if ending_of(session) is some(ending) { return ending }
+
     connection.mark_idle()
-    line = connection.read_line_or(max_line_size, changed, () => not is_heeded(session)) else break
+    line = connection.read_line_or(max_line_size, changed, () => ending_of(session) is not none)
+      else continue
     Burst.set(connection.buffered().has('\n'))
 
     // Any other line closes the connection, since the client may be speaking some other protocol.
@@ -156,12 +149,10 @@ fn run_commands(
 
     if not was_command { return :malformed }
   }
-
-  :silent  // The session has its farewell already.
 }
 
-fn is_heeded(session: Session) -> Bool {
-  shared_state.read(Shared, state => state.is_heeded(session))
+fn ending_of(session: Session) -> Ending? {
+  shared_state.read(Shared, state => state.ending(session))
 }
 
 // Returns false if the line isn't a command.
@@ -223,14 +214,14 @@ fn carry_out(order: Order) {
   shared_state.change(Shared, (state, tx) => state.carry_out(edit tx, order))
 }
 
-// ## Goodbyes
+// ## Ending
 
 // Discards what the client sends, until it closes the connection or signs in again. Only its close
 // shows that it has read everything. If the broker closed first, the client's next line would reset
 // the connection, and if the broker read nothing, a script could block on its writes.
 fn wait_for_close(edit connection: listener.Connection, session: Session) {
   changed = hub.session_signal(session.client)
-  tasks.limit_waits(goodbye_time, () => {
+  tasks.limit_waits(endings.close_timeout, () => {
     while is_current(session) and tasks.yield_now() {
       connection.skip(connection.buffered_size())
       connection.mark_idle()
@@ -243,15 +234,14 @@ fn is_current(session: Session) -> Bool {
   shared_state.read(Shared, state => state.is_current(session))
 }
 
-table farewell_for(reason: listener.EndReason) -> Farewell {
-  :full                                       => :busy
-  :too_long                                   => :too_long
-  :draining                                   => :stopping
-  :idle or :stopped(_) or :closed or :aborted => :silent
+fn wait_until_stale(session: Session) {
+  changed = hub.session_signal(session.client)
+  _ = changed.wait_until(() => shared_state.read(Shared, state => state.is_replaced_twice(session)))
+  _ = tasks.sleep(endings.stale_timeout)
 }
 
 // The listener calls this whenever a connection ends, unless handle_connection returned normally.
 pub fn send_goodbye(socket: net.Conn, reason: listener.EndReason) {
-  farewell = farewell_for(reason)
-  if farewell is not :silent { _ = Net.write(socket, farewell.line()) }
+  ending = endings.ending_for(reason)
+  if ending.has_bye { _ = Net.write(socket, protocol.bye_line(ending)) }
 }

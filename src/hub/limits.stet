@@ -59,7 +59,7 @@ pub fn Hub.time_out(edit self, edit tx: Tx, session: Session) {
   claim @spares_others(old self, session.client)
   claim if (old self).is_current(session) { not @outboxes.has(session.client) }
 
-  is_news = @is_current(session) and @outboxes.at(session.client).farewell != :slow
+  is_news = @is_current(session) and @outboxes.at(session.client).ending != :slow
   @leave(session)
   if is_news { @report(edit tx, session.client, :disconnected) }
 }

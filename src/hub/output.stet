@@ -39,7 +39,7 @@ fn Hub.enqueue(edit self, edit tx: Tx, client: Str, text: Text, is_counted: Bool
   tx.wake_all(output_signal(client))
 }
 
-// The session has a farewell, or this many bytes waiting.
+// The session is ending, or has this many bytes waiting.
 pub fn Hub.has_output(self, session: Session, min_size: Size = 1) -> Bool {
   not @is_heeded(session) or @outboxes.at(session.client).size() >= min_size
 }
@@ -67,7 +67,7 @@ pub fn Hub.take_output(edit self, session: Session) -> Output {
     other == session.client or @waiting(other) == (old self).waiting(other)
   }
 
-  if not @is_current(session) { return Output { farewell: :replaced } }
+  if not @is_current(session) { return Output { ending: :replaced } }
 
   @outboxes.at_to_edit(session.client).drain()
 }

@@ -26,9 +26,8 @@ pub fn Hub.leave(edit self, session: Session) {
   @outboxes.remove(session.client)
 }
 
-// Nothing more is run or counted for the session. It still sends what's waiting, since the senders
-// were told that it went out, and then its first farewell.
-pub fn Hub.finish(edit self, edit tx: Tx, session: Session, farewell: Farewell) {
+// Nothing more is run or counted for the session. If it has an ending already, it keeps that one.
+pub fn Hub.finish(edit self, edit tx: Tx, session: Session, ending: Ending) {
   claim @spares_others(old self, session.client) and not @is_heeded(session)
   claim @waiting(session.client) == (old self).waiting(session.client)
   claim @is_current(session) == (old self).is_current(session)
@@ -36,7 +35,7 @@ pub fn Hub.finish(edit self, edit tx: Tx, session: Session, farewell: Farewell) 
   if not @is_heeded(session) { return }
 
   @broker.subscriptions.remove_client(session.client)
-  @outboxes.at_to_edit(session.client).close(farewell)
+  @outboxes.at_to_edit(session.client).close(ending)
   tx.wake_all(output_signal(session.client))
 }
 
@@ -47,6 +46,13 @@ pub fn Hub.is_current(self, session: Session) -> Bool {
 
 pub fn Hub.is_replaced_twice(self, session: Session) -> Bool {
   @sign_ins.at(session.client) - session.number >= 2
+}
+
+// Returns none while the session is heeded. One that has lost its outbox counts as replaced.
+pub fn Hub.ending(self, session: Session) -> Ending? {
+  claim (result is none) == @is_heeded(session)
+
+  if @is_current(session) { @outboxes.at(session.client).ending } else { :replaced }
 }
 
 // The session's commands are still run.
