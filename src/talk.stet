@@ -7,13 +7,13 @@ import tasks
 import server/auth_throttle
 import server/config
 import server/listener
+import ./batching { Batch, Batching }
 import ./endings { Ending }
 import ./hub { Hub, Order, Session, Shared }
 import ./protocol { Refusal }
 import ./rule_file { RuleFile }
 
 const max_line_size = 4_096
-const burst_write_size = 64 << 10
 
 // A connection has no memory limit of its own, since its message's copies would count against that,
 // and other clients decide how many there are. Lines and outboxes have their own limits.
@@ -27,14 +27,6 @@ pub const options: listener.Options = listener.Options {
 
 // An owner who signs in again may have left a save under way, so changes of rules take turns.
 pub shared port RuleChanges = Semaphore
-
-// Whether a connection's next line has arrived already. Its replies then wait to share a write.
-shared port Burst = BurstFlag { set, is_set }
-
-type BurstFlag { value: Bool = false }
-
-fn BurstFlag.set(edit self, value: Bool) { @value = value }
-fn BurstFlag.is_set(self) -> Bool { @value }
 
 // However the connection ends, even in a panic, its Member is dropped, and that ends the session.
 unique type Member { session: Session } cleanup leave(session)
@@ -76,7 +68,7 @@ fn serve_client(edit connection: listener.Connection, client: Str, file: read Ru
 
   connection.idle_timeout = forever  // A device may only listen. TCP keepalive drops a dead one.
   (socket, session) = (connection.socket, member.session)
-  with Burst = BurstFlag {} {
+  with Batching = Batch(hub.output_signal(client)) {
     _ = tasks.all(() => listen(edit connection, session, file), () => speak(socket, session))
   }
 
@@ -105,7 +97,7 @@ fn send_outbox(socket: net.ConnId, session: Session) {
 }
 
 fn is_time_to_send(session: Session) -> Bool {
-  min_size = if Burst.is_set() { burst_write_size } else { 1 }
+  min_size = Batching.min_write_size()
   shared_state.read(Shared, state => state.has_output(session, min_size))
 }
 
@@ -135,11 +127,7 @@ fn run_commands(
   changed = hub.session_signal(session.client)
   loop {
     if ending_of(session) is some(ending) { return ending }
-
-    connection.mark_idle()
-    line = connection.read_line_or(max_line_size, changed, () => ending_of(session) is not none)
-      else continue
-    Burst.set(connection.buffered().has('\n'))
+    line = next_line(edit connection, session, changed) else continue
 
     // Any other line closes the connection, since the client may be speaking some other protocol.
     was_command = run_line(session, line, file) catch Refusal(refusal) {
@@ -149,6 +137,21 @@ fn run_commands(
 
     if not was_command { return :malformed }
   }
+}
+
+// Returns none if the session ends first.
+fn next_line(
+  edit connection: listener.Connection,
+  session: Session,
+  changed: tasks.Notify,
+) -> List<u8>? {
+  connection.mark_idle()
+
+  // Output only waits for a line that has arrived already, and never for a command or a save.
+  if connection.buffered().has('\n') { Batching.hold() }
+  line = connection.read_line_or(max_line_size, changed, () => ending_of(session) is not none)
+  Batching.release()
+  line
 }
 
 fn ending_of(session: Session) -> Ending? {
@@ -185,11 +188,6 @@ fn change_rule(order: Order, file: read RuleFile?) {
   }
 
   target = file else return carry_out(order)
-
-  // Earlier replies needn't wait for the disk.
-  Burst.set(false)
-  hub.output_signal(hub.owner).wake_all()
-
   semaphore.with_permit(
     RuleChanges,
     () => save_and_carry_out(order, target),
