@@ -19,8 +19,8 @@ import ./subscriptions { Subscriptions }
 import ./topics { Topic }
 
 pub const owner = "owner"  // The client that has this name is shown the loops, and sets the rules.
+pub const default_max_outbox_size = 4 << 20
 
-const default_max_outbox_size = 4 << 20
 const output_added = tasks.Notify.new()
 const session_changed = tasks.Notify.new()
 

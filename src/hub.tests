@@ -1,98 +1,93 @@
+import ./house { House }
 import ./topics { Filter }
 
-fn Hub.subscribe_low(edit self, session: Session, filter: Filter) {
-  var tx = Tx.for_test()
-  @run(edit tx, session, :subscribe(filter, :low))
-}
-
 // Returns the sender's output, which begins with its reply.
-fn Hub.send(edit self, session: Session, payload: Str, topic: Topic = "camera") -> Text {
-  var tx = Tx.for_test()
-  _ = @take_output(session)
-  @run(edit tx, session, :publish(topic, payload, none))
-  @take_output(session).text
+fn House.send(edit self, session: Session, payload: Str, topic: Topic = "camera") -> Text {
+  _ = @read(session)
+  @publish(session, topic, payload)
+  @read(session)
 }
 
 test "a client that has fallen too far behind can't subscribe again before it's disconnected" {
-  var hub = Hub(Allowance { repeats: 8, spread: 200 }), tx = Tx.for_test()
-  (logger, sensor) = (hub.join(edit tx, "logger"), hub.join(edit tx, "sensor"))
-  hub.subscribe_low(logger, "#")
-  expect hub.send(sensor, "x".repeat(4 << 20)) == "OK 1\n"
+  var house = House()
+  (logger, sensor) = (house.join("logger"), house.join("sensor"))
+  house.subscribe(logger, "#", :low)
+  expect house.send(sensor, "x".repeat(4 << 20)) == "OK 1\n"
 
   // Its task may read a line that was already waiting, before it looks at the outbox again.
-  hub.subscribe_low(logger, "#")
-  expect hub.send(sensor, "") == "OK 0\n"
-  expect hub.take_output(logger).ending == :slow
+  house.subscribe(logger, "#", :low)
+  expect house.send(sensor, "") == "OK 0\n"
+  expect house.take_output(logger).ending == :slow
 }
 
 type Flooded = camera | any_level | everything
 type Event = subscribe(Flooded) | frames(u8) | shutoff | read_all
 
 test "no flood on a valve's other subscriptions costs it a shutoff" (events: List<Event>) {
-  var hub = Hub(Allowance { repeats: 8, spread: 200 }, max_outbox_size: 2_000), tx = Tx.for_test()
-  (valve, sensor) = (hub.join(edit tx, "valve"), hub.join(edit tx, "sensor"))
-  hub.run(edit tx, valve, :subscribe("shutoff", :essential))
+  var house = House(max_outbox_size: 2_000)
+  (valve, sensor) = (house.join("valve"), house.join("sensor"))
+  house.subscribe(valve, "shutoff", :essential)
 
   // The valve may ignore any number of frames, but reads before 20 other events have piled up.
   var heard = ""
   for at, event in events {
     match event {
-      :subscribe(:camera) => hub.subscribe_low(valve, "camera")
-      :subscribe(:any_level) => hub.subscribe_low(valve, "+")
-      :subscribe(:everything) => hub.subscribe_low(valve, "#")
-      :frames(size) => for _ in 0..20 { _ = hub.send(sensor, "x".repeat(size)) }
-      :shutoff => _ = hub.send(sensor, "", topic: "shutoff")
+      :subscribe(:camera) => house.subscribe(valve, "camera", :low)
+      :subscribe(:any_level) => house.subscribe(valve, "+", :low)
+      :subscribe(:everything) => house.subscribe(valve, "#", :low)
+      :frames(size) => for _ in 0..20 { _ = house.send(sensor, "x".repeat(size)) }
+      :shutoff => _ = house.send(sensor, "", topic: "shutoff")
       :read_all => {}
     }
 
-    if event is :read_all or at % 20 == 19 { heard.add(hub.take_output(valve).text) }
+    if event is :read_all or at % 20 == 19 { heard.add(house.read(valve)) }
   }
 
-  output = hub.take_output(valve)
+  output = house.take_output(valve)
   expect output.ending is none
   expect (heard + output.text).count(" shutoff shutoff\n") == events.count(it => it is :shutoff)
 }
 
 test "a suspension costs no other subscription a message, however close to its limit a client is" {
-  var hub = Hub(Allowance { repeats: 8, spread: 200 }, max_outbox_size: 100), tx = Tx.for_test()
-  sessions = [owner, "logger"].map(client => hub.join(edit tx, client))
-  sensor = hub.join(edit tx, "sensor")
+  var house = House(max_outbox_size: 100)
+  sessions = [owner, "logger"].map(client => house.join(client))
+  sensor = house.join("sensor")
   for session in sessions {
-    for filter in ["camera", "door"] { hub.subscribe_low(session, Filter(filter)) }
-    _ = hub.take_output(session)
+    for filter in ["camera", "door"] { house.subscribe(session, Filter(filter), :low) }
+    _ = house.read(session)
   }
 
   // The largest of these fills both outboxes to the last byte.
-  expect hub.send(sensor, "x".repeat(each(60..=79))) == "OK 2\n"
+  expect house.send(sensor, "x".repeat(each(60..=79))) == "OK 2\n"
   suspended = each(owner, "logger")
-  hub.run(edit tx, sessions[0], :manage(:suspend(Link { client: suspended, filter: "door" })))
-  expect hub.send(sensor, "") == "OK 2\n"
-  expect hub.take_output(sessions[1]).text.ends_with("MSG 4 camera camera\n")
+  house.run(sessions[0], :manage(:suspend(Link { client: suspended, filter: "door" })))
+  expect house.send(sensor, "") == "OK 2\n"
+  expect house.read(sessions[1]).ends_with("MSG 4 camera camera\n")
 }
 
 test "the owner is shown each of three essential loops that one chain goes round" {
-  var hub = Hub(Allowance { repeats: 8, spread: 200 }), tx = Tx.for_test()
-  sessions = Map.of([owner, "sensor", "a", "b", "c"], it => (Text(it), hub.join(edit tx, it)))
+  var house = House()
+  sessions = Map.of([owner, "sensor", "a", "b", "c"], it => (Text(it), house.join(it)))
   for client in ["a", "b", "c"] {
-    hub.run(edit tx, sessions[client], :subscribe(Filter("t/{client}"), :essential))
+    house.subscribe(sessions[client], Filter("t/{client}"), :essential)
   }
 
   // Each message has a client and a payload, which names that client and the one to answer to.
   var messages: List<(Text, Text)> = [("a", "go"), ("b", "ab"), ("c", "ac"), ("b", "bc")]
-  hub.run(edit tx, sessions["sensor"], :publish("t/a", "go", none))
+  house.publish(sessions["sensor"], "t/a", "go")
   for (client, payload) in messages[1..] {
-    hub.run(edit tx, sessions["a"], :publish(Topic("t/{client}"), payload, 1))
+    house.publish(sessions["a"], Topic("t/{client}"), payload, 1)
   }
 
   for id in 2..=2_000 {
     (client, payload) = messages[id - 1]
     other = payload.replace(client, "")
-    hub.run(edit tx, sessions[client], :publish(Topic("t/{other}"), payload, id))
+    house.publish(sessions[client], Topic("t/{other}"), payload, id)
     messages.push((other, payload))
   }
 
-  hub.run(edit tx, sessions[owner], :manage(:list_loops))
-  expect hub.take_output(sessions[owner]).text.lines() == [
+  house.run(sessions[owner], :manage(:list_loops))
+  expect house.read(sessions[owner]).lines() == [
     "OK owner",
     "LOOP 1 repeating uncut",
     "STEP 1/2 a t/a essential 47 t/a ab",

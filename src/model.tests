@@ -504,7 +504,7 @@ fn Pair.sign_in(edit self, client: Str) {
     @real.run(edit tx, replaced, :subscribe("#", :low))
     @real.reply(edit tx, replaced, "ERR topic\n")
     expect @real.has_output(replaced)
-    expect @real.take_output(replaced) == Output { ending: :replaced }
+    expect @real.take_output(edit tx, replaced) == Output { ending: :replaced }
     @real.finish(edit tx, replaced, :malformed)
     @real.time_out(edit tx, replaced)
     @real.leave(replaced)
@@ -539,6 +539,7 @@ fn Pair.garble(edit self, client: Str) {
 
 // Each client that isn't stalled reads its lines.
 fn Pair.compare(edit self) {
+  var tx = Tx.for_test()
   for client in @sessions.keys() {
     expect @real.has_output(@sessions[client]) == (@model.unread[client] != Output {})
     expect @real.is_heeded(@sessions[client]) == @model.is_heeded(client)
@@ -546,7 +547,7 @@ fn Pair.compare(edit self) {
     expect @real.has_room(@sessions[client]) == not @model.must_wait(client)
     if @stalled.has(client) { continue }
 
-    output = @real.take_output(@sessions[client])
+    output = @real.take_output(edit tx, @sessions[client])
     expect output == replace(edit @model.unread[client], Output {})
     @model.exempt[client] = 0
     if output.ending is not none { @disconnect(client) }

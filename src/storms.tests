@@ -1,10 +1,8 @@
 // Draws scripts that answer all that they get, in storms too large for the broker to remember. Its
 // memory is made short, so that a small storm is enough.
-import shared_state { Tx }
 import ./history { FirstId }
-import ./hub { Hub, Session }
-import ./links { Importance }
-import ./loops { Allowance }
+import ./house { House }
+import ./hub { Session }
 import ./topics { Filter, Topic }
 
 const memory = 100  // Like the real one, it holds more than the few answers that a timer may owe.
@@ -15,30 +13,18 @@ data Habit { hears: Room, says: Room, copies: Int where 1 <= it <= 2 }
 
 type Script { session: Session, habit: Habit, unanswered: Deque<Int> = Deque() }
 
-type House { hub: Hub = Hub(Allowance { repeats: 8, spread: 200 }, memory: memory) }
-
-fn House.join(edit self, client: Str, filter: Filter, importance: Importance) -> Session {
-  var tx = Tx.for_test()
-  session = @hub.join(edit tx, client)
-  @hub.run(edit tx, session, :subscribe(filter, importance))
-  session
-}
-
-fn House.send(edit self, session: Session, topic: Topic, cause: Int? = none) {
-  var tx = Tx.for_test()
-  @hub.run(edit tx, session, :publish(topic, "", cause))
-}
-
 fn message_ids(text: Str) -> List<Int> {
   text.lines().filter_map(line => (try line.strip_prefix("MSG ")).cut(' ').0.to_int())
 }
 
 // Has a script read its messages and answer the oldest. Returns false if it has none.
 fn House.take_turn(edit self, edit script: Script) -> Bool {
-  for id in message_ids(@hub.take_output(script.session).text) { script.unanswered.push_back(id) }
+  for id in message_ids(@read(script.session)) { script.unanswered.push_back(id) }
 
   cause = script.unanswered.pop_front() else return false
-  for _ in 0..script.habit.copies { @send(script.session, Topic(script.habit.says.name), cause) }
+  for _ in 0..script.habit.copies {
+    @publish(script.session, Topic(script.habit.says.name), cause: cause)
+  }
 
   true
 }
@@ -47,13 +33,16 @@ type Crowd = List<Habit> where 1 <= it.size <= 8
 
 test "any storm ends, and an essential subscription hears all of it" (crowd: Crowd, starts: u8) {
   set_time_limit(120s)
-  var house = House {}, scripts = List<Script>()
+  var house = House(memory: memory), scripts = List<Script>()
   for at, habit in crowd {
-    scripts.push(Script { session: house.join("s{at}", Filter(habit.hears.name), :normal), habit })
+    scripts.push(Script {
+      session: house.join_with("s{at}", Filter(habit.hears.name), :normal),
+      habit,
+    })
   }
 
-  valve = house.join("valve", "#", :essential)
-  for _ in 0..starts { house.send(valve, "hall") }
+  valve = house.join_with("valve", "#", :essential)
+  for _ in 0..starts { house.publish(valve, "hall") }
 
   var published = Int(starts), heard = 0
   loop {
@@ -62,7 +51,7 @@ test "any storm ends, and an essential subscription hears all of it" (crowd: Cro
       if house.take_turn(edit script) { published += script.habit.copies }
     }
 
-    heard += message_ids(house.hub.take_output(valve).text).size
+    heard += message_ids(house.read(valve)).size
     if published == before { break }
     expect published < 100_000
   }
@@ -72,13 +61,13 @@ test "any storm ends, and an essential subscription hears all of it" (crowd: Cro
 
 test "an echo ends, however many messages are going round and however many repeats it has" {
   (starts, repeats) = (each(49, 101, 149, 150, 700, 800, 1_600, 20_001), each(8, 300))
-  var house = House { hub: Hub(Allowance { repeats, spread: 200 }, memory: memory) }
+  var house = House(repeats, memory: memory)
   var script = Script {
-    session: house.join("echo", "hall", :normal),
+    session: house.join_with("echo", "hall", :normal),
     habit: Habit { hears: :hall, says: :hall, copies: 1 },
   }
 
-  for _ in 0..starts { house.send(script.session, "hall") }
+  for _ in 0..starts { house.publish(script.session, "hall") }
 
   var turns = 0
   while house.take_turn(edit script) {
@@ -93,28 +82,26 @@ test "an echo ends, however many messages are going round and however many repea
 type Clockwork { house: House, owner: Session, timer: Session }
 
 fn Clockwork.new(first_id: FirstId = 1) -> Clockwork {
-  var house = House {
-    hub: Hub(Allowance { repeats: 8, spread: 200 }, memory: memory, first_id: first_id),
-  }
-
-  (owner, timer) = (house.join("owner", "news", :low), house.join("timer", "tick", :normal))
-  _ = house.hub.take_output(owner)
+  var house = House(memory: memory, first_id: first_id)
+  (owner, timer) =
+    (house.join_with("owner", "news", :low), house.join_with("timer", "tick", :normal))
+  _ = house.read(owner)
   Clockwork { house, owner, timer }
 }
 
 // Publishes as the owner, who shouldn't have been told anything, and returns the timer's ids.
 fn Clockwork.tick(edit self, count: Size, topic: Topic = "tick") -> List<Int> {
-  for _ in 0..count { @house.send(@owner, topic) }
+  for _ in 0..count { @house.publish(@owner, topic) }
 
-  expect @house.hub.take_output(@owner).text == "OK 1\n".repeat(count)
-  message_ids(@house.hub.take_output(@timer).text)
+  expect @house.read(@owner) == "OK 1\n".repeat(count)
+  message_ids(@house.read(@timer))
 }
 
 // Returns what the timer is sent.
 fn Clockwork.answer(edit self, causes: [Int]) -> Text {
-  for cause in causes { @house.send(@timer, "log", cause) }
+  for cause in causes { @house.publish(@timer, "log", cause: cause) }
 
-  @house.hub.take_output(@timer).text
+  @house.read(@timer)
 }
 
 fn untraced(count: Size) -> Text { "OK 0 untraced\n".repeat(count) }
@@ -122,8 +109,8 @@ fn untraced(count: Size) -> Text { "OK 0 untraced\n".repeat(count) }
 const patience = 200 * memory
 
 test "a script that's far behind is trimmed when its time is up, and may subscribe again" {
-  var clockwork = Clockwork(), tx = Tx.for_test()
-  clockwork.house.hub.run(edit tx, clockwork.timer, :subscribe("stop", :essential))
+  var clockwork = Clockwork()
+  clockwork.house.subscribe(clockwork.timer, "stop", :essential)
 
   // It's far behind from the 50th of these.
   ids = clockwork.tick(49 + patience)
@@ -132,13 +119,13 @@ test "a script that's far behind is trimmed when its time is up, and may subscri
   // It takes 50 more answers to show that it still was at the next id.
   _ = clockwork.tick(1)
   expect clockwork.answer(ids[50..100]) == untraced(50) + "DROPPED tick\n"
-  expect clockwork.house.hub.take_output(clockwork.owner).text == "SLOW timer trimmed\n"
+  expect clockwork.house.read(clockwork.owner) == "SLOW timer trimmed\n"
 
   // It has nothing more to lose.
   expect clockwork.answer(ids[..50]) == untraced(50)
   expect clockwork.tick(1, "stop").size == 1
 
-  clockwork.house.hub.run(edit tx, clockwork.timer, :subscribe("tick", :normal))
+  clockwork.house.subscribe(clockwork.timer, "tick", :normal)
   expect clockwork.answer(ids[..49]) == "OK\n" + untraced(49)
   expect clockwork.answer([ids[49]]) == untraced(1) + "DROPPED tick\n"
 }
@@ -168,13 +155,14 @@ test "ids that aren't from this run are never late" {
 }
 
 test "an answer is never late while its cause is remembered" {
-  var house = House {}
-  (timer, sensor) = (house.join("timer", "tick", :normal), house.join("sensor", "noise", :low))
+  var house = House(memory: memory)
+  (timer, sensor) =
+    (house.join_with("timer", "tick", :normal), house.join_with("sensor", "noise", :low))
   for at in 0..patience + 1_000 {
-    house.send(sensor, if at < 100 { "tick" } else { "noise" })
+    house.publish(sensor, if at < 100 { "tick" } else { "noise" })
   }
 
-  for id in message_ids(house.hub.take_output(timer).text) { house.send(timer, "log", id) }
+  for id in message_ids(house.read(timer)) { house.publish(timer, "log", cause: id) }
 
-  expect house.hub.take_output(timer).text == "OK 0\n".repeat(100)
+  expect house.read(timer) == "OK 0\n".repeat(100)
 }

@@ -60,7 +60,7 @@ pub fn handle_connection(
 fn serve_client(edit connection: listener.Connection, client: Str, file: read RuleFile?) {
   claim before hub.Hub.join(_, _, name) { name == client }
   claim before hub.Hub.run(_, _, session, _) { session.client == client }
-  claim before hub.Hub.take_output(_, session) { session.client == client }
+  claim before hub.Hub.take_output(_, _, session) { session.client == client }
 
   member = Member {
     session: shared_state.change(Shared, (state, tx) => state.join(edit tx, client)),
@@ -86,8 +86,7 @@ fn speak(socket: net.ConnId, session: Session) {
 
 fn send_outbox(socket: net.ConnId, session: Session) {
   while hub.output_signal(session.client).wait_until(() => is_time_to_send(session)) {
-    output = shared_state.change(Shared, (state, _) => state.take_output(session))
-    if session.client == hub.owner { hub.session_signal(hub.owner).wake_all() }  // It has room now.
+    output = shared_state.change(Shared, (state, tx) => state.take_output(edit tx, session))
     send_text(socket, session, output.text)
     if output.ending is some(ending) {
       send_text(socket, session, protocol.bye_line(ending))

@@ -52,7 +52,7 @@ pub fn Hub.has_room(self, session: Session) -> Bool {
   @outboxes.at(owner).uncounted_size() <= @max_outbox_size
 }
 
-pub fn Hub.take_output(edit self, session: Session) -> Output {
+pub fn Hub.take_output(edit self, edit tx: Tx, session: Session) -> Output {
   claim @spares_others(old self, session.client)
 
   // The client's own session gets all that's waiting, once and in order.
@@ -69,5 +69,6 @@ pub fn Hub.take_output(edit self, session: Session) -> Output {
 
   if not @is_current(session) { return Output { ending: :replaced } }
 
+  if not @has_room(session) { tx.wake_all(session_signal(session.client)) }
   @outboxes.at_to_edit(session.client).drain()
 }
