@@ -3,8 +3,9 @@
 import shared_state { Queue, Visitor }
 import ./branches { Branches }
 import ./chains { Chain, Delivery, Message, Traced }
+import ./cuts { is_weakest }
 import ./history { FirstId, History }
-import ./links { Importance, Link }
+import ./links { Link }
 import ./loops { Allowance, Hop, Loop }
 import ./recent { Recent }
 import ./rules { Rules }
@@ -174,11 +175,11 @@ pub fn Broker.publish(edit self, message: Message) -> Outcome {
   // Wherever every subscription in the cycle still exists, none there is less important than the
   // cut.
   claim every runaway in result.loops {
-    if runaway.cut is some(link) and all_exist(runaway.cycle, old @subscriptions) {
-      is_least_important(link, runaway.cycle, old @subscriptions)
+    if runaway.cut is some(link) and cuts.all_exist(runaway.cycle, old @subscriptions) {
+      cuts.is_least_important(link, runaway.cycle, old @subscriptions)
     }
   } by {
-    weakest_is_least(runaway.value, result.chain, old @subscriptions)
+    cuts.weakest_is_least(runaway.value, result.chain, old @subscriptions)
   }
 
   // It has all who take part in a fight that goes the same way round, and none of them had been
@@ -260,63 +261,6 @@ spec fn is_return_to(key: ChainLink, chain: Chain) -> Bool {
   key.chain_id == chain.id and chains.passes(chain.path, key.link) > 0
 }
 
-spec fn weight(delivery: Delivery, subscribed: Subscriptions) -> Int {
-  Int(subscribed.rules.counted(delivery.link, subscribed.asked(delivery.link) else delivery.asked))
-}
-
-spec fn are_essential(cycle: [Frozen<Delivery>], subscribed: Subscriptions) -> Bool {
-  every delivery in cycle {
-    weight(delivery.value, subscribed) == Int(Importance.essential)
-  }
-}
-
-spec fn is_weakest(
-  cut: Link?,
-  cycle: [Frozen<Delivery>],
-  chain: Chain,
-  subscribed: Subscriptions,
-) -> Bool {
-  link = cut else return are_essential(cycle, subscribed)
-  any weakest in cycle {
-    weakest.link == link and every other in cycle {
-      weight(weakest.value, subscribed) <= weight(other.value, subscribed)
-        or (not chain.has_any_round(cycle[0].link)
-          and may_be_passed_over(other.link, cycle, subscribed))
-    }
-  }
-}
-
-// The link's own client has ended a subscription in the cycle, and only used this one briefly.
-spec fn may_be_passed_over(
-  link: Link,
-  cycle: [Frozen<Delivery>],
-  subscribed: Subscriptions,
-) -> Bool {
-  loops.is_brief(link, cycle) and any ended in cycle {
-    ended.link.client == link.client and subscribed.importance(ended.link) is none
-  }
-}
-
-spec fn all_exist(cycle: [Frozen<Delivery>], subscribed: Subscriptions) -> Bool {
-  every delivery in cycle { subscribed.importance(delivery.link) is not none }
-}
-
-spec fn is_least_important(
-  link: Link,
-  cycle: [Frozen<Delivery>],
-  subscribed: Subscriptions,
-) -> Bool {
-  importance = subscribed.importance(link) else return false
-  every other in cycle { Int(importance) <= weight(other.value, subscribed) }
-}
-
-proof fn weakest_is_least(runaway: Loop, chain: Chain, subscribed: Subscriptions) {
-  require is_weakest(runaway.cut, runaway.cycle, chain, subscribed)
-  claim if runaway.cut is some(link) and all_exist(runaway.cycle, subscribed) {
-    is_least_important(link, runaway.cycle, subscribed)
-  }
-}
-
 spec fn is_whole_fight(runaway: Loop, chain: Chain, subscribed: Subscriptions) -> Bool {
   first = runaway.cycle.first() else return false
   chain.is_covered_by(runaway.cycle, first.link)
@@ -353,7 +297,7 @@ spec fn Broker.is_dealt_with(self, chain: Chain, link: Link) -> Bool {
 
   cycle = chain.cycle(link)
   (any delivery in cycle { @subscriptions.is_suspended(delivery.link) })
-    or (are_essential(cycle, @subscriptions) and are_shown(chain.id, cycle, @shown))
+    or (cuts.are_essential(cycle, @subscriptions) and are_shown(chain.id, cycle, @shown))
 }
 
 spec fn are_shown(chain_id: Int, cycle: [Frozen<Delivery>], shown: [Hop]) -> Bool {
@@ -462,7 +406,7 @@ fn Broker.check_for_loop(edit self, chain: Chain, link: Link) -> Frozen<Loop>? {
   cycle = chain.cycle(link)
   if cycle.any(delivery => @subscriptions.is_suspended(delivery.link)) { return none }
 
-  cut = @choose_cut(chain, cycle)
+  cut = cuts.choose(chain, cycle, @subscriptions)
   if cut is none and @was_reported(chain.id, cycle) { return none }
 
   @last_loop_number += 1
@@ -474,39 +418,6 @@ fn Broker.check_for_loop(edit self, chain: Chain, link: Link) -> Frozen<Loop>? {
   }
 
   runaway
-}
-
-// Returns the cycle's least important link, unless all are essential. A guess passes over those
-// that are temporary if it can, since suspending one wouldn't stop the loop.
-fn Broker.choose_cut(self, chain: Chain, cycle: [Frozen<Delivery>]) -> Link? {
-  proved require cycle.size > 0 and chains.visits(chain.deliveries, cycle[0].link)
-  claim is_weakest(result, cycle, chain, @subscriptions)
-  claim if result is some(link) { @subscriptions.importance(link) != :essential }
-
-  weakest = try @weakest_in(cycle)
-  if chain.knows_round(cycle[0].link) { return weakest }
-
-  @weakest_in(cycle.filter(it => not is_temporary(it.link, cycle, @subscriptions))) else weakest
-}
-
-fn Broker.weakest_in(self, deliveries: [Frozen<Delivery>]) -> Link? {
-  claim (result is none) == are_essential(deliveries, @subscriptions)
-  claim if result is some(link) {
-    @subscriptions.importance(link) != :essential and any weakest in deliveries {
-      weakest.link == link and every other in deliveries {
-        weight(weakest.value, @subscriptions) <= weight(other.value, @subscriptions)
-      }
-    }
-  }
-
-  loops.weakest(deliveries.map(it => @importance_of(it.value))).map(at => deliveries[at].link)
-}
-
-// Some scripts make a subscription for each reply. The newest may not have ended yet, so it's
-// enough that the script has ended another, and that this one covers less than half of its answers.
-fn is_temporary(link: Link, cycle: [Frozen<Delivery>], subscribed: Subscriptions) -> Bool {
-  cycle.any(it => it.link.client == link.client and subscribed.importance(it.link) is none)
-    and loops.is_brief(link, cycle)
 }
 
 fn hops(chain_id: Int, cycle: [Frozen<Delivery>]) -> List<Hop> {
@@ -537,10 +448,4 @@ fn Broker.keep_uncut(edit self, chain_id: Int, runaway: Frozen<Loop>) {
 
   @uncut_loops.push_back(runaway)
   if @uncut_loops.size() > max_uncut_loops { @uncut_loops.pop_front() }
-}
-
-// A link that's gone still counts, since some scripts unsubscribe for as long as they're reacting.
-fn Broker.importance_of(self, delivery: Delivery) -> Importance {
-  @subscriptions.importance(delivery.link)
-    else @subscriptions.rules.counted(delivery.link, delivery.asked)
 }

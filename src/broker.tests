@@ -1,4 +1,4 @@
-import ./links { Importance, Link }
+import ./links { Importance }
 import ./topics { Filter, Topic }
 
 fn allow(repeats: Size, spread: Size = 1_000) -> Allowance { Allowance { repeats, spread } }

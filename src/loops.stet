@@ -1,7 +1,7 @@
-// What a runaway loop is, and where to cut it.
+// What a runaway loop is.
 import ./branches { Branches }
 import ./chains { Chain, Delivery, Message }
-import ./links { Importance, Link }
+import ./links { Link }
 import ./spreads { ChainLink }
 import ./topics
 
@@ -80,29 +80,3 @@ pub fn Allowance.judge(self, repeats: Int, spread: Int, has_other_branch: Bool) 
   if repeats >= 2 and spread > @spread and has_other_branch { return :multiplying }
   none
 }
-
-// From its first step in the cycle to its last, the link covers under half of its client's steps.
-pub fn is_brief(link: Link, cycle: [Frozen<Delivery>]) -> Bool {
-  steps = cycle.filter(it => it.link.client == link.client)
-  steps.find_where(it => it.link == link) is some(first)
-    and steps.find_last_where(it => it.link == link) is some(last)
-    and 2 * (last - first + 1) < steps.size
-}
-
-// Returns the position of the least important link that may be cut. Of equals it's the first, which
-// is the nearest ahead of the message that's going round, so the loop stops soonest.
-pub fn weakest(importances: [Importance]) -> Size? {
-  claim (result is none) == importances.all(importance => importance is :essential)
-  claim if result is some(at) {
-    at < importances.size
-      and importances[at] is not :essential
-      and every other in importances { Int(importances[at]) <= Int(other) }
-  }
-
-  at = try importances.find_min_by(importance => Int(importance))
-  if importances[at] is :essential { none } else { at }
-}
-
-expect weakest([:high, :essential, :normal, :normal]) == 2
-expect weakest([:essential, :high]) == 1
-expect weakest([:essential, :essential]) is none
