@@ -1,21 +1,20 @@
 // Decides who gets each message, remembers what led to it, and cuts the loops that run away.
 // Nothing here knows about connections.
-import shared_state { Queue, Visitor }
+import shared_state { Visitor }
 import ./branches { Branches }
 import ./chains { Chain, Delivery, Message, Traced }
 import ./cuts { is_weakest }
 import ./history { FirstId, History }
 import ./links { Link }
-import ./loops { Allowance, Hop, Loop }
-import ./recent { Recent }
+import ./loops { Allowance, Loop }
 import ./rules { Rules }
 import ./spreads { ChainLink, Spreads }
 import ./subscriptions { Subscriptions }
 import ./topics
+import ./uncut_loops { Hop, UncutLoops, is_in_uncut }
 
 // How many of a client's latest messages it can name as a cause.
 pub const default_memory = 10_000
-const max_uncut_loops = 100
 
 // What publishing a message did.
 pub data Outcome {
@@ -33,15 +32,9 @@ pub type Broker {
   pub readonly history: History,
   spreads: Spreads,
   branches: Branches,
-  reported: Recent<Hop, Bool>,  // those that are in an uncut loop that the owner has seen
-  uncut_loops: Queue<Frozen<Loop>> = Queue(),
+  uncut: UncutLoops,
   last_loop_number: Int = 0,
-  shown: ProofOnly<List<Hop>> = proof_only([]),  // all that have ever been in `reported`
 }
-  claim every key: Hop {
-    if @reported.get(key) is not none { @shown.has(key) }
-  }
-
   claim every answer in @branches.answered { @history.has_path(answer.path) }
 
 pub fn Broker.new(
@@ -52,7 +45,7 @@ pub fn Broker.new(
 ) -> Broker {
   claim result.allowance == allowance
   claim result.history.memory() == memory and result.spreads.memory() == memory
-  claim result.spreads.returns.is_empty() and result.shown.is_empty()
+  claim result.spreads.returns.is_empty() and result.uncut.all_hops.is_empty()
   claim result.branches.memory() == memory and result.branches.answered.is_empty()
 
   Broker {
@@ -61,7 +54,7 @@ pub fn Broker.new(
     history: History(memory, first_id),
     spreads: Spreads(memory),
     branches: Branches(memory),
-    reported: Recent(memory),
+    uncut: UncutLoops(memory),
   }
 }
 
@@ -73,8 +66,7 @@ pub fn Broker.visit_tables(edit self, edit visitor: Visitor) {
   @history.visit_tables(edit visitor)
   @spreads.visit_tables(edit visitor)
   @branches.visit_tables(edit visitor)
-  @reported.visit_tables(edit visitor)
-  @uncut_loops.visit(edit visitor)
+  @uncut.visit_tables(edit visitor)
 }
 
 // What a chain's returns to this link are judged by.
@@ -84,8 +76,7 @@ pub fn Broker.allowance_for(self, link: Link) -> Allowance {
 
 // Returns the loops that the owner can still look at, oldest first.
 pub fn Broker.open_loops(self) -> List<Frozen<Loop>> {
-  var open = @subscriptions.cut_loops()
-  @uncut_loops.each(runaway => open.push(runaway))
+  var open = @subscriptions.cut_loops() + @uncut.list()
   open.sort_by(runaway => runaway.number)
   open
 }
@@ -157,10 +148,10 @@ pub fn Broker.publish(edit self, message: Message) -> Outcome {
     if (old @subscriptions).is_listening(link, message.topic) { @is_dealt_with(result.chain, link) }
   }
 
-  claim every key: Hop {
-    @shown.has(key)
-      == ((old @shown).has(key)
-        or any runaway in result.loops { is_in_uncut(key, result.chain.id, runaway.value) })
+  claim every hop: Hop {
+    @uncut.all_hops.has(hop)
+      == ((old @uncut.all_hops).has(hop)
+        or any runaway in result.loops { is_in_uncut(hop, result.chain.id, runaway.value) })
   }
 
   claim @allowance == old @allowance and @spreads.memory() == (old @spreads).memory()
@@ -297,24 +288,7 @@ spec fn Broker.is_dealt_with(self, chain: Chain, link: Link) -> Bool {
 
   cycle = chain.cycle(link)
   (any delivery in cycle { @subscriptions.is_suspended(delivery.link) })
-    or (cuts.are_essential(cycle, @subscriptions) and are_shown(chain.id, cycle, @shown))
-}
-
-spec fn are_shown(chain_id: Int, cycle: [Frozen<Delivery>], shown: [Hop]) -> Bool {
-  every key: Hop {
-    if has_hop(chain_id, cycle, key) { shown.has(key) }
-  }
-}
-
-// The last step leads back to the first.
-spec fn has_hop(chain_id: Int, cycle: [Frozen<Delivery>], hop: Hop) -> Bool {
-  hop.chain_id == chain_id and any at, step in cycle {
-    step.link == hop.from and (cycle.get(at + 1) else cycle[0]).link == hop.to
-  }
-}
-
-spec fn is_in_uncut(key: Hop, chain_id: Int, runaway: Loop) -> Bool {
-  runaway.cut is none and has_hop(chain_id, runaway.cycle, key)
+    or (cuts.are_essential(cycle, @subscriptions) and @uncut.covers(chain.id, cycle))
 }
 
 fn Broker.cut_loops(edit self, chain: Chain, receivers: [Link]) -> List<Frozen<Loop>> {
@@ -324,10 +298,10 @@ fn Broker.cut_loops(edit self, chain: Chain, receivers: [Link]) -> List<Frozen<L
   claim identical(@history, old @history) and identical(@branches, old @branches)
   claim @allowance == old @allowance and @spreads.memory() == (old @spreads).memory()
   claim every link in receivers { @is_dealt_with(chain, link) }
-  claim every key: Hop {
-    @shown.has(key)
-      == ((old @shown).has(key)
-        or any runaway in result { is_in_uncut(key, chain.id, runaway.value) })
+  claim every hop: Hop {
+    @uncut.all_hops.has(hop)
+      == ((old @uncut.all_hops).has(hop)
+        or any runaway in result { is_in_uncut(hop, chain.id, runaway.value) })
   }
 
   claim every key: ChainLink {
@@ -375,10 +349,10 @@ fn Broker.check_for_loop(edit self, chain: Chain, link: Link) -> Frozen<Loop>? {
   claim identical(@history, old @history) and identical(@branches, old @branches)
   claim @allowance == old @allowance and @spreads.memory() == (old @spreads).memory()
   claim @is_dealt_with(chain, link)
-  claim every key: Hop {
-    @shown.has(key)
-      == ((old @shown).has(key)
-        or (result is some(runaway) and is_in_uncut(key, chain.id, runaway.value)))
+  claim every hop: Hop {
+    @uncut.all_hops.has(hop)
+      == ((old @uncut.all_hops).has(hop)
+        or (result is some(runaway) and is_in_uncut(hop, chain.id, runaway.value)))
   }
 
   claim @spreads.returns
@@ -407,45 +381,15 @@ fn Broker.check_for_loop(edit self, chain: Chain, link: Link) -> Frozen<Loop>? {
   if cycle.any(delivery => @subscriptions.is_suspended(delivery.link)) { return none }
 
   cut = cuts.choose(chain, cycle, @subscriptions)
-  if cut is none and @was_reported(chain.id, cycle) { return none }
+  if cut is none and not @uncut.has_new_hop(chain.id, cycle) { return none }
 
   @last_loop_number += 1
   runaway = Frozen.of(Loop { number: @last_loop_number, kind, cycle, cut })
   if cut is some(weakest) {
     @subscriptions.suspend(weakest, :runaway(runaway))
   } else {
-    @keep_uncut(chain.id, runaway)
+    @uncut.add(chain.id, runaway)
   }
 
   runaway
-}
-
-fn hops(chain_id: Int, cycle: [Frozen<Delivery>]) -> List<Hop> {
-  claim every key: Hop { result.has(key) == has_hop(chain_id, cycle, key) }
-
-  List.filled_by(cycle.size, at => {
-    Hop { chain_id, from: cycle[at].link, to: cycle[(at + 1) % cycle.size].link }
-  })
-}
-
-// A loop of essential links keeps going, and a tangle of them has any number of cycles. So the
-// owner is only told of one that has a new hop.
-fn Broker.was_reported(self, chain_id: Int, cycle: [Frozen<Delivery>]) -> Bool {
-  claim if result { are_shown(chain_id, cycle, @shown) }
-
-  hops(chain_id, cycle).all(hop => @reported.get(hop) is not none)
-}
-
-fn Broker.keep_uncut(edit self, chain_id: Int, runaway: Frozen<Loop>) {
-  claim every key: Hop {
-    @shown.has(key) == ((old @shown).has(key) or has_hop(chain_id, runaway.cycle, key))
-  }
-
-  for hop in hops(chain_id, runaway.cycle) {
-    @shown = proof_only(@shown + [hop])
-    @reported.put(hop.from.client, hop, true)
-  }
-
-  @uncut_loops.push_back(runaway)
-  if @uncut_loops.size() > max_uncut_loops { @uncut_loops.pop_front() }
 }

@@ -21,9 +21,6 @@ pub data Loop {
   cut: Link?,  // the subscription that was suspended, unless all were essential
 }
 
-// In one chain, a message to one subscription prompted a message to the next.
-pub data Hop { chain_id: Int, from: Link, to: Link }
-
 // Each message in the cycle was delivered and prompted the next. The last prompted one that was
 // delivered to the first's subscription, or else `latest`, which matches that subscription.
 pub spec fn Loop.is_real(self, latest: Message, delivered: [Frozen<Delivery>]) -> Bool {
