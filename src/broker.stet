@@ -76,7 +76,7 @@ pub fn Broker.allowance_for(self, link: Link) -> Allowance {
 
 // Returns the loops that the owner can still look at, oldest first.
 pub fn Broker.open_loops(self) -> List<Frozen<Loop>> {
-  var open = @subscriptions.cut_loops() + @uncut.list()
+  var open = @subscriptions.loops_behind_cuts() + @uncut.list()
   open.sort_by(runaway => runaway.number)
   open
 }
@@ -242,10 +242,13 @@ spec fn differs_by_cuts(
   after: Subscriptions,
   found: [Frozen<Loop>],
 ) -> Bool {
-  after.keeps_cuts_of(before) and identical(after.rules, before.rules) and every link: Link {
-    after.asked(link) == before.asked(link)
-      and after.is_suspended(link) == (before.is_suspended(link) or found.any(it => it.cut == link))
-  }
+  after.only_adds_loop_cuts_to(before)
+    and identical(after.rules, before.rules)
+    and every link: Link {
+      after.asked(link) == before.asked(link)
+        and after.is_suspended(link)
+          == (before.is_suspended(link) or found.any(it => it.cut == link))
+    }
 }
 
 spec fn is_return_to(key: ChainLink, chain: Chain) -> Bool {
@@ -338,7 +341,7 @@ fn Broker.cut_loops(edit self, chain: Chain, receivers: [Link]) -> List<Frozen<L
 // Called when a chain is about to reach a link. If that makes it a runaway, this cuts the loop.
 fn Broker.check_for_loop(edit self, chain: Chain, link: Link) -> Frozen<Loop>? {
   proved require @branches.agrees_with(chain)
-  claim @subscriptions.keeps_cuts_of(old @subscriptions)
+  claim @subscriptions.only_adds_loop_cuts_to(old @subscriptions)
   claim identical(@subscriptions.rules, old @subscriptions.rules)
   claim every other: Link {
     @subscriptions.asked(other) == (old @subscriptions).asked(other)
@@ -386,7 +389,7 @@ fn Broker.check_for_loop(edit self, chain: Chain, link: Link) -> Frozen<Loop>? {
   @last_loop_number += 1
   runaway = Frozen.of(Loop { number: @last_loop_number, kind, cycle, cut })
   if cut is some(weakest) {
-    @subscriptions.suspend(weakest, :runaway(runaway))
+    @subscriptions.add_cut(weakest, :runaway(runaway))
   } else {
     @uncut.add(chain.id, runaway)
   }

@@ -324,7 +324,7 @@ test "a script that hears its own echo of an essential loop isn't blamed for tha
   }
 }
 
-test "uncut loops don't push a suspension off the owner's list" {
+test "uncut loops don't push a cut one off the owner's list" {
   scripts = rally(:low, :low) + [script("c", "echo", "echo", :essential)]
   var broker = Broker(allow(0))
   broker.install(scripts)

@@ -230,7 +230,7 @@ pub fn Chain.cycle(self, link: Link) -> [Frozen<Delivery>] {
   claim @has_cycle(result, link) and @is_covered_by(result, link)
 
   longest = @longest_round(link) else {
-    // This is a guess. It's the widest one, so that nobody is suspended for half of a fight.
+    // This is a guess. It's the widest one, so that no link is cut for half of a fight.
     first_pass = @deliveries.find_where(it => it.link == link) else panic("it has passed through")
     return @deliveries[first_pass..]
   }

@@ -22,8 +22,6 @@ pub fn Fifo.size(self) -> Size {
   @queue.size()
 }
 
-pub fn Fifo.is_empty(self) -> Bool { @size() == 0 }
-
 pub fn Fifo.push(edit self, take item: T) {
   claim identical(@items, old @items + [item])
 

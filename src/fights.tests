@@ -194,7 +194,7 @@ test "a loop that never goes the same way twice is cut, even after an earlier cu
   expect fight.cuts() == ["s3", "s2"]
 }
 
-test "in whatever order scripts take their turns, each one that keeps looping is suspended" (
+test "in whatever order scripts take their turns, each one that keeps looping is cut" (
   importances: [Importance; 4],
   repeats: Few,
   seed: u64,
@@ -285,7 +285,7 @@ test "if a fight needs a subscription that may be cut, it ends, and no cut is wa
   expect fight.loops.filter_map(it => it.cut).all(link => needed.has(link))
 }
 
-// Returns the filters that are suspended when the valve and a script take turns.
+// Returns the filters that are cut when the valve and a script take turns.
 fn cuts_at_valve(valve: Importance, script: Manner) -> List<Text> {
   keeper = Manner { habit: :keeps, importance: valve, reply_importance: valve }
   var turns = List<Turn>(), fight = Fight(Allowance { repeats: 8, spread: 10_000 })
@@ -297,7 +297,7 @@ fn cuts_at_valve(valve: Importance, script: Manner) -> List<Text> {
   fight.loops.map(it => Text(it.cut?.filter else "uncut"))
 }
 
-test "a temporary subscription is only suspended if nothing else in the cycle may be" {
+test "a temporary subscription is only cut if nothing else in the cycle may be" {
   asker = Manner { habit: :asks, importance: :normal, reply_importance: :low }
   expect cuts_at_valve(:high, asker) == ["soil"]
   expect cuts_at_valve(:high, Manner { ..asker, habit: :renews }) == ["valve"]

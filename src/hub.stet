@@ -43,7 +43,7 @@ pub type Hub {
 
   // Nothing but a command ends a cut or makes one by hand, and `run` says which.
   claim every method except [run, manage, suspend, resume] {
-    @broker.subscriptions.keeps_cuts_of((old self).broker.subscriptions)
+    @broker.subscriptions.only_adds_loop_cuts_to((old self).broker.subscriptions)
   }
 
   // Nothing but the owner's Order changes a rule.

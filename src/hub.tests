@@ -48,7 +48,7 @@ test "no flood on a valve's other subscriptions costs it a shutoff" (events: Lis
   expect (heard + output.text).count(" shutoff shutoff\n") == events.count(it => it is :shutoff)
 }
 
-test "a suspension costs no other subscription a message, however close to its limit a client is" {
+test "a cut by hand costs no other subscription a message, however close to its limit a client is" {
   var house = House(max_outbox_size: 100)
   sessions = [owner, "logger"].map(client => house.join(client))
   sensor = house.join("sensor")

@@ -18,7 +18,7 @@ pub data Loop {
   kind: Kind,
   // Each prompted the next, and the last led back to the first's link.
   cycle: List<Frozen<Delivery>>,
-  cut: Link?,  // the subscription that was suspended, unless all were essential
+  cut: Link?,  // the link that was cut, unless all were essential
 }
 
 // Each message in the cycle was delivered and prompted the next. The last prompted one that was

@@ -273,7 +273,7 @@ test "after a cut, everything but the suspended subscription keeps flowing" {
   })
 }
 
-test "a suspension outlasts UNSUB and the connection, but yields if the link becomes essential" {
+test "a cut outlasts UNSUB and the connection, but yields if the link becomes essential" {
   with_broker(() => {
     fight_over_sprinklers()
     expect send("soil", "UNSUB sprinklers/off\nSUB sprinklers/off high") == "OK\nOK suspended\n"
@@ -287,7 +287,7 @@ test "a suspension outlasts UNSUB and the connection, but yields if the link bec
   })
 }
 
-test "a suspension holds one of its client's 100 places" {
+test "a cut holds one of its client's 100 places" {
   with_broker(() => {
     fight_over_sprinklers()
     expect send("soil", "UNSUB sprinklers/off") == "OK\n"
@@ -356,7 +356,7 @@ test "the owner can resume a loop's cut by its client and filter, whatever has b
   })
 }
 
-test "a script can't end its suspension by being essential for a while" {
+test "a script can't end its cut by being essential for a while" {
   with_broker(() => {
     fight_over_sprinklers()
     sign_in("owner")
@@ -903,7 +903,7 @@ test "the owner is told once of a client that's disconnected for reading nothing
   })
 }
 
-test "the owner is told nothing more when a client that's behind goes away, or was already cut off" {
+test "the owner is told nothing more when a client that's behind goes away, or was disconnected" {
   with_defaults(() => {
     connect_valve(["camera low"])
     match each(0, 1, 2) {
@@ -1624,7 +1624,7 @@ test "other subscriptions keep their messages, and a suspended client can still 
   })
 }
 
-test "a suspension by hand outlasts the connection, a new importance, a rank and UNSUB" {
+test "a cut by hand outlasts the connection, a new importance, a rank and UNSUB" {
   with_defaults(() => {
     subscribe_to_x()
     order(["SUSPEND a x", "SUSPEND a x"])
@@ -1644,7 +1644,7 @@ test "a suspension by hand outlasts the connection, a new importance, a rank and
   })
 }
 
-test "suspending what a loop has suspended leaves it that loop's" {
+test "SUSPEND leaves a loop's cut that loop's" {
   with_defaults(() => {
     expect settled_garden([saver, soil, high_valve], "on").lines("owner")[0] == soil_cut
     order(["SUSPEND soil sprinklers/state"])
@@ -1656,7 +1656,7 @@ test "suspending what a loop has suspended leaves it that loop's" {
   })
 }
 
-test "a suspension by hand takes no loop number" {
+test "a cut by hand takes no loop number" {
   with_defaults(() => {
     var garden = Garden { scripts: [saver, soil, high_valve] }
     for client in ["owner", "sensor"] { sign_in(client) }
@@ -1705,7 +1705,7 @@ test "a SUSPEND or a RESUME that's refused changes nothing" {
   })
 }
 
-test "a suspension by hand is no rule, and a restart forgets it" {
+test "a cut by hand is no rule, and a restart forgets it" {
   with_data(() => {
     subscribe_to_x()
     order(["SUSPEND a x"])
@@ -1717,7 +1717,7 @@ test "a suspension by hand is no rule, and a restart forgets it" {
   })
 }
 
-test "a suspension by hand holds one of its client's 100 places, until it's resumed" {
+test "a cut by hand holds one of its client's 100 places, until it's resumed" {
   with_defaults(() => {
     subscribe_to_x()
     order(["SUSPEND a x"])
@@ -1743,7 +1743,7 @@ test "not even the owner can suspend an essential subscription" {
   })
 }
 
-test "a suspension by hand is overridden while its subscription is essential" {
+test "a cut by hand is overridden while its subscription is essential" {
   with_defaults(() => {
     subscribe_to_x()
     order(["SUSPEND a x"])

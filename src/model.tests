@@ -340,7 +340,7 @@ fn Model.trim(edit self, client: Str) {
   if lost.size > 0 and client != "owner" { @tell("owner", "SLOW {client} trimmed\n") }
 }
 
-fn Model.cut_off(edit self, client: Str) {
+fn Model.overflow(edit self, client: Str) {
   @unread[client].ending = :slow
   @drop_subscriptions(client)
   if client != "owner" { @tell("owner", "SLOW {client} disconnected\n") }
@@ -352,7 +352,7 @@ fn Model.weigh(edit self, client: Str) {
   is_vital = @subscribed.any((link, _) => link.client == client and @is_vital(link))
   size = @behind(client)
   if size > @max_unread * (if is_vital { 2 } else { 1 }) {
-    @cut_off(client)
+    @overflow(client)
   } else if size > @max_unread {
     @trim(client)
   }
@@ -526,7 +526,7 @@ fn Pair.disconnect(edit self, client: Str) {
 fn Pair.time_out(edit self, client: Str) {
   var tx = Tx.for_test()
   @real.time_out(edit tx, @sessions.get(client) else return)
-  if @model.unread[client].ending != :slow { @model.cut_off(client) }
+  if @model.unread[client].ending != :slow { @model.overflow(client) }
   @disconnect(client)
 }
 
@@ -731,7 +731,7 @@ test "they agree when the rules keep changing" (
   )
 }
 
-// Each round picks on one filter, so that a suspension often meets a loop's cut, a SUB or a rank.
+// Each round picks on one filter, so that a cut by hand often meets a loop's, a SUB or a rank.
 test "they agree when the owner keeps suspending and resuming" (
   repeats: Few,
   room: u8?,

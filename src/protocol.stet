@@ -36,10 +36,10 @@ pub type Refusal =
   | too_many              // The client has too many subscriptions, or too many rules.
   | owner_only            // Only the owner may do that.
   | no_such_loop          // No open loop has that number.
-  | not_cut               // The loop suspended nothing, so there's nothing to resume.
+  | not_cut               // The loop is uncut, so there's nothing to resume.
   | no_such_subscription  // The client isn't subscribed to exactly that filter.
   | essential             // The subscription counts as essential, and so is never suspended.
-  | not_suspended         // The client has no suspension for exactly that filter.
+  | not_suspended         // The client has no cut on exactly that filter.
   | no_such_client        // TOKENS has no such name.
   | no_such_rule          // The client has no rule for exactly that filter.
   | not_saved             // The change of rules couldn't be saved.
@@ -132,7 +132,7 @@ pub fn message_line(delivery: Delivery, payload: Str) -> Text {
   with_payload("MSG {delivery.id} {delivery.link.filter} {delivery.message.topic}", payload)
 }
 
-// A loop is overridden while the subscription that it suspended is essential.
+// The line says "suspended" for any loop that has a cut, even one that's overridden.
 pub fn loop_line(runaway: Loop, is_overridden: Bool = false) -> Text {
   action = if runaway.cut is some(link) { "suspended {link.client} {link.filter}" } else { "uncut" }
   "LOOP {runaway.number} {runaway.kind.name} {action}{if is_overridden { " overridden" } else { "" }}\n"

@@ -1,4 +1,8 @@
-// Who is subscribed to what, and which subscriptions are suspended.
+// Who is subscribed to what, and which links are cut.
+//
+// A *cut* is a mark on a link, which a loop or the owner's SUSPEND makes and only the owner's
+// RESUME ends. A link that's cut is *suspended*, and so gets no messages, unless it counts as
+// essential. While it's subscribed and does count as essential, its cut is *overridden*.
 import ./links { Importance, Link }
 import ./loops { Loop }
 import ./rules { Rules }
@@ -13,7 +17,7 @@ pub type Subscriptions {
 
   // Only the owner ends one of these. It outlasts its subscription, and a spell as essential, or a
   // script could restart its loop by subscribing again.
-  suspensions: Frozen<Map<Link, Reason>> = Frozen.of(Map()),
+  cuts: Frozen<Map<Link, Reason>> = Frozen.of(Map()),
 
   pub rules: Rules,
 }
@@ -41,25 +45,22 @@ pub fn Subscriptions.importance(self, link: Link) -> Importance? {
   @rules.counted(link, try @asked(link))
 }
 
-// The link was cut, for a loop or by hand, and the owner hasn't resumed it.
-pub fn Subscriptions.is_cut(self, link: Link) -> Bool { @suspensions.has(link) }
+pub fn Subscriptions.is_cut(self, link: Link) -> Bool { @cuts.has(link) }
 
 // Each cut that there was earlier is still on record, with its reason, and any new one is a loop's.
-pub spec fn Subscriptions.keeps_cuts_of(self, earlier: Subscriptions) -> Bool {
+pub spec fn Subscriptions.only_adds_loop_cuts_to(self, earlier: Subscriptions) -> Bool {
   every link: Link {
     if earlier.is_cut(link) {
-      @suspensions.get(link) == earlier.suspensions.get(link)
+      @cuts.get(link) == earlier.cuts.get(link)
     } else {
-      @suspensions.get(link) is not some(:by_hand)
+      @cuts.get(link) is not some(:by_hand)
     }
   }
 }
 
 // No cut has been made, ended or given another reason, unless it's at this link.
 pub spec fn Subscriptions.has_same_cuts_but(self, earlier: Subscriptions, link: Link) -> Bool {
-  every other: Link {
-    other == link or @suspensions.get(other) == earlier.suspensions.get(other)
-  }
+  every other: Link { other == link or @cuts.get(other) == earlier.cuts.get(other) }
 }
 
 pub fn Subscriptions.is_suspended(self, link: Link) -> Bool {
@@ -70,19 +71,18 @@ pub fn Subscriptions.is_suspended(self, link: Link) -> Bool {
   @is_cut(link) and @asked(link) != :essential and @rules.rank(link) != :essential
 }
 
-// A cut is overridden for as long as its link is subscribed, and counts as essential.
 pub fn Subscriptions.is_overridden(self, link: Link) -> Bool {
   @is_cut(link) and @importance(link) == :essential
 }
 
 // Returns the reason for the cut that's overridden at this link, if one is.
 pub fn Subscriptions.overridden_reason(self, link: Link) -> Reason? {
-  if @is_overridden(link) { @suspensions.get(link) } else { none }
+  if @is_overridden(link) { @cuts.get(link) } else { none }
 }
 
 // Returns a client's cuts that have become overridden or have stopped being so, oldest first.
 pub fn Subscriptions.flipped_since(self, earlier: Subscriptions, client: Str) -> List<Link> {
-  @suspensions.filter_map((link, _) => {
+  @cuts.filter_map((link, _) => {
     if link.client == client and @is_overridden(link) != earlier.is_overridden(link) {
       some(link)
     } else {
@@ -107,7 +107,7 @@ pub fn Subscriptions.add(edit self, link: Link, importance: Importance) -> Bool 
 
 fn Subscriptions.count_for(self, client: Str) -> Int {
   @present.count((link, _) => link.client == client)
-    + @suspensions.count((link, _) => link.client == client and not @present.has(link))
+    + @cuts.count((link, _) => link.client == client and not @present.has(link))
 }
 
 pub fn Subscriptions.remove(edit self, link: Link) {
@@ -200,26 +200,27 @@ fn Subscriptions.state(self, link: Link) -> State {
   }
 }
 
-// Returns the loop behind each suspension that has one, oldest first.
-pub fn Subscriptions.cut_loops(self) -> List<Frozen<Loop>> {
-  @suspensions.filter_map((_, reason) => if reason is :runaway(found) { some(found) } else { none })
+// Returns the loop behind each cut that has one, oldest first.
+pub fn Subscriptions.loops_behind_cuts(self) -> List<Frozen<Loop>> {
+  @cuts.filter_map((_, reason) => if reason is :runaway(found) { some(found) } else { none })
 }
 
-pub fn Subscriptions.suspend(edit self, link: Link, take reason: Reason) {
+pub fn Subscriptions.add_cut(edit self, link: Link, take reason: Reason) {
   proved require @asked(link) != :essential
     and @rules.rank(link) != :essential
     and not @is_cut(link)
-  claim @has_same_cuts_but(old self, link) and (reason is :by_hand or @keeps_cuts_of(old self))
+  claim @has_same_cuts_but(old self, link)
+    and (reason is :by_hand or @only_adds_loop_cuts_to(old self))
   claim every other: Link { @asked(other) == (old self).asked(other) }
   claim every other: Link {
     @is_suspended(other) == (other == link or (old self).is_suspended(other))
   }
 
-  @suspensions.edit_value(suspensions => { suspensions[link] = reason })
+  @cuts.edit_value(cuts => { cuts[link] = reason })
 }
 
-pub fn Subscriptions.resume(edit self, link: Link) {
+pub fn Subscriptions.end_cut(edit self, link: Link) {
   claim @has_same_cuts_but(old self, link) and not @is_cut(link)
 
-  @suspensions.edit_value(suspensions => suspensions.retain((other, _) => other != link))
+  @cuts.edit_value(cuts => cuts.retain((other, _) => other != link))
 }

@@ -151,7 +151,7 @@ def a_script_that_is_behind_sends_shutoffs_at_once(broker):
     assert broker.notices() == []
 
 
-def a_simple_script_that_is_cut_off_gets_all_that_was_counted(broker):
+def a_simple_script_that_is_disconnected_gets_all_that_was_counted(broker):
     viewer = broker.connect("viewer", "camera low")
     counted = flood(broker.connect("camera"), 3_000)
     assert broker.notices() == ["SLOW viewer disconnected"]
@@ -269,7 +269,7 @@ def a_script_that_caught_up_keeps_its_subscriptions(broker):
 SCENARIOS = [
     a_talking_valve_gets_all_before_bye_malformed,
     a_talking_valve_gets_all_before_bye_too_long,
-    a_simple_script_that_is_cut_off_gets_all_that_was_counted,
+    a_simple_script_that_is_disconnected_gets_all_that_was_counted,
     a_simple_script_gets_its_shutoff_in_a_flood,
     a_script_that_is_behind_sends_shutoffs_at_once,
     a_million_pings_get_a_million_oks,

@@ -21,7 +21,7 @@ pub fn Hub.run(edit self, edit tx: Tx, session: Session, command: Command) -> ig
 
   // Only the owner's RESUME ends a cut, and only the owner's SUSPEND makes one by hand.
   claim (session.client == owner and command is :manage(:suspend(_) | :resume(_) | :resume_loop(_)))
-    or @broker.subscriptions.keeps_cuts_of((old self).broker.subscriptions)
+    or @broker.subscriptions.only_adds_loop_cuts_to((old self).broker.subscriptions)
 
   // Each of those acts on the link that it names, and on no other.
   claim if command is :manage(given) { @spares_other_links(old self, given) }

@@ -10,7 +10,7 @@ fn Hub.manage(edit self, edit tx: Tx, session: Session, command: OwnerCommand) -
   claim before Hub.suspend(_, _, link) { command == :suspend(link) }
   claim before Hub.tell(_, _, client, text) {
     client == owner
-      or (last Subscriptions.resume(_, link) returned _
+      or (last Subscriptions.end_cut(_, link) returned _
         and client == link.client
         and text == "RESUMED {link.filter}\n")
   }
@@ -96,7 +96,7 @@ spec fn Hub.loses_only(self, earlier: Hub, link: Link) -> Bool {
       other == link or after.is_suspended(other) == before.is_suspended(other)
     })
     and after.has_same_cuts_but(before, link)
-    and (not before.is_cut(link) or after.keeps_cuts_of(before))
+    and (not before.is_cut(link) or after.only_adds_loop_cuts_to(before))
 }
 
 fn Hub.suspend(edit self, edit tx: Tx, link: Link) fails Refusal {
@@ -117,14 +117,14 @@ fn Hub.suspend(edit self, edit tx: Tx, link: Link) fails Refusal {
   @enqueue(edit tx, owner, "OK\n", is_counted: false)
   if @broker.subscriptions.is_cut(link) { return }
 
-  @broker.subscriptions.suspend(link, :by_hand)
+  @broker.subscriptions.add_cut(link, :by_hand)
   @enqueue(edit tx, link.client, "SUSPENDED {link.filter}\n", is_counted: false)
 }
 
 fn Hub.resume(edit self, edit tx: Tx, link: Link) fails Refusal {
   if not @broker.subscriptions.is_cut(link) { fail Refusal.not_suspended }
 
-  @broker.subscriptions.resume(link)
+  @broker.subscriptions.end_cut(link)
   @tell(edit tx, owner, "OK\n")
   @tell(edit tx, link.client, "RESUMED {link.filter}\n")
 }
