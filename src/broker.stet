@@ -327,12 +327,17 @@ fn Broker.cut_loops(edit self, chain: Chain, receivers: [Link]) -> List<Frozen<L
   for link in receivers {
     invariant identical(@branches, old @branches) and @allowance == old @allowance
     invariant differs_by_cuts(old @subscriptions, @subscriptions, found)
+    invariant every runaway in found { @is_beyond_allowance(runaway.value, chain) }
     invariant every runaway in found {
-      @is_beyond_allowance(runaway.value, chain)
-        and is_weakest(runaway.cut, runaway.cycle, chain, old @subscriptions)
+      is_weakest(runaway.cut, runaway.cycle, chain, old @subscriptions)
     }
 
-    if @check_for_loop(chain, link) is some(runaway) { found.push(runaway) }
+    spec so_far = @subscriptions
+    if @check_for_loop(chain, link) is some(runaway) {
+      // It was the weakest before this message's earlier cuts too.
+      proof cuts.weakest_ignores_cuts(runaway.value, chain, old @subscriptions, so_far)
+      found.push(runaway)
+    }
   }
 
   found

@@ -128,3 +128,16 @@ pub proof fn weakest_is_least(runaway: Loop, chain: Chain, subscribed: Subscript
     is_least_important(link, runaway.cycle, subscribed)
   }
 }
+
+// Which link is the weakest doesn't depend on which links have been cut.
+pub proof fn weakest_ignores_cuts(
+  runaway: Loop,
+  chain: Chain,
+  earlier: Subscriptions,
+  later: Subscriptions,
+) {
+  require identical(later.rules, earlier.rules)
+  require every link: Link { later.asked(link) == earlier.asked(link) }
+  require is_weakest(runaway.cut, runaway.cycle, chain, later)
+  claim is_weakest(runaway.cut, runaway.cycle, chain, earlier)
+}
