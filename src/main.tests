@@ -5,6 +5,7 @@ import server/scenarios {
   checkpoint, close, count_writes_containing, kill, move_clock, power_loss, read_file, send_sigterm,
   set_disk_fault, start, wait, write_bytes, write_bytes_until, write_file,
 }
+import ./received { Received, message_ids, messages, only_message, parse_message }
 
 with scenarios
 
@@ -541,7 +542,7 @@ fn Garden.step(edit self) -> Bool {
   @handled += 1
   expect @handled < 200
 
-  if line.split(' ').list() is ["MSG", id, _, _, payload]
+  if parse_message(line) is some(Received { id, payload, .. })
       and @scripts.first_where(it => it.client == client) is some(script)
       and script.answers.first_where(it => it.0 == payload) is some((_, answer)) {
     @send(client, "REACT {id} {script.says} {answer}")
@@ -668,11 +669,10 @@ test "a script that answered once, early on, is no part of a loop" {
 
 // ## Subscriptions that are made for one reply
 
-// Has a client react to the latest new message that ends with `heard`. Returns false if none does.
-fn react_to(client: Str, heard: Str, reaction: Str) -> Bool {
-  line = receive(client).lines().last_where(it => it.starts_with("MSG ") and it.ends_with(heard))
-    else return false
-  expect send(client, "REACT {line.split(' ').list()[1]} {reaction}").starts_with("OK ")
+// Has a client react to its latest new message with that payload. Returns false if there's none.
+fn react_to(client: Str, payload: Str, reaction: Str) -> Bool {
+  message = messages(receive(client)).last_where(it => it.payload == payload) else return false
+  expect send(client, "REACT {message.id} {reaction}").starts_with("OK ")
   true
 }
 
@@ -749,12 +749,6 @@ test "before it says goodbye, the broker sends every copy that it has counted" {
 }
 
 // ## Restarts
-
-fn message_ids(text: Str) -> List<Int> {
-  text.lines().filter(line => line.starts_with("MSG ")).map(line => {
-    line.split(' ').get(1)?.to_int() else panic("an id is a number")
-  })
-}
 
 // Connects a timer and a sensor, and returns the ids of the ticks that the timer is sent.
 fn send_ticks(count: Size) -> List<Int> {
@@ -1278,13 +1272,12 @@ test "a client may have 100 rules" {
 fn run_fade() -> List<Int> {
   expect send("sensor", "PUB lamp/set 0") == "OK 1\n"
   var levels = List<Int>()
-  while receive("lamp").trim_end().split(' ').list() is ["MSG", id, _, _, level] {
-    expect send("lamp", "REACT {id} lamp/state {level}").starts_with("OK ")
-    ["MSG", state_id, _, _, state] = receive("fade").trim_end().split(' ').list() else break
-    levels.push(state.to_int() else panic("a level is a number"))
-    if state != "100" {
-      _ = send("fade", "REACT {state_id} lamp/set {levels[levels.size - 1] + 5}")
-    }
+  while only_message(receive("lamp")) is some(command) {
+    expect send("lamp", "REACT {command.id} lamp/state {command.payload}").starts_with("OK ")
+    state = only_message(receive("fade")) else break
+    level = state.payload.to_int() else panic("a level is a number")
+    levels.push(level)
+    if level != 100 { _ = send("fade", "REACT {state.id} lamp/set {level + 5}") }
   }
 
   levels
@@ -1354,34 +1347,33 @@ test "a change of allowance holds in a chain that's under way, and resets no cou
 // A scene sets 120 lamps three times each, through a bridge. Returns how many messages each got.
 fn run_scene() -> (Int, Int) {
   expect send("sensor", "PUB home/go") == "OK 1\n"
-  var to_scene = receive("scene"), counts = (0, 0)
-  while to_scene.contains("MSG ") {
-    commands = to_scene.lines().flat_map(line => scene_answers(line))
-    counts.0 += to_scene.count("MSG ")
+  var to_scene = messages(receive("scene")), counts = (0, 0)
+  while not to_scene.is_empty() {
+    commands = to_scene.flat_map(scene_answers)
+    counts.0 += to_scene.size
     if commands.is_empty() { break }
 
     _ = send_all("scene", commands)
-    states = receive("bridge").lines().filter_map(line => {
-      ["MSG", id, _, topic, level] = line.split(' ').list() else return none
-      "REACT {id} home/{topic.trim_prefix("set/")} {level}"
+    states = messages(receive("bridge")).map(it => {
+      "REACT {it.id} home/{it.topic.trim_prefix("set/")} {it.payload}"
     })
 
     counts.1 += states.size
     _ = send_all("bridge", states)
-    to_scene = receive("scene")
+    to_scene = messages(receive("scene"))
   }
 
   counts
 }
 
-fn scene_answers(line: Str) -> List<Text> {
-  match line.split(' ').list() {
-    ["MSG", id, _, "home/go"] => List.filled_by(120, lamp => "REACT {id} set/{lamp} 1")
-    ["MSG", id, _, topic, level] if level.to_int() is some(number) and number < 3 => [
-      "REACT {id} set/{topic.trim_prefix("home/")} {number + 1}",
-    ]
-    else => []
+fn scene_answers(message: Received) -> List<Text> {
+  Received { id, topic, payload } = message
+  if topic == "home/go" {
+    return List.filled_by(120, lamp => "REACT {id} set/{lamp} 1")
   }
+
+  level = payload.to_int() else panic("a level is a number")
+  if level < 3 { ["REACT {id} set/{topic.trim_prefix("home/")} {level + 1}"] } else { [] }
 }
 
 test "a wide scene runs on an allowance for *, until its exact filter has its own" {
@@ -1568,7 +1560,7 @@ test "the owner can end a fight that the broker can't see" {
     expect send("sensor", "PUB sprinklers/set on") == "OK 1\n"
 
     var to_valve = List<Text>(), to_saver = "", to_soil = ""
-    while receive("valve").trim_end().split(' ').list() is ["MSG", _, _, _, payload] {
+    while only_message(receive("valve")) is some(Received { payload, .. }) {
       to_valve.push(payload)
       expect to_valve.size <= 42
       if to_valve.size == 41 {
@@ -1596,7 +1588,7 @@ test "the owner can end a fight that the broker can't see" {
 // Has a script answer the one message that's waiting, if it has an answer. Returns what it read.
 fn take_turn(script: Script) -> Text {
   heard = receive(script.client)
-  if heard.trim_end().split(' ').list() is ["MSG", id, _, _, payload]
+  if only_message(heard) is some(Received { id, payload, .. })
       and script.answers.first_where(it => it.0 == payload) is some((_, answer)) {
     expect send(script.client, "REACT {id} {script.says} {answer}") == "OK 1\n"
   }

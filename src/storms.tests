@@ -3,6 +3,7 @@
 import ./history { FirstId }
 import ./house { House }
 import ./hub { Session }
+import ./received { message_ids }
 import ./topics { Filter, Topic }
 
 const memory = 100  // Like the real one, it holds more than the few answers that a timer may owe.
@@ -12,10 +13,6 @@ type Room = hall | yard
 data Habit { hears: Room, says: Room, copies: Int where 1 <= it <= 2 }
 
 type Script { session: Session, habit: Habit, unanswered: Deque<Int> = Deque() }
-
-fn message_ids(text: Str) -> List<Int> {
-  text.lines().filter_map(line => (try line.strip_prefix("MSG ")).cut(' ').0.to_int())
-}
 
 // Has a script read its messages and answer the oldest. Returns false if it has none.
 fn House.take_turn(edit self, edit script: Script) -> Bool {
