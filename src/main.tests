@@ -487,7 +487,13 @@ test "the broker doesn't start without an owner, or with a name that isn't a wor
 // ## Fights through a valve
 
 // A client that reacts on the topic `says` to each payload that it has an answer for.
-data Script { client: Text, subscription: Text, says: Text, answers: List<(Text, Text)> }
+data Script {
+  client: Text,
+  subscription: Text,
+  says: Text,
+  answers: List<(Text, Text)>,
+  names_causes: Bool = true,
+}
 
 const saver = Script {
   client: "saver",
@@ -512,7 +518,12 @@ const valve = Script {
 
 data Heard { client: Text, line: Text }
 
-type Garden { scripts: List<Script>, heard: List<Heard> = [], handled: Size = 0 }
+type Garden {
+  scripts: List<Script>,
+  replies: List<Heard> = [],
+  heard: List<Heard> = [],  // all the other lines
+  handled: Size = 0,
+}
 
 // Connects the owner and the scripts, and has the sensor give the valve its first command.
 fn Garden.new(scripts: [Script], command: Str, rules: [Text] = []) -> Garden {
@@ -529,6 +540,7 @@ fn Garden.new(scripts: [Script], command: Str, rules: [Text] = []) -> Garden {
 fn Garden.send(edit self, sender: Str, command: Str) {
   reply = send(sender, command).lines()
   expect reply[0].starts_with("OK ")
+  @replies.push(Heard { client: sender, line: reply[0] })
   for line in reply[1..] { @heard.push(Heard { client: sender, line }) }
 
   for client in @scripts.map(script => script.client) + ["owner"] {
@@ -545,7 +557,8 @@ fn Garden.step(edit self) -> Bool {
   if parse_message(line) is some(Received { id, payload, .. })
       and @scripts.first_where(it => it.client == client) is some(script)
       and script.answers.first_where(it => it.0 == payload) is some((_, answer)) {
-    @send(client, "REACT {id} {script.says} {answer}")
+    verb: Text = if script.names_causes { "REACT {id}" } else { "PUB" }
+    @send(client, "{verb} {script.says} {answer}")
   }
 
   true
@@ -563,6 +576,10 @@ fn settled_garden(scripts: [Script], command: Str, rules: [Text] = []) -> Garden
 
 fn Garden.lines(self, client: Str) -> List<Text> {
   @heard.filter(it => it.client == client).map(it => it.line)
+}
+
+fn Garden.payloads(self, client: Str) -> List<Text> {
+  @lines(client).filter_map(line => parse_message(line)?.payload)
 }
 
 fn Garden.suspended(self) -> List<Text> {
@@ -1555,26 +1572,16 @@ const high_valve = Script { ..valve, subscription: "sprinklers/set high" }
 
 test "the owner can end a fight that the broker can't see" {
   with_defaults(() => {
-    for client in ["owner", "sensor"] { sign_in(client) }
-    for script in [saver, soil, high_valve] { subscribe(script.client, script.subscription) }
-    expect send("sensor", "PUB sprinklers/set on") == "OK 1\n"
+    var garden = Garden([saver, soil, Script { ..high_valve, names_causes: false }], "on")
+    while garden.payloads("valve").size < 41 { expect garden.step() }
 
-    var to_valve = List<Text>(), to_saver = "", to_soil = ""
-    while only_message(receive("valve")) is some(Received { payload, .. }) {
-      to_valve.push(payload)
-      expect to_valve.size <= 42
-      if to_valve.size == 41 {
-        expect payload == "on" and send("owner", "SUSPEND soil sprinklers/state") == "OK\n"
-      }
-
-      expect send("valve", "PUB sprinklers/state {payload}").starts_with("OK ")
-      to_saver.add(take_turn(saver))
-      to_soil.add(take_turn(soil))
-    }
-
-    expect to_valve.size == 42 and to_valve.last() == "off"
-    expect to_saver.count("MSG ") == 42 and to_soil.count("MSG ") == 40
-    expect to_soil.lines()[40..] == ["SUSPENDED sprinklers/state"]
+    order(["SUSPEND soil sprinklers/state"])
+    garden.settle()
+    expect garden.payloads("valve")[40..] == ["on", "off"]
+    expect garden.payloads("saver").size == 42 and garden.payloads("soil").size == 40
+    expect garden.lines("soil")[40..] == ["SUSPENDED sprinklers/state"]
+    expect garden.replies.all(it => it.client == "valve" or it.line == "OK 1")
+    expect garden.lines("valve").size == 42 and garden.lines("owner").is_empty()
     expect send_all("owner", ["LOOPS", "SUBS"]) == [
       "OK 0",
       "OK 3",
@@ -1583,17 +1590,6 @@ test "the owner can end a fight that the broker can't see" {
       "SUBSCRIPTION valve sprinklers/set high high 8 200 active",
     ]
   })
-}
-
-// Has a script answer the one message that's waiting, if it has an answer. Returns what it read.
-fn take_turn(script: Script) -> Text {
-  heard = receive(script.client)
-  if only_message(heard) is some(Received { id, payload, .. })
-      and script.answers.first_where(it => it.0 == payload) is some((_, answer)) {
-    expect send(script.client, "REACT {id} {script.says} {answer}") == "OK 1\n"
-  }
-
-  heard
 }
 
 // Connects the owner and the sensor, and subscribes `a` to x.
