@@ -1,4 +1,4 @@
-import ./house { House }
+import ./testing/house { House }
 import ./topics { Filter }
 
 // Returns the sender's output, which begins with its reply.

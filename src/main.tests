@@ -5,48 +5,43 @@ import server/scenarios {
   checkpoint, close, count_writes_containing, kill, move_clock, power_loss, read_file, send_sigterm,
   set_disk_fault, start, wait, write_bytes, write_bytes_until, write_file,
 }
-import ./received { Received, message_ids, messages, only_message, parse_message }
+import ./testing/clients {
+  dial, listed_rules, order, read_slowly, read_waiting, receive, restart_for_owner, say, send,
+  send_all, send_and_await, sign_in, subscribe, subscribe_to_x,
+}
+import ./testing/floods { flood, frame, frame_lines }
+import ./testing/received { Received, message_ids, messages, only_message, parse_message }
 
 with scenarios
 
-const clients: List<Text> = [
+const names: List<Text> = [
   "owner", "sensor", "saver", "soil", "valve", "logger", "relay", "timer", "a", "fade", "lamp",
   "scene", "bridge", "b",
 ]
 
-fn token(client: Str) -> Text { "{client}-0123456789abcdef" }
+pub fn token(client: Str) -> Text { "{client}-0123456789abcdef" }
 
-fn with_flags(flags: [Text], scenario: fn()) {
-  tokens = clients.map(client => "{client}:{token(client)}").join(",")
+pub fn with_flags(flags: [Text], scenario: fn()) {
+  tokens = names.map(client => "{client}:{token(client)}").join(",")
   settings: List<Text> = ["--listen", "127.0.0.1:8090", "TOKENS={tokens}"] + flags
   scenarios.run(main, settings: settings.map(setting => setting[..]), scenario)
 }
 
-// These two number the messages from 1.
-fn with_defaults(scenario: fn()) { with_flags(["--first-id", "1"], scenario) }
-fn with_broker(scenario: fn()) { with_flags(["--first-id", "1", "--repeats", "1"], scenario) }
+// These three number the messages from 1.
+pub fn with_defaults(scenario: fn()) { with_flags(["--first-id", "1"], scenario) }
 
-// Sends a line on the named connection, which stays open, and returns what arrives within a second.
-fn send(connection: Str, line: Str) -> Text {
-  write_bytes(connection, "{line}\n", 1s).bytes().utf8_lossy()
+pub fn with_repeats(repeats: Size, scenario: fn()) {
+  with_flags(["--first-id", "1", "--repeats", "{repeats}"], scenario)
 }
 
-fn receive(connection: Str) -> Text { write_bytes(connection, "", 1s).bytes().utf8_lossy() }
-
-// Signs a client in, on a connection that has its name.
-fn sign_in(client: Str) {
-  expect send(client, "HELLO {token(client)}") == "OK {client}\n"
-}
-
-fn subscribe(client: Str, arguments: Str) {
-  sign_in(client)
-  expect send(client, "SUB {arguments}") == "OK\n"
+pub fn with_data(scenario: fn()) {
+  with_flags(["--first-id", "1", "--data", "hub/rules"], scenario)
 }
 
 // ## Connections
 
 test "nothing is run without a known token" {
-  with_broker(() => {
+  with_repeats(1, () => {
     first_line = each("HELLO wrong", "HELLO ", "HELLO owner", "PING")
     reply = write_bytes("stranger", "{first_line}\nPING\n", 1s)
     expect reply.bytes() == "BYE denied\n" and reply.is_closed()
@@ -54,7 +49,7 @@ test "nothing is run without a known token" {
 }
 
 test "a line that isn't a command closes the connection" {
-  with_broker(() => {
+  with_repeats(1, () => {
     sign_in("soil")
     reply = write_bytes("soil", "PING\nWATER\nPING\n", 1s)
     expect reply.bytes() == "OK\nBYE malformed\n" and reply.is_closed()
@@ -84,7 +79,7 @@ test "a stray space is refused, but an empty line, lower case or a second HELLO 
 }
 
 test "only a client that has signed in may stay silent" {
-  with_broker(() => {
+  with_repeats(1, () => {
     sign_in("valve")
     expect receive("stranger") == ""
     wait(5m)
@@ -94,7 +89,7 @@ test "only a client that has signed in may stay silent" {
 }
 
 test "a client that signs in again replaces its old connection" {
-  with_broker(() => {
+  with_repeats(1, () => {
     sign_in("valve")
     expect send("valve again", "HELLO {token("valve")}") == "OK valve\n"
     expect receive("valve") == "BYE replaced\n"
@@ -103,7 +98,7 @@ test "a client that signs in again replaces its old connection" {
 }
 
 test "a shutdown doesn't wait for an idle client" {
-  with_broker(() => {
+  with_repeats(1, () => {
     sign_in("valve")
     since = checkpoint()
     send_sigterm()
@@ -116,7 +111,7 @@ test "a shutdown doesn't wait for an idle client" {
 // ## Publishing
 
 test "each matching subscription gets its own copy of a message" {
-  with_broker(() => {
+  with_repeats(1, () => {
     subscribe("valve", "garden/sprinklers essential")
     subscribe("logger", "# low")
     expect send("logger", "SUB garden/+ low") == "OK\n"
@@ -132,7 +127,7 @@ test "each matching subscription gets its own copy of a message" {
 }
 
 test "the longest line makes a MSG that's longer only by an id and a filter" {
-  with_broker(() => {
+  with_repeats(1, () => {
     topic = "x".repeat(128)
     subscribe("valve", "{topic} essential")
     sign_in("soil")
@@ -144,7 +139,7 @@ test "the longest line makes a MSG that's longer only by an id and a filter" {
 }
 
 test "a reaction is delivered even if its cause isn't known, and its sender is told" {
-  with_broker(() => {
+  with_repeats(1, () => {
     subscribe("soil", "garden/soil normal")
     subscribe("valve", "garden/sprinklers essential")
     expect send("soil", "PUB garden/soil dry") == "OK 1\nMSG 1 garden/soil garden/soil dry\n"
@@ -156,7 +151,7 @@ test "a reaction is delivered even if its cause isn't known, and its sender is t
 }
 
 test "a subscription ends with UNSUB, or with its connection" {
-  with_broker(() => {
+  with_repeats(1, () => {
     subscribe("logger", "# low")
     match each(0, 1, 2) {
       0 => expect send("logger", "UNSUB #") == "OK\n"
@@ -170,7 +165,7 @@ test "a subscription ends with UNSUB, or with its connection" {
 }
 
 test "a mistaken command is refused, and the connection stays open" {
-  with_broker(() => {
+  with_repeats(1, () => {
     sign_in("soil")
     expect send("soil", "SUB garden") == "ERR arguments\n"
     expect send("soil", "SUB #/garden low") == "ERR filter\n"
@@ -182,7 +177,7 @@ test "a mistaken command is refused, and the connection stays open" {
 }
 
 test "a client may have 100 subscriptions" {
-  with_broker(() => {
+  with_repeats(1, () => {
     sign_in("soil")
     expect send("soil", List.filled_by(101, i => "SUB bed/{i} low").join("\n"))
       == "OK\n".repeat(100) + "ERR too_many\n"
@@ -192,7 +187,7 @@ test "a client may have 100 subscriptions" {
 }
 
 test "a client that stops reading is dropped, and holds nobody up" {
-  with_broker(() => {
+  with_repeats(1, () => {
     subscribe("logger", "# low")
     subscribe("valve", "garden/sprinklers essential")
     sign_in("sensor")
@@ -209,7 +204,7 @@ test "a client that stops reading is dropped, and holds nobody up" {
 }
 
 test "each copy that's counted is sent, even if an earlier copy overflowed its client's outbox" {
-  with_broker(() => {
+  with_repeats(1, () => {
     subscribe("logger", "# low")
     for filter in ["+", "+/#", "camera", "camera/#"] {
       expect send("logger", "SUB {filter} low") == "OK\n"
@@ -227,7 +222,7 @@ test "each copy that's counted is sent, even if an earlier copy overflowed its c
 }
 
 test "when clients publish at once, each message arrives once and in its sender's order" {
-  with_broker(() => {
+  with_repeats(1, () => {
     subscribe("logger", "# low")
     senders: List<Text> = ["sensor", "saver", "soil"]
     for sender in senders { sign_in(sender) }
@@ -263,7 +258,7 @@ fn fight_over_sprinklers() {
 }
 
 test "after a cut, everything but the suspended subscription keeps flowing" {
-  with_broker(() => {
+  with_repeats(1, () => {
     fight_over_sprinklers()
     subscribe("valve", "sprinklers/+ essential")
     expect send("soil", "SUB rain low") == "OK\n"
@@ -275,7 +270,7 @@ test "after a cut, everything but the suspended subscription keeps flowing" {
 }
 
 test "a cut outlasts UNSUB and the connection, but yields if the link becomes essential" {
-  with_broker(() => {
+  with_repeats(1, () => {
     fight_over_sprinklers()
     expect send("soil", "UNSUB sprinklers/off\nSUB sprinklers/off high") == "OK\nOK suspended\n"
     close("soil")
@@ -289,7 +284,7 @@ test "a cut outlasts UNSUB and the connection, but yields if the link becomes es
 }
 
 test "a cut holds one of its client's 100 places" {
-  with_broker(() => {
+  with_repeats(1, () => {
     fight_over_sprinklers()
     expect send("soil", "UNSUB sprinklers/off") == "OK\n"
     expect send("soil", List.filled_by(100, i => "SUB bed/{i} low").join("\n"))
@@ -309,7 +304,7 @@ const fight_report = fight_line
   + "STEP 2/2 soil sprinklers/off low 4 sprinklers/off drought\n"
 
 test "the owner is shown the cycle at once, and nobody else is" {
-  with_broker(() => {
+  with_repeats(1, () => {
     sign_in("owner")
     sign_in("logger")
     fight_over_sprinklers()
@@ -320,7 +315,7 @@ test "the owner is shown the cycle at once, and nobody else is" {
 }
 
 test "an owner who was away can look at a loop, and resume its subscription" {
-  with_broker(() => {
+  with_repeats(1, () => {
     fight_over_sprinklers()
     sign_in("owner")
     expect send("owner", "LOOPS") == "OK 1\n{fight_line}"
@@ -334,7 +329,7 @@ test "an owner who was away can look at a loop, and resume its subscription" {
 }
 
 test "the owner can resume a loop's cut by its client and filter, whatever has become of them" {
-  with_broker(() => {
+  with_repeats(1, () => {
     fight_over_sprinklers()
     command = each("PING", "UNSUB sprinklers/off", "SUB sprinklers/off essential", "")
     if command == "" { close("soil") } else { expect send("soil", command) == "OK\n" }
@@ -358,7 +353,7 @@ test "the owner can resume a loop's cut by its client and filter, whatever has b
 }
 
 test "a script can't end its cut by being essential for a while" {
-  with_broker(() => {
+  with_repeats(1, () => {
     fight_over_sprinklers()
     sign_in("owner")
     expect send("soil", "SUB sprinklers/off essential") == "OK\n"
@@ -379,7 +374,7 @@ test "a script can't end its cut by being essential for a while" {
 }
 
 test "the owner can resume a subscription while it's essential" {
-  with_broker(() => {
+  with_repeats(1, () => {
     fight_over_sprinklers()
     sign_in("owner")
     expect send("soil", "SUB sprinklers/off essential") == "OK\n"
@@ -414,7 +409,7 @@ test "the owner is told each time that a SUB makes a cut overridden" {
 }
 
 test "the owner is told of a loop that's too essential to cut" {
-  with_broker(() => {
+  with_repeats(1, () => {
     sign_in("owner")
     subscribe("valve", "valve essential")
     _ = send("valve", "PUB valve {"é".repeat(50)}")
@@ -430,7 +425,7 @@ test "the owner is told of a loop that's too essential to cut" {
 }
 
 test "each chain's uncut loop is reported once, and is still cut when it stops being essential" {
-  with_flags(["--first-id", "1", "--repeats", "0"], () => {
+  with_repeats(0, () => {
     for client in ["owner", "a"] { sign_in(client) }
     (first, second, third) =
       ("LOOP 1 repeating uncut\n", "LOOP 2 repeating uncut\n", "LOOP 3 repeating suspended a x\n")
@@ -453,7 +448,7 @@ test "each chain's uncut loop is reported once, and is still cut when it stops b
 }
 
 test "when two scripts close the same loop at once, it's cut once" {
-  with_broker(() => {
+  with_repeats(1, () => {
     sign_in("owner")
     subscribe("soil", "to/soil normal")
     subscribe("saver", "to/saver normal")
@@ -720,7 +715,7 @@ test "a fight is cut even if a script asks for a reading on a new subscription e
 // ## The end of a connection
 
 test "a message that's counted as a shutdown begins is still sent" {
-  with_broker(() => {
+  with_repeats(1, () => {
     subscribe("valve", "sprinklers essential")
     sign_in("saver")
     (replies, _) = simulate(only: [], () => {
@@ -746,7 +741,7 @@ fn end_connection(client: Str, ending: Ending) -> Text {
 }
 
 test "before it says goodbye, the broker sends every copy that it has counted" {
-  with_broker(() => {
+  with_repeats(1, () => {
     ending = each(Ending.all)
     subscribe("valve", "sprinklers essential")
     senders: List<Text> = ["saver", "soil"]
@@ -848,19 +843,6 @@ test "the broker doesn't start with any other first id" {
 
 // ## Slow clients
 
-const frame = "x".repeat(4_000)
-
-// Has the sensor publish frames on `camera`, and returns how many copies it's told went out.
-fn flood(frames: Size) -> Int {
-  replies = send("sensor", List.filled(frames, "PUB camera {frame}").join("\n")).lines()
-  expect replies.size == frames
-  replies.sum(reply => reply.trim_prefix("OK ").to_int() else panic("it's a count"))
-}
-
-fn frame_lines(count: Size) -> Text {
-  List.filled_by(count, at => "MSG {at + 1} camera camera {frame}\n").join("")
-}
-
 // Connects the owner, the sensor and the saver, and a valve with these subscriptions.
 fn connect_valve(subscriptions: [Text]) {
   for client in ["owner", "sensor", "saver", "valve"] { sign_in(client) }
@@ -936,25 +918,6 @@ test "the owner is told nothing more when a client that's behind goes away, or w
 }
 
 // ## Talking while behind
-
-// Unlike `send`, this connection reads nothing unless it's asked to.
-fn dial(client: Str, subscriptions: [Text]) -> net.Conn {
-  :ok(socket) = Net.connect("127.0.0.1", 8090) else panic("the broker is listening")
-  say(socket, "HELLO {token(client)}\n" + subscriptions.map(it => "SUB {it}\n").join(""))
-  expect read_waiting(socket) == "OK {client}\n" + "OK\n".repeat(subscriptions.size)
-  socket
-}
-
-// The broker has to take this at once, or a script that blocks on its writes would stand still.
-fn say(socket: net.Conn, bytes: [u8]) {
-  expect tasks.limit_waits(1s, () => Net.write(socket, bytes)) is :sent
-}
-
-fn read_waiting(socket: net.Conn) -> Text {
-  var heard = List<u8>()
-  while tasks.limit_waits(1s, () => Net.read(socket, edit heard, 1 << 20)) is :ok(_) {}
-  heard.utf8_lossy()
-}
 
 // The network holds about 16 frames each way.
 type FrameCount = Int where 0 <= it <= 40
@@ -1038,20 +1001,6 @@ test "a client that doesn't read its replies is disconnected" {
     say(socket, "PING\n".repeat(1_000))
     expect receive("owner") == "SLOW saver disconnected\n"
   })
-}
-
-// Reads 20 KB a second to a clean end, and makes a remark after every `pace` seconds.
-fn read_slowly(socket: net.Conn, remark: Str, pace: Int) -> Text {
-  var heard = List<u8>(), seconds = 0
-  loop {
-    outcome = tasks.limit_waits(1s, () => Net.read(socket, edit heard, 20_000))
-    if outcome is :closed { return heard.utf8_lossy() }
-
-    expect outcome is :ok(_)
-    wait(1s)
-    seconds += 1
-    if seconds % pace == 0 and remark != "" { say(socket, remark) }
-  }
 }
 
 type Offense = unknown_command | not_utf8 | long_line | too_slow
@@ -1176,17 +1125,6 @@ test "when a client signs in several times at once, all but one connection get t
 }
 
 // ## House rules
-
-fn send_all(client: Str, commands: [Text]) -> List<Text> {
-  send(client, commands.join("\n")).lines().map(line => Text(line))
-}
-
-// Has the owner change rules, and expects nothing but an OK for each.
-fn order(commands: [Text]) {
-  expect send_all("owner", commands) == List.filled(commands.size, Text("OK"))
-}
-
-fn listed_rules() -> List<Text> { send_all("owner", ["RULES"]) }
 
 test "RANK and ALLOW each replace their own part of a rule, and CLEAR removes it" {
   with_defaults(() => {
@@ -1350,7 +1288,7 @@ test "a lower allowance for the valve ends a fight sooner" {
 }
 
 test "a change of allowance holds in a chain that's under way, and resets no count" {
-  with_broker(() => {
+  with_repeats(1, () => {
     sign_in("owner")
     subscribe("a", "x normal")
     expect send("a", "PUB x\nREACT 1 x") == "OK 1\nMSG 1 x x\nOK 1\nMSG 2 x x\n"
@@ -1482,7 +1420,7 @@ test "a client is told of just the cuts that a rank changes, oldest first" {
 }
 
 test "a subscription that has ended counts at its present rank, and its step shows the old one" {
-  with_flags(["--first-id", "1", "--repeats", "0"], () => {
+  with_repeats(0, () => {
     (before, after, shown, cut) = each(
       ("RANK soil * low", "RANK soil * essential", "low", "saver on"),
       ("RANK soil * high", "RANK soil * low", "high", "soil off"),
@@ -1506,7 +1444,7 @@ test "a subscription that has ended counts at its present rank, and its step sho
 }
 
 test "an old cut doesn't stand for a loop once it's ranked essential, even while it's unsubscribed" {
-  with_broker(() => {
+  with_repeats(1, () => {
     fight_over_sprinklers()
     sign_in("owner")
     order(["RANK soil * essential", "ALLOW soil * 100 200"])
@@ -1590,12 +1528,6 @@ test "the owner can end a fight that the broker can't see" {
       "SUBSCRIPTION valve sprinklers/set high high 8 200 active",
     ]
   })
-}
-
-// Connects the owner and the sensor, and subscribes `a` to x.
-fn subscribe_to_x() {
-  for client in ["owner", "sensor"] { sign_in(client) }
-  subscribe("a", "x low")
 }
 
 test "other subscriptions keep their messages, and a suspended client can still answer" {
@@ -1807,17 +1739,6 @@ test "when the owner suspends as others publish, no message follows SUSPENDED, a
 
 const rules_path = "hub/rules/rules.json"
 
-fn with_data(scenario: fn()) {
-  with_flags(["--first-id", "1", "--data", "hub/rules"], scenario)
-}
-
-// Starts the broker again, and signs the owner in. Any arguments replace the earlier ones.
-fn restart_for_owner(settings: [Text] = []) {
-  start(settings)
-  close("owner")
-  sign_in("owner")
-}
-
 test "rules outlast a restart, even those of a client that has left TOKENS" {
   with_data(() => {
     sign_in("owner")
@@ -1903,10 +1824,6 @@ test "a change that the disk refuses changes nothing, and messages keep flowing"
     restart_for_owner()
     expect listed_rules() == ["OK 1", "RULE soil * high 1 2"]
   })
-}
-
-fn send_and_await(connection: Str, line: Str) -> Text {
-  write_bytes(connection, "{line}\n", 30s).bytes().utf8_lossy()
 }
 
 fn only_rule(repeats: Int) -> List<Text> { ["OK 1", "RULE fade * - {repeats} 200"] }

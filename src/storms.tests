@@ -1,9 +1,9 @@
 // Draws scripts that answer all that they get, in storms too large for the broker to remember. Its
 // memory is made short, so that a small storm is enough.
 import ./history { FirstId }
-import ./house { House }
+import ./testing/house { House }
 import ./hub { Session }
-import ./received { message_ids }
+import ./testing/received { message_ids }
 import ./topics { Filter, Topic }
 
 const memory = 100  // Like the real one, it holds more than the few answers that a timer may owe.

@@ -1,13 +1,13 @@
 // A hub for tests that need no connections.
 import shared_state { Tx }
-import ./broker
-import ./history { FirstId }
-import ./hub { Hub, Session }
-import ./links { Importance }
-import ./loops { Allowance }
-import ./outbox { Output }
-import ./protocol { Command }
-import ./topics { Filter, Topic }
+import ../broker
+import ../history { FirstId }
+import ../hub { Hub, Session }
+import ../links { Importance }
+import ../loops { Allowance }
+import ../outbox { Output }
+import ../protocol { Command }
+import ../topics { Filter, Topic }
 
 pub type House { hub: Hub }
 
