@@ -8,7 +8,11 @@ import ./testing/clients {
   listed_rules, order, receive, restart_for_owner, send, send_all, send_and_await, sign_in,
   subscribe, subscribe_to_x,
 }
-import ./testing/received { Received, message_ids, messages, only_message, parse_message }
+import ./testing/garden {
+  Garden, Script, fight_over_sprinklers, high_valve, saver, saver_cut, settled_garden, soil,
+  soil_cut, valve,
+}
+import ./testing/received { Received, message_ids, messages, only_message }
 
 with scenarios
 
@@ -37,19 +41,6 @@ pub fn with_data(scenario: fn()) {
 }
 
 // ## Loops
-
-// Two scripts fight over the sprinklers, until the broker suspends the one that waters dry soil.
-fn fight_over_sprinklers() {
-  subscribe("soil", "sprinklers/off low")
-  subscribe("saver", "sprinklers/on high")
-  expect send("soil", "PUB sprinklers/on dry") == "OK 1\n"
-  expect send("saver", "REACT 1 sprinklers/off drought").ends_with("OK 1\n")
-  expect send("soil", "REACT 2 sprinklers/on dry").ends_with("OK 1\n")
-  expect send("saver", "REACT 3 sprinklers/off drought").ends_with("OK 1\n")
-  expect send("soil", "REACT 4 sprinklers/on dry").ends_with("OK 1\nSUSPENDED sprinklers/off\n")
-  expect receive("saver") == "MSG 5 sprinklers/on sprinklers/on dry\n"
-  expect send("saver", "REACT 5 sprinklers/off drought") == "OK 0\n"
-}
 
 test "after a cut, everything but the suspended subscription keeps flowing" {
   with_repeats(1, () => {
@@ -270,239 +261,6 @@ test "the broker doesn't start without an owner, or with a name that isn't a wor
     tokens = each("soil:{token("soil")}", "owner:{token("owner")},dry soil:{token("soil")}")
     start(["--listen", "127.0.0.1:8090", "TOKENS={tokens}"])
     expect since.exit_codes() == [2]
-  })
-}
-
-// ## Fights through a valve
-
-// A client that reacts on the topic `says` to each payload that it has an answer for.
-data Script {
-  client: Text,
-  subscription: Text,
-  says: Text,
-  answers: List<(Text, Text)>,
-  names_causes: Bool = true,
-}
-
-const saver = Script {
-  client: "saver",
-  subscription: "sprinklers/state high",
-  says: "sprinklers/set",
-  answers: [("on", "off")],
-}
-
-const soil = Script {
-  client: "soil",
-  subscription: "sprinklers/state normal",
-  says: "sprinklers/set",
-  answers: [("off", "on")],
-}
-
-const valve = Script {
-  client: "valve",
-  subscription: "sprinklers/set essential",
-  says: "sprinklers/state",
-  answers: [("on", "on"), ("off", "off"), ("drip", "drip")],
-}
-
-data Heard { client: Text, line: Text }
-
-type Garden {
-  scripts: List<Script>,
-  replies: List<Heard> = [],
-  heard: List<Heard> = [],  // all the other lines
-  handled: Size = 0,
-}
-
-// Connects the owner and the scripts, and has the sensor give the valve its first command.
-fn Garden.new(scripts: [Script], command: Str, rules: [Text] = []) -> Garden {
-  sign_in("owner")
-  if not rules.is_empty() { order(rules) }
-  sign_in("sensor")
-  for script in scripts { subscribe(script.client, script.subscription) }
-
-  var garden = Garden { scripts }
-  garden.send("sensor", "PUB sprinklers/set {command}")
-  garden
-}
-
-fn Garden.send(edit self, sender: Str, command: Str) {
-  reply = send(sender, command).lines()
-  expect reply[0].starts_with("OK ")
-  @replies.push(Heard { client: sender, line: reply[0] })
-  for line in reply[1..] { @heard.push(Heard { client: sender, line }) }
-
-  for client in @scripts.map(script => script.client) + ["owner"] {
-    for line in receive(client).lines() { @heard.push(Heard { client, line }) }
-  }
-}
-
-// Handles the oldest line that's waiting. Returns false if all is quiet.
-fn Garden.step(edit self) -> Bool {
-  Heard { client, line } = @heard.get(@handled) else return false
-  @handled += 1
-  expect @handled < 200
-
-  if parse_message(line) is some(Received { id, payload, .. })
-      and @scripts.first_where(it => it.client == client) is some(script)
-      and script.answers.first_where(it => it.0 == payload) is some((_, answer)) {
-    verb: Text = if script.names_causes { "REACT {id}" } else { "PUB" }
-    @send(client, "{verb} {script.says} {answer}")
-  }
-
-  true
-}
-
-fn Garden.settle(edit self) {
-  while @step() {}
-}
-
-fn settled_garden(scripts: [Script], command: Str, rules: [Text] = []) -> Garden {
-  var garden = Garden(scripts, command, rules)
-  garden.settle()
-  garden
-}
-
-fn Garden.lines(self, client: Str) -> List<Text> {
-  @heard.filter(it => it.client == client).map(it => it.line)
-}
-
-fn Garden.payloads(self, client: Str) -> List<Text> {
-  @lines(client).filter_map(line => parse_message(line)?.payload)
-}
-
-fn Garden.suspended(self) -> List<Text> {
-  @heard.filter(it => it.line.starts_with("SUSPENDED ")).map(it => it.client)
-}
-
-// The owner's lines, with just the client and the id of each step.
-fn Garden.report(self) -> List<Text> {
-  @lines("owner").map(line => {
-    if line.split(' ').list() is ["STEP", _, client, _, _, id, ..] { "{client} {id}" } else { line }
-  })
-}
-
-const soil_cut = "LOOP 1 repeating suspended soil sprinklers/state"
-const saver_cut = "LOOP 1 repeating suspended saver sprinklers/state"
-
-test "a fight through a valve is one loop, and the saver has the last word" {
-  with_defaults(() => {
-    garden = settled_garden([saver, soil, valve], "on")
-    expect garden.lines("owner") == [
-      soil_cut,
-      "STEP 1/4 valve sprinklers/set essential 22 sprinklers/set off",
-      "STEP 2/4 soil sprinklers/state normal 24 sprinklers/state off",
-      "STEP 3/4 valve sprinklers/set essential 25 sprinklers/set on",
-      "STEP 4/4 saver sprinklers/state high 26 sprinklers/state on",
-    ]
-    expect garden.suspended() == ["soil"]
-    expect garden.lines("soil").last() == "SUSPENDED sprinklers/state"
-    expect garden.lines("valve").last() == "MSG 28 sprinklers/set sprinklers/set off"
-  })
-}
-
-test "the saver still answers if the fight is cut while the water is on" {
-  with_defaults(() => {
-    garden = settled_garden([saver, soil, valve], "off")
-    expect garden.report() == [soil_cut, "valve 22", "saver 23", "valve 25", "soil 27"]
-    expect garden.lines("valve").last_items(2)
-      == ["MSG 28 sprinklers/set sprinklers/set on", "MSG 30 sprinklers/set sprinklers/set off"]
-  })
-}
-
-test "the fight is cut at soil if the valve is only high, or the saver is essential" {
-  with_defaults(() => {
-    scripts: List<Script> = if each(true, false) {
-      [saver, soil, Script { ..valve, subscription: "sprinklers/set high" }]
-    } else {
-      [Script { ..saver, subscription: "sprinklers/state essential" }, soil, valve]
-    }
-
-    garden = settled_garden(scripts, "on")
-    expect garden.report() == [soil_cut, "valve 22", "soil 24", "valve 25", "saver 26"]
-  })
-}
-
-test "a fight through a valve and a relay is one loop" {
-  with_defaults(() => {
-    relay = Script { ..valve, client: "relay", subscription: "sprinklers/raw essential" }
-    garden = settled_garden([saver, soil, Script { ..valve, says: "sprinklers/raw" }, relay], "on")
-    expect garden.report()
-      == [soil_cut, "valve 29", "relay 30", "soil 32", "valve 33", "relay 34", "saver 35"]
-    expect garden.lines("valve").last() == "MSG 37 sprinklers/set sprinklers/set off"
-  })
-}
-
-test "three scripts that take turns at a valve are one loop, wherever it starts" {
-  with_defaults(() => {
-    timer = Script {
-      client: "timer",
-      subscription: "sprinklers/state low",
-      says: "sprinklers/set",
-      answers: [("drip", "on")],
-    }
-
-    scripts = [saver, Script { ..soil, answers: [("off", "drip")] }, valve, timer]
-    garden = settled_garden(scripts, each("on", "off", "drip"))
-    expect garden.report()[0] == "LOOP 1 repeating suspended timer sprinklers/state"
-    expect garden.report().size == 1 + 6 and garden.suspended() == ["timer"]
-    expect garden.lines("valve").last() is some(line) and line.ends_with(" drip")
-  })
-}
-
-test "what still loops after a cut gets its own cut" {
-  with_defaults(() => {
-    var garden = Garden([saver, soil, valve], "on")
-    while garden.suspended().is_empty() { expect garden.step() }
-
-    garden.scripts[0].answers.push(("off", "off"))
-    garden.settle()
-    expect garden.report()[..5] == [soil_cut, "valve 22", "soil 24", "valve 25", "saver 26"]
-    expect garden.report()[5] == "LOOP 2 repeating suspended saver sprinklers/state"
-    expect garden.report()[6..].map(step => Text(step.cut(' ').0)) == ["valve", "saver"]
-    expect garden.lines("valve").size <= 10 + 9
-  })
-}
-
-test "a script that answered once, early on, is no part of a loop" {
-  with_defaults(() => {
-    garden = settled_garden([Script { ..saver, answers: [("on", "on")] }, soil, valve], "off")
-    expect garden.report()
-      == ["LOOP 1 repeating suspended saver sprinklers/state", "valve 25", "saver 26"]
-    expect garden.suspended() == ["saver"]
-  })
-}
-
-// ## Subscriptions that are made for one reply
-
-// Has a client react to its latest new message with that payload. Returns false if there's none.
-fn react_to(client: Str, payload: Str, reaction: Str) -> Bool {
-  message = messages(receive(client)).last_where(it => it.payload == payload) else return false
-  expect send(client, "REACT {message.id} {reaction}").starts_with("OK ")
-  true
-}
-
-test "a fight is cut even if a script asks for a reading on a new subscription each time" {
-  with_defaults(() => {
-    for script in [saver, soil, valve] { subscribe(script.client, script.subscription) }
-
-    subscribe("sensor", "moisture/ask essential")
-    sign_in("owner")
-    expect send("owner", "PUB sprinklers/set on") == "OK 1\n"
-    for round in 0..10 {
-      expect react_to("valve", "on", "sprinklers/state on")
-      expect react_to("saver", "on", "sprinklers/set off")
-      expect react_to("valve", "off", "sprinklers/state off")
-      if not react_to("soil", "off", "moisture/ask {round}") { break }
-
-      expect send("soil", "SUB moisture/{round} low") == "OK\n"
-      expect react_to("sensor", "{round}", "moisture/{round} dry")
-      expect react_to("soil", "dry", "sprinklers/set on")
-      expect send("soil", "UNSUB moisture/{round}") == "OK\n"
-    }
-
-    expect receive("owner").lines().filter(it => it.starts_with("LOOP ")) == [soil_cut]
-    expect receive("valve") == ""
   })
 }
 
@@ -939,8 +697,6 @@ test "SUBS lists what's subscribed in byte order, and takes each part from the e
 }
 
 // ## Suspending by hand
-
-const high_valve = Script { ..valve, subscription: "sprinklers/set high" }
 
 test "the owner can end a fight that the broker can't see" {
   with_defaults(() => {

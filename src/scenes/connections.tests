@@ -7,6 +7,7 @@ import ../testing/clients {
   dial, read_slowly, read_waiting, receive, say, send, sign_in, subscribe,
 }
 import ../testing/floods { flood, frame, frame_lines }
+import ../testing/garden { valve }
 
 with scenarios
 
