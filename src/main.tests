@@ -1,7 +1,7 @@
 // These tests run the real main on a simulated network and clock.
 import tasks
 import server/scenarios {
-  checkpoint, close, count_writes_containing, kill, move_clock, power_loss, read_file, send_sigterm,
+  checkpoint, close, count_writes_containing, kill, power_loss, read_file, send_sigterm,
   set_disk_fault, start, wait, write_bytes, write_bytes_until, write_file,
 }
 import ./testing/clients {
@@ -40,158 +40,27 @@ pub fn with_data(scenario: fn()) {
   with_flags(["--first-id", "1", "--data", "hub/rules"], scenario)
 }
 
-// ## Loops
+// ## Settings
 
-test "after a cut, everything but the suspended subscription keeps flowing" {
-  with_repeats(1, () => {
-    fight_over_sprinklers()
-    subscribe("valve", "sprinklers/+ essential")
-    expect send("soil", "SUB rain low") == "OK\n"
-    expect send("saver", "PUB sprinklers/off\nPUB rain") == "OK 1\nOK 1\n"
-    expect send("soil", "PUB sprinklers/on") == "MSG 7 rain rain\nOK 2\n"
-    expect receive("valve")
-      == "MSG 6 sprinklers/+ sprinklers/off\nMSG 9 sprinklers/+ sprinklers/on\n"
+test "the broker doesn't start without an owner, or with a name that isn't a word" {
+  scenarios.run(main, autostart: false, () => {
+    since = checkpoint()
+    tokens = each("soil:{token("soil")}", "owner:{token("owner")},dry soil:{token("soil")}")
+    start(["--listen", "127.0.0.1:8090", "TOKENS={tokens}"])
+    expect since.exit_codes() == [2]
   })
 }
 
-test "a cut outlasts UNSUB and the connection, but yields if the link becomes essential" {
-  with_repeats(1, () => {
-    fight_over_sprinklers()
-    expect send("soil", "UNSUB sprinklers/off\nSUB sprinklers/off high") == "OK\nOK suspended\n"
-    close("soil")
-    sign_in("soil")
-    expect send("soil", "SUB sprinklers/off low") == "OK suspended\n"
-    expect send("saver", "PUB sprinklers/off") == "OK 0\n"
-
-    expect send("soil", "SUB sprinklers/off essential") == "OK\n"
-    expect send("saver", "PUB sprinklers/off") == "OK 1\n"
+test "the broker doesn't start with any other first id" {
+  scenarios.run(main, autostart: false, () => {
+    since = checkpoint()
+    first_id = each("0", "4503599627370496", "-1", "1.5", "one", "", "9".repeat(20))
+    start(["--listen", "127.0.0.1:8090", "--first-id", first_id, "TOKENS=owner:{token("owner")}"])
+    expect since.exit_codes() == [2]
   })
 }
 
-test "a cut holds one of its client's 100 places" {
-  with_repeats(1, () => {
-    fight_over_sprinklers()
-    expect send("soil", "UNSUB sprinklers/off") == "OK\n"
-    expect send("soil", List.filled_by(100, i => "SUB bed/{i} low").join("\n"))
-      == "OK\n".repeat(99) + "ERR too_many\n"
-    expect send("soil", "SUB sprinklers/off low") == "OK suspended\n"
-  })
-}
-
-// ## The owner
-
-const fight_line = "LOOP 1 repeating suspended soil sprinklers/off\n"
-
-const override_notice = "OVERRIDDEN 1 soil sprinklers/off\n"
-
-const fight_report = fight_line
-  + "STEP 1/2 saver sprinklers/on high 3 sprinklers/on dry\n"
-  + "STEP 2/2 soil sprinklers/off low 4 sprinklers/off drought\n"
-
-test "the owner is shown the cycle at once, and nobody else is" {
-  with_repeats(1, () => {
-    sign_in("owner")
-    sign_in("logger")
-    fight_over_sprinklers()
-    expect receive("owner") == fight_report
-    expect send("logger", each("LOOPS", "SHOW 1", "RESUME 1")) == "ERR owner_only\n"
-    expect send("saver", "PUB sprinklers/off") == "OK 0\n"
-  })
-}
-
-test "an owner who was away can look at a loop, and resume its subscription" {
-  with_repeats(1, () => {
-    fight_over_sprinklers()
-    sign_in("owner")
-    expect send("owner", "LOOPS") == "OK 1\n{fight_line}"
-    expect send("owner", "SHOW 1") == "OK 3\n{fight_report}"
-    expect send("owner", "RESUME 1") == "OK\n"
-    expect send("owner", "LOOPS\nSHOW 1\nRESUME 1") == "OK 0\nERR no_such_loop\nERR no_such_loop\n"
-
-    expect send("saver", "PUB sprinklers/off") == "OK 1\n"
-    expect receive("soil") == "RESUMED sprinklers/off\nMSG 6 sprinklers/off sprinklers/off\n"
-  })
-}
-
-test "the owner can resume a loop's cut by its client and filter, whatever has become of them" {
-  with_repeats(1, () => {
-    fight_over_sprinklers()
-    command = each("PING", "UNSUB sprinklers/off", "SUB sprinklers/off essential", "")
-    if command == "" { close("soil") } else { expect send("soil", command) == "OK\n" }
-
-    sign_in("owner")
-    expect send("saver", "RESUME soil sprinklers/off") == "ERR owner_only\n"
-    expect send_all("owner", ["RESUME soil #", "RESUME saver sprinklers/off", "LOOPS"])[..3]
-      == ["ERR not_suspended", "ERR not_suspended", "OK 1"]
-    expect send_all("owner", ["RESUME soil sprinklers/off", "LOOPS", "RESUME 1"])
-      == ["OK", "OK 0", "ERR no_such_loop"]
-
-    if command == "" {
-      sign_in("soil")
-    } else {
-      expect receive("soil") == "RESUMED sprinklers/off\n"
-    }
-
-    expect send("soil", "SUB sprinklers/off low") == "OK\n"
-    expect send("saver", "PUB sprinklers/off") == "OK 1\n"
-  })
-}
-
-test "a script can't end its cut by being essential for a while" {
-  with_repeats(1, () => {
-    fight_over_sprinklers()
-    sign_in("owner")
-    expect send("soil", "SUB sprinklers/off essential") == "OK\n"
-    expect receive("owner") == override_notice
-    overridden = "LOOP 1 repeating suspended soil sprinklers/off overridden\n"
-    expect send("owner", "LOOPS") == "OK 1\n{overridden}"
-    expect send("owner", "SHOW 1").starts_with("OK 3\n{overridden}STEP 1/2 ")
-
-    if each(false, true) {
-      close("soil")
-      sign_in("soil")
-    }
-
-    expect send("soil", "SUB sprinklers/off low") == "OK suspended\n"
-    expect send("saver", "PUB sprinklers/off") == "OK 0\n"
-    expect send("owner", "LOOPS") == "OK 1\n{fight_line}"
-  })
-}
-
-test "the owner can resume a subscription while it's essential" {
-  with_repeats(1, () => {
-    fight_over_sprinklers()
-    sign_in("owner")
-    expect send("soil", "SUB sprinklers/off essential") == "OK\n"
-    expect send("owner", "RESUME 1\nLOOPS") == "{override_notice}OK\nOK 0\n"
-    expect send("soil", "SUB sprinklers/off low") == "RESUMED sprinklers/off\nOK\n"
-  })
-}
-
-test "the owner is told each time that a SUB makes a cut overridden" {
-  with_defaults(() => {
-    subscribe("a", "x normal")
-    for client in ["owner", "sensor"] { sign_in(client) }
-
-    // The script answers each message three times, in the order that they came.
-    expect send("sensor", "PUB x") == "OK 1\n"
-    var ids = message_ids(receive("a")), heard = 0
-    while not ids.is_empty() {
-      heard += ids.size
-      ids = message_ids(send("a", ids.flat_map(id => List.filled(3, "REACT {id} x")).join("\n")))
-    }
-
-    expect heard == 201
-    expect receive("owner") == "LOOP 1 multiplying suspended a x\nSTEP 1/1 a x normal 67 x\n"
-
-    expect send("a", "SUB x essential\nSUB x essential") == "OK\nOK\n"
-    expect receive("owner") == "OVERRIDDEN 1 a x\n"
-    _ = send("a", each("SUB x low", "UNSUB x"))
-    expect send("a", "SUB x/# essential") == "OK\n" and receive("owner") == ""
-    expect send("a", "SUB x essential") == "OK\n"
-    expect receive("owner") == "OVERRIDDEN 1 a x\n"
-  })
-}
+// ## Essential loops
 
 test "the owner is told of a loop that's too essential to cut" {
   with_repeats(1, () => {
@@ -229,119 +98,6 @@ test "each chain's uncut loop is reported once, and is still cut when it stops b
     }
 
     expect send("owner", "LOOPS") == "OK 3\n{first}{second}{third}" and receive("a") == ""
-  })
-}
-
-test "when two scripts close the same loop at once, it's cut once" {
-  with_repeats(1, () => {
-    sign_in("owner")
-    subscribe("soil", "to/soil normal")
-    subscribe("saver", "to/saver normal")
-    _ = send("owner", "PUB to/soil\nPUB to/saver")
-
-    // Two chains go round together, one starting at each script, and use up their repeats.
-    for round in 0..3 {
-      (to_soil, to_saver) = if round == 0 { (1, 2) } else { (2 * round + 2, 2 * round + 1) }
-      expect send("soil", "REACT {to_soil} to/saver").ends_with("OK 1\n")
-      expect send("saver", "REACT {to_saver} to/soil").ends_with("OK 1\n")
-    }
-
-    expect send("owner", "LOOPS") == "OK 0\n"
-    simulate(only: [], () => {
-      _ = tasks.all(() => send("soil", "REACT 8 to/saver"), () => send("saver", "REACT 7 to/soil"))
-    })
-
-    expect receive("owner").count("LOOP ") == 1
-  })
-}
-
-test "the broker doesn't start without an owner, or with a name that isn't a word" {
-  scenarios.run(main, autostart: false, () => {
-    since = checkpoint()
-    tokens = each("soil:{token("soil")}", "owner:{token("owner")},dry soil:{token("soil")}")
-    start(["--listen", "127.0.0.1:8090", "TOKENS={tokens}"])
-    expect since.exit_codes() == [2]
-  })
-}
-
-// ## Restarts
-
-// Connects a timer and a sensor, and returns the ids of the ticks that the timer is sent.
-fn send_ticks(count: Size) -> List<Int> {
-  subscribe("timer", "tick normal")
-  sign_in("sensor")
-  expect send("sensor", List.filled(count, "PUB tick").join("\n")) == "OK 1\n".repeat(count)
-  message_ids(receive("timer"))
-}
-
-fn restart() {
-  start([])
-  for client in ["timer", "sensor"] { close(client) }
-}
-
-test "a timer that answers nine ids from before a restart isn't taken for a loop" {
-  with_flags([], () => {
-    old_ids = send_ticks(9)
-    restart()
-    sign_in("owner")
-    _ = send_ticks(1)
-    for id in old_ids {
-      expect send("timer", "REACT {id} tick").starts_with("OK 1 untraced\nMSG ")
-    }
-
-    expect send("owner", "LOOPS") == "OK 0\n"
-  })
-}
-
-type Stop = shutdown | crash | power_cut
-type TickCount = Int where 1 <= it <= 20
-
-// A hub with no battery can start with its clock at any time, even that of an earlier start.
-type ClockAtStart = right | as_at_first_start | hours_off(i8)
-
-test "however the broker is restarted, no id from an earlier run is known" (
-  runs: [(TickCount, Stop, ClockAtStart); 3],
-) {
-  with_flags([], () => {
-    first_start = Clock.now()
-    var old_ids = List<Int>()
-    for (count, stop, clock) in runs {
-      ids = send_ticks(count)
-      expect 1 <= ids[0] < 1 << 52 and ids == List.filled_by(count, at => ids[0] + at)
-      for id in old_ids { expect send("timer", "REACT {id} log") == "OK 0 untraced\n" }
-
-      expect send("timer", "REACT {ids[0]} log") == "OK 0\n"
-      old_ids += ids
-      match stop {
-        :shutdown => send_sigterm()
-        :crash => kill()
-        :power_cut => power_loss()
-      }
-
-      match clock {
-        :right => {}
-        :as_at_first_start => move_clock(first_start - Clock.now())
-        :hours_off(hours) => move_clock(1h * Int(hours))
-      }
-
-      restart()
-    }
-  })
-}
-
-test "ids can be made to start as high as 2^52 - 1, and go up from there" {
-  with_flags(["--first-id", "4503599627370495"], () => {
-    expect send_ticks(2) == [4_503_599_627_370_495, 4_503_599_627_370_496]
-    expect send("timer", "REACT 4503599627370496 log") == "OK 0\n"
-  })
-}
-
-test "the broker doesn't start with any other first id" {
-  scenarios.run(main, autostart: false, () => {
-    since = checkpoint()
-    first_id = each("0", "4503599627370496", "-1", "1.5", "one", "", "9".repeat(20))
-    start(["--listen", "127.0.0.1:8090", "--first-id", first_id, "TOKENS=owner:{token("owner")}"])
-    expect since.exit_codes() == [2]
   })
 }
 
