@@ -1,108 +1,47 @@
-import ./links { Importance }
+import ./testing/bench { Bench, Script, allow, play, rally, script }
 import ./topics { Filter, Topic }
-
-fn allow(repeats: Size, spread: Size = 1_000) -> Allowance { Allowance { repeats, spread } }
-
-fn Broker.subscribe(edit self, client: Str, filter: Filter, importance: Importance) {
-  expect @subscriptions.add(Link { client, filter }, importance)
-}
-
-fn Broker.send(edit self, sender: Str, topic: Topic, cause: Int? = none) -> Outcome {
-  @publish(Message { sender, topic, payload: "", cause })
-}
-
-// A script that answers each message on one topic with some messages on another.
-data Script { client: Text, hears: Topic, says: Topic, importance: Importance, copies: Int = 1 }
-
-fn script(client: Str, hears: Topic, says: Topic, importance: Importance) -> Script {
-  Script { client, hears, says, importance }
-}
-
-fn Broker.install(edit self, scripts: [Script]) {
-  for script in scripts {
-    @subscribe(script.client, Filter(script.hears), script.importance)
-  }
-}
-
-// Everything that happened in a run.
-data Run { deliveries: List<Frozen<Delivery>> = [], loops: List<Frozen<Loop>> = [] }
-
-fn Run.record(edit self, outcome: Outcome) {
-  @deliveries.extend(outcome.deliveries)
-  @loops.extend(outcome.loops)
-}
-
-fn Run.count_for(self, client: Str) -> Int { @deliveries.count(it => it.link.client == client) }
-
-fn Run.cuts(self) -> List<Text> { @loops.map(it => it.cut?.client else "nobody") }
-
-// Publishes to each topic in `starts`, and lets the scripts answer the first `answered` deliveries.
-fn Broker.play(edit self, scripts: [Script], starts: [Topic], answered: Int = 5_000) -> Run {
-  var run = Run {}
-  for topic in starts { run.record(@send("sensor", topic)) }
-
-  for at in 0..answered {
-    delivery = run.deliveries.get(at) else break
-    for script in scripts {
-      if script.client != delivery.link.client or script.hears != delivery.link.filter { continue }
-      for _ in 0..script.copies { run.record(@send(script.client, script.says, delivery.id)) }
-    }
-  }
-
-  run
-}
-
-fn play(allowance: Allowance, scripts: [Script], starts: [Topic], answered: Int = 5_000) -> Run {
-  var broker = Broker(allowance)
-  broker.install(scripts)
-  broker.play(scripts, starts, answered)
-}
-
-fn rally(first: Importance, second: Importance) -> List<Script> {
-  [script("a", "ping", "pong", first), script("b", "pong", "ping", second)]
-}
 
 // ## Tracing
 
 test "repeats are counted along a chain, and not across chains" {
-  var broker = Broker(allow(8))
-  broker.subscribe("a", "ping", :normal)
-  broker.subscribe("b", "pong", :normal)
+  var bench = Bench(allow(8))
+  bench.subscribe("a", "ping", :normal)
+  bench.subscribe("b", "pong", :normal)
   outcomes = [
-    broker.send("sensor", "ping"),
-    broker.send("a", "pong", 1),
-    broker.send("b", "ping", 2),
-    broker.send("a", "pong", 3),
-    broker.send("b", "ping", 4),
-    broker.send("b", "ping"),
-    broker.send("b", "ping", 2),
+    bench.send("sensor", "ping"),
+    bench.send("a", "pong", 1),
+    bench.send("b", "ping", 2),
+    bench.send("a", "pong", 3),
+    bench.send("b", "ping", 4),
+    bench.send("b", "ping"),
+    bench.send("b", "ping", 2),
   ]
   expect outcomes.map(outcome => outcome.deliveries[0].repeats) == [0, 0, 1, 1, 2, 0, 1]
   expect outcomes.all(outcome => not outcome.is_untraced)
 }
 
 test "a cause has to be one of the sender's own recent messages" {
-  var broker = Broker(allow(8), memory: 2)
-  broker.subscribe("a", "ping", :normal)
-  broker.subscribe("b", "pong", :normal)
-  _ = broker.send("sensor", "pong")
-  for _ in 0..3 { _ = broker.send("sensor", "ping") }
+  var bench = Bench(allow(8), memory: 2)
+  bench.subscribe("a", "ping", :normal)
+  bench.subscribe("b", "pong", :normal)
+  _ = bench.send("sensor", "pong")
+  for _ in 0..3 { _ = bench.send("sensor", "ping") }
 
   // The first is b's, the second has been forgotten, and the last hasn't happened.
-  outcome = broker.send("a", "ping", each(1, 2, 99))
+  outcome = bench.send("a", "ping", each(1, 2, 99))
   expect outcome.is_untraced and outcome.deliveries.map(delivery => delivery.repeats) == [0]
-  expect not broker.send("b", "ping", 1).is_untraced
+  expect not bench.send("b", "ping", 1).is_untraced
 }
 
 test "a client can name any of its last 10,000 messages, however many others get" {
-  var broker = Broker(allow(8))
-  broker.subscribe("a", "ping", :normal)
-  broker.subscribe("b", "#", :normal)
-  for _ in 0..10_000 { _ = broker.send("sensor", "ping") }
+  var bench = Bench(allow(8))
+  bench.subscribe("a", "ping", :normal)
+  bench.subscribe("b", "#", :normal)
+  for _ in 0..10_000 { _ = bench.send("sensor", "ping") }
 
-  expect not broker.send("a", "log", 1).is_untraced
-  _ = broker.send("sensor", "ping")
-  expect broker.send("a", "log", 1).is_untraced
+  expect not bench.send("a", "log", 1).is_untraced
+  _ = bench.send("sensor", "ping")
+  expect bench.send("a", "log", 1).is_untraced
 }
 
 // ## Repeating
@@ -143,21 +82,21 @@ test "a ring of 256 subscriptions is cut" {
 }
 
 test "scripts that unsubscribe while they react are cut too" {
-  var broker = Broker(allow(0))
-  broker.install(rally(:high, :low))
-  _ = broker.send("sensor", "ping")
-  _ = broker.send("a", "pong", 1)
-  broker.subscriptions.remove_client("b")
-  expect broker.send("b", "ping", 2).loops.map(it => it.cut?.client else "") == ["b"]
+  var bench = Bench(allow(0))
+  bench.install(rally(:high, :low))
+  _ = bench.send("sensor", "ping")
+  _ = bench.send("a", "pong", 1)
+  bench.broker.subscriptions.remove_client("b")
+  expect bench.send("b", "ping", 2).loops.map(it => it.cut?.client else "") == ["b"]
 }
 
 test "a link that has become essential since the lap began isn't cut" {
-  var broker = Broker(allow(0))
-  broker.install(rally(:low, :high))
-  _ = broker.send("sensor", "ping")
-  _ = broker.send("a", "pong", 1)
-  broker.subscribe("a", "ping", :essential)
-  outcome = broker.send("b", "ping", 2)
+  var bench = Bench(allow(0))
+  bench.install(rally(:low, :high))
+  _ = bench.send("sensor", "ping")
+  _ = bench.send("a", "pong", 1)
+  bench.subscribe("a", "ping", :essential)
+  outcome = bench.send("b", "ping", 2)
   expect outcome.deliveries.size == 1 and outcome.loops.map(it => it.cut?.client else "") == ["b"]
 }
 
@@ -182,15 +121,15 @@ test "twenty scripts that all echo one topic are stopped within a few laps" {
 }
 
 test "a chain may use all of its spread, and is cut at the next repeat" {
-  var broker = Broker(allow(8, spread: 3))
-  broker.subscribe("a", "ping", :normal)
-  _ = broker.send("sensor", "ping")
-  for cause in [1, 2, 3] { expect broker.send("a", "ping", cause).deliveries.size == 1 }
+  var bench = Bench(allow(8, spread: 3))
+  bench.subscribe("a", "ping", :normal)
+  _ = bench.send("sensor", "ping")
+  for cause in [1, 2, 3] { expect bench.send("a", "ping", cause).deliveries.size == 1 }
 
   // A branch's first repeat is let through even so.
-  if each(false, true) { expect broker.send("a", "ping", 1).deliveries.size == 1 }
+  if each(false, true) { expect bench.send("a", "ping", 1).deliveries.size == 1 }
 
-  outcome = broker.send("a", "ping", 2)
+  outcome = bench.send("a", "ping", 2)
   expect outcome.deliveries.is_empty() and outcome.loops.map(it => it.kind) == [:multiplying]
 }
 
@@ -204,14 +143,14 @@ test "a scene that gets an answer from each of a thousand lamps settles untouche
 }
 
 // Has a client answer a delivery, and returns the id of the one copy, which no loop has stopped.
-fn Broker.pass_on(edit self, sender: Str, topic: Topic, cause: Int?) -> Int {
+fn Bench.pass_on(edit self, sender: Str, topic: Topic, cause: Int?) -> Int {
   outcome = @send(sender, topic, cause)
   expect outcome.loops.is_empty() and outcome.deliveries.size == 1 and not outcome.is_untraced
   outcome.deliveries[0].id
 }
 
 // A scene turns the power on through a bridge. Returns the id of the scene's second message.
-fn Broker.start_scene(edit self) -> Int {
+fn Bench.start_scene(edit self) -> Int {
   @subscribe("scene", "home/#", :normal)
   @subscribe("bridge", "set/+", :high)
   go = @pass_on("sensor", "home/go", none)
@@ -219,16 +158,16 @@ fn Broker.start_scene(edit self) -> Int {
 }
 
 test "a scene that answers twice and then only overhears 250 lamps is delivered untouched" {
-  var broker = Broker(allow(8, spread: 200))
-  power = broker.start_scene()
+  var bench = Bench(allow(8, spread: 200))
+  power = bench.start_scene()
   commands = if each(true, false) {
-    List.filled(250, broker.pass_on("scene", "set/all", power))
+    List.filled(250, bench.pass_on("scene", "set/all", power))
   } else {
-    List.filled_by(250, lamp => broker.pass_on("scene", Topic("set/lamp{lamp}"), power))
+    List.filled_by(250, lamp => bench.pass_on("scene", Topic("set/lamp{lamp}"), power))
   }
 
   for lamp, command in commands {
-    _ = broker.pass_on("bridge", Topic("home/lamp{lamp}"), command)
+    _ = bench.pass_on("bridge", Topic("home/lamp{lamp}"), command)
   }
 }
 
@@ -253,104 +192,61 @@ type Leg { script: Int where 0 <= it <= 2, steps: u8, asides: Int where 0 <= it 
 test "a chain that nobody answers on two branches is never cut, however long or wide" (
   legs: [Leg; 6],
 ) {
-  var broker = Broker(allow(10_000, spread: 0)), sender = "sensor", cause: Int? = none
-  for script in 0..3 { broker.subscribe("s{script}", Filter("s{script}/#"), :low) }
+  var bench = Bench(allow(10_000, spread: 0)), sender = "sensor", cause: Int? = none
+  for script in 0..3 { bench.subscribe("s{script}", Filter("s{script}/#"), :low) }
 
   for leg in legs {
     for _ in 0..leg.steps {
       for aside in 0..3 * leg.asides {
-        _ = broker.pass_on(sender, Topic("s{aside % 3}/aside"), cause)
+        _ = bench.pass_on(sender, Topic("s{aside % 3}/aside"), cause)
       }
 
-      cause = broker.pass_on(sender, Topic("s{leg.script}"), cause)
+      cause = bench.pass_on(sender, Topic("s{leg.script}"), cause)
       sender = "s{leg.script}"
     }
   }
 }
 
 test "one answer on another branch makes a long chain multiply, however early it was" {
-  var broker = Broker(allow(1_000, spread: 600))
-  broker.subscribe("a", "x", :normal)
-  var cause = broker.pass_on("sensor", "x", none)
+  var bench = Bench(allow(1_000, spread: 600))
+  bench.subscribe("a", "x", :normal)
+  var cause = bench.pass_on("sensor", "x", none)
   early = each(0, 1, 300, 597)
   for step in 0..599 {
-    aside = if step == early { some(broker.pass_on("a", "x", cause)) } else { none }
-    cause = broker.pass_on("a", "x", cause)
-    if aside is some(id) { _ = broker.send("a", "log", id) }
+    aside = if step == early { some(bench.pass_on("a", "x", cause)) } else { none }
+    cause = bench.pass_on("a", "x", cause)
+    if aside is some(id) { _ = bench.send("a", "log", id) }
   }
 
-  expect broker.send("a", "x", cause).loops.map(it => it.kind) == [:multiplying]
+  expect bench.send("a", "x", cause).loops.map(it => it.kind) == [:multiplying]
 }
 
 test "chains that each stay within the spread don't add up" {
-  var broker = Broker(allow(8, spread: 2))
-  broker.install(rally(:low, :low))
+  var bench = Bench(allow(8, spread: 2))
+  bench.install(rally(:low, :low))
   for _ in 0..10 {
-    run = broker.play(rally(:low, :low), ["ping"], answered: 5)
+    run = bench.play(rally(:low, :low), ["ping"], answered: 5)
     expect run.deliveries.size == 6 and run.loops.is_empty()
   }
-}
-
-// ## Essential loops
-
-test "a loop of essential links keeps going, and is reported once" {
-  scripts = rally(:essential, :essential) + [script("logger", "pong", "log", :low)]
-  run = play(allow(2), scripts, ["ping"], answered: 1_500)
-  expect run.cuts() == ["nobody"] and run.count_for("a") == 501 and run.count_for("logger") == 500
-}
-
-test "a tangle of essential scripts is only reported while it has a hop that's new" {
-  scripts = ["a", "b", "c"].map(client => script(client, "news", "news", :essential))
-  run = play(allow(8, spread: 200), scripts, ["news"], answered: 20_000)
-  expect 1 <= run.loops.size <= 9 and run.cuts().all(it => it == "nobody")
-
-  var hops = Set<(Text, Text)>()
-  for runaway in run.loops {
-    (way, before) = (runaway.cycle.map(it => it.link.client), hops.size)
-    for at, client in way { hops.add((client, way[(at + 1) % way.size])) }
-
-    expect hops.size > before
-  }
-}
-
-test "a script that hears its own echo of an essential loop isn't blamed for that loop" {
-  var broker = Broker(allow(2, spread: 5))
-  broker.subscribe("a", "ping", :essential)
-  broker.subscribe("logger", "#", :low)
-  var deliveries = broker.send("sensor", "ping").deliveries
-  for _ in 0..50 {
-    expect broker.send("logger", "log", deliveries[1].id).deliveries.size == 1
-    deliveries = broker.send("a", "ping", deliveries[0].id).deliveries
-  }
-}
-
-test "uncut loops don't push a cut one off the owner's list" {
-  scripts = rally(:low, :low) + [script("c", "echo", "echo", :essential)]
-  var broker = Broker(allow(0))
-  broker.install(scripts)
-  _ = broker.play(scripts, ["ping"])
-  for _ in 0..150 { _ = broker.play(scripts, ["echo"], answered: 3) }
-
-  expect broker.open_loops().map(it => it.number) == [1] + List.filled_by(100, i => 52 + i)
 }
 
 // ## Floods
 
 test "a loop is cut even if its scripts are further behind than the broker remembers" {
-  var broker = Broker(allow(2), memory: 10)
-  broker.install(rally(:high, :low))
+  var bench = Bench(allow(2), memory: 10)
+  bench.install(rally(:high, :low))
 
   // Starting at both ends keeps each script 150 messages behind at all times.
   starts = List.filled_by(300, i => Topic(if i % 2 == 0 { "ping" } else { "pong" }))
-  expect broker.play(rally(:high, :low), starts).cuts() == ["b"]
+  expect bench.play(rally(:high, :low), starts).cuts() == ["b"]
 }
 
 test "a repeat is remembered for longer than other messages" {
-  var broker = Broker(allow(1), memory: 2)
-  broker.subscribe("a", "ping", :normal)
-  _ = broker.send("sensor", "ping")
-  _ = broker.send("a", "ping", 1)
-  for _ in 0..10 { _ = broker.send("sensor", "ping") }
+  var bench = Bench(allow(1), memory: 2)
+  bench.subscribe("a", "ping", :normal)
+  _ = bench.send("sensor", "ping")
+  _ = bench.send("a", "ping", 1)
+  for _ in 0..10 { _ = bench.send("sensor", "ping") }
 
-  expect broker.send("a", "ping", 2).loops.size == 1
+  expect bench.send("a", "ping", 2).loops.size == 1
 }

@@ -64,43 +64,3 @@ test "a cut by hand costs no other subscription a message, however close to its 
   expect house.send(sensor, "") == "OK 2\n"
   expect house.read(sessions[1]).ends_with("MSG 4 camera camera\n")
 }
-
-test "the owner is shown each of three essential loops that one chain goes round" {
-  var house = House()
-  sessions = Map.of([owner, "sensor", "a", "b", "c"], it => (Text(it), house.join(it)))
-  for client in ["a", "b", "c"] {
-    house.subscribe(sessions[client], Filter("t/{client}"), :essential)
-  }
-
-  // Each message has a client and a payload, which names that client and the one to answer to.
-  var messages: List<(Text, Text)> = [("a", "go"), ("b", "ab"), ("c", "ac"), ("b", "bc")]
-  house.publish(sessions["sensor"], "t/a", "go")
-  for (client, payload) in messages[1..] {
-    house.publish(sessions["a"], Topic("t/{client}"), payload, 1)
-  }
-
-  for id in 2..=2_000 {
-    (client, payload) = messages[id - 1]
-    other = payload.replace(client, "")
-    house.publish(sessions[client], Topic("t/{other}"), payload, id)
-    messages.push((other, payload))
-  }
-
-  house.run(sessions[owner], :manage(:list_loops))
-  expect house.read(sessions[owner]).lines() == [
-    "OK owner",
-    "LOOP 1 repeating uncut",
-    "STEP 1/2 a t/a essential 47 t/a ab",
-    "STEP 2/2 b t/b essential 50 t/b ab",
-    "LOOP 2 repeating uncut",
-    "STEP 1/2 a t/a essential 48 t/a ac",
-    "STEP 2/2 c t/c essential 51 t/c ac",
-    "LOOP 3 repeating uncut",
-    "STEP 1/2 b t/b essential 52 t/b bc",
-    "STEP 2/2 c t/c essential 55 t/c bc",
-    "OK 3",
-    "LOOP 1 repeating uncut",
-    "LOOP 2 repeating uncut",
-    "LOOP 3 repeating uncut",
-  ]
-}

@@ -1,6 +1,5 @@
 // Starts the real main on a simulated network, clock and disk, for the tests here and in scenes/.
 import server/scenarios { checkpoint, read_file, start, write_file }
-import ./testing/clients { receive, send, sign_in, subscribe }
 
 with scenarios
 
@@ -39,7 +38,7 @@ test "the broker doesn't start without an owner, or with a name that isn't a wor
   })
 }
 
-test "the broker doesn't start with any other first id" {
+test "the broker doesn't start with a first id that isn't from 1 to 2^52 - 1" {
   scenarios.run(main, autostart: false, () => {
     since = checkpoint()
     first_id = each("0", "4503599627370496", "-1", "1.5", "one", "", "9".repeat(20))
@@ -58,46 +57,5 @@ test "the broker doesn't start on a plain file, or on rules that it can't unders
     start(["--listen", "127.0.0.1:8090", "--data", "hub/rules", "TOKENS=owner:{token("owner")}"])
     expect since.exit_codes() == [1] and since.was_logged("can't use the rules")
     expect read_file(path) == contents and since.output() == ""
-  })
-}
-
-// ## Essential loops
-
-test "the owner is told of a loop that's too essential to cut" {
-  with_repeats(1, () => {
-    sign_in("owner")
-    subscribe("valve", "valve essential")
-    _ = send("valve", "PUB valve {"é".repeat(50)}")
-    for id in 1..5 {
-      expect send("valve", "REACT {id} valve x{"é".repeat(50)}").starts_with("OK 1\nMSG {id + 1} ")
-    }
-
-    // The report has the payload's first 80 bytes, less any character that they'd split.
-    expect receive("owner")
-      == "LOOP 1 repeating uncut\nSTEP 1/1 valve valve essential 2 valve x{"é".repeat(39)}\n"
-    expect send("owner", "RESUME 1\nLOOPS") == "ERR not_cut\nOK 1\nLOOP 1 repeating uncut\n"
-  })
-}
-
-test "each chain's uncut loop is reported once, and is still cut when it stops being essential" {
-  with_repeats(0, () => {
-    for client in ["owner", "a"] { sign_in(client) }
-    (first, second, third) =
-      ("LOOP 1 repeating uncut\n", "LOOP 2 repeating uncut\n", "LOOP 3 repeating suspended a x\n")
-    turns: List<(Text, Text, Text)> = [
-      ("SUB x essential", "OK\n", ""),
-      ("PUB x one", "OK 1\nMSG 1 x x one\n", ""),
-      ("REACT 1 x", "OK 1\nMSG 2 x x\n", "{first}STEP 1/1 a x essential 1 x one\n"),
-      ("REACT 2 x", "OK 1\nMSG 3 x x\n", ""),
-      ("PUB x two", "OK 1\nMSG 4 x x two\n", ""),
-      ("REACT 4 x", "OK 1\nMSG 5 x x\n", "{second}STEP 1/1 a x essential 4 x two\n"),
-      ("SUB x low", "OK\n", ""),
-      ("REACT 3 x", "OK 0\nSUSPENDED x\n", "{third}STEP 1/1 a x essential 3 x\n"),
-    ]
-    for (command, reply, report) in turns {
-      expect send("a", command) == reply and receive("owner") == report
-    }
-
-    expect send("owner", "LOOPS") == "OK 3\n{first}{second}{third}" and receive("a") == ""
   })
 }

@@ -7,7 +7,6 @@ import ../testing/clients {
   dial, read_slowly, read_waiting, receive, say, send, sign_in, subscribe,
 }
 import ../testing/floods { flood, frame, frame_lines }
-import ../testing/garden { valve }
 
 with scenarios
 
@@ -126,10 +125,10 @@ test "a message that's counted as a shutdown begins is still sent" {
   })
 }
 
-type Cause = stopping | malformed | too_long
+type Ending = stopping | malformed | too_long
 
-fn end_connection(client: Str, cause: Cause) -> Text {
-  match cause {
+fn end_connection(client: Str, ending: Ending) -> Text {
+  match ending {
     :stopping => {
       send_sigterm()
       ""
@@ -141,7 +140,7 @@ fn end_connection(client: Str, cause: Cause) -> Text {
 
 test "before it says goodbye, the broker sends every copy that it has counted" {
   with_repeats(1, () => {
-    cause = each(Cause.all)
+    ending = each(Ending.all)
     subscribe("valve", "sprinklers essential")
     senders: List<Text> = ["saver", "soil"]
     for sender in senders { sign_in(sender) }
@@ -149,13 +148,13 @@ test "before it says goodbye, the broker sends every copy that it has counted" {
     (replies, heard) = simulate(only: [], () => {
       tasks.all(
         () => tasks.map(senders, sender => send(sender, "PUB sprinklers on\nPUB sprinklers off")),
-        () => end_connection("valve", cause),
+        () => end_connection("valve", ending),
       )
     })
 
-    text = if cause is :stopping { receive("valve") } else { heard }
+    text = if ending is :stopping { receive("valve") } else { heard }
     expect text.count("MSG ") == replies.sum(reply => reply.count("OK 1\n"))
-    expect text.ends_with("BYE {cause.name}\n")
+    expect text.ends_with("BYE {ending.name}\n")
   })
 }
 
