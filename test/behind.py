@@ -1,13 +1,11 @@
 #!/usr/bin/env python3
 """Runs the built broker with clients that are behind, on real sockets with the system's buffers."""
-import concurrent.futures
 import contextlib
-import os
-import socket
 import subprocess
-import sys
 import threading
 import time
+
+import harness
 
 NAMES = ["owner", "camera", "saver", "valve", "viewer", "timer"]
 FRAME = "x" * 4_000
@@ -16,28 +14,8 @@ FRAME = "x" * 4_000
 OVERLAPPING = ["/".join("+" if i >> bit & 1 else "a" for bit in range(7)) + " low" for i in range(100)]
 
 
-class Broker:
-    """A fresh broker, with the owner connected."""
-
-    def __enter__(self):
-        self.process = subprocess.Popen(
-            [os.environ["PROGRAM"], "--listen", "127.0.0.1:0", "--first-id", "1"],
-            env={**os.environ, "TOKENS": ",".join(f"{name}:{name}-0123456789abcdef" for name in NAMES)},
-            stdout=subprocess.PIPE,
-        )
-        self.port = int(self.process.stdout.readline().rsplit(b":", 1)[1])
-        self.owner = self.connect("owner")
-        return self
-
-    def __exit__(self, *_):
-        self.process.kill()
-        self.process.wait()
-
-    def connect(self, name, *subscriptions):
-        client = Client(socket.create_connection(("127.0.0.1", self.port), 20))
-        assert client.ask(f"HELLO {name}-0123456789abcdef") == [f"OK {name}"]
-        assert client.ask(*(f"SUB {each}" for each in subscriptions)) == ["OK"] * len(subscriptions)
-        return client
+class Broker(harness.Broker):
+    """`run` connects its `owner`."""
 
     def notices(self):
         """Returns what the owner has been sent since the last call."""
@@ -47,27 +25,6 @@ class Broker:
     def memory(self):
         """Returns the broker's resident memory, in MB."""
         return int(subprocess.check_output(["ps", "-o", "rss=", "-p", str(self.process.pid)])) // 1_000
-
-
-class Client:
-    def __init__(self, connection):
-        self.socket, self.stream = connection, connection.makefile("rb")
-
-    def send(self, *commands):
-        self.socket.sendall("".join(f"{command}\n" for command in commands).encode("latin-1"))
-
-    def read(self):
-        """Returns the next line, or None at a clean end of the connection."""
-        line = self.stream.readline().decode()
-        assert line == "" or line.endswith("\n"), "the connection ended partway through a line"
-        return line[:-1] if line else None
-
-    def read_lines(self, count):
-        return [self.read() for _ in range(count)]
-
-    def ask(self, *commands):
-        self.send(*commands)
-        return self.read_lines(len(commands))
 
 
 class Background(threading.Thread):
@@ -284,15 +241,11 @@ SLOW_SCENARIOS = [a_talking_valve_gets_the_largest_backlog]  # slow/largest_back
 
 
 def run(scenario):
-    started = time.monotonic()
-    with Broker() as broker:
+    with Broker(NAMES, "--first-id", "1") as broker:
+        broker.owner = broker.connect("owner")
         scenario(broker)
-    print(f"{scenario.__name__}: {time.monotonic() - started:.1f} s", flush=True)
 
 
-# With arguments, this runs just the scenarios whose names contain one of them. Most of their time is
-# spent waiting, so they run a few at once.
+# Most of their time is spent waiting, so they run a few at once.
 if __name__ == "__main__":
-    named = [each for each in SCENARIOS + SLOW_SCENARIOS if any(word in each.__name__ for word in sys.argv[1:])]
-    with concurrent.futures.ProcessPoolExecutor(4) as pool:
-        list(pool.map(run, named if sys.argv[1:] else SCENARIOS))
+    harness.main(run, SCENARIOS, SLOW_SCENARIOS, at_once=4)

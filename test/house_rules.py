@@ -1,69 +1,36 @@
 #!/usr/bin/env python3
 """Runs the built broker's house rules on a real disk, and at their largest."""
-import contextlib
 import json
 import os
 import pathlib
 import resource
-import socket
 import subprocess
-import time
 
-PORT = int(os.environ["PORT"])
+import harness
+
 SCRIPTS = [f"script-{i}".ljust(64, "s") for i in range(200)]  # RULES then gives over 4 MiB.
-TOKENS = ",".join(f"{name}:{name}-0123456789abcdef" for name in ["owner", "valve"] + SCRIPTS)
 FILTERS = [f"{i}".rjust(128, "t") for i in range(100)]
 
 
-def start(folder, port=PORT):
-    return subprocess.Popen(
-        [os.environ["PROGRAM"], "--listen", f"127.0.0.1:{port}", "--first-id", "1", "--data", folder],
-        env={**os.environ, "TOKENS": TOKENS}, stdout=subprocess.PIPE, stderr=subprocess.PIPE,
-    )
-
-
-@contextlib.contextmanager
-def running(folder):
-    """Runs a broker, and kills it afterward."""
-    with start(folder) as broker:
-        try:
-            assert broker.stdout.readline().startswith(b"listening on ")
-            yield broker
-        finally:
-            broker.kill()
+def start(folder):
+    names = ["owner", "valve"] + SCRIPTS
+    return harness.Broker(names, "--first-id", "1", "--data", folder, timeout=60, log=subprocess.PIPE)
 
 
 def refuses_to_start(folder):
-    with start(folder, PORT + 1) as broker:
-        try:
-            output, log = broker.communicate(timeout=30)
-        finally:
-            broker.kill()
-    return broker.returncode == 1 and output == b"" and b"can't use the rules" in log
-
-
-class Client:
-    def __init__(self, name):
-        self.stream = socket.create_connection(("127.0.0.1", PORT), 60).makefile("rw")
-        assert self.ask(f"HELLO {name}-0123456789abcdef") == [f"OK {name}"]
-
-    def read(self, count):
-        return [self.stream.readline().rstrip("\n") for _ in range(count)]
-
-    def ask(self, *commands):
-        self.stream.write("".join(f"{command}\n" for command in commands))
-        self.stream.flush()
-        return self.read(len(commands))
-
-    def list(self, command):
-        return self.read(int(self.ask(command)[0].removeprefix("OK ")))
+    broker = start(folder)
+    try:
+        output, log = broker.process.communicate(timeout=30)
+    finally:
+        broker.kill()
+    return broker.process.returncode == 1 and output == b"" and b"can't use the rules" in log
 
 
 def rules_outlast_a_kill_and_nonsense_is_left_alone():
-    with running("new/rules"):
-        assert Client("owner").ask("RANK valve x low", "ALLOW valve * 20 200") == ["OK", "OK"]
-    with running("new/rules"):
-        assert Client("owner").list("RULES") == ["RULE valve * - 20 200", "RULE valve x low - -"]
+    with start("new/rules") as broker:
+        assert broker.connect("owner").ask("RANK valve x low", "ALLOW valve * 20 200") == ["OK", "OK"]
+    with start("new/rules") as broker:
+        assert broker.connect("owner").list("RULES") == ["RULE valve * - 20 200", "RULE valve x low - -"]
         assert refuses_to_start("new/rules")  # It's in use.
 
     [file] = pathlib.Path("new/rules").iterdir()
@@ -73,21 +40,21 @@ def rules_outlast_a_kill_and_nonsense_is_left_alone():
 
 
 def a_refused_write_changes_nothing():
-    with running("refusing") as broker:
-        owner, valve = Client("owner"), Client("valve")
+    with start("refusing") as broker:
+        owner, valve = broker.connect("owner"), broker.connect("valve")
         assert valve.ask("SUB x essential") + owner.ask("RANK valve x low") == ["OK", "OK"]
 
         os.rename("refusing", "away")
         assert owner.ask("RANK valve * low") == ["ERR not_saved"]
         os.rename("away", "refusing")
         if hasattr(resource, "prlimit"):
-            resource.prlimit(broker.pid, resource.RLIMIT_FSIZE, (0, 0))
+            resource.prlimit(broker.process.pid, resource.RLIMIT_FSIZE, (0, 0))
             assert owner.ask("RANK valve * low") == ["ERR not_saved"]
 
         assert owner.list("RULES") == ["RULE valve x low - -"]
-        assert owner.ask("PUB x") + valve.read(1) == ["OK 1", "MSG 1 x x"]
-    with running("refusing"):
-        assert Client("owner").list("RULES") == ["RULE valve x low - -"]
+        assert owner.ask("PUB x") + valve.read_lines(1) == ["OK 1", "MSG 1 x x"]
+    with start("refusing") as broker:
+        assert broker.connect("owner").list("RULES") == ["RULE valve x low - -"]
 
 
 def there_can_be_20_000_rules():
@@ -99,11 +66,11 @@ def there_can_be_20_000_rules():
     pathlib.Path("largest/rules.json").write_text(json.dumps({"rules": saved}))
 
     first = f"{SCRIPTS[0]} {FILTERS[0]}"
-    with running("largest"):
-        replies = Client("owner").ask(f"RANK {SCRIPTS[0]} * low", f"CLEAR {first}")
+    with start("largest") as broker:
+        replies = broker.connect("owner").ask(f"RANK {SCRIPTS[0]} * low", f"CLEAR {first}")
         assert replies == ["ERR too_many", "OK"]
-    with running("largest"):
-        owner, script = Client("owner"), Client(SCRIPTS[0])
+    with start("largest") as broker:
+        owner, script = broker.connect("owner"), broker.connect(SCRIPTS[0])
         assert owner.ask(f"RANK {first} essential", f"ALLOW {first} 100000 100000") == ["OK", "OK"]
         assert script.ask(*(f"SUB {each} low" for each in FILTERS)) == ["OK"] * 100
 
@@ -114,24 +81,29 @@ def there_can_be_20_000_rules():
 
 
 def a_chain_may_use_the_largest_allowance():
-    with running("longest"):
-        owner, valve = Client("owner"), Client("valve")
+    with start("longest") as broker:
+        owner, valve = broker.connect("owner"), broker.connect("valve")
         assert owner.ask("ALLOW valve x 100000 0") + valve.ask("SUB x low") == ["OK", "OK"]
-        assert owner.ask("PUB x") + valve.read(1) == ["OK 1", "MSG 1 x x"]
+        assert owner.ask("PUB x") + valve.read_lines(1) == ["OK 1", "MSG 1 x x"]
         for first in range(1, 100_001, 1_000):
             ids = range(first, first + 1_000)
-            lines = valve.ask(*(f"REACT {each} x" for each in ids)) + valve.read(1_000)
+            lines = valve.ask(*(f"REACT {each} x" for each in ids)) + valve.read_lines(1_000)
             assert lines == [line for each in ids for line in ("OK 1", f"MSG {each + 1} x x")]
 
-        assert valve.ask("REACT 100001 x") + valve.read(1) == ["OK 0", "SUSPENDED x"]
+        assert valve.ask("REACT 100001 x") + valve.read_lines(1) == ["OK 0", "SUSPENDED x"]
 
 
-for scenario in [
+SCENARIOS = [
     rules_outlast_a_kill_and_nonsense_is_left_alone,
     a_refused_write_changes_nothing,
     there_can_be_20_000_rules,
     a_chain_may_use_the_largest_allowance,
-]:
-    started = time.monotonic()
-    scenario()
-    print(f"{scenario.__name__}: {time.monotonic() - started:.1f} s")
+]
+
+
+def run(scenario):
+    scenario()  # Each starts its own brokers.
+
+
+if __name__ == "__main__":
+    harness.main(run, SCENARIOS)
