@@ -1,21 +1,15 @@
 #!/usr/bin/env python3
 """Runs the built broker on real sockets, with scripts that react as fast as they can."""
 import asyncio
-import contextlib
-import os
 import re
-import time
 
-PORT = int(os.environ["PORT"])
+import harness
+
 NAMES = ["owner", "sensor", "valve", "logger"] + [f"script-{i}" for i in range(200)]
-SUSPENDED_SCRIPTS = int(os.environ.get("SUSPENDED_SCRIPTS", 10))  # slow/suspend_all.sh makes it all 200.
+LISTENING = set()  # This keeps each script going after its scenario, while the broker shuts down.
 
 
-def token(name):
-    return f"{name}-0123456789abcdef"
-
-
-class Client:
+class Script:
     """Answers each message with `copies` reactions on the topic `says`, and keeps the other lines.
 
     A {} in `says` stands for the last level of the message's topic.
@@ -25,7 +19,9 @@ class Client:
         self.writer = writer
         self.messages = {}  # each id's topic and payload
         self.lines = asyncio.Queue()
-        self.task = asyncio.create_task(self.listen(reader, says, copies))
+        task = asyncio.create_task(self.listen(reader, says, copies))
+        task.add_done_callback(LISTENING.discard)
+        LISTENING.add(task)
 
     async def listen(self, reader, says, copies):
         async for raw in reader:
@@ -48,12 +44,15 @@ class Client:
             await asyncio.sleep(0.01)
 
 
-async def connect(name, *subscriptions, says=None, copies=1):
-    client = Client(*await asyncio.open_connection("127.0.0.1", PORT), says, copies)
-    assert await client.ask(f"HELLO {token(name)}") == [f"OK {name}"]
-    replies = await client.ask(*(f"SUB {each}" for each in subscriptions))
-    assert replies == ["OK"] * len(subscriptions), replies
-    return client
+async def open_streams(broker, name, *subscriptions):
+    """Signs a client in, and hands its socket to asyncio. Nothing may be published to it meanwhile."""
+    client = broker.connect(name, *subscriptions)
+    client.stream.close()
+    return await asyncio.open_connection(sock=client.socket)
+
+
+async def connect(broker, name, *subscriptions, says=None, copies=1):
+    return Script(*await open_streams(broker, name, *subscriptions), says, copies)
 
 
 async def settle(valve, published):
@@ -75,11 +74,11 @@ async def read_report(owner, clients):
     return headline
 
 
-async def fight(starts, copies, kind):
-    owner, sensor = await connect("owner"), await connect("sensor")
-    valve = await connect("valve", "sprinklers/+ essential")
-    saver = await connect("script-0", "sprinklers/on high", says="sprinklers/off", copies=copies)
-    soil = await connect("script-1", "sprinklers/off low", says="sprinklers/on")
+async def fight(broker, starts, copies, kind):
+    owner, sensor = await connect(broker, "owner"), await connect(broker, "sensor")
+    valve = await connect(broker, "valve", "sprinklers/+ essential")
+    saver = await connect(broker, "script-0", "sprinklers/on high", says="sprinklers/off", copies=copies)
+    soil = await connect(broker, "script-1", "sprinklers/off low", says="sprinklers/on")
     assert await sensor.ask(*["PUB sprinklers/on dry"] * starts) == ["OK 2"] * starts
 
     while owner.lines.empty():
@@ -93,23 +92,23 @@ async def fight(starts, copies, kind):
     assert list(valve.messages.values())[-1].startswith("sprinklers/off ")
 
 
-async def a_fight_is_cut():
-    await fight(starts=1, copies=1, kind="repeating")
+async def a_fight_is_cut(broker):
+    await fight(broker, starts=1, copies=1, kind="repeating")
 
 
-async def a_multiplying_fight_is_cut():
-    await fight(starts=1, copies=5, kind="multiplying")
+async def a_multiplying_fight_is_cut(broker):
+    await fight(broker, starts=1, copies=5, kind="multiplying")
 
 
-async def a_fight_in_a_flood_is_cut():
-    await fight(starts=30_000, copies=1, kind="repeating")
+async def a_fight_in_a_flood_is_cut(broker):
+    await fight(broker, starts=30_000, copies=1, kind="repeating")
 
 
-async def fight_through_a_valve(starts, copies, kind):
-    owner, sensor = await connect("owner"), await connect("sensor")
-    valve = await connect("valve", "set/+ essential", says="state/{}")
-    saver = await connect("script-0", "state/on high", says="set/off", copies=copies)
-    soil = await connect("script-1", "state/off normal", says="set/on")
+async def fight_through_a_valve(broker, starts, copies, kind):
+    owner, sensor = await connect(broker, "owner"), await connect(broker, "sensor")
+    valve = await connect(broker, "valve", "set/+ essential", says="state/{}")
+    saver = await connect(broker, "script-0", "state/on high", says="set/off", copies=copies)
+    soil = await connect(broker, "script-1", "state/off normal", says="set/on")
     assert await sensor.ask(*["PUB set/on dry"] * starts) == ["OK 1"] * starts
 
     headline = await read_report(owner, {"valve": valve, "script-0": saver, "script-1": soil})
@@ -119,17 +118,17 @@ async def fight_through_a_valve(starts, copies, kind):
     assert list(valve.messages.values())[-1].startswith("set/off ")
 
 
-async def a_multiplying_fight_through_a_valve_is_cut_once():
-    await fight_through_a_valve(starts=1, copies=20, kind="multiplying")
+async def a_multiplying_fight_through_a_valve_is_cut_once(broker):
+    await fight_through_a_valve(broker, starts=1, copies=20, kind="multiplying")
 
 
-async def a_flood_of_fights_through_a_valve_is_cut_once():
-    await fight_through_a_valve(starts=30_000, copies=1, kind="repeating")
+async def a_flood_of_fights_through_a_valve_is_cut_once(broker):
+    await fight_through_a_valve(broker, starts=30_000, copies=1, kind="repeating")
 
 
-async def a_storm_of_echoes_is_stopped():
-    owner, valve = await connect("owner"), await connect("valve", "news essential")
-    scripts = [await connect(f"script-{i}", "news normal", says="news") for i in range(20)]
+async def a_storm_of_echoes_is_stopped(broker):
+    owner, valve = await connect(broker, "owner"), await connect(broker, "valve", "news essential")
+    scripts = [await connect(broker, f"script-{i}", "news normal", says="news") for i in range(20)]
     assert await owner.ask("PUB news hello") == ["OK 21"]
     for _ in scripts:
         headline = await read_report(owner, {f"script-{i}": it for i, it in enumerate(scripts)})
@@ -138,14 +137,11 @@ async def a_storm_of_echoes_is_stopped():
     assert await owner.ask("PING") == ["OK"]  # There was no SLOW line.
 
 
-async def a_storm_of_150_echoes_ends_within_a_minute():
-    valve, sensor = await connect("valve", "sprinklers/set essential"), await connect("sensor")
-    streams = [await asyncio.open_connection("127.0.0.1", PORT) for _ in range(150)]
-    for i, (reader, writer) in enumerate(streams):
-        writer.write(f"HELLO {token(f'script-{i}')}\nSUB news normal\n".encode())
-        assert await reader.readline() + await reader.readline() == f"OK script-{i}\nOK\n".encode()
+async def a_storm_of_150_echoes_ends_within_a_minute(broker):
+    valve, sensor = await connect(broker, "valve", "sprinklers/set essential"), await connect(broker, "sensor")
+    streams = [await open_streams(broker, f"script-{i}", "news normal") for i in range(150)]
 
-    # A Client would be too slow, and would keep millions of messages.
+    # A Script would be too slow, and would keep millions of messages.
     async def echo(reader, writer):
         while text := await reader.read(1 << 16):
             if not text.endswith(b"\n"):
@@ -167,59 +163,45 @@ async def a_storm_of_150_echoes_ends_within_a_minute():
         writer.transport.abort()
 
 
-async def an_essential_loop_keeps_going():
-    owner = await connect("owner")
-    valve = await connect("valve", "valve essential", says="valve")
+async def an_essential_loop_keeps_going(broker):
+    owner = await connect(broker, "owner")
+    valve = await connect(broker, "valve", "valve essential", says="valve")
     assert await owner.ask("PUB valve shut") == ["OK 1"]
     await valve.wait_for_messages(25_000)
     assert await read_report(owner, {"valve": valve}) == "LOOP 1 repeating uncut"
     assert await owner.ask("PING") == ["OK"]
 
 
-async def the_largest_message_reaches_20_000_subscriptions():
+async def the_largest_message_reaches_20_000_subscriptions(broker, suspended_scripts=10):
     filters = ["/".join(["+" if i >> bit & 1 else "a" for bit in range(7)] + ["#"]) for i in range(100)]
     subscriptions = [f"{each} normal" for each in filters]
-    scripts = [await connect(f"script-{i}", *subscriptions) for i in range(200)]
-    sensor = await connect("sensor")
+    scripts = [await connect(broker, f"script-{i}", *subscriptions) for i in range(200)]
+    sensor = await connect(broker, "sensor")
     command = f"PUB {'a/' * 63}ab ".ljust(4_096, "x")
     assert await sensor.ask(command) == ["OK 20000"]
     for script in scripts:
         await script.wait_for_messages(100)
         assert set(script.messages.values()) == {command.removeprefix("PUB ")}
 
-    owner = await connect("owner")
+    owner = await connect(broker, "owner")
     assert await owner.ask("SUBS") == ["OK 20000"]
     assert [await owner.lines.get() for _ in range(20_000)] == sorted(
         f"SUBSCRIPTION script-{i} {each} normal normal 8 200 active" for i in range(200) for each in filters
     )
 
-    links = [f"script-{i} {each}" for i in range(SUSPENDED_SCRIPTS) for each in filters]
+    links = [f"script-{i} {each}" for i in range(suspended_scripts) for each in filters]
     for verb, notice, copies in [("SUSPEND", "SUSPENDED", 20_000 - len(links)), ("RESUME", "RESUMED", 20_000)]:
         assert await owner.ask(*(f"{verb} {each}" for each in links)) == ["OK"] * len(links)
-        for script in scripts[:SUSPENDED_SCRIPTS]:
+        for script in scripts[:suspended_scripts]:
             assert [await script.lines.get() for _ in filters] == [f"{notice} {each}" for each in filters]
         assert await sensor.ask(f"PUB {'a/' * 7}a") + await owner.ask("LOOPS") == [f"OK {copies}", "OK 0"]
 
 
-async def run(scenario):
-    broker = await asyncio.create_subprocess_exec(
-        os.environ["PROGRAM"], "--listen", f"127.0.0.1:{PORT}",
-        env={**os.environ, "TOKENS": ",".join(f"{name}:{token(name)}" for name in NAMES)},
-        stdout=asyncio.subprocess.PIPE,
-    )
-    try:
-        assert (await broker.stdout.readline()).startswith(b"listening on ")
-        started = time.monotonic()
-        await asyncio.wait_for(scenario(), 120)
-        print(f"{scenario.__name__}: {time.monotonic() - started:.1f} s")
-        broker.terminate()
-        assert await broker.wait() == 0
-    finally:
-        with contextlib.suppress(ProcessLookupError):
-            broker.kill()
+async def all_20_000_subscriptions_can_be_suspended(broker):
+    await the_largest_message_reaches_20_000_subscriptions(broker, suspended_scripts=200)
 
 
-for each in [
+SCENARIOS = [
     a_fight_is_cut,
     a_multiplying_fight_is_cut,
     a_fight_in_a_flood_is_cut,
@@ -229,5 +211,21 @@ for each in [
     a_storm_of_150_echoes_ends_within_a_minute,
     an_essential_loop_keeps_going,
     the_largest_message_reaches_20_000_subscriptions,
-]:
-    asyncio.run(run(each))
+]
+
+SLOW_SCENARIOS = [all_20_000_subscriptions_can_be_suspended]  # slow/suspend_all.sh runs this.
+
+
+async def play_and_shut_down(broker, scenario):
+    await asyncio.wait_for(scenario(broker), 120)
+    broker.process.terminate()
+    assert await asyncio.to_thread(broker.process.wait) == 0
+
+
+def run(scenario):
+    with harness.Broker(NAMES) as broker:
+        asyncio.run(play_and_shut_down(broker, scenario))
+
+
+if __name__ == "__main__":
+    harness.main(run, SCENARIOS, SLOW_SCENARIOS)
