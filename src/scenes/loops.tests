@@ -1,6 +1,6 @@
 // What a loop's cut does, and what the owner sees of it.
 import tasks
-import server/scenarios { close }
+import server/scenarios { close, wait }
 import ../main { with_defaults, with_repeats }
 import ../testing/clients { receive, send, send_all, sign_in, subscribe }
 import ../testing/garden { fight_over_sprinklers }
@@ -62,6 +62,32 @@ test "the owner is shown the cycle at once, and nobody else is" {
     expect receive("owner") == fight_report
     expect send("logger", each("LOOPS", "SHOW 1", "RESUME 1")) == "ERR owner_only\n"
     expect send("saver", "PUB sprinklers/off") == "OK 0\n"
+  })
+}
+
+test "README.md's example runs as it's shown" {
+  with_repeats(1, () => {
+    for client in ["owner", "saver", "soil"] { sign_in(client) }
+    wait(1m)
+
+    (on, off) = ("sprinklers/on dry", "sprinklers/off drought")
+    turns: List<(Text, Text, Text, Text)> = [
+      ("saver", "SUB sprinklers/on high", "OK\n", ""),
+      ("soil", "SUB sprinklers/off low", "OK\n", ""),
+      ("soil", "PUB {on}", "OK 1\n", "MSG 1 sprinklers/on {on}\n"),
+      ("saver", "REACT 1 {off}", "OK 1\n", "MSG 2 sprinklers/off {off}\n"),
+      ("soil", "REACT 2 {on}", "OK 1\n", "MSG 3 sprinklers/on {on}\n"),
+      ("saver", "REACT 3 {off}", "OK 1\n", "MSG 4 sprinklers/off {off}\n"),
+      ("soil", "REACT 4 {on}", "OK 1\nSUSPENDED sprinklers/off\n", "MSG 5 sprinklers/on {on}\n"),
+      ("saver", "REACT 5 {off}", "OK 0\n", ""),
+    ]
+    for (client, command, reply, heard) in turns {
+      expect send(client, command) == reply
+      expect receive(if client == "soil" { "saver" } else { "soil" }) == heard
+    }
+
+    expect receive("owner") == fight_report
+    expect send("owner", "RESUME 1") == "OK\n" and receive("soil") == "RESUMED sprinklers/off\n"
   })
 }
 
